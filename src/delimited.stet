@@ -1,0 +1,170 @@
+// Finds the rows and fields of CSV and similar text, 64 bytes at a time.
+//
+// There are two passes. `measure` checks the quoting and finds where the last whole row ends, so
+// that a stream can be cut into blocks. `each_row` then splits a block's rows, on any core.
+import masks { bitmask_x64, clear_first_set_bit, first_set_bit }
+
+const window = 64
+
+pub type Delimiter = u8 where 0 < it < 128 and it != '"' and it != '\r' and it != '\n'
+
+// Without `has_quoting`, a quote is an ordinary character.
+pub data Dialect { delimiter: Delimiter = ',', has_quoting: Bool = true }
+
+pub table Flaw     | message: Str {
+  stray_quote      | "a quote is in the middle of a field (if quotes are plain text, use --no-quotes)"
+  text_after_quote | "there's text after a closing quote"
+  unclosed_quote   | "a quote in the record that starts here is never closed"
+  lone_return      | "a carriage return has no line feed after it"
+}
+
+pub data Malformed { line: Size, flaw: Flaw }
+
+// Each mask has a bit for each byte of a window.
+data Marks {
+  quotes: u64,
+  quoted: u64,  // from each opening quote up to its closing one, which is left out
+  line_feeds: u64,
+  returns: u64,     // outside quotes
+  field_ends: u64,  // the delimiters and line feeds outside quotes
+}
+
+// Sets each bit that has an odd number of set bits at or below it.
+fn running_parity(bits: u64) -> u64 {
+  var parity = bits
+  for step in 0..6 { parity ^= parity <<% (1 << step) }
+  parity
+}
+
+inline fn mark_window(bytes: [u8], dialect: Dialect, starts_quoted: Bool) -> Marks {
+  require bytes.size == window
+
+  quotes = if dialect.has_quoting { bitmask_x64(k => bytes[k] == '"') } else { 0 }
+  quoted = running_parity(quotes ^ u64(starts_quoted))
+  line_feeds = bitmask_x64(k => bytes[k] == '\n')
+  delimiters = bitmask_x64(k => bytes[k] == dialect.delimiter)
+  returns = bitmask_x64(k => bytes[k] == '\r') & ~quoted
+  Marks { quotes, quoted, line_feeds, returns, field_ends: (delimiters | line_feeds) & ~quoted }
+}
+
+// Marks the first window of `rest`. A short one is padded with zeros, which mark nothing.
+inline fn mark(rest: [u8], dialect: Dialect, starts_quoted: Bool) -> Marks {
+  if rest.size >= window { return mark_window(rest[..window], dialect, starts_quoted) }
+  var padded = [u8(0); window]
+  padded[..rest.size].copy_from(rest)
+  mark_window(padded, dialect, starts_quoted)
+}
+
+fn low_bits(count: Size) -> u64 {
+  if count >= window { ~u64(0) } else { (u64(1) << count) - 1 }
+}
+
+fn has_top_bit(mask: u64) -> Bool { (mask >> 63) != 0 }
+
+// Marks each byte that follows a marked one. `carry` takes the last mark to the next window.
+fn following(mask: u64, edit carry: Bool) -> u64 {
+  shifted = (mask <<% 1) | u64(carry)
+  carry = has_top_bit(mask)
+  shifted
+}
+
+// The whole rows at the start of some text: their size in bytes, how many there are, and the number
+// of the line after them.
+pub data Extent { size: Size, rows: Size, next_line: Size }
+
+// `text` has to begin at the start of a row, and may stop anywhere.
+pub simd fn measure(text: [u8], dialect: Dialect, first_line: Size) -> Extent {
+  var extent = Extent { size: 0, rows: 0, next_line: first_line }, line = first_line
+  var is_quoted = false, was_field_end = true, was_closing = false, was_return = false
+  for at in 0..text.size by window {
+    marks = mark(text[at..], dialect, is_quoted)
+    is_quoted = has_top_bit(marks.quoted)
+
+    // A doubled quote looks like a closing quote and then an opening one.
+    after_closing = following(marks.quotes & ~marks.quoted, edit was_closing)
+    field_starts = following(marks.field_ends, edit was_field_end)
+    stray_quotes = marks.quotes & marks.quoted & ~(field_starts | after_closing)
+    text_after_quotes = after_closing & ~(marks.field_ends | marks.quotes | marks.returns)
+    after_lone_returns = following(marks.returns, edit was_return) & ~marks.line_feeds
+    flaws = (stray_quotes | text_after_quotes | after_lone_returns) & low_bits(text.size - at)
+    if flaws != 0 {
+      first = first_set_bit(flaws)
+      flaw: Flaw = if first == first_set_bit(after_lone_returns) {
+        :lone_return
+      } else if first == first_set_bit(stray_quotes) {
+        :stray_quote
+      } else {
+        :text_after_quote
+      }
+
+      fail Malformed { line: line + (marks.line_feeds & low_bits(first)).count_ones(), flaw }
+    }
+
+    row_ends = marks.line_feeds & ~marks.quoted
+    if row_ends != 0 {
+      size = row_ends.bit_width()
+      extent = Extent {
+        size: at + size,
+        rows: extent.rows + row_ends.count_ones(),
+        next_line: line + (marks.line_feeds & low_bits(size)).count_ones(),
+      }
+    }
+
+    line += marks.line_feeds.count_ones()
+  }
+
+  extent
+}
+
+// `starts` has the offset in `text` of each field, and then where one more field would start.
+pub type Row { text: [u8], starts: [Size], has_quoting: Bool, pub readonly line: Size }
+
+pub fn Row.width(self) -> Int { @starts.size - 1 }
+
+pub fn Row.is_blank(self) -> Bool { @width() == 1 and @starts[1] == @starts[0] + 1 }
+
+// Passes a field's value to `use`, without its quoting.
+pub inline fn Row.with_value(self, column: Size, use: fn([u8])) {
+  field = @text[@starts[column]..@starts[column + 1] - 1]
+  if not @has_quoting or field.is_empty() or field[0] != '"' {
+    use(field)
+    return
+  }
+
+  inside = field[1..field.size - 1]
+  if inside.has('"') { use(inside.replace(`""`, `"`)) } else { use(inside) }
+}
+
+pub fn Row.values(self) -> List<List<u8>> {
+  var values = List<List<u8>>()
+  for column in 0..@width() { @with_value(column, value => values.push(value)) }
+  values
+}
+
+// `text` has to be whole rows that `measure` has accepted.
+pub simd fn each_row<E>(text: [u8], dialect: Dialect, first_line: Size, visit: fn(Row) fails E) {
+  var starts: List<Size> = [0], row_line = first_line, line = first_line, is_quoted = false
+  for at in 0..text.size by window {
+    marks = mark(text[at..], dialect, is_quoted)
+    is_quoted = has_top_bit(marks.quoted)
+
+    var field_ends = marks.field_ends
+    while field_ends != 0 {
+      bit = first_set_bit(field_ends)
+      field_ends = clear_first_set_bit(field_ends)
+      end = at + bit
+      if text[end] != '\n' {
+        starts.push(end + 1)
+        continue
+      }
+
+      starts.push(if end > 0 and text[end - 1] == '\r' { end } else { end + 1 })
+      visit(Row { text, starts, has_quoting: dialect.has_quoting, line: row_line })
+      starts.clear()
+      starts.push(end + 1)
+      row_line = line + (marks.line_feeds & low_bits(bit + 1)).count_ones()
+    }
+
+    line += marks.line_feeds.count_ones()
+  }
+}
