@@ -1,0 +1,57 @@
+// Decides which fields are compared, and which column of each file holds each of them.
+import ./tally { Side }
+
+// What the user said about fields, by their names.
+pub data Rules { ignored: List<Text> = [] }
+
+// `width` is how many columns the file has, and `columns` has the position of each compared field.
+pub data Layout { width: Size, columns: List<Size> }
+
+// The compared fields are in the order of the old file.
+pub data Schema { names: List<Text>, old_layout: Layout, new_layout: Layout }
+
+pub type Mismatch =
+  | unknown_field(Text)
+  | repeated_field(Text, Side)
+  | missing_field(Text, Side)
+  | nothing_to_compare
+
+pub fn Schema.new(old_header: [Text], new_header: [Text], rules: Rules) -> Schema {
+  for name in rules.ignored {
+    if not old_header.has(name) and not new_header.has(name) { fail Mismatch.unknown_field(name) }
+  }
+
+  old_columns = compared_columns(old_header, :old_file, rules)
+  new_columns = compared_columns(new_header, :new_file, rules)
+  for name, _ in new_columns {
+    if not old_columns.has(name) { fail Mismatch.missing_field(name, :old_file) }
+  }
+
+  names = old_columns.keys()
+  if names.is_empty() { fail Mismatch.nothing_to_compare }
+  reordered =
+    names.map(name => new_columns.get(name) else fail Mismatch.missing_field(name, :new_file))
+  Schema {
+    names,
+    old_layout: Layout { width: old_header.size, columns: old_columns.values() },
+    new_layout: Layout { width: new_header.size, columns: reordered },
+  }
+}
+
+fn compared_columns(header: [Text], side: Side, rules: Rules) -> Map<Text, Size> {
+  var columns = Map<Text, Size>()
+  for column, name in header {
+    if rules.ignored.has(name) { continue }
+    if columns.has(name) { fail Mismatch.repeated_field(name, side) }
+    columns[name] = column
+  }
+
+  columns
+}
+
+pub fn Schema.layout(self, side: Side) -> read Layout {
+  match side {
+    :old_file => @old_layout
+    :new_file => @new_layout
+  }
+}
