@@ -16,6 +16,16 @@ pub type Mismatch =
   | missing_field(Text, Side)
   | nothing_to_compare
 
+pub fn Mismatch.message(self) -> Text {
+  match self {
+    :unknown_field(name) => "neither file has a field named \"{name}\""
+    :repeated_field(name, side) => "the {side.label} file has two fields named \"{name}\""
+    :missing_field(name, side) =>
+      "the {side.label} file has no field named \"{name}\" (to leave it out, use --ignore)"
+    :nothing_to_compare => "every field is ignored, so there's nothing to compare"
+  }
+}
+
 pub fn Schema.new(old_header: [Text], new_header: [Text], rules: Rules) -> Schema {
   for name in rules.ignored {
     if not old_header.has(name) and not new_header.has(name) { fail Mismatch.unknown_field(name) }

@@ -8,9 +8,9 @@ import ./arena { Address, Arena, nowhere }
 const initial_slots = 16
 const slot_bytes = 16
 
-pub table Side | sign: Int {
-  old_file     | 1
-  new_file     | -1
+pub table Side | sign: Int | label: Str {
+  old_file     | 1         | "old"
+  new_file     | -1        | "new"
 }
 
 // A key that one side has more copies of than the other. `line` is where one of them is.
@@ -43,6 +43,19 @@ pub fn Tally.add(edit self, side: Side, key: [u8], hash: u64, line: Size) {
 
   count = @entries.count(entry) + side.sign
   if count == 0 { @delete(index) } else { @entries.set_count(entry, count) }
+}
+
+// A large table misses the cache twice for each record, at the slot and at its entry. To hide both,
+// call `prefetch_slot` well before `add`, and `prefetch_entry` in between.
+pub fn Tally.prefetch_slot(self, hash: u64) { @slots.prefetch(home(@slots, hash)) }
+
+pub fn Tally.prefetch_entry(self, hash: u64) {
+  var index = home(@slots, hash)
+  while @slots[index].entry != nowhere and @slots[index].hash != hash {
+    index = following(@slots, index)
+  }
+
+  @entries.prefetch(@slots[index].entry)
 }
 
 // Returns the slot that has this key, or else the empty slot where it belongs.

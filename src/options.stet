@@ -1,0 +1,40 @@
+// The command line. The comments on `Options` are its help.
+import cli
+import ./cancel { Format }
+import ./delimited { Delimiter, Dialect }
+import ./schema { Rules }
+
+type DelimiterName = Text
+  where parse_delimiter(it) is not none,
+    "has to be tab, or one ASCII character that isn't a quote or a line break"
+
+// Compares two CSV files whose records may be in any order, and ranks the fields that explain the
+// differences. Exits with 0 if the records are the same, 1 if they differ, and 2 on trouble.
+pub data Options {
+  old_file: cli.FileOrDash,        // the old system's output, or - for standard input
+  new_file: cli.FileOrDash,        // the new system's output, or - for standard input
+  ignore: List<Text>,              // leave this field out of the comparison
+  delimiter: DelimiterName = ",",  // the character between fields, or tab
+  no_header: Bool,                 // the first line is a record, and fields are named 1, 2, 3...
+  no_quotes: Bool,                 // a quote is an ordinary character
+} where old_file.text() != "-" or new_file.text() != "-", "only one file can be standard input"
+
+pub Options is cli.Cli {
+  old_file as "OLD",
+  new_file as "NEW",
+  ignore as "-i --ignore FIELD",
+  delimiter as "-d --delimiter CHAR"
+}
+
+fn parse_delimiter(name: Str) -> Delimiter? {
+  if name == "tab" { return '\t' }
+  [byte] = name.bytes else return none
+  Delimiter.of(byte)
+}
+
+pub fn Options.format(self) -> Format {
+  delimiter = parse_delimiter(@delimiter) else panic("a DelimiterName always parses")
+  Format { dialect: Dialect { delimiter, has_quoting: not @no_quotes }, has_header: not @no_header }
+}
+
+pub fn Options.rules(self) -> Rules { Rules { ignored: @ignore } }
