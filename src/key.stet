@@ -20,6 +20,18 @@ pub fn values(key: [u8]) -> List<[u8]> {
   found
 }
 
+// Says whether two keys have the same values, apart from any difference in `field`.
+pub fn agree_without(first: [u8], second: [u8], field: Size) -> Bool {
+  var start = 0
+  for _ in 0..field { _ = next_value(first, edit start) }
+  if not second.starts_with(first[..start]) { return false }
+
+  var first_end = start, second_end = start
+  _ = next_value(first, edit first_end)
+  _ = next_value(second, edit second_end)
+  first[first_end..] == second[second_end..]
+}
+
 test "a key gives back its values" (given: List<List<u8>>) {
   all = given + [List.filled(each(0, 127, 128), u8(1))]
   var key = List<u8>()

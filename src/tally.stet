@@ -16,6 +16,11 @@ pub table Side | sign: Int | label: Str {
 // A key that one side has more copies of than the other. `line` is where one of them is.
 pub data Leftover { key: [u8], copies: Size, line: Size }
 
+// Keys are scattered over the arena, so a loop over leftovers should ask for them early.
+pub fn Leftover.prefetch(self) {
+  for at in [0, @key.size / 2, @key.size - 1] { @key.prefetch(at) }
+}
+
 // Each list is in the order of its lines.
 pub data Leftovers { in_old: List<Leftover>, in_new: List<Leftover> }
 
