@@ -5,8 +5,9 @@ import cli
 import io
 import system
 import ./cancel { Format, Inputs }
+import ./explain
 import ./options { Options }
-import ./report
+import ./report { Report }
 import ./schema { Mismatch, Rules, Schema }
 import ./source { BadInput, Source }
 
@@ -51,12 +52,18 @@ fn compare(given: Options) -> u8 {
   fields = read_schema(edit inputs, format, given.rules())
   totals = cancel.run(inputs, format, fields)
   leftovers = totals.tally.leftovers()
-  io.write_stdout(report.summary(totals, leftovers))
-  if leftovers.in_old.is_empty() and leftovers.in_new.is_empty() {
-    exit_same
-  } else {
-    exit_different
+  explanation = explain.run(leftovers, fields.names.size)
+  outcome = Report {
+    names: fields.names,
+    old_records: totals.old_records,
+    new_records: totals.new_records,
+    leftovers,
+    explanation,
+    max_examples: given.examples,
   }
+
+  io.write_stdout(outcome.text())
+  if outcome.leftovers.is_empty() { exit_same } else { exit_different }
 }
 
 fn main() -> u8 {

@@ -65,3 +65,45 @@ test "one file may be standard input, and a wrong command line is refused" with 
     expect run_command("a a -d ab").stderr.contains("one ASCII character")
   })
 }
+
+test "the report ranks the fields, and accounts for every record" with scenarios {
+  old_text = "id,plan,tax\n1,a,5\n2,a,6\n2,a,6\n2,a,6\n3,a,7\n4,b,1\n5,d,0\n"
+  new_text = "id,plan,tax\n5,d,0\n4,c,1\n3,a,8\n2,a,7\n2,a,7\n1,a,6\n8,x,\n9,y,\n9,z,\n"
+  expected = """
+                  old  new
+    records         7    9
+    matched         1    1
+    near matches    5    5
+    unexplained     1    3
+
+    field  near matches  alone
+    tax               4      4
+    plan              1      1
+    id                0      2
+
+    Different only in tax:
+      old line 2, new line 7: "5" -> "6"
+        id="1" plan="a"
+      old line 3, new line 5 (2 times): "6" -> "7"
+        id="2" plan="a"
+      and 1 more
+
+    Different only in plan:
+      old line 7, new line 3: "b" -> "c"
+        id="4" tax="1"
+
+    Only in the old file:
+      line 3: id="2" plan="a" tax="6"
+
+    Only in the new file:
+      line 8: id="8" plan="x" tax=""
+      line 9: id="9" plan="y" tax=""
+      and 1 more
+
+    """
+  expect migdiff(old_text, new_text, "-n 2") == CommandResult { exit_code: 1, stdout: expected }
+}
+
+test "records with one field have no near matches" with scenarios {
+  expect migdiff("x\n1\n", "x\n2\n").stdout.contains("unexplained     1    1\n")
+}

@@ -17,13 +17,15 @@ pub data Options {
   delimiter: DelimiterName = ",",  // the character between fields, or tab
   no_header: Bool,                 // the first line is a record, and fields are named 1, 2, 3...
   no_quotes: Bool,                 // a quote is an ordinary character
+  examples: Size = 3,              // how many examples to show of each kind of difference
 } where old_file.text() != "-" or new_file.text() != "-", "only one file can be standard input"
 
 pub Options is cli.Cli {
   old_file as "OLD",
   new_file as "NEW",
   ignore as "-i --ignore FIELD",
-  delimiter as "-d --delimiter CHAR"
+  delimiter as "-d --delimiter CHAR",
+  examples as "-n --examples N"
 }
 
 fn parse_delimiter(name: Str) -> Delimiter? {

@@ -24,6 +24,8 @@ pub fn Leftover.prefetch(self) {
 // Each list is in the order of its lines.
 pub data Leftovers { in_old: List<Leftover>, in_new: List<Leftover> }
 
+pub fn Leftovers.is_empty(self) -> Bool { @in_old.is_empty() and @in_new.is_empty() }
+
 data Slot { hash: u64 = 0, entry: Address = nowhere }
 
 pub type Tally { slots: List<Slot>, entries: Arena, size: Size = 0 }
