@@ -3,7 +3,6 @@
 import cores
 import xxh
 import ./delimited { Dialect }
-import ./key
 import ./schema { Schema }
 import ./source { BadInput, Block, Source }
 import ./tally { Side, Tally }
@@ -52,7 +51,7 @@ fn Inputs.job_from(edit self, side: Side) -> Job? {
 
 fn encode(job: Job, format: Format, schema: Schema) -> Batch {
   layout = schema.layout(job.side)
-  var keys = List<u8>(), records = List<Record>()
+  var keys = List<u8>(), records = List<Record>(), scratch = List<u8>()
   keys.reserve(job.block.text.size)
   delimited.each_row(job.block.text, format.dialect, job.block.first_line, row => {
     if format.has_header and row.line == 1 { return }
@@ -63,8 +62,8 @@ fn encode(job: Job, format: Format, schema: Schema) -> Batch {
     }
 
     start = keys.size
-    for column in layout.columns {
-      row.with_value(column, value => key.append(edit keys, value))
+    for field, rule in schema.normalizations {
+      row.with_value(layout.columns[field], value => rule.append(edit keys, value, edit scratch))
     }
 
     records.push(Record { key_end: keys.size, hash: xxh.xxh64(keys[start..]), line: row.line })

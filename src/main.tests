@@ -21,6 +21,8 @@ table Same     | old_text: Str     | new_text: Str                   | flags: St
   spelling     | "x,y\n1,\n\n"     | "\u{feff}\"x\",y\r\n\"1\",\"\"" | ""
   ignored      | "x,run\n1,5\n"    | "x\n1\n"                        | "--ignore run"
   tabs         | "5\"\t1\n"        | "5\"\t2\n"                      | "-d tab --no-quotes --no-header -i 2"
+  normalized   | "x,y\n A,1.0\n"   | "y,x\n1 ,a\n"                   | "--trim * --ignore-case x --number y"
+  rounded      | "x,y\n1.4,1.26\n" | "x,y\n1,1.3\n"                  | "--round x=0 --round *=1"
   no_records   | "x\n"             | "x"                             | ""
   empty        | ""                | ""                              | "--no-header"
 }
@@ -36,6 +38,7 @@ table Different  | old_text: Str      | new_text: Str      | flags: Str {
   swapped_names  | "x,y\n1,2\n"       | "y,x\n1,2\n"       | ""
   empty_value    | "x\n1\n"           | "x\n1\n\n"         | ""
   first_line     | "1,2\n"            | ""                 | "--no-header"
+  other_field    | "x,y\n1,1.0\n"     | "x,y\n1,1\n"       | "--number x"
   plain_quotes   | "x\n\"1\"\n"       | "x\n1\n"           | "--no-quotes"
 }
 

@@ -14,6 +14,10 @@ pub data Options {
   old_file: cli.FileOrDash,        // the old system's output, or - for standard input
   new_file: cli.FileOrDash,        // the new system's output, or - for standard input
   ignore: List<Text>,              // leave this field out of the comparison
+  trim: List<Text>,                // drop the spaces around this field's values, or * for all
+  ignore_case: List<Text>,         // compare this field whatever its case, or * for all
+  number: List<Text>,              // compare this field as decimal numbers, or * for all
+  round: List<(Text, Size)>,       // like --number, after rounding to this many places
   delimiter: DelimiterName = ",",  // the character between fields, or tab
   no_header: Bool,                 // the first line is a record, and fields are named 1, 2, 3...
   no_quotes: Bool,                 // a quote is an ordinary character
@@ -24,6 +28,10 @@ pub Options is cli.Cli {
   old_file as "OLD",
   new_file as "NEW",
   ignore as "-i --ignore FIELD",
+  trim as "--trim FIELD",
+  ignore_case as "--ignore-case FIELD",
+  number as "--number FIELD",
+  round as "--round FIELD=PLACES",
   delimiter as "-d --delimiter CHAR",
   examples as "-n --examples N"
 }
@@ -39,4 +47,12 @@ pub fn Options.format(self) -> Format {
   Format { dialect: Dialect { delimiter, has_quoting: not @no_quotes }, has_header: not @no_header }
 }
 
-pub fn Options.rules(self) -> Rules { Rules { ignored: @ignore } }
+pub fn Options.rules(self) -> Rules {
+  Rules {
+    ignored: @ignore,
+    trimmed: @trim,
+    caseless: @ignore_case,
+    numbers: @number,
+    rounded: Map.of_pairs(@round),
+  }
+}

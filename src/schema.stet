@@ -1,14 +1,46 @@
 // Decides which fields are compared, and which column of each file holds each of them.
+import ./normalize { Normalization }
 import ./tally { Side }
 
+// In a normalization rule, this stands for every field.
+const every_field = "*"
+
 // What the user said about fields, by their names.
-pub data Rules { ignored: List<Text> = [] }
+pub data Rules {
+  ignored: List<Text> = [],
+  trimmed: List<Text> = [],
+  caseless: List<Text> = [],
+  numbers: List<Text> = [],
+  rounded: Map<Text, Size> = Map(),  // to this many decimal places
+}
+
+fn Rules.named_fields(self) -> List<Text> {
+  normalized = @trimmed + @caseless + @numbers + @rounded.keys()
+  @ignored + normalized.filter(name => name != every_field)
+}
+
+fn Rules.normalization(self, name: Text) -> Normalization {
+  places = @rounded.get(name) else @rounded.get(every_field)
+  Normalization {
+    trims: covers(@trimmed, name),
+    ignores_case: covers(@caseless, name),
+    is_number: covers(@numbers, name) or places is not none,
+    places,
+  }
+}
+
+fn covers(names: [Text], name: Text) -> Bool { names.has(name) or names.has(every_field) }
 
 // `width` is how many columns the file has, and `columns` has the position of each compared field.
 pub data Layout { width: Size, columns: List<Size> }
 
 // The compared fields are in the order of the old file.
-pub data Schema { names: List<Text>, old_layout: Layout, new_layout: Layout }
+pub data Schema {
+  names: List<Text>,
+  normalizations: List<Normalization>,
+  old_layout: Layout,
+  new_layout: Layout,
+}
 
 pub type Mismatch =
   | unknown_field(Text)
@@ -27,7 +59,7 @@ pub fn Mismatch.message(self) -> Text {
 }
 
 pub fn Schema.new(old_header: [Text], new_header: [Text], rules: Rules) -> Schema {
-  for name in rules.ignored {
+  for name in rules.named_fields() {
     if not old_header.has(name) and not new_header.has(name) { fail Mismatch.unknown_field(name) }
   }
 
@@ -43,6 +75,7 @@ pub fn Schema.new(old_header: [Text], new_header: [Text], rules: Rules) -> Schem
     names.map(name => new_columns.get(name) else fail Mismatch.missing_field(name, :new_file))
   Schema {
     names,
+    normalizations: names.map(name => rules.normalization(name)),
     old_layout: Layout { width: old_header.size, columns: old_columns.values() },
     new_layout: Layout { width: new_header.size, columns: reordered },
   }

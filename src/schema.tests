@@ -13,5 +13,6 @@ test "no field is left out of the comparison unless the user says so" {
 
 test "a rule has to name a field, and leave something to compare" {
   expect Schema.new(["a"], ["a"], Rules { ignored: ["A"] }) fails :unknown_field("A")
+  expect Schema.new(["a"], ["a"], Rules { numbers: ["*", "b"] }) fails :unknown_field("b")
   expect Schema.new(["a"], ["a"], Rules { ignored: ["a"] }) fails :nothing_to_compare
 }
