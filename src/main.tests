@@ -1,5 +1,7 @@
 // These tests run the real main on a simulated machine.
+import random
 import server/scenarios { CommandResult, run_command }
+import ./model
 
 // Runs `migdiff a b` with these options, on two files.
 fn migdiff(old_text: Str, new_text: Str, flags: Str = "") -> CommandResult {
@@ -109,4 +111,56 @@ test "the report ranks the fields, and accounts for every record" with scenarios
 
 test "records with one field have no near matches" with scenarios {
   expect migdiff("x\n1\n", "x\n2\n").stdout.contains("unexplained     1    1\n")
+}
+
+// How a value may be written, and what it means under `forgiving`.
+const spellings: List<(Text, Text)> = [
+  ("1.5", "number"),
+  (" +01.499", "number"),
+  ("\"a,\n\"\"b\"", "text"),
+  ("\" A,\n\"\"B\"", "text"),
+  ("", "empty"),
+  ("\" \"", "empty"),
+]
+
+const forgiving = "--trim * --ignore-case * --round *=2"
+
+// Returns a file of random records, each with up to three copies, and what those records mean.
+fn random_file(edit rng: random.Rng, columns: [Size]) -> (Text, List<List<Text>>) {
+  var text = columns.map(column => "f{column}").join(","), records = List<List<Text>>()
+  for _ in 0..rng.below(12) {
+    cells = List.filled_by(columns.size, _ => spellings[rng.below(spellings.size)])
+    meaning = cells.map(cell => cell.1)
+    if records.has(meaning) { continue }
+    for _ in 0..=rng.below(3) {
+      text += "\n" + columns.map(column => cells[column].0).join(",")
+      records.push(meaning)
+    }
+  }
+
+  (text, records)
+}
+
+// Returns the two counts on a line of the report's tables, or none if there's no such line.
+fn counts(output: Str, label: Str) -> List<Int>? {
+  line = try output.lines().first_where(candidate => candidate.starts_with(label))
+  line.words().filter_map(word => word.to_int())
+}
+
+test "every count in the report agrees with the plain version" (seed: u64) with scenarios {
+  var rng = random.new(seed)
+  (old_text, olds) = random_file(edit rng, [0, 1, 2])
+  (new_text, news) = random_file(edit rng, [2, 0, 1])
+  expected = model.compare(olds, news, 3)
+  outcome = migdiff(old_text, new_text, forgiving)
+
+  output = outcome.stdout
+  expect outcome.exit_code == if olds.sorted() == news.sorted() { 0 } else { 1 }
+  expect counts(output, "records") == [olds.size, news.size]
+  expect counts(output, "matched") == [expected.matched, expected.matched]
+  expect counts(output, "near matches") == [expected.pairs.sum(), expected.pairs.sum()]
+  expect counts(output, "unexplained") == [expected.old_unexplained, expected.new_unexplained]
+  for field, alone in expected.alone {
+    expect (counts(output, "f{field}") else [0, 0]) == [expected.pairs[field], alone]
+  }
 }
