@@ -1,0 +1,37 @@
+#!/bin/sh
+# Compares two million invoices with planted faults, on all cores, in the same order and in another.
+set -eu
+
+invoices() {
+  awk -v rows=2000000 -v stride="$1" -v faults="$2" -f "$(dirname "$0")/invoices.awk"
+}
+
+# Saves the report in the file that's named, and expects the verdict that the records differ.
+compare_into() {
+  code=0
+  "$PROGRAM" old.csv new.csv > "$1" || code=$?
+  [ "$code" = 1 ] || { echo "expected exit code 1, but got $code"; exit 1; }
+}
+
+cat > expected <<'END'
+                    old        new
+records       2,000,000  1,980,000
+matched       1,880,000  1,880,000
+near matches     80,000     80,000
+unexplained      40,000     20,000
+
+field  near matches   alone
+tax          60,000  60,000
+plan         20,000  20,000
+
+END
+
+invoices 1 0 > old.csv
+for stride in 1 1236067; do
+  invoices "$stride" 100 > new.csv
+  compare_into report
+  head -n 10 report | diff expected -
+
+  (export STET_CORES=1; compare_into report_on_one_core)
+  diff report report_on_one_core
+done
