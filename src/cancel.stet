@@ -1,8 +1,8 @@
 // Streams both inputs through the table. One core reads blocks, any number turn them into keys and
 // hashes, and one at a time counts those, in the order in which they were read.
 import cores
-import xxh
 import ./delimited { Dialect }
+import ./hashing
 import ./schema { Schema }
 import ./source { BadInput, Block, Source }
 import ./tally { Side, Tally }
@@ -66,7 +66,7 @@ fn encode(job: Job, format: Format, schema: Schema) -> Batch {
       row.with_value(layout.columns[field], value => rule.append(edit keys, value, edit scratch))
     }
 
-    records.push(Record { key_end: keys.size, hash: xxh.xxh64(keys[start..]), line: row.line })
+    records.push(Record { key_end: keys.size, hash: hashing.hash(keys[start..]), line: row.line })
   })
 
   Batch { side: job.side, keys, records }

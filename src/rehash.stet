@@ -1,6 +1,6 @@
 // Finds the old and new leftovers that become equal when one field is omitted.
 import parallel
-import xxh
+import ./hashing
 import ./key
 import ./pairing { Candidates, Member }
 import ./tally { Leftover }
@@ -28,7 +28,7 @@ fn hash_part(part: [Leftover], field_count: Size) -> List<u32> {
 
     var at = 0, sum = u32(0)
     for field in 0..field_count {
-      terms[field] = u32.wrap(xxh.xxh64(key.next_value(leftover.key, edit at), seed: u64(field)))
+      terms[field] = u32.wrap(hashing.hash(key.next_value(leftover.key, edit at), seed: u64(field)))
       sum = sum +% terms[field]
     }
 
