@@ -4,7 +4,7 @@
 import cli
 import io
 import system
-import ./cancel { Format, Inputs }
+import ./cancel { Format, Inputs, Totals }
 import ./explain
 import ./options { Options }
 import ./report { Report }
@@ -50,13 +50,14 @@ fn compare(given: Options) -> u8 {
   }
 
   fields = read_schema(edit inputs, format, given.rules())
-  totals = cancel.run(inputs, format, fields)
-  leftovers = totals.tally.leftovers()
+  Totals { tally, old_records, new_records } = cancel.run(inputs, format, fields)
+  remainder = tally.finish()
+  leftovers = remainder.leftovers()
   explanation = explain.run(leftovers, fields.names.size)
   outcome = Report {
     names: fields.names,
-    old_records: totals.old_records,
-    new_records: totals.new_records,
+    old_records,
+    new_records,
     leftovers,
     explanation,
     max_examples: given.examples,

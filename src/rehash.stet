@@ -63,15 +63,34 @@ fn Groups.tag(self, hash: u32) -> u64 { (u64(hash) << 32) & ~@index_mask }
 // A group is named by the index of its first old leftover.
 type Lookup = group(Size) | empty_slot(Size)
 
-// Looks up a side's leftover, and prefetches for one that will be looked up soon.
+// Returns the group in a slot, if the slot has one with this hash.
+fn Groups.group_at(self, at: Size, hash: u32) -> Size? {
+  slot = @slots[at]
+  if (slot & ~@index_mask) == @tag(hash) and slot != 0 { Int(slot & @index_mask) - 1 } else { none }
+}
+
+// A lookup that matches reads a slot, then a leftover, and then two keys. Each of those is asked
+// for one stage earlier than the next, for the lookups that come after `index`.
+inline fn Groups.prefetch_after(self, side: Hashed, index: Size) {
+  (near, middle, far) = (index + lookahead, index + 2 * lookahead, index + 3 * lookahead)
+  hashes = side.hashes
+  if far >= hashes.size { return }
+
+  @slots.prefetch(@home(hashes[far]))
+  if @group_at(@home(hashes[middle]), hashes[middle]) is some(first) { @leftovers.prefetch(first) }
+  if @group_at(@home(hashes[near]), hashes[near]) is some(first) {
+    @leftovers[first].prefetch()
+    side.leftovers[near].prefetch()
+  }
+}
+
 fn Groups.find(self, side: Hashed, index: Size) -> Lookup {
-  if side.hashes.get(index + lookahead) is some(later) { @slots.prefetch(@home(later)) }
+  @prefetch_after(side, index)
 
   hash = side.hashes[index]
   var at = @home(hash)
   while @slots[at] != 0 {
-    if (@slots[at] & ~@index_mask) == @tag(hash) {
-      first = Int(@slots[at] & @index_mask) - 1
+    if @group_at(at, hash) is some(first) {
       if key.agree_without(@leftovers[first].key, side.leftovers[index].key, @field) {
         return :group(first)
       }

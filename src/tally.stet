@@ -7,6 +7,7 @@ import ./arena { Address, Arena, nowhere }
 
 const initial_slots = 16
 const slot_bytes = 16
+const lookahead = 16
 
 pub table Side | sign: Int | label: Str {
   old_file     | 1         | "old"
@@ -132,11 +133,19 @@ fn Tally.compact(edit self) {
   @entries = packed
 }
 
-pub fn Tally.leftovers(self) -> Leftovers {
+// The entries that never canceled.
+pub type Remainder { entries: Arena, addresses: List<Address> }
+
+// Frees the slots, so that the search for near matches can have their memory.
+pub fn Tally.finish(take self) -> Remainder {
+  addresses = @slots.filter_map(slot => if slot.entry == nowhere { none } else { slot.entry })
+  Remainder { entries: take @entries, addresses }
+}
+
+pub fn Remainder.leftovers(self) -> Leftovers {
   var in_old = List<Leftover>(), in_new = List<Leftover>()
-  for slot in @slots {
-    at = slot.entry
-    if at == nowhere { continue }
+  for index, at in @addresses {
+    if @addresses.get(index + lookahead) is some(later) { @entries.prefetch(later) }
 
     // A count can't change its sign without being deleted, so the line is from the same side.
     count = @entries.count(at)

@@ -1,7 +1,7 @@
 import random
 
 fn signed_counts(tally: Tally) -> Map<List<u8>, Int> {
-  leftovers = tally.leftovers()
+  leftovers = tally.finish().leftovers()
   var counts = Map<List<u8>, Int>()
   for leftover in leftovers.in_old { counts[leftover.key] = leftover.copies }
   for leftover in leftovers.in_new { counts[leftover.key] = -leftover.copies }
@@ -19,7 +19,7 @@ test "three copies against two leave one, in any order" {
     tally.add(side, "a", 7, line)
   }
 
-  leftovers = tally.leftovers()
+  leftovers = tally.finish().leftovers()
   expect leftovers.in_new.is_empty()
   expect leftovers.in_old.map(leftover => leftover.copies) == [1]
   expect not [first_new, second_new].has(leftovers.in_old[0].line)
@@ -71,6 +71,6 @@ test "space is won back when no size of record comes twice" {
     expect tally.entries.size() <= 3 * size + 500
   }
 
-  expect tally.leftovers()
+  expect tally.finish().leftovers()
     == Leftovers { in_old: [], in_new: [Leftover { key: "kept", copies: 2, line: 1 }] }
 }
