@@ -12,6 +12,12 @@ pub data Blame { field: Size, pairs: Size, alone: Size }
 pub data Explanation { ranking: List<Blame>, pairing: Pairing }
 
 pub fn run(leftovers: Leftovers, field_count: Size) -> Explanation {
+  // Each leftover is used in at most one near match, and the rest are left as unexplained.
+  claim result.pairing.accounts_for(
+    leftovers.in_old.map(leftover => leftover.copies),
+    leftovers.in_new.map(leftover => leftover.copies),
+  )
+
   old_copies = leftovers.in_old.map(leftover => leftover.copies)
   new_copies = leftovers.in_new.map(leftover => leftover.copies)
   var turns = candidates_by_field(leftovers, field_count)

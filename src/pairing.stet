@@ -25,11 +25,19 @@ spec fn Pairing.new_used(self, index: Int) -> Int {
 }
 
 // Every copy of every leftover is either unpaired or in exactly one pair.
-spec fn Pairing.accounts_for(self, old_copies: [Size], new_copies: [Size]) -> Bool {
+pub spec fn Pairing.accounts_for(self, old_copies: [Size], new_copies: [Size]) -> Bool {
   @old_unpaired.size == old_copies.size
     and @new_unpaired.size == new_copies.size
     and every index, copies in old_copies { @old_unpaired[index] + @old_used(index) == copies }
     and every index, copies in new_copies { @new_unpaired[index] + @new_used(index) == copies }
+}
+
+spec fn Candidates.offers(self, near: NearMatch) -> Bool {
+  near.field == @field and any first in @in_old {
+    first.index == near.old_index and any second in @in_new {
+      second.index == near.new_index and second.group == first.group
+    }
+  }
 }
 
 // Lets each field in turn pair all that it can of what the earlier ones left.
@@ -40,9 +48,17 @@ pub fn assign(old_copies: [Size], new_copies: [Size], turns: [Candidates]) -> Pa
   claim every index, copies in old_copies { result.old_used(index) <= copies }
   claim every index, copies in new_copies { result.new_used(index) <= copies }
 
+  // No field is blamed for two records that it didn't put in one group.
+  claim every near in result.matches {
+    any candidates in turns { candidates.offers(near) }
+  }
+
   var pairing = Pairing { old_unpaired: old_copies, new_unpaired: new_copies }
   for candidates in turns {
     invariant pairing.accounts_for(old_copies, new_copies)
+    invariant every near in pairing.matches {
+      any turn in turns { turn.offers(near) }
+    }
 
     pairing.pair_groups(candidates)
   }
@@ -72,10 +88,12 @@ spec fn Pairing.has_same_copies_as(self, earlier: Pairing) -> Bool {
 // Merges the two lists, and pairs members of the same group until one side of it runs out.
 fn Pairing.pair_groups(edit self, candidates: Candidates) {
   claim @has_same_copies_as(old self)
+  claim every near in @matches { (old @matches).has(near) or candidates.offers(near) }
 
   var old_at = 0, new_at = 0
   while old_at < candidates.in_old.size and new_at < candidates.in_new.size {
     invariant @has_same_copies_as(old self)
+    invariant every near in @matches { (old @matches).has(near) or candidates.offers(near) }
 
     (old_member, new_member) = (candidates.in_old[old_at], candidates.in_new[new_at])
     (old_index, new_index) = (old_member.index, new_member.index)
