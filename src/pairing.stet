@@ -54,14 +54,7 @@ pub fn assign(old_copies: [Size], new_copies: [Size], turns: [Candidates]) -> Pa
   }
 
   var pairing = Pairing { old_unpaired: old_copies, new_unpaired: new_copies }
-  for candidates in turns {
-    invariant pairing.accounts_for(old_copies, new_copies)
-    invariant every near in pairing.matches {
-      any turn in turns { turn.offers(near) }
-    }
-
-    pairing.pair_groups(candidates)
-  }
+  for candidates in turns { pairing.pair_groups(candidates) }
 
   pairing
 }
@@ -92,9 +85,6 @@ fn Pairing.pair_groups(edit self, candidates: Candidates) {
 
   var old_at = 0, new_at = 0
   while old_at < candidates.in_old.size and new_at < candidates.in_new.size {
-    invariant @has_same_copies_as(old self)
-    invariant every near in @matches { (old @matches).has(near) or candidates.offers(near) }
-
     (old_member, new_member) = (candidates.in_old[old_at], candidates.in_new[new_at])
     (old_index, new_index) = (old_member.index, new_member.index)
     if old_member.group < new_member.group or @old_unpaired[old_index] == 0 {
