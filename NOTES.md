@@ -12,3 +12,17 @@
 4. A near match is one old record and one new record that differ in the blamed field and in no other.
 5. Memory follows the records that are still unmatched, and not the size of the files.
 6. Input that is damaged or can't be read never gets a verdict.
+
+## Other rules that a user would notice
+- A field that's in only one file, or twice in one, is an error unless it's ignored. So is an option that names no field, and so is ignoring every field.
+- A row of the wrong width, a misplaced or unclosed quote, or a carriage return in mid-line outside quotes stops the run, with the file and line. A file that's cut short but is still valid CSV can't be told from a complete one.
+- Quoting, LF or CR LF at the end of a row, a last line ending and a byte-order mark make no difference. Line breaks inside quotes are compared as they are.
+- A blank line is skipped, except in a file with one column, where it's a record with an empty value. The first line always sets the width.
+- An empty file is an error, except with `--no-header`, where it has no records.
+- Values needn't be UTF-8. In one that isn't, `--ignore-case` folds only ASCII letters.
+- Trimming comes before the other normalizations. Under `--number` or `--round`, a value that isn't a plain decimal (such as `1e3`, `1,000` or an empty one) is compared as text.
+- Rounding isn't a tolerance: at two places, 1.004 and 1.005 differ. A field's own `--round` overrides that for `*`.
+- If only one field is compared, there are no near matches, since two different records have nothing in common.
+- Fields that could explain equally many take their turns in the old file's column order. Among equal candidates, those with earlier lines are paired first.
+- Examples show normalized values in full, with control characters escaped and quotes doubled. A record with duplicates is shown with the line of one copy, which needn't be the first.
+- The same inputs and options give the same report, on any number of cores.
