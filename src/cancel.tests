@@ -1,44 +1,46 @@
-import io
 import system { FakeDisk }
 import ./schema { Rules }
+import ./source { Source }
 
 with Fs, Disk, FileInfo, FileControl = FakeDisk.new()
 
 const headless = Format { dialect: Dialect {}, has_header: false }
 
-fn source_of(name: Str, lines: [Text]) -> Source {
-  io.save("./{name}", lines.join("\n"))
-  Source.new(name, io.reader("./{name}"), Dialect {}, 64)
-}
+fn save(name: Str, lines: [Text]) { io.save("./{name}", lines.join("\n")) }
 
-test "few records wait in the table if the order is the same, even if one file is far larger" {
-  ids = List.filled_by(500, id => id.zero_pad(3))
-  var inputs = Inputs {
-    old_source: source_of("a", ids),
-    new_source: source_of("b", ids.map(id => "{id},a remark that is ignored")),
+// Cancels the files a and b, which have one column, in small blocks. Returns the signed count and
+// the line of each leftover.
+fn cancel_files(core_count: Size) -> List<(Int, Int)> {
+  inputs = Inputs {
+    old_source: Source.new("a", io.reader("a"), Dialect {}, 64),
+    new_source: Source.new("b", io.reader("b"), Dialect {}, 64),
   }
 
-  fields = Schema.new(["1"], ["1", "2"], Rules { ignored: ["2"] })
-  var totals = Totals { tally: Tally.new() }
-  while inputs.next_job() is some(job) {
-    totals.add(encode(job, headless, fields))
-    remainder = totals.tally.finish()
-    waiting = remainder.leftovers()
-    expect waiting.in_old.size + waiting.in_new.size <= 16  // This is one block of the old file.
-  }
-
-  expect totals.old_records == 500 and totals.new_records == 500
+  totals = run(inputs, headless, Schema.new(["1"], ["1"], Rules {}), core_count)
+  remainders = totals.shards.map(shard => shard.finish())
+  left = tally.leftovers(remainders)
+  left.in_old.map(one => (one.copies, one.line)) + left.in_new.map(one => (-one.copies, one.line))
 }
 
 test "copies cancel across blocks, after the shorter file has ended" {
   ids = List.filled_by(200, id => "{id}")
-  inputs = Inputs {
-    old_source: source_of("a", ids.repeat(3)),
-    new_source: source_of("b", ids.reversed().repeat(2)),
-  }
+  save("a", ids.repeat(3))
+  save("b", ids.reversed().repeat(2))
+  expect cancel_files(each(1, 3)).map(leftover => leftover.0) == List.filled(200, 1)
+}
 
-  remainder = run(inputs, headless, Schema.new(["1"], ["1"], Rules {})).tally.finish()
-  leftovers = remainder.leftovers()
-  expect leftovers.in_new.is_empty()
-  expect leftovers.in_old.map(leftover => leftover.copies) == List.filled(200, 1)
+test "however the cores take turns, the leftovers and their lines are those of one core" {
+  save("a", List.filled_by(150, line => "{line * line % 23}"))
+  save("b", List.filled_by(120, line => "{line * 7 % 19}"))
+  expected = cancel_files(1)
+  simulate(only: [], () => { expect cancel_files(3) == expected })
+}
+
+test "however the cores take turns, the flaw that's reported is the first in counting order" {
+  ids = List.filled_by(100, id => id.zero_pad(3))
+  save("a", ids[..70] + ["1,2"] + ids)
+  save("b", ids[..50] + ["1,2"] + ids[..20] + ["1\""])
+  simulate(only: [], () => {
+    expect cancel_files(3) fails BadInput { file: "b", line: 51, .. }
+  })
 }

@@ -2,14 +2,17 @@
 //
 // Opens the two files, cancels their records against each other, and reports on what's left.
 import cli
+import cores
 import io
 import system
-import ./cancel { Format, Inputs, Totals }
+import ./cancel { Format }
 import ./explain
 import ./options { Options }
 import ./report { Report }
+import ./schedule { Inputs, Totals }
 import ./schema { Mismatch, Rules, Schema }
 import ./source { BadInput, Source }
+import ./tally { Remainder }
 
 // A block and its keys fit in a core's own cache.
 const block_bytes = 256 * 1024
@@ -50,9 +53,10 @@ fn compare(given: Options) -> u8 {
   }
 
   fields = read_schema(edit inputs, format, given.rules())
-  Totals { tally, old_records, new_records } = cancel.run(inputs, format, fields)
-  remainder = tally.finish()
-  leftovers = remainder.leftovers()
+  Totals { shards, old_records, new_records } = cancel.run(inputs, format, fields, cores.count())
+  var remainders = List<Remainder>()
+  for shard in take shards { remainders.push(shard.finish()) }
+  leftovers = tally.leftovers(remainders)
   explanation = explain.run(leftovers, fields.names.size)
   outcome = Report {
     names: fields.names,

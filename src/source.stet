@@ -6,11 +6,10 @@ const byte_order_mark = "\u{feff}"
 
 pub data BadInput { file: Text, line: Size, problem: Text }
 
-pub data Block { text: List<u8>, first_line: Size }
+pub data Block { text: List<u8>, first_line: Size, rows: Size }
 
 pub type Source {
   pub readonly name: Text,
-  pub readonly rows_read: Size = 0,
   reader: io.Reader,
   dialect: Dialect,
   block_bytes: Size where it > 0,
@@ -84,6 +83,5 @@ fn Source.bad_input(self, line: Size, flaw: Flaw) -> BadInput {
 }
 
 fn Source.advance(edit self, take text: List<u8>, extent: Extent) -> Block {
-  @rows_read += extent.rows
-  Block { text, first_line: replace(edit @next_line, extent.next_line) }
+  Block { text, first_line: replace(edit @next_line, extent.next_line), rows: extent.rows }
 }

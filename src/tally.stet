@@ -7,11 +7,36 @@ import ./arena { Address, Arena, nowhere }
 
 const initial_slots = 16
 const slot_bytes = 16
+
+// How many records ahead memory is prefetched.
 const lookahead = 16
 
 pub table Side | sign: Int | label: Str {
   old_file     | 1         | "old"
   new_file     | -1        | "new"
+}
+
+pub fn Side.other(self) -> Side {
+  if self is :old_file { :new_file } else { :old_file }
+}
+
+// The records of one block that belong to one shard. Their keys are stored one after another.
+pub type Batch { side: Side, keys: List<u8>, records: List<Record> }
+data Record { key_end: Size, hash: u64, line: Size }
+
+pub fn Batch.new() -> Batch { Batch { side: :old_file, keys: [], records: [] } }
+
+pub fn Batch.size(self) -> Size { @records.size }
+
+pub fn Batch.reset(edit self, side: Side) {
+  @side = side
+  @keys.clear()
+  @records.clear()
+}
+
+pub fn Batch.push(edit self, key: [u8], hash: u64, line: Size) {
+  @keys.extend(key)
+  @records.push(Record { key_end: @keys.size, hash, line })
 }
 
 // A key that one side has more copies of than the other. `line` is where one of them is.
@@ -41,7 +66,7 @@ fn home(slots: [Slot], hash: u64) -> Int { Int(hash & u64(slots.size - 1)) }
 fn following(slots: [Slot], index: Size) -> Int { (index + 1) & (slots.size - 1) }
 
 // Counts one record. Equal keys have to come with equal hashes, but different keys may share one.
-pub fn Tally.add(edit self, side: Side, key: [u8], hash: u64, line: Size) {
+fn Tally.add(edit self, side: Side, key: [u8], hash: u64, line: Size) {
   index = @find(key, hash)
   entry = @slots[index].entry
   if entry == nowhere {
@@ -54,10 +79,22 @@ pub fn Tally.add(edit self, side: Side, key: [u8], hash: u64, line: Size) {
 }
 
 // A large table misses the cache twice for each record, at the slot and at its entry. To hide both,
-// call `prefetch_slot` well before `add`, and `prefetch_entry` in between.
-pub fn Tally.prefetch_slot(self, hash: u64) { @slots.prefetch(home(@slots, hash)) }
+// the slot is prefetched well before the record is added, and the entry in between.
+pub fn Tally.add_batch(edit self, batch: Batch) {
+  records = batch.records
+  var start = 0
+  for index, record in records {
+    if records.get(index + 2 * lookahead) is some(later) {
+      @slots.prefetch(home(@slots, later.hash))
+    }
 
-pub fn Tally.prefetch_entry(self, hash: u64) {
+    if records.get(index + lookahead) is some(later) { @prefetch_entry(later.hash) }
+    @add(batch.side, batch.keys[start..record.key_end], record.hash, record.line)
+    start = record.key_end
+  }
+}
+
+fn Tally.prefetch_entry(self, hash: u64) {
   var index = home(@slots, hash)
   while @slots[index].entry != nowhere and @slots[index].hash != hash {
     index = following(@slots, index)
@@ -142,15 +179,18 @@ pub fn Tally.finish(take self) -> Remainder {
   Remainder { entries: take @entries, addresses }
 }
 
-pub fn Remainder.leftovers(self) -> Leftovers {
+pub fn leftovers(remainders: [Remainder]) -> Leftovers {
   var in_old = List<Leftover>(), in_new = List<Leftover>()
-  for index, at in @addresses {
-    if @addresses.get(index + lookahead) is some(later) { @entries.prefetch(later) }
+  for remainder in remainders {
+    entries = remainder.entries
+    for index, at in remainder.addresses {
+      if remainder.addresses.get(index + lookahead) is some(later) { entries.prefetch(later) }
 
-    // A count can't change its sign without being deleted, so the line is from the same side.
-    count = @entries.count(at)
-    leftover = Leftover { key: @entries.key(at), copies: count.abs(), line: @entries.line(at) }
-    if count > 0 { in_old.push(leftover) } else { in_new.push(leftover) }
+      // A count can't change its sign without being deleted, so the line is from the same side.
+      count = entries.count(at)
+      leftover = Leftover { key: entries.key(at), copies: count.abs(), line: entries.line(at) }
+      if count > 0 { in_old.push(leftover) } else { in_new.push(leftover) }
+    }
   }
 
   in_old.sort_by_int(leftover => leftover.line)

@@ -1,11 +1,12 @@
 import random
 
 fn signed_counts(tally: Tally) -> Map<List<u8>, Int> {
-  leftovers = tally.finish().leftovers()
+  remainders = [tally.finish()]
+  left = leftovers(remainders)
   var counts = Map<List<u8>, Int>()
-  for leftover in leftovers.in_old { counts[leftover.key] = leftover.copies }
-  for leftover in leftovers.in_new { counts[leftover.key] = -leftover.copies }
-  expect counts.size == leftovers.in_old.size + leftovers.in_new.size
+  for leftover in left.in_old { counts[leftover.key] = leftover.copies }
+  for leftover in left.in_new { counts[leftover.key] = -leftover.copies }
+  expect counts.size == left.in_old.size + left.in_new.size
   counts
 }
 
@@ -19,10 +20,11 @@ test "three copies against two leave one, in any order" {
     tally.add(side, "a", 7, line)
   }
 
-  leftovers = tally.finish().leftovers()
-  expect leftovers.in_new.is_empty()
-  expect leftovers.in_old.map(leftover => leftover.copies) == [1]
-  expect not [first_new, second_new].has(leftovers.in_old[0].line)
+  remainders = [tally.finish()]
+  left = leftovers(remainders)
+  expect left.in_new.is_empty()
+  expect left.in_old.map(leftover => leftover.copies) == [1]
+  expect not [first_new, second_new].has(left.in_old[0].line)
 }
 
 test "different keys with the same hash don't cancel" {
@@ -71,6 +73,6 @@ test "space is won back when no size of record comes twice" {
     expect tally.entries.size() <= 3 * size + 500
   }
 
-  expect tally.finish().leftovers()
+  expect leftovers([tally.finish()])
     == Leftovers { in_old: [], in_new: [Leftover { key: "kept", copies: 2, line: 1 }] }
 }

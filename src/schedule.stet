@@ -1,0 +1,160 @@
+// Decides what each core does next: read and encode a block, or count records in a shard of the
+// table. A job takes the source or the shard with it, so no lock is held while it runs.
+//
+// Blocks are encoded in whatever order the cores manage, but they're counted in one fixed order:
+// next comes the file that has had fewer rows counted, or the old one in a tie. That lets records
+// in a similar order meet soon, and keeps the report the same on any number of cores.
+import io
+import tasks
+import ./source { BadInput, Source }
+import ./tally { Batch, Side, Tally }
+
+// Reading pauses while a shard has this many batches to count, for each shard that there is.
+const backlog_per_shard = 4
+
+pub data Inputs { old_source: Source, new_source: Source }
+pub data Totals { shards: List<Tally>, old_records: Size, new_records: Size }
+
+pub type Trouble = bad_input(BadInput) | unreadable(io.Error)
+
+// What came of reading a block. There's a batch for each shard.
+pub type Outcome = encoded(rows: Size, batches: List<Batch>) | end_of_input | trouble(Trouble)
+
+// `block` is how many blocks of that side come before this one. `spare` has batches to reuse.
+pub data Reading { side: Side, block: Size, source: Source, spare: List<Batch> }
+pub data Counting { shard: Size, tally: Tally, batches: List<Batch> }
+pub type Job = read_block(Reading) | count(Counting) | stop
+
+// One input. `waiting` has a place for each block that's been started and isn't with the shards.
+type Lane {
+  source: Source?,  // none while a core has it, or after its last block
+  waiting: Deque<Outcome?> = Deque(),
+  blocks: Size = 0,
+  rows: Size = 0,
+  records: Size = 0,
+  has_ended: Bool = false,
+}
+
+type Shard { tally: Tally?, backlog: List<Batch> = [] }
+
+pub type Schedule {
+  lanes: List<Lane>,  // indexed by Side
+  shards: List<Shard>,
+  spare: List<Batch> = [],
+  has_failed: Bool = false,
+  changed: tasks.Notify,
+}
+
+// `changed` is woken whenever a core that was given no job should ask again.
+pub fn Schedule.new(take inputs: Inputs, shard_count: Size, changed: tasks.Notify) -> Schedule {
+  Inputs { old_source, new_source } = take inputs
+  Schedule {
+    lanes: [Lane { source: old_source }, Lane { source: new_source }],
+    shards: List.filled_by(shard_count, _ => Shard { tally: Tally.new() }),
+    changed,
+  }
+}
+
+// A core prefers the shard with its own number, which may still be in its cache.
+pub fn Schedule.next_job(edit self, core: Size) -> Job? {
+  if @has_failed or @is_finished() { return :stop }
+  @start_counting(core) else @start_reading() else @start_counting(try @busiest_shard())
+}
+
+fn Schedule.is_finished(self) -> Bool {
+  @lanes.all(lane => lane.has_ended) and @shards.all(shard => shard.backlog.is_empty())
+}
+
+fn Schedule.busiest_shard(self) -> Size? {
+  @shards.find_max_by(shard => if shard.tally is none { 0 } else { shard.backlog.size })
+}
+
+fn Schedule.start_counting(edit self, index: Size) -> Job? {
+  edit shard = @shards[index]
+  if shard.backlog.is_empty() { return none }
+  tally = try shard.tally.take()
+  :count(Counting { shard: index, tally, batches: shard.backlog.take() })
+}
+
+// Blocks pile up in the lane that's ahead, so the other one is tried first.
+fn Schedule.start_reading(edit self) -> Job? {
+  if @shards.any(shard => shard.backlog.size >= backlog_per_shard * @shards.size) { return none }
+  due = try @side_due()
+  is_ahead = @lanes[Int(due)].waiting.size > @lanes[Int(due.other())].waiting.size
+  first = if is_ahead { due.other() } else { due }
+  @start_block(first) else @start_block(first.other())
+}
+
+fn Schedule.start_block(edit self, side: Side) -> Job? {
+  edit lane = @lanes[Int(side)]
+  if lane.waiting.size > 2 * @shards.size { return none }
+  source = try lane.source.take()
+  block = lane.blocks + lane.waiting.size
+  lane.waiting.push_back(none)
+  spare = @spare.split_off(max(@spare.size - @shards.size, 0))
+  :read_block(Reading { side, block, source, spare })
+}
+
+// Returns the side whose block has to be counted next, or none if both have ended.
+fn Schedule.side_due(self) -> Side? {
+  (olds, news) = (@lanes[Int(Side.old_file)], @lanes[Int(Side.new_file)])
+  if olds.has_ended and news.has_ended { return none }
+  is_old_due = news.has_ended or (not olds.has_ended and olds.rows <= news.rows)
+  if is_old_due { :old_file } else { :new_file }
+}
+
+// Lets another core read the next block while this one encodes.
+pub fn Schedule.return_source(edit self, side: Side, take source: Source) {
+  @lanes[Int(side)].source = source
+  @changed.wake_all()
+}
+
+// Passes on to the shards each block whose turn has come. It returns the trouble if such a block
+// had any, so which of several flaws gets reported doesn't depend on timing.
+pub fn Schedule.deliver(edit self, side: Side, block: Size, take outcome: Outcome) -> Trouble? {
+  edit own = @lanes[Int(side)]
+  own.waiting[block - own.blocks] = outcome
+  @changed.wake_all()
+
+  while not @has_failed and @side_due() is some(due) {
+    edit lane = @lanes[Int(due)]
+    if lane.waiting.is_empty() or lane.waiting[0] is none { break }
+    ready = lane.waiting.pop_front() else panic("the lane isn't empty")
+    lane.blocks += 1
+    match take ready else panic("the block has been delivered") {
+      :encoded(rows, batches) => {
+        lane.rows += rows
+        lane.records += batches.sum(batch => batch.size())
+        for index, batch in take batches { @shards[index].backlog.push(batch) }
+      }
+      :end_of_input => lane.has_ended = true
+      :trouble(trouble) => {
+        @has_failed = true
+        return trouble
+      }
+    }
+  }
+
+  none
+}
+
+pub fn Schedule.return_shard(edit self, take done: Counting) {
+  Counting { shard, tally, batches } = take done
+  @shards[shard].tally = tally
+  @spare.append(batches)
+  @changed.wake_all()
+}
+
+// Call this once every core has stopped.
+pub fn Schedule.take_totals(edit self) -> Totals {
+  var shards = List<Tally>()
+  for edit shard in @shards {
+    shards.push(shard.tally.take() else panic("every job has ended"))
+  }
+
+  Totals {
+    shards,
+    old_records: @lanes[Int(Side.old_file)].records,
+    new_records: @lanes[Int(Side.new_file)].records,
+  }
+}
