@@ -5,7 +5,7 @@ import io
 import tasks
 import ./delimited { Dialect }
 import ./hashing
-import ./schedule { Inputs, Outcome, Reading, Schedule, Totals, Trouble }
+import ./schedule { Encoded, Inputs, Outcome, Reading, Schedule, Totals, Trouble }
 import ./schema { Schema }
 import ./source { BadInput, Block }
 import ./tally { Batch, Side }
@@ -18,9 +18,10 @@ pub fn run(take inputs: Inputs, format: Format, schema: Schema, core_count: Size
   changed = tasks.Notify.new()
   with Jobs = Schedule.new(inputs, core_count, changed) {
     cores.each(core_count, core => {
+      var block = Block.new()
       while changed.wait_for_item(() => Jobs.next_job(core)) is :ok(job) {
         match take job {
-          :read_block(reading) => read_block(reading, format, schema, core_count)
+          :read_block(reading) => read_block(reading, format, schema, core_count, edit block)
           :count(counting) => count(counting)
           :stop => break
         }
@@ -36,16 +37,22 @@ fn count(take job: schedule.Counting) {
   Jobs.return_shard(job)
 }
 
-fn read_block(take job: Reading, format: Format, schema: Schema, shard_count: Size) {
-  (side, block) = (job.side, job.block)
-  outcome = read_and_encode(job, format, schema, shard_count) catch e {
+fn read_block(
+  take job: Reading,
+  format: Format,
+  schema: Schema,
+  shard_count: Size,
+  edit block: Block,
+) {
+  (side, number) = (job.side, job.block)
+  outcome = read_and_encode(job, format, schema, shard_count, edit block) catch e {
     Outcome.trouble(match e {
       BadInput(bad) => Trouble.bad_input(bad)
       io.Error(failure) => Trouble.unreadable(failure)
     })
   }
 
-  match Jobs.deliver(side, block, outcome) else return {
+  match Jobs.deliver(side, number, outcome) else return {
     :bad_input(bad) => fail bad
     :unreadable(failure) => fail failure
   }
@@ -56,16 +63,19 @@ fn read_and_encode(
   format: Format,
   schema: Schema,
   shard_count: Size,
+  edit block: Block,
 ) -> Outcome {
-  var source = take job.source, batches = take job.spare
-  block = source.next_block() else return :end_of_input
-  file = copy source.name
-  Jobs.return_source(job.side, source)
+  var input = take job.source, batches = take job.spare
+  if not input.next_block(edit block) { return :end_of_input }
+  file = copy input.name
+  Jobs.return_source(job.side, input)
 
   batches.grow_to(shard_count, Batch.new())
   for edit batch in batches { batch.reset(job.side) }
-  encode(block, file, job.side, format, schema, edit batches)
-  :encoded(block.rows, batches)
+  extent = source.check(file, block.all_read(), format.dialect)
+  block_format = Format { ..format, has_header: format.has_header and job.block == 0 }
+  encode(block, file, job.side, block_format, schema, edit batches)
+  :encoded(Encoded { rows: extent.rows, lines: extent.next_line - 1, batches })
 }
 
 fn encode(
@@ -78,7 +88,7 @@ fn encode(
 ) {
   layout = schema.layout(side)
   var key = List<u8>(), scratch = List<u8>()
-  delimited.each_row(block.text, format.dialect, block.first_line, row => {
+  delimited.each_row(block.rows(), format.dialect, 1, row => {
     if format.has_header and row.line == 1 { return }
     if row.width() != layout.width {
       if row.is_blank() { return }

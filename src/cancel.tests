@@ -12,8 +12,8 @@ fn save(name: Str, lines: [Text]) { io.save("./{name}", lines.join("\n")) }
 // the line of each leftover.
 fn cancel_files(core_count: Size) -> List<(Int, Int)> {
   inputs = Inputs {
-    old_source: Source.new("a", io.reader("a"), Dialect {}, 64),
-    new_source: Source.new("b", io.reader("b"), Dialect {}, 64),
+    old_source: Source.open("a", "a", Dialect {}, 64),
+    new_source: Source.open("b", "b", Dialect {}, 64),
   }
 
   totals = run(inputs, headless, Schema.new(["1"], ["1"], Rules {}), core_count)
@@ -27,6 +27,12 @@ test "copies cancel across blocks, after the shorter file has ended" {
   save("a", ids.repeat(3))
   save("b", ids.reversed().repeat(2))
   expect cancel_files(each(1, 3)).map(leftover => leftover.0) == List.filled(200, 1)
+}
+
+test "lines are counted across blocks, and inside quotes" {
+  save("a", List.filled_by(100, id => "\"{id}\n\""))
+  save("b", [])
+  expect cancel_files(2) == List.filled_by(100, id => (1, 1 + 2 * id))
 }
 
 test "however the cores take turns, the leftovers and their lines are those of one core" {

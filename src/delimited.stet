@@ -68,6 +68,31 @@ fn following(mask: u64, edit carry: Bool) -> u64 {
   shifted
 }
 
+// Returns where the last whole row ends, in text that begins at the start of a row. It doesn't look
+// for flaws, and the answer means nothing if there is one.
+pub simd fn size_of_whole_rows(text: [u8], dialect: Dialect) -> Size {
+  if not dialect.has_quoting { return (text.find_last('\n') else -1) + 1 }
+
+  var end = text.size, is_quoted = has_odd_quotes(text)
+  while text[..end].find_last('\n') is some(line_feed) {
+    is_quoted = is_quoted != has_odd_quotes(text[line_feed..end])
+    if not is_quoted { return line_feed + 1 }
+    end = line_feed
+  }
+
+  0
+}
+
+inline fn has_odd_quotes(text: [u8]) -> Bool {
+  var parity = u64(0), at = 0
+  while at + window <= text.size {
+    parity ^= bitmask_x64(k => text[at + k] == '"')
+    at += window
+  }
+
+  (parity.count_ones() + text[at..].count(byte => byte == '"')) % 2 == 1
+}
+
 // The whole rows at the start of some text: their size in bytes, how many there are, and the number
 // of the line after them.
 pub data Extent { size: Size, rows: Size, next_line: Size }

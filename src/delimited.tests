@@ -7,6 +7,7 @@ fn read_rows(text: [u8], dialect: Dialect = Dialect {}) -> List<(Int, List<Text>
     rows.push((row.line, row.values().map(value => value.utf8_lossy())))
   })
 
+  expect size_of_whole_rows(text, dialect) == extent.size
   expect extent.rows == rows.size
   expect extent.next_line == 1 + text[..extent.size].count(byte => byte == '\n')
   if extent.size < text.size {

@@ -23,7 +23,7 @@ const exit_different: u8 = 1
 const exit_trouble: u8 = 2
 
 fn open(file: cli.FileOrDash, format: Format) -> Source {
-  Source.new(file.text(), io.reader_or_stdin(file.path()), format.dialect, block_bytes)
+  Source.open(file.text(), file.path(), format.dialect, block_bytes)
 }
 
 // Returns none only for an empty file that isn't meant to have a header.

@@ -17,8 +17,10 @@ pub data Totals { shards: List<Tally>, old_records: Size, new_records: Size }
 
 pub type Trouble = bad_input(BadInput) | unreadable(io.Error)
 
-// What came of reading a block. There's a batch for each shard.
-pub type Outcome = encoded(rows: Size, batches: List<Batch>) | end_of_input | trouble(Trouble)
+// A block's records, with a batch for each shard. Their lines count from the start of the block.
+pub data Encoded { rows: Size, lines: Size, batches: List<Batch> }
+
+pub type Outcome = encoded(Encoded) | end_of_input | trouble(Trouble)
 
 // `block` is how many blocks of that side come before this one. `spare` has batches to reuse.
 pub data Reading { side: Side, block: Size, source: Source, spare: List<Batch> }
@@ -31,6 +33,7 @@ type Lane {
   waiting: Deque<Outcome?> = Deque(),
   blocks: Size = 0,
   rows: Size = 0,
+  lines: Size = 0,
   records: Size = 0,
   has_ended: Bool = false,
 }
@@ -122,15 +125,19 @@ pub fn Schedule.deliver(edit self, side: Side, block: Size, take outcome: Outcom
     ready = lane.waiting.pop_front() else panic("the lane isn't empty")
     lane.blocks += 1
     match take ready else panic("the block has been delivered") {
-      :encoded(rows, batches) => {
-        lane.rows += rows
+      :encoded(encoded) => {
+        var batches = take encoded.batches
+        for edit batch in batches { batch.lines_before = lane.lines }
+        lane.rows += encoded.rows
+        lane.lines += encoded.lines
         lane.records += batches.sum(batch => batch.size())
         for index, batch in take batches { @shards[index].backlog.push(batch) }
       }
       :end_of_input => lane.has_ended = true
       :trouble(trouble) => {
         @has_failed = true
-        return trouble
+        :bad_input(bad) = trouble else return trouble
+        return :bad_input(BadInput { ..bad, line: lane.lines + bad.line })
       }
     }
   }

@@ -1,11 +1,12 @@
 import system { FakeDisk }
 import ./delimited { Dialect }
+import ./source { Block }
 
 with Fs, Disk, FileInfo, FileControl = FakeDisk.new()
 
 fn source_of(name: Str, lines: [Text]) -> Source {
   io.save("./{name}", lines.join("\n"))
-  Source.new(name, io.reader("./{name}"), Dialect {}, 64)
+  Source.open(name, "./{name}", Dialect {}, 64)
 }
 
 // Each row of the new file is far larger than one of the old.
@@ -23,10 +24,12 @@ fn uneven_schedule(shard_count: Size) -> Schedule {
 fn Schedule.step(edit self) -> Bool {
   match @next_job(0) else return false {
     :read_block(job) => {
-      var source = take job.source, outcome = Outcome.end_of_input
-      if source.next_block() is some(block) {
-        outcome = :encoded(block.rows, List.filled(@shards.size, Batch.new()))
-        @return_source(job.side, source)
+      var input = take job.source, outcome = Outcome.end_of_input, block = Block.new()
+      if input.next_block(edit block) {
+        rows = block.rows().count(byte => byte == '\n')
+        batches = List.filled(@shards.size, Batch.new())
+        outcome = :encoded(Encoded { rows, lines: rows, batches })
+        @return_source(job.side, input)
       }
 
       expect @deliver(job.side, job.block, outcome) is none

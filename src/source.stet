@@ -1,87 +1,127 @@
-// Cuts one input into blocks of whole rows.
+// Cuts one input into blocks of whole rows. Only one core at a time can do that, so it does as
+// little as it can, and leaves checking and counting the rows to whoever gets the block.
 import io
-import ./delimited { Dialect, Extent, Flaw }
+import ./delimited { Dialect, Flaw }
 
 const byte_order_mark = "\u{feff}"
 
+// As a block is read and encoded, `line` counts from the start of that block.
 pub data BadInput { file: Text, line: Size, problem: Text }
 
-pub data Block { text: List<u8>, first_line: Size, rows: Size }
+// A buffer that's used for one block after another. It starts with `size` bytes of whole rows, and
+// has been read up to `end`.
+pub type Block { buffer: List<u8> = [], size: Size = 0, end: Size = 0 }
+
+pub fn Block.new() -> Block { Block {} }
+
+pub fn Block.rows(self) -> [u8] { @buffer[..@size] }
+
+// The rows, and then what was read of the next one.
+pub fn Block.all_read(self) -> [u8] { @buffer[..@end] }
+
+// A regular file is read straight into a block, which saves a copy.
+type Input = stream(io.Reader) | regular(Regular)
+data Regular { file: io.File, at: Size, size: Size }
 
 pub type Source {
   pub readonly name: Text,
-  reader: io.Reader,
+  input: Input,
   dialect: Dialect,
   block_bytes: Size where it > 0,
-  next_line: Size = 1,
-  peeked: Block? = none,
 }
 
-pub fn Source.new(
-  name: Str,
-  take reader: io.Reader,
-  dialect: Dialect,
-  block_bytes: Size,
-) -> Source {
+// Without a path, it reads standard input.
+pub fn Source.open(name: Str, path: Path?, dialect: Dialect, block_bytes: Size) -> Source {
   require block_bytes > 0
 
+  var reader = io.reader_or_stdin(path)
   _ = reader.fill(byte_order_mark.size)
   if reader.buffered().starts_with(byte_order_mark) { reader.skip(byte_order_mark.size) }
-  Source { name, reader, dialect, block_bytes }
+
+  // Some files, such as those in /proc, have text though their size is zero.
+  input: Input = if path is some(named) and reader.size() is some(size) and size > block_bytes {
+    file = io.open(named)
+    :regular(Regular { at: reader.position(), size: file.size(), file })
+  } else {
+    :stream(reader)
+  }
+
+  Source { name, input, dialect, block_bytes }
 }
 
 // Returns the values of the next row without consuming it, or none at the end of the input.
 pub fn Source.peek_row(edit self) -> List<List<u8>>? {
-  block = try @next_block()
+  var block = Block.new()
+  if not @peek_block(edit block) { return none }
+  _ = check(@name, block.all_read(), @dialect)
+
   var values: List<List<u8>>? = none
-  delimited.each_row(block.text, @dialect, block.first_line, row => {
+  delimited.each_row(block.rows(), @dialect, 1, row => {
     if values is none { values = row.values() }
   })
 
-  @peeked = block
   values
 }
 
-// Where a block ends depends only on the input's bytes, and not on how a pipe delivers them. That
-// keeps the report the same from run to run.
-pub fn Source.next_block(edit self) -> Block? {
-  if @peeked is not none { return @peeked.take() }
-
-  var wanted = @block_bytes
-  while @reader.fill(wanted) >= wanted {
-    extent = @measure(@reader.buffered()[..wanted])
-    if extent.size > 0 {
-      text = copy @reader.buffered()[..extent.size]
-      @reader.skip(extent.size)
-      return @advance(text, extent)
-    }
-
-    wanted *= 2
+// Returns false at the end of the input. Where a block ends depends only on the input's bytes, and
+// not on how a pipe delivers them. That keeps the report the same from run to run.
+pub fn Source.next_block(edit self, edit block: Block) -> Bool {
+  if not @peek_block(edit block) { return false }
+  match edit @input {
+    :stream(reader) => reader.skip(min(block.size, reader.buffered().size))
+    :regular(regular) => regular.at = min(regular.at + block.size, regular.size)
   }
 
-  @last_block()
+  true
 }
 
-// Takes the rest of the input, whose last row needn't have a line ending.
-fn Source.last_block(edit self) -> Block? {
-  var text = copy @reader.buffered()
-  if text.is_empty() { return none }
-  @reader.skip(text.size)
-  if not text.ends_with("\n") { text.push('\n') }
+fn Source.peek_block(edit self, edit block: Block) -> Bool {
+  var wanted = @block_bytes
+  loop {
+    @fill(edit block, wanted)
+    if block.end == 0 { return false }
 
-  extent = @measure(text)
-  if extent.size < text.size { fail @bad_input(extent.next_line, :unclosed_quote) }
-  @advance(text, extent)
+    // The last row needn't have a line ending.
+    is_last = block.end < wanted
+    if is_last and not block.all_read().ends_with("\n") {
+      block.buffer.grow_to(block.end + 1, 0)
+      block.buffer[block.end] = '\n'
+      block.end += 1
+    }
+
+    block.size = delimited.size_of_whole_rows(block.all_read(), @dialect)
+    is_whole = if is_last { block.size == block.end } else { block.size > 0 }
+    if is_whole { return true }
+
+    // A stray quote would make the rest of the input look like one row.
+    extent = check(@name, block.all_read(), @dialect)
+    if is_last { fail bad_input(@name, extent.next_line, :unclosed_quote) }
+    wanted *= 2
+  }
 }
 
-fn Source.measure(self, text: [u8]) -> Extent {
-  delimited.measure(text, @dialect, @next_line) catch e { fail @bad_input(e.line, e.flaw) }
+// Reads `wanted` bytes without consuming them, or fewer if the input ends.
+fn Source.fill(edit self, edit block: Block, wanted: Size) {
+  match edit @input {
+    :stream(reader) => {
+      block.end = min(reader.fill(wanted), wanted)
+      block.buffer.grow_to(block.end, 0)
+      block.buffer[..block.end].copy_from(reader.buffered()[..block.end])
+    }
+    :regular(regular) => {
+      block.end = min(regular.size - regular.at, wanted)
+      block.buffer.grow_to(block.end, 0)
+      has_shrunk = regular.file.read_at(regular.at, edit block.buffer[..block.end]) < block.end
+      if has_shrunk { fail regular.file.error(:busy) }
+    }
+  }
 }
 
-fn Source.bad_input(self, line: Size, flaw: Flaw) -> BadInput {
-  BadInput { file: @name, line, problem: flaw.message }
+// Fails at the first flaw in some text from a file, which has to begin at the start of a row.
+pub fn check(file: Str, text: [u8], dialect: Dialect) -> delimited.Extent {
+  delimited.measure(text, dialect, 1) catch e { fail bad_input(file, e.line, e.flaw) }
 }
 
-fn Source.advance(edit self, take text: List<u8>, extent: Extent) -> Block {
-  Block { text, first_line: replace(edit @next_line, extent.next_line), rows: extent.rows }
+fn bad_input(file: Str, line: Size, flaw: Flaw) -> BadInput {
+  BadInput { file, line, problem: flaw.message }
 }

@@ -21,7 +21,7 @@ pub fn Side.other(self) -> Side {
 }
 
 // The records of one block that belong to one shard. Their keys are stored one after another.
-pub type Batch { side: Side, keys: List<u8>, records: List<Record> }
+pub type Batch { side: Side, pub lines_before: Size = 0, keys: List<u8>, records: List<Record> }
 data Record { key_end: Size, hash: u64, line: Size }
 
 pub fn Batch.new() -> Batch { Batch { side: :old_file, keys: [], records: [] } }
@@ -89,7 +89,8 @@ pub fn Tally.add_batch(edit self, batch: Batch) {
     }
 
     if records.get(index + lookahead) is some(later) { @prefetch_entry(later.hash) }
-    @add(batch.side, batch.keys[start..record.key_end], record.hash, record.line)
+    line = batch.lines_before + record.line
+    @add(batch.side, batch.keys[start..record.key_end], record.hash, line)
     start = record.key_end
   }
 }
