@@ -1,22 +1,43 @@
-// A key is a record's compared values, each after its size as a varint. The sizes keep the values
-// apart whatever bytes they hold, so two keys are equal exactly when all their values are.
-import leb128
+// A key is a record's compared values, each followed by a terminator that no value contains. So two
+// keys are equal exactly when all their values are, and a run of a row's fields becomes part of a
+// key just by replacing its delimiters.
 
-pub inline fn append(edit key: List<u8>, value: [u8]) {
-  leb128.put(edit key, u64(value.size))
-  key.extend(value)
+pub const terminator: u8 = 0
+
+// In a value, a terminator or an escape is written as an escape and then that byte plus two.
+pub const escape: u8 = 1
+
+pub fn append(edit key: List<u8>, value: [u8]) {
+  if value.all(byte => byte > escape) {
+    key.extend(value)
+  } else {
+    for byte in value {
+      if byte > escape { key.push(byte) } else { key.extend([escape, byte + 2]) }
+    }
+  }
+
+  key.push(terminator)
 }
 
-// Returns the value whose size is at `at`, and moves `at` past it.
+// Returns the value that starts at `at`, still escaped, and moves `at` past it.
 pub inline fn next_value(key: [u8], edit at: Int) -> [u8] {
-  size = Int(leb128.read(key, edit at) else panic("a key has a value for each field"))
-  at += size
-  key[at - size..at]
+  size = key[at..].find(terminator) else panic("a key has a value for each field")
+  at += size + 1
+  key[at - size - 1..at - 1]
 }
 
-pub fn values(key: [u8]) -> List<[u8]> {
-  var found = List<[u8]>(), at = 0
-  while at < key.size { found.push(next_value(key, edit at)) }
+pub fn values(key: [u8]) -> List<List<u8>> {
+  var found = List<List<u8>>(), value = List<u8>(), is_escaped = false
+  for byte in key {
+    if byte == terminator {
+      found.push(value.take())
+    } else if byte != escape {
+      value.push(if is_escaped { byte - 2 } else { byte })
+    }
+
+    is_escaped = byte == escape
+  }
+
   found
 }
 
@@ -33,8 +54,8 @@ pub fn agree_without(first: [u8], second: [u8], field: Size) -> Bool {
 }
 
 test "a key gives back its values" (given: List<List<u8>>) {
-  all = given + [List.filled(each(0, 127, 128), u8(1))]
+  all = given + [List.filled(each(0, 127, 128), u8(1)), [0, 1, 2, 3, 1, 0]]
   var key = List<u8>()
   for value in all { append(edit key, value) }
-  expect values(key).map(value => copy value) == all
+  expect values(key) == all
 }

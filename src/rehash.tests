@@ -2,7 +2,7 @@ table Value | text: Str {
   empty     | ""
   short     | "a"
   long      | "aa"
-  like_size | "\u{1}"
+  like_end  | "\u{0}"
 }
 
 fn key_of(texts: [Str]) -> List<u8> {
