@@ -4,7 +4,7 @@ import cores
 import io
 import tasks
 import ./delimited { Dialect }
-import ./hashing
+import ./encode { Encoder }
 import ./schedule { Encoded, Inputs, Outcome, Reading, Schedule, Totals, Trouble }
 import ./schema { Schema }
 import ./source { BadInput, Block }
@@ -15,13 +15,18 @@ pub data Format { dialect: Dialect, has_header: Bool }
 locked port Jobs = Schedule { next_job, return_source, deliver, return_shard, take_totals }
 
 pub fn run(take inputs: Inputs, format: Format, schema: Schema, core_count: Size) -> Totals {
+  encoders = Side.all.map(side => {
+    name = if side is :old_file { inputs.old_source.name } else { inputs.new_source.name }
+    Encoder.new(name, format.dialect, schema.layout(side), schema.normalizations)
+  })
+
   changed = tasks.Notify.new()
   with Jobs = Schedule.new(inputs, core_count, changed) {
     cores.each(core_count, core => {
-      var block = Block.new()
+      var worker = Worker { format, shard_count: core_count, encoders, block: Block.new() }
       while changed.wait_for_item(() => Jobs.next_job(core)) is :ok(job) {
         match take job {
-          :read_block(reading) => read_block(reading, format, schema, core_count, edit block)
+          :read_block(reading) => worker.read_block(reading)
           :count(counting) => count(counting)
           :stop => break
         }
@@ -37,15 +42,12 @@ fn count(take job: schedule.Counting) {
   Jobs.return_shard(job)
 }
 
-fn read_block(
-  take job: Reading,
-  format: Format,
-  schema: Schema,
-  shard_count: Size,
-  edit block: Block,
-) {
+// What one core keeps from block to block.
+type Worker { format: Format, shard_count: Size, encoders: List<Encoder>, block: Block }
+
+fn Worker.read_block(edit self, take job: Reading) {
   (side, number) = (job.side, job.block)
-  outcome = read_and_encode(job, format, schema, shard_count, edit block) catch e {
+  outcome = @read_and_encode(job) catch e {
     Outcome.trouble(match e {
       BadInput(bad) => Trouble.bad_input(bad)
       io.Error(failure) => Trouble.unreadable(failure)
@@ -58,50 +60,14 @@ fn read_block(
   }
 }
 
-fn read_and_encode(
-  take job: Reading,
-  format: Format,
-  schema: Schema,
-  shard_count: Size,
-  edit block: Block,
-) -> Outcome {
+fn Worker.read_and_encode(edit self, take job: Reading) -> Outcome {
   var input = take job.source, batches = take job.spare
-  if not input.next_block(edit block) { return :end_of_input }
-  file = copy input.name
+  if not input.next_block(edit @block) { return :end_of_input }
   Jobs.return_source(job.side, input)
 
-  batches.grow_to(shard_count, Batch.new())
+  batches.grow_to(@shard_count, Batch.new())
   for edit batch in batches { batch.reset(job.side) }
-  extent = source.check(file, block.all_read(), format.dialect)
-  block_format = Format { ..format, has_header: format.has_header and job.block == 0 }
-  encode(block, file, job.side, block_format, schema, edit batches)
-  :encoded(Encoded { rows: extent.rows, lines: extent.next_line - 1, batches })
-}
-
-fn encode(
-  block: Block,
-  file: Str,
-  side: Side,
-  format: Format,
-  schema: Schema,
-  edit batches: [Batch],
-) {
-  layout = schema.layout(side)
-  var key = List<u8>(), scratch = List<u8>()
-  delimited.each_row(block.rows(), format.dialect, 1, row => {
-    if format.has_header and row.line == 1 { return }
-    if row.width() != layout.width {
-      if row.is_blank() { return }
-      problem = "found {row.width().with_noun("field", "fields")}, but line 1 has {layout.width}"
-      fail BadInput { file, line: row.line, problem }
-    }
-
-    key.clear()
-    for field, rule in schema.normalizations {
-      row.with_value(layout.columns[field], value => rule.append(edit key, value, edit scratch))
-    }
-
-    hash = hashing.hash(key)
-    batches[Int(hash.mul_high(u64(batches.size)))].push(key, hash, row.line)
-  })
+  has_header = @format.has_header and job.block == 0
+  extent = @encoders[Int(job.side)].encode(@block, has_header, edit batches)
+  :encoded(Encoded { rows: extent.rows, lines: extent.lines, batches })
 }

@@ -1,10 +1,7 @@
-// Finds the rows and fields of CSV and similar text, 64 bytes at a time.
-//
-// There are two passes. `measure` checks the quoting and finds where the last whole row ends, so
-// that a stream can be cut into blocks. `each_row` then splits a block's rows, on any core.
-import masks { bitmask_x64, clear_first_set_bit, first_set_bit }
+// Checks the quoting of CSV and similar text and finds where its rows end, 64 bytes at a time.
+import masks { bitmask_x64, first_set_bit }
 
-const window = 64
+pub const window = 64
 
 pub type Delimiter = u8 where 0 < it < 128 and it != '"' and it != '\r' and it != '\n'
 
@@ -30,7 +27,7 @@ data Marks {
 }
 
 // Sets each bit that has an odd number of set bits at or below it.
-fn running_parity(bits: u64) -> u64 {
+pub inline fn running_parity(bits: u64) -> u64 {
   var parity = bits
   for step in 0..6 { parity ^= parity <<% (1 << step) }
   parity
@@ -141,55 +138,7 @@ pub simd fn measure(text: [u8], dialect: Dialect, first_line: Size) -> Extent {
   extent
 }
 
-// `starts` has the offset in `text` of each field, and then where one more field would start.
-pub type Row { text: [u8], starts: [Size], has_quoting: Bool, pub readonly line: Size }
-
-pub fn Row.width(self) -> Int { @starts.size - 1 }
-
-pub fn Row.is_blank(self) -> Bool { @width() == 1 and @starts[1] == @starts[0] + 1 }
-
-// Passes a field's value to `use`, without its quoting.
-pub inline fn Row.with_value(self, column: Size, use: fn([u8])) {
-  field = @text[@starts[column]..@starts[column + 1] - 1]
-  if not @has_quoting or field.is_empty() or field[0] != '"' {
-    use(field)
-    return
-  }
-
-  inside = field[1..field.size - 1]
-  if inside.has('"') { use(inside.replace(`""`, `"`)) } else { use(inside) }
-}
-
-pub fn Row.values(self) -> List<List<u8>> {
-  var values = List<List<u8>>()
-  for column in 0..@width() { @with_value(column, value => values.push(value)) }
-  values
-}
-
-// `text` has to be whole rows that `measure` has accepted.
-pub simd fn each_row<E>(text: [u8], dialect: Dialect, first_line: Size, visit: fn(Row) fails E) {
-  var starts: List<Size> = [0], row_line = first_line, line = first_line, is_quoted = false
-  for at in 0..text.size by window {
-    marks = mark(text[at..], dialect, is_quoted)
-    is_quoted = has_top_bit(marks.quoted)
-
-    var field_ends = marks.field_ends
-    while field_ends != 0 {
-      bit = first_set_bit(field_ends)
-      field_ends = clear_first_set_bit(field_ends)
-      end = at + bit
-      if text[end] != '\n' {
-        starts.push(end + 1)
-        continue
-      }
-
-      starts.push(if end > 0 and text[end - 1] == '\r' { end } else { end + 1 })
-      visit(Row { text, starts, has_quoting: dialect.has_quoting, line: row_line })
-      starts.clear()
-      starts.push(end + 1)
-      row_line = line + (marks.line_feeds & low_bits(bit + 1)).count_ones()
-    }
-
-    line += marks.line_feeds.count_ones()
-  }
+// Undoes the doubling of quotes inside a quoted field.
+pub fn Dialect.undouble(self, value: [u8]) -> List<u8> {
+  if @has_quoting { value.replace(`""`, `"`) } else { value }
 }

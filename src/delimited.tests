@@ -1,11 +1,26 @@
 import csv
+import ./tile { Flawed, Tile }
 
+// Checks the text, and splits it in tiles of about two windows.
 fn read_rows(text: [u8], dialect: Dialect = Dialect {}) -> List<(Int, List<Text>)> {
-  extent = measure(text, dialect, 1)
-  var rows = List<(Int, List<Text>)>()
-  each_row(text[..extent.size], dialect, 1, row => {
-    rows.push((row.line, row.values().map(value => value.utf8_lossy())))
-  })
+  var tile = Tile.new(), rows = List<(Int, List<Text>)>(), at = 0
+  extent = measure(text, dialect, 1) catch e {
+    expect tile.split(text, dialect, text.size) fails Flawed {}
+    fail e
+  }
+
+  while at < extent.size {
+    tile.split(text[at..extent.size], dialect, 100) catch _ { panic("measure found no flaw") }
+    var first = 0
+    while first < tile.found.fields {
+      width = tile.width_at(text[at..], first)
+      line = 1 + text[..at + tile.starts[first]].count(byte => byte == '\n')
+      rows.push((line, List.filled_by(width, k => tile.value(first + k, dialect).utf8_lossy())))
+      first += width
+    }
+
+    at += tile.found.size
+  }
 
   expect size_of_whole_rows(text, dialect) == extent.size
   expect extent.rows == rows.size

@@ -1,22 +1,18 @@
 // A key is a record's compared values, each followed by a terminator that no value contains. So two
 // keys are equal exactly when all their values are, and a run of a row's fields becomes part of a
-// key just by replacing its delimiters.
+// key just by replacing its delimiters. For the same reason, quotes that were doubled stay doubled.
 
 pub const terminator: u8 = 0
 
 // In a value, a terminator or an escape is written as an escape and then that byte plus two.
 pub const escape: u8 = 1
 
-pub fn append(edit key: List<u8>, value: [u8]) {
-  if value.all(byte => byte > escape) {
-    key.extend(value)
-  } else {
-    for byte in value {
-      if byte > escape { key.push(byte) } else { key.extend([escape, byte + 2]) }
-    }
+// Replaces `out` with the value as it goes in a key.
+pub fn escape_value(value: [u8], edit out: List<u8>) {
+  out.clear()
+  for byte in value {
+    if byte > escape { out.push(byte) } else { out.extend([escape, byte + 2]) }
   }
-
-  key.push(terminator)
 }
 
 // Returns the value that starts at `at`, still escaped, and moves `at` past it.
@@ -55,7 +51,12 @@ pub fn agree_without(first: [u8], second: [u8], field: Size) -> Bool {
 
 test "a key gives back its values" (given: List<List<u8>>) {
   all = given + [List.filled(each(0, 127, 128), u8(1)), [0, 1, 2, 3, 1, 0]]
-  var key = List<u8>()
-  for value in all { append(edit key, value) }
+  var key = List<u8>(), escaped = List<u8>()
+  for value in all {
+    escape_value(value, edit escaped)
+    key.extend(escaped)
+    key.push(terminator)
+  }
+
   expect values(key) == all
 }

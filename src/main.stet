@@ -60,6 +60,7 @@ fn compare(given: Options) -> u8 {
   explanation = explain.run(leftovers, fields.names.size)
   outcome = Report {
     names: fields.names,
+    dialect: format.dialect,
     old_records,
     new_records,
     leftovers,

@@ -1,6 +1,5 @@
 // Rewrites a value so that the spellings which the user calls equal become the same bytes.
 import unicode
-import ./key
 import ./numeral
 
 // What's done to one field's values. `places` applies only if `is_number` is set.
@@ -11,25 +10,16 @@ pub data Normalization {
   places: Size? = none,
 }
 
-// Appends the normalized value to a key. `scratch` saves an allocation for each value.
-pub inline fn Normalization.append(self, edit out: List<u8>, value: [u8], edit scratch: List<u8>) {
-  if @trims or @ignores_case or @is_number {
-    @append_changed(edit out, value, edit scratch)
-  } else {
-    key.append(edit out, value)
-  }
-}
-
-fn Normalization.append_changed(self, edit out: List<u8>, value: [u8], edit scratch: List<u8>) {
+// Replaces `out` with the normalized value.
+pub fn Normalization.apply(self, value: [u8], edit out: List<u8>) {
   trimmed = if @trims { value.trim() } else { value }
   if @is_number and numeral.parse(trimmed) is some(number) {
-    number.spell(edit scratch, @places)
-    key.append(edit out, scratch)
+    number.spell(edit out, @places)
   } else if @ignores_case {
-    fold_case(trimmed, edit scratch)
-    key.append(edit out, scratch)
+    fold_case(trimmed, edit out)
   } else {
-    key.append(edit out, trimmed)
+    out.clear()
+    out.extend(trimmed)
   }
 }
 

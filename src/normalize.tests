@@ -1,8 +1,8 @@
 fn Normalization.agree(self, first: [u8], second: [u8]) -> Bool {
-  var first_key = List<u8>(), second_key = List<u8>(), scratch = List<u8>()
-  @append(edit first_key, first, edit scratch)
-  @append(edit second_key, second, edit scratch)
-  first_key == second_key
+  var first_form = List<u8>(), second_form = List<u8>()
+  @apply(first, edit first_form)
+  @apply(second, edit second_form)
+  first_form == second_form
 }
 
 test "each normalization forgives its own kind of difference, and no other" {

@@ -1,4 +1,5 @@
 // Gives each decimal number one spelling. It works on the digits, so it's exact at any length.
+import masks { bitmask_x64, first_set_bit }
 
 // A numeral is an optional sign and at least one digit, with at most one point among the digits.
 pub type Numeral {
@@ -61,4 +62,26 @@ fn increment(edit digits: List<u8>, first_digit: Size) {
   }
 
   digits.insert(first_digit, '1')
+}
+
+// Most numerals are spelled just by dropping zeros from the end. If the first `size` bytes are such
+// a numeral, this returns how many of them to keep.
+pub inline fn spelled_prefix(bytes: [u8; 64], size: Size, places: Size?) -> Size? {
+  if size >= 64 { return none }
+  inside = (u64(1) << size) - 1
+  digits = bitmask_x64(k => (bytes[k] -% '0') < 10) & inside
+  zeros = bitmask_x64(k => bytes[k] == '0')
+  points = bitmask_x64(k => bytes[k] == '.') & inside
+  minus = bitmask_x64(k => bytes[k] == '-') & 1
+  first_digit = minus + 1
+  kept = (((digits & ~zeros) | (points -% 1)) & inside).bit_width()
+
+  faults = (inside ^ digits ^ points ^ minus)  // other characters
+    | (points & (points -% 1))               // a second point
+    | (first_digit & ~digits)                // no whole part
+    | (first_digit & zeros & (digits >> 1))  // a leading zero
+    | (minus & u64((digits & ~zeros) == 0))  // negative zero
+  if faults != 0 { return none }
+  if places is some(most) and kept - first_set_bit(points) - 1 > most { return none }
+  kept
 }

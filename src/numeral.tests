@@ -34,3 +34,20 @@ test "spelling and rounding agree with integer arithmetic" {
     }
   }
 }
+
+test "a numeral is only shortened if that gives its spelling" {
+  (size, places) = (each(0..=5), each(none, 0, 1))
+  for number in 0..5.pow(size) {
+    var bytes = [u8('0'); 64]
+    for at in 0..size { bytes[at] = "-.05x"[number / 5.pow(at) % 5] }
+    kept = spelled_prefix(bytes, size, places) else continue
+    expect spelling(bytes[..size].utf8_lossy(), places) == bytes[..kept].utf8_lossy()
+  }
+}
+
+test "ordinary amounts are shortened, and not spelled out" {
+  text = each("0.0000", "-0.50", "100", "12.3400", "-7.")
+  var bytes = [u8(0); 64]
+  bytes[..text.size].copy_from(text)
+  expect spelled_prefix(bytes, text.size, 2) is not none
+}

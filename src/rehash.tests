@@ -2,12 +2,12 @@ table Value | text: Str {
   empty     | ""
   short     | "a"
   long      | "aa"
-  like_end  | "\u{0}"
+  escaped   | "\u{1}\u{2}"
 }
 
 fn key_of(texts: [Str]) -> List<u8> {
   var bytes = List<u8>()
-  for text in texts { key.append(edit bytes, text) }
+  for text in texts { bytes.extend("{text}\u{0}") }
   bytes
 }
 

@@ -2,6 +2,7 @@
 import error
 import system
 import unicode
+import ./delimited { Dialect }
 import ./explain { Blame, Explanation }
 import ./key
 import ./pairing { NearMatch }
@@ -9,6 +10,7 @@ import ./tally { Leftover, Leftovers, Side }
 
 pub data Report {
   names: [Text],
+  dialect: Dialect,
   old_records: Size,
   new_records: Size,
   leftovers: Leftovers,
@@ -76,9 +78,7 @@ fn Report.add_near_matches(self, edit out: Text, blame: Blame) {
 fn Report.add_near_match(self, edit out: Text, near: NearMatch) {
   (from, to) = (@leftovers.in_old[near.old_index], @leftovers.in_new[near.new_index])
   out.add("  old line {from.line}, new line {to.line}{times(near.pairs)}: ")
-  out.add(
-    "{quoted(key.values(from.key)[near.field])} -> {quoted(key.values(to.key)[near.field])}\n"
-  )
+  out.add("{quoted(@values(from)[near.field])} -> {quoted(@values(to)[near.field])}\n")
   out.add("    {@fields(from, omitted: near.field)}\n")
 }
 
@@ -114,11 +114,15 @@ fn times(count: Size) -> Text {
 
 fn Report.fields(self, leftover: Leftover, omitted: Size? = none) -> Text {
   var shown = List<Text>()
-  for field, value in key.values(leftover.key) {
+  for field, value in @values(leftover) {
     if field != omitted { shown.push("{@name(field)}={quoted(value)}") }
   }
 
   shown.join(" ")
+}
+
+fn Report.values(self, leftover: Leftover) -> List<List<u8>> {
+  key.values(leftover.key).map(value => @dialect.undouble(value))
 }
 
 fn Report.name(self, field: Size) -> Text { error.printable(@names[field], system.no_limit) }

@@ -2,6 +2,7 @@
 // little as it can, and leaves checking and counting the rows to whoever gets the block.
 import io
 import ./delimited { Dialect, Flaw }
+import ./tile { Tile }
 
 const byte_order_mark = "\u{feff}"
 
@@ -55,12 +56,9 @@ pub fn Source.peek_row(edit self) -> List<List<u8>>? {
   if not @peek_block(edit block) { return none }
   _ = check(@name, block.all_read(), @dialect)
 
-  var values: List<List<u8>>? = none
-  delimited.each_row(block.rows(), @dialect, 1, row => {
-    if values is none { values = row.values() }
-  })
-
-  values
+  var tile = Tile.new()
+  tile.split(block.rows(), @dialect, delimited.window) catch _ { panic("the block has no flaw") }
+  List.filled_by(tile.width_at(block.rows(), 0), index => tile.value(index, @dialect))
 }
 
 // Returns false at the end of the input. Where a block ends depends only on the input's bytes, and

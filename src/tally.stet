@@ -4,7 +4,9 @@
 // The slots are one flat array with linear probing. A deletion shifts later slots back, so there
 // are no tombstones to slow down a long run.
 import ./arena { Address, Arena, nowhere }
+import ./padded
 
+const growth_bytes = 4096
 const initial_slots = 16
 const slot_bytes = 16
 
@@ -20,23 +22,41 @@ pub fn Side.other(self) -> Side {
   if self is :old_file { :new_file } else { :old_file }
 }
 
-// The records of one block that belong to one shard. Their keys are stored one after another.
-pub type Batch { side: Side, pub lines_before: Size = 0, keys: List<u8>, records: List<Record> }
+// The records of one block that belong to one shard. Their keys are stored one after another, in a
+// padded buffer.
+pub type Batch {
+  side: Side = :old_file,
+  pub lines_before: Size = 0,
+  keys: List<u8> = [],
+  keys_size: Size = 0,
+  records: List<Record> = [],
+}
+
 data Record { key_end: Size, hash: u64, line: Size }
 
-pub fn Batch.new() -> Batch { Batch { side: :old_file, keys: [], records: [] } }
+pub fn Batch.new() -> Batch { Batch {} }
 
 pub fn Batch.size(self) -> Size { @records.size }
 
+// Returns a record's key and its line.
+pub fn Batch.get(self, index: Size) -> ([u8], Size) {
+  start = if index == 0 { 0 } else { @records[index - 1].key_end }
+  (@keys[start..@records[index].key_end], @lines_before + @records[index].line)
+}
+
 pub fn Batch.reset(edit self, side: Side) {
   @side = side
-  @keys.clear()
+  @keys_size = 0
   @records.clear()
 }
 
-pub fn Batch.push(edit self, key: [u8], hash: u64, line: Size) {
-  @keys.extend(key)
-  @records.push(Record { key_end: @keys.size, hash, line })
+// Adds the key that's at `start` in a padded buffer.
+pub inline fn Batch.push(edit self, keys: [u8], start: Size, size: Size, hash: u64, line: Size) {
+  key_end = @keys_size + size
+  if key_end + padded.padding > @keys.size { @keys.grow_to(key_end + growth_bytes, 0) }
+  padded.copy_over(keys, start, size, edit @keys, @keys_size)
+  @keys_size = key_end
+  @records.push(Record { key_end, hash, line })
 }
 
 // A key that one side has more copies of than the other. `line` is where one of them is.

@@ -1,0 +1,82 @@
+// Hashes, copies and compares short runs of bytes in whole vectors, with no branch on their size.
+// That reads past the end of a run, so each has to be followed by `padding` bytes of its buffer.
+
+pub const padding = 128
+pub const vector = 64
+
+// These are digits of pi. Any constants with well-mixed bits would do.
+const salts: [u64; 16] = [
+  0x243f_6a88_85a3_08d3, 0x1319_8a2e_0370_7344, 0xa409_3822_299f_31d0, 0x082e_fa98_ec4e_6c89,
+  0x4528_21e6_38d0_1377, 0xbe54_66cf_34e9_0c6c, 0xc0ac_29b7_c97c_50dd, 0x3f84_d5b5_b547_0917,
+  0x9216_d5d9_8979_fb1b, 0xd131_0ba6_98df_b5ac, 0x2ffd_72db_d01a_dfb7, 0xb8e1_afed_6a26_7e96,
+  0xba7c_9045_f12c_7f99, 0x24a1_9947_b391_6cf7, 0x0801_f2e2_858e_fc16, 0x6369_20d8_7157_4e69,
+]
+
+const mixer: u64 = 0x9e37_79b9_7f4a_7c15
+
+// The `padding` bytes that start n before the middle are a mask for the first n.
+const first_bytes: [u8; 2 * padding] = make_first_bytes()
+
+fn make_first_bytes() -> [u8; 2 * padding] {
+  var bytes = [u8(0); 2 * padding]
+  bytes[..padding].fill(0xff)
+  bytes
+}
+
+pub inline fn load(buffer: [u8], at: Size) -> [u8; vector] {
+  part = buffer[at..at + vector]
+  var bytes = [u8(0); vector]
+  for k in 0..vector { bytes[k] = part[k] }
+  bytes
+}
+
+fn fold(first: u64, second: u64) -> u64 { (first *% second) ^ first.mul_high(second) }
+
+// A hash only proposes matches, so a collision costs time and can't change an answer. It takes no
+// account of zeros at the end, which is harmless for runs with equally many terminators.
+pub inline fn hash(buffer: [u8], at: Size, size: Size, seed: u64 = 0) -> u64 {
+  var state = seed, start = at, rest = size
+  while rest > padding {
+    state = fold(state ^ digest(buffer[start..start + padding], padding), mixer)
+    start += padding
+    rest -= padding
+  }
+
+  fold(fold(state ^ digest(buffer[start..start + padding], rest), mixer), salts[0])
+}
+
+// This is the inner step of XXH3, on the first `size` bytes.
+inline fn digest(bytes: [u8], size: Size) -> u64 {
+  require bytes.size == padding, size <= padding
+
+  mask = first_bytes[padding - size..2 * padding - size]
+  var sums = [u64(0); 8]
+  for half in 0..2 {
+    for k in 0..8 {
+      lane = 8 * half + k
+      word = bytes.load_le64(8 * lane) & mask.load_le64(8 * lane)
+      salted = word ^ salts[lane]
+      sums[k] = sums[k] +% word +% (salted & 0xffff_ffff) *% (salted >> 32)
+    }
+  }
+
+  var sum = u64(0)
+  for k in 0..8 { sum = sum +% sums[k] }
+  sum
+}
+
+// This may overwrite the padding after the copy.
+pub inline fn copy_over(source: [u8], from: Size, size: Size, edit target: [u8], to: Size) {
+  if size > padding {
+    target[to..to + size].copy_from(source[from..from + size])
+    return
+  }
+
+  bytes = source[from..from + padding]
+  edit copied = target[to..to + padding]
+  for half in 0..2 {
+    var row = [u8(0); vector]
+    for k in 0..vector { row[k] = bytes[half * vector + k] }
+    for k in 0..vector { copied[half * vector + k] = row[k] }
+  }
+}
