@@ -8,7 +8,7 @@ import ./encode { Encoder }
 import ./schedule { Encoded, Inputs, Outcome, Reading, Schedule, Totals, Trouble }
 import ./schema { Schema }
 import ./source { BadInput, Block }
-import ./tally { Batch, Side }
+import ./batch { Batch, Side }
 
 pub data Format { dialect: Dialect, has_header: Bool }
 

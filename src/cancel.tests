@@ -1,6 +1,7 @@
 import system { FakeDisk }
 import ./schema { Rules }
 import ./source { Source }
+import ./tally
 
 with Fs, Disk, FileInfo, FileControl = FakeDisk.new()
 

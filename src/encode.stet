@@ -12,7 +12,7 @@ import ./numeral
 import ./padded { vector }
 import ./schema { Layout }
 import ./source { BadInput, Block }
-import ./tally { Batch }
+import ./batch { Batch }
 import ./tile { Flawed, Tile }
 
 const tile_bytes = 8 * 1024
@@ -378,7 +378,7 @@ simd fn deal_keys(
 
   var start = 0
   for index, end in key_ends {
-    shard = Int(hashes[index].mul_high(u64(batches.size)))
+    shard = (Int(hashes[index] & 0xffff) * batches.size) >> 16  // A slot has no use for these bits.
     batches[shard].push(keys, start, end - start, hashes[index], first_line + rows[index].line)
     start = end
   }

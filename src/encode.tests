@@ -15,9 +15,9 @@ fn encoded(text: Str, dialect: Dialect, layout: Layout, rules: [Normalization]) 
   expect input.next_block(edit block)
   extent = encoder.encode(block, false, edit batches)
   expect extent.lines == text.count("\n")
-  List.filled_by(batches[0].size(), index => {
-    (bytes, line) = batches[0].get(index)
-    Record { line, values: key.values(bytes).map(value => dialect.undouble(value)) }
+  batches[0].records.map(record => {
+    bytes = batches[0].keys[record.key_start..record.key_start + record.key_size]
+    Record { line: record.line, values: key.values(bytes).map(value => dialect.undouble(value)) }
   })
 }
 

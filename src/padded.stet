@@ -1,5 +1,6 @@
 // Hashes, copies and compares short runs of bytes in whole vectors, with no branch on their size.
 // That reads past the end of a run, so each has to be followed by `padding` bytes of its buffer.
+import masks { bitmask_x64, first_set_bit }
 
 pub const padding = 128
 pub const vector = 64
@@ -42,7 +43,7 @@ pub inline fn hash(buffer: [u8], at: Size, size: Size, seed: u64 = 0) -> u64 {
     rest -= padding
   }
 
-  fold(fold(state ^ digest(buffer[start..start + padding], rest), mixer), salts[0])
+  fold(fold(state ^ digest(buffer[start..start + padding], rest), mixer), mixer)
 }
 
 // This is the inner step of XXH3, on the first `size` bytes.
@@ -79,4 +80,68 @@ pub inline fn copy_over(source: [u8], from: Size, size: Size, edit target: [u8],
     for k in 0..vector { row[k] = bytes[half * vector + k] }
     for k in 0..vector { copied[half * vector + k] = row[k] }
   }
+}
+
+// This reads and writes only the bytes of the run.
+pub inline fn copy_exactly(source: [u8], from: Size, size: Size, edit target: [u8], to: Size) {
+  bytes = source[from..from + size]
+  edit copied = target[to..to + size]
+  if size < 32 or size > 128 {
+    copied.copy_from(bytes)
+    return
+  }
+
+  for at in [0, min(32, size - 32), min(64, size - 32), size - 32] {
+    var row = [u8(0); 32]
+    for k in 0..32 { row[k] = bytes[at + k] }
+    for k in 0..32 { copied[at + k] = row[k] }
+  }
+}
+
+// This reads past the runs only if they're shorter than a vector.
+pub inline fn are_equal(
+  first: [u8],
+  first_at: Size,
+  second: [u8],
+  second_at: Size,
+  size: Size,
+) -> Bool {
+  if size > 2 * vector {
+    return first[first_at..first_at + size] == second[second_at..second_at + size]
+  }
+
+  last = max(size - vector, 0)
+  different = differences(first, first_at, second, second_at)
+    | differences(first, first_at + last, second, second_at + last)
+  first_set_bit(different) >= min(size, vector)
+}
+
+inline fn differences(first: [u8], first_at: Size, second: [u8], second_at: Size) -> u64 {
+  (left, right) = (load(first, first_at), load(second, second_at))
+  bitmask_x64(k => left[k] != right[k])
+}
+
+test "the seed and every byte change the hash, and the padding doesn't" {
+  var hashes = List<u64>()
+  for size in [1, 2, 63, 64, 65, 127, 128, 129, 256, 257] {
+    same = List.filled(size + padding, u8('a'))
+    hashes.extend([hash(same, 0, size), hash(same, 0, size, seed: 1)])
+    expect hash(concat(["b", same[..size], [u8(0xff); padding]]), 1, size) == hash(same, 0, size)
+    for changed in 0..size {
+      hashes.push(hash(List.filled_by(same.size, at => 'a' + u8(at == changed)), 0, size))
+    }
+  }
+
+  expect Set.of(hashes).size == hashes.size
+}
+
+test "consecutive numbers spread evenly over a table" {
+  (width, shift) = (each(1, 12, 40, 140), each(0, 10, 26, 58))
+  var buckets = [0; 64]
+  for id in 0..6400 {
+    digits = id.zero_pad(width)
+    buckets[Int((hash(concat([digits, [u8(0); padding]]), 0, digits.size) >> shift) & 63)] += 1
+  }
+
+  expect buckets.all(count => 60 <= count <= 140)
 }

@@ -6,7 +6,8 @@ import ./delimited { Dialect }
 import ./explain { Blame, Explanation }
 import ./key
 import ./pairing { NearMatch }
-import ./tally { Leftover, Leftovers, Side }
+import ./tally { Leftover, Leftovers }
+import ./batch { Side }
 
 pub data Report {
   names: [Text],

@@ -7,7 +7,8 @@
 import io
 import tasks
 import ./source { BadInput, Source }
-import ./tally { Batch, Side, Tally }
+import ./tally { Tally }
+import ./batch { Batch, Side }
 
 // Reading pauses while a shard has this many batches to count, for each shard that there is.
 const backlog_per_shard = 4

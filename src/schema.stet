@@ -1,6 +1,6 @@
 // Decides which fields are compared, and which column of each file holds each of them.
 import ./normalize { Normalization }
-import ./tally { Side }
+import ./batch { Side }
 
 // In a normalization rule, this stands for every field.
 const every_field = "*"

@@ -1,63 +1,19 @@
 // The signed-count hash table. An old record adds one to its key's count and a new record subtracts
 // one. An entry is deleted as soon as its count is zero, so the table holds only what's unmatched.
 //
-// The slots are one flat array with linear probing. A deletion shifts later slots back, so there
-// are no tombstones to slow down a long run.
-import ./arena { Address, Arena, nowhere }
-import ./padded
+// The slots are one flat array, which is probed linearly, a cache line's bucket at a time. Deleting
+// from a full bucket shifts a later slot back, so there are no tombstones to slow down a long run.
+import hint
+import masks { clear_first_set_bit, first_set_bit }
+import ./arena { Address, Arena, Entry }
+import ./batch { Batch, Record }
 
-const growth_bytes = 4096
-const initial_slots = 16
-const slot_bytes = 16
+const bucket_size = 8
+const max_load = 5  // for each bucket
 
-// How many records ahead memory is prefetched.
+// A batch is added in groups of this many records, while the next two groups' memory is loading.
+const group_size = 64
 const lookahead = 16
-
-pub table Side | sign: Int | label: Str {
-  old_file     | 1         | "old"
-  new_file     | -1        | "new"
-}
-
-pub fn Side.other(self) -> Side {
-  if self is :old_file { :new_file } else { :old_file }
-}
-
-// The records of one block that belong to one shard. Their keys are stored one after another, in a
-// padded buffer.
-pub type Batch {
-  side: Side = :old_file,
-  pub lines_before: Size = 0,
-  keys: List<u8> = [],
-  keys_size: Size = 0,
-  records: List<Record> = [],
-}
-
-data Record { key_end: Size, hash: u64, line: Size }
-
-pub fn Batch.new() -> Batch { Batch {} }
-
-pub fn Batch.size(self) -> Size { @records.size }
-
-// Returns a record's key and its line.
-pub fn Batch.get(self, index: Size) -> ([u8], Size) {
-  start = if index == 0 { 0 } else { @records[index - 1].key_end }
-  (@keys[start..@records[index].key_end], @lines_before + @records[index].line)
-}
-
-pub fn Batch.reset(edit self, side: Side) {
-  @side = side
-  @keys_size = 0
-  @records.clear()
-}
-
-// Adds the key that's at `start` in a padded buffer.
-pub inline fn Batch.push(edit self, keys: [u8], start: Size, size: Size, hash: u64, line: Size) {
-  key_end = @keys_size + size
-  if key_end + padded.padding > @keys.size { @keys.grow_to(key_end + growth_bytes, 0) }
-  padded.copy_over(keys, start, size, edit @keys, @keys_size)
-  @keys_size = key_end
-  @records.push(Record { key_end, hash, line })
-}
 
 // A key that one side has more copies of than the other. `line` is where one of them is.
 pub data Leftover { key: [u8], copies: Size, line: Size }
@@ -72,120 +28,281 @@ pub data Leftovers { in_old: List<Leftover>, in_new: List<Leftover> }
 
 pub fn Leftovers.is_empty(self) -> Bool { @in_old.is_empty() and @in_new.is_empty() }
 
-data Slot { hash: u64 = 0, entry: Address = nowhere }
+// An empty slot is zero. Any other has an entry's address under the table's `address_mask`, and as
+// much of its key's hash as fits above that, which is called its tag.
+type Bucket = [u64; bucket_size]
+type AddressMask = u64 where it < 1 << 53
+type Shift = Int where 0 <= it < 64
 
-pub type Tally { slots: List<Slot>, entries: Arena, size: Size = 0 }
-
-pub fn Tally.new() -> Tally {
-  Tally { slots: List.filled(initial_slots, Slot {}), entries: Arena.new() }
+// There is always a power of two of buckets, and the top bits of a tag choose among them.
+pub type Tally {
+  buckets: List<Bucket> = List.filled(2, [u64(0); bucket_size]),
+  shift: Shift = 63,
+  address_mask: AddressMask = 0xffff,
+  entries: Arena = Arena.new(),
+  size: Int = 0,
 }
 
-// Returns the slot where the search for a hash begins. There is always a power of two of them.
-fn home(slots: [Slot], hash: u64) -> Int { Int(hash & u64(slots.size - 1)) }
+pub fn Tally.new() -> Tally { Tally {} }
 
-fn following(slots: [Slot], index: Size) -> Int { (index + 1) & (slots.size - 1) }
+// Returns the bucket where the search for a hash begins, or the one that a slot belongs in.
+inline fn Tally.home(self, hash: u64) -> Int { Int.wrap((hash & ~@address_mask) >> @shift) }
 
-// Counts one record. Equal keys have to come with equal hashes, but different keys may share one.
-fn Tally.add(edit self, side: Side, key: [u8], hash: u64, line: Size) {
-  index = @find(key, hash)
-  entry = @slots[index].entry
-  if entry == nowhere {
-    @insert(index, side, key, hash, line)
-    return
+inline fn Tally.following(self, index: Int) -> Int { (index + 1) & (@buckets.size - 1) }
+
+inline fn Tally.address(self, slot: u64) -> Address { Address(slot & @address_mask) }
+
+inline fn slots_where(bucket: Bucket, is_wanted: fn(u64) -> Bool) -> u64 {
+  var found = u64(0)
+  for k in 0..bucket_size {
+    found |= if is_wanted(bucket[k]) { u64(1) << k } else { 0 }
   }
 
-  count = @entries.count(entry) + side.sign
-  if count == 0 { @delete(index) } else { @entries.set_count(entry, count) }
+  found
 }
 
-// A large table misses the cache twice for each record, at the slot and at its entry. To hide both,
-// the slot is prefetched well before the record is added, and the entry in between.
+inline fn empty_slots(bucket: Bucket) -> u64 { slots_where(bucket, slot => slot == 0) }
+
+// If the tag is zero, this includes the empty slots, whose entry matches no key.
+inline fn Tally.slots_tagged(self, bucket: Bucket, hash: u64) -> u64 {
+  slots_where(bucket, slot => (slot ^ hash) <= @address_mask)
+}
+
+// Counts records. Equal keys have to come with equal hashes, but different keys may share one.
+//
+// Whether a record will meet an entry is too random for a branch to predict, so in each group those
+// that seem to are added first. Equal keys always get the same guess, so they keep their order.
 pub fn Tally.add_batch(edit self, batch: Batch) {
-  records = batch.records
-  var start = 0
-  for index, record in records {
-    if records.get(index + 2 * lookahead) is some(later) {
-      @slots.prefetch(home(@slots, later.hash))
+  arena_end = @entries.end
+  for record in batch.records.first_items(group_size) { @buckets.prefetch(@home(record.hash)) }
+
+  var meeting = @look_ahead(batch, 0)
+  for start in 0..batch.size() by group_size {
+    group = batch.records[start..].first_items(group_size)
+    @reserve(group)
+    next_meeting = @look_ahead(batch, start + group.size)
+    var rest = meeting
+    while rest != 0 {
+      rest = @cancel_some(batch, group, rest)
+      @add_first(batch, group, edit rest)
     }
 
-    if records.get(index + lookahead) is some(later) { @prefetch_entry(later.hash) }
-    line = batch.lines_before + record.line
-    @add(batch.side, batch.keys[start..record.key_end], record.hash, line)
-    start = record.key_end
+    rest = ~meeting & (~u64(0) >> (group_size - group.size))
+    while rest != 0 {
+      rest = @insert_some(batch, group, rest)
+      @add_first(batch, group, edit rest)
+    }
+
+    meeting = next_meeting
   }
-}
-
-fn Tally.prefetch_entry(self, hash: u64) {
-  var index = home(@slots, hash)
-  while @slots[index].entry != nowhere and @slots[index].hash != hash {
-    index = following(@slots, index)
-  }
-
-  @entries.prefetch(@slots[index].entry)
-}
-
-// Returns the slot that has this key, or else the empty slot where it belongs.
-fn Tally.find(self, key: [u8], hash: u64) -> Size {
-  var index = home(@slots, hash)
-  loop {
-    slot = @slots[index]
-    if slot.entry == nowhere { return index }
-    if slot.hash == hash and @entries.key(slot.entry) == key { return index }
-    index = following(@slots, index)
-  }
-}
-
-fn Tally.insert(edit self, index: Size, side: Side, key: [u8], hash: u64, line: Size) {
-  arena_size = @entries.size()
-  @slots[index] = Slot { hash, entry: @entries.allocate(key, side.sign, line) }
-  @size += 1
-  if @size * 2 > @slots.size { @double_slots() }
 
   // Compacting visits every slot, so it waits until there's at least that much space to win back.
-  has_grown = @entries.size() > arena_size
-  if has_grown and @entries.is_mostly_free(@slots.size * slot_bytes) { @compact() }
+  has_grown = @entries.end > arena_end
+  if has_grown and @entries.is_mostly_free(@buckets.size * bucket_size) { @compact() }
 }
 
-fn Tally.delete(edit self, index: Size) {
-  @entries.free(@slots[index].entry)
-  @size -= 1
+// Returns a bit for each record of a group whose tag is in its home bucket. It starts to load the
+// group's keys and those records' entries, and the buckets of the group after.
+simd fn Tally.look_ahead(self, batch: Batch, start: Size) -> u64 {
+  hint.no_inline()
+  records = batch.records[start..]
+  var meeting = u64(0)
+  for index in 0..min(records.size, group_size) {
+    if records.get(index + group_size) is some(later) { @buckets.prefetch(@home(later.hash)) }
 
-  mask = @slots.size - 1
-  var gap = index, next = following(@slots, index)
-  while @slots[next].entry != nowhere {
-    // A slot may move back into the gap, unless that would put it before its home.
-    distance_from_home = (next - home(@slots, @slots[next].hash)) & mask
-    if distance_from_home >= ((next - gap) & mask) {
-      @slots[gap] = @slots[next]
-      gap = next
+    record = records[index]
+    home = @home(record.hash)
+    tagged = @slots_tagged(@buckets[home], record.hash)
+    is_met = u64(tagged != 0)
+    slot = @buckets[home][first_set_bit(tagged) & (bucket_size - 1)] & (0 -% is_met)
+    @entries.prefetch(@address(slot), record.key_size)
+    @buckets.prefetch(home + Int(empty_slots(@buckets[home]) == 0))
+    batch.keys.prefetch(record.key_start)
+    batch.keys.prefetch(record.key_start + 64)
+    meeting |= is_met << index
+  }
+
+  meeting
+}
+
+// This and `insert_some` take the records that have a bit in `chosen`, for as long as each is the
+// usual case. They return the bits that are left.
+simd fn Tally.cancel_some(edit self, batch: Batch, group: [Record], chosen: u64) -> u64 {
+  hint.no_inline()
+  var rest = chosen
+  while rest != 0 {
+    record = group[first_set_bit(rest)]
+    index = @home(record.hash)
+    lane = first_set_bit(@slots_tagged(@buckets[index], record.hash))
+    if lane >= bucket_size { break }
+    was_full = empty_slots(@buckets[index]) == 0
+    at = @address(@buckets[index][lane])
+    if not @entries.free_if_equal(
+      at,
+      batch.keys,
+      record.key_start,
+      record.key_size,
+      -batch.side.sign,
+    ) {
+      break
     }
 
-    next = following(@slots, next)
+    @buckets[index][lane] = 0
+    @size -= 1
+    if was_full { @close_gap(index, lane) }
+    rest = clear_first_set_bit(rest)
   }
 
-  @slots[gap] = Slot {}
+  rest
 }
 
-fn Tally.double_slots(edit self) {
-  var slots = List.filled(@slots.size * 2, Slot {})
-  for slot in @slots {
-    if slot.entry == nowhere { continue }
-    var index = home(slots, slot.hash)
-    while slots[index].entry != nowhere { index = following(slots, index) }
-    slots[index] = slot
+simd fn Tally.insert_some(edit self, batch: Batch, group: [Record], chosen: u64) -> u64 {
+  hint.no_inline()
+  var rest = chosen
+  while rest != 0 {
+    record = group[first_set_bit(rest)]
+    index = @home(record.hash)
+    lane = first_set_bit(empty_slots(@buckets[index]))
+    if lane >= bucket_size or @slots_tagged(@buckets[index], record.hash) != 0 { break }
+    at = @entries.allocate_narrow(batch.keys, new_entry(batch, record)) else break
+    @buckets[index][lane] = (record.hash & ~@address_mask) | u64(at)
+    @size += 1
+    rest = clear_first_set_bit(rest)
   }
 
-  @slots = slots
+  rest
+}
+
+inline fn new_entry(batch: Batch, record: Record) -> Entry {
+  Entry {
+    key_start: record.key_start,
+    key_size: record.key_size,
+    count: batch.side.sign,
+    line: batch.lines_before + record.line,
+  }
+}
+
+fn Tally.add_first(edit self, batch: Batch, group: [Record], edit chosen: u64) {
+  if chosen == 0 { return }
+  @add(batch, group[first_set_bit(chosen)])
+  chosen = clear_first_set_bit(chosen)
+}
+
+// Adds any record.
+simd fn Tally.add(edit self, batch: Batch, record: Record) {
+  hint.no_inline()
+  key = batch.keys[record.key_start..record.key_start + record.key_size]
+  var index = @home(record.hash)
+  loop {
+    var tagged = @slots_tagged(@buckets[index], record.hash)
+    empty = empty_slots(@buckets[index])
+    while tagged != 0 {
+      lane = first_set_bit(tagged)
+      tagged = clear_first_set_bit(tagged)
+      at = @address(@buckets[index][lane])
+      entry = @entries.entry(at)
+      if @entries.key(entry) != key { continue }
+
+      count = entry.count + batch.side.sign
+      if count == 0 {
+        @entries.free(at, entry)
+        @size -= 1
+        @buckets[index][lane] = 0
+        if empty == 0 { @close_gap(index, lane) }
+      } else if not @entries.set_count(at, count) {
+        @widen(index, lane, count)
+      }
+
+      return
+    }
+
+    if empty != 0 {
+      at = @entries.allocate(batch.keys, new_entry(batch, record))
+      @buckets[index][first_set_bit(empty)] = (record.hash & ~@address_mask) | u64(at)
+      @size += 1
+      return
+    }
+
+    index = @following(index)
+  }
+}
+
+// A search stops at the first bucket with an empty slot. So if a full bucket loses a slot, it has
+// to take one back from those that went past it, if there are any.
+simd fn Tally.close_gap(edit self, index: Int, lane: Int) {
+  hint.no_inline()
+  mask = u64(@buckets.size - 1)
+  var gap = index, gap_lane = lane, next = @following(index)
+  loop {
+    bucket = @buckets[next]
+    distance = u64.wrap(next - gap) & mask
+    empty = empty_slots(bucket)
+    movable = ~empty
+      & slots_where(bucket, slot => ((u64(next) -% u64.wrap(@home(slot))) & mask) >= distance)
+    if movable != 0 {
+      @buckets[gap][gap_lane] = replace(edit @buckets[next][first_set_bit(movable)], 0)
+      (gap, gap_lane) = (next, first_set_bit(movable))
+    }
+
+    if empty != 0 { return }
+    next = @following(next)
+  }
+}
+
+// Moves an entry whose count has outgrown its header.
+fn Tally.widen(edit self, index: Int, lane: Int, count: Int) {
+  slot = @buckets[index][lane]
+  entry = @entries.entry(@address(slot))
+  key = copy @entries.key(entry)
+  @entries.free(@address(slot), entry)
+  at = @entries.allocate(key, Entry { ..entry, key_start: 0, count })
+  @buckets[index][lane] = (slot & ~@address_mask) | u64(at)
+}
+
+// Makes sure that each of these records could have a slot, and an address that fits in one.
+fn Tally.reserve(edit self, group: [Record]) {
+  (first, last) = (group[0], group[group.size - 1])
+  end = @entries.end
+    + arena.most_words(group.size, last.key_start + last.key_size - first.key_start)
+  @entries.reserve(end)
+  var bucket_count = @buckets.size
+  while @size + group.size > max_load * bucket_count { bucket_count *= 2 }
+  if bucket_count > @buckets.size or u64(end) > @address_mask { @rebuild(bucket_count, end) }
+}
+
+// Leaves room in each slot for addresses several times as large as `end`.
+simd fn Tally.rebuild(edit self, bucket_count: Size, end: Size) {
+  old_mask = @address_mask
+  old_buckets = replace(edit @buckets, List.filled(bucket_count, [u64(0); bucket_size]))
+  @shift = 65 - bucket_count.bit_width()
+  @address_mask |= (u64(4) << end.bit_width()) - 1
+
+  var used = List.filled(bucket_count, u8(0))
+  for bucket in old_buckets {
+    var full = empty_slots(bucket) ^ 0xff
+    while full != 0 {
+      slot = bucket[first_set_bit(full)]
+      full = clear_first_set_bit(full)
+
+      var index = @home(slot)
+      while used[index] == bucket_size { index = @following(index) }
+      @buckets[index][Int(used[index])] = (slot & ~@address_mask) | (slot & old_mask)
+      used[index] += 1
+    }
+  }
 }
 
 // Moves the entries to a new arena. Without this, space would pile up on the free lists of sizes
 // that the input has stopped using.
 fn Tally.compact(edit self) {
   var packed = Arena.new()
-  for edit slot in @slots {
-    at = slot.entry
-    if at == nowhere { continue }
-    slot.entry = packed.allocate(@entries.key(at), @entries.count(at), @entries.line(at))
+  mask = @address_mask
+  for edit bucket in @buckets {
+    for edit slot in bucket {
+      if slot == 0 { continue }
+      at = packed.allocate(@entries.bytes, @entries.entry(Address(slot & mask)))
+      slot = (slot & ~mask) | u64(at)
+    }
   }
 
   @entries = packed
@@ -196,7 +313,13 @@ pub type Remainder { entries: Arena, addresses: List<Address> }
 
 // Frees the slots, so that the search for near matches can have their memory.
 pub fn Tally.finish(take self) -> Remainder {
-  addresses = @slots.filter_map(slot => if slot.entry == nowhere { none } else { slot.entry })
+  var addresses = List<Address>()
+  for bucket in @buckets {
+    for slot in bucket {
+      if slot != 0 { addresses.push(@address(slot)) }
+    }
+  }
+
   Remainder { entries: take @entries, addresses }
 }
 
@@ -205,11 +328,12 @@ pub fn leftovers(remainders: [Remainder]) -> Leftovers {
   for remainder in remainders {
     entries = remainder.entries
     for index, at in remainder.addresses {
-      if remainder.addresses.get(index + lookahead) is some(later) { entries.prefetch(later) }
+      if remainder.addresses.get(index + lookahead) is some(later) { entries.prefetch(later, 0) }
 
       // A count can't change its sign without being deleted, so the line is from the same side.
-      count = entries.count(at)
-      leftover = Leftover { key: entries.key(at), copies: count.abs(), line: entries.line(at) }
+      entry = entries.entry(at)
+      count = entry.count
+      leftover = Leftover { key: entries.key(entry), copies: count.abs(), line: entry.line }
       if count > 0 { in_old.push(leftover) } else { in_new.push(leftover) }
     }
   }

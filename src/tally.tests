@@ -1,13 +1,33 @@
 import random
+import ./batch { Side }
+import ./padded
 
-fn signed_counts(tally: Tally) -> Map<List<u8>, Int> {
+data Given { key: List<u8>, hash: u64, line: Size }
+
+fn Tally.add_all(edit self, side: Side, records: [Given]) {
+  var batch = Batch.new()
+  batch.reset(side)
+  for given in records {
+    buffer = given.key + List.filled(padded.padding, u8('p'))
+    batch.push(buffer, 0, given.key.size, given.hash, given.line)
+  }
+
+  @add_batch(batch)
+}
+
+fn Tally.add_one(edit self, side: Side, key: [u8], hash: u64, line: Size) {
+  @add_all(side, [Given { key, hash, line }])
+}
+
+// Returns each key's signed count and its line.
+fn contents(tally: Tally) -> Map<List<u8>, (Int, Int)> {
   remainders = [tally.finish()]
   left = leftovers(remainders)
-  var counts = Map<List<u8>, Int>()
-  for leftover in left.in_old { counts[leftover.key] = leftover.copies }
-  for leftover in left.in_new { counts[leftover.key] = -leftover.copies }
-  expect counts.size == left.in_old.size + left.in_new.size
-  counts
+  var found = Map<List<u8>, (Int, Int)>()
+  for leftover in left.in_old { found[leftover.key] = (leftover.copies, leftover.line) }
+  for leftover in left.in_new { found[leftover.key] = (-leftover.copies, leftover.line) }
+  expect found.size == left.in_old.size + left.in_new.size
+  found
 }
 
 test "three copies against two leave one, in any order" {
@@ -17,62 +37,94 @@ test "three copies against two leave one, in any order" {
   var tally = Tally.new()
   for line in 0..5 {
     side: Side = if line == first_new or line == second_new { :new_file } else { :old_file }
-    tally.add(side, "a", 7, line)
+    tally.add_one(side, "a", 7, line)
   }
 
-  remainders = [tally.finish()]
-  left = leftovers(remainders)
-  expect left.in_new.is_empty()
-  expect left.in_old.map(leftover => leftover.copies) == [1]
-  expect not [first_new, second_new].has(left.in_old[0].line)
+  [(count, line)] = contents(tally).values() else panic("one key is left")
+  expect count == 1 and not [first_new, second_new].has(line)
 }
 
-test "different keys with the same hash don't cancel" {
-  var tally = Tally.new()
-  tally.add(:old_file, "a", 7, 1)
-  tally.add(:new_file, "b", 7, 1)
-  expect signed_counts(tally) == Map.of_pairs([(copy "a".bytes, 1), (copy "b".bytes, -1)])
+test "keys with the same hash don't cancel if any one byte differs" {
+  size = each(1, 31, 32, 63, 64, 65, 127, 128, 129)
+  key = List.filled(size, u8('a'))
+  for changed in 0..size {
+    other = List.filled_by(size, at => if at == changed { u8('b') } else { 'a' })
+    var tally = Tally.new()
+    tally.add_one(:old_file, key, 7 << 40, 1)
+    tally.add_one(:new_file, other, 7 << 40, 1)
+    expect contents(tally) == Map.of_pairs([(key, (1, 1)), (other, (-1, 1))])
+  }
 }
 
-test "the table agrees with a map of counts, however much the hashes collide" (
+test "the table agrees with a map of counts and lines, however much the hashes collide" (
   seed: u32,
   spread: u8,
 ) {
-  var rng = random.new(seed), tally = Tally.new(), model = Map<List<u8>, Int>()
-  for line in 0..300 {
-    id = rng.below(60)
-    key = List.filled(id, u8('k'))
-    is_old = rng.chance(0.5)
+  var rng = random.new(seed), tally = Tally.new(), model = Map<List<u8>, (Int, Int)>(), line = 0
+  for _ in 0..12 {
+    side: Side = if rng.chance(0.5) { :old_file } else { :new_file }
+    var records = List<Given>()
+    for _ in 0..rng.below(150) {
+      id = rng.below(150)
+      key = List.filled(id + 1, u8(id))
+      line += 1
 
-    // These hashes crowd the last slots, so that runs of slots wrap around.
-    hash = ~u64(id % (Int(spread) + 1))
-    tally.add(if is_old { :old_file } else { :new_file }, key, hash, line)
-    model.get_or_insert(key, 0) += if is_old { 1 } else { -1 }
+      // These hashes crowd the last buckets, so that runs wrap around, and one tag is zero.
+      hash = 0 -% (u64(id % (Int(spread) + 1)) << (40 + seed % 17))
+      records.push(Given { key, hash, line })
+      edit counted = model.get_or_insert(key, (0, line))
+      counted.0 += side.sign
+      if counted.0 == 0 { model.swap_remove(key) }
+    }
+
+    tally.add_all(side, records)
   }
 
-  model.retain((_, count) => count != 0)
-  expect signed_counts(tally) == model
+  expect contents(tally) == model
   expect tally.size == model.size
+}
+
+test "a count, a line or a key may be too large for a narrow header" {
+  (key, line) = (List.filled(each(1, 4094, 4095), u8('k')), each(1, (1 << 40) - 1, 1 << 40))
+  side = each(Side.all)
+  var tally = Tally.new()
+  for copies in [2047, 1, 1] {
+    tally.add_all(side, List.filled(copies, Given { key, hash: 7, line }))
+  }
+
+  expect contents(tally) == Map.of_pairs([(key, (2049 * side.sign, line))])
+  tally.add_all(side.other(), List.filled(2050, Given { key, hash: 7, line: 5 }))
+  expect contents(tally) == Map.of_pairs([(key, (-side.sign, 5))])
+}
+
+test "slots make room for larger addresses, even if the table doesn't grow" {
+  keys = List.filled_by(4, id => List.filled(300_000, u8(id)))
+  var tally = Tally.new()
+  for id, key in keys { tally.add_one(:old_file, key, ~u64(id), id) }
+  for id, key in keys { tally.add_one(:new_file, key, ~u64(id), id) }
+  expect tally.buckets.size == 2 and contents(tally).is_empty()
 }
 
 test "canceled records give their space to later ones" {
   var tally = Tally.new()
   for id in 1000..3000 {
-    for side in Side.all { tally.add(side, "{id}", u64(id), id) }
+    for side in Side.all { tally.add_one(side, "{id}", u64(id) << 52, id) }
   }
 
-  expect tally.slots.size == initial_slots
-  expect tally.entries.size() == 40
+  expect tally.buckets.size == 2
+  expect tally.entries.end == 3
 }
 
 test "space is won back when no size of record comes twice" {
   var tally = Tally.new()
-  for line in 1..=2 { tally.add(:new_file, "kept", 3, line) }
+  for line in 1..=2 { tally.add_one(:new_file, "kept", 3, line) }
   for size in 8..6000 by 8 {
-    for side in Side.all { tally.add(side, List.filled(size, u8('x')), u64(size), size) }
-    expect tally.entries.size() <= 3 * size + 500
+    for side in Side.all {
+      tally.add_one(side, List.filled(size, u8('x')), u64(size), size)
+    }
+
+    expect 8 * tally.entries.end <= 3 * size + 500
   }
 
-  expect leftovers([tally.finish()])
-    == Leftovers { in_old: [], in_new: [Leftover { key: "kept", copies: 2, line: 1 }] }
+  expect contents(tally) == Map.of_pairs([(copy "kept".bytes, (-2, 1))])
 }

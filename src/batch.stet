@@ -1,0 +1,44 @@
+// Carries records from the core that encoded them to the shard of the table that counts them.
+import ./padded
+
+const growth_bytes = 4096
+
+pub table Side | sign: Int | label: Str {
+  old_file     | 1         | "old"
+  new_file     | -1        | "new"
+}
+
+pub fn Side.other(self) -> Side {
+  if self is :old_file { :new_file } else { :old_file }
+}
+
+// The records of one block that belong to one shard. Their keys are stored one after another, in a
+// padded buffer.
+pub type Batch {
+  pub readonly side: Side = :old_file,
+  pub lines_before: Size = 0,
+  pub readonly keys: List<u8> = [],
+  keys_size: Size = 0,
+  pub readonly records: List<Record> = [],
+}
+
+pub data Record { key_start: Size, key_size: Size, hash: u64, line: Size }
+
+pub fn Batch.new() -> Batch { Batch {} }
+
+pub fn Batch.size(self) -> Size { @records.size }
+
+pub fn Batch.reset(edit self, side: Side) {
+  @side = side
+  @keys_size = 0
+  @records.clear()
+}
+
+// Adds the key that's at `start` in a padded buffer.
+pub inline fn Batch.push(edit self, keys: [u8], start: Size, size: Size, hash: u64, line: Size) {
+  key_end = @keys_size + size
+  if key_end + padded.padding > @keys.size { @keys.grow_to(key_end + growth_bytes, 0) }
+  padded.copy_over(keys, start, size, edit @keys, @keys_size)
+  @records.push(Record { key_start: @keys_size, key_size: size, hash, line })
+  @keys_size = key_end
+}
