@@ -11,6 +11,7 @@ import ./padded
 
 const word = 8
 const cache_line = 64
+const region_bits = 19  // A region is 4 MB.
 
 // These describe a narrow header, from its lowest bit up.
 const size_bits = 12
@@ -29,7 +30,11 @@ pub const nowhere: Address = 0
 // `key_start` is an offset in the arena's bytes.
 pub data Entry { key_start: Size, key_size: Size, count: Int, line: Size }
 
+// The entries that start in one stretch of an arena. None has a line before `earliest_line`.
+pub data Region { first: Address = 1 << 53, earliest_line: Size = 1 << 56 }
+
 pub type Arena {
+  pub readonly regions: List<Region> = [],
   pub readonly bytes: List<u8>,
   pub readonly end: Address = 1,
   free_lists: [Address; 1 + (1 << size_bits) / word],  // indexed by a key's size in words
@@ -72,7 +77,20 @@ pub inline fn Arena.entry(self, at: Address) -> Entry {
   }
 }
 
-pub fn Arena.key(self, entry: Entry) -> [u8] {
+// Visits the entries whose counts aren't zero.
+pub inline fn Arena.each_in_region(self, index: Size, visit: fn(Address, Entry)) {
+  end = min(@end, (index + 1) << region_bits)
+  var at = @regions[index].first
+  while at < end {
+    // Each header says where the next is, so without this the loop would wait for every one.
+    for line in 32..35 { @bytes.prefetch(word * at + line * cache_line) }
+    entry = @entry(at)
+    if entry.count != 0 { visit(at, entry) }
+    at = words_for(entry.key_start + entry.key_size)
+  }
+}
+
+pub inline fn Arena.key(self, entry: Entry) -> [u8] {
   @bytes[entry.key_start..entry.key_start + entry.key_size]
 }
 
@@ -85,6 +103,12 @@ pub inline fn Arena.allocate(edit self, keys: [u8], entry: Entry) -> Address {
 // Makes room for the arena to grow as far as `end`.
 pub inline fn Arena.reserve(edit self, end: Address) {
   @bytes.grow_to(word * end + padded.padding, 0)
+  @regions.grow_to((end >> region_bits) + 1, Region {})
+}
+
+inline fn Arena.note_entry(edit self, at: Address, line: Size) {
+  edit region = @regions[at >> region_bits]
+  region = Region { first: min(region.first, at), earliest_line: min(region.earliest_line, line) }
 }
 
 // There has to be room already. This returns none if the entry needs a wide header.
@@ -106,6 +130,7 @@ pub inline fn Arena.allocate_narrow(edit self, keys: [u8], entry: Entry) -> Addr
 
   @bytes.store_le64(word * at, narrow_header(entry.key_size, entry.line, entry.count))
   padded.copy_exactly(keys, entry.key_start, entry.key_size, edit @bytes, word * (at + 1))
+  @note_entry(at, entry.line)
   at
 }
 
@@ -117,6 +142,7 @@ fn Arena.allocate_wide(edit self, keys: [u8], entry: Entry) -> Address {
   }
 
   padded.copy_exactly(keys, entry.key_start, entry.key_size, edit @bytes, word * (at + 4))
+  @note_entry(at, entry.line)
   at
 }
 

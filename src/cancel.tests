@@ -1,7 +1,8 @@
 import system { FakeDisk }
+import ./helpers
+import ./leftovers { Leftovers }
 import ./schema { Rules }
 import ./source { Source }
-import ./tally
 
 with Fs, Disk, FileInfo, FileControl = FakeDisk.new()
 
@@ -18,9 +19,7 @@ fn cancel_files(core_count: Size) -> List<(Int, Int)> {
   }
 
   totals = run(inputs, headless, Schema.new(["1"], ["1"], Rules {}), core_count)
-  remainders = totals.shards.map(shard => shard.finish())
-  left = tally.leftovers(remainders)
-  left.in_old.map(one => (one.copies, one.line)) + left.in_new.map(one => (-one.copies, one.line))
+  helpers.listed(Leftovers.new(totals.shards)).map(((_, count, line)) => (count, line))
 }
 
 test "copies cancel across blocks, after the shorter file has ended" {

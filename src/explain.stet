@@ -1,54 +1,116 @@
 // Works out which fields are responsible for the leftovers.
 import parallel
-import ./pairing { Candidates, Pairing }
-import ./rehash { Hashed, Hashes }
-import ./tally { Leftovers }
+import ./groups { Groups, end_of_group }
+import ./leftovers { Changes, Leftovers, Place, is_new }
+import ./pairing { Member }
+import ./rehash { Fields }
+import ./shortlist { Shortlist }
+
+// Only so many bins are paired at a time, to limit the memory that their changes take.
+const bins_per_wave = 64
+
+// Says that `pairs` copies of an old leftover go with as many copies of a new one.
+pub data Example { old_place: Place, new_place: Place, pairs: Size }
 
 // `pairs` is how many near matches the field was given. `alone` is how many it would have if no
 // other field took any, which is how many more records would match if it were ignored.
-pub data Blame { field: Size, pairs: Size, alone: Size }
+pub data Blame { field: Size, pairs: Size, alone: Size, examples: List<Example> }
 
-// `ranking` has the fields that could explain anything, with the most pairs first.
-pub data Explanation { ranking: List<Blame>, pairing: Pairing }
+// The groups that one field could pair, bin by bin.
+data Turn { field: Size, alone: Size, bins: List<Groups> }
 
-pub fn run(leftovers: Leftovers, field_count: Size) -> Explanation {
-  // Each leftover is used in at most one near match, and the rest are left as unexplained.
-  claim result.pairing.accounts_for(
-    leftovers.in_old.map(leftover => leftover.copies),
-    leftovers.in_new.map(leftover => leftover.copies),
-  )
-
-  old_copies = leftovers.in_old.map(leftover => leftover.copies)
-  new_copies = leftovers.in_new.map(leftover => leftover.copies)
-  var turns = candidates_by_field(leftovers, field_count)
-  alone = parallel.map(turns, candidates => pairing.count_alone(old_copies, new_copies, candidates))
+// Returns the fields that could explain anything, with the most pairs first. The copies that it
+// pairs are taken from the leftovers, so what's left there is unexplained.
+pub fn run(edit leftovers: Leftovers, field_count: Size, max_examples: Size) -> List<Blame> {
+  // Two records that differ in their only field have nothing in common.
+  if field_count < 2 { return [] }
 
   // The strongest field chooses first. Otherwise a field such as an id would take the blame
   // whenever one record's wrong amount happened to be another's right one.
-  turns.sort_by(candidates => -alone[candidates.field])
-  assigned = pairing.assign(old_copies, new_copies, turns)
-
-  var pairs = List.filled(field_count, 0)
-  for near in assigned.matches { pairs[near.field] += near.pairs }
-  ranking = turns
-    .map(turn => Blame { field: turn.field, pairs: pairs[turn.field], alone: alone[turn.field] })
-    .filter(blame => blame.alone > 0)
-    .sorted_by(blame => -blame.pairs)
-  Explanation { ranking, pairing: assigned }
+  var turns = find_turns(leftovers, field_count), ranking = List<Blame>()
+  turns.retain(turn => turn.alone > 0)
+  turns.sort_by(turn => (-turn.alone, turn.field))
+  for turn in take turns { ranking.push(take_turn(edit leftovers, turn, max_examples)) }
+  ranking.sorted_by(blame => -blame.pairs)
 }
 
-fn candidates_by_field(leftovers: Leftovers, field_count: Size) -> List<Candidates> {
-  // Two records that differ in their only field have nothing in common.
-  if field_count < 2 or leftovers.in_old.is_empty() or leftovers.in_new.is_empty() { return [] }
-
-  old_hashes = Hashes.new(leftovers.in_old, field_count)
-  new_hashes = Hashes.new(leftovers.in_new, field_count)
-  parallel.filled_by(
+fn find_turns(leftovers: Leftovers, field_count: Size) -> List<Turn> {
+  omissions = List.filled_by(field_count, field => Fields { first: field, end: field + 1 })
+  var turns = List<Turn>()
+  for field, hashes in take rehash.run(
+    leftovers,
+    leftovers.parts(),
+    leftovers.size,
     field_count,
-    field => rehash.candidates(
-      field,
-      Hashed { leftovers: leftovers.in_old, hashes: old_hashes.without(field) },
-      Hashed { leftovers: leftovers.in_new, hashes: new_hashes.without(field) },
-    ),
-  )
+    omissions,
+  ) {
+    bins = parallel.filled_by(
+      hashes.bin_count,
+      bin => groups.confirm(leftovers, hashes.runs(bin), field),
+    )
+    turns.push(Turn { field, alone: bins.sum(bin => bin.alone), bins })
+  }
+
+  turns
+}
+
+// A leftover is in at most one of a field's groups, so its bins can be paired side by side.
+fn take_turn(edit leftovers: Leftovers, turn: Turn, max_examples: Size) -> Blame {
+  var pairs = 0, examples = Shortlist<Example>.new(max_examples)
+  for wave in turn.bins.chunks(bins_per_wave) {
+    var changes = List<Changes>()
+    for paired in take parallel.map(wave, bin => pair_bin(leftovers, bin.members, max_examples)) {
+      pairs += paired.pairs
+      examples.merge(take paired.examples)
+      changes.push(take paired.changes)
+    }
+
+    leftovers.apply(changes)
+  }
+
+  Blame { field: turn.field, pairs, alone: turn.alone, examples: examples.items() }
+}
+
+data Paired { pairs: Size, examples: Shortlist<Example>, changes: Changes }
+
+// A group is named by the line of its first old leftover, and examples are in that order.
+fn pair_bin(leftovers: Leftovers, members: [Place], max_examples: Size) -> Paired {
+  var places = [List<Place>(), List<Place>()], sides = [List<Member>(), List<Member>()]
+  var lines = List<Size>(), start = 0
+  while start < members.size {
+    end = end_of_group(members, start)
+    for index in start..end {
+      leftovers.prefetch_after(members, index, 0)
+      side = Int(is_new(members[index]))
+      places[side].push(members[index])
+      sides[side].push(Member { group: lines.size, copies: leftovers.get(members[index]).copies })
+    }
+
+    lines.push(leftovers.get(members[start]).line)
+    start = end
+  }
+
+  assigned = pairing.assign(sides[0], sides[1])
+  var paired = Paired {
+    pairs: 0,
+    examples: Shortlist.new(max_examples),
+    changes: leftovers.no_changes(),
+  }
+
+  for near in assigned.matches {
+    (old_place, new_place) = (places[0][near.old_index], places[1][near.new_index])
+    line = lines[sides[0][near.old_index].group]
+    paired.examples.add(line, Example { old_place, new_place, pairs: near.pairs })
+    paired.pairs += near.pairs
+  }
+
+  for index, place in places[0] {
+    paired.changes.set_copies(place, assigned.old_unpaired[index])
+  }
+
+  for index, place in places[1] {
+    paired.changes.set_copies(place, assigned.new_unpaired[index])
+  }
+
+  paired
 }

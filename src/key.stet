@@ -1,6 +1,8 @@
 // A key is a record's compared values, each followed by a terminator that no value contains. So two
 // keys are equal exactly when all their values are, and a run of a row's fields becomes part of a
 // key just by replacing its delimiters. For the same reason, quotes that were doubled stay doubled.
+import masks { bitmask_x64, first_set_bit }
+import ./padded { padding, vector }
 
 pub const terminator: u8 = 0
 
@@ -13,13 +15,6 @@ pub fn escape_value(value: [u8], edit out: List<u8>) {
   for byte in value {
     if byte > escape { out.push(byte) } else { out.extend([escape, byte + 2]) }
   }
-}
-
-// Returns the value that starts at `at`, still escaped, and moves `at` past it.
-pub inline fn next_value(key: [u8], edit at: Int) -> [u8] {
-  size = key[at..].find(terminator) else panic("a key has a value for each field")
-  at += size + 1
-  key[at - size - 1..at - 1]
 }
 
 pub fn values(key: [u8]) -> List<List<u8>> {
@@ -37,16 +32,33 @@ pub fn values(key: [u8]) -> List<List<u8>> {
   found
 }
 
-// Says whether two keys have the same values, apart from any difference in `field`.
-pub fn agree_without(first: [u8], second: [u8], field: Size) -> Bool {
-  var start = 0
-  for _ in 0..field { _ = next_value(first, edit start) }
-  if not second.starts_with(first[..start]) { return false }
+// Says whether two keys have the same values, apart from any difference in `field`. Each comes with
+// its padding.
+pub inline fn agree_without(first: [u8], second: [u8], field: Size) -> Bool {
+  // This finds the field in the first key. As both have the same number of terminators, what's
+  // between the same beginning and the same ending in the second has to be one value.
+  (start, end) = locate_field(first, field)
+  rest = first.size - padding - end
+  second_end = second.size - padding - rest
+  second_end >= start
+    and padded.are_equal(first, 0, second, 0, start)
+    and padded.are_equal(first, end, second, second_end, rest)
+}
 
-  var first_end = start, second_end = start
-  _ = next_value(first, edit first_end)
-  _ = next_value(second, edit second_end)
-  first[first_end..] == second[second_end..]
+// Returns where a field's value starts, and where its terminator is.
+inline fn locate_field(padded_key: [u8], field: Size) -> (Size, Size) {
+  var start = 0, before = field, at = 0
+  loop {
+    bytes = padded.load(padded_key, at)
+    var ends = bitmask_x64(k => bytes[k] == terminator)
+    while ends != 0 {
+      end = at + first_set_bit(ends)
+      if before == 0 { return (start, end) }
+      (start, before, ends) = (end + 1, before - 1, masks.clear_first_set_bit(ends))
+    }
+
+    at += vector
+  }
 }
 
 test "a key gives back its values" (given: List<List<u8>>) {

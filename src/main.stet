@@ -6,13 +6,13 @@ import cores
 import io
 import system
 import ./cancel { Format }
-import ./explain
+import ./explain { Blame }
+import ./leftovers { Leftovers }
 import ./options { Options }
 import ./report { Report }
 import ./schedule { Inputs, Totals }
 import ./schema { Mismatch, Rules, Schema }
 import ./source { BadInput, Source }
-import ./tally { Remainder }
 
 // A block and its keys fit in a core's own cache.
 const block_bytes = 256 * 1024
@@ -54,22 +54,25 @@ fn compare(given: Options) -> u8 {
 
   fields = read_schema(edit inputs, format, given.rules())
   Totals { shards, old_records, new_records } = cancel.run(inputs, format, fields, cores.count())
-  var remainders = List<Remainder>()
-  for shard in take shards { remainders.push(shard.finish()) }
-  leftovers = tally.leftovers(remainders)
-  explanation = explain.run(leftovers, fields.names.size)
+  matched = shards.sum(shard => shard.matched)
+  var leftovers = Leftovers.new(shards), ranking = List<Blame>()
+  if matched < min(old_records, new_records) {
+    ranking = explain.run(edit leftovers, fields.names.size, given.examples)
+  }
+
   outcome = Report {
     names: fields.names,
     dialect: format.dialect,
     old_records,
     new_records,
+    matched,
     leftovers,
-    explanation,
+    ranking,
     max_examples: given.examples,
   }
 
   io.write_stdout(outcome.text())
-  if outcome.leftovers.is_empty() { exit_same } else { exit_different }
+  if leftovers.size == 0 { exit_same } else { exit_different }
 }
 
 fn main() -> u8 {

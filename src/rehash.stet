@@ -1,135 +1,205 @@
-// Finds the old and new leftovers that become equal when one field is omitted.
+// Finds the old and new leftovers whose hashes become equal when some fields are omitted.
+//
+// One pass over the keys deals their hashes into bins, and then each bin is searched by itself,
+// within one core's cache.
+import masks { bitmask_x64 }
 import parallel
-import ./hashing
 import ./key
-import ./pairing { Candidates, Member }
-import ./tally { Leftover }
+import ./leftovers { Leftovers, Part, Place, is_new }
+import ./padded { padding, vector }
+import ./tile
 
-const leftovers_per_part = 1000
-const lookahead = 16
+const leftovers_per_bin = 16 * 1024
+const max_bins = 1024
+const keys_per_step = 64
 
-// The hash of each of one side's leftovers with each field omitted. The leftovers are divided into
-// parts, and within a part, the hashes for one field are next to each other.
-pub type Hashes { field_count: Size where it > 0, parts: List<List<u32>> }
+// The fields from `first` up to `end`.
+pub data Fields { first: Size, end: Size }
 
-pub fn Hashes.new(leftovers: [Leftover], field_count: Size) -> Hashes {
-  parts =
-    parallel.map(leftovers.chunks(leftovers_per_part).list(), part => hash_part(part, field_count))
-  Hashes { field_count, parts }
+// One part's marks for one omission, in the order of their bins. Each bin has its old marks and
+// then its new ones. A mark is a place, under as much of its hash as fits.
+data Dealt { marks: List<u64>, starts: List<Size> }
+
+// The hashes of some leftovers, with one range of fields omitted.
+pub type Rehashed { pub readonly bin_count: Size, place_mask: u64, parts: List<Dealt> }
+
+// Rehashes `size` leftovers once for each omission. Each has to begin where the one before ends.
+pub fn run(
+  leftovers: Leftovers,
+  parts: [Part],
+  size: Size,
+  field_count: Size,
+  omissions: [Fields],
+) -> List<Rehashed> {
+  bin_count = min(1 << (size / leftovers_per_bin).bit_width(), max_bins)
+  place_mask = leftovers.place_mask()
+  dealt = parallel.map(parts, part => {
+    (places, hashes) = hash_part(leftovers, part, field_count, omissions)
+    hashes.map(some_hashes => deal(places, some_hashes, bin_count, place_mask))
+  })
+
+  var all = List.filled(omissions.size, Rehashed { bin_count, place_mask, parts: [] })
+  for part in take dealt {
+    for index, marks in take part { all[index].parts.push(marks) }
+  }
+
+  all
 }
 
-// A record's hash is the sum of its values' hashes, so omitting a field takes one subtraction, and
-// each record is read only once.
-fn hash_part(part: [Leftover], field_count: Size) -> List<u32> {
-  var hashes = List.filled(part.size * field_count, u32(0))
-  var terms = List.filled(field_count, u32(0))
-  for index, leftover in part {
-    if part.get(index + lookahead) is some(later) { later.prefetch() }
+// Returns the part's places, and a list of their hashes for each omission.
+pub simd fn hash_part(
+  leftovers: Leftovers,
+  part: Part,
+  field_count: Size,
+  omissions: [Fields],
+) -> (List<Place>, List<List<u64>>) {
+  var places = List<Place>(), hasher = Hasher.new(field_count, omissions)
+  leftovers.each_in(part, place => {
+    places.push(place)
+    if places.size % keys_per_step == 0 { hasher.add(leftovers, places.last_items(keys_per_step)) }
+  })
 
-    var at = 0, sum = u32(0)
-    for field in 0..field_count {
-      terms[field] = u32.wrap(hashing.hash(key.next_value(leftover.key, edit at), seed: u64(field)))
-      sum = sum +% terms[field]
+  hasher.add(leftovers, places.last_items(places.size % keys_per_step))
+  (places, take hasher.hashes)
+}
+
+// A key's hash is the sum of its segments' hashes, so omitting one takes a subtraction, and each
+// byte is hashed only once. The first `hashes.size` segments are the omissions.
+type Hasher {
+  field_count: Size,
+  segments: List<Fields>,
+  starts: List<Size>,  // for each key in a step, those of its fields and then its size
+  hashes: List<List<u64>>,
+}
+
+fn Hasher.new(field_count: Size, omissions: [Fields]) -> Hasher {
+  before = Fields { first: 0, end: omissions[0].first }
+  after = Fields { first: omissions[omissions.size - 1].end, end: field_count }
+  Hasher {
+    field_count,
+    segments: omissions + [before, after].filter(fields => fields.first < fields.end),
+    starts: [],
+    hashes: List.filled(omissions.size, []),
+  }
+}
+
+simd fn Hasher.add(edit self, leftovers: Leftovers, places: [Place]) {
+  require places.size <= keys_per_step
+
+  keys = places.map(place => leftovers.padded_key(place))
+  stride = @field_count + 1
+  @starts.grow_to(keys.size * stride + vector, 0)
+  for index, padded_key in keys { locate_fields(padded_key, edit @starts[index * stride..]) }
+
+  var sums = [u64(0); keys_per_step], terms = [u64(0); keys_per_step]
+  for segment, fields in @segments {
+    for index, padded_key in keys {
+      (start, end) = (@starts[index * stride + fields.first], @starts[index * stride + fields.end])
+      terms[index] = padded.hash(padded_key, start, end - start, seed: u64(fields.first))
     }
 
-    for field, term in terms { hashes[field * part.size + index] = sum -% term }
+    for k in 0..keys_per_step { sums[k] = sums[k] +% terms[k] }
+    if segment < @hashes.size { @hashes[segment].extend(terms[..keys.size]) }
   }
 
-  hashes
-}
-
-pub fn Hashes.without(self, field: Size) -> List<u32> {
-  var hashes = List<u32>()
-  for part in @parts { hashes.extend(part.chunk(field, part.size / @field_count)) }
-  hashes
-}
-
-// One side's leftovers, with their hashes for the field that's omitted.
-pub data Hashed { leftovers: [Leftover], hashes: [u32] }
-
-// A hash table that has the first old leftover of each group. An empty slot is zero. Any other has
-// a leftover's index plus one under `index_mask`, and as much of its hash as fits above that.
-type Groups { field: Size, leftovers: [Leftover], slots: List<u64>, index_mask: u64 }
-
-fn Groups.new(field: Size, leftovers: [Leftover]) -> Groups {
-  index_mask = (u64(1) << u64(leftovers.size).bit_width()) - 1
-  Groups { field, leftovers, slots: List.filled(2 * leftovers.size + 1, u64(0)), index_mask }
-}
-
-fn Groups.home(self, hash: u32) -> Int { Int((u64(hash) << 32).mul_high(u64(@slots.size))) }
-
-fn Groups.tag(self, hash: u32) -> u64 { (u64(hash) << 32) & ~@index_mask }
-
-// A group is named by the index of its first old leftover.
-type Lookup = group(Size) | empty_slot(Size)
-
-// Returns the group in a slot, if the slot has one with this hash.
-fn Groups.group_at(self, at: Size, hash: u32) -> Size? {
-  slot = @slots[at]
-  if (slot & ~@index_mask) == @tag(hash) and slot != 0 { Int(slot & @index_mask) - 1 } else { none }
-}
-
-// A lookup that matches reads a slot, then a leftover, and then two keys. Each of those is asked
-// for one stage earlier than the next, for the lookups that come after `index`.
-inline fn Groups.prefetch_after(self, side: Hashed, index: Size) {
-  (near, middle, far) = (index + lookahead, index + 2 * lookahead, index + 3 * lookahead)
-  hashes = side.hashes
-  if far >= hashes.size { return }
-
-  @slots.prefetch(@home(hashes[far]))
-  if @group_at(@home(hashes[middle]), hashes[middle]) is some(first) { @leftovers.prefetch(first) }
-  if @group_at(@home(hashes[near]), hashes[near]) is some(first) {
-    @leftovers[first].prefetch()
-    side.leftovers[near].prefetch()
+  for edit hashes in @hashes {
+    edit added = hashes[hashes.size - keys.size..]
+    for index, edit hash in added { hash = sums[index] -% hash }
   }
 }
 
-fn Groups.find(self, side: Hashed, index: Size) -> Lookup {
-  @prefetch_after(side, index)
+// This may write nonsense after the last start.
+inline fn locate_fields(padded_key: [u8], edit starts: [Size]) {
+  size = padded_key.size - padding
+  starts[0] = 0
+  var count = 1
+  for at in 0..size by vector {
+    bytes = padded.load(padded_key, at)
+    ends = bitmask_x64(k => bytes[k] == key.terminator) & (~u64(0) >> max(at + vector - size, 0))
+    tile.locate(ends, at + 1, edit starts[count..count + vector])
+    count += ends.count_ones()
+  }
+}
 
-  hash = side.hashes[index]
-  var at = @home(hash)
-  while @slots[at] != 0 {
-    if @group_at(at, hash) is some(first) {
-      if key.agree_without(@leftovers[first].key, side.leftovers[index].key, @field) {
-        return :group(first)
-      }
+fn deal(places: [Place], hashes: [u64], bin_count: Size, place_mask: u64) -> Dealt {
+  require hashes.size == places.size
+
+  // Each entry moves up by one as its marks are stored.
+  var starts = List<Size>.filled(2 * bin_count + 2, 0)
+  bin_mask = u64(bin_count - 1)
+  for index, place in places {
+    starts[2 * Int(hashes[index] & bin_mask) + (place & 1) + 2] += 1
+  }
+
+  for index in 1..starts.size { starts[index] += starts[index - 1] }
+
+  var marks = List.filled(places.size, u64(0))
+  for index, place in places {
+    edit next = starts[2 * Int(hashes[index] & bin_mask) + (place & 1) + 1]
+    marks[next] = (hashes[index] & ~place_mask) | u64(place)
+    next += 1
+  }
+
+  Dealt { marks, starts }
+}
+
+// Returns a bin's leftovers that share a hash with one from the other side, and now and then some
+// that don't. They come in runs, each with the old leftovers of one hash and then the new ones.
+pub fn Rehashed.runs(self, bin: Size) -> List<Place> {
+  var olds = @gather(2 * bin), news = @gather(2 * bin + 1)
+  if olds.is_empty() or news.is_empty() { return [] }
+
+  // With this many bits of each hash, few pairs are left that agree by chance.
+  bits = min(max(olds.size, news.size).bit_width() + 6, @place_mask.leading_zeros())
+  sieve(edit news, olds, bits)
+  sieve(edit olds, news, bits)
+
+  var marks = olds + news, runs = List<Place>(), start = 0
+  shift = max(64 - marks.size.bit_width() - 8, @place_mask.bit_width())
+  marks.sort_by_int(mark => Int(mark >> shift))
+  while start < marks.size {
+    var end = start + 1
+    while end < marks.size and (marks[end] >> shift) == (marks[start] >> shift) { end += 1 }
+    if not is_new(Int(marks[start] & @place_mask)) and is_new(Int(marks[end - 1] & @place_mask)) {
+      for mark in marks[start..end] { runs.push(Int(mark & @place_mask)) }
     }
 
-    at = if at + 1 == @slots.size { 0 } else { at + 1 }
+    start = end
   }
 
-  :empty_slot(at)
+  runs
 }
 
-// Returns the groups that have both old and new members. The result doesn't depend on the hashes,
-// as long as they're equal for leftovers that agree.
-pub fn candidates(field: Size, old_side: Hashed, new_side: Hashed) -> Candidates {
-  var groups = Groups.new(field, old_side.leftovers), old_groups = List<Size>()
-  for index, hash in old_side.hashes {
-    match groups.find(old_side, index) {
-      :group(group) => old_groups.push(group)
-      :empty_slot(at) => {
-        groups.slots[at] = groups.tag(hash) | u64(index + 1)
-        old_groups.push(index)
-      }
+fn Rehashed.gather(self, index: Size) -> List<u64> {
+  var marks = List<u64>()
+  for at, part in @parts {
+    if @parts.get(at + 8) is some(later) { later.starts.prefetch(index) }
+    if @parts.get(at + 4) is some(later) {
+      for mark in later.starts[index]..later.starts[index + 1] by 8 { later.marks.prefetch(mark) }
     }
+
+    marks.extend(part.marks[part.starts[index]..part.starts[index + 1]])
   }
 
-  var in_new = List<Member>(), has_new_member = List.filled(old_groups.size, false)
-  for index in 0..new_side.hashes.size {
-    if groups.find(new_side, index) is :group(group) {
-      in_new.push(Member { group, index })
-      has_new_member[group] = true
-    }
+  marks
+}
+
+// Keeps the marks whose top bits are those of one of the others.
+fn sieve(edit marks: List<u64>, others: [u64], bits: Size) {
+  require 6 <= bits < 64
+
+  var seen = List.filled(1 << (bits - 6), u64(0)), kept = 0
+  for other in others {
+    top = Int(other >> (64 - bits))
+    seen[top >> 6] |= u64(1) << (top & 63)
   }
 
-  var in_old = List<Member>()
-  for index, group in old_groups {
-    if has_new_member[group] { in_old.push(Member { group, index }) }
+  for index in 0..marks.size {
+    mark = marks[index]
+    top = Int(mark >> (64 - bits))
+    marks[kept] = mark
+    kept += Int((seen[top >> 6] >> (top & 63)) & 1)
   }
 
-  in_old.sort_by_int(member => member.group)
-  in_new.sort_by_int(member => member.group)
-  Candidates { field, in_old, in_new }
+  marks.truncate(kept)
 }

@@ -2,53 +2,55 @@
 import error
 import system
 import unicode
-import ./delimited { Dialect }
-import ./explain { Blame, Explanation }
-import ./key
-import ./pairing { NearMatch }
-import ./tally { Leftover, Leftovers }
 import ./batch { Side }
+import ./delimited { Dialect }
+import ./explain { Blame, Example }
+import ./key
+import ./leftovers { Leftover, Leftovers }
 
+// The leftovers have only their unexplained copies left.
 pub data Report {
   names: [Text],
   dialect: Dialect,
   old_records: Size,
   new_records: Size,
-  leftovers: Leftovers,
-  explanation: Explanation,
+  matched: Size,
+  leftovers: read Leftovers,
+  ranking: [Blame],
   max_examples: Size,
 }
 
 pub fn Report.text(self) -> Text {
   var out = @summary()
-  if @leftovers.is_empty() { return "{out}\nThe records are the same.\n" }
-  if not @explanation.ranking.is_empty() { out.add("\n{@ranking()}") }
+  if @leftovers.size == 0 { return "{out}\nThe records are the same.\n" }
+  if not @ranking.is_empty() { out.add("\n{@ranking_table()}") }
   if @max_examples == 0 { return out }
 
-  for blame in @explanation.ranking { @add_near_matches(edit out, blame) }
-  @add_unexplained(edit out, :old_file, @leftovers.in_old, @explanation.pairing.old_unpaired)
-  @add_unexplained(edit out, :new_file, @leftovers.in_new, @explanation.pairing.new_unpaired)
+  for blame in @ranking { @add_near_matches(edit out, blame) }
+  for side in Side.all { @add_unexplained(edit out, side) }
   out
 }
 
+fn Report.pairs(self) -> Int { @ranking.sum(blame => blame.pairs) }
+
+fn Report.unexplained(self, side: Side) -> Int {
+  (if side is :old_file { @old_records } else { @new_records }) - @matched - @pairs()
+}
+
 fn Report.summary(self) -> Text {
-  paired = @explanation.pairing
-  pairs = paired.matches.sum(near => near.pairs)
-  old_matched = @old_records - @leftovers.in_old.sum(leftover => leftover.copies)
-  new_matched = @new_records - @leftovers.in_new.sum(leftover => leftover.copies)
   count_table(
     ["", "old", "new"],
     [
       count_row("records", @old_records, @new_records),
-      count_row("matched", old_matched, new_matched),
-      count_row("near matches", pairs, pairs),
-      count_row("unexplained", paired.old_unpaired.sum(), paired.new_unpaired.sum()),
+      count_row("matched", @matched, @matched),
+      count_row("near matches", @pairs(), @pairs()),
+      count_row("unexplained", @unexplained(:old_file), @unexplained(:new_file)),
     ],
   )
 }
 
-fn Report.ranking(self) -> Text {
-  rows = @explanation.ranking.map(blame => count_row(@name(blame.field), blame.pairs, blame.alone))
+fn Report.ranking_table(self) -> Text {
+  rows = @ranking.map(blame => count_row(@name(blame.field), blame.pairs, blame.alone))
   count_table(["field", "near matches", "alone"], rows)
 }
 
@@ -64,42 +66,26 @@ fn Report.add_near_matches(self, edit out: Text, blame: Blame) {
   if blame.pairs == 0 { return }
   out.add("\nDifferent only in {@name(blame.field)}:\n")
 
-  var examples = 0, unshown = blame.pairs
-  for near in @explanation.pairing.matches {
-    if examples == @max_examples { break }
-    if near.field != blame.field { continue }
-    @add_near_match(edit out, near)
-    examples += 1
-    unshown -= near.pairs
-  }
-
-  add_unshown(edit out, unshown)
+  for example in blame.examples { @add_near_match(edit out, blame.field, example) }
+  add_unshown(edit out, blame.pairs - blame.examples.sum(example => example.pairs))
 }
 
-fn Report.add_near_match(self, edit out: Text, near: NearMatch) {
-  (from, to) = (@leftovers.in_old[near.old_index], @leftovers.in_new[near.new_index])
-  out.add("  old line {from.line}, new line {to.line}{times(near.pairs)}: ")
-  out.add("{quoted(@values(from)[near.field])} -> {quoted(@values(to)[near.field])}\n")
-  out.add("    {@fields(from, omitted: near.field)}\n")
+fn Report.add_near_match(self, edit out: Text, field: Size, example: Example) {
+  (from, to) = (@leftovers.get(example.old_place), @leftovers.get(example.new_place))
+  out.add("  old line {from.line}, new line {to.line}{times(example.pairs)}: ")
+  out.add("{quoted(@values(from)[field])} -> {quoted(@values(to)[field])}\n")
+  out.add("    {@fields(from, omitted: field)}\n")
 }
 
-fn Report.add_unexplained(
-  self,
-  edit out: Text,
-  side: Side,
-  leftovers: [Leftover],
-  unpaired: [Size],
-) {
-  var examples = 0, unshown = unpaired.sum()
+fn Report.add_unexplained(self, edit out: Text, side: Side) {
+  var unshown = @unexplained(side)
   if unshown == 0 { return }
 
   out.add("\nOnly in the {side.label} file:\n")
-  for index, leftover in leftovers {
-    if examples == @max_examples { break }
-    if unpaired[index] == 0 { continue }
-    out.add("  line {leftover.line}{times(unpaired[index])}: {@fields(leftover)}\n")
-    examples += 1
-    unshown -= unpaired[index]
+  for place in @leftovers.earliest(side, @max_examples) {
+    leftover = @leftovers.get(place)
+    out.add("  line {leftover.line}{times(leftover.copies)}: {@fields(leftover)}\n")
+    unshown -= leftover.copies
   }
 
   add_unshown(edit out, unshown)

@@ -7,6 +7,7 @@ import hint
 import masks { clear_first_set_bit, first_set_bit }
 import ./arena { Address, Arena, Entry }
 import ./batch { Batch, Record }
+import ./padded
 
 const bucket_size = 8
 const max_load = 5  // for each bucket
@@ -14,19 +15,6 @@ const max_load = 5  // for each bucket
 // A batch is added in groups of this many records, while the next two groups' memory is loading.
 const group_size = 64
 const lookahead = 16
-
-// A key that one side has more copies of than the other. `line` is where one of them is.
-pub data Leftover { key: [u8], copies: Size, line: Size }
-
-// Keys are scattered over the arena, so a loop over leftovers should ask for them early.
-pub fn Leftover.prefetch(self) {
-  for at in [0, @key.size / 2, @key.size - 1] { @key.prefetch(at) }
-}
-
-// Each list is in the order of its lines.
-pub data Leftovers { in_old: List<Leftover>, in_new: List<Leftover> }
-
-pub fn Leftovers.is_empty(self) -> Bool { @in_old.is_empty() and @in_new.is_empty() }
 
 // An empty slot is zero. Any other has an entry's address under the table's `address_mask`, and as
 // much of its key's hash as fits above that, which is called its tag.
@@ -40,7 +28,8 @@ pub type Tally {
   shift: Shift = 63,
   address_mask: AddressMask = 0xffff,
   entries: Arena = Arena.new(),
-  size: Int = 0,
+  pub readonly size: Int = 0,
+  pub readonly matched: Int = 0,  // how many pairs of records have canceled
 }
 
 pub fn Tally.new() -> Tally { Tally {} }
@@ -53,15 +42,24 @@ inline fn Tally.following(self, index: Int) -> Int { (index + 1) & (@buckets.siz
 inline fn Tally.address(self, slot: u64) -> Address { Address(slot & @address_mask) }
 
 inline fn slots_where(bucket: Bucket, is_wanted: fn(u64) -> Bool) -> u64 {
-  var found = u64(0)
+  var row = [u64(0); bucket_size], found = u64(0)
+  for k in 0..bucket_size { row[k] = bucket[k] }
   for k in 0..bucket_size {
-    found |= if is_wanted(bucket[k]) { u64(1) << k } else { 0 }
+    found |= if is_wanted(row[k]) { u64(1) << k } else { 0 }
   }
 
   found
 }
 
 inline fn empty_slots(bucket: Bucket) -> u64 { slots_where(bucket, slot => slot == 0) }
+
+inline fn each_used(bucket: Bucket, visit: fn(Int)) {
+  var used = empty_slots(bucket) ^ ((1 << bucket_size) - 1)
+  while used != 0 {
+    visit(first_set_bit(used))
+    used = clear_first_set_bit(used)
+  }
+}
 
 // If the tag is zero, this includes the empty slots, whose entry matches no key.
 inline fn Tally.slots_tagged(self, bucket: Bucket, hash: u64) -> u64 {
@@ -83,13 +81,18 @@ pub fn Tally.add_batch(edit self, batch: Batch) {
     next_meeting = @look_ahead(batch, start + group.size)
     var rest = meeting
     while rest != 0 {
-      rest = @cancel_some(batch, group, rest)
+      left = @cancel_some(batch, group, rest)
+      @size -= (rest ^ left).count_ones()
+      @matched += (rest ^ left).count_ones()
+      rest = left
       @add_first(batch, group, edit rest)
     }
 
     rest = ~meeting & (~u64(0) >> (group_size - group.size))
     while rest != 0 {
-      rest = @insert_some(batch, group, rest)
+      left = @insert_some(batch, group, rest)
+      @size += (rest ^ left).count_ones()
+      rest = left
       @add_first(batch, group, edit rest)
     }
 
@@ -126,7 +129,7 @@ simd fn Tally.look_ahead(self, batch: Batch, start: Size) -> u64 {
 }
 
 // This and `insert_some` take the records that have a bit in `chosen`, for as long as each is the
-// usual case. They return the bits that are left.
+// usual case. They return the bits that are left, and leave the totals to the caller.
 simd fn Tally.cancel_some(edit self, batch: Batch, group: [Record], chosen: u64) -> u64 {
   hint.no_inline()
   var rest = chosen
@@ -148,7 +151,6 @@ simd fn Tally.cancel_some(edit self, batch: Batch, group: [Record], chosen: u64)
     }
 
     @buckets[index][lane] = 0
-    @size -= 1
     if was_full { @close_gap(index, lane) }
     rest = clear_first_set_bit(rest)
   }
@@ -166,7 +168,6 @@ simd fn Tally.insert_some(edit self, batch: Batch, group: [Record], chosen: u64)
     if lane >= bucket_size or @slots_tagged(@buckets[index], record.hash) != 0 { break }
     at = @entries.allocate_narrow(batch.keys, new_entry(batch, record)) else break
     @buckets[index][lane] = (record.hash & ~@address_mask) | u64(at)
-    @size += 1
     rest = clear_first_set_bit(rest)
   }
 
@@ -204,6 +205,7 @@ simd fn Tally.add(edit self, batch: Batch, record: Record) {
       if @entries.key(entry) != key { continue }
 
       count = entry.count + batch.side.sign
+      @matched += Int(count.abs() < entry.count.abs())
       if count == 0 {
         @entries.free(at, entry)
         @size -= 1
@@ -279,66 +281,38 @@ simd fn Tally.rebuild(edit self, bucket_count: Size, end: Size) {
 
   var used = List.filled(bucket_count, u8(0))
   for bucket in old_buckets {
-    var full = empty_slots(bucket) ^ 0xff
-    while full != 0 {
-      slot = bucket[first_set_bit(full)]
-      full = clear_first_set_bit(full)
-
+    each_used(bucket, lane => {
+      slot = bucket[lane]
       var index = @home(slot)
       while used[index] == bucket_size { index = @following(index) }
       @buckets[index][Int(used[index])] = (slot & ~@address_mask) | (slot & old_mask)
       used[index] += 1
-    }
+    })
   }
 }
 
 // Moves the entries to a new arena. Without this, space would pile up on the free lists of sizes
 // that the input has stopped using.
-fn Tally.compact(edit self) {
+simd fn Tally.compact(edit self) {
   var packed = Arena.new()
-  mask = @address_mask
-  for edit bucket in @buckets {
-    for edit slot in bucket {
-      if slot == 0 { continue }
-      at = packed.allocate(@entries.bytes, @entries.entry(Address(slot & mask)))
-      slot = (slot & ~mask) | u64(at)
+  for index in 0..@buckets.size {
+    if @buckets.get(index + lookahead) is some(later) {
+      each_used(later, lane => @entries.prefetch(@address(later[lane]), padded.padding))
     }
+
+    each_used(copy @buckets[index], lane => {
+      slot = @buckets[index][lane]
+      at = packed.allocate(@entries.bytes, @entries.entry(@address(slot)))
+      @buckets[index][lane] = (slot & ~@address_mask) | u64(at)
+    })
   }
 
   @entries = packed
 }
 
-// The entries that never canceled.
-pub type Remainder { entries: Arena, addresses: List<Address> }
-
-// Frees the slots, so that the search for near matches can have their memory.
-pub fn Tally.finish(take self) -> Remainder {
-  var addresses = List<Address>()
-  for bucket in @buckets {
-    for slot in bucket {
-      if slot != 0 { addresses.push(@address(slot)) }
-    }
-  }
-
-  Remainder { entries: take @entries, addresses }
-}
-
-pub fn leftovers(remainders: [Remainder]) -> Leftovers {
-  var in_old = List<Leftover>(), in_new = List<Leftover>()
-  for remainder in remainders {
-    entries = remainder.entries
-    for index, at in remainder.addresses {
-      if remainder.addresses.get(index + lookahead) is some(later) { entries.prefetch(later, 0) }
-
-      // A count can't change its sign without being deleted, so the line is from the same side.
-      entry = entries.entry(at)
-      count = entry.count
-      leftover = Leftover { key: entries.key(entry), copies: count.abs(), line: entry.line }
-      if count > 0 { in_old.push(leftover) } else { in_new.push(leftover) }
-    }
-  }
-
-  in_old.sort_by_int(leftover => leftover.line)
-  in_new.sort_by_int(leftover => leftover.line)
-  Leftovers { in_old, in_new }
+// Empties the table, and returns the entries that never canceled. If they're mostly gaps, it's
+// quicker to move them together than to step over those.
+pub fn Tally.take_entries(edit self) -> Arena {
+  if @entries.is_mostly_free(0) { @compact() }
+  replace(edit self, Tally.new()).entries
 }

@@ -1,5 +1,7 @@
 import random
 import ./batch { Side }
+import ./helpers
+import ./leftovers { Leftovers }
 import ./padded
 
 data Given { key: List<u8>, hash: u64, line: Size }
@@ -21,12 +23,9 @@ fn Tally.add_one(edit self, side: Side, key: [u8], hash: u64, line: Size) {
 
 // Returns each key's signed count and its line.
 fn contents(tally: Tally) -> Map<List<u8>, (Int, Int)> {
-  remainders = [tally.finish()]
-  left = leftovers(remainders)
-  var found = Map<List<u8>, (Int, Int)>()
-  for leftover in left.in_old { found[leftover.key] = (leftover.copies, leftover.line) }
-  for leftover in left.in_new { found[leftover.key] = (-leftover.copies, leftover.line) }
-  expect found.size == left.in_old.size + left.in_new.size
+  all = helpers.listed(Leftovers.new([tally]))
+  found = Map.of(all, ((key, count, line)) => (key, (count, line)))
+  expect found.size == all.size
   found
 }
 
@@ -82,6 +81,7 @@ test "the table agrees with a map of counts and lines, however much the hashes c
 
   expect contents(tally) == model
   expect tally.size == model.size
+  expect 2 * tally.matched + model.values().sum(((count, _)) => count.abs()) == line
 }
 
 test "a count, a line or a key may be too large for a narrow header" {
