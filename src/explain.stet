@@ -1,13 +1,15 @@
 // Works out which fields are responsible for the leftovers.
 import parallel
 import ./groups { Groups, end_of_group }
-import ./leftovers { Changes, Leftovers, Place, is_new }
+import ./leftovers { Changes, Leftovers, Part, Place, is_new }
 import ./pairing { Member }
-import ./rehash { Fields }
+import ./rehash { Fields, Rehashed }
+import ./screen
 import ./shortlist { Shortlist }
 
 // Only so many bins are paired at a time, to limit the memory that their changes take.
 const bins_per_wave = 64
+const suspects_per_part = 16 * 1024
 
 // Says that `pairs` copies of an old leftover go with as many copies of a new one.
 pub data Example { old_place: Place, new_place: Place, pairs: Size }
@@ -24,34 +26,56 @@ data Turn { field: Size, alone: Size, bins: List<Groups> }
 pub fn run(edit leftovers: Leftovers, field_count: Size, max_examples: Size) -> List<Blame> {
   // Two records that differ in their only field have nothing in common.
   if field_count < 2 { return [] }
+  ranges = screen.ranges(leftovers, field_count)
+  rank(edit leftovers, field_count, ranges, max_examples)
+}
 
+// The answer is the same however the fields are divided into `ranges`.
+fn rank(
+  edit leftovers: Leftovers,
+  field_count: Size,
+  ranges: [Fields],
+  max_examples: Size,
+) -> List<Blame> {
   // The strongest field chooses first. Otherwise a field such as an id would take the blame
   // whenever one record's wrong amount happened to be another's right one.
-  var turns = find_turns(leftovers, field_count), ranking = List<Blame>()
+  var turns = find_turns(leftovers, field_count, ranges), ranking = List<Blame>()
   turns.retain(turn => turn.alone > 0)
   turns.sort_by(turn => (-turn.alone, turn.field))
   for turn in take turns { ranking.push(take_turn(edit leftovers, turn, max_examples)) }
   ranking.sorted_by(blame => -blame.pairs)
 }
 
-fn find_turns(leftovers: Leftovers, field_count: Size) -> List<Turn> {
-  omissions = List.filled_by(field_count, field => Fields { first: field, end: field + 1 })
+// Each field is omitted by itself, but only from the leftovers that its range couldn't rule out.
+fn find_turns(leftovers: Leftovers, field_count: Size, ranges: [Fields]) -> List<Turn> {
   var turns = List<Turn>()
-  for field, hashes in take rehash.run(
+  for index, hashes in take rehash.run(
     leftovers,
     leftovers.parts(),
     leftovers.size,
     field_count,
-    omissions,
+    ranges,
   ) {
-    bins = parallel.filled_by(
-      hashes.bin_count,
-      bin => groups.confirm(leftovers, hashes.runs(bin), field),
-    )
-    turns.push(Turn { field, alone: bins.sum(bin => bin.alone), bins })
+    singles = ranges[index].singles()
+    if singles is [only] {
+      turns.push(Turn.new(leftovers, only.first, hashes))
+      continue
+    }
+
+    suspects = parallel.filled_by(hashes.bin_count, bin => hashes.runs(bin)).flatten()
+    parts = suspects.chunks(suspects_per_part).map(chunk => Part.listed(chunk))
+    for at, narrower in take rehash.run(leftovers, parts, suspects.size, field_count, singles) {
+      turns.push(Turn.new(leftovers, singles[at].first, narrower))
+    }
   }
 
   turns
+}
+
+fn Turn.new(leftovers: Leftovers, field: Size, hashes: Rehashed) -> Turn {
+  bins =
+    parallel.filled_by(hashes.bin_count, bin => groups.confirm(leftovers, hashes.runs(bin), field))
+  Turn { field, alone: bins.sum(bin => bin.alone), bins }
 }
 
 // A leftover is in at most one of a field's groups, so its bins can be paired side by side.

@@ -35,6 +35,7 @@ fn expect_plain_answer(
   news: [List<Text>],
   field_count: Size,
   max_examples: Size,
+  ranges: List<Fields>?,
 ) {
   var leftovers = leftovers_of(olds, news)
   var all = listed(leftovers)
@@ -53,7 +54,11 @@ fn expect_plain_answer(
     )
   }
 
-  ranking = run(edit leftovers, field_count, max_examples)
+  ranking = match ranges {
+    some(chosen) => rank(edit leftovers, field_count, chosen, max_examples)
+    none => run(edit leftovers, field_count, max_examples)
+  }
+
   expect expected.sorted_by(blame => -blame.1) == ranking.map(blame => {
     examples = blame.examples.map(example => {
       (from, to) = (leftovers.get(example.old_place), leftovers.get(example.new_place))
@@ -96,5 +101,15 @@ test "counts, examples and what's left agree with the plain version" (seed: u64)
   var rng = random.new(seed)
   field_count = 2 + rng.below(6)
   (olds, news) = random_records(edit rng, rng.below(150), field_count)
-  expect_plain_answer(olds, news, field_count, [0, 2, 1000][rng.below(3)])
+  max_examples = [0, 2, 1000][rng.below(3)]
+  expect_plain_answer(olds, news, field_count, max_examples, none)
+
+  // A sample could be misleading in any way.
+  var ranges = [Fields { first: 0, end: 1 }].list()
+  for field in 1..field_count {
+    if rng.chance(0.3) { ranges.push(Fields { first: field, end: field }) }
+    ranges[ranges.size - 1].end += 1
+  }
+
+  expect_plain_answer(olds, news, field_count, max_examples, ranges)
 }

@@ -20,17 +20,29 @@ pub data Leftover { key: [u8], copies: Size, line: Size }
 // Some leftovers, as a unit of work.
 pub type Part = region(shard: Size, index: Size) | listed([Place])
 
-// `size` is how many there were at first.
-pub type Leftovers { arenas: List<Arena>, pub readonly size: Size }
+// `size` is how many there were at first, and `sample` is some of those, chosen by their hashes.
+pub type Leftovers {
+  arenas: List<Arena>,
+  pub readonly size: Size,
+  pub readonly sample: List<Place>,
+}
 
 // Frees the table's slots, so that the search for near matches can have their memory.
 pub fn Leftovers.new(take shards: List<Tally>) -> Leftovers {
   require shards.size <= 1 << shard_bits
 
+  // If every leftover has a partner, a sample of this size has about 32 of those pairs.
   size = shards.sum(shard => shard.size)
+  sample_size = 8 * size.isqrt() / shards.size + 1
   var arenas = List.filled(shards.size, Arena.new())
-  parallel.each_index(shards.size, index => { arenas[index] = shards[index].take_entries() })
-  Leftovers { arenas, size }
+  var samples = List.filled(shards.size, List<Place>())
+  parallel.each_index(shards.size, index => {
+    (entries, addresses) = shards[index].take_entries(sample_size)
+    samples[index] = addresses.map(at => place_of(index, at, entries.entry(at).count))
+    arenas[index] = entries
+  })
+
+  Leftovers { arenas, size, sample: samples.flatten() }
 }
 
 inline fn place_of(shard: Size, at: Address, count: Int) -> Place {

@@ -16,6 +16,10 @@ const keys_per_step = 64
 // The fields from `first` up to `end`.
 pub data Fields { first: Size, end: Size }
 
+pub fn Fields.singles(self) -> List<Fields> {
+  List.filled_by(@end - @first, index => Fields { first: @first + index, end: @first + index + 1 })
+}
+
 // One part's marks for one omission, in the order of their bins. Each bin has its old marks and
 // then its new ones. A mark is a place, under as much of its hash as fits.
 data Dealt { marks: List<u64>, starts: List<Size> }
@@ -34,8 +38,8 @@ pub fn run(
   bin_count = min(1 << (size / leftovers_per_bin).bit_width(), max_bins)
   place_mask = leftovers.place_mask()
   dealt = parallel.map(parts, part => {
-    (places, hashes) = hash_part(leftovers, part, field_count, omissions)
-    hashes.map(some_hashes => deal(places, some_hashes, bin_count, place_mask))
+    hashes = hash_part(leftovers, part, field_count, omissions)
+    hashes.terms.map(terms => deal(hashes, terms, bin_count, place_mask))
   })
 
   var all = List.filled(omissions.size, Rehashed { bin_count, place_mask, parts: [] })
@@ -46,66 +50,56 @@ pub fn run(
   all
 }
 
-// Returns the part's places, and a list of their hashes for each omission.
+// A key's hash is the sum of a term for each of its segments, so omitting one takes a subtraction,
+// and each byte is hashed only once. `terms` has a list for each omission.
+pub data Hashes { places: List<Place>, sums: List<u64>, terms: List<List<u64>> }
+
 pub simd fn hash_part(
   leftovers: Leftovers,
   part: Part,
   field_count: Size,
   omissions: [Fields],
-) -> (List<Place>, List<List<u64>>) {
-  var places = List<Place>(), hasher = Hasher.new(field_count, omissions)
-  leftovers.each_in(part, place => {
-    places.push(place)
-    if places.size % keys_per_step == 0 { hasher.add(leftovers, places.last_items(keys_per_step)) }
-  })
-
-  hasher.add(leftovers, places.last_items(places.size % keys_per_step))
-  (places, take hasher.hashes)
-}
-
-// A key's hash is the sum of its segments' hashes, so omitting one takes a subtraction, and each
-// byte is hashed only once. The first `hashes.size` segments are the omissions.
-type Hasher {
-  field_count: Size,
-  segments: List<Fields>,
-  starts: List<Size>,  // for each key in a step, those of its fields and then its size
-  hashes: List<List<u64>>,
-}
-
-fn Hasher.new(field_count: Size, omissions: [Fields]) -> Hasher {
+) -> Hashes {
   before = Fields { first: 0, end: omissions[0].first }
   after = Fields { first: omissions[omissions.size - 1].end, end: field_count }
-  Hasher {
-    field_count,
-    segments: omissions + [before, after].filter(fields => fields.first < fields.end),
-    starts: [],
-    hashes: List.filled(omissions.size, []),
-  }
+  segments = omissions + [before, after].filter(fields => fields.first < fields.end)
+  var hashes = Hashes { places: [], sums: [], terms: List.filled(omissions.size, []) }
+  var starts = List<Size>.filled(keys_per_step * (field_count + 1) + vector, 0)
+  leftovers.each_in(part, place => {
+    hashes.places.push(place)
+    if hashes.places.size % keys_per_step == 0 {
+      hashes.catch_up(leftovers, field_count, segments, edit starts)
+    }
+  })
+
+  hashes.catch_up(leftovers, field_count, segments, edit starts)
+  hashes
 }
 
-simd fn Hasher.add(edit self, leftovers: Leftovers, places: [Place]) {
-  require places.size <= keys_per_step
-
-  keys = places.map(place => leftovers.padded_key(place))
-  stride = @field_count + 1
-  @starts.grow_to(keys.size * stride + vector, 0)
-  for index, padded_key in keys { locate_fields(padded_key, edit @starts[index * stride..]) }
+// Hashes the places that have no sum yet. `starts` is room for where each one's fields start.
+simd fn Hashes.catch_up(
+  edit self,
+  leftovers: Leftovers,
+  field_count: Size,
+  segments: [Fields],
+  edit starts: [Size],
+) {
+  keys = @places[@sums.size..].map(place => leftovers.padded_key(place))
+  stride = field_count + 1
+  for index, padded_key in keys { locate_fields(padded_key, edit starts[index * stride..]) }
 
   var sums = [u64(0); keys_per_step], terms = [u64(0); keys_per_step]
-  for segment, fields in @segments {
+  for segment, fields in segments {
     for index, padded_key in keys {
-      (start, end) = (@starts[index * stride + fields.first], @starts[index * stride + fields.end])
+      (start, end) = (starts[index * stride + fields.first], starts[index * stride + fields.end])
       terms[index] = padded.hash(padded_key, start, end - start, seed: u64(fields.first))
     }
 
     for k in 0..keys_per_step { sums[k] = sums[k] +% terms[k] }
-    if segment < @hashes.size { @hashes[segment].extend(terms[..keys.size]) }
+    if segment < @terms.size { @terms[segment].extend(terms[..keys.size]) }
   }
 
-  for edit hashes in @hashes {
-    edit added = hashes[hashes.size - keys.size..]
-    for index, edit hash in added { hash = sums[index] -% hash }
-  }
+  @sums.extend(sums[..keys.size])
 }
 
 // This may write nonsense after the last start.
@@ -121,22 +115,23 @@ inline fn locate_fields(padded_key: [u8], edit starts: [Size]) {
   }
 }
 
-fn deal(places: [Place], hashes: [u64], bin_count: Size, place_mask: u64) -> Dealt {
-  require hashes.size == places.size
+fn deal(hashes: Hashes, terms: [u64], bin_count: Size, place_mask: u64) -> Dealt {
+  (places, sums) = (hashes.places[..], hashes.sums[..hashes.places.size])
 
-  // Each entry moves up by one as its marks are stored.
+  // Each start is first stored one entry late, and reaches the next one's as its marks are stored.
   var starts = List<Size>.filled(2 * bin_count + 2, 0)
   bin_mask = u64(bin_count - 1)
   for index, place in places {
-    starts[2 * Int(hashes[index] & bin_mask) + (place & 1) + 2] += 1
+    starts[2 * Int((sums[index] -% terms[index]) & bin_mask) + Int(is_new(place)) + 2] += 1
   }
 
   for index in 1..starts.size { starts[index] += starts[index - 1] }
 
   var marks = List.filled(places.size, u64(0))
   for index, place in places {
-    edit next = starts[2 * Int(hashes[index] & bin_mask) + (place & 1) + 1]
-    marks[next] = (hashes[index] & ~place_mask) | u64(place)
+    hash = sums[index] -% terms[index]
+    edit next = starts[2 * Int(hash & bin_mask) + Int(is_new(place)) + 1]
+    marks[next] = (hash & ~place_mask) | u64(place)
     next += 1
   }
 
@@ -155,7 +150,7 @@ pub fn Rehashed.runs(self, bin: Size) -> List<Place> {
   sieve(edit olds, news, bits)
 
   var marks = olds + news, runs = List<Place>(), start = 0
-  shift = max(64 - marks.size.bit_width() - 8, @place_mask.bit_width())
+  shift = max(64 - bits - 10, @place_mask.bit_width())
   marks.sort_by_int(mark => Int(mark >> shift))
   while start < marks.size {
     var end = start + 1
@@ -185,7 +180,7 @@ fn Rehashed.gather(self, index: Size) -> List<u64> {
 }
 
 // Keeps the marks whose top bits are those of one of the others.
-fn sieve(edit marks: List<u64>, others: [u64], bits: Size) {
+pub fn sieve(edit marks: List<u64>, others: [u64], bits: Size) {
   require 6 <= bits < 64
 
   var seen = List.filled(1 << (bits - 6), u64(0)), kept = 0

@@ -310,9 +310,16 @@ simd fn Tally.compact(edit self) {
   @entries = packed
 }
 
-// Empties the table, and returns the entries that never canceled. If they're mostly gaps, it's
-// quicker to move them together than to step over those.
-pub fn Tally.take_entries(edit self) -> Arena {
+// Empties the table. Returns the entries that never canceled, and the addresses of about so many.
+pub fn Tally.take_entries(edit self, sample_size: Size) -> (Arena, List<Address>) {
+  // It's quicker to move the entries together once than to step over many gaps.
   if @entries.is_mostly_free(0) { @compact() }
-  replace(edit self, Tally.new()).entries
+
+  var sample = List<Address>()
+  for bucket in @buckets {
+    if sample.size >= sample_size { break }
+    each_used(bucket, lane => sample.push(@address(bucket[lane])))
+  }
+
+  (replace(edit self, Tally.new()).entries, sample)
 }
