@@ -109,6 +109,12 @@ test "the report ranks the fields, and accounts for every record" with scenarios
   expect migdiff(old_text, new_text, "-n 2") == CommandResult { exit_code: 1, stdout: expected }
 }
 
+test "the file with fewer rows is counted first, which decides the copy that's shown"
+    with scenarios {
+  expect migdiff("x\n1\n1\n1\n", "x\n1\n").stdout.contains("line 3 (2 times)")
+  expect migdiff("x\n1\n", "x\n1\n1\n1\n").stdout.contains("line 3 (2 times)")
+}
+
 test "records with one field have no near matches" with scenarios {
   expect migdiff("x\n1\n", "x\n2\n").stdout.contains("unexplained     1    1\n")
 }

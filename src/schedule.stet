@@ -2,7 +2,7 @@
 // table. A job takes the source or the shard with it, so no lock is held while it runs.
 //
 // Blocks are encoded in whatever order the cores manage, but they're counted in one fixed order:
-// next comes the file that has had fewer rows counted, or the old one in a tie. That lets records
+// next comes the file that has had fewer rows read, or the old one in a tie. That lets records
 // in a similar order meet soon, and keeps the report the same on any number of cores.
 import io
 import tasks
@@ -33,11 +33,17 @@ type Lane {
   source: Source?,  // none while a core has it, or after its last block
   waiting: Deque<Outcome?> = Deque(),
   blocks: Size = 0,
+  peeked_rows: Size,
   rows: Size = 0,
   lines: Size = 0,
   records: Size = 0,
   has_ended: Bool = false,
 }
+
+fn Lane.new(take source: Source) -> Lane { Lane { peeked_rows: source.peeked_rows, source } }
+
+// The first block was read to find the header, so its rows count from the start.
+fn Lane.rows_read(self) -> Size { max(@rows, @peeked_rows) }
 
 type Shard { tally: Tally?, backlog: List<Batch> = [] }
 
@@ -53,7 +59,7 @@ pub type Schedule {
 pub fn Schedule.new(take inputs: Inputs, shard_count: Size, changed: tasks.Notify) -> Schedule {
   Inputs { old_source, new_source } = take inputs
   Schedule {
-    lanes: [Lane { source: old_source }, Lane { source: new_source }],
+    lanes: [Lane.new(old_source), Lane.new(new_source)],
     shards: List.filled_by(shard_count, _ => Shard { tally: Tally.new() }),
     changed,
   }
@@ -103,7 +109,7 @@ fn Schedule.start_block(edit self, side: Side) -> Job? {
 fn Schedule.side_due(self) -> Side? {
   (olds, news) = (@lanes[Int(Side.old_file)], @lanes[Int(Side.new_file)])
   if olds.has_ended and news.has_ended { return none }
-  is_old_due = news.has_ended or (not olds.has_ended and olds.rows <= news.rows)
+  is_old_due = news.has_ended or (not olds.has_ended and olds.rows_read() <= news.rows_read())
   if is_old_due { :old_file } else { :new_file }
 }
 

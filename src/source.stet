@@ -26,6 +26,7 @@ data Regular { file: io.File, at: Size, size: Size }
 
 pub type Source {
   pub readonly name: Text,
+  pub readonly peeked_rows: Size = 0,  // how many are in the block that `peek_row` looked at
   input: Input,
   dialect: Dialect,
   block_bytes: Size where it > 0,
@@ -54,7 +55,7 @@ pub fn Source.open(name: Str, path: Path?, dialect: Dialect, block_bytes: Size) 
 pub fn Source.peek_row(edit self) -> List<List<u8>>? {
   var block = Block.new()
   if not @peek_block(edit block) { return none }
-  _ = check(@name, block.all_read(), @dialect)
+  @peeked_rows = check(@name, block.all_read(), @dialect).rows
 
   var tile = Tile.new()
   tile.split(block.rows(), @dialect, delimited.window) catch _ { panic("the block has no flaw") }
