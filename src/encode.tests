@@ -3,6 +3,7 @@ import io
 import random
 import system { FakeDisk }
 import ./source { Source }
+import ./key
 
 with Fs, Disk, FileInfo, FileControl = FakeDisk.new()
 

@@ -1,5 +1,6 @@
 // Gives each decimal number one spelling. It works on the digits, so it's exact at any length.
-import masks { bitmask_x64, first_set_bit }
+import masks { bitmask_x64 }
+import ./padded
 
 // A numeral is an optional sign and at least one digit, with at most one point among the digits.
 pub type Numeral {
@@ -64,24 +65,59 @@ fn increment(edit digits: List<u8>, first_digit: Size) {
   digits.insert(first_digit, '1')
 }
 
-// Most numerals are spelled just by dropping zeros from the end. If the first `size` bytes are such
-// a numeral, this returns how many of them to keep.
-pub inline fn spelled_prefix(bytes: [u8; 64], size: Size, places: Size?) -> Size? {
-  if size >= 64 { return none }
-  inside = (u64(1) << size) - 1
-  digits = bitmask_x64(k => (bytes[k] -% '0') < 10) & inside
-  zeros = bitmask_x64(k => bytes[k] == '0')
-  points = bitmask_x64(k => bytes[k] == '.') & inside
-  minus = bitmask_x64(k => bytes[k] == '-') & 1
-  first_digit = minus + 1
-  kept = (((digits & ~zeros) | (points -% 1)) & inside).bit_width()
+// For each of some values, a mask of which of its first 64 bytes are in each class.
+pub data Classes {
+  digits: List<u64> = [],
+  zeros: List<u64> = [],
+  points: List<u64> = [],
+  minuses: List<u64> = [],
+}
 
-  faults = (inside ^ digits ^ points ^ minus)  // other characters
-    | (points & (points -% 1))               // a second point
-    | (first_digit & ~digits)                // no whole part
-    | (first_digit & zeros & (digits >> 1))  // a leading zero
-    | (minus & u64((digits & ~zeros) == 0))  // negative zero
-  if faults != 0 { return none }
-  if places is some(most) and kept - first_set_bit(points) - 1 > most { return none }
-  kept
+// `text` has to be padded.
+pub inline fn Classes.read(edit self, text: [u8], starts: [Int]) {
+  if starts.size > @digits.size {
+    blank = List.filled(2 * starts.size, u64(0))
+    self = Classes { digits: blank, zeros: blank, points: blank, minuses: blank }
+  }
+
+  edit digits = @digits[..starts.size]
+  edit zeros = @zeros[..starts.size]
+  edit points = @points[..starts.size]
+  edit minuses = @minuses[..starts.size]
+  for index, start in starts {
+    bytes = padded.load(text, start)
+    digits[index] = bitmask_x64(k => (bytes[k] -% '0') < 10)
+    zeros[index] = bitmask_x64(k => bytes[k] == '0')
+    points[index] = bitmask_x64(k => bytes[k] == '.')
+    minuses[index] = bitmask_x64(k => bytes[k] == '-')
+  }
+}
+
+// Most numerals are spelled just by dropping zeros from the end. For each value that was read, this
+// says how many bytes to keep, or zero if it isn't such a numeral. It returns whether all were.
+pub inline fn Classes.shorten(self, sizes: [Int], places: Size?, edit kept: [Int]) -> Bool {
+  require kept.size == sizes.size
+
+  count = sizes.size
+  (all_digits, all_zeros) = (@digits[..count], @zeros[..count])
+  (all_points, all_minuses) = (@points[..count], @minuses[..count])
+  past_places = min((places else 62) + 1, 63)
+  var any_faults = u64(0)
+  for index, size in sizes {
+    inside = (u64(1) <<% (size & 63)) -% 1
+    (digits, zeros) = (all_digits[index] & inside, all_zeros[index])
+    (points, minus) = (all_points[index] & inside, all_minuses[index] & 1)
+    (significant, first_digit) = (digits & ~zeros, minus + 1)
+    faults = u64.wrap(size >> 6)  // more bytes than were read
+      | (inside ^ digits ^ points ^ minus)               // another character
+      | (points & (points -% 1))                         // a second point
+      | (first_digit & ~digits)                          // no whole part
+      | (first_digit & zeros & (digits >> 1))            // a leading zero
+      | (if significant == 0 { minus } else { 0 })       // negative zero
+      | (significant & (0 -% (points <<% past_places)))  // a digit to round
+    any_faults |= faults
+    kept[index] = if faults == 0 { ((significant | (points -% 1)) & inside).bit_width() } else { 0 }
+  }
+
+  any_faults == 0
 }

@@ -35,19 +35,30 @@ test "spelling and rounding agree with integer arithmetic" {
   }
 }
 
+// Returns how much of the text is kept, if it's a numeral that can be shortened.
+fn shortened(text: [u8], places: Size?) -> Int? {
+  var classes = Classes {}, kept = [0]
+  classes.read(concat([text, [u8('0'); 64]]), [0])
+  is_shortened = classes.shorten([text.size], places, edit kept)
+  expect is_shortened == (kept[0] > 0)
+  if is_shortened { kept[0] } else { none }
+}
+
 test "a numeral is only shortened if that gives its spelling" {
   (size, places) = (each(0..=5), each(none, 0, 1))
   for number in 0..5.pow(size) {
-    var bytes = [u8('0'); 64]
-    for at in 0..size { bytes[at] = "-.05x"[number / 5.pow(at) % 5] }
-    kept = spelled_prefix(bytes, size, places) else continue
-    expect spelling(bytes[..size].utf8_lossy(), places) == bytes[..kept].utf8_lossy()
+    bytes = List.filled_by(size, at => "-.05x"[number / 5.pow(at) % 5])
+    kept = shortened(bytes, places) else continue
+    expect spelling(bytes.utf8_lossy(), places) == bytes[..kept].utf8_lossy()
   }
 }
 
+test "a long numeral is only shortened if that gives its spelling" {
+  (text, places) = ("1.{"0".repeat(each(58..70))}{each("", "1")}", each(none, 60, 61, 62, 1000))
+  kept = shortened(text, places) else return
+  expect spelling(text, places) == text[..kept]
+}
+
 test "ordinary amounts are shortened, and not spelled out" {
-  text = each("0.0000", "-0.50", "100", "12.3400", "-7.")
-  var bytes = [u8(0); 64]
-  bytes[..text.size].copy_from(text)
-  expect spelled_prefix(bytes, text.size, 2) is not none
+  expect shortened(each("0.0000", "-0.50", "100", "12.3400", "-7."), 2) is not none
 }

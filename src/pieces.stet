@@ -1,0 +1,196 @@
+// The same piece of each of a tile's records, such as a run of fields or the start of a number.
+// Each operation is a short loop over all of them, whose passes a processor can overlap.
+import hint
+import masks { bitmask_x64, first_set_bit }
+import ./key
+import ./normalize { Normalization }
+import ./numeral { Classes }
+import ./padded { padding, vector }
+
+// These are offsets in a tile's text. The lists are separate so that loops can be vectorized.
+pub type Pieces { starts: List<Int> = [], pub readonly sizes: List<Int> = [] }
+
+// Values that have to be rewritten go after the rows in a tile's text, from `end` on.
+pub data Spare {
+  end: Size = 0,
+  value: List<u8> = [],
+  classes: Classes = Classes {},
+  kept: List<Int> = [],
+}
+
+pub fn Pieces.new() -> Pieces { Pieces {} }
+
+// What's already in the list stays, which saves filling it for each tile.
+pub inline fn resize<T: Plain>(edit list: List<T>, size: Size, filler: T) {
+  list.grow_to(size, filler)
+  list.truncate(size)
+}
+
+// Takes the columns from `first` up to `end`. `rows` has the index of each one's first field.
+pub fn Pieces.cut(edit self, field_starts: [Size], rows: [Size], first: Size, end: Size) {
+  require first < end
+
+  resize(edit @starts, rows.size, 0)
+  resize(edit @sizes, rows.size, 0)
+  if rows.is_empty() { return }
+
+  edit starts = @starts[..rows.size]
+  edit sizes = @sizes[..rows.size]
+  ends = field_starts[end..]
+  firsts = field_starts[first..first + ends.size]
+  for index, row in rows {
+    starts[index] = firsts[row]
+    sizes[index] = ends[row] - 1 - firsts[row]
+  }
+}
+
+pub fn Pieces.drop_returns(edit self, text: [u8]) {
+  for index, edit size in @sizes {
+    if size > 0 { size -= Int(text[@starts[index] + size - 1] == '\r') }
+  }
+}
+
+// Returns how many were quoted.
+pub fn Pieces.unquote(edit self, text: [u8]) -> Size {
+  edit sizes = @sizes[..@starts.size]
+  var count = 0
+  for index, edit start in @starts {
+    quotes = Int(text[start] == '"')
+    start += quotes
+    sizes[index] -= 2 * quotes
+    count += quotes
+  }
+
+  count
+}
+
+pub fn Pieces.trim(edit self, text: [u8]) {
+  for index, edit start in @starts {
+    var end = start + @sizes[index]
+    while start < end and text[start].is_space() { start += 1 }
+    while start < end and text[end - 1].is_space() { end -= 1 }
+    @sizes[index] = end - start
+  }
+}
+
+pub simd fn Pieces.spell_numbers(
+  edit self,
+  rule: Normalization,
+  edit text: List<u8>,
+  edit spare: Spare,
+) {
+  spare.classes.read(text, @starts)
+  spare.kept.grow_to(@sizes.size, 0)
+  if spare.classes.shorten(@sizes, rule.places, edit spare.kept[..@sizes.size]) {
+    @sizes[..].copy_from(spare.kept[..@sizes.size])
+    return
+  }
+
+  for index in 0..@sizes.size {
+    kept = spare.kept[index]
+    if kept > 0 { @sizes[index] = kept } else { @rewrite(index, rule, edit text, edit spare) }
+  }
+}
+
+pub simd fn Pieces.fold_case(
+  edit self,
+  rule: Normalization,
+  edit text: List<u8>,
+  edit spare: Spare,
+) {
+  var index = 0
+  loop {
+    text.grow_to(spare.end + vector * (@sizes.size - index) + padding, 0)
+    index += fold_ascii(edit text, edit @starts[index..], @sizes[index..], edit spare.end)
+    if index == @sizes.size { return }
+    @rewrite(index, rule, edit text, edit spare)
+    index += 1
+  }
+}
+
+// Returns how many pieces it could do.
+inline fn fold_ascii(edit text: [u8], edit starts: [Int], sizes: [Int], edit end: Size) -> Size {
+  require sizes.size == starts.size
+
+  for index, edit start in starts {
+    var bytes = padded.load(text, start)
+    if sizes[index] > first_set_bit(bitmask_x64(k => bytes[k] >= 0x80)) { return index }
+    for k in 0..vector {
+      bytes[k] |= if (bytes[k] -% 'A') < 26 { 0x20 } else { 0 }
+    }
+
+    text[end..end + vector].copy_from(bytes)
+    start = end
+    end += sizes[index]
+  }
+
+  starts.size
+}
+
+pub fn Pieces.escape(edit self, edit text: List<u8>, edit spare: Spare) {
+  for index in 0..@sizes.size {
+    value = text[@starts[index]..@starts[index] + @sizes[index]]
+    if value.all(byte => byte > key.escape) { continue }
+    key.escape_value(value, edit spare.value)
+    @move_to_spare(index, edit text, edit spare)
+  }
+}
+
+fn Pieces.rewrite(
+  edit self,
+  index: Size,
+  rule: Normalization,
+  edit text: List<u8>,
+  edit spare: Spare,
+) {
+  hint.no_inline()
+  rule.apply(text[@starts[index]..@starts[index] + @sizes[index]], edit spare.value)
+  @move_to_spare(index, edit text, edit spare)
+}
+
+fn Pieces.move_to_spare(edit self, index: Size, edit text: List<u8>, edit spare: Spare) {
+  (@starts[index], @sizes[index]) = (spare.end, spare.value.size)
+  spare.end += spare.value.size
+  text.grow_to(spare.end + padding, 0)
+  text[@starts[index]..spare.end].copy_from(spare.value)
+}
+
+// Adds each piece and a terminator to its key, and moves that key's end past them. This may
+// overwrite a vector's worth after each.
+pub simd fn Pieces.append(self, text: [u8], edit keys: [u8], edit key_ends: [Int]) {
+  var any_size = 0
+  for size in @sizes { any_size |= size }
+
+  // A smaller vector is less often split between two cache lines.
+  if any_size < 16 {
+    @append_short<16>(text, edit keys, edit key_ends)
+  } else if any_size < 32 {
+    @append_short<32>(text, edit keys, edit key_ends)
+  } else if any_size < 64 {
+    @append_short<64>(text, edit keys, edit key_ends)
+  } else {
+    for index, edit end in key_ends {
+      (start, size) = (@starts[index], @sizes[index])
+      padded.copy_over(text, start, size, edit keys, end)
+      keys[end + size] = key.terminator
+      end += size + 1
+    }
+  }
+}
+
+inline fn Pieces.append_short<n>(self, text: [u8], edit keys: [u8], edit key_ends: [Int]) {
+  (starts, sizes) = (@starts[..key_ends.size], @sizes[..key_ends.size])
+  for index, edit end in key_ends {
+    size = sizes[index]
+    from = text[starts[index]..starts[index] + n]
+    edit to = keys[end..end + n]
+    var row = [u8(0); n]
+    for k in 0..n { row[k] = from[k] }
+    for k in 0..n {
+      row[k] = if u8(k) == u8.wrap(size) { key.terminator } else { row[k] }
+    }
+
+    for k in 0..n { to[k] = row[k] }
+    end += size + 1
+  }
+}
