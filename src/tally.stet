@@ -66,6 +66,10 @@ inline fn Tally.slots_tagged(self, bucket: Bucket, hash: u64) -> u64 {
   slots_where(bucket, slot => (slot ^ hash) <= @address_mask)
 }
 
+// For each record in a group, the slot that seemed to have its key. That may be out of date by the
+// time it's used, which is harmless, since the keys are compared.
+type Guesses = [Int; group_size]
+
 // Counts records. Equal keys have to come with equal hashes, but different keys may share one.
 //
 // Whether a record will meet an entry is too random for a branch to predict, so in each group those
@@ -74,14 +78,15 @@ pub fn Tally.add_batch(edit self, batch: Batch) {
   arena_end = @entries.end
   for record in batch.records.first_items(group_size) { @buckets.prefetch(@home(record.hash)) }
 
-  var meeting = @look_ahead(batch, 0)
+  var guesses = [[0; group_size]; 2], meeting = @look_ahead(batch, 0, edit guesses[0])
   for start in 0..batch.size() by group_size {
     group = batch.records[start..].first_items(group_size)
+    turn = start / group_size % 2
     @reserve(group)
-    next_meeting = @look_ahead(batch, start + group.size)
+    next_meeting = @look_ahead(batch, start + group.size, edit guesses[1 - turn])
     var rest = meeting
     while rest != 0 {
-      left = @cancel_some(batch, group, rest)
+      left = @cancel_some(batch, group, guesses[turn], rest)
       @size -= (rest ^ left).count_ones()
       @matched += (rest ^ left).count_ones()
       rest = left
@@ -106,7 +111,7 @@ pub fn Tally.add_batch(edit self, batch: Batch) {
 
 // Returns a bit for each record of a group whose tag is in its home bucket. It starts to load the
 // group's keys and those records' entries, and the buckets of the group after.
-simd fn Tally.look_ahead(self, batch: Batch, start: Size) -> u64 {
+simd fn Tally.look_ahead(self, batch: Batch, start: Size, edit guesses: Guesses) -> u64 {
   hint.no_inline()
   records = batch.records[start..]
   var meeting = u64(0)
@@ -117,7 +122,9 @@ simd fn Tally.look_ahead(self, batch: Batch, start: Size) -> u64 {
     home = @home(record.hash)
     tagged = @slots_tagged(@buckets[home], record.hash)
     is_met = u64(tagged != 0)
-    slot = @buckets[home][first_set_bit(tagged) & (bucket_size - 1)] & (0 -% is_met)
+    lane = first_set_bit(tagged) & (bucket_size - 1)
+    guesses[index] = bucket_size * home + lane
+    slot = @buckets[home][lane] & (0 -% is_met)
     @entries.prefetch(@address(slot), record.key_size)
     @buckets.prefetch(home + Int(empty_slots(@buckets[home]) == 0))
     batch.keys.prefetch(record.key_start)
@@ -130,14 +137,19 @@ simd fn Tally.look_ahead(self, batch: Batch, start: Size) -> u64 {
 
 // This and `insert_some` take the records that have a bit in `chosen`, for as long as each is the
 // usual case. They return the bits that are left, and leave the totals to the caller.
-simd fn Tally.cancel_some(edit self, batch: Batch, group: [Record], chosen: u64) -> u64 {
+simd fn Tally.cancel_some(
+  edit self,
+  batch: Batch,
+  group: [Record],
+  guesses: Guesses,
+  chosen: u64,
+) -> u64 {
   hint.no_inline()
   var rest = chosen
   while rest != 0 {
     record = group[first_set_bit(rest)]
-    index = @home(record.hash)
-    lane = first_set_bit(@slots_tagged(@buckets[index], record.hash))
-    if lane >= bucket_size { break }
+    guess = guesses[first_set_bit(rest)]
+    (index, lane) = (guess >> 3, guess & (bucket_size - 1))
     was_full = empty_slots(@buckets[index]) == 0
     at = @address(@buckets[index][lane])
     if not @entries.free_if_equal(
