@@ -10,6 +10,9 @@ import ./schema { Schema }
 import ./source { BadInput, Block }
 import ./batch { Batch, Side }
 
+// Huge pages make a large table faster, but would double the memory of a small one.
+const large_shard = 100_000
+
 pub data Format { dialect: Dialect, has_header: Bool }
 
 locked port Jobs = Schedule { next_job, return_source, deliver, return_shard, take_totals }
@@ -39,6 +42,7 @@ pub fn run(take inputs: Inputs, format: Format, schema: Schema, core_count: Size
 
 fn count(take job: schedule.Counting) {
   for batch in job.batches { job.tally.add_batch(batch) }
+  if job.tally.size > large_shard { cores.use_huge_pages() }
   Jobs.return_shard(job)
 }
 

@@ -1,7 +1,7 @@
 // A key is a record's compared values, each followed by a terminator that no value contains. So two
 // keys are equal exactly when all their values are, and a run of a row's fields becomes part of a
 // key just by replacing its delimiters. For the same reason, quotes that were doubled stay doubled.
-import masks { bitmask_x64, first_set_bit }
+import masks { bitmask_x16, bitmask_x64 }
 import ./padded { padding, vector }
 
 pub const terminator: u8 = 0
@@ -32,32 +32,47 @@ pub fn values(key: [u8]) -> List<List<u8>> {
   found
 }
 
+// Returns a mask of the terminators in the vector at `at`, which may reach into the padding.
+pub inline fn ends_at(padded_key: [u8], at: Size) -> u64 {
+  bytes = padded.load(padded_key, at)
+  bitmask_x64(k => bytes[k] == terminator)
+}
+
 // Says whether two keys have the same values, apart from any difference in `field`. Each comes with
 // its padding.
 pub inline fn agree_without(first: [u8], second: [u8], field: Size) -> Bool {
-  // This finds the field in the first key. As both have the same number of terminators, what's
-  // between the same beginning and the same ending in the second has to be one value.
-  (start, end) = locate_field(first, field)
-  rest = first.size - padding - end
-  second_end = second.size - padding - rest
-  second_end >= start
-    and padded.are_equal(first, 0, second, 0, start)
-    and padded.are_equal(first, end, second, second_end, rest)
+  (at, fields_before) = first_difference(first, second)
+  if at >= first.size - padding { return true }
+  if fields_before != field { return false }
+
+  first[next_end(first, at)..first.size - padding]
+    == second[next_end(second, at)..second.size - padding]
 }
 
-// Returns where a field's value starts, and where its terminator is.
-inline fn locate_field(padded_key: [u8], field: Size) -> (Size, Size) {
-  var start = 0, before = field, at = 0
+// Also returns how many fields end before it. If the keys are the same, it's at or past their end.
+inline fn first_difference(first: [u8], second: [u8]) -> (Size, Int) {
+  var at = 0, fields = 0
   loop {
-    bytes = padded.load(padded_key, at)
-    var ends = bitmask_x64(k => bytes[k] == terminator)
-    while ends != 0 {
-      end = at + first_set_bit(ends)
-      if before == 0 { return (start, end) }
-      (start, before, ends) = (end + 1, before - 1, masks.clear_first_set_bit(ends))
-    }
+    // Two vectors are taken at a time, since a branch between them would be hard to predict.
+    low = padded.differences(first, at, second, at)
+    high = padded.differences(first, at + vector, second, at + vector)
+    same_low = (low -% 1) & ~low
+    same_high = (high -% 1) & ~high & (0 -% u64(low == 0))
+    fields += (ends_at(first, at) & same_low).count_ones()
+    fields += (ends_at(first, at + vector) & same_high).count_ones()
+    at += same_low.count_ones() + same_high.count_ones()
+    if (low | high) != 0 or at >= first.size - padding { return (at, fields) }
+  }
+}
 
-    at += vector
+// This takes short steps, since a whole vector would often reach memory that isn't in the cache.
+inline fn next_end(padded_key: [u8], from: Size) -> Size {
+  var at = from
+  loop {
+    bytes = padded_key[at..at + 16]
+    ends = bitmask_x16(k => bytes[k] == terminator)
+    if ends != 0 { return at + ends.trailing_zeros() }
+    at += 16
   }
 }
 

@@ -8,7 +8,7 @@ import ./shortlist { Shortlist }
 import ./tally { Tally }
 
 const shard_bits = 8  // There are at most 256 cores.
-const lookahead = 16
+const lookahead = 48
 
 // Names a leftover. From the lowest bit up, it has its side, its shard and its address.
 pub type Place = Int where it >= 0

@@ -116,7 +116,7 @@ pub inline fn are_equal(
   first_set_bit(different) >= min(size, vector)
 }
 
-inline fn differences(first: [u8], first_at: Size, second: [u8], second_at: Size) -> u64 {
+pub inline fn differences(first: [u8], first_at: Size, second: [u8], second_at: Size) -> u64 {
   (left, right) = (load(first, first_at), load(second, second_at))
   bitmask_x64(k => left[k] != right[k])
 }

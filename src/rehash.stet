@@ -2,7 +2,6 @@
 //
 // One pass over the keys deals their hashes into bins, and then each bin is searched by itself,
 // within one core's cache.
-import masks { bitmask_x64 }
 import parallel
 import ./key
 import ./leftovers { Leftovers, Part, Place, is_new }
@@ -38,7 +37,7 @@ pub fn run(
   bin_count = min(1 << (size / leftovers_per_bin).bit_width(), max_bins)
   place_mask = leftovers.place_mask()
   dealt = parallel.map(parts, part => {
-    hashes = hash_part(leftovers, part, field_count, omissions)
+    hashes = hash_part(leftovers, part, size / parts.size * 5 / 4, field_count, omissions)
     hashes.terms.map(terms => deal(hashes, terms, bin_count, place_mask))
   })
 
@@ -54,52 +53,127 @@ pub fn run(
 // and each byte is hashed only once. `terms` has a list for each omission.
 pub data Hashes { places: List<Place>, sums: List<u64>, terms: List<List<u64>> }
 
+// The part is expected to have about `size` leftovers.
 pub simd fn hash_part(
   leftovers: Leftovers,
   part: Part,
+  size: Size,
   field_count: Size,
   omissions: [Fields],
 ) -> Hashes {
-  before = Fields { first: 0, end: omissions[0].first }
-  after = Fields { first: omissions[omissions.size - 1].end, end: field_count }
-  segments = omissions + [before, after].filter(fields => fields.first < fields.end)
   var hashes = Hashes { places: [], sums: [], terms: List.filled(omissions.size, []) }
-  var starts = List<Size>.filled(keys_per_step * (field_count + 1) + vector, 0)
+  hashes.places.reserve(size)
+  hashes.sums.reserve(size)
+  for edit terms in hashes.terms { terms.reserve(size) }
+
+  var segments = Segments.new(field_count, omissions)
   leftovers.each_in(part, place => {
     hashes.places.push(place)
-    if hashes.places.size % keys_per_step == 0 {
-      hashes.catch_up(leftovers, field_count, segments, edit starts)
-    }
+    if hashes.places.size % keys_per_step == 0 { hashes.catch_up(leftovers, edit segments) }
   })
 
-  hashes.catch_up(leftovers, field_count, segments, edit starts)
+  hashes.catch_up(leftovers, edit segments)
   hashes
 }
 
-// Hashes the places that have no sum yet. `starts` is room for where each one's fields start.
-simd fn Hashes.catch_up(
-  edit self,
-  leftovers: Leftovers,
-  field_count: Size,
-  segments: [Fields],
-  edit starts: [Size],
-) {
+// Hashes the places that have no sum yet.
+simd fn Hashes.catch_up(edit self, leftovers: Leftovers, edit segments: Segments) {
   keys = @places[@sums.size..].map(place => leftovers.padded_key(place))
-  stride = field_count + 1
-  for index, padded_key in keys { locate_fields(padded_key, edit starts[index * stride..]) }
+  segments.locate(keys)
 
   var sums = [u64(0); keys_per_step], terms = [u64(0); keys_per_step]
-  for segment, fields in segments {
+  for segment in 0..segments.cuts.size - 1 {
+    (starts, ends) =
+      (segments.offsets[segment][..keys.size], segments.offsets[segment + 1][..keys.size])
     for index, padded_key in keys {
-      (start, end) = (starts[index * stride + fields.first], starts[index * stride + fields.end])
-      terms[index] = padded.hash(padded_key, start, end - start, seed: u64(fields.first))
+      size = ends[index] - starts[index]
+      terms[index] = padded.hash(padded_key, starts[index], size, seed: u64(segment))
     }
 
     for k in 0..keys_per_step { sums[k] = sums[k] +% terms[k] }
-    if segment < @terms.size { @terms[segment].extend(terms[..keys.size]) }
+    if edit @terms.get(segment - segments.first_omission) is some(list) {
+      list.extend(terms[..keys.size])
+    }
   }
 
   @sums.extend(sums[..keys.size])
+}
+
+// The omissions, and any fields before or after them. `cuts` has the first field of each segment,
+// and then the number of fields. `offsets` says where each cut is in each key of a step.
+type Segments {
+  cuts: List<Size>,
+  first_omission: Size,
+  offsets: List<[Int; keys_per_step]>,
+  field_starts: List<Size>,
+}
+
+fn Segments.new(field_count: Size, omissions: [Fields]) -> Segments {
+  var cuts: List<Size> = [0, omissions[0].first]
+  cuts.extend(omissions.map(fields => fields.end))
+  cuts.push(field_count)
+  cuts.dedup()
+  Segments {
+    first_omission: Int(omissions[0].first > 0),
+    offsets: List.filled(cuts.size, [0; keys_per_step]),
+    field_starts: List.filled(field_count + 1 + vector, 0),
+    cuts,
+  }
+}
+
+inline fn Segments.locate(edit self, keys: [[u8]]) {
+  require keys.size <= keys_per_step
+
+  last = @cuts.size - 1
+  var lows = [u64(0); keys_per_step], highs = [u64(0); keys_per_step], longest = 0
+  for index, padded_key in keys {
+    (lows[index], highs[index]) = (key.ends_at(padded_key, 0), key.ends_at(padded_key, vector))
+    @offsets[last][index] = padded_key.size - padding
+    longest = max(longest, padded_key.size - padding)
+  }
+
+  if longest <= 2 * vector {
+    for cut in 1..last { select_all(lows, highs, @cuts[cut], edit @offsets[cut]) }
+  } else {
+    for index, padded_key in keys {
+      locate_fields(padded_key, edit @field_starts)
+      for cut in 1..last { @offsets[cut][index] = @field_starts[@cuts[cut]] }
+    }
+  }
+}
+
+inline fn select_all(
+  lows: [u64; keys_per_step],
+  highs: [u64; keys_per_step],
+  count: Size,
+  edit offsets: [Int; keys_per_step],
+) {
+  for first in 0..keys_per_step by 8 {
+    var row = [0; 8]
+    for k in 0..8 {
+      row[k] = after_set_bits(lows[first + k], highs[first + k], count)
+    }
+
+    offsets[first..first + 8].copy_from(row)
+  }
+}
+
+// Returns the position just after the first so many set bits of 128, by a binary search that a
+// vector can do for several masks at once.
+inline fn after_set_bits(low: u64, high: u64, count: Size) -> Int {
+  is_high = count > low.count_ones()
+  var bits = if is_high { high } else { low }, position = if is_high { 65 } else { 1 }
+  var rest = if is_high { count - low.count_ones() } else { count }
+  for step in 0..6 {
+    half = 32 >> step
+    below = (bits & ((u64(1) << half) - 1)).count_ones()
+    is_above = rest > below
+    bits = if is_above { bits >> half } else { bits }
+    position += if is_above { half } else { 0 }
+    rest -= if is_above { below } else { 0 }
+  }
+
+  position
 }
 
 // This may write nonsense after the last start.
@@ -108,8 +182,7 @@ inline fn locate_fields(padded_key: [u8], edit starts: [Size]) {
   starts[0] = 0
   var count = 1
   for at in 0..size by vector {
-    bytes = padded.load(padded_key, at)
-    ends = bitmask_x64(k => bytes[k] == key.terminator) & (~u64(0) >> max(at + vector - size, 0))
+    ends = key.ends_at(padded_key, at) & (~u64(0) >> max(at + vector - size, 0))
     tile.locate(ends, at + 1, edit starts[count..count + vector])
     count += ends.count_ones()
   }
@@ -150,8 +223,8 @@ pub fn Rehashed.runs(self, bin: Size) -> List<Place> {
   sieve(edit olds, news, bits)
 
   var marks = olds + news, runs = List<Place>(), start = 0
-  shift = max(64 - bits - 10, @place_mask.bit_width())
-  marks.sort_by_int(mark => Int(mark >> shift))
+  shift = max(64 - marks.size.bit_width() - 10, @place_mask.bit_width())
+  sort_by_top_bits(edit marks, shift)
   while start < marks.size {
     var end = start + 1
     while end < marks.size and (marks[end] >> shift) == (marks[start] >> shift) { end += 1 }
@@ -163,6 +236,28 @@ pub fn Rehashed.runs(self, bin: Size) -> List<Place> {
   }
 
   runs
+}
+
+// This is stable, and ignores the bits below `shift`. It's twice as fast here as `sort_by_int`.
+fn sort_by_top_bits(edit marks: List<u64>, shift: Size) {
+  require shift < 64
+
+  passes = (64 - shift).ceil_div(min(marks.size.bit_width() + 1, 12))
+  digit_bits = (64 - shift).ceil_div(passes)
+  digit_mask = (u64(1) << digit_bits) - 1
+  var sorted = List.filled(marks.size, u64(0))
+  for low_bit in shift..64 by digit_bits {
+    var next = List.filled(1 << digit_bits, 0), total = 0
+    for mark in marks { next[Int((mark >> low_bit) & digit_mask)] += 1 }
+    for edit count in next { total += replace(edit count, total) }
+    for mark in marks {
+      edit at = next[Int((mark >> low_bit) & digit_mask)]
+      sorted[at] = mark
+      at += 1
+    }
+
+    swap(edit marks, edit sorted)
+  }
 }
 
 fn Rehashed.gather(self, index: Size) -> List<u64> {

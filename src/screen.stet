@@ -10,7 +10,13 @@ import ./rehash { Fields }
 // without it. A field that explains part of the sample gets a range of its own.
 pub fn ranges(leftovers: Leftovers, field_count: Size) -> List<Fields> {
   singles = Fields { first: 0, end: field_count }.singles()
-  sample = rehash.hash_part(leftovers, :listed(leftovers.sample), field_count, singles)
+  sample = rehash.hash_part(
+    leftovers,
+    :listed(leftovers.sample),
+    leftovers.sample.size,
+    field_count,
+    singles,
+  )
   var found = List<Fields>(), hashes = List<u64>(), can_extend = false
   for field, terms in sample.terms {
     if can_extend and omit(sample.places, edit hashes, terms) {
