@@ -18,7 +18,10 @@ fn encoded(text: Str, dialect: Dialect, layout: Layout, rules: [Normalization]) 
   expect extent.lines == text.count("\n")
   batches[0].records.map(record => {
     bytes = batches[0].keys[record.key_start..record.key_start + record.key_size]
-    Record { line: record.line, values: key.values(bytes).map(value => dialect.undouble(value)) }
+    Record {
+      line: record.line,
+      values: key.values(bytes).map(value => dialect.undouble(key.unescaped(value))),
+    }
   })
 }
 

@@ -38,8 +38,12 @@ fn expect_plain_answer(
   ranges: List<Fields>?,
 ) {
   var leftovers = leftovers_of(olds, news)
-  var all = listed(leftovers)
-    .map(((bytes, count, line)) => Plain { values: key.values(bytes), count, line })
+  var all = listed(leftovers).map(((bytes, count, line)) => Plain {
+    values: key.values(bytes).map(value => copy value),
+    count,
+    line,
+  })
+
   alone = List.filled_by(field_count, field => {
     var untouched = copy all
     pair_plainly(edit untouched, field).sum(found => found.2)

@@ -17,20 +17,22 @@ pub fn escape_value(value: [u8], edit out: List<u8>) {
   }
 }
 
-pub fn values(key: [u8]) -> List<List<u8>> {
-  var found = List<List<u8>>(), value = List<u8>(), is_escaped = false
-  for byte in key {
-    if byte == terminator {
-      found.push(value.take())
-    } else if byte != escape {
-      value.push(if is_escaped { byte - 2 } else { byte })
+pub fn unescaped(value: [u8]) -> List<u8> {
+  var bytes = List<u8>(), is_escaped = false
+  bytes.reserve(value.size)
+  for byte in value {
+    if byte != escape {
+      bytes.push(if is_escaped { byte - 2 } else { byte })
     }
 
     is_escaped = byte == escape
   }
 
-  found
+  bytes
 }
+
+// The values are still escaped.
+pub fn values(key: [u8]) -> List<[u8]> { key[..key.size - 1].split(terminator).list() }
 
 // Returns a mask of the terminators in the vector at `at`, which may reach into the padding.
 pub inline fn ends_at(padded_key: [u8], at: Size) -> u64 {
@@ -85,5 +87,5 @@ test "a key gives back its values" (given: List<List<u8>>) {
     key.push(terminator)
   }
 
-  expect values(key) == all
+  expect values(key).map(value => unescaped(value)) == all
 }

@@ -73,7 +73,8 @@ fn Report.add_near_matches(self, edit out: Text, blame: Blame) {
 fn Report.add_near_match(self, edit out: Text, field: Size, example: Example) {
   (from, to) = (@leftovers.get(example.old_place), @leftovers.get(example.new_place))
   out.add("  old line {from.line}, new line {to.line}{times(example.pairs)}: ")
-  out.add("{quoted(@values(from)[field])} -> {quoted(@values(to)[field])}\n")
+  (old_value, new_value) = (key.values(from.key)[field], key.values(to.key)[field])
+  out.add("{quoted(old_value, @dialect)} -> {quoted(new_value, @dialect)}\n")
   out.add("    {@fields(from, omitted: field)}\n")
 }
 
@@ -101,24 +102,24 @@ fn times(count: Size) -> Text {
 
 fn Report.fields(self, leftover: Leftover, omitted: Size? = none) -> Text {
   var shown = List<Text>()
-  for field, value in @values(leftover) {
-    if field != omitted { shown.push("{@name(field)}={quoted(value)}") }
+  for field, value in key.values(leftover.key) {
+    if field != omitted { shown.push("{@name(field)}={quoted(value, @dialect)}") }
   }
 
   shown.join(" ")
 }
 
-fn Report.values(self, leftover: Leftover) -> List<List<u8>> {
-  key.values(leftover.key).map(value => @dialect.undouble(value))
-}
-
 fn Report.name(self, field: Size) -> Text { error.printable(@names[field], system.no_limit) }
 
 // Escapes what a terminal would act on. A value is never shortened, since that could hide the very
-// difference that it's meant to show.
-fn quoted(value: [u8]) -> Text {
-  text = error.printable(system.decode_file_name(value), system.no_limit)
-  "\"{text.replace(`"`, `""`)}\""
+// difference that it's meant to show. If the files have quoting, a key's quotes are already
+// doubled.
+fn quoted(value: [u8], dialect: Dialect) -> Text {
+  text = error.printable(system.decode_file_name(key.unescaped(value)), system.no_limit)
+  if dialect.has_quoting { "\"{text}\"" } else { "\"{text.replace(`"`, `""`)}\"" }
 }
 
-expect quoted(concat(["é\"\n\u{1b}", [0xff]])) == `"é""\u{a}\u{1b}\x{ff}"`
+expect quoted(concat(["é\"\n\u{1b}", [0xff]]), Dialect { has_quoting: false })
+  == `"é""\u{a}\u{1b}\x{ff}"`
+
+expect quoted("5\"\"\u{1}\u{2}", Dialect {}) == `"5""\u{0}"`

@@ -11,7 +11,7 @@ import ./tally { Tally }
 import ./batch { Batch, Side }
 
 // Reading pauses while a shard has this many batches to count, for each shard that there is.
-const backlog_per_shard = 4
+const backlog_per_shard = 2
 
 pub data Inputs { old_source: Source, new_source: Source }
 pub data Totals { shards: List<Tally>, old_records: Size, new_records: Size }

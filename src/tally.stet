@@ -324,8 +324,9 @@ simd fn Tally.compact(edit self) {
 
 // Empties the table. Returns the entries that never canceled, and the addresses of about so many.
 pub fn Tally.take_entries(edit self, sample_size: Size) -> (Arena, List<Address>) {
-  // It's quicker to move the entries together once than to step over many gaps.
-  if @entries.is_mostly_free(0) { @compact() }
+  // It's quicker to move the entries together once than to step over many gaps. It takes a
+  // second arena, so that waits until three quarters of this one are free.
+  if @entries.is_mostly_free(@entries.end / 2) { @compact() }
 
   var sample = List<Address>()
   for bucket in @buckets {
