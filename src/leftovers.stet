@@ -7,7 +7,7 @@ import ./padded
 import ./shortlist { Shortlist }
 import ./tally { Tally }
 
-const shard_bits = 8  // There are at most 256 cores.
+const shard_bits = 8
 const lookahead = 48
 
 // Names a leftover. From the lowest bit up, it has its side, its shard and its address.

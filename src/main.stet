@@ -17,6 +17,9 @@ import ./source { BadInput, Source }
 // A block and its keys fit in a core's own cache.
 const block_bytes = 256 * 1024
 
+// Only one core at a time can read each file, and that can't keep more than this many busy.
+const max_canceling_cores = 16
+
 // These are the exit codes of diff and cmp.
 const exit_same: u8 = 0
 const exit_different: u8 = 1
@@ -53,7 +56,8 @@ fn compare(given: Options) -> u8 {
   }
 
   fields = read_schema(edit inputs, format, given.rules())
-  Totals { shards, old_records, new_records } = cancel.run(inputs, format, fields, cores.count())
+  core_count = min(cores.count(), max_canceling_cores)
+  Totals { shards, old_records, new_records } = cancel.run(inputs, format, fields, core_count)
   matched = shards.sum(shard => shard.matched)
   var leftovers = Leftovers.new(shards), ranking = List<Blame>()
   if matched < min(old_records, new_records) {

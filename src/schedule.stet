@@ -161,6 +161,7 @@ pub fn Schedule.return_shard(edit self, take done: Counting) {
 
 // Call this once every core has stopped.
 pub fn Schedule.take_totals(edit self) -> Totals {
+  if not @is_finished() { panic("cores stop early only after a failure") }
   var shards = List<Tally>()
   for edit shard in @shards {
     shards.push(shard.tally.take() else panic("every job has ended"))
