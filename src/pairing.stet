@@ -32,14 +32,14 @@ spec fn Pairing.accounts_for(self, olds: [Member], news: [Member]) -> Bool {
 // Merges two lists that are sorted by group, and pairs members of the same group until one side of
 // it runs out.
 pub fn assign(olds: [Member], news: [Member]) -> Pairing {
-  tested claim result.accounts_for(olds, news)
+  claim result.accounts_for(olds, news)
 
   // No record is explained more often than it occurs.
-  tested claim every index, member in olds { result.old_used(index) <= member.copies }
-  tested claim every index, member in news { result.new_used(index) <= member.copies }
+  claim every index, member in olds { result.old_used(index) <= member.copies }
+  claim every index, member in news { result.new_used(index) <= member.copies }
 
   // The field isn't blamed for two records that it didn't put in one group.
-  tested claim every near in result.matches {
+  claim every near in result.matches {
     near.old_index < olds.size
       and near.new_index < news.size
       and olds[near.old_index].group == news[near.new_index].group
