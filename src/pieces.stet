@@ -1,6 +1,5 @@
 // The same piece of each of a tile's records, such as a run of fields or the start of a number.
 // Each operation is a short loop over all of them, whose passes a processor can overlap.
-import hint
 import masks { bitmask_x64, first_set_bit }
 import ./key
 import ./normalize { Normalization }
@@ -143,7 +142,6 @@ fn Pieces.rewrite(
   edit text: List<u8>,
   edit spare: Spare,
 ) {
-  hint.no_inline()
   rule.apply(text[@starts[index]..@starts[index] + @sizes[index]], edit spare.value)
   @move_to_spare(index, edit text, edit spare)
 }

@@ -3,7 +3,6 @@
 //
 // The slots are one flat array, which is probed linearly, a cache line's bucket at a time. Deleting
 // from a full bucket shifts a later slot back, so there are no tombstones to slow down a long run.
-import hint
 import masks { clear_first_set_bit, first_set_bit }
 import ./arena { Address, Arena, Entry }
 import ./batch { Batch, Record }
@@ -112,7 +111,6 @@ pub fn Tally.add_batch(edit self, batch: Batch) {
 // Returns a bit for each record of a group whose tag is in its home bucket. It starts to load the
 // group's keys and those records' entries, and the buckets of the group after.
 simd fn Tally.look_ahead(self, batch: Batch, start: Size, edit guesses: Guesses) -> u64 {
-  hint.no_inline()
   records = batch.records[start..]
   var meeting = u64(0)
   for index in 0..min(records.size, group_size) {
@@ -144,7 +142,6 @@ simd fn Tally.cancel_some(
   guesses: Guesses,
   chosen: u64,
 ) -> u64 {
-  hint.no_inline()
   var rest = chosen
   while rest != 0 {
     record = group[first_set_bit(rest)]
@@ -171,7 +168,6 @@ simd fn Tally.cancel_some(
 }
 
 simd fn Tally.insert_some(edit self, batch: Batch, group: [Record], chosen: u64) -> u64 {
-  hint.no_inline()
   var rest = chosen
   while rest != 0 {
     record = group[first_set_bit(rest)]
@@ -203,7 +199,6 @@ fn Tally.add_first(edit self, batch: Batch, group: [Record], edit chosen: u64) {
 
 // Adds any record.
 simd fn Tally.add(edit self, batch: Batch, record: Record) {
-  hint.no_inline()
   key = batch.keys[record.key_start..record.key_start + record.key_size]
   var index = @home(record.hash)
   loop {
@@ -244,7 +239,6 @@ simd fn Tally.add(edit self, batch: Batch, record: Record) {
 // A search stops at the first bucket with an empty slot. So if a full bucket loses a slot, it has
 // to take one back from those that went past it, if there are any.
 simd fn Tally.close_gap(edit self, index: Int, lane: Int) {
-  hint.no_inline()
   mask = u64(@buckets.size - 1)
   var gap = index, gap_lane = lane, next = @following(index)
   loop {
