@@ -35,3 +35,27 @@ for stride in 1 1236067; do
   (export STET_CORES=1; compare_into report_on_one_core)
   diff report report_on_one_core
 done
+
+# Every tax is a cent off, so nothing cancels and one field explains it all.
+invoices 1236067 3 > new.csv
+compare_into report
+sed -n '3,5p; 8p' report | tr -s ' ' > counts
+diff - counts <<'END'
+matched 0 0
+near matches 2,000,000 2,000,000
+unexplained 0 0
+tax 2,000,000 2,000,000
+END
+
+# Now the currency differs too, except in the first record, whose partner has to be found.
+sed '3,$s/USD$/usd/' new.csv > changed.csv
+mv changed.csv new.csv
+compare_into report
+sed -n '3,5p; 8p; 11p' report | tr -s ' ' > counts
+diff - counts <<'END'
+matched 0 0
+near matches 1 1
+unexplained 1,999,999 1,999,999
+tax 1 1
+ old line 1236068, new line 2: "195.39" -> "195.40"
+END
