@@ -53,24 +53,33 @@ Repeat an option for each field. In the four that normalize, `'*'` means every f
 
 ## Time and memory
 
-The table holds only records that haven't met a partner yet, and the files are read in step. So memory depends on how many records differ, and on how far apart partners are. These runs used four cores and cached files, with 10 million invoices (740 MB) in the old one:
+The table holds only records that haven't met a partner yet, and the files are read in step. So memory depends on how many records differ, and on how far apart partners are. These runs compare two cached files of 10 million billing records (1.1 GB each), on four cores with AVX-512:
 
 | The new file | Time | Peak memory |
 |-|-:|-:|
-| Same order, 0.6% differ | 1 s | 37 MB |
-| Shuffled, 0.6% differ | 2 s | 0.8 GB |
-| Shuffled, all differ | 5 to 7 s | 4.5 GB |
+| Same order, 1% differ | 0.40 s | 53 MB |
+| Shuffled, 1% differ | 0.49 s | 0.57 GB |
+| Shuffled, a third differ in one field | 0.65 s | 0.94 GB |
+| Shuffled, all differ in four fields | 0.63 s | 2.7 GB |
 
-With 80 million invoices in the same order, of which 4,800 differed, it took 19 MB.
+With only AVX2 they take about a third longer. `bench/make.sh FOLDER` writes these files, and `bench/time.sh tmp/migdiff FOLDER` times them. Two identical files of that size take 12 MB.
+
+Two kinds of input get less from this design. All copies of a record are counted on one core, and a single record of many megabytes is held several times over while it's encoded.
 
 ## What's proved, and what's tested
 
-**Proved** (src/explain.stet, src/pairing.stet): each copy of each leftover goes into exactly one near match or stays unexplained, so none is used twice or lost. A field is only blamed for two records that the search put in one group for that field.
+**Proved** (src/pairing.stet): when a field takes its turn at pairing, each copy that it's given goes into exactly one near match or stays unpaired, so none is used twice or lost in that turn. It only pairs two records that were put in one group. Passing the unpaired copies from one field's turn to the next is only tested.
 
-**Only tested:** all the rest. That includes canceling and counting duplicates, that the search groups the right records, that no possible near match is left among the unexplained, normalization, reading CSV, and printing the report. The table and the search are compared with plain versions while their hashes are forced to collide. The CSV scanner is compared with the library's reader, and the whole command with a slow model (src/model.tests). test/large.sh runs two million records through the built program.
+**Only tested:** all the rest. That includes canceling and counting duplicates, that the search groups the right records, that no possible near match is left among the unexplained, normalization, reading CSV, and printing the report. The table and the search are compared with plain versions while their hashes are forced to collide. Keys are compared with what the library's CSV reader finds, the ranking and its examples with a plain version (src/explain.tests), and the whole command with a slow model (src/model.tests). A simulation has the cores take their turns in many orders. test/large.sh runs two million records through the built program.
 
 **Checked at run time:** every match of hashes is confirmed by comparing the bytes. Indexes and arithmetic that the compiler couldn't prove safe are checked too.
 
 ## Where things are
 
-In the order that a record passes through src/: `source` cuts a file into blocks, `delimited` splits them, and `schema`, `normalize` and `key` turn a row into a key. `cancel` runs those keys through the table, which is `tally` and its `arena`. `explain` finds near matches with `rehash` and `pairing`, and `report` words the result.
+In the order that a record passes through src/:
+
+- **Reading.** `source` cuts a file into blocks, `tile` splits their rows, and `delimited` describes any flaw.
+- **Keys.** `schema` chooses the fields, and `encode` joins `pieces` of each row into a `key`. Values that vector code can't handle go to `normalize` and `numeral`.
+- **Canceling.** `cancel` runs the jobs that `schedule` gives each core. A `batch` of keys goes to one shard of the table, which is a `tally` and its `arena`.
+- **Explaining.** `explain` takes the `leftovers`. `screen` chooses ranges of fields to rule out together, `rehash` omits those ranges and then single fields, `groups` confirms what it finds, and `pairing` makes the near matches.
+- **The report.** `report` words the result, with the examples that a `shortlist` kept.
