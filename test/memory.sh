@@ -1,0 +1,40 @@
+#!/bin/sh
+# Memory has to follow the records that are still unmatched, and not the size of the files. So ten
+# times as many records that all cancel may raise the built program's peak only by a few buffers.
+set -eu
+
+if ! /usr/bin/time -f %M true 2> /dev/null; then
+  echo "measuring peak memory needs GNU time" > "$SKIP_FILE"
+  exit 0
+fi
+
+# Compares two files that have the same records, and prints the peak memory in kilobytes.
+peak_kb() {
+  /usr/bin/time -o peak -f %M "$PROGRAM" "$@" > report
+  grep -q 'The records are the same' report
+  cat peak
+}
+
+# Each of these compares the file that's named with itself, in its own way.
+as_files() { peak_kb "$1" "$1"; }
+from_a_pipe() { cat "$1" | peak_kb "$1" -; }
+normalized() { peak_kb "$1" "$1" --trim '*' --ignore-case '*' --round '*=1'; }
+
+awk -v rows=2000000 -v stride=1 -v faults=0 -f "$(dirname "$0")/invoices.awk" > large.csv
+head -n 200001 large.csv > small.csv
+
+# Takes a number of cores, and by how many kilobytes the peak may grow.
+expect_flat() {
+  export STET_CORES="$1"
+  for way in as_files from_a_pipe normalized; do
+    small=$("$way" small.csv)
+    large=$("$way" large.csv)
+    echo "$way with STET_CORES=$1: $small KB, and then $large KB"
+    [ "$large" -le $((small + $2)) ] || { echo "memory grew with the files"; exit 1; }
+  done
+}
+
+# On one core the peak hardly varies, so keeping two bytes for each pair of records would show. On
+# several, it depends on how many blocks happen to wait, but the large file has 150 MB.
+expect_flat 1 2000
+expect_flat 4 32000
