@@ -25,6 +25,8 @@ fn make_first_bytes() -> [u8; 2 * padding] {
 }
 
 pub inline fn load(buffer: [u8], at: Size) -> [u8; vector] {
+  claim at + vector <= buffer.size and every k in 0..vector { result[k] == buffer[at + k] }
+
   part = buffer[at..at + vector]
   var bytes = [u8(0); vector]
   for k in 0..vector { bytes[k] = part[k] }
@@ -66,8 +68,17 @@ inline fn digest(bytes: [u8], size: Size) -> u64 {
   sum
 }
 
+spec fn is_copied(source: [u8], from: Size, size: Size, target: [u8], to: Size) -> Bool {
+  from + size <= source.size
+    and to + size <= target.size
+    and target[to..to + size] == source[from..from + size]
+}
+
 // This may overwrite the padding after the copy.
 pub inline fn copy_over(source: [u8], from: Size, size: Size, edit target: [u8], to: Size) {
+  claim is_copied(source, from, size, target, to)
+  claim every at in 0..to { target[at] == (old target)[at] }
+
   if size > padding {
     target[to..to + size].copy_from(source[from..from + size])
     return
@@ -84,6 +95,9 @@ pub inline fn copy_over(source: [u8], from: Size, size: Size, edit target: [u8],
 
 // This reads and writes only the bytes of the run.
 pub inline fn copy_exactly(source: [u8], from: Size, size: Size, edit target: [u8], to: Size) {
+  claim is_copied(source, from, size, target, to)
+  claim every at in 0..target.size { to <= at < to + size or target[at] == (old target)[at] }
+
   bytes = source[from..from + size]
   edit copied = target[to..to + size]
   if size < 32 or size > 128 {
@@ -106,6 +120,10 @@ pub inline fn are_equal(
   second_at: Size,
   size: Size,
 ) -> Bool {
+  claim first_at + size <= first.size
+    and second_at + size <= second.size
+    and result == (first[first_at..first_at + size] == second[second_at..second_at + size])
+
   if size > 2 * vector {
     return first[first_at..first_at + size] == second[second_at..second_at + size]
   }
@@ -117,6 +135,12 @@ pub inline fn are_equal(
 }
 
 pub inline fn differences(first: [u8], first_at: Size, second: [u8], second_at: Size) -> u64 {
+  claim first_at + vector <= first.size
+    and second_at + vector <= second.size
+    and every k in 0..vector {
+      has_bit(result, k) == (first[first_at + k] != second[second_at + k])
+    }
+
   (left, right) = (load(first, first_at), load(second, second_at))
   bitmask_x64(k => left[k] != right[k])
 }
