@@ -7,6 +7,9 @@
 //
 // A freed entry has a count of zero. If its header is narrow, it has the address of the next free
 // entry of its size in place of a line. A wide one's space comes back when the table compacts.
+part proofs/arena
+
+import ./cells { Cell, is_added, is_entry, is_live, is_recounted }
 import ./padded
 
 const word = 8
@@ -39,9 +42,42 @@ pub type Arena {
   pub readonly end: Address = 1,
   free_lists: [Address; 1 + (1 << size_bits) / word],  // indexed by a key's size in words
   free_words: Int = 0,
+  pub readonly cells: ProofOnly<List<Cell>> = proof_only([Cell { header_words: 1 }]),
+}
+  // The bytes hold just what the cells say, and a freed entry's space is given out only once.
+  claim @cells.size == @end and are_tiled(@cells) and are_stored(@bytes, @cells)
+  claim are_linked(@free_lists, @cells)
+  claim start_regions(@regions, @cells)
+
+pub spec fn region_of(at: Int) -> Int { at / (1 << region_bits) }
+
+// Says that `entry` has the key that's stored at `at`.
+pub spec fn Arena.locates(self, at: Int, entry: Entry) -> Bool {
+  is_entry(@cells, at)
+    and entry.key_start == word * (at + @cells[at].header_words)
+    and entry.key_size == @cells[at].key.size
+    and entry.has_key(@bytes, @cells[at].key)
+}
+
+pub spec fn Entry.has_key(self, keys: [u8], key: [u8]) -> Bool {
+  @key_start + @key_size <= keys.size and keys[@key_start..@key_start + @key_size] == key
+}
+
+// Says that `after` is `before` with this entry added at `at`. Its key is in `keys`.
+pub spec fn is_allocated(before: [Cell], after: [Cell], at: Int, keys: [u8], entry: Entry) -> Bool {
+  entry.key_start + entry.key_size <= keys.size
+    and is_added(
+      before,
+      after,
+      at,
+      keys[entry.key_start..entry.key_start + entry.key_size],
+      entry.count,
+    )
 }
 
 pub fn Arena.new() -> Arena {
+  claim result.cells == [Cell { header_words: 1 }]
+
   Arena {
     bytes: List.filled(word + padded.padding, u8(0)),
     free_lists: [nowhere; 1 + (1 << size_bits) / word],
@@ -58,6 +94,9 @@ inline fn narrow_header(key_size: Size, line: Size, count: Int) -> u64 {
 }
 
 pub inline fn Arena.entry(self, at: Address) -> Entry {
+  claim if is_entry(@cells, at) { @locates(at, result) and result.count == @cells[at].count }
+
+  proof if is_entry(@cells, at) { unfold is_stored(@bytes, at, @cells[at]) }
   header = @bytes.load_le64(word * at)
   key_size = Int(header & wide_size)
   if key_size == wide_size {
@@ -82,6 +121,8 @@ pub inline fn Arena.each_in_region(self, index: Size, visit: fn(Address, Entry))
   end = min(@end, (index + 1) << region_bits)
   var at = @regions[index].first
   while at < end {
+    invariant at >= @end or is_entry(@cells, at)
+
     // Each header says where the next is, so without this the loop would wait for every one.
     for line in 32..35 { @bytes.prefetch(word * at + line * cache_line) }
     entry = @entry(at)
@@ -96,23 +137,34 @@ pub inline fn Arena.key(self, entry: Entry) -> [u8] {
 
 // The entry's key is at its `key_start` in `keys`.
 pub inline fn Arena.allocate(edit self, keys: [u8], entry: Entry) -> Address {
+  claim is_allocated(old @cells, @cells, result, keys, entry)
+
   @reserve(@end + most_words(1, entry.key_size))
   @allocate_narrow(keys, entry) else @allocate_wide(keys, entry)
 }
 
 // Makes room for the arena to grow as far as `end`.
 pub inline fn Arena.reserve(edit self, end: Address) {
+  claim @cells == old @cells
+
   @bytes.grow_to(word * end + padded.padding, 0)
+  proof entries_are_kept(old @bytes, @bytes, @cells)
   @regions.grow_to((end >> region_bits) + 1, Region {})
 }
 
-inline fn Arena.note_entry(edit self, at: Address, line: Size) {
-  edit region = @regions[at >> region_bits]
+inline fn note_entry(edit regions: [Region], at: Address, line: Size) {
+  edit region = regions[at >> region_bits]
   region = Region { first: min(region.first, at), earliest_line: min(region.earliest_line, line) }
 }
 
 // There has to be room already. This returns none if the entry needs a wide header.
 pub inline fn Arena.allocate_narrow(edit self, keys: [u8], entry: Entry) -> Address? {
+  claim if result is some(at) {
+    is_allocated(old @cells, @cells, at, keys, entry)
+  } else {
+    @cells == old @cells
+  }
+
   if entry.key_size >= wide_size or entry.line > max_line or entry.count.abs() > max_count {
     return none
   }
@@ -124,25 +176,58 @@ pub inline fn Arena.allocate_narrow(edit self, keys: [u8], entry: Entry) -> Addr
     at = @end
     @end += 1 + key_words
   } else {
+    proof unfold is_stored(@bytes, at, @cells[at])
     @free_lists[key_words] = Int((@bytes.load_le64(word * at) >> size_bits) & max_line)
     @free_words -= 1 + key_words
   }
 
   @bytes.store_le64(word * at, narrow_header(entry.key_size, entry.line, entry.count))
+  spec with_header = @bytes
   padded.copy_exactly(keys, entry.key_start, entry.key_size, edit @bytes, word * (at + 1))
-  @note_entry(at, entry.line)
+  note_entry(edit @regions, at, entry.line)
+
+  spec cell = cell_for(keys, entry, 1)
+  prove is_stored(@bytes, at, cell) by {
+    narrow_header_reads_back(entry.key_size, entry.line, entry.count)
+    loads_same(@bytes, word * at, with_header, word * at)
+    unfold is_stored(@bytes, at, cell)
+  }
+
+  proof if at == old @end {
+    entry_is_appended(old @bytes, @bytes, @cells, cell)
+  } else {
+    entry_is_replaced(old @bytes, @bytes, @cells, at, cell)
+  }
+
+  @cells =
+    proof_only(if at == old @end { appended(@cells, cell) } else { @cells.with_item_at(at, cell) })
   at
 }
 
 fn Arena.allocate_wide(edit self, keys: [u8], entry: Entry) -> Address {
+  claim is_allocated(old @cells, @cells, result, keys, entry)
+
   at = @end
   @end += 4 + words_for(entry.key_size)
-  for index, field in [wide_size, entry.key_size, entry.count, entry.line] {
-    @bytes.store_le64(word * (at + index), u64.wrap(field))
+  @bytes.store_le64(word * at, wide_size)
+  @bytes.store_le64(word * (at + 1), u64(entry.key_size))
+  @bytes.store_le64(word * (at + 2), u64.wrap(entry.count))
+  @bytes.store_le64(word * (at + 3), u64(entry.line))
+  spec with_header = @bytes
+  padded.copy_exactly(keys, entry.key_start, entry.key_size, edit @bytes, word * (at + 4))
+  note_entry(edit @regions, at, entry.line)
+
+  spec cell = cell_for(keys, entry, 4)
+  prove is_stored(@bytes, at, cell) by {
+    loads_same(@bytes, word * at, with_header, word * at)
+    loads_same(@bytes, word * (at + 1), with_header, word * (at + 1))
+    loads_same(@bytes, word * (at + 2), with_header, word * (at + 2))
+    loads_same(@bytes, word * (at + 3), with_header, word * (at + 3))
+    unfold is_stored(@bytes, at, cell)
   }
 
-  padded.copy_exactly(keys, entry.key_start, entry.key_size, edit @bytes, word * (at + 4))
-  @note_entry(at, entry.line)
+  proof entry_is_appended(old @bytes, @bytes, @cells, cell)
+  @cells = proof_only(appended(@cells, cell))
   at
 }
 
@@ -155,23 +240,46 @@ pub inline fn Arena.free_if_equal(
   size: Size,
   count: Int,
 ) -> Bool {
+  proved require is_entry(@cells, at), count == 1 or count == -1
+  claim if result {
+    is_recounted(old @cells, @cells, at, 0)
+      and (old @cells)[at].count == count
+      and start + size <= keys.size
+      and (old @cells)[at].key == keys[start..start + size]
+  } else {
+    @cells == old @cells
+  }
+
   if size >= wide_size { return false }
   if (@bytes.load_le64(word * at) & ~narrow_header(0, max_line, 0))
       != narrow_header(size, 0, count) {
     return false
   }
 
+  proof header_matches(@bytes.load_le64(word * at), size, count)
+  proof unfold is_stored(@bytes, at, @cells[at])
   if not padded.are_equal(@bytes, word * (at + 1), keys, start, size) { return false }
   @free(at, Entry { key_start: word * (at + 1), key_size: size, count, line: 0 })
   true
 }
 
-// `entry` has to be the one that's at `at`.
 pub inline fn Arena.free(edit self, at: Address, entry: Entry) {
+  proved require is_live(@cells, at), @locates(at, entry)
+  claim is_recounted(old @cells, @cells, at, 0)
+
   key_words = words_for(entry.key_size)
   if entry.key_start == word * (at + 1) and at <= max_line {
     @free_words += 1 + key_words
     @bytes.store_le64(word * at, narrow_header(entry.key_size, @free_lists[key_words], 0))
+    spec cell = Cell { ..@cells[at], count: 0, line: @free_lists[key_words], is_listed: true }
+    prove is_stored(@bytes, at, cell) by {
+      unfold is_stored(old @bytes, at, @cells[at])
+      narrow_header_reads_back(entry.key_size, @free_lists[key_words], 0)
+      unfold is_stored(@bytes, at, cell)
+    }
+
+    proof entry_is_replaced(old @bytes, @bytes, @cells, at, cell)
+    @cells = proof_only(@cells.with_item_at(at, cell))
     @free_lists[key_words] = at
   } else {
     @free_words += entry.key_start / word - at + key_words
@@ -181,15 +289,32 @@ pub inline fn Arena.free(edit self, at: Address, entry: Entry) {
 
 // Returns false, and changes nothing, if the count doesn't fit in the entry's header.
 pub inline fn Arena.set_count(edit self, at: Address, count: Int) -> Bool {
+  proved require is_live(@cells, at)
+  claim if result { is_recounted(old @cells, @cells, at, count) } else { @cells == old @cells }
+  claim result or count != 0
+
+  proof unfold is_stored(@bytes, at, @cells[at])
   header = @bytes.load_le64(word * at)
   if (header & wide_size) == wide_size {
     @bytes.store_le64(word * (at + 2), u64.wrap(count))
-    return true
+  } else {
+    if count.abs() > max_count { return false }
+    @bytes.store_le64(word * at, with_count(header, count))
   }
 
-  if count.abs() > max_count { return false }
-  @bytes.store_le64(word * at, (header & (~u64(0) >> count_bits)) | narrow_header(0, 0, count))
+  spec cell = Cell { ..@cells[at], count }
+  prove is_stored(@bytes, at, cell) by { unfold is_stored(@bytes, at, cell) }
+  proof entry_is_replaced(old @bytes, @bytes, @cells, at, cell)
+  @cells = proof_only(@cells.with_item_at(at, cell))
   true
+}
+
+inline fn with_count(header: u64, count: Int) -> u64 {
+  proved require -max_count <= count <= max_count
+  claim count_in(result) == count
+  claim size_in(result) == size_in(header) and line_in(result) == line_in(header)
+
+  (header & (~u64(0) >> count_bits)) | narrow_header(0, 0, count)
 }
 
 // Starts to load the cache lines of an entry with a key of this size, or the first three.
