@@ -21,8 +21,21 @@ pub type Batch {
   keys_size: Size = 0,
   pub readonly records: List<Record> = [],
 }
+  // Equal keys come with equal hashes, and none has the empty key of the entry that's nowhere.
+  claim @keys_size <= @keys.size
+  claim every record in @records {
+    record.key_size > 0
+      and record.key_start + record.key_size <= @keys_size
+      and record.hash == padded.hash_of(record.key_in(@keys), 0)
+  }
 
 pub data Record { key_start: Size, key_size: Size, hash: u64, line: Size }
+
+pub spec fn Record.key_in(self, keys: [u8]) -> [u8] {
+  if @key_start + @key_size <= keys.size { keys[@key_start..@key_start + @key_size] } else { [] }
+}
+
+pub spec fn Batch.all_keys(self) -> List<List<u8>> { @records.map(record => record.key_in(@keys)) }
 
 pub fn Batch.new() -> Batch { Batch {} }
 
@@ -36,9 +49,14 @@ pub fn Batch.reset(edit self, side: Side) {
 
 // Adds the key that's at `start` in a padded buffer.
 pub inline fn Batch.push(edit self, keys: [u8], start: Size, size: Size, hash: u64, line: Size) {
+  require size > 0
+  proved require start + size <= keys.size and hash == padded.hash_of(keys[start..start + size], 0)
+  claim @all_keys() == (old self).all_keys() + [keys[start..start + size]]
+
   key_end = @keys_size + size
   if key_end + padded.padding > @keys.size { @keys.grow_to(key_end + growth_bytes, 0) }
   padded.copy_over(keys, start, size, edit @keys, @keys_size)
+  prove every record in @records { record.key_in(@keys) == record.key_in(old @keys) }
   @records.push(Record { key_start: @keys_size, key_size: size, hash, line })
   @keys_size = key_end
 }

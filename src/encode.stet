@@ -248,6 +248,11 @@ simd fn Keys.deal(edit self, lines: [Size], first_line: Size, edit batches: [Bat
   (bytes, starts, ends) = (@bytes[..], @starts[..lines.size], @ends[..lines.size])
   edit hashes = @hashes[..lines.size]
   for index, start in starts {
+    invariant every done in 0..index {
+      0 <= starts[done] <= ends[done] <= bytes.size
+        and hashes[done] == padded.hash_of(bytes[starts[done]..ends[done]], 0)
+    }
+
     hashes[index] = padded.hash(bytes, start, ends[index] - start)
   }
 

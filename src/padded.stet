@@ -1,5 +1,7 @@
 // Hashes, copies and compares short runs of bytes in whole vectors, with no branch on their size.
 // That reads past the end of a run, so each has to be followed by `padding` bytes of its buffer.
+part proofs/padded
+
 import masks { bitmask_x64, first_set_bit }
 
 pub const padding = 128
@@ -35,14 +37,44 @@ pub inline fn load(buffer: [u8], at: Size) -> [u8; vector] {
 
 fn fold(first: u64, second: u64) -> u64 { (first *% second) ^ first.mul_high(second) }
 
+// A run's hash depends on its bytes, and not on where it is or on what follows it.
+pub spec fn hash_of(run: [u8], seed: u64) -> u64 {
+  opaque
+
+  decreases run.size
+
+  if run.size > padding {
+    return hash_of(run[padding..], fold(seed ^ digest(run[..padding], padding), mixer))
+  }
+
+  fold(fold(seed ^ digest(zero_filled(run), run.size), mixer), mixer)
+}
+
 // A hash only proposes matches, so a collision costs time and can't change an answer. It takes no
 // account of zeros at the end, which is harmless for runs with equally many terminators.
 pub inline fn hash(buffer: [u8], at: Size, size: Size, seed: u64 = 0) -> u64 {
+  claim at + size <= buffer.size and result == hash_of(buffer[at..at + size], seed)
+
   var state = seed, start = at, rest = size
   while rest > padding {
+    invariant start + rest == at + size and at <= start and rest >= 0
+    invariant if at + size <= buffer.size {
+      hash_of(buffer[start..at + size], state) == hash_of(buffer[at..at + size], seed)
+    }
+
+    proof if at + size <= buffer.size { unfold hash_of(buffer[start..at + size], state) }
     state = fold(state ^ digest(buffer[start..start + padding], padding), mixer)
     start += padding
     rest -= padding
+  }
+
+  proof if start + padding <= buffer.size {
+    unfold hash_of(buffer[start..at + size], state)
+    digest_ignores_padding(
+      buffer[start..start + padding],
+      zero_filled(buffer[start..at + size]),
+      rest,
+    )
   }
 
   fold(fold(state ^ digest(buffer[start..start + padding], rest), mixer), mixer)
