@@ -42,7 +42,7 @@ pub fn run(take inputs: Inputs, format: Format, schema: Schema, core_count: Size
 
 fn count(take job: schedule.Counting) {
   for batch in job.batches { job.tally.add_batch(batch) }
-  if job.tally.size > large_shard { cores.use_huge_pages() }
+  if job.tally.size() > large_shard { cores.use_huge_pages() }
   Jobs.return_shard(job)
 }
 

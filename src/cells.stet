@@ -9,12 +9,14 @@ pub spec data Cell {
   is_listed: Bool = false,
 }
 
-// Something to add up over entries. A key's balance is its old copies less its new ones.
-pub spec type Measure = entries | old_copies | new_copies | balance(List<u8>)
+// Something to add up over entries. `holding` counts those that are live and have a key, and a
+// key's `balance` is its old copies less its new ones.
+pub spec type Measure = entries | holding(List<u8>) | old_copies | new_copies | balance(List<u8>)
 
 pub spec fn Measure.of(self, key: [u8], count: Int) -> Int {
   match self {
     :entries => Int(count != 0)
+    :holding(wanted) => Int(count != 0 and key == wanted)
     :old_copies => max(count, 0)
     :new_copies => max(-count, 0)
     :balance(wanted) => if key == wanted { count } else { 0 }
@@ -23,6 +25,19 @@ pub spec fn Measure.of(self, key: [u8], count: Int) -> Int {
 
 pub spec fn total(cells: [Cell], measure: Measure) -> Int {
   cells.sum(cell => measure.of(cell.key, cell.count))
+}
+
+// Says that the live cells are what's left of some old and new records, once `matched` pairs have
+// canceled.
+pub spec fn are_left_by(cells: [Cell], olds: [List<u8>], news: [List<u8>], matched: Int) -> Bool {
+  // Records cancel copy for copy, and only if their keys are the same bytes.
+  (every key: List<u8> {
+    total(cells, :balance(key)) == olds.count_of(key) - news.count_of(key)
+  })
+    // A key has at most one entry, so no two records that could have canceled are left.
+    and (every key: List<u8> { total(cells, :holding(key)) <= 1 })
+    and olds.size == matched + total(cells, :old_copies)
+    and news.size == matched + total(cells, :new_copies)
 }
 
 pub spec fn is_entry(cells: [Cell], at: Int) -> Bool {
@@ -53,4 +68,31 @@ pub spec fn is_added(before: [Cell], after: [Cell], at: Int, key: [u8], count: I
     and after[at].key == key
     and (every other in 0..before.size { other == at or after[other] == before[other] })
     and every other in before.size..after.size { other == at or after[other].count == 0 }
+}
+
+pub proof fn recounted_total(before: [Cell], after: [Cell], at: Int, count: Int) {
+  require is_recounted(before, after, at, count)
+  claim every measure: Measure {
+    total(after, measure) + measure.of(before[at].key, before[at].count)
+      == total(before, measure) + measure.of(before[at].key, count)
+  }
+
+  prove after == before.with_item_at(at, after[at])
+}
+
+pub proof fn added_total(before: [Cell], after: [Cell], at: Int, key: [u8], count: Int) {
+  require is_added(before, after, at, key, count)
+  claim every measure: Measure {
+    total(after, measure) == total(before, measure) + measure.of(key, count)
+  } by {
+    spec blanked = after.with_item_at(at, if at < before.size { before[at] } else { Cell {} })
+    prove blanked == before + blanked[before.size..]
+    empty_total(blanked[before.size..])
+    prove total(blanked, measure) == total(before, measure)
+  }
+}
+
+pub proof fn empty_total(cells: [Cell]) {
+  require every cell in cells { cell.count == 0 }
+  claim every measure: Measure { total(cells, measure) == 0 }
 }

@@ -32,7 +32,7 @@ pub fn Leftovers.new(take shards: List<Tally>) -> Leftovers {
   require shards.size <= 1 << shard_bits
 
   // If every leftover has a partner, a sample of this size has about 32 of those pairs.
-  size = shards.sum(shard => shard.size)
+  size = shards.sum(shard => shard.size())
   sample_size = 8 * size.isqrt() / shards.size + 1
   var arenas = List.filled(shards.size, Arena.new())
   var samples = List.filled(shards.size, List<Place>())

@@ -59,7 +59,7 @@ fn compare(given: Options) -> u8 {
   fields = read_schema(edit inputs, format, given.rules())
   core_count = min(cores.count(), max_canceling_cores)
   Totals { shards, old_records, new_records } = cancel.run(inputs, format, fields, core_count)
-  matched = shards.sum(shard => shard.matched)
+  matched = shards.sum(shard => shard.matched())
   var leftovers = Leftovers.new(shards), ranking = List<Blame>()
   if matched < min(old_records, new_records) {
     ranking = explain.run(edit leftovers, fields.names.size, given.examples)

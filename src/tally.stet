@@ -3,9 +3,15 @@
 //
 // The slots are one flat array, which is probed linearly, a cache line's bucket at a time. Deleting
 // from a full bucket shifts a later slot back, so there are no tombstones to slow down a long run.
+part proofs/tally
+
 import masks { clear_first_set_bit, first_set_bit }
 import ./arena { Address, Arena, Entry }
 import ./batch { Batch, Record }
+import ./cells {
+  Cell, Measure, added_total, are_left_by, empty_total, is_added, is_entry, is_live, is_recounted,
+  recounted_total, total,
+}
 import ./padded
 
 const bucket_size = 8
@@ -22,23 +28,95 @@ type AddressMask = u64 where it < 1 << 53
 type Shift = Int where 0 <= it < 64
 
 // There is always a power of two of buckets, and the top bits of a tag choose among them.
-pub type Tally {
+type Table {
   buckets: List<Bucket> = List.filled(2, [u64(0); bucket_size]),
   shift: Shift = 63,
   address_mask: AddressMask = 0xffff,
   entries: Arena = Arena.new(),
-  pub readonly size: Int = 0,
-  pub readonly matched: Int = 0,  // how many pairs of records have canceled
+  size: Int = 0,
+  matched: Int = 0,
+  spots: ProofOnly<SpecMap<Int, Spot>> = proof_only(SpecMap()),  // each live address's slot
 }
 
-pub fn Tally.new() -> Tally { Tally {} }
+// `olds` and `news` are the keys of all the records that have been added.
+pub type Tally {
+  table: Table = Table {},
+  pub readonly olds: ProofOnly<List<List<u8>>> = proof_only([]),
+  pub readonly news: ProofOnly<List<List<u8>>> = proof_only([]),
+}
+  claim @table.is_valid()
+  claim are_left_by(@table.entries.cells, @olds, @news, @table.matched)
+
+pub fn Tally.new() -> Tally {
+  claim result.olds == [] and result.news == []
+
+  Tally {}
+}
+
+// How many keys are unmatched.
+pub fn Tally.size(self) -> Int { @table.size }
+
+// How many pairs of records have canceled.
+pub fn Tally.matched(self) -> Int { @table.matched }
+
+pub fn Tally.add_batch(edit self, batch: Batch) {
+  claim @olds == old @olds + if batch.side is :old_file { batch.all_keys() } else { [] }
+  claim @news == old @news + if batch.side is :new_file { batch.all_keys() } else { [] }
+
+  @table.add_batch(batch)
+  proof batch_is_counted(old @table, @table, @olds, @news, batch.all_keys(), batch.side.sign)
+  @olds = proof_only(@olds + if batch.side is :old_file { batch.all_keys() } else { [] })
+  @news = proof_only(@news + if batch.side is :new_file { batch.all_keys() } else { [] })
+}
+
+// Empties the table. Returns the entries that never canceled, and the addresses of about so many.
+pub fn Tally.take_entries(edit self, sample_size: Size) -> (Arena, List<Address>) {
+  claim are_left_by(result.0.cells, old @olds, old @news, (old self).matched())
+  claim total(result.0.cells, :entries) == (old self).size()
+
+  var table = replace(edit self, Tally.new()).table
+
+  // It's quicker to move the entries together once than to step over many gaps. It takes a
+  // second arena, so that waits until three quarters of this one are free.
+  if table.entries.is_mostly_free(table.entries.end / 2) { table.compact() }
+
+  var sample = List<Address>()
+  for bucket in table.buckets {
+    if sample.size >= sample_size { break }
+    each_used(bucket, lane => sample.push(table.address(bucket[lane])))
+  }
+
+  (take table.entries, sample)
+}
 
 // Returns the bucket where the search for a hash begins, or the one that a slot belongs in.
-inline fn Tally.home(self, hash: u64) -> Int { Int.wrap((hash & ~@address_mask) >> @shift) }
+inline fn Table.home(self, hash: u64) -> Int {
+  claim result == home_of(tag_of(hash, @address_mask), @shift)
 
-inline fn Tally.following(self, index: Int) -> Int { (index + 1) & (@buckets.size - 1) }
+  Int.wrap((hash & ~@address_mask) >> @shift)
+}
 
-inline fn Tally.address(self, slot: u64) -> Address { Address(slot & @address_mask) }
+inline fn Table.following(self, index: Int) -> Int {
+  proved require @buckets.size.is_power_of_two(), 0 <= index < @buckets.size
+  claim result == if index + 1 == @buckets.size { 0 } else { index + 1 }
+
+  (index + 1) & (@buckets.size - 1)
+}
+
+inline fn Table.address(self, slot: u64) -> Address {
+  claim result == address_in(slot, @address_mask)
+
+  Address(slot & @address_mask)
+}
+
+inline fn Table.slot_for(self, hash: u64, at: Address) -> u64 {
+  require u64(at) <= @address_mask
+  proved require is_low_mask(@address_mask), at > 0
+  claim result != 0 and address_in(result, @address_mask) == at
+  claim tag_of(result, @address_mask) == tag_of(hash, @address_mask)
+
+  (hash & ~@address_mask) | u64(at)
+}
 
 inline fn slots_where(bucket: Bucket, is_wanted: fn(u64) -> Bool) -> u64 {
   var row = [u64(0); bucket_size], found = u64(0)
@@ -50,10 +128,26 @@ inline fn slots_where(bucket: Bucket, is_wanted: fn(u64) -> Bool) -> u64 {
   found
 }
 
-inline fn empty_slots(bucket: Bucket) -> u64 { slots_where(bucket, slot => slot == 0) }
+inline fn empty_slots(bucket: Bucket) -> u64 {
+  claim every lane in 0..64 {
+    has_bit(result, lane) == (lane < bucket_size and bucket[lane] == 0)
+  }
+
+  claim (result == 0) == is_full(bucket)
+
+  slots_where(bucket, slot => slot == 0)
+}
+
+inline fn used_slots(bucket: Bucket) -> u64 {
+  claim every lane in 0..64 {
+    has_bit(result, lane) == (lane < bucket_size and bucket[lane] != 0)
+  }
+
+  empty_slots(bucket) ^ ((1 << bucket_size) - 1)
+}
 
 inline fn each_used(bucket: Bucket, visit: fn(Int)) {
-  var used = empty_slots(bucket) ^ ((1 << bucket_size) - 1)
+  var used = used_slots(bucket)
   while used != 0 {
     visit(first_set_bit(used))
     used = clear_first_set_bit(used)
@@ -61,7 +155,19 @@ inline fn each_used(bucket: Bucket, visit: fn(Int)) {
 }
 
 // If the tag is zero, this includes the empty slots, whose entry matches no key.
-inline fn Tally.slots_tagged(self, bucket: Bucket, hash: u64) -> u64 {
+inline fn Table.slots_tagged(self, bucket: Bucket, hash: u64) -> u64 {
+  proved require is_low_mask(@address_mask)
+  claim every lane in 0..64 {
+    has_bit(result, lane)
+      == (lane < bucket_size and tag_of(bucket[lane], @address_mask) == tag_of(hash, @address_mask))
+  }
+
+  prove every slot in bucket {
+    ((slot ^ hash) <= @address_mask) == (tag_of(slot, @address_mask) == tag_of(hash, @address_mask))
+  } by {
+    tags_compare(slot, hash, @address_mask)
+  }
+
   slots_where(bucket, slot => (slot ^ hash) <= @address_mask)
 }
 
@@ -69,38 +175,38 @@ inline fn Tally.slots_tagged(self, bucket: Bucket, hash: u64) -> u64 {
 // time it's used, which is harmless, since the keys are compared.
 type Guesses = [Int; group_size]
 
-// Counts records. Equal keys have to come with equal hashes, but different keys may share one.
-//
 // Whether a record will meet an entry is too random for a branch to predict, so in each group those
 // that seem to are added first. Equal keys always get the same guess, so they keep their order.
-pub fn Tally.add_batch(edit self, batch: Batch) {
+fn Table.add_batch(edit self, batch: Batch) {
+  proved require @is_valid()
+  claim @is_valid() and @has_added(old self, batch.all_keys(), batch.side.sign)
+
   arena_end = @entries.end
   for record in batch.records.first_items(group_size) { @buckets.prefetch(@home(record.hash)) }
 
-  var guesses = [[0; group_size]; 2], meeting = @look_ahead(batch, 0, edit guesses[0])
-  for start in 0..batch.size() by group_size {
+  var guesses = [[0; group_size]; 2], meeting = @look_ahead(batch, 0, edit guesses[0]), start = 0
+  while start < batch.size() {
+    invariant 0 <= start <= batch.records.size
+    invariant @is_valid() and @has_added(old self, batch.all_keys()[..start], batch.side.sign)
+
     group = batch.records[start..].first_items(group_size)
     turn = start / group_size % 2
     @reserve(group)
     next_meeting = @look_ahead(batch, start + group.size, edit guesses[1 - turn])
-    var rest = meeting
-    while rest != 0 {
-      left = @cancel_some(batch, group, guesses[turn], rest)
-      @size -= (rest ^ left).count_ones()
-      @matched += (rest ^ left).count_ones()
-      rest = left
-      @add_first(batch, group, edit rest)
-    }
-
-    rest = ~meeting & (~u64(0) >> (group_size - group.size))
-    while rest != 0 {
-      left = @insert_some(batch, group, rest)
-      @size += (rest ^ left).count_ones()
-      rest = left
-      @add_first(batch, group, edit rest)
-    }
-
+    spec before = self
+    @add_group(batch, group, guesses[turn], meeting)
+    prove batch.all_keys()[..start + group.size]
+      == batch.all_keys()[..start] + keys_of(batch, group)
+    proof additions_join(
+      old self,
+      before,
+      self,
+      batch.all_keys()[..start],
+      keys_of(batch, group),
+      batch.side.sign,
+    )
     meeting = next_meeting
+    start += group.size
   }
 
   // Compacting visits every slot, so it waits until there's at least that much space to win back.
@@ -108,9 +214,42 @@ pub fn Tally.add_batch(edit self, batch: Batch) {
   if has_grown and @entries.is_mostly_free(@buckets.size * bucket_size) { @compact() }
 }
 
+inline fn Table.add_group(
+  edit self,
+  batch: Batch,
+  group: [Record],
+  guesses: Guesses,
+  meeting: u64,
+) {
+  proved require @is_valid(), is_group(batch, group), group.size > 0
+  claim @is_valid() and @has_added(old self, keys_of(batch, group), batch.side.sign)
+
+  var rest = meeting
+  while rest != 0 {
+    invariant @is_valid() and @has_advanced(old self, batch, group, meeting, rest)
+
+    rest = @cancel_some(batch, group, guesses, rest)
+    @add_first(batch, group, edit rest)
+  }
+
+  spec halfway = self
+  others = ~meeting & (~u64(0) >> (group_size - group.size))
+  rest = others
+  while rest != 0 {
+    invariant @is_valid() and @has_advanced(halfway, batch, group, others, rest)
+
+    rest = @insert_some(batch, group, rest)
+    @add_first(batch, group, edit rest)
+  }
+
+  proof group_is_added(old self, halfway, self, batch, group, meeting, others)
+}
+
 // Returns a bit for each record of a group whose tag is in its home bucket. It starts to load the
 // group's keys and those records' entries, and the buckets of the group after.
-simd fn Tally.look_ahead(self, batch: Batch, start: Size, edit guesses: Guesses) -> u64 {
+simd fn Table.look_ahead(self, batch: Batch, start: Size, edit guesses: Guesses) -> u64 {
+  proved require is_low_mask(@address_mask)
+
   records = batch.records[start..]
   var meeting = u64(0)
   for index in 0..min(records.size, group_size) {
@@ -134,21 +273,36 @@ simd fn Tally.look_ahead(self, batch: Batch, start: Size, edit guesses: Guesses)
 }
 
 // This and `insert_some` take the records that have a bit in `chosen`, for as long as each is the
-// usual case. They return the bits that are left, and leave the totals to the caller.
-simd fn Tally.cancel_some(
+// usual case. They return the bits that are left.
+simd fn Table.cancel_some(
   edit self,
   batch: Batch,
   group: [Record],
   guesses: Guesses,
   chosen: u64,
 ) -> u64 {
+  proved require @is_valid(), is_group(batch, group)
+  claim @is_valid() and @has_advanced(old self, batch, group, chosen, result)
+
   var rest = chosen
   while rest != 0 {
+    invariant (rest & ~chosen) == 0 and @size == old @size and @matched == old @matched
+    invariant @is_sound()
+      and total(@entries.cells, :entries) == @size - (chosen ^ rest).count_ones()
+    invariant every measure: Measure {
+      @counted(measure)
+          + pending(batch, group, rest, measure)
+          + (if measure is :old_copies | :new_copies { (chosen ^ rest).count_ones() } else { 0 })
+        == (old self).counted(measure) + pending(batch, group, chosen, measure)
+    }
+
+    spec before = self
     record = group[first_set_bit(rest)]
     guess = guesses[first_set_bit(rest)]
     (index, lane) = (guess >> 3, guess & (bucket_size - 1))
     was_full = empty_slots(@buckets[index]) == 0
     at = @address(@buckets[index][lane])
+    proof slot_has_entry(self, index, lane)
     if not @entries.free_if_equal(
       at,
       batch.keys,
@@ -159,26 +313,43 @@ simd fn Tally.cancel_some(
       break
     }
 
-    @buckets[index][lane] = 0
-    if was_full { @close_gap(index, lane) }
+    proof recounted_total(before.entries.cells, @entries.cells, at, 0)
+    @vacate(index, lane, was_full, proof_only(before))
+    proof first_is_taken(batch, group, chosen, rest)
     rest = clear_first_set_bit(rest)
   }
 
+  @size -= (chosen ^ rest).count_ones()
+  @matched += (chosen ^ rest).count_ones()
   rest
 }
 
-simd fn Tally.insert_some(edit self, batch: Batch, group: [Record], chosen: u64) -> u64 {
+simd fn Table.insert_some(edit self, batch: Batch, group: [Record], chosen: u64) -> u64 {
+  proved require @is_valid(), is_group(batch, group)
+  claim @is_valid() and @has_advanced(old self, batch, group, chosen, result)
+
   var rest = chosen
   while rest != 0 {
+    invariant (rest & ~chosen) == 0 and @size == old @size and @matched == old @matched
+    invariant @is_sound()
+      and total(@entries.cells, :entries) == @size + (chosen ^ rest).count_ones()
+    invariant @has_advanced(old self, batch, group, chosen, rest)
+
+    spec before = self
     record = group[first_set_bit(rest)]
     index = @home(record.hash)
     lane = first_set_bit(empty_slots(@buckets[index]))
     if lane >= bucket_size or @slots_tagged(@buckets[index], record.hash) != 0 { break }
+    spec key = record.key_in(batch.keys)
+    proof search_ends(self, key, index)
     at = @entries.allocate_narrow(batch.keys, new_entry(batch, record)) else break
-    @buckets[index][lane] = (record.hash & ~@address_mask) | u64(at)
+    @occupy(index, lane, record.hash, at)
+    proof key_is_inserted(before, self, index, lane, at, key, batch.side.sign)
+    proof first_is_taken(batch, group, chosen, rest)
     rest = clear_first_set_bit(rest)
   }
 
+  @size += (chosen ^ rest).count_ones()
   rest
 }
 
@@ -191,23 +362,42 @@ inline fn new_entry(batch: Batch, record: Record) -> Entry {
   }
 }
 
-fn Tally.add_first(edit self, batch: Batch, group: [Record], edit chosen: u64) {
+fn Table.add_first(edit self, batch: Batch, group: [Record], edit chosen: u64) {
+  proved require @is_valid(), is_group(batch, group)
+  claim @is_valid() and @has_advanced(old self, batch, group, old chosen, chosen)
+
   if chosen == 0 { return }
   @add(batch, group[first_set_bit(chosen)])
+  proof first_is_taken(batch, group, chosen, chosen)
   chosen = clear_first_set_bit(chosen)
 }
 
 // Adds any record.
-simd fn Tally.add(edit self, batch: Batch, record: Record) {
+simd fn Table.add(edit self, batch: Batch, record: Record) {
+  proved require @is_valid(), is_record(batch, record)
+  claim @is_valid()
+  claim every measure: Measure {
+    @counted(measure)
+      == (old self).counted(measure) + weight(measure, record.key_in(batch.keys), batch.side.sign)
+  }
+
   key = batch.keys[record.key_start..record.key_start + record.key_size]
   var index = @home(record.hash)
   loop {
+    invariant identical(self, old self) and @has_searched(key, index)
+
     var tagged = @slots_tagged(@buckets[index], record.hash)
     empty = empty_slots(@buckets[index])
     while tagged != 0 {
+      invariant identical(self, old self)
+      invariant every lane in 0..bucket_size {
+        has_bit(tagged, lane) or not @has_key_at(key, index, lane)
+      }
+
       lane = first_set_bit(tagged)
       tagged = clear_first_set_bit(tagged)
       at = @address(@buckets[index][lane])
+      proof slot_has_entry(self, index, lane)
       entry = @entries.entry(at)
       if @entries.key(entry) != key { continue }
 
@@ -215,10 +405,13 @@ simd fn Tally.add(edit self, batch: Batch, record: Record) {
       @matched += Int(count.abs() < entry.count.abs())
       if count == 0 {
         @entries.free(at, entry)
+        proof recounted_total(old @entries.cells, @entries.cells, at, 0)
         @size -= 1
-        @buckets[index][lane] = 0
-        if empty == 0 { @close_gap(index, lane) }
-      } else if not @entries.set_count(at, count) {
+        @vacate(index, lane, empty == 0, proof_only(old self))
+      } else if @entries.set_count(at, count) {
+        proof count_is_changed(old self, self, at, count)
+      } else {
+        proof same_slots_are_sound(old self, self)
         @widen(index, lane, count)
       }
 
@@ -226,8 +419,10 @@ simd fn Tally.add(edit self, batch: Batch, record: Record) {
     }
 
     if empty != 0 {
+      proof search_ends(self, key, index)
       at = @entries.allocate(batch.keys, new_entry(batch, record))
-      @buckets[index][first_set_bit(empty)] = (record.hash & ~@address_mask) | u64(at)
+      @occupy(index, first_set_bit(empty), record.hash, at)
+      proof key_is_inserted(old self, self, index, first_set_bit(empty), at, key, batch.side.sign)
       @size += 1
       return
     }
@@ -236,20 +431,61 @@ simd fn Tally.add(edit self, batch: Batch, record: Record) {
   }
 }
 
+inline fn Table.occupy(edit self, index: Int, lane: Int, hash: u64, at: Address) {
+  proved require is_low_mask(@address_mask), at > 0
+  claim @is_written(old self, index, lane, hash, at)
+  claim identical(self, Table { ..old self, buckets: @buckets, spots: @spots })
+
+  @buckets[index][lane] = @slot_for(hash, at)
+  @spots = proof_only(@spots.with_entry(at, Spot { index, lane }))
+}
+
+// Empties a slot whose entry has just been freed. `before` is the table before that.
+inline fn Table.vacate(edit self, index: Int, lane: Int, was_full: Bool, before: ProofOnly<Table>) {
+  proved require before.is_sound(), before.is_used(index, lane), @has_slots_of(before)
+  proved require was_full == is_full(@buckets[index])
+  proved require is_recounted(
+    before.entries.cells,
+    @entries.cells,
+    before.address_at(index, lane),
+    0,
+  )
+  claim @is_sound()
+  claim identical(self, Table { ..old self, buckets: @buckets, spots: @spots })
+
+  @buckets[index][lane] = 0
+  proof slot_is_emptied(before, self, index, lane)
+  if was_full { @close_gap(index, lane) }
+}
+
 // A search stops at the first bucket with an empty slot. So if a full bucket loses a slot, it has
 // to take one back from those that went past it, if there are any.
-simd fn Tally.close_gap(edit self, index: Int, lane: Int) {
-  mask = u64(@buckets.size - 1)
+simd fn Table.close_gap(edit self, index: Int, lane: Int) {
+  proved require @is_indexed(), @is_gap(index, lane), @is_reachable(index)
+  claim @is_indexed() and @is_reachable(no_gap)
+  claim identical(self, Table { ..old self, buckets: @buckets, spots: @spots })
+
   var gap = index, gap_lane = lane, next = @following(index)
   loop {
-    bucket = @buckets[next]
-    distance = u64.wrap(next - gap) & mask
-    empty = empty_slots(bucket)
-    movable = ~empty
-      & slots_where(bucket, slot => ((u64(next) -% u64.wrap(@home(slot))) & mask) >= distance)
+    invariant identical(self, Table { ..old self, buckets: @buckets, spots: @spots })
+    invariant @is_indexed() and @is_closing(gap, gap_lane, next)
+
+    spec before = self
+    spec old_gap = gap
+    spec old_lane = gap_lane
+    empty = empty_slots(@buckets[next])
+    movable = ~empty & @slots_past(gap, next)
     if movable != 0 {
-      @buckets[gap][gap_lane] = replace(edit @buckets[next][first_set_bit(movable)], 0)
-      (gap, gap_lane) = (next, first_set_bit(movable))
+      moved = first_set_bit(movable)
+      slot = replace(edit @buckets[next][moved], 0)
+      @buckets[gap][gap_lane] = slot
+      @spots = proof_only(
+        @spots.with_entry(address_in(slot, @address_mask), Spot { index: gap, lane: gap_lane })
+      )
+      proof slot_is_moved(before, self, gap, gap_lane, next, moved)
+      (gap, gap_lane) = (next, moved)
+    } else {
+      proof bucket_is_skipped(self, gap, gap_lane, next)
     }
 
     if empty != 0 { return }
@@ -257,76 +493,174 @@ simd fn Tally.close_gap(edit self, index: Int, lane: Int) {
   }
 }
 
+// Marks the slots of a bucket whose searches begin at `gap` or before it.
+inline fn Table.slots_past(self, gap: Int, index: Int) -> u64 {
+  proved require @buckets.size.is_power_of_two(),
+    0 <= gap < @buckets.size,
+    0 <= index < @buckets.size
+  claim every lane in 0..64 { lane < bucket_size or not has_bit(result, lane) }
+  claim every lane in 0..bucket_size {
+    home = @home_at(index, lane)
+    if 0 <= home < @buckets.size {
+      has_bit(result, lane) == (gap == index or passes(home, index, gap))
+    }
+  }
+
+  mask = u64(@buckets.size - 1)
+  distance = u64.wrap(index - gap) & mask
+  prove every lane in 0..bucket_size {
+    home = @home_at(index, lane)
+    if 0 <= home < @buckets.size {
+      (((u64(index) -% u64.wrap(home)) & mask) >= distance)
+        == (gap == index or passes(home, index, gap))
+    }
+  } by {
+    distances_compare(@buckets.size, @home_at(index, lane), index, gap)
+  }
+
+  slots_where(@buckets[index], slot => ((u64(index) -% u64.wrap(@home(slot))) & mask) >= distance)
+}
+
 // Moves an entry whose count has outgrown its header.
-fn Tally.widen(edit self, index: Int, lane: Int, count: Int) {
+fn Table.widen(edit self, index: Int, lane: Int, count: Int) {
+  proved require @is_sound(), @is_used(index, lane), count != 0
+  spec was = (old @entries.cells)[(old self).address_at(index, lane)]
+  claim @is_sound() and @size == old @size and @matched == old @matched
+  claim every measure: Measure {
+    total(@entries.cells, measure) + measure.of(was.key, was.count)
+      == total(old @entries.cells, measure) + measure.of(was.key, count)
+  }
+
+  proof slot_has_entry(self, index, lane)
   slot = @buckets[index][lane]
   entry = @entries.entry(@address(slot))
   key = copy @entries.key(entry)
   @entries.free(@address(slot), entry)
+  spec freed = @entries.cells
   at = @entries.allocate(key, Entry { ..entry, key_start: 0, count })
-  @buckets[index][lane] = (slot & ~@address_mask) | u64(at)
+  @occupy(index, lane, slot, at)
+  proof entry_is_moved(old self, freed, self, index, lane, at, count)
 }
 
 // Makes sure that each of these records could have a slot, and an address that fits in one.
-fn Tally.reserve(edit self, group: [Record]) {
+fn Table.reserve(edit self, group: [Record]) {
+  proved require @is_valid()
+  claim @is_valid() and @has_counts_of(old self)
+
   (first, last) = (group[0], group[group.size - 1])
   end = @entries.end
     + arena.most_words(group.size, last.key_start + last.key_size - first.key_start)
   @entries.reserve(end)
+  proof same_slots_are_sound(old self, self)
   var bucket_count = @buckets.size
-  while @size + group.size > max_load * bucket_count { bucket_count *= 2 }
+  while @size + group.size > max_load * bucket_count {
+    invariant bucket_count.is_power_of_two()
+
+    bucket_count *= 2
+  }
+
   if bucket_count > @buckets.size or u64(end) > @address_mask { @rebuild(bucket_count, end) }
 }
 
 // Leaves room in each slot for addresses several times as large as `end`.
-simd fn Tally.rebuild(edit self, bucket_count: Size, end: Size) {
+simd fn Table.rebuild(edit self, bucket_count: Size, end: Size) {
+  proved require @is_sound(), bucket_count.is_power_of_two()
+  claim @is_sound() and @has_counts_of(old self)
+
   old_mask = @address_mask
   old_buckets = replace(edit @buckets, List.filled(bucket_count, [u64(0); bucket_size]))
   @shift = 65 - bucket_count.bit_width()
   @address_mask |= (u64(4) << end.bit_width()) - 1
+  @spots = proof_only(SpecMap())
+  proof mask_widens(old_mask, end.bit_width())
 
+  spec start = self
   var used = List.filled(bucket_count, u8(0))
-  for bucket in old_buckets {
-    each_used(bucket, lane => {
-      slot = bucket[lane]
+  for from, bucket in old_buckets {
+    invariant identical(self, Table { ..start, buckets: @buckets, spots: @spots })
+    invariant @is_rebuilding(old self, used, from, ~u64(0))
+
+    var rest = used_slots(bucket)
+    proof rebuilding_skips(self, old self, used, from, ~u64(0), from, rest)
+    while rest != 0 {
+      invariant identical(self, Table { ..start, buckets: @buckets, spots: @spots })
+      invariant @is_rebuilding(old self, used, from, rest)
+      invariant every lane in 0..64 {
+        if has_bit(rest, lane) { (old self).is_used(from, lane) }
+      }
+
+      slot = bucket[first_set_bit(rest)]
       var index = @home(slot)
-      while used[index] == bucket_size { index = @following(index) }
-      @buckets[index][Int(used[index])] = (slot & ~@address_mask) | (slot & old_mask)
+      spec home = index
+      while used[index] == bucket_size {
+        invariant 0 <= index
+        invariant every over in 0..used.size {
+          if passes(home, index, over) { used[over] == bucket_size }
+        }
+
+        index = @following(index)
+      }
+
+      spec before = self
+      proof slot_has_entry(old self, from, first_set_bit(rest))
+      @occupy(index, Int(used[index]), slot, Address(slot & old_mask))
+      proof slot_is_rebuilt(before, self, old self, used, from, rest, index)
       used[index] += 1
-    })
+      rest = clear_first_set_bit(rest)
+    }
+
+    proof rebuilding_skips(self, old self, used, from, 0, from + 1, ~u64(0))
   }
+
+  proof rebuilding_ends(self, old self, used)
 }
 
 // Moves the entries to a new arena. Without this, space would pile up on the free lists of sizes
 // that the input has stopped using.
-simd fn Tally.compact(edit self) {
+simd fn Table.compact(edit self) {
+  proved require @is_valid()
+  claim @is_valid() and @has_counts_of(old self)
+
   var packed = Arena.new()
+  spec var left = @entries.cells
+  proof compacting_starts(self)
   for index in 0..@buckets.size {
+    invariant identical(self, Table { ..old self, buckets: @buckets, spots: @spots })
+    invariant @is_compacting(old self, packed.cells, left, index, ~u64(0))
+
     if @buckets.get(index + lookahead) is some(later) {
       each_used(later, lane => @entries.prefetch(@address(later[lane]), padded.padding))
     }
 
-    each_used(copy @buckets[index], lane => {
+    var rest = used_slots(@buckets[index])
+    proof compacting_enters(self, old self, packed.cells, left, index, rest)
+    while rest != 0 {
+      invariant identical(self, Table { ..old self, buckets: @buckets, spots: @spots })
+      invariant @is_compacting(old self, packed.cells, left, index, rest)
+      invariant every lane in 0..64 {
+        if has_bit(rest, lane) { (old self).is_used(index, lane) }
+      }
+
+      spec before = self
+      spec was_packed = packed.cells
+      lane = first_set_bit(rest)
       slot = @buckets[index][lane]
+      prove slot == (old @buckets)[index][lane] by {
+        unfold @is_compacting(old self, packed.cells, left, index, rest)
+      }
+
+      proof slot_has_entry(old self, index, lane)
       at = packed.allocate(@entries.bytes, @entries.entry(@address(slot)))
-      @buckets[index][lane] = (slot & ~@address_mask) | u64(at)
-    })
+      @occupy(index, lane, slot, at)
+      proof entry_is_packed(before, self, old self, was_packed, packed.cells, left, index, rest, at)
+      spec left = cleared(left, address_in(slot, @address_mask))
+      rest = clear_first_set_bit(rest)
+    }
+
+    proof compacting_leaves(self, old self, packed.cells, left, index)
   }
 
+  spec last = self
   @entries = packed
-}
-
-// Empties the table. Returns the entries that never canceled, and the addresses of about so many.
-pub fn Tally.take_entries(edit self, sample_size: Size) -> (Arena, List<Address>) {
-  // It's quicker to move the entries together once than to step over many gaps. It takes a
-  // second arena, so that waits until three quarters of this one are free.
-  if @entries.is_mostly_free(@entries.end / 2) { @compact() }
-
-  var sample = List<Address>()
-  for bucket in @buckets {
-    if sample.size >= sample_size { break }
-    each_used(bucket, lane => sample.push(@address(bucket[lane])))
-  }
-
-  (replace(edit self, Tally.new()).entries, sample)
+  proof compacting_ends(last, self, old self, left)
 }

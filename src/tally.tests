@@ -80,8 +80,8 @@ test "the table agrees with a map of counts and lines, however much the hashes c
   }
 
   expect contents(tally) == model
-  expect tally.size == model.size
-  expect 2 * tally.matched + model.values().sum(((count, _)) => count.abs()) == line
+  expect tally.size() == model.size
+  expect 2 * tally.matched() + model.values().sum(((count, _)) => count.abs()) == line
 }
 
 test "a count, a line or a key may be too large for a narrow header" {
@@ -102,7 +102,7 @@ test "slots make room for larger addresses, even if the table doesn't grow" {
   var tally = Tally.new()
   for id, key in keys { tally.add_one(:old_file, key, ~u64(id), id) }
   for id, key in keys { tally.add_one(:new_file, key, ~u64(id), id) }
-  expect tally.buckets.size == 2 and contents(tally).is_empty()
+  expect tally.table.buckets.size == 2 and contents(tally).is_empty()
 }
 
 test "canceled records give their space to later ones" {
@@ -111,8 +111,8 @@ test "canceled records give their space to later ones" {
     for side in Side.all { tally.add_one(side, "{id}", u64(id) << 52, id) }
   }
 
-  expect tally.buckets.size == 2
-  expect tally.entries.end == 3
+  expect tally.table.buckets.size == 2
+  expect tally.table.entries.end == 3
 }
 
 test "space is won back when no size of record comes twice" {
@@ -123,7 +123,7 @@ test "space is won back when no size of record comes twice" {
       tally.add_one(side, List.filled(size, u8('x')), u64(size), size)
     }
 
-    expect 8 * tally.entries.end <= 3 * size + 500
+    expect 8 * tally.table.entries.end <= 3 * size + 500
   }
 
   expect contents(tally) == Map.of_pairs([(copy "kept".bytes, (-2, 1))])
