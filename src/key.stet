@@ -1,7 +1,9 @@
 // A key is a record's compared values, each followed by a terminator that no value contains. So two
 // keys are equal exactly when all their values are, and a run of a row's fields becomes part of a
 // key just by replacing its delimiters. For the same reason, quotes that were doubled stay doubled.
-import masks { bitmask_x16, bitmask_x64 }
+part proofs/key
+
+import masks { bitmask_x16, bitmask_x64, first_set_bit }
 import ./padded { padding, vector }
 
 pub const terminator: u8 = 0
@@ -9,8 +11,44 @@ pub const terminator: u8 = 0
 // In a value, a terminator or an escape is written as an escape and then that byte plus two.
 pub const escape: u8 = 1
 
+pub spec fn escaped(value: [u8]) -> List<u8> {
+  value.flat_map(byte => if byte > escape { [byte] } else { [escape, u8(byte + 2)] })
+}
+
+pub spec fn is_key(key: [u8]) -> Bool { key.last() == terminator }
+
+pub spec fn key_of(record: [List<u8>]) -> List<u8> {
+  record.flat_map(value => escaped(value) + [terminator])
+}
+
+// The key with one field's value taken out.
+pub spec fn blanked(key: [u8], field: Int) -> List<u8> {
+  byte = key.first() else return []
+  if byte == terminator { return [byte] + blanked(key[1..], field - 1) }
+  (if field == 0 { [] } else { [byte] }) + blanked(key[1..], field)
+}
+
+// No choice of values, whatever bytes they have, makes two different records look alike.
+pub proof fn keys_compare_values(first: [List<u8>], second: [List<u8>]) {
+  claim (key_of(first) == key_of(second)) == (first == second)
+
+  if key_of(first) == key_of(second) { key_decides_values(first, second) }
+}
+
+pub proof fn blanked_keys_compare_other_values(first: [List<u8>], second: [List<u8>], field: Int) {
+  require 0 <= field < first.size, first.size == second.size
+  claim (blanked(key_of(first), field) == blanked(key_of(second), field))
+    == every other in 0..first.size { other == field or first[other] == second[other] }
+
+  blanking_empties_a_value(first, field)
+  blanking_empties_a_value(second, field)
+  keys_compare_values(first.with_item_at(field, []), second.with_item_at(field, []))
+}
+
 // Replaces `out` with the value as it goes in a key.
 pub fn escape_value(value: [u8], edit out: List<u8>) {
+  claim out == escaped(value)
+
   out.clear()
   for byte in value {
     if byte > escape { out.push(byte) } else { out.extend([escape, byte + 2]) }
@@ -36,6 +74,9 @@ pub fn values(key: [u8]) -> List<[u8]> { key[..key.size - 1].split(terminator).l
 
 // Returns a mask of the terminators in the vector at `at`, which may reach into the padding.
 pub inline fn ends_at(padded_key: [u8], at: Size) -> u64 {
+  claim at + vector <= padded_key.size
+    and every k in 0..vector { has_bit(result, k) == (padded_key[at + k] == terminator) }
+
   bytes = padded.load(padded_key, at)
   bitmask_x64(k => bytes[k] == terminator)
 }
@@ -43,25 +84,60 @@ pub inline fn ends_at(padded_key: [u8], at: Size) -> u64 {
 // Says whether two keys have the same values, apart from any difference in `field`. Each comes with
 // its padding.
 pub inline fn agree_without(first: [u8], second: [u8], field: Size) -> Bool {
+  proved require first.size >= padding, second.size >= padding
+  spec left = first[..first.size - padding]
+  spec right = second[..second.size - padding]
+  claim if result { blanked(left, field) == blanked(right, field) }
+  claim if left == right { result }
+  claim if is_key(left) and is_key(right) and blanked(left, field) == blanked(right, field) {
+    result
+  }
+
   (at, fields_before) = first_difference(first, second)
-  if at >= first.size - padding { return true }
+  proof if is_key(left) and is_key(right) and blanked(left, field) == blanked(right, field) {
+    difference_is_in_field(left, right, field, min(at, min(left.size, right.size)))
+  }
+
+  if at >= first.size - padding { return first.size == second.size }
   if fields_before != field { return false }
 
-  first[next_end(first, at)..first.size - padding]
-    == second[next_end(second, at)..second.size - padding]
+  (first_end, second_end) = (next_end(first, at), next_end(second, at))
+  is_rest_same = first[first_end..first.size - padding] == second[second_end..second.size - padding]
+  proof {
+    prove left[..at] == first[..at] and right[..at] == first[..at]
+    value_is_skipped(left, field, at, first_end)
+    value_is_skipped(right, field, at, second_end)
+  }
+
+  is_rest_same
 }
 
 // Also returns how many fields end before it. If the keys are the same, it's at or past their end.
 inline fn first_difference(first: [u8], second: [u8]) -> (Size, Int) {
+  claim result.0 <= first.size
+    and result.0 <= second.size
+    and first[..result.0] == second[..result.0]
+    and result.1 == first[..result.0].count_of(terminator)
+  claim result.0 >= first.size - padding
+    or (result.0 < second.size and first[result.0] != second[result.0])
+
   var at = 0, fields = 0
   loop {
+    invariant 0 <= at <= first.size and at <= second.size
+    invariant first[..at] == second[..at] and fields == first[..at].count_of(terminator)
+
     // Two vectors are taken at a time, since a branch between them would be hard to predict.
     low = padded.differences(first, at, second, at)
     high = padded.differences(first, at + vector, second, at + vector)
     same_low = (low -% 1) & ~low
     same_high = (high -% 1) & ~high & (0 -% u64(low == 0))
-    fields += (ends_at(first, at) & same_low).count_ones()
-    fields += (ends_at(first, at + vector) & same_high).count_ones()
+    (low_ends, high_ends) = (ends_at(first, at), ends_at(first, at + vector))
+    proof vector_is_counted(first, second, at, low, low_ends)
+    proof if low == 0 {
+      vector_is_counted(first, second, at + vector, high, high_ends)
+    }
+
+    fields += (low_ends & same_low).count_ones() + (high_ends & same_high).count_ones()
     at += same_low.count_ones() + same_high.count_ones()
     if (low | high) != 0 or at >= first.size - padding { return (at, fields) }
   }
@@ -69,10 +145,18 @@ inline fn first_difference(first: [u8], second: [u8]) -> (Size, Int) {
 
 // This takes short steps, since a whole vector would often reach memory that isn't in the cache.
 inline fn next_end(padded_key: [u8], from: Size) -> Size {
+  claim from <= result < padded_key.size and padded_key[result] == terminator
+  claim every at in from..result { padded_key[at] != terminator }
+
   var at = from
   loop {
+    invariant from <= at <= padded_key.size or at == from
+    invariant every before in from..at { padded_key[before] != terminator }
+
     bytes = padded_key[at..at + 16]
     ends = bitmask_x16(k => bytes[k] == terminator)
+    prove every k in 0..16 { has_bit(u64(ends), k) == (padded_key[at + k] == terminator) }
+    prove if ends != 0 { ends.trailing_zeros() == first_set_bit(u64(ends)) } by bits
     if ends != 0 { return at + ends.trailing_zeros() }
     at += 16
   }
@@ -80,10 +164,10 @@ inline fn next_end(padded_key: [u8], from: Size) -> Size {
 
 test "a key gives back its values" (given: List<List<u8>>) {
   all = given + [List.filled(each(0, 127, 128), u8(1)), [0, 1, 2, 3, 1, 0]]
-  var key = List<u8>(), escaped = List<u8>()
+  var key = List<u8>(), written = List<u8>()
   for value in all {
-    escape_value(value, edit escaped)
-    key.extend(escaped)
+    escape_value(value, edit written)
+    key.extend(written)
     key.push(terminator)
   }
 

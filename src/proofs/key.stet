@@ -1,0 +1,194 @@
+// Why a key decides its values, and why skipping to the first difference compares the other fields.
+part of key
+
+proof fn escaped_has_no_terminator(value: [u8]) { claim not escaped(value).has(terminator) }
+
+// The first byte of a value decides how the escaped value starts, and the other way round.
+proof fn first_value_is_decided(first: [u8], first_rest: [u8], second: [u8], second_rest: [u8]) {
+  spec left = escaped(first) + [terminator] + first_rest
+  spec right = escaped(second) + [terminator] + second_rest
+
+  require left == right
+  decreases first.size
+
+  claim first == second and first_rest == second_rest
+
+  if first.size > 0 {
+    prove escaped(first) == escaped([first[0]]) + escaped(first[1..])
+  }
+
+  if second.size > 0 {
+    prove escaped(second) == escaped([second[0]]) + escaped(second[1..])
+  }
+
+  prove left[0] == right[0]
+  if first.size > 0 and second.size > 0 {
+    prove left[1] == right[1]
+    prove first[0] == second[0]
+    spec size = escaped([first[0]]).size
+    prove left[size..] == escaped(first[1..]) + [terminator] + first_rest
+    prove right[size..] == escaped(second[1..]) + [terminator] + second_rest
+    first_value_is_decided(first[1..], first_rest, second[1..], second_rest)
+  }
+}
+
+proof fn key_starts(record: [List<u8>]) {
+  require record.size > 0
+  claim key_of(record) == escaped(record[0]) + [terminator] + key_of(record[1..])
+}
+
+proof fn key_decides_values(first: [List<u8>], second: [List<u8>]) {
+  require key_of(first) == key_of(second)
+  decreases first.size
+  claim first == second
+
+  if first.size > 0 { key_starts(first) }
+  if second.size > 0 { key_starts(second) }
+  if first.size > 0 and second.size > 0 {
+    first_value_is_decided(first[0], key_of(first[1..]), second[0], key_of(second[1..]))
+    key_decides_values(first[1..], second[1..])
+  }
+}
+
+proof fn blanked_joins(front: [u8], back: [u8], field: Int) {
+  decreases front.size
+  claim blanked(front + back, field)
+    == blanked(front, field) + blanked(back, field - front.count_of(terminator))
+
+  if front.size > 0 {
+    prove (front + back)[1..] == front[1..] + back
+    blanked_joins(front[1..], back, field - Int(front[0] == terminator))
+  }
+}
+
+proof fn value_is_blanked(value: [u8], field: Int) {
+  require not value.has(terminator)
+  claim blanked(value, field) == if field == 0 { [] } else { value }
+  claim value.count_of(terminator) == 0
+}
+
+proof fn rest_is_kept(rest: [u8], field: Int) {
+  require field < 0
+  claim blanked(rest, field) == rest
+}
+
+proof fn blanking_keeps_terminators(key: [u8], field: Int) {
+  claim blanked(key, field).count_of(terminator) == key.count_of(terminator)
+}
+
+proof fn blanking_empties_a_value(record: [List<u8>], field: Int) {
+  require 0 <= field < record.size
+  decreases field
+  claim blanked(key_of(record), field) == key_of(record.with_item_at(field, []))
+
+  spec value = escaped(record[0])
+  spec rest = key_of(record[1..])
+  spec emptied = record.with_item_at(field, [])
+  key_starts(record)
+  key_starts(emptied)
+  escaped_has_no_terminator(record[0])
+  value_is_blanked(value, field)
+  blanked_joins(value, [terminator] + rest, field)
+  prove blanked([terminator] + rest, field) == [terminator] + blanked(rest, field - 1)
+  if field == 0 {
+    rest_is_kept(rest, -1)
+    prove emptied[1..] == record[1..]
+  } else {
+    blanking_empties_a_value(record[1..], field - 1)
+    prove emptied[1..] == record[1..].with_item_at(field - 1, [])
+  }
+}
+
+// `at` is in the field's value, which goes on to `end`.
+proof fn value_is_skipped(key: [u8], field: Int, at: Int, end: Int) {
+  require 0 <= at <= end <= key.size, key[..at].count_of(terminator) == field
+  require every inside in at..end { key[inside] != terminator }
+  require end == key.size or key[end] == terminator
+  claim blanked(key, field) == blanked(key[..at], field) + key[end..]
+
+  prove key == key[..at] + (key[at..end] + key[end..])
+
+  blanked_joins(key[..at], key[at..end] + key[end..], field)
+  blanked_joins(key[at..end], key[end..], 0)
+  value_is_blanked(key[at..end], 0)
+  if end < key.size { rest_is_kept(key[end..][1..], -1) }
+}
+
+// Keys that agree without a field are the same, or first differ in that field.
+proof fn difference_is_in_field(first: [u8], second: [u8], field: Int, at: Int) {
+  require is_key(first), is_key(second), blanked(first, field) == blanked(second, field)
+  require 0 <= at <= first.size, at <= second.size, first[..at] == second[..at]
+  claim (at == first.size) == (at == second.size)
+  claim if at < first.size and at < second.size and first[at] != second[at] {
+    first[..at].count_of(terminator) == field
+  }
+
+  spec rest = field - first[..at].count_of(terminator)
+  prove first == first[..at] + first[at..] and second == first[..at] + second[at..]
+  blanked_joins(first[..at], first[at..], field)
+  blanked_joins(first[..at], second[at..], field)
+  spec size = blanked(first[..at], field).size
+  prove blanked(first, field)[size..] == blanked(first[at..], rest)
+  prove blanked(second, field)[size..] == blanked(second[at..], rest)
+  blanking_keeps_terminators(first[at..], rest)
+  blanking_keeps_terminators(second[at..], rest)
+  count_of_positive(first[at..], terminator)
+  count_of_positive(second[at..], terminator)
+  if rest != 0 and at < first.size and at < second.size {
+    prove blanked(first[at..], rest)[0] == first[at]
+    prove blanked(second[at..], rest)[0] == second[at]
+  }
+}
+
+spec fn low_bits(count: Int) -> u64 {
+  require 0 <= count <= 64
+
+  if count == 64 { ~u64(0) } else { (u64(1) <<% count) -% 1 }
+}
+
+proof fn next_bit_is_counted(mask: u64, count: Int) {
+  require 0 <= count < 64
+  claim (mask & low_bits(count + 1)).count_ones()
+      == (mask & low_bits(count)).count_ones() + Int(has_bit(mask, count)) by {
+    cases count
+  }
+}
+
+proof fn bits_count_terminators(key: [u8], at: Int, ends: u64, count: Int) {
+  require 0 <= at, at + vector <= key.size, 0 <= count <= vector
+  require every k in 0..vector { has_bit(ends, k) == (key[at + k] == terminator) }
+  decreases count
+  claim key[..at + count].count_of(terminator)
+    == key[..at].count_of(terminator) + (ends & low_bits(count)).count_ones()
+
+  if count > 0 {
+    bits_count_terminators(key, at, ends, count - 1)
+    next_bit_is_counted(ends, count - 1)
+    prove key[..at + count] == key[..at + count - 1] + [key[at + count - 1]]
+  }
+}
+
+proof fn bits_before_first(mask: u64) {
+  claim (mask -% 1) & ~mask == low_bits(first_set_bit(mask)) by bits
+  claim ((mask -% 1) & ~mask).count_ones() == first_set_bit(mask) by bits
+}
+
+proof fn vector_is_counted(first: [u8], second: [u8], at: Int, different: u64, ends: u64) {
+  require 0 <= at,
+    at + vector <= first.size,
+    at + vector <= second.size,
+    first[..at] == second[..at]
+  require every k in 0..vector { has_bit(different, k) == (first[at + k] != second[at + k]) }
+  require every k in 0..vector { has_bit(ends, k) == (first[at + k] == terminator) }
+
+  spec same = (different -% 1) & ~different
+  spec end = at + first_set_bit(different)
+  claim same.count_ones() == first_set_bit(different) and first[..end] == second[..end]
+  claim different == 0 or first[end] != second[end]
+  claim first[..end].count_of(terminator)
+    == first[..at].count_of(terminator) + (ends & same).count_ones()
+
+  bits_before_first(different)
+  bits_count_terminators(first, at, ends, first_set_bit(different))
+  prove every i in at..end { not has_bit(different, i - at) and first[i] == second[i] }
+}
