@@ -116,19 +116,36 @@ pub inline fn Arena.entry(self, at: Address) -> Entry {
   }
 }
 
-// Visits the entries whose counts aren't zero.
-pub inline fn Arena.each_in_region(self, index: Size, visit: fn(Address, Entry)) {
-  end = min(@end, (index + 1) << region_bits)
-  var at = @regions[index].first
-  while at < end {
-    invariant at >= @end or is_entry(@cells, at)
+// A walk over a region's entries goes from its start, by `step`, for as long as it's before its
+// end.
+pub inline fn Arena.region_start(self, index: Size) -> Address {
+  claim @can_walk(index, result)
 
-    // Each header says where the next is, so without this the loop would wait for every one.
-    for line in 32..35 { @bytes.prefetch(word * at + line * cache_line) }
-    entry = @entry(at)
-    if entry.count != 0 { visit(at, entry) }
-    at = words_for(entry.key_start + entry.key_size)
+  @regions[index].first
+}
+
+pub inline fn Arena.region_end(self, index: Size) -> Int {
+  claim result == min(@end, (index + 1) << region_bits)
+
+  min(@end, (index + 1) << region_bits)
+}
+
+pub spec fn Arena.can_walk(self, region: Int, at: Int) -> Bool {
+  at >= @end or (is_entry(@cells, at) and region_of(at) >= region)
+}
+
+// Returns the entry at an address, and where the next one is.
+pub inline fn Arena.step(self, at: Address) -> (Entry, Address) {
+  claim if is_entry(@cells, at) {
+    result.0.count == @cells[at].count
+      and result.1 > at
+      and (result.1 == @end or is_entry(@cells, result.1))
   }
+
+  // Each header says where the next is, so without this a walk would wait for every one.
+  for line in 32..35 { @bytes.prefetch(word * at + line * cache_line) }
+  entry = @entry(at)
+  (entry, words_for(entry.key_start + entry.key_size))
 }
 
 pub inline fn Arena.key(self, entry: Entry) -> [u8] {

@@ -3,6 +3,7 @@
 import parallel
 import ./arena { Address, Arena, Entry }
 import ./batch { Side }
+import ./cells { Cell, Measure, is_entry }
 import ./padded
 import ./shortlist { Shortlist }
 import ./tally { Tally }
@@ -26,6 +27,42 @@ pub type Leftovers {
   pub readonly size: Size,
   pub readonly sample: List<Place>,
 }
+  claim @arenas.size <= 1 << shard_bits
+
+spec fn Leftovers.cell(self, place: Place) -> Cell {
+  entries = @arenas.get(shard_of(place)) else return Cell {}
+  entries.cells.get(address_of(place)) else Cell {}
+}
+
+pub spec fn Leftovers.key(self, place: Place) -> List<u8> { @cell(place).key }
+
+// How many copies haven't been paired. It's zero for a number that names no leftover.
+pub spec fn Leftovers.copies(self, place: Place) -> Int {
+  max(if is_new(place) { -@cell(place).count } else { @cell(place).count }, 0)
+}
+
+// The place is an entry's, and has its side, though all its copies may have been paired.
+pub spec fn Leftovers.has(self, place: Place) -> Bool {
+  @cell(place).header_words > 0 and @copies(place) == @cell(place).count.abs()
+}
+
+// How many times a part lists a place.
+pub spec fn Leftovers.count_in(self, part: Part, place: Place) -> Int {
+  claim result >= 0
+
+  match part {
+    :region(shard, index) => Int(
+      @copies(place) > 0
+        and shard_of(place) == shard
+        and arena.region_of(address_of(place)) == index
+    )
+    :listed(places) => places.count_of(place)
+  }
+}
+
+pub proof fn copies_have_an_entry(leftovers: Leftovers, place: Place) {
+  claim leftovers.copies(place) == 0 or leftovers.has(place)
+}
 
 // Frees the table's slots, so that the search for near matches can have their memory.
 pub fn Leftovers.new(take shards: List<Tally>) -> Leftovers {
@@ -46,6 +83,10 @@ pub fn Leftovers.new(take shards: List<Tally>) -> Leftovers {
 }
 
 inline fn place_of(shard: Size, at: Address, count: Int) -> Place {
+  proved require shard < 1 << shard_bits
+  claim shard_of(result) == shard and address_of(result) == at and is_new(result) == (count < 0)
+  claim result == (at * (1 << shard_bits) + shard) * 2 + Int(count < 0)
+
   (((at << shard_bits) | shard) << 1) | Int(count < 0)
 }
 
@@ -57,11 +98,18 @@ inline fn address_of(place: Place) -> Int { place >> (shard_bits + 1) }
 
 // Returns a mask that covers every place.
 pub fn Leftovers.place_mask(self) -> u64 {
+  claim (result & (result +% 1)) == 0
+  claim every place: Place { @copies(place) == 0 or place <= result }
+
   end = @arenas.map(entries => entries.end).max() else 0
   (u64(1) << place_of((1 << shard_bits) - 1, end, -1).bit_width()) - 1
 }
 
 pub inline fn Leftovers.get(self, place: Place) -> Leftover {
+  claim if @has(place) {
+    result.key == @key(place) and result.copies == @copies(place)
+  }
+
   entries = @arenas[shard_of(place)]
   entry = entries.entry(address_of(place))
   Leftover { key: entries.key(entry), copies: entry.count.abs(), line: entry.line }
@@ -69,6 +117,9 @@ pub inline fn Leftovers.get(self, place: Place) -> Leftover {
 
 // Returns a leftover's key with the padding after it.
 pub inline fn Leftovers.padded_key(self, place: Place) -> [u8] {
+  claim result.size >= padded.padding
+    and if @has(place) { result[..result.size - padded.padding] == @key(place) }
+
   entries = @arenas[shard_of(place)]
   entry = entries.entry(address_of(place))
   entries.bytes[entry.key_start..entry.key_start + entry.key_size + padded.padding]
@@ -83,22 +134,102 @@ pub inline fn Leftovers.prefetch_after(self, places: [Place], index: Size, key_b
 
 // Divides all the leftovers into parts.
 pub fn Leftovers.parts(self) -> List<Part> {
+  // No leftover is in two parts, and they have nothing else.
+  claim every place: Place {
+    result.sum(part => @count_in(part, place)) <= Int(@copies(place) > 0)
+  }
+
   var parts = List<Part>()
   for shard, entries in @arenas {
-    for index in 0..entries.regions.size { parts.push(:region(shard, index)) }
+    invariant every place: Place {
+      parts.sum(part => @count_in(part, place))
+        <= Int(@copies(place) > 0 and shard_of(place) < shard)
+    }
+
+    for index in 0..entries.regions.size {
+      invariant every place: Place {
+        is_earlier = shard_of(place) < shard
+          or (shard_of(place) == shard and arena.region_of(address_of(place)) < index)
+        parts.sum(part => @count_in(part, place)) <= Int(@copies(place) > 0 and is_earlier)
+      }
+
+      parts.push(:region(shard, index))
+    }
   }
 
   parts
 }
 
-// Each leftover's key is in the cache, or on its way, when its place is passed to `visit`.
-pub inline fn Leftovers.each_in(self, part: Part, visit: fn(Place)) {
+// How far the listing of a part has got. It's an address in a region, or an index in a list.
+pub type Cursor = Size
+
+pub spec fn Leftovers.is_cursor(self, part: Part, cursor: Cursor) -> Bool {
   match part {
-    :region(shard, index) =>
-      @arenas[shard].each_in_region(index, (at, entry) => visit(place_of(shard, at, entry.count)))
-    :listed(places) => for index, place in places {
-      @prefetch_after(places, index, padded.padding)
-      visit(place)
+    :region(shard, index) => shard < @arenas.size and @arenas[shard].can_walk(index, cursor)
+    :listed(places) => cursor <= places.size
+  }
+}
+
+pub spec fn Leftovers.count_before(self, part: Part, cursor: Cursor, place: Place) -> Int {
+  claim 0 <= result <= @count_in(part, place)
+
+  match part {
+    :region(_, _) => if address_of(place) < cursor { @count_in(part, place) } else { 0 }
+    :listed(places) => places[..min(cursor, places.size)].count_of(place)
+  }
+}
+
+pub inline fn Leftovers.start_of(self, part: Part) -> Cursor {
+  claim @is_cursor(part, result)
+
+  match part {
+    :region(shard, index) => @arenas[shard].region_start(index)
+    :listed(_) => 0
+  }
+}
+
+// Adds the next `count` of a part's leftovers to `places`, or fewer if there are no more. Their
+// keys are then in the cache, or on their way.
+pub inline fn Leftovers.list_next(
+  self,
+  part: Part,
+  count: Size,
+  edit cursor: Cursor,
+  edit places: List<Place>,
+) {
+  proved require @is_cursor(part, cursor)
+  claim @is_cursor(part, cursor)
+  claim every place: Place {
+    places.count_of(place) - (old places).count_of(place)
+      <= @count_before(part, cursor, place) - @count_before(part, old cursor, place)
+  }
+
+  match part {
+    :region(shard, index) => {
+      (end, limit) = (@arenas[shard].region_end(index), places.size + count)
+      while cursor < end and places.size < limit {
+        invariant @is_cursor(part, cursor)
+        invariant every place: Place {
+          places.count_of(place) - (old places).count_of(place)
+            <= @count_before(part, cursor, place) - @count_before(part, old cursor, place)
+        }
+
+        (entry, next) = @arenas[shard].step(cursor)
+        if entry.count != 0 {
+          found = place_of(shard, cursor, entry.count)
+          prove @count_in(part, found) == 1
+          places.push(found)
+        }
+
+        cursor = next
+      }
+    }
+    :listed(listed) => {
+      next = listed[cursor..].first_items(count)
+      for index in cursor..cursor + next.size { @prefetch_after(listed, index, padded.padding) }
+      prove listed[..cursor + next.size] == listed[..cursor] + next
+      places.extend(next)
+      cursor += next.size
     }
   }
 }
@@ -140,13 +271,18 @@ pub fn Leftovers.earliest(self, side: Side, count: Size) -> List<Place> {
 
 fn Leftovers.earliest_in(self, shard: Size, side: Side, count: Size) -> Shortlist<Place> {
   var found = Shortlist<Place>.new(count)
-  for index, region in @arenas[shard].regions {
+  entries = @arenas[shard]
+  for index, region in entries.regions {
     if not found.wants(region.earliest_line) { continue }
-    @arenas[shard].each_in_region(index, (at, entry) => {
+    var at = entries.region_start(index)
+    while at < entries.region_end(index) {
+      (entry, next) = entries.step(at)
       if found.wants(entry.line) & (entry.count.sign() == side.sign) {
         found.add(entry.line, place_of(shard, at, entry.count))
       }
-    })
+
+      at = next
+    }
   }
 
   found

@@ -61,19 +61,26 @@ pub simd fn hash_part(
   field_count: Size,
   omissions: [Fields],
 ) -> Hashes {
+  claim every place: Place {
+    result.places.count_of(place) <= leftovers.count_in(part, place)
+  }
+
   var hashes = Hashes { places: [], sums: [], terms: List.filled(omissions.size, []) }
   hashes.places.reserve(size)
   hashes.sums.reserve(size)
   for edit terms in hashes.terms { terms.reserve(size) }
 
-  var segments = Segments.new(field_count, omissions)
-  leftovers.each_in(part, place => {
-    hashes.places.push(place)
-    if hashes.places.size % keys_per_step == 0 { hashes.catch_up(leftovers, edit segments) }
-  })
+  var segments = Segments.new(field_count, omissions), cursor = leftovers.start_of(part)
+  loop {
+    invariant leftovers.is_cursor(part, cursor)
+    invariant every place: Place {
+      hashes.places.count_of(place) <= leftovers.count_before(part, cursor, place)
+    }
 
-  hashes.catch_up(leftovers, edit segments)
-  hashes
+    leftovers.list_next(part, keys_per_step, edit cursor, edit hashes.places)
+    if hashes.places.size == hashes.sums.size { return hashes }
+    hashes.catch_up(leftovers, edit segments)
+  }
 }
 
 // Hashes the places that have no sum yet.
