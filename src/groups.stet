@@ -1,14 +1,58 @@
 // Confirms by their bytes that leftovers agree once a field is omitted.
 import ./key
-import ./leftovers { Leftovers, Place, is_new }
+import ./leftovers { Leftover, Leftovers, Place, is_new }
 import ./padded
 
 // `members` has one group after another, each with its old leftovers and then its new ones, in the
 // order of their lines. `alone` is how many pairs they'd make if no other field took any.
 pub data Groups { members: List<Place> = [], alone: Size = 0 }
 
+// What a leftover has in common with the others of its group.
+pub spec fn other_fields(leftovers: Leftovers, place: Place, field: Int) -> List<u8> {
+  opaque
+  key.blanked(leftovers.key(place), field)
+}
+
+// A group or a run ends where an old leftover follows a new one.
+spec fn continues(members: [Place], index: Int) -> Bool {
+  0 < index < members.size and (is_new(members[index]) or not is_new(members[index - 1]))
+}
+
+pub spec fn has_whole_groups(members: [Place]) -> Bool {
+  members.is_empty() or (not is_new(members[0]) and is_new(members[members.size - 1]))
+}
+
+pub spec fn are_grouped(leftovers: Leftovers, members: [Place], field: Int) -> Bool {
+  has_whole_groups(members) and every index in 1..members.size {
+    if continues(members, index) {
+      other_fields(leftovers, members[index], field)
+        == other_fields(leftovers, members[index - 1], field)
+    }
+  }
+}
+
+pub proof fn group_agrees(
+  leftovers: Leftovers,
+  members: [Place],
+  field: Int,
+  start: Int,
+  end: Int,
+) {
+  require are_grouped(leftovers, members, field), 0 <= start < end <= members.size
+  require every index in start + 1..end { continues(members, index) }
+  claim every index in start..end {
+    other_fields(leftovers, members[index], field) == other_fields(leftovers, members[start], field)
+  }
+}
+
 // Returns where the group or run that starts at `start` ends.
 pub inline fn end_of_group(members: [Place], start: Size) -> Size {
+  claim if start < members.size {
+    start < result <= members.size and not continues(members, result)
+  }
+
+  claim every index in start + 1..result { continues(members, index) }
+
   var end = start + 1
   while end < members.size and (is_new(members[end]) or not is_new(members[end - 1])) { end += 1 }
   end
@@ -17,10 +61,24 @@ pub inline fn end_of_group(members: [Place], start: Size) -> Size {
 // `runs` is laid out as `members` is. Leftovers that agree have to be in one run, but a run may
 // have others too, so the result doesn't depend on how they were hashed.
 pub simd fn confirm(leftovers: Leftovers, runs: [Place], field: Size) -> Groups {
+  proved require has_whole_groups(runs), every place in runs { leftovers.has(place) }
+
+  // Whatever the hashes say, the members of a group have the same bytes in every other field.
+  claim are_grouped(leftovers, result.members, field)
+  claim every place: Place { result.members.count_of(place) <= runs.count_of(place) }
+
   var groups = Groups {}, start = 0
   groups.members.reserve(runs.size)
   while start < runs.size {
+    invariant 0 <= start <= runs.size and (start == runs.size or not is_new(runs[start]))
+    invariant are_grouped(leftovers, groups.members, field)
+    invariant every place: Place {
+      groups.members.count_of(place) <= runs[..start].count_of(place)
+    }
+
     end = end_of_group(runs, start)
+    prove is_new(runs[end - 1]) and runs[..end] == runs[..start] + runs[start..end]
+    prove end - start > 2 or runs[start..end] == [runs[start], runs[start + 1]]
     for index in start..end { leftovers.prefetch_after(runs, index, padded.padding) }
     if end - start > 2 {
       groups.add_run(leftovers, runs[start..end], field)
@@ -37,31 +95,72 @@ pub simd fn confirm(leftovers: Leftovers, runs: [Place], field: Size) -> Groups 
 }
 
 inline fn agree(leftovers: Leftovers, first: Place, second: Place, field: Size) -> Bool {
+  proved require leftovers.has(first), leftovers.has(second)
+  claim if result {
+    other_fields(leftovers, first, field) == other_fields(leftovers, second, field)
+  }
+
+  claim result or first != second
+
   key.agree_without(leftovers.padded_key(first), leftovers.padded_key(second), field)
 }
 
+data Lined { place: Place, line: Size }
+
 // Takes out one group at a time. It's rare for a run to have more than one.
 simd fn Groups.add_run(edit self, leftovers: Leftovers, run: [Place], field: Size) {
-  var rest = copy run, members = List<Place>()
+  proved require are_grouped(leftovers, @members, field),
+    every place in run { leftovers.has(place) }
+  claim are_grouped(leftovers, @members, field)
+  claim every place: Place {
+    @members.count_of(place) <= (old @members).count_of(place) + run.count_of(place)
+  }
+
+  var rest = copy run, members = List<Lined>()
   while rest.first() is some(found) and not is_new(found) {
+    invariant are_grouped(leftovers, @members, field)
+      and every place in rest { leftovers.has(place) }
+    invariant every place: Place {
+      @members.count_of(place) + rest.count_of(place)
+        <= (old @members).count_of(place) + run.count_of(place)
+    }
+
     first = copy found
+    spec shared = other_fields(leftovers, first, field)
     var others = List<Place>(), old_copies = 0, new_copies = 0
     members.clear()
     for index, place in rest {
+      invariant every one: Place {
+        members.count(member => member.place == one) + others.count_of(one)
+          == rest[..index].count_of(one)
+      }
+
+      invariant every other in others { leftovers.has(other) }
+      invariant every member in members { other_fields(leftovers, member.place, field) == shared }
+      invariant index == 0 or members.any(member => not is_new(member.place))
+      invariant new_copies == 0 or members.any(member => is_new(member.place))
+
       leftovers.prefetch_after(rest, index, padded.padding)
       if not agree(leftovers, first, place, field) {
         others.push(place)
         continue
       }
 
-      members.push(place)
-      copies = leftovers.get(place).copies
+      Leftover { copies, line, .. } = leftovers.get(place)
+      members.push(Lined { place, line })
       if is_new(place) { new_copies += copies } else { old_copies += copies }
     }
 
     if new_copies > 0 {
-      members.sort_by_int(place => (Int(is_new(place)) << 57) + leftovers.get(place).line)
-      @members.extend(members)
+      members.sort_by_int(member => (Int(is_new(member.place)) << 57) + member.line)
+      prove not is_new(members[0].place) and is_new(members[members.size - 1].place)
+      spec before = @members
+      for done, member in members {
+        invariant @members == before + members[..done].map(earlier => earlier.place)
+
+        @members.push(member.place)
+      }
+
       @alone += min(old_copies, new_copies)
     }
 
