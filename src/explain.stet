@@ -1,8 +1,10 @@
 // Works out which fields are responsible for the leftovers.
+part proofs/explain
+
 import parallel
-import ./groups { Groups, end_of_group }
-import ./leftovers { Changes, Leftovers, Part, Place, is_new }
-import ./pairing { Member }
+import ./groups { Groups, are_grouped, end_of_group, other_fields }
+import ./leftovers { Changes, Leftovers, Match, Part, Place, is_new, matches_in, pairs_in, used }
+import ./pairing { Member, NearMatch, Pairing }
 import ./rehash { Fields, Rehashed }
 import ./screen
 import ./shortlist { Shortlist }
@@ -11,12 +13,39 @@ import ./shortlist { Shortlist }
 const bins_per_wave = 64
 const suspects_per_part = 16 * 1024
 
-// Says that `pairs` copies of an old leftover go with as many copies of a new one.
-pub data Example { old_place: Place, new_place: Place, pairs: Size }
-
 // `pairs` is how many near matches the field was given. `alone` is how many it would have if no
-// other field took any, which is how many more records would match if it were ignored.
-pub data Blame { field: Size, pairs: Size, alone: Size, examples: List<Example> }
+// other field took any, which is how many more records would match if it were ignored. Only
+// a few of its `matches` are kept, as examples.
+pub data Blame {
+  field: Size,
+  pairs: Size,
+  alone: Size,
+  examples: List<Match>,
+  matches: ProofOnly<List<Match>>,
+}
+
+// An old leftover and a new one, with the same bytes in every field but this one.
+pub spec fn is_near(leftovers: Leftovers, near: Match, field: Int) -> Bool {
+  near.pairs > 0
+    and not is_new(near.old_place)
+    and is_new(near.new_place)
+    and other_fields(leftovers, near.old_place, field)
+      == other_fields(leftovers, near.new_place, field)
+}
+
+pub spec fn Blame.is_fair(self, leftovers: Leftovers) -> Bool {
+  @pairs == pairs_in(@matches) and every near in @matches { is_near(leftovers, near, @field) }
+}
+
+// Every copy of every leftover is in exactly one near match, of any field, or is still there.
+pub spec fn accounts_for(ranking: [Blame], before: Leftovers, after: Leftovers) -> Bool {
+  after.come_from(before)
+    and (every place: Place {
+      before.copies(place) == after.copies(place) + ranking.sum(blame => used(blame.matches, place))
+    })
+    and before.total(:old_copies) == after.total(:old_copies) + ranking.sum(blame => blame.pairs)
+    and before.total(:new_copies) == after.total(:new_copies) + ranking.sum(blame => blame.pairs)
+}
 
 // The groups that one field could pair, bin by bin.
 data Turn { field: Size, alone: Size, bins: List<Groups> }
@@ -24,6 +53,14 @@ data Turn { field: Size, alone: Size, bins: List<Groups> }
 // Returns the fields that could explain anything, with the most pairs first. The copies that it
 // pairs are taken from the leftovers, so what's left there is unexplained.
 pub fn run(edit leftovers: Leftovers, field_count: Size, max_examples: Size) -> List<Blame> {
+  claim accounts_for(result, old leftovers, leftovers)
+  claim every blame in result { blame.is_fair(old leftovers) }
+
+  // No record is explained more often than it occurs.
+  claim every place: Place {
+    result.sum(blame => used(blame.matches, place)) <= (old leftovers).copies(place)
+  }
+
   // Two records that differ in their only field have nothing in common.
   if field_count < 2 { return [] }
   ranges = screen.ranges(leftovers, field_count)
@@ -37,17 +74,33 @@ fn rank(
   ranges: [Fields],
   max_examples: Size,
 ) -> List<Blame> {
+  claim accounts_for(result, old leftovers, leftovers)
+  claim every blame in result { blame.is_fair(old leftovers) }
+
   // The strongest field chooses first. Otherwise a field such as an id would take the blame
   // whenever one record's wrong amount happened to be another's right one.
   var turns = find_turns(leftovers, field_count, ranges), ranking = List<Blame>()
   turns.retain(turn => turn.alone > 0)
   turns.sort_by(turn => (-turn.alone, turn.field))
-  for turn in take turns { ranking.push(take_turn(edit leftovers, turn, max_examples)) }
+  prove every turn in turns { turn.fits(leftovers) }
+  for turn in take turns {
+    invariant accounts_for(ranking, old leftovers, leftovers)
+    invariant every blame in ranking { blame.is_fair(old leftovers) }
+
+    proof turn_still_fits(turn, old leftovers, leftovers)
+    spec before = leftovers
+    blame = take_turn(edit leftovers, turn, max_examples)
+    proof fields_are_kept(old leftovers, before, blame.field)
+    ranking.push(blame)
+  }
+
   ranking.sorted_by(blame => -blame.pairs)
 }
 
 // Each field is omitted by itself, but only from the leftovers that its range couldn't rule out.
 fn find_turns(leftovers: Leftovers, field_count: Size, ranges: [Fields]) -> List<Turn> {
+  claim every turn in result { turn.fits(leftovers) }
+
   var turns = List<Turn>()
   for index, hashes in take rehash.run(
     leftovers,
@@ -56,15 +109,19 @@ fn find_turns(leftovers: Leftovers, field_count: Size, ranges: [Fields]) -> List
     field_count,
     ranges,
   ) {
+    invariant every turn in turns { turn.fits(leftovers) }
+
     singles = ranges[index].singles()
     if singles is [only] {
       turns.push(Turn.new(leftovers, only.first, hashes))
       continue
     }
 
-    suspects = parallel.filled_by(hashes.bin_count, bin => hashes.runs(bin)).flatten()
-    parts = suspects.chunks(suspects_per_part).map(chunk => Part.listed(chunk))
+    suspects = all_runs(hashes)
+    parts = in_parts(leftovers, suspects)
     for at, narrower in take rehash.run(leftovers, parts, suspects.size, field_count, singles) {
+      invariant every turn in turns { turn.fits(leftovers) }
+
       turns.push(Turn.new(leftovers, singles[at].first, narrower))
     }
   }
@@ -72,69 +129,174 @@ fn find_turns(leftovers: Leftovers, field_count: Size, ranges: [Fields]) -> List
   turns
 }
 
+fn all_runs(hashes: Rehashed) -> List<Place> {
+  claim every place: Place { result.count_of(place) <= hashes.count_of(place) }
+
+  bins = parallel.filled_by(hashes.bin_count, bin => hashes.runs(bin))
+  proof rehash.bins_share_no_mark(hashes, bins)
+  proof joining_adds_counts(bins)
+  bins.flatten()
+}
+
+fn in_parts(leftovers: Leftovers, places: [Place]) -> List<Part> {
+  claim every place: Place {
+    result.sum(part => leftovers.count_in(part, place)) == places.count_of(place)
+  }
+
+  var parts = List<Part>(), rest = places
+  while not rest.is_empty() {
+    invariant every place: Place {
+      parts.sum(part => leftovers.count_in(part, place)) + rest.count_of(place)
+        == places.count_of(place)
+    }
+
+    chunk = rest.first_items(suspects_per_part)
+    prove rest == chunk + rest[chunk.size..]
+    parts.push(:listed(chunk))
+    rest = rest[chunk.size..]
+  }
+
+  parts
+}
+
 fn Turn.new(leftovers: Leftovers, field: Size, hashes: Rehashed) -> Turn {
-  bins =
-    parallel.filled_by(hashes.bin_count, bin => groups.confirm(leftovers, hashes.runs(bin), field))
+  proved require every place: Place { hashes.count_of(place) <= Int(leftovers.copies(place) > 0) }
+  claim result.fits(leftovers)
+
+  bins = parallel.filled_by(hashes.bin_count, bin => confirm_bin(leftovers, hashes, bin, field))
+  proof bins_fit(leftovers, hashes, bins)
   Turn { field, alone: bins.sum(bin => bin.alone), bins }
+}
+
+fn confirm_bin(leftovers: Leftovers, hashes: Rehashed, bin: Size, field: Size) -> Groups {
+  proved require every place: Place { hashes.count_of(place) <= Int(leftovers.copies(place) > 0) }
+  claim hashes.has_in_bin(bin, result.members) and are_grouped(leftovers, result.members, field)
+
+  runs = hashes.runs(bin)
+  prove every place in runs { leftovers.has(place) } by {
+    count_of_positive(runs, place)
+    leftovers.copies_have_an_entry(place)
+  }
+
+  groups.confirm(leftovers, runs, field)
 }
 
 // A leftover is in at most one of a field's groups, so its bins can be paired side by side.
 fn take_turn(edit leftovers: Leftovers, turn: Turn, max_examples: Size) -> Blame {
-  var pairs = 0, examples = Shortlist<Example>.new(max_examples)
-  for wave in turn.bins.chunks(bins_per_wave) {
+  proved require turn.fits(leftovers)
+  claim leftovers.have_given(old leftovers, result.matches) and result.is_fair(old leftovers)
+
+  var pairs = 0, examples = Shortlist<Match>.new(max_examples)
+  spec var matches = List<Match>()
+  for first in 0..turn.bins.size by bins_per_wave {
+    invariant leftovers.have_given(old leftovers, matches) and pairs == pairs_in(matches)
+    invariant every near in matches { is_near(old leftovers, near, turn.field) }
+
+    wave = turn.bins[first..].first_items(bins_per_wave)
+    proof wave_fits(turn, old leftovers, leftovers, first, first + wave.size)
+    all = parallel.map(wave, bin => pair_bin(leftovers, bin.members, turn.field, max_examples))
+    spec each_paired = all
+    prove every index in 0..wave.size {
+      all[index].is_from(leftovers, wave[index].members, turn.field)
+    }
+
     var changes = List<Changes>()
-    for paired in take parallel.map(wave, bin => pair_bin(leftovers, bin.members, max_examples)) {
+    for done, paired in take all {
+      invariant pairs == pairs_in(matches) + pairs_in(matches_in(changes))
+      invariant every earlier in changes { earlier.shard_count() == leftovers.shard_count() }
+      invariant every near in matches_in(changes) { is_near(leftovers, near, turn.field) }
+      invariant every place: Place {
+        used(matches_in(changes), place)
+          <= if count_in(wave[..done], place) > 0 { leftovers.copies(place) } else { 0 }
+      }
+
+      proof bin_is_added(leftovers, wave, done, changes, each_paired[done], turn.field)
       pairs += paired.pairs
       examples.merge(take paired.examples)
       changes.push(take paired.changes)
     }
 
+    proof fields_are_kept(old leftovers, leftovers, turn.field)
     leftovers.apply(changes)
+    spec matches = matches + matches_in(changes)
   }
 
-  Blame { field: turn.field, pairs, alone: turn.alone, examples: examples.items() }
+  Blame {
+    field: turn.field,
+    pairs,
+    alone: turn.alone,
+    examples: examples.items(),
+    matches: proof_only(matches),
+  }
 }
 
-data Paired { pairs: Size, examples: Shortlist<Example>, changes: Changes }
+data Paired { pairs: Size, examples: Shortlist<Match>, changes: Changes }
+
+// One side's members of a bin, as the leftovers know them and as `pairing` does.
+data Members { places: List<Place> = [], numbered: List<Member> = [] }
 
 // A group is named by the line of its first old leftover, and examples are in that order.
-fn pair_bin(leftovers: Leftovers, members: [Place], max_examples: Size) -> Paired {
-  var places = [List<Place>(), List<Place>()], sides = [List<Member>(), List<Member>()]
-  var lines = List<Size>(), start = 0
+fn pair_bin(leftovers: Leftovers, members: [Place], field: Size, max_examples: Size) -> Paired {
+  proved require are_grouped(leftovers, members, field)
+  proved require every place: Place { members.count_of(place) <= Int(leftovers.has(place)) }
+  claim result.is_from(leftovers, members, field)
+
+  var olds = Members {}, news = Members {}, lines = List<Size>(), start = 0
+  spec var shared = List<List<u8>>()  // the other fields of each group
   while start < members.size {
+    invariant 0 <= start <= members.size and shared.size == lines.size
+    invariant olds.are_numbered(leftovers, field, shared, false)
+      and news.are_numbered(leftovers, field, shared, true)
+    invariant every place: Place {
+      olds.places.count_of(place) + news.places.count_of(place) == members[..start].count_of(place)
+    }
+
     end = end_of_group(members, start)
+    proof groups.group_agrees(leftovers, members, field, start, end)
+    spec shared = shared + [other_fields(leftovers, members[start], field)]
     for index in start..end {
+      invariant olds.are_numbered(leftovers, field, shared, false)
+        and news.are_numbered(leftovers, field, shared, true)
+      invariant every place: Place {
+        olds.places.count_of(place) + news.places.count_of(place)
+          == members[..index].count_of(place)
+      }
+
       leftovers.prefetch_after(members, index, 0)
-      side = Int(is_new(members[index]))
-      places[side].push(members[index])
-      sides[side].push(Member { group: lines.size, copies: leftovers.get(members[index]).copies })
+      place = members[index]
+      proof count_of_positive(members, place)
+      edit side = if is_new(place) { news } else { olds }
+      side.places.push(place)
+      side.numbered.push(Member { group: lines.size, copies: leftovers.get(place).copies })
     }
 
     lines.push(leftovers.get(members[start]).line)
     start = end
   }
 
-  assigned = pairing.assign(sides[0], sides[1])
+  assigned = pairing.assign(olds.numbered, news.numbered)
   var paired = Paired {
     pairs: 0,
     examples: Shortlist.new(max_examples),
     changes: leftovers.no_changes(),
   }
 
-  for near in assigned.matches {
-    (old_place, new_place) = (places[0][near.old_index], places[1][near.new_index])
-    line = lines[sides[0][near.old_index].group]
-    paired.examples.add(line, Example { old_place, new_place, pairs: near.pairs })
+  for done, found in assigned.matches {
+    invariant paired.changes.matches == placed(assigned.matches[..done], olds.places, news.places)
+    invariant paired.pairs == pairs_in(paired.changes.matches)
+    invariant paired.changes.shard_count() == leftovers.shard_count()
+
+    near = Match {
+      old_place: olds.places[found.old_index],
+      new_place: news.places[found.new_index],
+      pairs: found.pairs,
+    }
+
+    paired.examples.add(lines[olds.numbered[found.old_index].group], near)
+    paired.changes.add(near)
     paired.pairs += near.pairs
   }
 
-  for index, place in places[0] {
-    paired.changes.set_copies(place, assigned.old_unpaired[index])
-  }
-
-  for index, place in places[1] {
-    paired.changes.set_copies(place, assigned.new_unpaired[index])
-  }
-
+  proof bin_is_paired(leftovers, field, shared, olds, news, assigned)
   paired
 }

@@ -6,11 +6,11 @@ import ./key
 data Plain { values: List<List<u8>>, count: Int, line: Int }
 
 // An old line, a new line and how many pairs they make.
-type Match = (Int, Int, Int)
+type PlainMatch = (Int, Int, Int)
 
 // Pairs all that agree without a field, group by group in the order of their first old lines.
-fn pair_plainly(edit all: List<Plain>, field: Size) -> List<Match> {
-  var by_others = Map<List<List<u8>>, List<Int>>(), matches = List<Match>()
+fn pair_plainly(edit all: List<Plain>, field: Size) -> List<PlainMatch> {
+  var by_others = Map<List<List<u8>>, List<Int>>(), matches = List<PlainMatch>()
   for index, leftover in all {
     by_others.get_or_insert(leftover.values[..field] + leftover.values[field + 1..], []).push(index)
   }
@@ -49,7 +49,7 @@ fn expect_plain_answer(
     pair_plainly(edit untouched, field).sum(found => found.2)
   })
 
-  var expected = List<(Int, Int, Int, List<Match>)>()
+  var expected = List<(Int, Int, Int, List<PlainMatch>)>()
   for field in List.filled_by(field_count, index => index).sorted_by(index => -alone[index]) {
     matches = pair_plainly(edit all, field)
     if alone[field] == 0 { continue }

@@ -1,9 +1,11 @@
 // The entries that never canceled. They stay where the table put them, in each shard's arena, and
 // their counts go down as they're paired.
+part proofs/leftovers
+
 import parallel
 import ./arena { Address, Arena, Entry }
 import ./batch { Side }
-import ./cells { Cell, Measure, is_entry }
+import ./cells { Cell, Measure, is_recounted }
 import ./padded
 import ./shortlist { Shortlist }
 import ./tally { Tally }
@@ -31,14 +33,18 @@ pub type Leftovers {
 
 spec fn Leftovers.cell(self, place: Place) -> Cell {
   entries = @arenas.get(shard_of(place)) else return Cell {}
-  entries.cells.get(address_of(place)) else Cell {}
+  cell_in(entries.cells, place)
 }
+
+pub spec fn Leftovers.shard_count(self) -> Int { @arenas.size }
 
 pub spec fn Leftovers.key(self, place: Place) -> List<u8> { @cell(place).key }
 
 // How many copies haven't been paired. It's zero for a number that names no leftover.
-pub spec fn Leftovers.copies(self, place: Place) -> Int {
-  max(if is_new(place) { -@cell(place).count } else { @cell(place).count }, 0)
+pub spec fn Leftovers.copies(self, place: Place) -> Int { copies_in(@cell(place), place) }
+
+pub spec fn Leftovers.total(self, measure: Measure) -> Int {
+  @arenas.sum(entries => cells.total(entries.cells, measure))
 }
 
 // The place is an entry's, and has its side, though all its copies may have been paired.
@@ -60,8 +66,8 @@ pub spec fn Leftovers.count_in(self, part: Part, place: Place) -> Int {
   }
 }
 
-pub proof fn copies_have_an_entry(leftovers: Leftovers, place: Place) {
-  claim leftovers.copies(place) == 0 or leftovers.has(place)
+pub proof fn Leftovers.copies_have_an_entry(self, place: Place) {
+  claim @copies(place) == 0 or @has(place)
 }
 
 // Frees the table's slots, so that the search for near matches can have their memory.
@@ -234,28 +240,129 @@ pub inline fn Leftovers.list_next(
   }
 }
 
-// New numbers of copies for some leftovers, in a list for each shard.
-pub type Changes { by_shard: List<List<Change>> }
-data Change { at: Address, count: Int }
+// Says that `pairs` copies of an old leftover go with as many copies of a new one.
+pub data Match { old_place: Place, new_place: Place, pairs: Size }
 
-pub fn Leftovers.no_changes(self) -> Changes { Changes { by_shard: List.filled(@arenas.size, []) } }
-
-pub inline fn Changes.set_copies(edit self, place: Place, copies: Size) {
-  count = if is_new(place) { -copies } else { copies }
-  @by_shard[shard_of(place)].push(Change { at: address_of(place), count })
+// How many copies of a leftover are in these matches.
+pub spec fn used(matches: [Match], place: Place) -> Int {
+  matches.sum(
+    near => (if near.old_place == place { near.pairs } else { 0 })
+      + (if near.new_place == place { near.pairs } else { 0 })
+  )
 }
 
-// Numbers of copies may only go down.
+pub spec fn pairs_in(matches: [Match]) -> Int { matches.sum(near => near.pairs) }
+
+// These are the same leftovers as `before`, whatever copies they have left.
+pub spec fn Leftovers.come_from(self, before: Leftovers) -> Bool {
+  @size == before.size and every place: Place {
+    @key(place) == before.key(place) and (@has(place) or not before.has(place))
+  }
+}
+
+// Since `before`, the leftovers have lost just the copies that are in these matches.
+pub spec fn Leftovers.have_given(self, before: Leftovers, matches: [Match]) -> Bool {
+  @come_from(before)
+    and (every place: Place {
+      @copies(place) + used(matches, place) == before.copies(place)
+    })
+    and @total(:old_copies) + pairs_in(matches) == before.total(:old_copies)
+    and @total(:new_copies) + pairs_in(matches) == before.total(:new_copies)
+}
+
+// The copies that some matches take from the leftovers, in a list for each shard.
+pub type Changes {
+  by_shard: List<List<Change>>,
+  pub readonly matches: ProofOnly<List<Match>> = proof_only([]),
+}
+  claim every shard, own in @by_shard { are_in_shard(own, shard) }
+  claim every place: Place {
+    taken(@in_shard(shard_of(place)), place) == used(@matches, place)
+  }
+  claim @by_shard.sum(own => taken_from_side(own, false)) == pairs_in(@matches)
+  claim @by_shard.sum(own => taken_from_side(own, true)) == pairs_in(@matches)
+
+data Change { place: Place, copies: Size }
+
+pub spec fn Changes.shard_count(self) -> Int { @by_shard.size }
+
+pub spec fn matches_in(all: [Changes]) -> List<Match> { all.flat_map(changes => changes.matches) }
+
+pub fn Leftovers.no_changes(self) -> Changes {
+  claim result.matches == [] and result.shard_count() == @shard_count()
+
+  Changes { by_shard: List.filled(@arenas.size, []) }
+}
+
+pub inline fn Changes.add(edit self, near: Match) {
+  proved require near.pairs > 0, not is_new(near.old_place), is_new(near.new_place)
+  claim @matches == old @matches + [near] and @shard_count() == (old self).shard_count()
+
+  @by_shard[shard_of(near.old_place)].push(Change { place: near.old_place, copies: near.pairs })
+  @by_shard[shard_of(near.new_place)].push(Change { place: near.new_place, copies: near.pairs })
+  @matches = proof_only(@matches + [near])
+}
+
 pub fn Leftovers.apply(edit self, all: [Changes]) {
+  proved require every changes in all { changes.shard_count() == @shard_count() }
+  proved require every place: Place { used(matches_in(all), place) <= @copies(place) }
+  claim @have_given(old self, matches_in(all))
+
+  spec before = @arenas
+  proof changes_add_up(all, @arenas.size)
+  prove every shard in 0..before.size {
+    can_lower(before[shard].cells, changes_to(all, shard), shard)
+  }
+
   @arenas.parallel_each((shard, edit entries) => {
-    for changes in all {
-      own = changes.by_shard[shard]
-      for index, change in own {
-        if own.get(index + lookahead) is some(later) { entries.prefetch(later.at, 0) }
-        if not entries.set_count(change.at, change.count) { panic("a smaller count always fits") }
-      }
+    invariant every done in 0..shard {
+      is_lowered(before[done].cells, @arenas[done].cells, changes_to(all, done), done)
     }
+
+    invariant every later in shard..before.size { @arenas[later].cells == before[later].cells }
+
+    take_copies(edit entries, all, shard)
   })
+
+  proof shards_have_given(old self, self, all)
+}
+
+fn take_copies(edit entries: Arena, all: [Changes], shard: Size) {
+  proved require can_lower(entries.cells, changes_to(all, shard), shard)
+  claim is_lowered(old entries.cells, entries.cells, changes_to(all, shard), shard)
+
+  spec var done = List<Change>()
+  for position, changes in all {
+    invariant done == changes_to(all[..position], shard)
+    invariant is_lowered(old entries.cells, entries.cells, done, shard)
+
+    own = changes.by_shard[shard]
+    spec earlier = done
+    proof changes_split(all, position, shard)
+    for index, change in own {
+      invariant done == earlier + own[..index]
+      invariant is_lowered(old entries.cells, entries.cells, done, shard)
+
+      if own.get(index + lookahead) is some(later) { entries.prefetch(address_of(later.place), 0) }
+      spec before = entries.cells
+      prove changes_to(all, shard)
+        == done + [change] + (own[index + 1..] + changes_to(all[position + 1..], shard))
+      proof change_is_possible(
+        old entries.cells,
+        before,
+        done,
+        change,
+        own[index + 1..] + changes_to(all[position + 1..], shard),
+        shard,
+      )
+      at = address_of(change.place)
+      count = entries.entry(at).count
+        + if is_new(change.place) { change.copies } else { -change.copies }
+      if not entries.set_count(at, count) { panic("a smaller count always fits") }
+      proof change_is_made(old entries.cells, before, entries.cells, done, change, shard, count)
+      spec done = done + [change]
+    }
+  }
 }
 
 // Returns the first so many of a side's leftovers that still have copies, in the order of their

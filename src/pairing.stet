@@ -13,11 +13,11 @@ pub data Pairing {
   matches: List<NearMatch> = [],
 }
 
-spec fn Pairing.old_used(self, index: Int) -> Int {
+pub spec fn Pairing.old_used(self, index: Int) -> Int {
   @matches.sum(near => if near.old_index == index { near.pairs } else { 0 })
 }
 
-spec fn Pairing.new_used(self, index: Int) -> Int {
+pub spec fn Pairing.new_used(self, index: Int) -> Int {
   @matches.sum(near => if near.new_index == index { near.pairs } else { 0 })
 }
 
@@ -40,7 +40,8 @@ pub fn assign(olds: [Member], news: [Member]) -> Pairing {
 
   // The field isn't blamed for two records that it didn't put in one group.
   claim every near in result.matches {
-    near.old_index < olds.size
+    near.pairs > 0
+      and near.old_index < olds.size
       and near.new_index < news.size
       and olds[near.old_index].group == news[near.new_index].group
   }

@@ -80,7 +80,7 @@ pub fn run(
   dealt = parallel.map(parts, part => {
     hashes = hash_part(leftovers, part, size / parts.size * 5 / 4, field_count, omissions)
     prove every place in hashes.places { hashes.places.count_of(place) > 0 and place <= place_mask }
-    hashes.terms.map(terms => deal(hashes, terms, bin_count, place_mask))
+    deal_each(hashes, bin_count, place_mask)
   })
 
   spec each_dealt = dealt
@@ -257,6 +257,18 @@ inline fn locate_fields(padded_key: [u8], edit starts: [Size]) {
     tile.locate(ends, at + 1, edit starts[count..count + vector])
     count += ends.count_ones()
   }
+}
+
+fn deal_each(hashes: Hashes, bin_count: Size, place_mask: u64) -> List<Dealt> {
+  proved require (place_mask & (place_mask +% 1)) == 0
+  proved require every place in hashes.places { place <= place_mask }
+  claim every one in result {
+    every place: Place {
+      marked(one.marks, place_mask, place) == hashes.places.count_of(place)
+    }
+  }
+
+  hashes.terms.map(terms => deal(hashes, terms, bin_count, place_mask))
 }
 
 fn deal(hashes: Hashes, terms: [u64], bin_count: Size, place_mask: u64) -> Dealt {

@@ -4,9 +4,9 @@ import system
 import unicode
 import ./batch { Side }
 import ./delimited { Dialect }
-import ./explain { Blame, Example }
+import ./explain { Blame }
 import ./key
-import ./leftovers { Leftover, Leftovers }
+import ./leftovers { Leftover, Leftovers, Match }
 
 // The leftovers have only their unexplained copies left.
 pub data Report {
@@ -70,7 +70,7 @@ fn Report.add_near_matches(self, edit out: Text, blame: Blame) {
   add_unshown(edit out, blame.pairs - blame.examples.sum(example => example.pairs))
 }
 
-fn Report.add_near_match(self, edit out: Text, field: Size, example: Example) {
+fn Report.add_near_match(self, edit out: Text, field: Size, example: Match) {
   (from, to) = (@leftovers.get(example.old_place), @leftovers.get(example.new_place))
   out.add("  old line {from.line}, new line {to.line}{times(example.pairs)}: ")
   (old_value, new_value) = (key.values(from.key)[field], key.values(to.key)[field])

@@ -1,0 +1,210 @@
+// Why the bins of a turn, and then the turns, never take the same copy twice.
+part of explain
+
+spec fn count_in(bins: [Groups], place: Place) -> Int {
+  bins.sum(bin => bin.members.count_of(place))
+}
+
+// Each leftover is in at most one bin, and only once.
+spec fn bins_fit_in(bins: [Groups], leftovers: Leftovers, field: Int) -> Bool {
+  (every place: Place { count_in(bins, place) <= Int(leftovers.has(place)) })
+    and every bin in bins { are_grouped(leftovers, bin.members, field) }
+}
+
+spec fn Turn.fits(self, leftovers: Leftovers) -> Bool { bins_fit_in(@bins, leftovers, @field) }
+
+proof fn joining_adds_counts(bins: [List<Place>]) {
+  claim every place: Place {
+    bins.flat_map(places => places).count_of(place) == bins.sum(places => places.count_of(place))
+  }
+}
+
+proof fn bins_fit(leftovers: Leftovers, hashes: Rehashed, bins: [Groups]) {
+  require every place: Place { hashes.count_of(place) <= Int(leftovers.copies(place) > 0) }
+  require every index, bin in bins { hashes.has_in_bin(index, bin.members) }
+  claim every place: Place { count_in(bins, place) <= Int(leftovers.has(place)) } by {
+    rehash.bins_share_no_mark(hashes, bins.map(bin => bin.members))
+    leftovers.copies_have_an_entry(place)
+  }
+}
+
+proof fn fields_are_kept(before: Leftovers, after: Leftovers, field: Int) {
+  require after.come_from(before)
+  claim every place: Place {
+    other_fields(after, place, field) == other_fields(before, place, field)
+  } by {
+    unfold other_fields(after, place, field)
+    unfold other_fields(before, place, field)
+  }
+}
+
+proof fn turn_still_fits(turn: Turn, before: Leftovers, after: Leftovers) {
+  require turn.fits(before), after.come_from(before)
+  claim turn.fits(after)
+
+  fields_are_kept(before, after, turn.field)
+}
+
+proof fn wave_fits(turn: Turn, before: Leftovers, after: Leftovers, first: Int, end: Int) {
+  require turn.fits(before), after.come_from(before), 0 <= first <= end <= turn.bins.size
+  claim bins_fit_in(turn.bins[first..end], after, turn.field)
+  claim every bin in turn.bins[first..end] {
+    every place: Place { bin.members.count_of(place) <= Int(after.has(place)) }
+  }
+
+  turn_still_fits(turn, before, after)
+  prove turn.bins == turn.bins[..first] + turn.bins[first..end] + turn.bins[end..]
+}
+
+// The matches are among these members, and take no more copies than those have.
+spec fn Paired.is_from(self, leftovers: Leftovers, members: [Place], field: Int) -> Bool {
+  @pairs == pairs_in(@changes.matches)
+    and @changes.shard_count() == leftovers.shard_count()
+    and (every near in @changes.matches { is_near(leftovers, near, field) })
+    and every place: Place {
+      used(@changes.matches, place)
+        <= if members.count_of(place) > 0 { leftovers.copies(place) } else { 0 }
+    }
+}
+
+proof fn bin_is_added(
+  leftovers: Leftovers,
+  wave: [Groups],
+  done: Int,
+  changes: [Changes],
+  paired: Paired,
+  field: Int,
+) {
+  require 0 <= done < wave.size,
+    bins_fit_in(wave, leftovers, field),
+    paired.is_from(leftovers, wave[done].members, field)
+  require every place: Place {
+    used(matches_in(changes), place)
+      <= if count_in(wave[..done], place) > 0 { leftovers.copies(place) } else { 0 }
+  }
+
+  claim matches_in(changes + [paired.changes]) == matches_in(changes) + paired.changes.matches
+  claim every place: Place {
+    used(matches_in(changes + [paired.changes]), place)
+      <= if count_in(wave[..done + 1], place) > 0 { leftovers.copies(place) } else { 0 }
+  }
+
+  prove wave == wave[..done + 1] + wave[done + 1..]
+  prove every place: Place {
+    count_in(wave[..done], place) + wave[done].members.count_of(place) <= 1
+  }
+}
+
+// Each member has its leftover's copies, and the number of a group whose other fields it has.
+spec fn Members.are_numbered(
+  self,
+  leftovers: Leftovers,
+  field: Int,
+  shared: [List<u8>],
+  are_new: Bool,
+) -> Bool {
+  @numbered.size == @places.size and every index in 0..@places.size {
+    is_new(@places[index]) == are_new
+      and @numbered[index].copies == leftovers.copies(@places[index])
+      and shared.get(@numbered[index].group) == other_fields(leftovers, @places[index], field)
+  }
+}
+
+spec fn placed(matches: [NearMatch], olds: [Place], news: [Place]) -> List<Match> {
+  matches.map(found => Match {
+    old_place: olds.get(found.old_index) else 0,
+    new_place: news.get(found.new_index) else 0,
+    pairs: found.pairs,
+  })
+}
+
+proof fn place_has_one_index(places: [Place], first: Int, second: Int) {
+  require 0 <= first < places.size, 0 <= second < places.size, places[first] == places[second]
+  require places.count_of(places[first]) <= 1
+  claim first == second
+
+  spec middle = max(first, second)
+  prove places == places[..middle] + places[middle..]
+  count_of_positive(places[..middle], places[first])
+  count_of_positive(places[middle..], places[first])
+}
+
+// A place is used only by the matches of its own index on its own side, or by none if it has none.
+proof fn place_is_used(
+  matches: [NearMatch],
+  olds: [Place],
+  news: [Place],
+  place: Place,
+  old_at: Int,
+  new_at: Int,
+) {
+  require every found in matches { found.old_index < olds.size and found.new_index < news.size }
+  require every index in 0..olds.size { (olds[index] == place) == (index == old_at) }
+  require every index in 0..news.size { (news[index] == place) == (index == new_at) }
+  claim used(placed(matches, olds, news), place)
+    == matches.sum(near => if near.old_index == old_at { near.pairs } else { 0 })
+      + matches.sum(near => if near.new_index == new_at { near.pairs } else { 0 })
+}
+
+spec fn index_in(places: [Place], place: Place) -> Int {
+  places.find_where(other => other == place) else -1
+}
+
+proof fn index_is_found(places: [Place], place: Place) {
+  require places.count_of(place) <= 1
+
+  spec at = index_in(places, place)
+  claim -1 <= at < places.size and (at >= 0) == (places.count_of(place) > 0)
+  claim every index in 0..places.size { (places[index] == place) == (index == at) } by {
+    if places[index] == place { place_has_one_index(places, index, at) }
+  }
+
+  count_of_positive(places, place)
+}
+
+proof fn bin_is_paired(
+  leftovers: Leftovers,
+  field: Int,
+  shared: [List<u8>],
+  olds: Members,
+  news: Members,
+  assigned: Pairing,
+) {
+  require olds.are_numbered(leftovers, field, shared, false),
+    news.are_numbered(leftovers, field, shared, true)
+  require every place: Place {
+    olds.places.count_of(place) + news.places.count_of(place) <= 1
+  }
+
+  require every index, member in olds.numbered { assigned.old_used(index) <= member.copies }
+  require every index, member in news.numbered { assigned.new_used(index) <= member.copies }
+  require every found in assigned.matches {
+    found.pairs > 0
+      and found.old_index < olds.places.size
+      and found.new_index < news.places.size
+      and olds.numbered[found.old_index].group == news.numbered[found.new_index].group
+  }
+
+  spec matches = placed(assigned.matches, olds.places, news.places)
+  claim every near in matches { is_near(leftovers, near, field) }
+  claim every place: Place {
+    used(matches, place)
+      <= if olds.places.count_of(place) + news.places.count_of(place) > 0 {
+        leftovers.copies(place)
+      } else {
+        0
+      }
+  } by {
+    index_is_found(olds.places, place)
+    index_is_found(news.places, place)
+    prove assigned.old_used(-1) == 0 and assigned.new_used(-1) == 0
+    place_is_used(
+      assigned.matches,
+      olds.places,
+      news.places,
+      place,
+      index_in(olds.places, place),
+      index_in(news.places, place),
+    )
+  }
+}
