@@ -12,10 +12,21 @@ pub fn Side.other(self) -> Side {
   if self is :old_file { :new_file } else { :old_file }
 }
 
+// The hashes that one of `count` shards is responsible for.
+pub data Share { index: Size = 0, count: Size = 1 }
+
+// This takes bits that a slot has no use for.
+pub inline fn shard_for(hash: u64, count: Size) -> Int { (Int(hash & 0xffff) * count) >> 16 }
+
+pub spec fn Share.has(self, key: [u8]) -> Bool {
+  (Int(padded.hash_of(key, 0) & 0xffff) * @count) / (1 << 16) == @index
+}
+
 // The records of one block that belong to one shard. Their keys are stored one after another, in a
 // padded buffer.
 pub type Batch {
   pub readonly side: Side = :old_file,
+  pub readonly share: Share = Share {},
   pub lines_before: Size = 0,
   pub readonly keys: List<u8> = [],
   keys_size: Size = 0,
@@ -27,6 +38,7 @@ pub type Batch {
     record.key_size > 0
       and record.key_start + record.key_size <= @keys_size
       and record.hash == padded.hash_of(record.key_in(@keys), 0)
+      and @share.has(record.key_in(@keys))
   }
 
 pub data Record { key_start: Size, key_size: Size, hash: u64, line: Size }
@@ -37,12 +49,19 @@ pub spec fn Record.key_in(self, keys: [u8]) -> [u8] {
 
 pub spec fn Batch.all_keys(self) -> List<List<u8>> { @records.map(record => record.key_in(@keys)) }
 
+pub spec fn are_one_per_shard(batches: [Batch]) -> Bool {
+  every index, batch in batches {
+    batch.share.index == index and batch.share.count == batches.size
+  }
+}
+
 pub fn Batch.new() -> Batch { Batch {} }
 
 pub fn Batch.size(self) -> Size { @records.size }
 
-pub fn Batch.reset(edit self, side: Side) {
+pub fn Batch.reset(edit self, side: Side, share: Share = Share {}) {
   @side = side
+  @share = share
   @keys_size = 0
   @records.clear()
 }
@@ -51,6 +70,7 @@ pub fn Batch.reset(edit self, side: Side) {
 pub inline fn Batch.push(edit self, keys: [u8], start: Size, size: Size, hash: u64, line: Size) {
   require size > 0
   proved require start + size <= keys.size and hash == padded.hash_of(keys[start..start + size], 0)
+  proved require @share.has(keys[start..start + size])
   claim @all_keys() == (old self).all_keys() + [keys[start..start + size]]
 
   key_end = @keys_size + size

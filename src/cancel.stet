@@ -8,7 +8,7 @@ import ./encode { Encoder }
 import ./schedule { Encoded, Inputs, Outcome, Reading, Schedule, Totals, Trouble }
 import ./schema { Schema }
 import ./source { BadInput, Block }
-import ./batch { Batch, Side }
+import ./batch { Batch, Share, Side }
 
 // Huge pages make a large table faster, but would double the memory of a small one.
 const large_shard = 100_000
@@ -70,7 +70,8 @@ fn Worker.read_and_encode(edit self, take job: Reading) -> Outcome {
   Jobs.return_source(job.side, input)
 
   batches.grow_to(@shard_count, Batch.new())
-  for edit batch in batches { batch.reset(job.side) }
+  shard_count = batches.size
+  for index, edit batch in batches { batch.reset(job.side, Share { index, count: shard_count }) }
   has_header = @format.has_header and job.block == 0
   extent = @encoders[Int(job.side)].encode(@block, has_header, edit batches)
   :encoded(Encoded { rows: extent.rows, lines: extent.lines, batches })

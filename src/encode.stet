@@ -8,7 +8,7 @@ import ./padded { padding, vector }
 import ./pieces { Pieces, Spare, resize }
 import ./schema { Layout }
 import ./source { BadInput, Block }
-import ./batch { Batch }
+import ./batch { Batch, are_one_per_shard, shard_for }
 import ./tile { Flawed, Tile }
 
 // A tile should fit in the nearest cache, but have enough rows to make each step worth starting.
@@ -74,6 +74,8 @@ fn Encoder.plan(self, joins_runs: Bool) -> List<Step> {
 
 // Each record's line counts from the start of the block.
 pub fn Encoder.encode(edit self, block: Block, has_header: Bool, edit batches: [Batch]) -> Extent {
+  proved require are_one_per_shard(batches)
+
   // A flaw anywhere in what was read is reported before a row's width, as it may be the cause.
   extent = @encode_rows(block.rows(), has_header, edit batches) catch e {
     _ = source.check(@file, block.all_read(), @dialect)
@@ -91,8 +93,12 @@ pub fn Encoder.encode(edit self, block: Block, has_header: Bool, edit batches: [
 }
 
 fn Encoder.encode_rows(edit self, text: [u8], has_header: Bool, edit batches: [Batch]) -> Extent {
+  proved require are_one_per_shard(batches)
+
   var at = 0, extent = Extent {}
   while at < text.size {
+    invariant are_one_per_shard(batches)
+
     @tile.split(text[at..], @dialect, max(min_tile_bytes, tile_bytes_per_step * @steps.size))
     extent.rows += @find_records(text[at..], extent.lines)
     if has_header and at == 0 {
@@ -244,6 +250,9 @@ simd fn Keys.join(edit self, text: [u8], all_pieces: [Pieces]) {
 }
 
 simd fn Keys.deal(edit self, lines: [Size], first_line: Size, edit batches: [Batch]) {
+  proved require are_one_per_shard(batches)
+  claim are_one_per_shard(batches)
+
   @hashes.grow_to(lines.size, 0)
   (bytes, starts, ends) = (@bytes[..], @starts[..lines.size], @ends[..lines.size])
   edit hashes = @hashes[..lines.size]
@@ -257,7 +266,9 @@ simd fn Keys.deal(edit self, lines: [Size], first_line: Size, edit batches: [Bat
   }
 
   for index, start in starts {
-    shard = (Int(hashes[index] & 0xffff) * batches.size) >> 16  // A slot has no use for these bits.
+    invariant are_one_per_shard(batches)
+
+    shard = shard_for(hashes[index], batches.size)
     batches[shard].push(bytes, start, ends[index] - start, hashes[index], first_line + lines[index])
   }
 }

@@ -1,19 +1,20 @@
-import ./batch { Batch, Side }
+import ./batch { Batch, Share, Side, shard_for }
 import ./leftovers { Leftovers }
 import ./padded
 import ./tally { Tally }
 
 // Cancels some records in a table of several shards. A record's line is its index.
 pub fn leftovers_of(olds: [List<Text>], news: [List<Text>], shard_count: Size = 3) -> Leftovers {
-  var shards = List.filled(shard_count, Tally.new())
+  shares = List.filled_by(shard_count, index => Share { index, count: shard_count })
+  var shards = shares.map(share => Tally.new(share))
   for side in Side.all {
     var batches = List.filled(shard_count, Batch.new())
-    for edit batch in batches { batch.reset(side) }
+    for index, edit batch in batches { batch.reset(side, shares[index]) }
     for line, values in if side is :old_file { olds } else { news } {
       key = "{values.join("\u{0}")}\u{0}"
       buffer = concat([key, [u8(0); padded.padding]])
       hash = padded.hash(buffer, 0, key.size)
-      batches[Int(hash % u64(shard_count))].push(buffer, 0, key.size, hash, line)
+      batches[shard_for(hash, shard_count)].push(buffer, 0, key.size, hash, line)
     }
 
     for index, batch in batches { shards[index].add_batch(batch) }

@@ -8,7 +8,7 @@ import io
 import tasks
 import ./source { BadInput, Source }
 import ./tally { Tally }
-import ./batch { Batch, Side }
+import ./batch { Batch, Share, Side }
 
 // Reading pauses while a shard has this many batches to count, for each shard that there is.
 const backlog_per_shard = 2
@@ -60,7 +60,9 @@ pub fn Schedule.new(take inputs: Inputs, shard_count: Size, changed: tasks.Notif
   Inputs { old_source, new_source } = take inputs
   Schedule {
     lanes: [Lane.new(old_source), Lane.new(new_source)],
-    shards: List.filled_by(shard_count, _ => Shard { tally: Tally.new() }),
+    shards: List.filled_by(shard_count, index => Shard {
+      tally: Tally.new(Share { index, count: shard_count }),
+    }),
     changed,
   }
 }

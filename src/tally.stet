@@ -7,7 +7,7 @@ part proofs/tally
 
 import masks { clear_first_set_bit, first_set_bit }
 import ./arena { Address, Arena, Entry }
-import ./batch { Batch, Record }
+import ./batch { Batch, Record, Share }
 import ./cells {
   Cell, Measure, added_total, are_left_by, empty_total, is_added, is_entry, is_live, is_recounted,
   recounted_total, total,
@@ -41,16 +41,18 @@ type Table {
 // `olds` and `news` are the keys of all the records that have been added.
 pub type Tally {
   table: Table = Table {},
+  pub readonly share: Share,
   pub readonly olds: ProofOnly<List<List<u8>>> = proof_only([]),
   pub readonly news: ProofOnly<List<List<u8>>> = proof_only([]),
 }
   claim @table.is_valid()
   claim are_left_by(@table.entries.cells, @olds, @news, @table.matched)
+  claim every key in @olds + @news { @share.has(key) }
 
-pub fn Tally.new() -> Tally {
+pub fn Tally.new(share: Share = Share {}) -> Tally {
   claim result.olds == [] and result.news == []
 
-  Tally {}
+  Tally { share }
 }
 
 // How many keys are unmatched.
@@ -60,6 +62,7 @@ pub fn Tally.size(self) -> Int { @table.size }
 pub fn Tally.matched(self) -> Int { @table.matched }
 
 pub fn Tally.add_batch(edit self, batch: Batch) {
+  require batch.share == @share
   claim @olds == old @olds + if batch.side is :old_file { batch.all_keys() } else { [] }
   claim @news == old @news + if batch.side is :new_file { batch.all_keys() } else { [] }
 
