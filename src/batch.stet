@@ -18,9 +18,11 @@ pub data Share { index: Size = 0, count: Size = 1 }
 // This takes bits that a slot has no use for.
 pub inline fn shard_for(hash: u64, count: Size) -> Int { (Int(hash & 0xffff) * count) >> 16 }
 
-pub spec fn Share.has(self, key: [u8]) -> Bool {
-  (Int(padded.hash_of(key, 0) & 0xffff) * @count) / (1 << 16) == @index
+pub spec fn shard_of_key(key: [u8], count: Int) -> Int {
+  (Int(padded.hash_of(key, 0) & 0xffff) * count) / (1 << 16)
 }
+
+pub spec fn Share.has(self, key: [u8]) -> Bool { shard_of_key(key, @count) == @index }
 
 // The records of one block that belong to one shard. Their keys are stored one after another, in a
 // padded buffer.

@@ -96,3 +96,39 @@ pub proof fn empty_total(cells: [Cell]) {
   require every cell in cells { cell.count == 0 }
   claim every measure: Measure { total(cells, measure) == 0 }
 }
+
+pub proof fn one_entry_has_the_balance(cells: [Cell], key: [u8]) {
+  require total(cells, :holding(key)) <= 1
+  decreases cells.size
+  claim (total(cells, :holding(key)) == 0) == (total(cells, :balance(key)) == 0)
+  claim every cell in cells {
+    if cell.key == key and cell.count != 0 {
+      total(cells, :holding(key)) == 1 and cell.count == total(cells, :balance(key))
+    }
+  }
+
+  if cells.size > 0 { one_entry_has_the_balance(cells[..cells.size - 1], key) }
+}
+
+// Nothing is left just if the records are the same, and an entry's count is its key's balance.
+pub proof fn what_is_left(cells: [Cell], olds: [List<u8>], news: [List<u8>], matched: Int) {
+  require are_left_by(cells, olds, news, matched)
+  require every cell in cells { cell.key.size <= 1 << 48 }
+  require every key in olds + news { key.size <= 1 << 48 }
+  claim (total(cells, :entries) == 0) == is_permutation(olds, news)
+  claim every cell in cells {
+    cell.count == 0 or cell.count == olds.count_of(cell.key) - news.count_of(cell.key)
+  }
+
+  prove every cell in cells {
+    cell.count == 0 or cell.count == olds.count_of(cell.key) - news.count_of(cell.key)
+  } by {
+    one_entry_has_the_balance(cells, cell.key)
+  }
+
+  if total(cells, :entries) == 0 { empty_total(cells) }
+  if is_permutation(olds, news) {
+    prove every cell in cells { cell.count == 0 } by { permutation_count_of(olds, news, cell.key) }
+    empty_total(cells)
+  }
+}

@@ -47,6 +47,33 @@ pub spec fn accounts_for(ranking: [Blame], before: Leftovers, after: Leftovers) 
     and before.total(:new_copies) == after.total(:new_copies) + ranking.sum(blame => blame.pairs)
 }
 
+// The two records of a near match aren't equal, since equal records would have canceled.
+pub proof fn matches_are_near(
+  ranking: [Blame],
+  before: Leftovers,
+  after: Leftovers,
+  olds: [List<u8>],
+  news: [List<u8>],
+) {
+  require accounts_for(ranking, before, after), every blame in ranking { blame.is_fair(before) }
+  require every place: Place {
+    before.copies(place) == 0
+      or before.copies(place) == leftovers.surplus(olds, news, before.key(place), place)
+  }
+
+  claim every blame in ranking {
+    blame.is_fair(after)
+      and every near in blame.matches { after.key(near.old_place) != after.key(near.new_place) }
+  } by {
+    fields_are_kept(before, after, blame.field)
+    prove every near in blame.matches {
+      before.copies(near.old_place) > 0 and before.copies(near.new_place) > 0
+    } by {
+      prove used(blame.matches, near.old_place) > 0 and used(blame.matches, near.new_place) > 0
+    }
+  }
+}
+
 // The groups that one field could pair, bin by bin.
 data Turn { field: Size, alone: Size, bins: List<Groups> }
 

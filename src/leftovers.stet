@@ -8,7 +8,7 @@ import ./batch { Side }
 import ./cells { Cell, Measure, is_recounted }
 import ./padded
 import ./shortlist { Shortlist }
-import ./tally { Tally }
+import ./tally { Tally, all_matched, all_news, all_olds }
 
 const shard_bits = 8
 const lookahead = 48
@@ -70,22 +70,52 @@ pub proof fn Leftovers.copies_have_an_entry(self, place: Place) {
   claim @copies(place) == 0 or @has(place)
 }
 
+// How many more copies of a key there are on a place's side than on the other.
+pub spec fn surplus(olds: [List<u8>], news: [List<u8>], key: [u8], place: Place) -> Int {
+  if is_new(place) {
+    news.count_of(key) - olds.count_of(key)
+  } else {
+    olds.count_of(key) - news.count_of(key)
+  }
+}
+
+// These are what's left of some old and new records, once `matched` pairs have canceled.
+pub spec fn Leftovers.are_left_by(self, olds: [List<u8>], news: [List<u8>], matched: Int) -> Bool {
+  (@size == 0) == is_permutation(olds, news)
+    and (every place: Place {
+      @copies(place) == 0 or @copies(place) == surplus(olds, news, @key(place), place)
+    })
+    and olds.size == matched + @total(:old_copies)
+    and news.size == matched + @total(:new_copies)
+}
+
 // Frees the table's slots, so that the search for near matches can have their memory.
 pub fn Leftovers.new(take shards: List<Tally>) -> Leftovers {
   require shards.size <= 1 << shard_bits
+  require every index, shard in shards {
+    shard.share.index == index and shard.share.count == shards.size
+  }
+
+  claim result.are_left_by(all_olds(shards), all_news(shards), all_matched(shards))
 
   // If every leftover has a partner, a sample of this size has about 32 of those pairs.
-  size = shards.sum(shard => shard.size())
+  size = tally.add_up(shards).unmatched_keys
+  spec before = shards
   sample_size = 8 * size.isqrt() / shards.size + 1
   var arenas = List.filled(shards.size, Arena.new())
   var samples = List.filled(shards.size, List<Place>())
   parallel.each_index(shards.size, index => {
+    invariant every done in 0..index { before[done].leaves(arenas[done]) }
+    invariant every later in index..before.size { identical(shards[later], before[later]) }
+
     (entries, addresses) = shards[index].take_entries(sample_size)
     samples[index] = addresses.map(at => place_of(index, at, entries.entry(at).count))
     arenas[index] = entries
   })
 
-  Leftovers { arenas, size, sample: samples.flatten() }
+  left = Leftovers { arenas, size, sample: samples.flatten() }
+  proof shards_are_left(before, left)
+  left
 }
 
 inline fn place_of(shard: Size, at: Address, count: Int) -> Place {

@@ -6,11 +6,10 @@ import cores
 import io
 import system
 import ./cancel { Format }
-import ./explain { Blame }
-import ./leftovers { Leftovers }
+import ./comparison { Comparison }
 import ./options { Options }
 import ./report { Report }
-import ./schedule { Inputs, Totals }
+import ./schedule { Inputs }
 import ./schema { Mismatch, Rules, Schema }
 import ./source { BadInput, Source }
 
@@ -50,6 +49,12 @@ fn read_schema(edit inputs: Inputs, format: Format, rules: Rules) -> Schema {
 }
 
 fn compare(given: Options) -> u8 {
+  claim if succeeds {
+    any Comparison.new(_, _, _) returned found {
+      result == if is_permutation(found.olds, found.news) { exit_same } else { exit_different }
+    }
+  }
+
   format = given.format()
   var inputs = Inputs {
     old_source: open(given.old_file, format),
@@ -58,26 +63,17 @@ fn compare(given: Options) -> u8 {
 
   fields = read_schema(edit inputs, format, given.rules())
   core_count = min(cores.count(), max_canceling_cores)
-  Totals { shards, old_records, new_records } = cancel.run(inputs, format, fields, core_count)
-  matched = shards.sum(shard => shard.matched())
-  var leftovers = Leftovers.new(shards), ranking = List<Blame>()
-  if matched < min(old_records, new_records) {
-    ranking = explain.run(edit leftovers, fields.names.size, given.examples)
-  }
-
+  totals = cancel.run(inputs, format, fields, core_count)
+  found = Comparison.new(totals, fields.names.size, given.examples)
   outcome = Report {
     names: fields.names,
     dialect: format.dialect,
-    old_records,
-    new_records,
-    matched,
-    leftovers,
-    ranking,
+    found,
     max_examples: given.examples,
   }
 
   io.write_stdout(outcome.text())
-  if leftovers.size == 0 { exit_same } else { exit_different }
+  if found.is_same() { exit_same } else { exit_different }
 }
 
 fn main() -> u8 {

@@ -3,54 +3,39 @@ import error
 import system
 import unicode
 import ./batch { Side }
+import ./comparison { Comparison }
 import ./delimited { Dialect }
 import ./explain { Blame }
 import ./key
-import ./leftovers { Leftover, Leftovers, Match }
+import ./leftovers { Leftover, Match }
 
-// The leftovers have only their unexplained copies left.
-pub data Report {
-  names: [Text],
-  dialect: Dialect,
-  old_records: Size,
-  new_records: Size,
-  matched: Size,
-  leftovers: read Leftovers,
-  ranking: [Blame],
-  max_examples: Size,
-}
+pub data Report { names: [Text], dialect: Dialect, found: read Comparison, max_examples: Size }
 
 pub fn Report.text(self) -> Text {
   var out = @summary()
-  if @leftovers.size == 0 { return "{out}\nThe records are the same.\n" }
-  if not @ranking.is_empty() { out.add("\n{@ranking_table()}") }
+  if @found.is_same() { return "{out}\nThe records are the same.\n" }
+  if not @found.ranking.is_empty() { out.add("\n{@ranking_table()}") }
   if @max_examples == 0 { return out }
 
-  for blame in @ranking { @add_near_matches(edit out, blame) }
+  for blame in @found.ranking { @add_near_matches(edit out, blame) }
   for side in Side.all { @add_unexplained(edit out, side) }
   out
-}
-
-fn Report.pairs(self) -> Int { @ranking.sum(blame => blame.pairs) }
-
-fn Report.unexplained(self, side: Side) -> Int {
-  (if side is :old_file { @old_records } else { @new_records }) - @matched - @pairs()
 }
 
 fn Report.summary(self) -> Text {
   count_table(
     ["", "old", "new"],
     [
-      count_row("records", @old_records, @new_records),
-      count_row("matched", @matched, @matched),
-      count_row("near matches", @pairs(), @pairs()),
-      count_row("unexplained", @unexplained(:old_file), @unexplained(:new_file)),
+      count_row("records", @found.records(:old_file), @found.records(:new_file)),
+      count_row("matched", @found.matched, @found.matched),
+      count_row("near matches", @found.near_matches(), @found.near_matches()),
+      count_row("unexplained", @found.unexplained(:old_file), @found.unexplained(:new_file)),
     ],
   )
 }
 
 fn Report.ranking_table(self) -> Text {
-  rows = @ranking.map(blame => count_row(@name(blame.field), blame.pairs, blame.alone))
+  rows = @found.ranking.map(blame => count_row(@name(blame.field), blame.pairs, blame.alone))
   count_table(["field", "near matches", "alone"], rows)
 }
 
@@ -71,7 +56,7 @@ fn Report.add_near_matches(self, edit out: Text, blame: Blame) {
 }
 
 fn Report.add_near_match(self, edit out: Text, field: Size, example: Match) {
-  (from, to) = (@leftovers.get(example.old_place), @leftovers.get(example.new_place))
+  (from, to) = (@found.leftovers.get(example.old_place), @found.leftovers.get(example.new_place))
   out.add("  old line {from.line}, new line {to.line}{times(example.pairs)}: ")
   (old_value, new_value) = (key.values(from.key)[field], key.values(to.key)[field])
   out.add("{quoted(old_value, @dialect)} -> {quoted(new_value, @dialect)}\n")
@@ -79,12 +64,12 @@ fn Report.add_near_match(self, edit out: Text, field: Size, example: Match) {
 }
 
 fn Report.add_unexplained(self, edit out: Text, side: Side) {
-  var unshown = @unexplained(side)
+  var unshown = @found.unexplained(side)
   if unshown == 0 { return }
 
   out.add("\nOnly in the {side.label} file:\n")
-  for place in @leftovers.earliest(side, @max_examples) {
-    leftover = @leftovers.get(place)
+  for place in @found.leftovers.earliest(side, @max_examples) {
+    leftover = @found.leftovers.get(place)
     out.add("  line {leftover.line}{times(leftover.copies)}: {@fields(leftover)}\n")
     unshown -= leftover.copies
   }

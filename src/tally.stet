@@ -42,12 +42,14 @@ type Table {
 pub type Tally {
   table: Table = Table {},
   pub readonly share: Share,
+  old_records: Size = 0,
+  new_records: Size = 0,
   pub readonly olds: ProofOnly<List<List<u8>>> = proof_only([]),
   pub readonly news: ProofOnly<List<List<u8>>> = proof_only([]),
 }
-  claim @table.is_valid()
+  claim @table.is_valid() and @old_records == @olds.size and @new_records == @news.size
   claim are_left_by(@table.entries.cells, @olds, @news, @table.matched)
-  claim every key in @olds + @news { @share.has(key) }
+  claim every key in @olds + @news { @share.has(key) and key.size <= 1 << 48 }
 
 pub fn Tally.new(share: Share = Share {}) -> Tally {
   claim result.olds == [] and result.news == []
@@ -67,15 +69,60 @@ pub fn Tally.add_batch(edit self, batch: Batch) {
   claim @news == old @news + if batch.side is :new_file { batch.all_keys() } else { [] }
 
   @table.add_batch(batch)
+  if batch.side is :old_file { @old_records += batch.size() } else { @new_records += batch.size() }
   proof batch_is_counted(old @table, @table, @olds, @news, batch.all_keys(), batch.side.sign)
   @olds = proof_only(@olds + if batch.side is :old_file { batch.all_keys() } else { [] })
   @news = proof_only(@news + if batch.side is :new_file { batch.all_keys() } else { [] })
 }
 
+pub spec fn all_olds(shards: [Tally]) -> List<List<u8>> { shards.flat_map(shard => shard.olds) }
+pub spec fn all_news(shards: [Tally]) -> List<List<u8>> { shards.flat_map(shard => shard.news) }
+pub spec fn all_matched(shards: [Tally]) -> Int { shards.sum(shard => shard.table.matched) }
+pub spec fn all_unmatched(shards: [Tally]) -> Int { shards.sum(shard => shard.table.size) }
+
+pub data Counts {
+  old_records: Int = 0,
+  new_records: Int = 0,
+  matched: Int = 0,
+  unmatched_keys: Int = 0,
+}
+
+pub fn add_up(shards: [Tally]) -> Counts {
+  claim result.old_records == all_olds(shards).size and result.new_records == all_news(shards).size
+  claim result.matched == all_matched(shards) and result.unmatched_keys == all_unmatched(shards)
+
+  Counts {
+    old_records: shards.sum(shard => shard.old_records),
+    new_records: shards.sum(shard => shard.new_records),
+    matched: shards.sum(shard => shard.table.matched),
+    unmatched_keys: shards.sum(shard => shard.table.size),
+  }
+}
+
+// These are the entries that the table had.
+pub spec fn Tally.leaves(self, entries: Arena) -> Bool {
+  are_left_by(entries.cells, @olds, @news, @table.matched)
+    and total(entries.cells, :entries) == @table.size
+}
+
+// The shards together have what one table would, since each key has only one shard.
+pub proof fn shards_add_up(shards: [Tally], arenas: [Arena]) {
+  require arenas.size == shards.size, every index, shard in shards { shard.leaves(arenas[index]) }
+  require every index, shard in shards {
+    shard.share.index == index and shard.share.count == shards.size
+  }
+
+  spec cells = arenas.flat_map(entries => entries.cells)
+  claim are_left_by(cells, all_olds(shards), all_news(shards), all_matched(shards))
+  claim total(cells, :entries) == all_unmatched(shards)
+  claim every key in all_olds(shards) + all_news(shards) { key.size <= 1 << 48 }
+
+  first_shards_add_up(shards, arenas, shards.size)
+}
+
 // Empties the table. Returns the entries that never canceled, and the addresses of about so many.
 pub fn Tally.take_entries(edit self, sample_size: Size) -> (Arena, List<Address>) {
-  claim are_left_by(result.0.cells, old @olds, old @news, (old self).matched())
-  claim total(result.0.cells, :entries) == (old self).size()
+  claim (old self).leaves(result.0)
 
   var table = replace(edit self, Tally.new()).table
 

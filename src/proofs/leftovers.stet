@@ -7,6 +7,36 @@ spec fn copies_in(cell: Cell, place: Place) -> Int {
   max(if is_new(place) { -cell.count } else { cell.count }, 0)
 }
 
+proof fn shards_are_left(shards: [Tally], left: Leftovers) {
+  require left.arenas.size == shards.size, left.size == tally.all_unmatched(shards)
+  require every index, shard in shards { shard.leaves(left.arenas[index]) }
+  require every index, shard in shards {
+    shard.share.index == index and shard.share.count == shards.size
+  }
+
+  claim left.are_left_by(all_olds(shards), all_news(shards), all_matched(shards))
+
+  spec joined = left.arenas.flat_map(entries => entries.cells)
+  tally.shards_add_up(shards, left.arenas)
+  cells.what_is_left(joined, all_olds(shards), all_news(shards), all_matched(shards))
+  cells_are_joined(left.arenas)
+}
+
+proof fn cells_are_joined(arenas: [Arena]) {
+  decreases arenas.size
+
+  spec joined = arenas.flat_map(entries => entries.cells)
+  claim every measure: Measure {
+    cells.total(joined, measure) == arenas.sum(entries => cells.total(entries.cells, measure))
+  }
+
+  claim every entries in arenas {
+    every cell in entries.cells { joined.has(cell) }
+  }
+
+  if arenas.size > 0 { cells_are_joined(arenas[..arenas.size - 1]) }
+}
+
 spec fn taken(own: [Change], place: Place) -> Int {
   own.sum(change => if change.place == place { change.copies } else { 0 })
 }

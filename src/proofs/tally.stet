@@ -872,3 +872,43 @@ proof fn batch_is_counted(
       == before.counted(:balance(key)) + weight_of(keys, :balance(key), sign)
   }
 }
+
+// ---- Joining the shards
+
+proof fn other_keys_are_absent(shard: Tally, entries: Arena, key: [u8]) {
+  require shard.leaves(entries), not shard.share.has(key), key.size <= 1 << 48
+  claim total(entries.cells, :holding(key)) == 0
+
+  count_of_positive(shard.olds, key)
+  count_of_positive(shard.news, key)
+  prove not shard.olds.has(key) and not shard.news.has(key)
+  cells.one_entry_has_the_balance(entries.cells, key)
+}
+
+proof fn first_shards_add_up(shards: [Tally], arenas: [Arena], count: Size) {
+  require arenas.size == shards.size, every index, shard in shards { shard.leaves(arenas[index]) }
+  require every index, shard in shards { shard.share.index == index and shard.share.count == count }
+  decreases shards.size
+
+  spec joined = arenas.flat_map(entries => entries.cells)
+  claim are_left_by(joined, all_olds(shards), all_news(shards), all_matched(shards))
+  claim total(joined, :entries) == all_unmatched(shards)
+  claim every key in all_olds(shards) + all_news(shards) { key.size <= 1 << 48 }
+  claim every key: List<u8> {
+    total(joined, :holding(key)) == 0 or batch.shard_of_key(key, count) < shards.size
+  }
+
+  if shards.last() is some(last) {
+    spec rest = shards.size - 1
+    spec earlier = arenas[..rest].flat_map(entries => entries.cells)
+    first_shards_add_up(shards[..rest], arenas[..rest], count)
+    prove joined == earlier + arenas[rest].cells
+    prove all_olds(shards) == all_olds(shards[..rest]) + last.olds
+    prove all_news(shards) == all_news(shards[..rest]) + last.news
+    prove every key: List<u8> {
+      last.share.has(key) or total(arenas[rest].cells, :holding(key)) == 0
+    } by {
+      other_keys_are_absent(last, arenas[rest], key)
+    }
+  }
+}
