@@ -45,6 +45,10 @@ pub proof fn blanked_keys_compare_other_values(first: [List<u8>], second: [List<
   keys_compare_values(first.with_item_at(field, []), second.with_item_at(field, []))
 }
 
+pub proof fn plain_value_is_kept(value: [u8]) {
+  claim if value.all(byte => byte > escape) { escaped(value) == value }
+}
+
 // Replaces `out` with the value as it goes in a key.
 pub fn escape_value(value: [u8], edit out: List<u8>) {
   claim out == escaped(value)

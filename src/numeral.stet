@@ -1,7 +1,11 @@
 // Gives each decimal number one spelling. It works on the digits, so it's exact at any length.
-import masks { bitmask_x64 }
+part proofs/numeral
+
+import masks { bitmask_x64, first_set_bit }
 import ./decimals { Parts, are_digits, incremented, is_numeral, parts_of, spells }
 import ./padded
+
+type Shift = Int where 0 <= it < 64
 
 // A numeral is an optional sign and at least one digit, with at most one point among the digits.
 pub type Numeral {
@@ -47,18 +51,6 @@ pub inline fn parse(text: [u8]) -> Numeral? {
   }
 
   Numeral { is_negative: sign == '-', whole: unsigned[start..point], fraction }
-}
-
-proof fn point_ends_digits(text: [u8], point: Int) {
-  spec rest = decimals.unsigned(text)
-
-  require is_numeral(text), 0 <= point <= rest.size, are_digits(rest[..point])
-  require point == rest.size or not '0' <= rest[point] <= '9'
-
-  claim point == parts_of(text).whole.size and (point == rest.size or rest[point] == '.')
-
-  unfold parts_of(text)
-  prove every at in 0..parts_of(text).whole.size { rest[at] == parts_of(text).whole[at] }
 }
 
 fn count_digits(text: [u8]) -> Size { text.find_where(byte => not byte.is_digit()) else text.size }
@@ -130,15 +122,29 @@ fn increment(edit digits: List<u8>, first_digit: Size) {
 }
 
 // For each of some values, a mask of which of its first 64 bytes are in each class.
-pub data Classes {
+pub type Classes {
   digits: List<u64> = [],
   zeros: List<u64> = [],
   points: List<u64> = [],
   minuses: List<u64> = [],
+  pub readonly windows: ProofOnly<List<List<u8>>> = proof_only([]),  // those bytes
 }
+  claim @windows.size <= @digits.size
+    and @zeros.size == @digits.size
+    and @points.size == @digits.size
+    and @minuses.size == @digits.size
+  claim every index, bytes in @windows {
+    are_classes_of(bytes, @digits[index], @zeros[index], @points[index], @minuses[index])
+  }
+
+pub fn Classes.new() -> Classes { Classes {} }
 
 // `text` has to be padded.
 pub inline fn Classes.read(edit self, text: [u8], starts: [Int]) {
+  claim @windows.size == starts.size and every index, start in starts {
+    0 <= start and start + 64 <= text.size and @windows[index] == text[start..start + 64]
+  }
+
   if starts.size > @digits.size {
     blank = List.filled(2 * starts.size, u64(0))
     self = Classes { digits: blank, zeros: blank, points: blank, minuses: blank }
@@ -149,18 +155,58 @@ pub inline fn Classes.read(edit self, text: [u8], starts: [Int]) {
   edit points = @points[..starts.size]
   edit minuses = @minuses[..starts.size]
   for index, start in starts {
+    invariant every done in 0..index {
+      0 <= starts[done]
+        and starts[done] + 64 <= text.size
+        and are_classes_of(
+          text[starts[done]..starts[done] + 64],
+          digits[done],
+          zeros[done],
+          points[done],
+          minuses[done],
+        )
+    }
+
     bytes = padded.load(text, start)
     digits[index] = bitmask_x64(k => (bytes[k] -% '0') < 10)
     zeros[index] = bitmask_x64(k => bytes[k] == '0')
     points[index] = bitmask_x64(k => bytes[k] == '.')
     minuses[index] = bitmask_x64(k => bytes[k] == '-')
+    prove are_classes_of(
+      text[start..start + 64],
+      digits[index],
+      zeros[index],
+      points[index],
+      minuses[index],
+    ) by {
+      unfold are_classes_of(
+        text[start..start + 64],
+        digits[index],
+        zeros[index],
+        points[index],
+        minuses[index],
+      )
+    }
   }
+
+  @windows = proof_only(starts.map(start => window_at(text, start)))
+}
+
+// The first `size` bytes are a numeral, and the first `kept` of those spell it.
+pub spec fn is_shortened(bytes: [u8], size: Int, kept: Int, places: Size?) -> Bool {
+  0 < kept <= size <= bytes.size
+    and is_numeral(bytes[..size])
+    and spells(bytes[..kept], parts_of(bytes[..size]), places)
 }
 
 // Most numerals are spelled just by dropping zeros from the end. For each value that was read, this
 // says how many bytes to keep, or zero if it isn't such a numeral. It returns whether all were.
 pub inline fn Classes.shorten(self, sizes: [Int], places: Size?, edit kept: [Int]) -> Bool {
   require kept.size == sizes.size
+  proved require sizes.size <= @windows.size
+  claim every index, size in sizes {
+    (kept[index] == 0 and not result) or is_shortened(@windows[index], size, kept[index], places)
+  }
 
   count = sizes.size
   (all_digits, all_zeros) = (@digits[..count], @zeros[..count])
@@ -168,20 +214,47 @@ pub inline fn Classes.shorten(self, sizes: [Int], places: Size?, edit kept: [Int
   past_places = min((places else 62) + 1, 63)
   var any_faults = u64(0)
   for index, size in sizes {
-    inside = (u64(1) <<% (size & 63)) -% 1
-    (digits, zeros) = (all_digits[index] & inside, all_zeros[index])
-    (points, minus) = (all_points[index] & inside, all_minuses[index] & 1)
-    (significant, first_digit) = (digits & ~zeros, minus + 1)
-    faults = u64.wrap(size >> 6)  // more bytes than were read
-      | (inside ^ digits ^ points ^ minus)               // another character
-      | (points & (points -% 1))                         // a second point
-      | (first_digit & ~digits)                          // no whole part
-      | (first_digit & zeros & (digits >> 1))            // a leading zero
-      | (if significant == 0 { minus } else { 0 })       // negative zero
-      | (significant & (0 -% (points <<% past_places)))  // a digit to round
+    invariant every done in 0..index {
+      (kept[done] == 0 and any_faults != 0)
+        or is_shortened(@windows[done], sizes[done], kept[done], places)
+    }
+
+    (digits, zeros, points) = (all_digits[index], all_zeros[index], all_points[index])
+    faults = faults_in(size, digits, zeros, points, all_minuses[index], past_places)
     any_faults |= faults
-    kept[index] = if faults == 0 { ((significant | (points -% 1)) & inside).bit_width() } else { 0 }
+    kept[index] = if faults == 0 { size_to_keep(size, digits, zeros, points) } else { 0 }
+    proof if faults == 0 {
+      no_faults_shorten(@windows[index], size, digits, zeros, points, all_minuses[index], places)
+    }
   }
 
   any_faults == 0
+}
+
+inline fn first_bits(size: Int) -> u64 { (u64(1) <<% (size & 63)) -% 1 }
+
+inline fn faults_in(
+  size: Int,
+  all_digits: u64,
+  zeros: u64,
+  all_points: u64,
+  minuses: u64,
+  past_places: Shift,
+) -> u64 {
+  inside = first_bits(size)
+  (digits, points, minus) = (all_digits & inside, all_points & inside, minuses & 1)
+  (significant, first_digit) = (digits & ~zeros, minus + 1)
+  u64.wrap(size >> 6)  // more bytes than were read
+    | (inside ^ digits ^ points ^ minus)               // another character
+    | (points & (points -% 1))                         // a second point
+    | (first_digit & ~digits)                          // no whole part
+    | (first_digit & zeros & (digits >> 1))            // a leading zero
+    | (if significant == 0 { minus } else { 0 })       // negative zero
+    | (significant & (0 -% (points <<% past_places)))  // a digit to round
+}
+
+// This is up to the point, or the last digit after it that isn't zero.
+inline fn size_to_keep(size: Int, digits: u64, zeros: u64, points: u64) -> Int {
+  inside = first_bits(size)
+  (((digits & ~zeros) | ((points & inside) -% 1)) & inside).bit_width()
 }

@@ -37,11 +37,11 @@ test "spelling and rounding agree with integer arithmetic" {
 
 // Returns how much of the text is kept, if it's a numeral that can be shortened.
 fn shortened(text: [u8], places: Size?) -> Int? {
-  var classes = Classes {}, kept = [0]
+  var classes = Classes.new(), kept = [0]
   classes.read(concat([text, [u8('0'); 64]]), [0])
-  is_shortened = classes.shorten([text.size], places, edit kept)
-  expect is_shortened == (kept[0] > 0)
-  if is_shortened { kept[0] } else { none }
+  was_shortened = classes.shorten([text.size], places, edit kept)
+  expect was_shortened == (kept[0] > 0)
+  if was_shortened { kept[0] } else { none }
 }
 
 test "a numeral is only shortened if that gives its spelling" {

@@ -1,6 +1,7 @@
 // The same piece of each of a tile's records, such as a run of fields or the start of a number.
 // Each operation is a short loop over all of them, whose passes a processor can overlap.
 import masks { bitmask_x64, first_set_bit }
+import ./decimals { is_numeral, parts_of, spells }
 import ./key
 import ./normalize { Normalization }
 import ./numeral { Classes }
@@ -9,11 +10,39 @@ import ./padded { padding, vector }
 // These are offsets in a tile's text. The lists are separate so that loops can be vectorized.
 pub type Pieces { starts: List<Int> = [], pub readonly sizes: List<Int> = [] }
 
+spec fn run_of(text: [u8], start: Int, size: Int) -> List<u8> {
+  if 0 <= start and 0 <= size and start + size <= text.size {
+    text[start..start + size]
+  } else {
+    []
+  }
+}
+
+pub spec fn Pieces.value(self, text: [u8], index: Int) -> List<u8> {
+  run_of(text, @starts.get(index) else 0, @sizes.get(index) else 0)
+}
+
+// The pieces are in the text, and none reaches past `end`.
+pub spec fn Pieces.end_by(self, text: [u8], end: Int) -> Bool {
+  @starts.size == @sizes.size and end <= text.size and every index, start in @starts {
+    0 <= start and 0 <= @sizes[index] and start + @sizes[index] <= end
+  }
+}
+
+// `out` is a value's form under a rule for numbers, once it has been trimmed.
+spec fn is_number_form(out: [u8], value: [u8], rule: Normalization) -> Bool {
+  if is_numeral(value) {
+    spells(out, parts_of(value), rule.places)
+  } else {
+    rule.ignores_case or out == value
+  }
+}
+
 // Values that have to be rewritten go after the rows in a tile's text, from `end` on.
 pub data Spare {
   end: Size = 0,
   value: List<u8> = [],
-  classes: Classes = Classes {},
+  classes: Classes = Classes.new(),
   kept: List<Int> = [],
 }
 
@@ -78,15 +107,64 @@ pub simd fn Pieces.spell_numbers(
   edit text: List<u8>,
   edit spare: Spare,
 ) {
+  require @starts.size == @sizes.size
+  spec is_ready = rule.is_number
+    and (old self).end_by(old text, old spare.end)
+    and every index in 0..old @sizes.size {
+      value = (old self).value(old text, index)
+      not rule.trims or value.trim() == value
+    }
+
+  // Each number gets its one spelling, whether it goes the short way or the long way.
+  claim if is_ready {
+    @end_by(text, spare.end) and every index in 0..@sizes.size {
+      is_number_form(@value(text, index), (old self).value(old text, index), rule)
+    }
+  }
+
   spare.classes.read(text, @starts)
   spare.kept.grow_to(@sizes.size, 0)
-  if spare.classes.shorten(@sizes, rule.places, edit spare.kept[..@sizes.size]) {
+  are_all_short = spare.classes.shorten(@sizes, rule.places, edit spare.kept[..@sizes.size])
+  spec all_kept = spare.kept
+  prove every index in 0..@sizes.size {
+    (all_kept[index] == 0 and not are_all_short)
+      or (0 < all_kept[index] <= @sizes[index]
+        and is_number_form(
+          run_of(text, @starts[index], all_kept[index]),
+          @value(text, index),
+          rule,
+        ))
+  } by {
+    spec window = spare.classes.windows[index]
+    if all_kept[index] != 0 {
+      prove window[..@sizes[index]] == @value(text, index)
+      prove window[..all_kept[index]] == run_of(text, @starts[index], all_kept[index])
+    }
+  }
+
+  if are_all_short {
     @sizes[..].copy_from(spare.kept[..@sizes.size])
     return
   }
 
   for index in 0..@sizes.size {
+    invariant spare.kept == all_kept and @sizes.size == old @sizes.size
+    invariant if is_ready {
+      @end_by(text, spare.end)
+        and (every done in 0..index {
+          is_number_form(@value(text, done), (old self).value(old text, done), rule)
+        })
+        and every later in index..@sizes.size {
+          @value(text, later) == (old self).value(old text, later)
+        }
+    }
+
     kept = spare.kept[index]
+    prove if is_ready and kept > 0 {
+      run_of(text, @starts[index], kept) == (old self).value(old text, index)[..kept]
+        and run_of(text, @starts[index], kept) == run_of(old text, (old @starts)[index], kept)
+    }
+
     if kept > 0 { @sizes[index] = kept } else { @rewrite(index, rule, edit text, edit spare) }
   }
 }
@@ -127,8 +205,26 @@ inline fn fold_ascii(edit text: [u8], edit starts: [Int], sizes: [Int], edit end
 }
 
 pub fn Pieces.escape(edit self, edit text: List<u8>, edit spare: Spare) {
+  claim if (old self).end_by(old text, old spare.end) {
+    @end_by(text, spare.end) and every index in 0..@sizes.size {
+      @value(text, index) == key.escaped((old self).value(old text, index))
+    }
+  }
+
   for index in 0..@sizes.size {
+    invariant @sizes.size == old @sizes.size
+    invariant if (old self).end_by(old text, old spare.end) {
+      @end_by(text, spare.end)
+        and (every done in 0..index {
+          @value(text, done) == key.escaped((old self).value(old text, done))
+        })
+        and every later in index..@sizes.size {
+          @value(text, later) == (old self).value(old text, later)
+        }
+    }
+
     value = text[@starts[index]..@starts[index] + @sizes[index]]
+    proof key.plain_value_is_kept(value)
     if value.all(byte => byte > key.escape) { continue }
     key.escape_value(value, edit spare.value)
     @move_to_spare(index, edit text, edit spare)
@@ -147,6 +243,14 @@ fn Pieces.rewrite(
 }
 
 fn Pieces.move_to_spare(edit self, index: Size, edit text: List<u8>, edit spare: Spare) {
+  claim @sizes.size == old @sizes.size and spare.kept == old spare.kept
+  claim if (old self).end_by(old text, old spare.end) {
+    @end_by(text, spare.end) and every other in 0..@sizes.size {
+      @value(text, other)
+        == if other == index { old spare.value } else { (old self).value(old text, other) }
+    }
+  }
+
   (@starts[index], @sizes[index]) = (spare.end, spare.value.size)
   spare.end += spare.value.size
   text.grow_to(spare.end + padding, 0)
