@@ -3,9 +3,10 @@
 // A key is a few pieces of its row, such as a run of neighboring fields that need no change. The
 // keys of a tile's rows are made together, a step for each piece.
 import ./delimited { Dialect }
+import ./key
 import ./normalize { Normalization }
 import ./padded { padding, vector }
-import ./pieces { Pieces, Spare, resize }
+import ./pieces { Laid, Pieces, Spare, resize }
 import ./schema { Layout }
 import ./source { BadInput, Block }
 import ./batch { Batch, are_one_per_shard, shard_for }
@@ -226,7 +227,40 @@ data Keys {
   hashes: List<u64> = [],
 }
 
+spec fn Keys.laid(self) -> Laid { Laid { bytes: @bytes, starts: @starts, ends: @ends } }
+
+spec fn joined(all_pieces: [Pieces], text: [u8], index: Int) -> List<u8> {
+  all_pieces.flat_map(pieces => pieces.value(text, index) + [key.terminator])
+}
+
+spec fn size_of(all_pieces: [Pieces], index: Int) -> Int {
+  all_pieces.sum(pieces => pieces.sizes.get(index) else 0)
+}
+
+proof fn sizes_add_up(all_pieces: [Pieces], text: [u8], done: Int) {
+  require 0 <= done < all_pieces.size, every pieces in all_pieces { pieces.end_by(text, text.size) }
+  claim every index in 0..all_pieces[done].sizes.size {
+    size_of(all_pieces[..done], index) >= 0
+      and size_of(all_pieces[..done + 1], index)
+        == size_of(all_pieces[..done], index) + all_pieces[done].sizes[index]
+      and size_of(all_pieces[..done + 1], index) <= size_of(all_pieces, index)
+  }
+
+  prove all_pieces == all_pieces[..done + 1] + all_pieces[done + 1..]
+}
+
 simd fn Keys.join(edit self, text: [u8], all_pieces: [Pieces]) {
+  spec are_cut = every pieces in all_pieces {
+    pieces.end_by(text, text.size) and pieces.sizes.size == all_pieces[0].sizes.size
+  }
+
+  // Each key is its own record's pieces and nothing else, though the copies overrun.
+  claim if are_cut {
+    all_pieces.size > 0 and every index in 0..all_pieces[0].sizes.size {
+      @laid().key(index) == joined(all_pieces, text, index)
+    }
+  }
+
   count = all_pieces[0].sizes.size
   resize(edit @starts, count, 0)
   resize(edit @ends, count, 0)
@@ -235,23 +269,69 @@ simd fn Keys.join(edit self, text: [u8], all_pieces: [Pieces]) {
 
   // Until it's laid out, each key's end is as if it started at zero.
   ends.fill(all_pieces.size)
-  for pieces in all_pieces {
+  for done, pieces in all_pieces {
+    invariant every index in 0..count {
+      ends[index] == all_pieces.size + size_of(all_pieces[..done], index)
+    }
+
     sizes = pieces.sizes[..count]
-    for index, edit end in ends { end += sizes[index] }
+    spec before = ends
+    for index, edit end in ends {
+      invariant every other in 0..count {
+        ends[other] == before[other] + if other < index { sizes[other] } else { 0 }
+      }
+
+      end += sizes[index]
+    }
+  }
+
+  spec key_sizes = ends
+  prove if are_cut {
+    every index in 0..count { key_sizes[index] > 0 }
   }
 
   var at = 0
   for index, edit end in ends {
+    invariant every later in index..count { ends[later] == key_sizes[later] }
+    invariant if are_cut {
+      at >= 0
+        and (every done in 0..index {
+          0 <= starts[done] == ends[done] and starts[done] + key_sizes[done] + padding < at
+        })
+        and every later in 0..index {
+          every done in 0..later { starts[done] + key_sizes[done] + padding < starts[later] }
+        }
+    }
+
     (starts[index], end, at) = (at, at, at + ((end + padding) & ~(vector - 1)) + vector)
   }
 
   @bytes.grow_to(at + padding, 0)
-  for pieces in all_pieces { pieces.append(text, edit @bytes, edit ends) }
+  for done, pieces in all_pieces {
+    invariant @bytes.size >= at + padding
+    invariant if are_cut {
+      every index in 0..count {
+        ends[index] == starts[index] + done + size_of(all_pieces[..done], index)
+          and Laid { bytes: @bytes, starts, ends }.key(index)
+            == joined(all_pieces[..done], text, index)
+      }
+    }
+
+    proof if are_cut { sizes_add_up(all_pieces, text, done) }
+    prove if are_cut { pieces.fit(text, @bytes, starts, ends) }
+    pieces.append(text, edit @bytes, edit ends, proof_only(starts))
+  }
 }
 
 simd fn Keys.deal(edit self, lines: [Size], first_line: Size, edit batches: [Batch]) {
   proved require are_one_per_shard(batches)
   claim are_one_per_shard(batches)
+
+  // Each key goes once to the batch of its own shard.
+  spec keys = range_list(0, lines.size).map(index => (old self).laid().key(index))
+  claim every shard, batch in batches {
+    batch.all_keys() == (old batches)[shard].all_keys() + keys.filter(one => batch.share.has(one))
+  }
 
   @hashes.grow_to(lines.size, 0)
   (bytes, starts, ends) = (@bytes[..], @starts[..lines.size], @ends[..lines.size])
@@ -267,7 +347,12 @@ simd fn Keys.deal(edit self, lines: [Size], first_line: Size, edit batches: [Bat
 
   for index, start in starts {
     invariant are_one_per_shard(batches)
+    invariant every other, batch in batches {
+      batch.all_keys()
+        == (old batches)[other].all_keys() + keys[..index].filter(one => batch.share.has(one))
+    }
 
+    prove keys[..index + 1] == keys[..index] + [bytes[start..ends[index]]]
     shard = shard_for(hashes[index], batches.size)
     batches[shard].push(bytes, start, ends[index] - start, hashes[index], first_line + lines[index])
   }

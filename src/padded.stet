@@ -109,7 +109,9 @@ spec fn is_copied(source: [u8], from: Size, size: Size, target: [u8], to: Size) 
 // This may overwrite the padding after the copy.
 pub inline fn copy_over(source: [u8], from: Size, size: Size, edit target: [u8], to: Size) {
   claim is_copied(source, from, size, target, to)
-  claim every at in 0..to { target[at] == (old target)[at] }
+  claim every at in 0..target.size {
+    to <= at < to + max(size, padding) or target[at] == (old target)[at]
+  }
 
   if size > padding {
     target[to..to + size].copy_from(source[from..from + size])

@@ -257,42 +257,161 @@ fn Pieces.move_to_spare(edit self, index: Size, edit text: List<u8>, edit spare:
   text[@starts[index]..spare.end].copy_from(spare.value)
 }
 
+// Each key has room for its piece, and for what a copy may overwrite, before the next one starts.
+pub spec fn Pieces.fit(self, text: [u8], keys: [u8], key_starts: [Int], key_ends: [Int]) -> Bool {
+  @end_by(text, text.size)
+    and key_starts.size == @sizes.size
+    and key_ends.size == @sizes.size
+    and (every index in 0..@sizes.size { 0 <= key_starts[index] <= key_ends[index] <= keys.size })
+    and every later in 0..@sizes.size {
+      every index in 0..later {
+        key_ends[index] + @sizes[index] + padding < key_starts[later]
+      }
+    }
+}
+
+// Some keys as they're being made. Each goes from its start to its end.
+pub spec data Laid { bytes: List<u8>, starts: List<Int>, ends: List<Int> }
+
+pub spec fn Laid.key(self, index: Int) -> List<u8> {
+  start = @starts.get(index) else 0
+  run_of(@bytes, start, (@ends.get(index) else 0) - start)
+}
+
+// The first so many keys have gained their piece and a terminator, and the others are as they were.
+pub spec fn Pieces.are_appended(self, text: [u8], before: Laid, after: Laid, count: Int) -> Bool {
+  after.bytes.size == before.bytes.size
+    and before.ends.size == @sizes.size
+    and after.ends.size == @sizes.size
+    and every index in 0..@sizes.size {
+      if index < count {
+        after.ends[index] == before.ends[index] + @sizes[index] + 1
+          and after.ends[index] <= after.bytes.size
+          and after.key(index) == before.key(index) + @value(text, index) + [key.terminator]
+      } else {
+        after.ends[index] == before.ends[index] and after.key(index) == before.key(index)
+      }
+    }
+}
+
+proof fn Pieces.next_is_appended(
+  self,
+  text: [u8],
+  first: Laid,
+  before: Laid,
+  after: Laid,
+  index: Int,
+) {
+  require @fit(text, first.bytes, first.starts, first.ends),
+    @are_appended(text, first, before, index)
+  require 0 <= index < @sizes.size, before.starts == first.starts, after.starts == first.starts
+
+  spec end = before.ends[index]
+  spec size = @sizes[index]
+
+  require after.ends == before.ends.with_item_at(index, end + size + 1),
+    after.bytes.size == before.bytes.size
+  require end + size < after.bytes.size, after.bytes[end + size] == key.terminator
+  require after.bytes[end..end + size] == @value(text, index)
+  require every at in 0..after.bytes.size {
+    end <= at <= end + size + padding or after.bytes[at] == before.bytes[at]
+  }
+
+  claim @are_appended(text, first, after, index + 1)
+
+  prove every other in 0..@sizes.size { other == index or after.key(other) == before.key(other) }
+  prove after.bytes[first.starts[index]..end] == before.key(index)
+  prove after.key(index)
+    == after.bytes[first.starts[index]..end] + after.bytes[end..end + size] + [key.terminator]
+}
+
 // Adds each piece and a terminator to its key, and moves that key's end past them. This may
 // overwrite a vector's worth after each.
-pub simd fn Pieces.append(self, text: [u8], edit keys: [u8], edit key_ends: [Int]) {
+pub simd fn Pieces.append(
+  self,
+  text: [u8],
+  edit keys: [u8],
+  edit key_ends: [Int],
+  key_starts: ProofOnly<List<Int>>,
+) {
+  spec first = Laid { bytes: old keys, starts: key_starts, ends: old key_ends }
+  spec do_fit = @fit(text, old keys, key_starts, old key_ends)
+  claim if do_fit {
+    @are_appended(text, first, Laid { ..first, bytes: keys, ends: key_ends }, @sizes.size)
+  }
+
   var any_size = 0
-  for size in @sizes { any_size |= size }
+  for done, size in @sizes {
+    invariant if do_fit {
+      any_size >= 0 and every earlier in 0..done { @sizes[earlier] <= any_size }
+    }
+
+    any_size |= size
+  }
 
   // A smaller vector is less often split between two cache lines.
   if any_size < 16 {
-    @append_short<16>(text, edit keys, edit key_ends)
+    @append_short<16>(text, edit keys, edit key_ends, key_starts)
   } else if any_size < 32 {
-    @append_short<32>(text, edit keys, edit key_ends)
+    @append_short<32>(text, edit keys, edit key_ends, key_starts)
   } else if any_size < 64 {
-    @append_short<64>(text, edit keys, edit key_ends)
+    @append_short<64>(text, edit keys, edit key_ends, key_starts)
   } else {
-    for index, edit end in key_ends {
-      (start, size) = (@starts[index], @sizes[index])
+    for index in 0..key_ends.size {
+      invariant if do_fit {
+        @are_appended(text, first, Laid { ..first, bytes: keys, ends: key_ends }, index)
+      }
+
+      spec before = Laid { ..first, bytes: keys, ends: key_ends }
+      (start, size, end) = (@starts[index], @sizes[index], key_ends[index])
       padded.copy_over(text, start, size, edit keys, end)
       keys[end + size] = key.terminator
-      end += size + 1
+      key_ends[index] = end + size + 1
+      proof if do_fit {
+        @next_is_appended(text, first, before, Laid { ..first, bytes: keys, ends: key_ends }, index)
+      }
     }
   }
 }
 
-inline fn Pieces.append_short<n>(self, text: [u8], edit keys: [u8], edit key_ends: [Int]) {
+inline fn Pieces.append_short<n>(
+  self,
+  text: [u8],
+  edit keys: [u8],
+  edit key_ends: [Int],
+  key_starts: ProofOnly<List<Int>>,
+) {
+  spec first = Laid { bytes: old keys, starts: key_starts, ends: old key_ends }
+  spec do_fit = @fit(text, old keys, key_starts, old key_ends) and every size in @sizes { size < n }
+  claim if do_fit {
+    @are_appended(text, first, Laid { ..first, bytes: keys, ends: key_ends }, @sizes.size)
+  }
+
   (starts, sizes) = (@starts[..key_ends.size], @sizes[..key_ends.size])
-  for index, edit end in key_ends {
-    size = sizes[index]
-    from = text[starts[index]..starts[index] + n]
-    edit to = keys[end..end + n]
-    var row = [u8(0); n]
-    for k in 0..n { row[k] = from[k] }
-    for k in 0..n {
-      row[k] = if u8(k) == u8.wrap(size) { key.terminator } else { row[k] }
+  for index in 0..key_ends.size {
+    invariant if do_fit {
+      @are_appended(text, first, Laid { ..first, bytes: keys, ends: key_ends }, index)
     }
 
-    for k in 0..n { to[k] = row[k] }
-    end += size + 1
+    spec before = Laid { ..first, bytes: keys, ends: key_ends }
+    (size, end) = (sizes[index], key_ends[index])
+    copy_terminated<n>(text[starts[index]..starts[index] + n], size, edit keys[end..end + n])
+    key_ends[index] = end + size + 1
+    proof if do_fit {
+      @next_is_appended(text, first, before, Laid { ..first, bytes: keys, ends: key_ends }, index)
+    }
   }
+}
+
+inline fn copy_terminated<n>(from: [u8], size: Int, edit to: [u8]) {
+  require from.size == n, to.size == n
+  claim if 0 <= size < n { to[..size] == from[..size] and to[size] == key.terminator }
+
+  var row = [u8(0); n]
+  for k in 0..n { row[k] = from[k] }
+  for k in 0..n {
+    row[k] = if u8(k) == u8.wrap(size) { key.terminator } else { row[k] }
+  }
+
+  for k in 0..n { to[k] = row[k] }
 }
