@@ -7,7 +7,7 @@ import ./leftovers { Changes, Leftovers, Match, Part, Place, is_new, matches_in,
 import ./pairing { Member, NearMatch, Pairing }
 import ./rehash { Fields, Rehashed }
 import ./screen
-import ./shortlist { Shortlist }
+import ./shortlist { Shortlist, are_among }
 
 // Only so many bins are paired at a time, to limit the memory that their changes take.
 const bins_per_wave = 64
@@ -34,7 +34,9 @@ pub spec fn is_near(leftovers: Leftovers, near: Match, field: Int) -> Bool {
 }
 
 pub spec fn Blame.is_fair(self, leftovers: Leftovers) -> Bool {
-  @pairs == pairs_in(@matches) and every near in @matches { is_near(leftovers, near, @field) }
+  @pairs == pairs_in(@matches)
+    and are_among(@examples, @matches)
+    and every near in @matches { is_near(leftovers, near, @field) }
 }
 
 // Every copy of every leftover is in exactly one near match, of any field, or is still there.
@@ -218,6 +220,7 @@ fn take_turn(edit leftovers: Leftovers, turn: Turn, max_examples: Size) -> Blame
   for first in 0..turn.bins.size by bins_per_wave {
     invariant leftovers.have_given(old leftovers, matches) and pairs == pairs_in(matches)
     invariant every near in matches { is_near(old leftovers, near, turn.field) }
+    invariant are_among(examples.kept(), matches)
 
     wave = turn.bins[first..].first_items(bins_per_wave)
     proof wave_fits(turn, old leftovers, leftovers, first, first + wave.size)
@@ -230,6 +233,7 @@ fn take_turn(edit leftovers: Leftovers, turn: Turn, max_examples: Size) -> Blame
     var changes = List<Changes>()
     for done, paired in take all {
       invariant pairs == pairs_in(matches) + pairs_in(matches_in(changes))
+      invariant are_among(examples.kept(), matches + matches_in(changes))
       invariant every earlier in changes { earlier.shard_count() == leftovers.shard_count() }
       invariant every near in matches_in(changes) { is_near(leftovers, near, turn.field) }
       invariant every place: Place {
@@ -311,6 +315,7 @@ fn pair_bin(leftovers: Leftovers, members: [Place], field: Size, max_examples: S
   for done, found in assigned.matches {
     invariant paired.changes.matches == placed(assigned.matches[..done], olds.places, news.places)
     invariant paired.pairs == pairs_in(paired.changes.matches)
+    invariant are_among(paired.examples.kept(), paired.changes.matches)
     invariant paired.changes.shard_count() == leftovers.shard_count()
 
     near = Match {

@@ -82,6 +82,10 @@ pub spec fn surplus(olds: [List<u8>], news: [List<u8>], key: [u8], place: Place)
 // These are what's left of some old and new records, once `matched` pairs have canceled.
 pub spec fn Leftovers.are_left_by(self, olds: [List<u8>], news: [List<u8>], matched: Int) -> Bool {
   (@size == 0) == is_permutation(olds, news)
+    and (every key: List<u8> {
+      @total(:balance(key)) == olds.count_of(key) - news.count_of(key)
+        and @total(:holding(key)) <= 1
+    })
     and (every place: Place {
       @copies(place) == 0 or @copies(place) == surplus(olds, news, @key(place), place)
     })

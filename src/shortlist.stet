@@ -2,7 +2,17 @@
 
 pub type Shortlist<T> { limit: Size, found: List<(Size, T)> = [], cutoff: Int }
 
+pub spec fn Shortlist.kept(self) -> List<T> { @found.map(entry => entry.1) }
+
+pub spec fn are_among<T: Exact>(items: [T], all: [T]) -> Bool {
+  every item in items {
+    any other in all { identical(item, other) }
+  }
+}
+
 pub fn Shortlist.new<T>(limit: Size) -> Shortlist<T> {
+  claim result.kept().is_empty()
+
   Shortlist { limit, cutoff: if limit == 0 { 0 } else { Int.max_value() } }
 }
 
@@ -10,6 +20,8 @@ pub fn Shortlist.new<T>(limit: Size) -> Shortlist<T> {
 pub inline fn Shortlist.wants(self, line: Size) -> Bool { line < @cutoff }
 
 pub fn Shortlist.add(edit self, line: Size, take item: T) {
+  claim are_among(@kept(), (old self).kept() + [item])
+
   if not @wants(line) { return }
   @found.push((line, item))
   if @found.size >= 2 * @limit {
@@ -19,15 +31,26 @@ pub fn Shortlist.add(edit self, line: Size, take item: T) {
 }
 
 pub fn Shortlist.merge(edit self, take other: Shortlist<T>) {
-  for (line, item) in take other.found { @add(line, item) }
+  claim are_among(@kept(), (old self).kept() + other.kept())
+
+  spec all = @kept() + other.kept()
+  for (line, item) in take other.found {
+    invariant are_among(@kept(), all)
+
+    @add(line, item)
+  }
 }
 
 fn Shortlist.trim(edit self) {
+  claim are_among(@kept(), (old self).kept())
+
   @found.sort_by_int(((line, _)) => line)
   @found.truncate(@limit)
 }
 
 pub fn Shortlist.items(take self) -> List<T> {
+  claim are_among(result, @kept())
+
   @trim()
   var items = List<T>()
   for (_, item) in take @found { items.push(item) }

@@ -59,6 +59,7 @@ proof fn wave_fits(turn: Turn, before: Leftovers, after: Leftovers, first: Int, 
 // The matches are among these members, and take no more copies than those have.
 spec fn Paired.is_from(self, leftovers: Leftovers, members: [Place], field: Int) -> Bool {
   @pairs == pairs_in(@changes.matches)
+    and are_among(@examples.kept(), @changes.matches)
     and @changes.shard_count() == leftovers.shard_count()
     and (every near in @changes.matches { is_near(leftovers, near, field) })
     and every place: Place {
