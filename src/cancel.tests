@@ -1,5 +1,7 @@
+import random
 import system { FakeDisk }
 import ./helpers
+import ./key
 import ./leftovers { Leftovers }
 import ./schema { Rules }
 import ./source { Source }
@@ -49,4 +51,88 @@ test "however the cores take turns, the flaw that's reported is the first in cou
   simulate(only: [], () => {
     expect cancel_files(3) fails BadInput { file: "b", line: 51, .. }
   })
+}
+
+test "if the disk fails, the run fails or still counts every record" {
+  save("a", List.filled_by(100, id => "{id}"))
+  save("b", List.filled_by(99, id => "{id}"))
+  simulate(() => {
+    left = cancel_files(2) catch _ { return }
+    expect left == [(1, 100)]
+  })
+}
+
+test "a flaw on any line is refused, even if both files have it" {
+  (line, flaw) = (each(0..40), each("1,2", "1\"", "\"1\"2", "1\r2", "\"1"))
+  ids = List.filled_by(40, id => id.zero_pad(5))
+  for name in ["a", "b"] { save(name, ids[..line] + [flaw] + ids[line + 1..]) }
+  expect cancel_files(each(1, 3)) fails BadInput(bad) and bad.line == line + 1
+}
+
+// These would make different records look alike if a key lost its boundaries or its escapes.
+const awkward: List<Text> = [
+  "",
+  "a",
+  "a,",
+  ",a",
+  "\"",
+  "\"\"",
+  "\n",
+  "\u{0}",
+  "a\u{0}",
+  "\u{1}\u{2}",
+]
+
+// Returns a file with a header, and adds `sign` to the count of each of its records.
+fn random_file(
+  edit rng: random.Rng,
+  dialect: Dialect,
+  columns: [Size],
+  sign: Int,
+  edit counts: Map<List<Text>, Int>,
+) -> List<Text> {
+  choices = awkward.filter(value => dialect.has_quoting or not (value.has(',') or value.has('\n')))
+  var lines: List<Text> = [columns.map(column => "f{column}").join(",")]
+  for _ in 0..rng.below(200) {
+    record = List.filled_by(2, _ => choices[rng.below(choices.size)])
+    counts.get_or_insert(record, 0) += sign
+    written = columns.map(column => {
+      value = record[column]
+      is_plain = not value.has(',') and not value.has('"') and not value.has('\n')
+      if not dialect.has_quoting or (is_plain and rng.chance(0.8)) { return copy value }
+      `"` + value.replace(`"`, `""`) + `"`
+    })
+
+    lines.push(written.join(","))
+  }
+
+  lines
+}
+
+// The proofs begin at the keys and end at the shards. This covers the way there, from the files.
+test "what's left is each record's old copies less its new ones, whatever the blocks and cores" (
+  seed: u64,
+) {
+  var rng = random.new(seed), expected = Map<List<Text>, Int>()
+  dialect = Dialect { has_quoting: rng.chance(0.7) }
+  save("a", random_file(edit rng, dialect, [0, 1], 1, edit expected))
+  save("b", random_file(edit rng, dialect, [1, 0], -1, edit expected))
+  expected.retain((_, count) => count != 0)
+
+  inputs = Inputs {
+    old_source: Source.open("a", "a", dialect, 1 + rng.below(300)),
+    new_source: Source.open("b", "b", dialect, 1 + rng.below(300)),
+  }
+
+  fields = Schema.new(["f0", "f1"], ["f1", "f0"], Rules {})
+  totals = run(inputs, Format { dialect, has_header: true }, fields, 1 + rng.below(4))
+  left = helpers.listed(Leftovers.new(totals.shards))
+  expect left.size == expected.size
+    and expected == Map.of(
+      left,
+      ((bytes, count, _)) => (
+        key.values(bytes).map(value => dialect.undouble(key.unescaped(value)).utf8_lossy()),
+        count,
+      ),
+    )
 }

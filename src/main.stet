@@ -49,6 +49,8 @@ fn read_schema(edit inputs: Inputs, format: Format, rules: Rules) -> Schema {
 }
 
 fn compare(given: Options) -> u8 {
+  // Nothing is printed until both files have been counted without a failure.
+  claim before io.write_stdout(_) { cancel.run returned _ and cancel.run never failed }
   claim if succeeds {
     any Comparison.new(_, _, _) returned found {
       result == if is_permutation(found.olds, found.news) { exit_same } else { exit_different }
@@ -77,6 +79,9 @@ fn compare(given: Options) -> u8 {
 }
 
 fn main() -> u8 {
+  claim every compare(_) returned code { result == code }
+  claim if compare failed _ { result == exit_trouble }
+
   given = cli.read<Options>("migdiff") catch e { return cli.report(e) }
   compare(given) catch e {
     message = match e {

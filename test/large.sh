@@ -36,6 +36,14 @@ for stride in 1 1236067; do
   diff report report_on_one_core
 done
 
+# A flaw in the very last row gets no verdict, though everything before it cancels.
+for flaw in '1,2' '"cut off' 'a stray " quote'; do
+  code=0
+  { cat old.csv; echo "$flaw"; } | "$PROGRAM" old.csv - > report 2> error || code=$?
+  [ "$code" = 2 ] && [ ! -s report ] && grep -q 'line 2000002:' error ||
+    { echo "with $flaw, got exit code $code and: $(cat report error)"; exit 1; }
+done
+
 # Every tax is a cent off, so nothing cancels and one field explains it all.
 invoices 1236067 3 > new.csv
 compare_into report
