@@ -124,11 +124,7 @@ pub inline fn Arena.region_start(self, index: Size) -> Address {
   @regions[index].first
 }
 
-pub inline fn Arena.region_end(self, index: Size) -> Int {
-  claim result == min(@end, (index + 1) << region_bits)
-
-  min(@end, (index + 1) << region_bits)
-}
+pub inline fn Arena.region_end(self, index: Size) -> Int { min(@end, (index + 1) << region_bits) }
 
 pub spec fn Arena.can_walk(self, region: Int, at: Int) -> Bool {
   at >= @end or (is_entry(@cells, at) and region_of(at) >= region)

@@ -2,6 +2,8 @@
 //
 // A key is a few pieces of its row, such as a run of neighboring fields that need no change. The
 // keys of a tile's rows are made together, a step for each piece.
+part proofs/encode
+
 import ./delimited { Dialect }
 import ./key
 import ./normalize { Normalization }
@@ -231,22 +233,6 @@ spec fn Keys.laid(self) -> Laid { Laid { bytes: @bytes, starts: @starts, ends: @
 
 spec fn joined(all_pieces: [Pieces], text: [u8], index: Int) -> List<u8> {
   all_pieces.flat_map(pieces => pieces.value(text, index) + [key.terminator])
-}
-
-spec fn size_of(all_pieces: [Pieces], index: Int) -> Int {
-  all_pieces.sum(pieces => pieces.sizes.get(index) else 0)
-}
-
-proof fn sizes_add_up(all_pieces: [Pieces], text: [u8], done: Int) {
-  require 0 <= done < all_pieces.size, every pieces in all_pieces { pieces.end_by(text, text.size) }
-  claim every index in 0..all_pieces[done].sizes.size {
-    size_of(all_pieces[..done], index) >= 0
-      and size_of(all_pieces[..done + 1], index)
-        == size_of(all_pieces[..done], index) + all_pieces[done].sizes[index]
-      and size_of(all_pieces[..done + 1], index) <= size_of(all_pieces, index)
-  }
-
-  prove all_pieces == all_pieces[..done + 1] + all_pieces[done + 1..]
 }
 
 simd fn Keys.join(edit self, text: [u8], all_pieces: [Pieces]) {

@@ -1,5 +1,7 @@
 // The same piece of each of a tile's records, such as a run of fields or the start of a number.
 // Each operation is a short loop over all of them, whose passes a processor can overlap.
+part proofs/pieces
+
 import masks { bitmask_x64, first_set_bit }
 import ./decimals { is_numeral, parts_of, spells }
 import ./key
@@ -292,37 +294,6 @@ pub spec fn Pieces.are_appended(self, text: [u8], before: Laid, after: Laid, cou
         after.ends[index] == before.ends[index] and after.key(index) == before.key(index)
       }
     }
-}
-
-proof fn Pieces.next_is_appended(
-  self,
-  text: [u8],
-  first: Laid,
-  before: Laid,
-  after: Laid,
-  index: Int,
-) {
-  require @fit(text, first.bytes, first.starts, first.ends),
-    @are_appended(text, first, before, index)
-  require 0 <= index < @sizes.size, before.starts == first.starts, after.starts == first.starts
-
-  spec end = before.ends[index]
-  spec size = @sizes[index]
-
-  require after.ends == before.ends.with_item_at(index, end + size + 1),
-    after.bytes.size == before.bytes.size
-  require end + size < after.bytes.size, after.bytes[end + size] == key.terminator
-  require after.bytes[end..end + size] == @value(text, index)
-  require every at in 0..after.bytes.size {
-    end <= at <= end + size + padding or after.bytes[at] == before.bytes[at]
-  }
-
-  claim @are_appended(text, first, after, index + 1)
-
-  prove every other in 0..@sizes.size { other == index or after.key(other) == before.key(other) }
-  prove after.bytes[first.starts[index]..end] == before.key(index)
-  prove after.key(index)
-    == after.bytes[first.starts[index]..end] + after.bytes[end..end + size] + [key.terminator]
 }
 
 // Adds each piece and a terminator to its key, and moves that key's end past them. This may
