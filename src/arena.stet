@@ -96,7 +96,6 @@ inline fn narrow_header(key_size: Size, line: Size, count: Int) -> u64 {
 pub inline fn Arena.entry(self, at: Address) -> Entry {
   claim if is_entry(@cells, at) { @locates(at, result) and result.count == @cells[at].count }
 
-  proof if is_entry(@cells, at) { unfold is_stored(@bytes, at, @cells[at]) }
   header = @bytes.load_le64(word * at)
   key_size = Int(header & wide_size)
   if key_size == wide_size {
@@ -161,7 +160,6 @@ pub inline fn Arena.reserve(edit self, end: Address) {
   claim @cells == old @cells
 
   @bytes.grow_to(word * end + padded.padding, 0)
-  proof entries_are_kept(old @bytes, @bytes, @cells)
   @regions.grow_to((end >> region_bits) + 1, Region {})
 }
 
@@ -203,7 +201,6 @@ pub inline fn Arena.allocate_narrow(edit self, keys: [u8], entry: Entry) -> Addr
   prove is_stored(@bytes, at, cell) by {
     narrow_header_reads_back(entry.key_size, entry.line, entry.count)
     loads_same(@bytes, word * at, with_header, word * at)
-    unfold is_stored(@bytes, at, cell)
   }
 
   proof if at == old @end {
@@ -232,11 +229,7 @@ fn Arena.allocate_wide(edit self, keys: [u8], entry: Entry) -> Address {
 
   spec cell = cell_for(keys, entry, 4)
   prove is_stored(@bytes, at, cell) by {
-    loads_same(@bytes, word * at, with_header, word * at)
-    loads_same(@bytes, word * (at + 1), with_header, word * (at + 1))
-    loads_same(@bytes, word * (at + 2), with_header, word * (at + 2))
     loads_same(@bytes, word * (at + 3), with_header, word * (at + 3))
-    unfold is_stored(@bytes, at, cell)
   }
 
   proof entry_is_appended(old @bytes, @bytes, @cells, cell)
@@ -270,7 +263,6 @@ pub inline fn Arena.free_if_equal(
   }
 
   proof header_matches(@bytes.load_le64(word * at), size, count)
-  proof unfold is_stored(@bytes, at, @cells[at])
   if not padded.are_equal(@bytes, word * (at + 1), keys, start, size) { return false }
   @free(at, Entry { key_start: word * (at + 1), key_size: size, count, line: 0 })
   true
@@ -286,9 +278,7 @@ pub inline fn Arena.free(edit self, at: Address, entry: Entry) {
     @bytes.store_le64(word * at, narrow_header(entry.key_size, @free_lists[key_words], 0))
     spec cell = Cell { ..@cells[at], count: 0, line: @free_lists[key_words], is_listed: true }
     prove is_stored(@bytes, at, cell) by {
-      unfold is_stored(old @bytes, at, @cells[at])
       narrow_header_reads_back(entry.key_size, @free_lists[key_words], 0)
-      unfold is_stored(@bytes, at, cell)
     }
 
     proof entry_is_replaced(old @bytes, @bytes, @cells, at, cell)
@@ -316,7 +306,6 @@ pub inline fn Arena.set_count(edit self, at: Address, count: Int) -> Bool {
   }
 
   spec cell = Cell { ..@cells[at], count }
-  prove is_stored(@bytes, at, cell) by { unfold is_stored(@bytes, at, cell) }
   proof entry_is_replaced(old @bytes, @bytes, @cells, at, cell)
   @cells = proof_only(@cells.with_item_at(at, cell))
   true

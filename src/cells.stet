@@ -76,8 +76,6 @@ pub proof fn recounted_total(before: [Cell], after: [Cell], at: Int, count: Int)
     total(after, measure) + measure.of(before[at].key, before[at].count)
       == total(before, measure) + measure.of(before[at].key, count)
   }
-
-  prove after == before.with_item_at(at, after[at])
 }
 
 pub proof fn added_total(before: [Cell], after: [Cell], at: Int, key: [u8], count: Int) {
@@ -86,9 +84,7 @@ pub proof fn added_total(before: [Cell], after: [Cell], at: Int, key: [u8], coun
     total(after, measure) == total(before, measure) + measure.of(key, count)
   } by {
     spec blanked = after.with_item_at(at, if at < before.size { before[at] } else { Cell {} })
-    prove blanked == before + blanked[before.size..]
     empty_total(blanked[before.size..])
-    prove total(blanked, measure) == total(before, measure)
   }
 }
 
@@ -124,11 +120,5 @@ pub proof fn what_is_left(cells: [Cell], olds: [List<u8>], news: [List<u8>], mat
     cell.count == 0 or cell.count == olds.count_of(cell.key) - news.count_of(cell.key)
   } by {
     one_entry_has_the_balance(cells, cell.key)
-  }
-
-  if total(cells, :entries) == 0 { empty_total(cells) }
-  if is_permutation(olds, news) {
-    prove every cell in cells { cell.count == 0 } by { permutation_count_of(olds, news, cell.key) }
-    empty_total(cells)
   }
 }

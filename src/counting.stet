@@ -40,24 +40,13 @@ proof fn counts_grow(digits: [Int], low: Int, high: Int) {
   claim count_below(digits, low) + digits.count_of(low) <= count_below(digits, high)
 }
 
-proof fn item_is_counted(digits: [Int], index: Int, end: Int) {
-  require 0 <= index < end <= digits.size
-  claim digits[..index].count_of(digits[index]) < digits[..end].count_of(digits[index])
-
-  prove digits[..end] == digits[..index] + [digits[index]] + digits[index + 1..end]
-}
-
 proof fn positions_differ(digits: [Int], first: Int, second: Int) {
   require 0 <= first < second < digits.size
   claim position(digits, first) != position(digits, second)
 
   unfold position(digits, first)
   unfold position(digits, second)
-  item_is_counted(digits, first, second)
-  item_is_counted(digits, first, digits.size)
-  item_is_counted(digits, second, digits.size)
   if digits[first] < digits[second] { counts_grow(digits, digits[first], digits[second]) }
-  if digits[second] < digits[first] { counts_grow(digits, digits[second], digits[first]) }
 }
 
 pub proof fn item_is_placed(items: [u64], digits: [Int], done: Int, before: [u64], after: [u64]) {
@@ -69,9 +58,6 @@ pub proof fn item_is_placed(items: [u64], digits: [Int], done: Int, before: [u64
 
   claim are_placed(items, digits, done + 1, after)
 
-  unfold are_placed(items, digits, done, before)
-  unfold are_placed(items, digits, done + 1, after)
-  unfold position(digits, done)
   prove every index in 0..done { position(digits, index) != at } by {
     positions_differ(digits, index, done)
   }
@@ -91,8 +77,6 @@ proof fn distinct_positions_permute(items: [u64], positions: [Int], out: [u64]) 
     spec last = items.size - 1
     spec closed = positions[..last].map(at => if at > gap { at - 1 } else { at })
     distinct_positions_permute(items[..last], closed, out[..gap] + out[gap + 1..])
-    prove out == out[..gap] + [items[last]] + out[gap + 1..]
-    prove items == items[..last] + [items[last]]
   }
 }
 
@@ -100,7 +84,6 @@ pub proof fn placing_ends(items: [u64], digits: [Int], out: [u64]) {
   require are_placed(items, digits, items.size, out)
   claim is_permutation(out, items)
 
-  unfold are_placed(items, digits, items.size, out)
   prove every second in 0..digits.size {
     every first in 0..second { position(digits, first) != position(digits, second) }
   } by {

@@ -88,8 +88,6 @@ pub proof fn spellings_compare_numbers(
   spec kept = places else max(first.fraction.size, second.fraction.size)
   claim (first_out == second_out) == (first.rounded(kept) == second.rounded(kept))
 
-  unfold spells(first_out, first, places)
-  unfold spells(second_out, second, places)
   if places is none {
     more_places_agree(parts_of(first_out), first, first.fraction.size, kept)
     more_places_agree(parts_of(second_out), second, second.fraction.size, kept)
@@ -105,11 +103,6 @@ pub proof fn Parts.is_read_from(self, text: [u8]) {
   require unsigned(text) == @whole + ['.'] + @fraction
     or (unsigned(text) == @whole and @fraction.is_empty())
   claim parts_of(text) == self
-
-  unfold parts_of(text)
-  prove every at in 0..@whole.size { unsigned(text)[at] == @whole[at] and @whole[at] != '.' }
-  prove unsigned(text).size == @whole.size or unsigned(text)[@whole.size] == '.'
-  prove (unsigned(text).find_where(byte => byte == '.') else unsigned(text).size) == @whole.size
 }
 
 // `short` has the number's digits up to `places`, and the digit after those is under five.
@@ -128,11 +121,7 @@ pub proof fn rounding_down_spells(number: Parts, short: Parts, places: Size?) {
 
   claim spells(short.written(), number, places)
 
-  unfold spells(short.written(), number, places)
-  shortest_reads_back(short)
   same_digits_agree(short, number, kept)
-  is_exact(short, kept)
-  rounds_by_next_digit(number, kept)
   zero_has_one_form(short, kept)
 }
 
@@ -168,23 +157,12 @@ pub proof fn rounding_up_spells(number: Parts, short: Parts, places: Size) {
     }
   }
 
-  if size == 0 {
-    incrementing_adds_one(short.whole)
-    prove digits == short.whole
-  } else {
-    spec front = short.fraction[..size - 1]
-    prove up.fraction == front + [short.fraction[size - 1] +% 1]
-    prove digits[..digits.size - 1] == short.whole + ['.'] + front
-    same_digits_agree(up, number, size - 1)
-  }
+  if size == 0 { incrementing_adds_one(short.whole) }
 
   prove up.written() == sign + incremented(digits) and up.is_shortest()
-  prove up.truncated(size) == number.truncated(size) + 1
   nines_carry(up, number, size, places)
-  unfold spells(up.written(), number, places)
   shortest_reads_back(up)
   is_exact(up, places)
-  rounds_by_next_digit(number, places)
 }
 
 pub proof fn leading_zeros_add_nothing(digits: [u8], start: Int) {
@@ -203,7 +181,5 @@ pub proof fn spelling_ignores_zeros(out: [u8], first: Parts, second: Parts, plac
   require value_of_digits(first.whole, 10) == value_of_digits(second.whole, 10)
   claim spells(out, first, places) == spells(out, second, places)
 
-  unfold spells(out, first, places)
-  unfold spells(out, second, places)
   same_digits_agree(first, second, (places else first.fraction.size) + 1)
 }

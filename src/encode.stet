@@ -100,8 +100,6 @@ fn Encoder.encode_rows(edit self, text: [u8], has_header: Bool, edit batches: [B
 
   var at = 0, extent = Extent {}
   while at < text.size {
-    invariant are_one_per_shard(batches)
-
     @tile.split(text[at..], @dialect, max(min_tile_bytes, tile_bytes_per_step * @steps.size))
     extent.rows += @find_records(text[at..], extent.lines)
     if has_header and at == 0 {
@@ -261,24 +259,13 @@ simd fn Keys.join(edit self, text: [u8], all_pieces: [Pieces]) {
     }
 
     sizes = pieces.sizes[..count]
-    spec before = ends
-    for index, edit end in ends {
-      invariant every other in 0..count {
-        ends[other] == before[other] + if other < index { sizes[other] } else { 0 }
-      }
-
-      end += sizes[index]
-    }
+    for index, edit end in ends { end += sizes[index] }
   }
 
   spec key_sizes = ends
-  prove if are_cut {
-    every index in 0..count { key_sizes[index] > 0 }
-  }
 
   var at = 0
   for index, edit end in ends {
-    invariant every later in index..count { ends[later] == key_sizes[later] }
     invariant if are_cut {
       at >= 0
         and (every done in 0..index {
@@ -294,7 +281,6 @@ simd fn Keys.join(edit self, text: [u8], all_pieces: [Pieces]) {
 
   @bytes.grow_to(at + padding, 0)
   for done, pieces in all_pieces {
-    invariant @bytes.size >= at + padding
     invariant if are_cut {
       every index in 0..count {
         ends[index] == starts[index] + done + size_of(all_pieces[..done], index)
@@ -332,7 +318,6 @@ simd fn Keys.deal(edit self, lines: [Size], first_line: Size, edit batches: [Bat
   }
 
   for index, start in starts {
-    invariant are_one_per_shard(batches)
     invariant every other, batch in batches {
       batch.all_keys()
         == (old batches)[other].all_keys() + keys[..index].filter(one => batch.share.has(one))

@@ -67,7 +67,6 @@ pub proof fn matches_are_near(
     blame.is_fair(after)
       and every near in blame.matches { after.key(near.old_place) != after.key(near.new_place) }
   } by {
-    fields_are_kept(before, after, blame.field)
     prove every near in blame.matches {
       before.copies(near.old_place) > 0 and before.copies(near.new_place) > 0
     } by {
@@ -149,8 +148,6 @@ fn find_turns(leftovers: Leftovers, field_count: Size, ranges: [Fields]) -> List
     suspects = all_runs(hashes)
     parts = in_parts(leftovers, suspects)
     for at, narrower in take rehash.run(leftovers, parts, suspects.size, field_count, singles) {
-      invariant every turn in turns { turn.fits(leftovers) }
-
       turns.push(Turn.new(leftovers, singles[at].first, narrower))
     }
   }
@@ -180,7 +177,6 @@ fn in_parts(leftovers: Leftovers, places: [Place]) -> List<Part> {
     }
 
     chunk = rest.first_items(suspects_per_part)
-    prove rest == chunk + rest[chunk.size..]
     parts.push(:listed(chunk))
     rest = rest[chunk.size..]
   }
@@ -201,13 +197,7 @@ fn confirm_bin(leftovers: Leftovers, hashes: Rehashed, bin: Size, field: Size) -
   proved require every place: Place { hashes.count_of(place) <= Int(leftovers.copies(place) > 0) }
   claim hashes.has_in_bin(bin, result.members) and are_grouped(leftovers, result.members, field)
 
-  runs = hashes.runs(bin)
-  prove every place in runs { leftovers.has(place) } by {
-    count_of_positive(runs, place)
-    leftovers.copies_have_an_entry(place)
-  }
-
-  groups.confirm(leftovers, runs, field)
+  groups.confirm(leftovers, hashes.runs(bin), field)
 }
 
 // A leftover is in at most one of a field's groups, so its bins can be paired side by side.

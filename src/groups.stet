@@ -71,14 +71,12 @@ pub simd fn confirm(leftovers: Leftovers, runs: [Place], field: Size) -> Groups 
   groups.members.reserve(runs.size)
   while start < runs.size {
     invariant 0 <= start <= runs.size and (start == runs.size or not is_new(runs[start]))
-    invariant are_grouped(leftovers, groups.members, field)
     invariant every place: Place {
       groups.members.count_of(place) <= runs[..start].count_of(place)
     }
 
     end = end_of_group(runs, start)
     prove is_new(runs[end - 1]) and runs[..end] == runs[..start] + runs[start..end]
-    prove end - start > 2 or runs[start..end] == [runs[start], runs[start + 1]]
     for index in start..end { leftovers.prefetch_after(runs, index, padded.padding) }
     if end - start > 2 {
       groups.add_run(leftovers, runs[start..end], field)
@@ -135,7 +133,6 @@ simd fn Groups.add_run(edit self, leftovers: Leftovers, run: [Place], field: Siz
           == rest[..index].count_of(one)
       }
 
-      invariant every other in others { leftovers.has(other) }
       invariant every member in members { other_fields(leftovers, member.place, field) == shared }
       invariant index == 0 or members.any(member => not is_new(member.place))
       invariant new_copies == 0 or members.any(member => is_new(member.place))

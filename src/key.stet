@@ -41,12 +41,7 @@ pub proof fn blanked_keys_compare_other_values(first: [List<u8>], second: [List<
     == every other in 0..first.size { other == field or first[other] == second[other] }
 
   blanking_empties_a_value(first, field)
-  blanking_empties_a_value(second, field)
   keys_compare_values(first.with_item_at(field, []), second.with_item_at(field, []))
-}
-
-pub proof fn plain_value_is_kept(value: [u8]) {
-  claim if value.all(byte => byte > escape) { escaped(value) == value }
 }
 
 // Replaces `out` with the value as it goes in a key.
@@ -108,7 +103,6 @@ pub inline fn agree_without(first: [u8], second: [u8], field: Size) -> Bool {
   (first_end, second_end) = (next_end(first, at), next_end(second, at))
   is_rest_same = first[first_end..first.size - padding] == second[second_end..second.size - padding]
   proof {
-    prove left[..at] == first[..at] and right[..at] == first[..at]
     value_is_skipped(left, field, at, first_end)
     value_is_skipped(right, field, at, second_end)
   }
@@ -154,13 +148,8 @@ inline fn next_end(padded_key: [u8], from: Size) -> Size {
 
   var at = from
   loop {
-    invariant from <= at <= padded_key.size or at == from
-    invariant every before in from..at { padded_key[before] != terminator }
-
     bytes = padded_key[at..at + 16]
     ends = bitmask_x16(k => bytes[k] == terminator)
-    prove every k in 0..16 { has_bit(u64(ends), k) == (padded_key[at + k] == terminator) }
-    prove if ends != 0 { ends.trailing_zeros() == first_set_bit(u64(ends)) } by bits
     if ends != 0 { return at + ends.trailing_zeros() }
     at += 16
   }

@@ -66,10 +66,6 @@ pub spec fn Leftovers.count_in(self, part: Part, place: Place) -> Int {
   }
 }
 
-pub proof fn Leftovers.copies_have_an_entry(self, place: Place) {
-  claim @copies(place) == 0 or @has(place)
-}
-
 // How many more copies of a key there are on a place's side than on the other.
 pub spec fn surplus(olds: [List<u8>], news: [List<u8>], key: [u8], place: Place) -> Int {
   if is_new(place) {
@@ -109,7 +105,6 @@ pub fn Leftovers.new(take shards: List<Tally>) -> Leftovers {
   var arenas = List.filled(shards.size, Arena.new())
   var samples = List.filled(shards.size, List<Place>())
   parallel.each_index(shards.size, index => {
-    invariant every done in 0..index { before[done].leaves(arenas[done]) }
     invariant every later in index..before.size { identical(shards[later], before[later]) }
 
     (entries, addresses) = shards[index].take_entries(sample_size)
@@ -181,11 +176,6 @@ pub fn Leftovers.parts(self) -> List<Part> {
 
   var parts = List<Part>()
   for shard, entries in @arenas {
-    invariant every place: Place {
-      parts.sum(part => @count_in(part, place))
-        <= Int(@copies(place) > 0 and shard_of(place) < shard)
-    }
-
     for index in 0..entries.regions.size {
       invariant every place: Place {
         is_earlier = shard_of(place) < shard
@@ -255,19 +245,13 @@ pub inline fn Leftovers.list_next(
         }
 
         (entry, next) = @arenas[shard].step(cursor)
-        if entry.count != 0 {
-          found = place_of(shard, cursor, entry.count)
-          prove @count_in(part, found) == 1
-          places.push(found)
-        }
-
+        if entry.count != 0 { places.push(place_of(shard, cursor, entry.count)) }
         cursor = next
       }
     }
     :listed(listed) => {
       next = listed[cursor..].first_items(count)
       for index in cursor..cursor + next.size { @prefetch_after(listed, index, padded.padding) }
-      prove listed[..cursor + next.size] == listed[..cursor] + next
       places.extend(next)
       cursor += next.size
     }
@@ -348,15 +332,7 @@ pub fn Leftovers.apply(edit self, all: [Changes]) {
     can_lower(before[shard].cells, changes_to(all, shard), shard)
   }
 
-  @arenas.parallel_each((shard, edit entries) => {
-    invariant every done in 0..shard {
-      is_lowered(before[done].cells, @arenas[done].cells, changes_to(all, done), done)
-    }
-
-    invariant every later in shard..before.size { @arenas[later].cells == before[later].cells }
-
-    take_copies(edit entries, all, shard)
-  })
+  @arenas.parallel_each((shard, edit entries) => take_copies(edit entries, all, shard))
 
   proof shards_have_given(old self, self, all)
 }
@@ -375,12 +351,9 @@ fn take_copies(edit entries: Arena, all: [Changes], shard: Size) {
     proof changes_split(all, position, shard)
     for index, change in own {
       invariant done == earlier + own[..index]
-      invariant is_lowered(old entries.cells, entries.cells, done, shard)
 
       if own.get(index + lookahead) is some(later) { entries.prefetch(address_of(later.place), 0) }
       spec before = entries.cells
-      prove changes_to(all, shard)
-        == done + [change] + (own[index + 1..] + changes_to(all[position + 1..], shard))
       proof change_is_possible(
         old entries.cells,
         before,

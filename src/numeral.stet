@@ -31,11 +31,9 @@ pub inline fn parse(text: [u8]) -> Numeral? {
   claim (result is not none) == is_numeral(text)
   claim if result is some(number) { number.is_read_from(text) }
 
-  proof unfold parts_of(text)
   sign = try text.first()
   unsigned = if sign is '-' | '+' { text[1..] } else { text }
   point = count_digits(unsigned)
-  proof if is_numeral(text) { point_ends_digits(text, point) }
   fraction = if point == unsigned.size {
     unsigned[point..]
   } else {
@@ -45,10 +43,7 @@ pub inline fn parse(text: [u8]) -> Numeral? {
   if count_digits(fraction) < fraction.size or point + fraction.size == 0 { return none }
 
   start = unsigned[..point].find_where(digit => digit != '0') else point
-  proof {
-    Parts { is_negative: sign == '-', whole: unsigned[..point], fraction }.is_read_from(text)
-    decimals.leading_zeros_add_nothing(unsigned[..point], start)
-  }
+  proof decimals.leading_zeros_add_nothing(unsigned[..point], start)
 
   Numeral { is_negative: sign == '-', whole: unsigned[start..point], fraction }
 }
@@ -66,11 +61,7 @@ pub fn Numeral.spell(self, edit out: List<u8>, places: Size?) {
   // When a number rounds up, it's the trailing nines that become needless zeros.
   needless: u8 = if rounds_up { '9' } else { '0' }
   var size = kept.size
-  while size > 0 and kept[size - 1] == needless {
-    invariant 0 <= size <= kept.size and every at in size..kept.size { kept[at] == needless }
-
-    size -= 1
-  }
+  while size > 0 and kept[size - 1] == needless { size -= 1 }
 
   out.clear()
   is_zero = @whole.is_empty() and size == 0 and not rounds_up
@@ -88,8 +79,6 @@ pub fn Numeral.spell(self, edit out: List<u8>, places: Size?) {
     fraction: kept[..size],
   }
 
-  prove out == short.written()
-    and out[first_digit..] == Parts { ..short, is_negative: false }.written()
   proof if rounds_up {
     decimals.rounding_up_spells(@parts(), short, kept.size)
   } else {
@@ -105,11 +94,9 @@ fn increment(edit digits: List<u8>, first_digit: Size) {
   claim digits == (old digits)[..first_digit] + incremented((old digits)[first_digit..])
 
   for at in reverse first_digit..digits.size {
-    invariant digits.size == old digits.size and digits[..at] == (old digits)[..at]
     invariant incremented((old digits)[first_digit..])
       == incremented((old digits)[first_digit..at]) + digits[at..]
 
-    prove (old digits)[first_digit..at + 1][..at - first_digit] == (old digits)[first_digit..at]
     if digits[at] != '9' {
       digits[at] += 1
       return
@@ -155,38 +142,11 @@ pub inline fn Classes.read(edit self, text: [u8], starts: [Int]) {
   edit points = @points[..starts.size]
   edit minuses = @minuses[..starts.size]
   for index, start in starts {
-    invariant every done in 0..index {
-      0 <= starts[done]
-        and starts[done] + 64 <= text.size
-        and are_classes_of(
-          text[starts[done]..starts[done] + 64],
-          digits[done],
-          zeros[done],
-          points[done],
-          minuses[done],
-        )
-    }
-
     bytes = padded.load(text, start)
     digits[index] = bitmask_x64(k => (bytes[k] -% '0') < 10)
     zeros[index] = bitmask_x64(k => bytes[k] == '0')
     points[index] = bitmask_x64(k => bytes[k] == '.')
     minuses[index] = bitmask_x64(k => bytes[k] == '-')
-    prove are_classes_of(
-      text[start..start + 64],
-      digits[index],
-      zeros[index],
-      points[index],
-      minuses[index],
-    ) by {
-      unfold are_classes_of(
-        text[start..start + 64],
-        digits[index],
-        zeros[index],
-        points[index],
-        minuses[index],
-      )
-    }
   }
 
   @windows = proof_only(starts.map(start => window_at(text, start)))

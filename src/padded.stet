@@ -62,7 +62,6 @@ pub inline fn hash(buffer: [u8], at: Size, size: Size, seed: u64 = 0) -> u64 {
       hash_of(buffer[start..at + size], state) == hash_of(buffer[at..at + size], seed)
     }
 
-    proof if at + size <= buffer.size { unfold hash_of(buffer[start..at + size], state) }
     state = fold(state ^ digest(buffer[start..start + padding], padding), mixer)
     start += padding
     rest -= padding

@@ -1,6 +1,5 @@
 // The same piece of each of a tile's records, such as a run of fields or the start of a number.
 // Each operation is a short loop over all of them, whose passes a processor can overlap.
-part proofs/pieces
 
 import masks { bitmask_x64, first_set_bit }
 import ./decimals { is_numeral, parts_of, spells }
@@ -214,7 +213,6 @@ pub fn Pieces.escape(edit self, edit text: List<u8>, edit spare: Spare) {
   }
 
   for index in 0..@sizes.size {
-    invariant @sizes.size == old @sizes.size
     invariant if (old self).end_by(old text, old spare.end) {
       @end_by(text, spare.end)
         and (every done in 0..index {
@@ -226,7 +224,6 @@ pub fn Pieces.escape(edit self, edit text: List<u8>, edit spare: Spare) {
     }
 
     value = text[@starts[index]..@starts[index] + @sizes[index]]
-    proof key.plain_value_is_kept(value)
     if value.all(byte => byte > key.escape) { continue }
     key.escape_value(value, edit spare.value)
     @move_to_spare(index, edit text, edit spare)
@@ -333,14 +330,10 @@ pub simd fn Pieces.append(
         @are_appended(text, first, Laid { ..first, bytes: keys, ends: key_ends }, index)
       }
 
-      spec before = Laid { ..first, bytes: keys, ends: key_ends }
       (start, size, end) = (@starts[index], @sizes[index], key_ends[index])
       padded.copy_over(text, start, size, edit keys, end)
       keys[end + size] = key.terminator
       key_ends[index] = end + size + 1
-      proof if do_fit {
-        @next_is_appended(text, first, before, Laid { ..first, bytes: keys, ends: key_ends }, index)
-      }
     }
   }
 }
@@ -364,13 +357,9 @@ inline fn Pieces.append_short<n>(
       @are_appended(text, first, Laid { ..first, bytes: keys, ends: key_ends }, index)
     }
 
-    spec before = Laid { ..first, bytes: keys, ends: key_ends }
     (size, end) = (sizes[index], key_ends[index])
     copy_terminated<n>(text[starts[index]..starts[index] + n], size, edit keys[end..end + n])
     key_ends[index] = end + size + 1
-    proof if do_fit {
-      @next_is_appended(text, first, before, Laid { ..first, bytes: keys, ends: key_ends }, index)
-    }
   }
 }
 

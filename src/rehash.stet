@@ -136,7 +136,6 @@ pub simd fn hash_part(
 
   var segments = Segments.new(field_count, omissions), cursor = leftovers.start_of(part)
   loop {
-    invariant leftovers.is_cursor(part, cursor)
     invariant every place: Place {
       hashes.places.count_of(place) <= leftovers.count_before(part, cursor, place)
     }
@@ -342,16 +341,12 @@ pub fn Rehashed.runs(self, bin: Size) -> List<Place> {
 
   var marks = olds + news, runs = List<Place>(), start = 0
   shift = max(64 - marks.size.bit_width() - 10, @place_mask.bit_width())
-  spec unsorted = marks
   sort_by_top_bits(edit marks, shift)
-  proof order_is_ignored(marks, unsorted, @place_mask)
   while start < marks.size {
     invariant 0 <= start <= marks.size
     invariant every place: Place {
       runs.count_of(place) <= marked(marks[..start], @place_mask, place)
     }
-
-    invariant runs.is_empty() or (not is_new(runs[0]) and is_new(runs[runs.size - 1]))
 
     var end = start + 1
     while end < marks.size and (marks[end] >> shift) == (marks[start] >> shift) { end += 1 }
@@ -382,8 +377,6 @@ fn sort_by_top_bits(edit marks: List<u64>, shift: Size) {
   digit_mask = (u64(1) << digit_bits) - 1
   var sorted = List.filled(marks.size, u64(0))
   for low_bit in shift..64 by digit_bits {
-    invariant is_permutation(marks, old marks) and sorted.size == marks.size
-
     spec digits = marks.map(mark => Int((mark >> low_bit) & digit_mask))
     var next = List.filled(1 << digit_bits, 0), total = 0
     for done, mark in marks {
@@ -395,7 +388,6 @@ fn sort_by_top_bits(edit marks: List<u64>, shift: Size) {
     for done, edit count in next {
       invariant total == count_below(digits, done)
       invariant every digit in 0..done { next[digit] == count_below(digits, digit) }
-      invariant every digit in done..next.size { next[digit] == digits.count_of(digit) }
 
       proof counting.counts_accumulate(digits, done)
       total += replace(edit count, total)
@@ -438,8 +430,6 @@ fn Rehashed.gather(self, index: Size) -> List<u64> {
     }
 
     marks.extend(part.marks[part.starts[index]..part.starts[index + 1]])
-    prove part.before(index + 1)
-      == part.before(index) + part.marks[part.starts[index]..part.starts[index + 1]]
   }
 
   marks
@@ -467,7 +457,6 @@ pub fn sieve(edit marks: List<u64>, others: [u64], bits: Size) {
     top = Int(mark >> (64 - bits))
     marks[kept] = mark
     prove marks[..kept] == before and marks[..kept + 1] == before + [mark]
-    prove (old marks)[..index + 1] == (old marks)[..index] + [mark]
     kept += Int((seen[top >> 6] >> (top & 63)) & 1)
   }
 

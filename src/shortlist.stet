@@ -33,12 +33,7 @@ pub fn Shortlist.add(edit self, line: Size, take item: T) {
 pub fn Shortlist.merge(edit self, take other: Shortlist<T>) {
   claim are_among(@kept(), (old self).kept() + other.kept())
 
-  spec all = @kept() + other.kept()
-  for (line, item) in take other.found {
-    invariant are_among(@kept(), all)
-
-    @add(line, item)
-  }
+  for (line, item) in take other.found { @add(line, item) }
 }
 
 fn Shortlist.trim(edit self) {

@@ -60,9 +60,6 @@ pub fn Tally.new(share: Share = Share {}) -> Tally {
 // How many keys are unmatched.
 pub fn Tally.size(self) -> Int { @table.size }
 
-// How many pairs of records have canceled.
-pub fn Tally.matched(self) -> Int { @table.matched }
-
 pub fn Tally.add_batch(edit self, batch: Batch) {
   require batch.share == @share
   claim @olds == old @olds + if batch.side is :old_file { batch.all_keys() } else { [] }
@@ -214,8 +211,6 @@ inline fn Table.slots_tagged(self, bucket: Bucket, hash: u64) -> u64 {
 
   prove every slot in bucket {
     ((slot ^ hash) <= @address_mask) == (tag_of(slot, @address_mask) == tag_of(hash, @address_mask))
-  } by {
-    tags_compare(slot, hash, @address_mask)
   }
 
   slots_where(bucket, slot => (slot ^ hash) <= @address_mask)
@@ -236,25 +231,15 @@ fn Table.add_batch(edit self, batch: Batch) {
 
   var guesses = [[0; group_size]; 2], meeting = @look_ahead(batch, 0, edit guesses[0]), start = 0
   while start < batch.size() {
-    invariant 0 <= start <= batch.records.size
     invariant @is_valid() and @has_added(old self, batch.all_keys()[..start], batch.side.sign)
 
     group = batch.records[start..].first_items(group_size)
     turn = start / group_size % 2
     @reserve(group)
     next_meeting = @look_ahead(batch, start + group.size, edit guesses[1 - turn])
-    spec before = self
     @add_group(batch, group, guesses[turn], meeting)
     prove batch.all_keys()[..start + group.size]
       == batch.all_keys()[..start] + keys_of(batch, group)
-    proof additions_join(
-      old self,
-      before,
-      self,
-      batch.all_keys()[..start],
-      keys_of(batch, group),
-      batch.side.sign,
-    )
     meeting = next_meeting
     start += group.size
   }
@@ -276,8 +261,6 @@ inline fn Table.add_group(
 
   var rest = meeting
   while rest != 0 {
-    invariant @is_valid() and @has_advanced(old self, batch, group, meeting, rest)
-
     rest = @cancel_some(batch, group, guesses, rest)
     @add_first(batch, group, edit rest)
   }
@@ -336,7 +319,6 @@ simd fn Table.cancel_some(
 
   var rest = chosen
   while rest != 0 {
-    invariant (rest & ~chosen) == 0 and @size == old @size and @matched == old @matched
     invariant @is_sound()
       and total(@entries.cells, :entries) == @size - (chosen ^ rest).count_ones()
     invariant every measure: Measure {
@@ -380,7 +362,6 @@ simd fn Table.insert_some(edit self, batch: Batch, group: [Record], chosen: u64)
 
   var rest = chosen
   while rest != 0 {
-    invariant (rest & ~chosen) == 0 and @size == old @size and @matched == old @matched
     invariant @is_sound()
       and total(@entries.cells, :entries) == @size + (chosen ^ rest).count_ones()
     invariant @has_advanced(old self, batch, group, chosen, rest)
@@ -517,7 +498,6 @@ simd fn Table.close_gap(edit self, index: Int, lane: Int) {
 
   var gap = index, gap_lane = lane, next = @following(index)
   loop {
-    invariant identical(self, Table { ..old self, buckets: @buckets, spots: @spots })
     invariant @is_indexed() and @is_closing(gap, gap_lane, next)
 
     spec before = self
@@ -581,7 +561,6 @@ fn Table.widen(edit self, index: Int, lane: Int, count: Int) {
       == total(old @entries.cells, measure) + measure.of(was.key, count)
   }
 
-  proof slot_has_entry(self, index, lane)
   slot = @buckets[index][lane]
   entry = @entries.entry(@address(slot))
   key = copy @entries.key(entry)
@@ -601,13 +580,8 @@ fn Table.reserve(edit self, group: [Record]) {
   end = @entries.end
     + arena.most_words(group.size, last.key_start + last.key_size - first.key_start)
   @entries.reserve(end)
-  proof same_slots_are_sound(old self, self)
   var bucket_count = @buckets.size
-  while @size + group.size > max_load * bucket_count {
-    invariant bucket_count.is_power_of_two()
-
-    bucket_count *= 2
-  }
+  while @size + group.size > max_load * bucket_count { bucket_count *= 2 }
 
   if bucket_count > @buckets.size or u64(end) > @address_mask { @rebuild(bucket_count, end) }
 }
@@ -673,9 +647,7 @@ simd fn Table.compact(edit self) {
 
   var packed = Arena.new()
   spec var left = @entries.cells
-  proof compacting_starts(self)
   for index in 0..@buckets.size {
-    invariant identical(self, Table { ..old self, buckets: @buckets, spots: @spots })
     invariant @is_compacting(old self, packed.cells, left, index, ~u64(0))
 
     if @buckets.get(index + lookahead) is some(later) {
@@ -685,7 +657,6 @@ simd fn Table.compact(edit self) {
     var rest = used_slots(@buckets[index])
     proof compacting_enters(self, old self, packed.cells, left, index, rest)
     while rest != 0 {
-      invariant identical(self, Table { ..old self, buckets: @buckets, spots: @spots })
       invariant @is_compacting(old self, packed.cells, left, index, rest)
       invariant every lane in 0..64 {
         if has_bit(rest, lane) { (old self).is_used(index, lane) }
@@ -695,9 +666,7 @@ simd fn Table.compact(edit self) {
       spec was_packed = packed.cells
       lane = first_set_bit(rest)
       slot = @buckets[index][lane]
-      prove slot == (old @buckets)[index][lane] by {
-        unfold @is_compacting(old self, packed.cells, left, index, rest)
-      }
+      prove slot == (old @buckets)[index][lane]
 
       proof slot_has_entry(old self, index, lane)
       at = packed.allocate(@entries.bytes, @entries.entry(@address(slot)))

@@ -81,7 +81,7 @@ test "the table agrees with a map of counts and lines, however much the hashes c
 
   expect contents(tally) == model
   expect tally.size() == model.size
-  expect 2 * tally.matched() + model.values().sum(((count, _)) => count.abs()) == line
+  expect 2 * tally.table.matched + model.values().sum(((count, _)) => count.abs()) == line
 }
 
 test "a count, a line or a key may be too large for a narrow header" {

@@ -119,29 +119,6 @@ spec fn cell_for(keys: [u8], entry: Entry, header_words: Int) -> Cell {
   Cell { header_words, key, count: entry.count, line: entry.line }
 }
 
-proof fn word_is_kept(before: [u8], after: [u8], from: Int, to: Int, at: Int) {
-  require is_same_outside(before, after, from, to), 0 <= at, at + word <= before.size
-  require at + word <= from or to <= at
-  claim after.load_le64(at) == before.load_le64(at)
-
-  loads_same(after, at, before, at)
-}
-
-proof fn entry_is_kept(before: [u8], after: [u8], from: Int, to: Int, at: Int, cell: Cell) {
-  require is_same_outside(before, after, from, to), is_stored(before, at, cell)
-  require word * (at + words_of(cell)) <= from or to <= word * at
-  claim is_stored(after, at, cell)
-
-  unfold is_stored(before, at, cell)
-  unfold is_stored(after, at, cell)
-  word_is_kept(before, after, from, to, word * at)
-  if cell.header_words == 4 {
-    word_is_kept(before, after, from, to, word * (at + 1))
-    word_is_kept(before, after, from, to, word * (at + 2))
-    word_is_kept(before, after, from, to, word * (at + 3))
-  }
-}
-
 // Writing within one entry's words leaves all the others alone.
 proof fn entry_is_replaced(before: [u8], after: [u8], cells: [Cell], at: Int, cell: Cell) {
   require are_stored(before, cells), are_tiled(cells), is_entry(cells, at), at > 0
@@ -152,21 +129,6 @@ proof fn entry_is_replaced(before: [u8], after: [u8], cells: [Cell], at: Int, ce
 
   prove every other in 0..cells.size {
     if other != at and cells[other].header_words > 0 { is_stored(after, other, cells[other]) }
-  } by {
-    entry_is_kept(before, after, word * at, word * (at + words_of(cell)), other, cells[other])
-  }
-}
-
-// Writing after the last entry leaves them all alone.
-proof fn entries_are_kept(before: [u8], after: [u8], cells: [Cell]) {
-  require are_stored(before, cells), are_tiled(cells)
-  require is_same_outside(before, after, word * cells.size, 1 << 60)
-  claim are_stored(after, cells)
-
-  prove every at in 0..cells.size {
-    if cells[at].header_words > 0 { is_stored(after, at, cells[at]) }
-  } by {
-    entry_is_kept(before, after, word * cells.size, 1 << 60, at, cells[at])
   }
 }
 
@@ -186,6 +148,4 @@ proof fn entry_is_appended(before: [u8], after: [u8], cells: [Cell], cell: Cell)
   require is_same_outside(before, after, word * cells.size, 1 << 60)
   require is_stored(after, cells.size, cell)
   claim are_stored(after, appended(cells, cell)), are_tiled(appended(cells, cell))
-
-  entries_are_kept(before, after, cells)
 }

@@ -43,9 +43,6 @@ proof fn more_places_agree(first: Parts, second: Parts, from: Int, to: Int) {
   if to > from {
     more_places_agree(first, second, from, to - 1)
     is_exact(first, to - 1)
-    is_exact(second, to - 1)
-    is_exact(first, to)
-    is_exact(second, to)
   }
 }
 
@@ -74,8 +71,6 @@ proof fn shortest_reads_back(short: Parts) {
   require short.is_shortest()
   claim parts_of(short.written()) == short
 
-  prove short.written()[0] == if short.is_negative { '-' } else { short.whole[0] }
-
   short.is_read_from(short.written())
 }
 
@@ -100,12 +95,6 @@ proof fn same_size_has_same_digits(first: Parts, second: Parts, places: Int) {
   digits_are_decided(first, second, places)
   one_decimal(first.whole)
   one_decimal(second.whole)
-  prove first.fraction.is_empty() or digit_at(second.fraction, first.fraction.size - 1) != 0
-  prove second.fraction.is_empty() or digit_at(first.fraction, second.fraction.size - 1) != 0
-  prove every at in 0..first.fraction.size {
-    digit_at(first.fraction, at) == digit_at(second.fraction, at)
-      and first.fraction[at] == second.fraction[at]
-  }
 }
 
 proof fn zero_is_zero(places: Int) {
@@ -131,8 +120,6 @@ proof fn shortest_is_unique(first: Parts, second: Parts, places: Int) {
   claim first == second
 
   is_exact(first, places)
-  is_exact(second, places)
   same_size_has_same_digits(first, second, places)
   zero_has_one_form(first, places)
-  zero_has_one_form(second, places)
 }

@@ -13,6 +13,4 @@ proof fn sizes_add_up(all_pieces: [Pieces], text: [u8], done: Int) {
         == size_of(all_pieces[..done], index) + all_pieces[done].sizes[index]
       and size_of(all_pieces[..done + 1], index) <= size_of(all_pieces, index)
   }
-
-  prove all_pieces == all_pieces[..done + 1] + all_pieces[done + 1..]
 }

@@ -24,7 +24,6 @@ proof fn bins_fit(leftovers: Leftovers, hashes: Rehashed, bins: [Groups]) {
   require every index, bin in bins { hashes.has_in_bin(index, bin.members) }
   claim every place: Place { count_in(bins, place) <= Int(leftovers.has(place)) } by {
     rehash.bins_share_no_mark(hashes, bins.map(bin => bin.members))
-    leftovers.copies_have_an_entry(place)
   }
 }
 
@@ -32,17 +31,12 @@ proof fn fields_are_kept(before: Leftovers, after: Leftovers, field: Int) {
   require after.come_from(before)
   claim every place: Place {
     other_fields(after, place, field) == other_fields(before, place, field)
-  } by {
-    unfold other_fields(after, place, field)
-    unfold other_fields(before, place, field)
   }
 }
 
 proof fn turn_still_fits(turn: Turn, before: Leftovers, after: Leftovers) {
   require turn.fits(before), after.come_from(before)
   claim turn.fits(after)
-
-  fields_are_kept(before, after, turn.field)
 }
 
 proof fn wave_fits(turn: Turn, before: Leftovers, after: Leftovers, first: Int, end: Int) {
@@ -51,9 +45,6 @@ proof fn wave_fits(turn: Turn, before: Leftovers, after: Leftovers, first: Int, 
   claim every bin in turn.bins[first..end] {
     every place: Place { bin.members.count_of(place) <= Int(after.has(place)) }
   }
-
-  turn_still_fits(turn, before, after)
-  prove turn.bins == turn.bins[..first] + turn.bins[first..end] + turn.bins[end..]
 }
 
 // The matches are among these members, and take no more copies than those have.
@@ -90,7 +81,6 @@ proof fn bin_is_added(
       <= if count_in(wave[..done + 1], place) > 0 { leftovers.copies(place) } else { 0 }
   }
 
-  prove wave == wave[..done + 1] + wave[done + 1..]
   prove every place: Place {
     count_in(wave[..done], place) + wave[done].members.count_of(place) <= 1
   }
@@ -119,17 +109,6 @@ spec fn placed(matches: [NearMatch], olds: [Place], news: [Place]) -> List<Match
   })
 }
 
-proof fn place_has_one_index(places: [Place], first: Int, second: Int) {
-  require 0 <= first < places.size, 0 <= second < places.size, places[first] == places[second]
-  require places.count_of(places[first]) <= 1
-  claim first == second
-
-  spec middle = max(first, second)
-  prove places == places[..middle] + places[middle..]
-  count_of_positive(places[..middle], places[first])
-  count_of_positive(places[middle..], places[first])
-}
-
 // A place is used only by the matches of its own index on its own side, or by none if it has none.
 proof fn place_is_used(
   matches: [NearMatch],
@@ -149,18 +128,6 @@ proof fn place_is_used(
 
 spec fn index_in(places: [Place], place: Place) -> Int {
   places.find_where(other => other == place) else -1
-}
-
-proof fn index_is_found(places: [Place], place: Place) {
-  require places.count_of(place) <= 1
-
-  spec at = index_in(places, place)
-  claim -1 <= at < places.size and (at >= 0) == (places.count_of(place) > 0)
-  claim every index in 0..places.size { (places[index] == place) == (index == at) } by {
-    if places[index] == place { place_has_one_index(places, index, at) }
-  }
-
-  count_of_positive(places, place)
 }
 
 proof fn bin_is_paired(
@@ -196,8 +163,6 @@ proof fn bin_is_paired(
         0
       }
   } by {
-    index_is_found(olds.places, place)
-    index_is_found(news.places, place)
     prove assigned.old_used(-1) == 0 and assigned.new_used(-1) == 0
     place_is_used(
       assigned.matches,

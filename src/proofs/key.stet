@@ -1,8 +1,6 @@
 // Why a key decides its values, and why skipping to the first difference compares the other fields.
 part of key
 
-proof fn escaped_has_no_terminator(value: [u8]) { claim not escaped(value).has(terminator) }
-
 // The first byte of a value decides how the escaped value starts, and the other way round.
 proof fn first_value_is_decided(first: [u8], first_rest: [u8], second: [u8], second_rest: [u8]) {
   spec left = escaped(first) + [terminator] + first_rest
@@ -42,8 +40,6 @@ proof fn key_decides_values(first: [List<u8>], second: [List<u8>]) {
   decreases first.size
   claim first == second
 
-  if first.size > 0 { key_starts(first) }
-  if second.size > 0 { key_starts(second) }
   if first.size > 0 and second.size > 0 {
     first_value_is_decided(first[0], key_of(first[1..]), second[0], key_of(second[1..]))
     key_decides_values(first[1..], second[1..])
@@ -56,7 +52,6 @@ proof fn blanked_joins(front: [u8], back: [u8], field: Int) {
     == blanked(front, field) + blanked(back, field - front.count_of(terminator))
 
   if front.size > 0 {
-    prove (front + back)[1..] == front[1..] + back
     blanked_joins(front[1..], back, field - Int(front[0] == terminator))
   }
 }
@@ -86,17 +81,9 @@ proof fn blanking_empties_a_value(record: [List<u8>], field: Int) {
   spec emptied = record.with_item_at(field, [])
   key_starts(record)
   key_starts(emptied)
-  escaped_has_no_terminator(record[0])
   value_is_blanked(value, field)
   blanked_joins(value, [terminator] + rest, field)
-  prove blanked([terminator] + rest, field) == [terminator] + blanked(rest, field - 1)
-  if field == 0 {
-    rest_is_kept(rest, -1)
-    prove emptied[1..] == record[1..]
-  } else {
-    blanking_empties_a_value(record[1..], field - 1)
-    prove emptied[1..] == record[1..].with_item_at(field - 1, [])
-  }
+  if field == 0 { rest_is_kept(rest, -1) } else { blanking_empties_a_value(record[1..], field - 1) }
 }
 
 // `at` is in the field's value, which goes on to `end`.
@@ -105,8 +92,6 @@ proof fn value_is_skipped(key: [u8], field: Int, at: Int, end: Int) {
   require every inside in at..end { key[inside] != terminator }
   require end == key.size or key[end] == terminator
   claim blanked(key, field) == blanked(key[..at], field) + key[end..]
-
-  prove key == key[..at] + (key[at..end] + key[end..])
 
   blanked_joins(key[..at], key[at..end] + key[end..], field)
   blanked_joins(key[at..end], key[end..], 0)
@@ -124,20 +109,10 @@ proof fn difference_is_in_field(first: [u8], second: [u8], field: Int, at: Int) 
   }
 
   spec rest = field - first[..at].count_of(terminator)
-  prove first == first[..at] + first[at..] and second == first[..at] + second[at..]
   blanked_joins(first[..at], first[at..], field)
   blanked_joins(first[..at], second[at..], field)
-  spec size = blanked(first[..at], field).size
-  prove blanked(first, field)[size..] == blanked(first[at..], rest)
-  prove blanked(second, field)[size..] == blanked(second[at..], rest)
   blanking_keeps_terminators(first[at..], rest)
   blanking_keeps_terminators(second[at..], rest)
-  count_of_positive(first[at..], terminator)
-  count_of_positive(second[at..], terminator)
-  if rest != 0 and at < first.size and at < second.size {
-    prove blanked(first[at..], rest)[0] == first[at]
-    prove blanked(second[at..], rest)[0] == second[at]
-  }
 }
 
 spec fn low_bits(count: Int) -> u64 {
@@ -149,9 +124,7 @@ spec fn low_bits(count: Int) -> u64 {
 proof fn next_bit_is_counted(mask: u64, count: Int) {
   require 0 <= count < 64
   claim (mask & low_bits(count + 1)).count_ones()
-      == (mask & low_bits(count)).count_ones() + Int(has_bit(mask, count)) by {
-    cases count
-  }
+    == (mask & low_bits(count)).count_ones() + Int(has_bit(mask, count))
 }
 
 proof fn bits_count_terminators(key: [u8], at: Int, ends: u64, count: Int) {
@@ -164,7 +137,6 @@ proof fn bits_count_terminators(key: [u8], at: Int, ends: u64, count: Int) {
   if count > 0 {
     bits_count_terminators(key, at, ends, count - 1)
     next_bit_is_counted(ends, count - 1)
-    prove key[..at + count] == key[..at + count - 1] + [key[at + count - 1]]
   }
 }
 
@@ -190,5 +162,4 @@ proof fn vector_is_counted(first: [u8], second: [u8], at: Int, different: u64, e
 
   bits_before_first(different)
   bits_count_terminators(first, at, ends, first_set_bit(different))
-  prove every i in at..end { not has_bit(different, i - at) and first[i] == second[i] }
 }

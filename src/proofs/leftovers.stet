@@ -89,8 +89,6 @@ proof fn changes_split(all: [Changes], position: Int, shard: Int) {
     == changes_to(all[..position], shard) + all[position].in_shard(shard)
   claim changes_to(all, shard)
     == changes_to(all[..position + 1], shard) + changes_to(all[position + 1..], shard)
-
-  prove all == all[..position + 1] + all[position + 1..]
 }
 
 proof fn change_is_possible(
@@ -104,9 +102,6 @@ proof fn change_is_possible(
   require can_lower(start, done + [change] + rest, shard), is_lowered(start, now, done, shard)
   claim shard_of(change.place) == shard
   claim 0 < change.copies <= copies_in(cell_in(now, change.place), change.place)
-
-  prove (done + [change] + rest)[done.size] == change
-  prove taken(done + [change] + rest, change.place) >= taken(done, change.place) + change.copies
 }
 
 proof fn change_is_made(
@@ -128,13 +123,6 @@ proof fn change_is_made(
   claim is_lowered(start, after, done + [change], shard)
 
   cells.recounted_total(before, after, address_of(change.place), count)
-  prove every place: Place {
-    if shard_of(place) == shard
-        and address_of(place) == address_of(change.place)
-        and is_new(place) == is_new(change.place) {
-      place == change.place
-    }
-  }
 }
 
 proof fn changes_add_up(all: [Changes], shard_count: Size) {
@@ -175,13 +163,6 @@ proof fn sides_add_up(all: [Changes], rest: [Changes], last: Changes, side: Bool
   claim shards.sum(shard => taken_from_side(changes_to(all, shard), side))
     == shards.sum(shard => taken_from_side(changes_to(rest, shard), side))
       + last.by_shard.sum(own => taken_from_side(own, side))
-
-  prove shards.map(shard => last.in_shard(shard)) == last.by_shard
-  prove every shard in shards {
-    taken_from_side(changes_to(all, shard), side)
-      == taken_from_side(changes_to(rest, shard), side)
-        + taken_from_side(last.in_shard(shard), side)
-  }
 }
 
 proof fn totals_are_lowered(before: [Arena], after: [Arena], all: [Changes], count: Int) {

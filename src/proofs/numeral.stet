@@ -1,18 +1,6 @@
 // Why parsing finds a numeral's parts, and why masks with no faults describe a short spelling.
 part of numeral
 
-proof fn point_ends_digits(text: [u8], point: Int) {
-  spec rest = decimals.unsigned(text)
-
-  require is_numeral(text), 0 <= point <= rest.size, are_digits(rest[..point])
-  require point == rest.size or not '0' <= rest[point] <= '9'
-
-  claim point == parts_of(text).whole.size and (point == rest.size or rest[point] == '.')
-
-  unfold parts_of(text)
-  prove every at in 0..parts_of(text).whole.size { rest[at] == parts_of(text).whole[at] }
-}
-
 spec fn window_at(text: [u8], start: Int) -> List<u8> {
   if 0 <= start and start + 64 <= text.size { text[start..start + 64] } else { [] }
 }
@@ -26,10 +14,6 @@ spec fn are_classes_of(bytes: [u8], digits: u64, zeros: u64, points: u64, minuse
       and has_bit(points, k) == (bytes[k] == '.')
       and has_bit(minuses, k) == (bytes[k] == '-')
   }
-}
-
-proof fn first_bits_are_set(size: Shift) {
-  claim every k in 0..64 { has_bit(first_bits(size), k) == (k < size) } by bits
 }
 
 proof fn one_bit_divides(mask: u64) {
@@ -87,24 +71,6 @@ proof fn no_term_has_a_fault(
   claim (digits & ~zeros & (0 -% (points <<% past))) == 0
 }
 
-// The bytes are a sign, digits, and then nothing or a point and more digits.
-proof fn bytes_have_parts(text: [u8], sign: Int, point: Int) {
-  require 0 <= sign <= 1, sign < point <= text.size, (text[0] == '-') == (sign == 1)
-  require point == text.size or text[point] == '.'
-  require every at in sign..text.size { at == point or '0' <= text[at] <= '9' }
-
-  spec parts = Parts {
-    is_negative: sign == 1,
-    whole: text[sign..point],
-    fraction: text[min(point + 1, text.size)..],
-  }
-
-  claim parts_of(text) == parts and are_digits(parts.whole) and are_digits(parts.fraction)
-
-  prove decimals.unsigned(text) == text[sign..]
-  parts.is_read_from(text)
-}
-
 proof fn dropping_zeros_spells(text: [u8], sign: Int, point: Int, kept: Int, places: Size?) {
   require 0 <= sign <= 1, sign < point <= kept <= text.size, (text[0] == '-') == (sign == 1)
   require point == text.size or text[point] == '.'
@@ -116,9 +82,7 @@ proof fn dropping_zeros_spells(text: [u8], sign: Int, point: Int, kept: Int, pla
   require sign == 0 or kept > point or text[sign] != '0'
   claim is_numeral(text) and spells(text[..kept], parts_of(text), places)
 
-  bytes_have_parts(text, sign, point)
   spec short = Parts { ..parts_of(text), fraction: text[min(point + 1, kept)..kept] }
-  prove short.written() == text[..kept]
   decimals.rounding_down_spells(parts_of(text), short, places)
 }
 
@@ -147,7 +111,6 @@ proof fn no_faults_shorten(
   spec to_keep = ((digits & ~zeros) | (own_points -% 1)) & inside
   unfold are_classes_of(bytes, digits, zeros, points, minuses)
   no_term_has_a_fault(size, digits, zeros, points, minuses, past)
-  first_bits_are_set(size)
   one_bit_divides(own_points)
   shifted_bit_divides(own_points, past)
   width_ends_bits(to_keep)

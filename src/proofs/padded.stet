@@ -15,9 +15,6 @@ proof fn word_ignores_padding(first: [u8], second: [u8], size: Size, at: Int) {
   spec mask = first_bytes[padding - size..2 * padding - size]
   claim (first.load_le64(at) & mask.load_le64(at)) == (second.load_le64(at) & mask.load_le64(at))
 
-  loaded_word_has_bytes(first, at)
-  loaded_word_has_bytes(second, at)
-  loaded_word_has_bytes(mask, at)
   prove every k in 0..8 { mask[at + k] == 0 or first[at + k] == second[at + k] }
   masked_words_agree(first.load_le64(at), second.load_le64(at), mask.load_le64(at))
 }

@@ -33,10 +33,7 @@ proof fn fewer_marks(kept: [u64], all: [u64], place_mask: u64) {
 
   if kept.last() is some(mark) {
     spec rest = kept[..kept.size - 1]
-    prove kept == rest + [mark]
-    count_of_positive(all, mark)
     if all.find_where(other => other == mark) is some(at) {
-      prove all == all[..at] + [mark] + all[at + 1..]
       fewer_marks(rest, all[..at] + all[at + 1..], place_mask)
     }
   }

@@ -29,13 +29,6 @@ spec fn home_of(tag: u64, shift: Shift) -> Int {
 
 spec fn tag_for(key: [u8], mask: u64) -> u64 { tag_of(padded.hash_of(key, 0), mask) }
 
-proof fn tags_compare(slot: u64, hash: u64, mask: u64) {
-  require is_low_mask(mask)
-  claim ((slot ^ hash) <= mask) == (tag_of(slot, mask) == tag_of(hash, mask))
-
-  prove ((slot ^ hash) <= mask) == ((slot & ~mask) == (hash & ~mask)) by bits
-}
-
 proof fn mask_widens(mask: u64, bits: Int) {
   require is_low_mask(mask), 0 <= bits < 62
 
@@ -46,9 +39,6 @@ proof fn mask_widens(mask: u64, bits: Int) {
 proof fn tags_narrow(slot: u64, hash: u64, mask: u64, wider: u64) {
   require (mask & ~wider) == 0, tag_of(slot, mask) == tag_of(hash, mask)
   claim tag_of(slot, wider) == tag_of(hash, wider)
-
-  prove (slot & ~mask) == (hash & ~mask)
-  prove (slot & ~wider) == (hash & ~wider) by bits
 }
 
 // ---- What's true between changes
@@ -195,10 +185,8 @@ proof fn search_ends(table: Table, key: [u8], index: Int) {
     table.entries.cells[at].count == 0 or table.entries.cells[at].key != key
   } by {
     spec spot = table.spot_of(at)
-    prove table.has_slot_for(at)
     prove table.has_key_at(key, spot.index, spot.lane)
     prove table.home_at(spot.index, spot.lane) == table.home_for(key)
-    prove passes(table.home_for(key), spot.index, index)
   }
 }
 
@@ -229,10 +217,6 @@ proof fn written_is_reachable(before: Table, after: Table, index: Int, lane: Int
   }
 
   claim after.is_reachable(no_gap)
-
-  prove every over in 0..before.buckets.size {
-    if is_full(before.buckets[over]) { is_full(after.buckets[over]) }
-  }
 }
 
 proof fn key_is_inserted(
@@ -369,23 +353,6 @@ proof fn distance_wraps(size: Size, from: Int, to: Int) {
     == if from <= to { to - from } else { to - from + size }
 }
 
-// If the search for a slot passes the gap and ends beyond `next`, it passes `next` too.
-proof fn gap_is_harmless(table: Table, gap: Int, next: Int) {
-  require 0 <= gap < table.buckets.size, 0 <= next < table.buckets.size
-  require table.is_reachable(gap), table.is_cleared(gap, next), not is_full(table.buckets[next])
-  require every lane in 0..bucket_size {
-    if table.is_used(next, lane) { not passes(table.home_at(next, lane), next, gap) }
-  }
-
-  claim table.is_reachable(no_gap)
-
-  prove every index in 0..table.buckets.size {
-    every lane in 0..bucket_size {
-      if table.is_used(index, lane) { not passes(table.home_at(index, lane), index, gap) }
-    }
-  }
-}
-
 proof fn bucket_is_skipped(table: Table, gap: Int, lane: Int, next: Int) {
   require table.is_closing(gap, lane, next)
   require every k in 0..bucket_size {
@@ -397,8 +364,6 @@ proof fn bucket_is_skipped(table: Table, gap: Int, lane: Int, next: Int) {
   } else {
     table.is_reachable(no_gap)
   }
-
-  if not is_full(table.buckets[next]) { gap_is_harmless(table, gap, next) }
 }
 
 proof fn slot_is_moved(before: Table, after: Table, gap: Int, lane: Int, next: Int, moved: Int) {
@@ -582,13 +547,6 @@ spec fn Table.is_compacting(
     }
 }
 
-proof fn compacting_starts(start: Table) {
-  require start.is_indexed()
-  claim start.is_compacting(start, [Cell { header_words: 1 }], start.entries.cells, 0, ~u64(0))
-
-  unfold start.is_compacting(start, [Cell { header_words: 1 }], start.entries.cells, 0, ~u64(0))
-}
-
 proof fn compacting_enters(
   table: Table,
   start: Table,
@@ -602,8 +560,6 @@ proof fn compacting_enters(
   claim table.is_compacting(start, packed, left, from, rest)
   claim every lane in 0..64 { has_bit(rest, lane) == start.is_used(from, lane) }
 
-  unfold table.is_compacting(start, packed, left, from, ~u64(0))
-  unfold table.is_compacting(start, packed, left, from, rest)
   prove every lane in 0..64 { table.slot_at(from, lane) == start.slot_at(from, lane) }
 }
 
@@ -639,9 +595,6 @@ proof fn entry_is_packed(
 proof fn compacting_leaves(table: Table, start: Table, packed: [Cell], left: [Cell], from: Int) {
   require start.is_indexed(), table.is_compacting(start, packed, left, from, 0)
   claim table.is_compacting(start, packed, left, from + 1, ~u64(0))
-
-  unfold table.is_compacting(start, packed, left, from, 0)
-  unfold table.is_compacting(start, packed, left, from + 1, ~u64(0))
 }
 
 proof fn compacting_ends(last: Table, after: Table, start: Table, left: [Cell]) {
@@ -748,8 +701,6 @@ proof fn bit_is_cleared(
         0
       }
 
-  unfold pending(batch, group, mask, measure)
-  unfold pending(batch, group, rest, measure)
   if group.size > 0 {
     bit_is_cleared(batch, group[..group.size - 1], mask, rest, bit, measure)
   }
@@ -782,21 +733,6 @@ proof fn one_more_bit(chosen: u64, rest: u64) {
     and (chosen ^ next).count_ones() == (chosen ^ rest).count_ones() + 1 by bits
 }
 
-proof fn masks_cover(batch: Batch, group: [Record], first: u64, second: u64, measure: Measure) {
-  require every k in 0..group.size { has_bit(first, k) != has_bit(second, k) }
-  decreases group.size
-  claim pending(batch, group, 0, measure) == 0
-  claim pending(batch, group, first, measure) + pending(batch, group, second, measure)
-    == weight_of(keys_of(batch, group), measure, batch.side.sign)
-
-  unfold pending(batch, group, 0, measure)
-  unfold pending(batch, group, first, measure)
-  unfold pending(batch, group, second, measure)
-  if group.size > 0 {
-    masks_cover(batch, group[..group.size - 1], first, second, measure)
-  }
-}
-
 proof fn group_is_added(
   before: Table,
   halfway: Table,
@@ -810,25 +746,6 @@ proof fn group_is_added(
   require halfway.has_advanced(before, batch, group, first, 0)
   require after.has_advanced(halfway, batch, group, second, 0)
   claim after.has_added(before, keys_of(batch, group), batch.side.sign)
-
-  prove every measure: Measure {
-    after.counted(measure)
-      == before.counted(measure) + weight_of(keys_of(batch, group), measure, batch.side.sign)
-  } by {
-    masks_cover(batch, group, first, second, measure)
-  }
-}
-
-proof fn additions_join(
-  a: Table,
-  b: Table,
-  c: Table,
-  first: [List<u8>],
-  second: [List<u8>],
-  sign: Int,
-) {
-  require b.has_added(a, first, sign), c.has_added(b, second, sign)
-  claim c.has_added(a, first + second, sign)
 }
 
 proof fn weights_count(keys: [List<u8>], key: [u8], sign: Int) {
@@ -857,19 +774,12 @@ proof fn batch_is_counted(
     are_left_by(after.entries.cells, olds, news + keys, after.matched)
   }
 
-  weights_count(keys, [], sign)
-  prove after.counted(:old_copies)
-    == before.counted(:old_copies) + weight_of(keys, :old_copies, sign)
-  prove after.counted(:new_copies)
-    == before.counted(:new_copies) + weight_of(keys, :new_copies, sign)
   prove every key: List<u8> {
     total(after.entries.cells, :balance(key))
       == total(before.entries.cells, :balance(key))
         + if sign == 1 { keys.count_of(key) } else { -keys.count_of(key) }
   } by {
     weights_count(keys, key, sign)
-    prove after.counted(:balance(key))
-      == before.counted(:balance(key)) + weight_of(keys, :balance(key), sign)
   }
 }
 
@@ -881,7 +791,6 @@ proof fn other_keys_are_absent(shard: Tally, entries: Arena, key: [u8]) {
 
   count_of_positive(shard.olds, key)
   count_of_positive(shard.news, key)
-  prove not shard.olds.has(key) and not shard.news.has(key)
   cells.one_entry_has_the_balance(entries.cells, key)
 }
 
