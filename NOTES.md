@@ -12,6 +12,7 @@
 4. A near match is one old record and one new record that differ in the blamed field and in no other.
 5. Memory follows the records that are still unmatched, and not the size of the files.
 6. Input that is damaged or can't be read never gets a verdict.
+7. On each side, the report's records = matched + near matches + unexplained.
 
 ## Other rules that a user would notice
 - A field that's in only one file, or twice in one, is an error unless it's ignored. So is an option that names no field, and so is ignoring every field.

@@ -68,11 +68,32 @@ Two kinds of input get less from this design. All copies of a record are counted
 
 ## What's proved, and what's tested
 
-**Proved** (src/pairing.stet): when a field takes its turn at pairing, each copy that it's given goes into exactly one near match or stays unpaired, so none is used twice or lost in that turn. It only pairs two records that were put in one group. Passing the unpaired copies from one field's turn to the next is only tested.
+The proofs run from the *keys* that reach the table to the report's numbers and the exit code. A key is a record's compared values, once they're normalized. Getting from a file's bytes to those keys is mostly only tested, and so is printing. A proof is about runs that finish, so none rules out a panic or a hang.
 
-**Only tested:** all the rest. That includes canceling and counting duplicates, that the search groups the right records, that no possible near match is left among the unexplained, normalization, reading CSV, and printing the report. The table and the search are compared with plain versions while their hashes are forced to collide. Keys are compared with what the library's CSV reader finds, the ranking and its examples with a plain version (src/explain.tests), and the whole command with a slow model (src/model.tests). A simulation has the cores take their turns in many orders. test/large.sh runs two million records through the built program.
+### Proved
 
-**Checked at run time:** every match of hashes is confirmed by comparing the bytes. Indexes and arithmetic that the compiler couldn't prove safe are checked too.
+| Rule | Where |
+|-|-|
+| A comparison exits with 0 just if every key was counted as often for the old file as for the new, and otherwise with 1. If it fails it exits with 2, and no report is written unless counting succeeded. | `main`, `comparison` |
+| Records cancel only if their keys are the same bytes, however their hashes collide. In any order, what's left of a key is exactly its old copies less its new ones, in one entry. This covers the packed entries, the reuse of their space, growing and compacting the table, and joining its shards. | `tally`, `arena`, `Leftovers.new` |
+| Across all fields, every copy of every leftover is in exactly one near match or stays unexplained. This covers that a leftover is in at most one of a field's bins, and writing back what's left of it. | `explain.run` |
+| A near match, and each example that's kept of one, is an old record and a new one whose keys differ in the blamed field and in no other. | `comparison`, `groups`, `key` |
+| On each side, records = matched + near matches + unexplained, and the unexplained count is as many copies as are really left. A field's count is that of its near matches. | `comparison` |
+| Values that are escaped and joined make equal keys just if they're equal, and the same holds with one field omitted. | `key` |
+| Escaping a tile's values, joining them into keys and dealing those to the shards' batches each give the right bytes, and lose or repeat none. The first two assume that the values were cut from the tile correctly. | `Pieces.escape`, `Keys.join`, `Keys.deal` |
+| Under `--number` or `--round`, two plain decimals of any length get the same spelling just if they're the same number after any rounding, with halves going away from zero. That holds for the short way and the long way, given values that were cut and trimmed correctly. | `decimals`, `numeral`, `Pieces.spell_numbers` |
+
+### Only tested
+
+- **From the files to the keys.** That's reading and splitting CSV, noticing damage or a failed read, matching columns and options to fields, unquoting, trimming, folding case, and running the proved steps above on the right values in the right order. Keys are compared with what the library's CSV reader finds, and what's left with a plain map of counts, over many blocks and cores.
+- **That each batch reaches its shard once,** and which flaw is reported. Simulations have the cores take their turns in many orders, and make the disk fail.
+- **That the search misses nothing.** A search that found no near matches would satisfy the proofs. So that is compared with plain versions, as are *alone*, the order of the fields' turns, the ranking, which examples are shown and their lines (src/groups.tests, src/explain.tests).
+- **The report's text.** The whole command is compared with a slow model (src/model.tests), and test/large.sh runs two million records through the built program.
+- **Memory.** test/memory.sh fails if the built program's peak grows with two equal files. It's skipped without GNU time. The table's reuse of space and the limits on waiting blocks have tests of their own.
+
+### Checked at run time
+
+These panic, and so give no verdict: a batch that reaches the wrong shard, shards that counted more or fewer records than were read, an empty key, an address that doesn't fit in its slot, and any index or arithmetic that the compiler couldn't prove safe.
 
 ## Where things are
 
@@ -82,4 +103,6 @@ In the order that a record passes through src/:
 - **Keys.** `schema` chooses the fields, and `encode` joins `pieces` of each row into a `key`. Values that vector code can't handle go to `normalize` and `numeral`.
 - **Canceling.** `cancel` runs the jobs that `schedule` gives each core. A `batch` of keys goes to one shard of the table, which is a `tally` and its `arena`.
 - **Explaining.** `explain` takes the `leftovers`. `screen` chooses ranges of fields to rule out together, `rehash` omits those ranges and then single fields, `groups` confirms what it finds, and `pairing` makes the near matches.
-- **The report.** `report` words the result, with the examples that a `shortlist` kept.
+- **The report.** `comparison` has the verdict and the counts, and `report` words them, with the examples that a `shortlist` kept.
+
+`cells`, `counting` and `decimals` define terms for claims, and aren't compiled. Each file in src/proofs/ has the lemmas of the module with its name. proofs/found/ has the proofs that took `stet prove` a long search.
