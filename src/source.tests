@@ -1,4 +1,5 @@
 import system { FakeDisk }
+import tasks
 
 with Fs, Disk, FileInfo, FileControl = FakeDisk.new()
 
@@ -59,4 +60,12 @@ test "a file that shrinks while it's read is refused" {
   source = source_of("a\n".repeat(100), 8)
   io.open_to_write("in").resize(50)
   expect read_blocks(source) fails io.Error { reason: :busy, .. }
+}
+
+test "a file that's rewritten while it's read is refused" {
+  var source = source_of("a\n".repeat(100), 8), block = Block.new()
+  expect source.next_block(edit block)
+  _ = tasks.sleep(1s)
+  io.open_to_write("in").write_at(0, "b\n".repeat(100))
+  expect read_blocks(source) fails io.Error { reason: :changed, .. }
 }
