@@ -69,3 +69,36 @@ test "a file that's rewritten while it's read is refused" {
   io.open_to_write("in").write_at(0, "b\n".repeat(100))
   expect read_blocks(source) fails io.Error { reason: :changed, .. }
 }
+
+// What another program may do to a file of ten rows: cut it to a size, and then write at an offset.
+table Change | size: Size | at: Size | text: Str {
+  one_value  | 20         | 10       | "b"
+  appended   | 20         | 20       | "b\n"
+  half_a_row | 20         | 20       | "\"b"
+  cut_short  | 10         | 0        | ""
+  emptied    | 0          | 0        | ""
+  same_size  | 0          | 0        | "b,b\nb,b\nb,b\nb,b\nb,b\n"
+  larger     | 0          | 0        | "\"b\"\n\"b\"\n\"b\"\n\"b\"\n\"b\"\n\"b\"\n"
+}
+
+test "however and whenever a file changes before its end is read, it's refused for that reason" {
+  (change, block_bytes, blocks_before) = (each(Change.all), each(3, 8, 20, 64), each(0..=10))
+  var source = source_of("a\n".repeat(10), block_bytes), block = Block.new()
+  expect source.peek_row() == [copy "a".bytes]
+  for _ in 0..blocks_before {
+    if not source.next_block(edit block) { return }
+  }
+
+  _ = tasks.sleep(1s)
+  file = io.open_to_write("in")
+  file.resize(change.size)
+  file.write_at(change.at, change.text)
+  expect read_blocks(source) fails io.Error { reason: :changed, .. }
+}
+
+test "a file that's replaced under its name is read to the end as it was" {
+  var source = source_of("a\n".repeat(10), each(3, 64))
+  _ = tasks.sleep(1s)
+  io.save("in", "b\n")
+  expect read_blocks(source) == "a\n".repeat(10)
+}

@@ -30,6 +30,26 @@ cat new.csv > pipe &
 expect_exit 1 "$PROGRAM" old.csv pipe
 diff expected out
 
+# Prints records.csv, and changes growing.csv once the program has opened it. The first part is more
+# than a pipe holds and less than a block, so the program is still waiting for its first block.
+print_and_append() {
+  head -c 200000 records.csv
+  echo 0 >> growing.csv
+  tail -c +200001 records.csv
+}
+
+# A file that changes gets no verdict, whether it's named or redirected.
+seq 100000 > records.csv
+cp records.csv growing.csv
+print_and_append | expect_exit 2 "$PROGRAM" growing.csv -
+expect_text err changed
+
+cp records.csv growing.csv
+print_and_append > pipe &
+expect_exit 2 "$PROGRAM" - pipe < growing.csv
+expect_text err changed
+wait
+
 expect_exit 2 "$PROGRAM" old.csv missing
 expect_text err 'no such file or folder'
 
