@@ -20,9 +20,19 @@ pub fn Block.rows(self) -> [u8] { @buffer[..@size] }
 // The rows, and then what was read of the next one.
 pub fn Block.all_read(self) -> [u8] { @buffer[..@end] }
 
-// A regular file is read straight into a block, which saves a copy.
-type Input = stream(io.Reader) | regular(Regular)
-data Regular { file: io.File, at: Size, size: Size }
+// An open file, and how it was before any of it was read.
+data Opened { file: io.File, stat: io.Stat }
+
+// If this succeeds, all that has been read so far is from one version of the file.
+fn Opened.check_unchanged(self) {
+  if @stat.kind is not :file { return }
+  now = @file.stat()
+  if now.size != @stat.size or now.modified != @stat.modified { fail @file.error(:changed) }
+}
+
+// A large regular file is read straight into a block, which saves a copy.
+type Input = stream(io.Reader, Opened?) | regular(Regular)
+data Regular { opened: Opened, at: Size, size: Size }
 
 pub type Source {
   pub readonly name: Text,
@@ -36,19 +46,31 @@ pub type Source {
 pub fn Source.open(name: Str, path: Path?, dialect: Dialect, block_bytes: Size) -> Source {
   require block_bytes > 0
 
-  var reader = io.reader_or_stdin(path)
-  _ = reader.fill(byte_order_mark.size)
-  if reader.buffered().starts_with(byte_order_mark) { reader.skip(byte_order_mark.size) }
-
-  // Some files, such as those in /proc, have text though their size is zero.
-  input: Input = if path is some(named) and reader.size() is some(size) and size > block_bytes {
-    file = io.open(named)
-    :regular(Regular { at: reader.position(), size: file.size(), file })
-  } else {
-    :stream(reader)
+  file = if path is some(named) { io.open(named) } else { io.open_stdin() }
+  input: Input = match take file {
+    some(found) => open_file(found, block_bytes)
+    none => :stream(past_byte_order_mark(io.stdin()), none)
   }
 
   Source { name, input, dialect, block_bytes }
+}
+
+fn open_file(take file: io.File, block_bytes: Size) -> Input {
+  opened = Opened { stat: file.stat(), file }
+  reader = past_byte_order_mark(opened.file.reader())
+
+  // Some files, such as those in /proc, have text though their size is zero.
+  if reader.size() is some(size) and size > block_bytes {
+    :regular(Regular { opened, at: reader.position(), size })
+  } else {
+    :stream(reader, opened)
+  }
+}
+
+fn past_byte_order_mark(take reader: io.Reader) -> io.Reader {
+  _ = reader.fill(byte_order_mark.size)
+  if reader.buffered().starts_with(byte_order_mark) { reader.skip(byte_order_mark.size) }
+  reader
 }
 
 // Returns the values of the next row without consuming it, or none at the end of the input.
@@ -67,7 +89,7 @@ pub fn Source.peek_row(edit self) -> List<List<u8>>? {
 pub fn Source.next_block(edit self, edit block: Block) -> Bool {
   if not @peek_block(edit block) { return false }
   match edit @input {
-    :stream(reader) => reader.skip(min(block.size, reader.buffered().size))
+    :stream(reader, _) => reader.skip(min(block.size, reader.buffered().size))
     :regular(regular) => regular.at = min(regular.at + block.size, regular.size)
   }
 
@@ -102,16 +124,19 @@ fn Source.peek_block(edit self, edit block: Block) -> Bool {
 // Reads `wanted` bytes without consuming them, or fewer if the input ends.
 fn Source.fill(edit self, edit block: Block, wanted: Size) {
   match edit @input {
-    :stream(reader) => {
+    :stream(reader, opened) => {
       block.end = min(reader.fill(wanted), wanted)
       block.buffer.grow_to(block.end, 0)
       block.buffer[..block.end].copy_from(reader.buffered()[..block.end])
+      if opened is some(watched) { watched.check_unchanged() }
     }
     :regular(regular) => {
       block.end = min(regular.size - regular.at, wanted)
       block.buffer.grow_to(block.end, 0)
-      has_shrunk = regular.file.read_at(regular.at, edit block.buffer[..block.end]) < block.end
-      if has_shrunk { fail regular.file.error(:busy) }
+      file = regular.opened.file
+      has_shrunk = file.read_at(regular.at, edit block.buffer[..block.end]) < block.end
+      if has_shrunk { fail file.error(:changed) }
+      regular.opened.check_unchanged()
     }
   }
 }

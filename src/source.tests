@@ -59,7 +59,7 @@ test "a stray quote is refused without reading on to the end" {
 test "a file that shrinks while it's read is refused" {
   source = source_of("a\n".repeat(100), 8)
   io.open_to_write("in").resize(50)
-  expect read_blocks(source) fails io.Error { reason: :busy, .. }
+  expect read_blocks(source) fails io.Error { reason: :changed, .. }
 }
 
 test "a file that's rewritten while it's read is refused" {
