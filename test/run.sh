@@ -50,6 +50,10 @@ expect_exit 2 "$PROGRAM" - pipe < growing.csv
 expect_text err changed
 wait
 
+# One pipe can't be both files, since each would get only some of its bytes.
+seq 2 | expect_exit 2 "$PROGRAM" - /dev/stdin --no-header
+expect_text err 'same pipe'
+
 expect_exit 2 "$PROGRAM" old.csv missing
 expect_text err 'no such file or folder'
 
