@@ -54,6 +54,29 @@ wait
 seq 2 | expect_exit 2 "$PROGRAM" - /dev/stdin --no-header
 expect_text err 'same pipe'
 
+# Gives the program one input under every two of its names. A pipe is refused before it's read, so
+# it needs no records, and a file is the same as itself.
+for kind in pipe old.csv; do
+  rm -f link
+  ln -s "$kind" link
+  for first in "$kind" link /dev/stdin /dev/fd/3 -; do
+    for second in "$kind" link /dev/stdin /dev/fd/3 -; do
+      [ "$first$second" != -- ] || continue
+      if [ "$kind" = pipe ]; then
+        expect_exit 2 timeout 10 "$PROGRAM" "$first" "$second" 3<> pipe < pipe
+        expect_text err 'same pipe'
+      else
+        expect_exit 0 "$PROGRAM" "$first" "$second" 3< old.csv < old.csv
+      fi
+    done
+  done
+done
+
+# Two pipes are fine, and so is a device that gives every reader the same.
+cat old.csv > pipe &
+cat old.csv | expect_exit 0 "$PROGRAM" pipe -
+expect_exit 0 "$PROGRAM" /dev/null - --no-header < /dev/null
+
 expect_exit 2 "$PROGRAM" old.csv missing
 expect_text err 'no such file or folder'
 
