@@ -18,6 +18,7 @@
 - A field that's in only one file, or twice in one, is an error unless it's ignored. So is an option that names no field, and so is ignoring every field.
 - A row of the wrong width, a misplaced or unclosed quote, or a carriage return in mid-line outside quotes stops the run, with the file and line. A file that's cut short but is still valid CSV can't be told from a complete one.
 - A file counts as changed if its size or modification time does before its end has been read, so even `touch` stops the run. Renaming another file over it doesn't. A change that keeps both isn't noticed, and nor is one to a file on standard input that another program has already read from.
+- The two inputs may be the same file, but not the same pipe, under any names.
 - Quoting, LF or CR LF at the end of a row, a last line ending and a byte-order mark make no difference. Line breaks inside quotes are compared as they are.
 - A blank line is skipped, except in a file with one column, where it's a record with an empty value. The first line always sets the width.
 - An empty file is an error, except with `--no-header`, where it has no records.

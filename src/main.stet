@@ -25,6 +25,16 @@ const exit_same: u8 = 0
 const exit_different: u8 = 1
 const exit_trouble: u8 = 2
 
+data SamePipe {}
+
+// A pipe gives each byte to only one of its readers, whatever names they know it by.
+fn are_same_pipe(first: cli.FileOrDash, second: cli.FileOrDash) -> Bool {
+  (some(one), some(other)) = (stat_of(first), stat_of(second)) else return false
+  one.kind is :pipe | :socket and one.is_same_file(other)
+}
+
+fn stat_of(file: cli.FileOrDash) -> io.Stat? { io.stat(file.path() else "/dev/stdin") }
+
 fn open(file: cli.FileOrDash, format: Format) -> Source {
   Source.open(file.text(), file.path(), format.dialect, block_bytes)
 }
@@ -57,6 +67,7 @@ fn compare(given: Options) -> u8 {
     }
   }
 
+  if are_same_pipe(given.old_file, given.new_file) { fail SamePipe {} }
   format = given.format()
   var inputs = Inputs {
     old_source: open(given.old_file, format),
@@ -87,6 +98,7 @@ fn main() -> u8 {
     message = match e {
       BadInput(bad) => "{bad.file}: line {bad.line}: {bad.problem}"
       Mismatch(mismatch) => mismatch.message()
+      SamePipe(_) => "both files are the same pipe, which can be read only once"
       io.Error(failure) => failure.unquoted()
     }
 
