@@ -18,6 +18,7 @@ peak_kb() {
 # Each of these compares the file that's named with itself, in its own way.
 as_files() { peak_kb "$1" "$1"; }
 from_a_pipe() { cat "$1" | peak_kb "$1" -; }
+double_spaced() { sed G "$1" | peak_kb "$1" -; }
 normalized() { peak_kb "$1" "$1" --trim '*' --ignore-case '*' --round '*=1'; }
 
 awk -v rows=2000000 -v stride=1 -v faults=0 -f "$(dirname "$0")/invoices.awk" > large.csv
@@ -26,7 +27,7 @@ head -n 200001 large.csv > small.csv
 # Takes a number of cores, and by how many kilobytes the peak may grow.
 expect_flat() {
   export STET_CORES="$1"
-  for way in as_files from_a_pipe normalized; do
+  for way in as_files from_a_pipe double_spaced normalized; do
     small=$("$way" small.csv)
     large=$("$way" large.csv)
     echo "$way with STET_CORES=$1: $small KB, and then $large KB"
