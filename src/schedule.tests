@@ -1,5 +1,9 @@
+import random
 import system { FakeDisk }
 import ./delimited { Dialect }
+import ./encode { Encoder }
+import ./normalize { Normalization }
+import ./schema { Layout }
 import ./source { Block }
 
 with Fs, Disk, FileInfo, FileControl = FakeDisk.new()
@@ -64,4 +68,62 @@ test "a core that's stuck on one shard doesn't let its batches pile up" {
   expect schedule.next_job(1) is some(:count(_))
   while schedule.step() {}
   expect schedule.shards.map(shard => shard.backlog.size) == [0, 2 * backlog_per_shard]
+}
+
+// Writes the ids up to `count` in order. How much else the file has is up to chance: blank lines,
+// carriage returns, and remarks of many lines in a second column.
+fn padded_ids(edit rng: random.Rng, count: Size) -> List<Text> {
+  (blanks, remark_lines, ending) = (rng.below(4), rng.below(20), "\r".repeat(rng.below(2)))
+  List.filled_by(count, id => {
+    remark = "-\n".repeat(rng.below(remark_lines + 1))
+    "{id.zero_pad(3)},\"{remark}\"{ending}" + "\n{ending}".repeat(rng.below(blanks + 1))
+  })
+}
+
+// Does every job with real keys, from the first column. Returns the most that the table held.
+fn Schedule.most_unmatched(edit self) -> Int {
+  layout = Layout { width: 2, columns: [0] }
+  var encoder = Encoder.new("", Dialect {}, layout, [Normalization {}]), most = 0
+  loop {
+    match @next_job(0) else panic("a lone core always has a job") {
+      :read_block(job) => {
+        var input = take job.source, outcome = Outcome.end_of_input, block = Block.new()
+        if input.next_block(edit block) {
+          var batches = [Batch.new()]
+          batches[0].reset(job.side)
+          extent = encoder.encode(block, false, edit batches)
+          outcome = :encoded(Encoded { rows: extent.rows, lines: extent.lines, batches })
+          @return_source(job.side, input)
+        }
+
+        expect @deliver(job.side, job.block, outcome) is none
+      }
+      :count(job) => {
+        var counting = copy job
+        for batch in counting.batches {
+          counting.tally.add_batch(batch)
+          most = max(most, counting.tally.size())
+        }
+
+        @return_shard(counting)
+      }
+      :stop => return most
+    }
+  }
+}
+
+test "the same records in the same order never fill the table, however they're written" (
+  seed: u64,
+) {
+  var rng = random.new(seed)
+  var inputs = Inputs {
+    old_source: source_of("a", padded_ids(edit rng, 600)),
+    new_source: source_of("b", padded_ids(edit rng, 600)),
+  }
+
+  // As main does, this looks at the first blocks. One file's rows there, at most 64, are the
+  // other's head start. A file may be ahead by one block more, and a record has at least 7 bytes.
+  _ = (inputs.old_source.peek_row(), inputs.new_source.peek_row())
+  var schedule = Schedule.new(inputs, 1, tasks.Notify.new())
+  expect 0 < schedule.most_unmatched() <= 64 + 64 / 7
 }
