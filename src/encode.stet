@@ -22,7 +22,7 @@ const tile_bytes_per_step = 512
 // have no rule and no quotes.
 data Step { first: Size, end: Size, rule: Normalization }
 
-// How many rows and lines some text has.
+// How many rows and lines some text has. A blank line that's skipped isn't one of the rows.
 pub data Extent { rows: Size = 0, lines: Size = 0 }
 
 // Encodes one file's blocks. Each core has its own, which learns the columns that have quotes.
@@ -101,7 +101,8 @@ fn Encoder.encode_rows(edit self, text: [u8], has_header: Bool, edit batches: [B
   var at = 0, extent = Extent {}
   while at < text.size {
     @tile.split(text[at..], @dialect, max(min_tile_bytes, tile_bytes_per_step * @steps.size))
-    extent.rows += @find_records(text[at..], extent.lines)
+    @find_records(text[at..], extent.lines)
+    extent.rows += @rows.size
     if has_header and at == 0 {
       @rows.remove(0)
       @lines.remove(0)
@@ -122,8 +123,8 @@ fn Encoder.encode_rows(edit self, text: [u8], has_header: Bool, edit batches: [B
   extent
 }
 
-// Lists the tile's records, and returns how many rows it has, which includes the blank ones.
-fn Encoder.find_records(edit self, text: [u8], lines_before: Size) -> Size {
+// Lists the tile's records.
+fn Encoder.find_records(edit self, text: [u8], lines_before: Size) {
   (found, width) = (@tile.found, @layout.width)
 
   // If each line feed is where a row of the right width would end, no other field need be looked
@@ -131,12 +132,12 @@ fn Encoder.find_records(edit self, text: [u8], lines_before: Size) -> Size {
   if not found.has_quoted_lines and found.fields == found.lines * width {
     resize(edit @rows, found.lines, 0)
     resize(edit @lines, found.lines, 0)
-    if has_regular_rows(text, @tile.starts, width, edit @rows, edit @lines) { return found.lines }
+    if has_regular_rows(text, @tile.starts, width, edit @rows, edit @lines) { return }
   }
 
   @rows.clear()
   @lines.clear()
-  var first = 0, line = 0, count = 0
+  var first = 0, line = 0
   while first < found.fields {
     fields = @tile.width_at(text, first)
     if fields == width {
@@ -150,10 +151,7 @@ fn Encoder.find_records(edit self, text: [u8], lines_before: Size) -> Size {
     written = text[@tile.starts[first]..@tile.starts[first + fields]]
     line += if found.has_quoted_lines { written.count(byte => byte == '\n') } else { 1 }
     first += fields
-    count += 1
   }
-
-  count
 }
 
 fn has_regular_rows(

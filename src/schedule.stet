@@ -2,8 +2,9 @@
 // table. A job takes the source or the shard with it, so no lock is held while it runs.
 //
 // Blocks are encoded in whatever order the cores manage, but they're counted in one fixed order:
-// next comes the file that has had fewer rows read, or the old one in a tie. That lets records
-// in a similar order meet soon, and keeps the report the same on any number of cores.
+// next comes the file that has had fewer rows read, or the old one in a tie. Skipped lines don't
+// count, except for a head start in the first block. That lets records in a similar order meet
+// soon, and keeps the report the same on any number of cores.
 import io
 import tasks
 import ./source { BadInput, Source }
