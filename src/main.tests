@@ -25,6 +25,7 @@ table Same     | old_text: Str     | new_text: Str                   | flags: St
   tabs         | "5\"\t1\n"        | "5\"\t2\n"                      | "-d tab --no-quotes --no-header -i 2"
   normalized   | "x,y\n A,1.0\n"   | "y,x\n1 ,a\n"                   | "--trim * --ignore-case x --number y"
   rounded      | "x,y\n1.4,1.26\n" | "x,y\n1,1.3\n"                  | "--round x=0 --round *=1"
+  equals_sign  | "vat=20%\n1.26\n" | "vat=20%\n1.3\n"                | "--round vat=20%=1"
   no_records   | "x\n"             | "x"                             | ""
   empty        | ""                | ""                              | "--no-header"
 }
