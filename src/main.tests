@@ -1,5 +1,6 @@
 // These tests run the real main on a simulated machine.
 import random
+import shlex
 import server/scenarios { CommandResult, run_command }
 import ./model
 
@@ -33,6 +34,28 @@ table Same     | old_text: Str     | new_text: Str                   | flags: St
 test "files with the same records exit with 0" with scenarios {
   pair = each(Same.all)
   expect migdiff(pair.old_text, pair.new_text, pair.flags).exit_code == 0
+}
+
+// Each option forgives the difference between its two values. `after` follows the field's name.
+table Forgiving | option: Str     | after: Str | old_value: Str | new_value: Str {
+  ignored       | "--ignore"      | ""         | "1"            | "2"
+  trimmed       | "--trim"        | ""         | "1"            | " 1"
+  caseless      | "--ignore-case" | ""         | "a"            | "A"
+  number        | "--number"      | ""         | "1"            | "1.0"
+  rounded       | "--round"       | "=1"       | "1.26"         | "1.3"
+}
+
+const name_parts: List<Text> = ["", "a", "1", "=", "=2", "-", ",", " ", "\"", "\n", "é"]
+
+test "each option can name any field, and applies to no other" (seed: u64) with scenarios {
+  var rng = random.new(seed)
+  name = List.filled_by(3, _ => name_parts[rng.below(name_parts.size)]).join("")
+  rule = Forgiving.all[rng.below(Forgiving.all.size)]
+  flag = shlex.join(["{rule.option}={name}{rule.after}"])
+  header = "\"{name.replace(`"`, `""`)}\",other\n"
+  (before, after) = (rule.old_value, rule.new_value)
+  expect migdiff("{header}{before},x", "{header}{after},x", flag).exit_code == 0
+  expect migdiff("{header}x,{before}", "{header}x,{after}", flag).exit_code == 1
 }
 
 table Different  | old_text: Str      | new_text: Str      | flags: Str {
@@ -70,6 +93,11 @@ test "one file may be standard input, and a wrong command line is refused" with 
     expect run_command("- -").stderr.contains("only one file can be standard input")
     expect run_command("a a -d ab").stderr.contains("one ASCII character")
   })
+}
+
+test "--round needs a field and a number of places" with scenarios {
+  outcome = migdiff("x\n", "x\n", "--round {each("x", "2", "x=", "x=-1", "x=1.5", "x=2=y")}")
+  expect outcome.exit_code == 2 and outcome.stderr.starts_with("migdiff: --round")
 }
 
 test "the report ranks the fields, and accounts for every record" with scenarios {
