@@ -8,6 +8,9 @@ type DelimiterName = Text
   where parse_delimiter(it) is not none,
     "has to be tab, or one ASCII character that isn't a quote or a line break"
 
+type Rounding = Text
+  where parse_rounding(it) is not none, "has to be FIELD=PLACES, with 0 or more whole places"
+
 // Compares two CSV files whose records may be in any order, and ranks the fields that explain the
 // differences. Exits with 0 if the records are the same, 1 if they differ, and 2 on trouble.
 pub data Options {
@@ -17,7 +20,7 @@ pub data Options {
   trim: List<Text>,                // drop the spaces around this field's values, or * for all
   ignore_case: List<Text>,         // compare this field whatever its case, or * for all
   number: List<Text>,              // compare this field as decimal numbers, or * for all
-  round: List<(Text, Size)>,       // like --number, after rounding to this many places
+  round: List<Rounding>,           // like --number, after rounding to this many places
   delimiter: DelimiterName = ",",  // the character between fields, or tab
   no_header: Bool,                 // the first line is a record, and fields are named 1, 2, 3...
   no_quotes: Bool,                 // a quote is an ordinary character
@@ -42,6 +45,13 @@ fn parse_delimiter(name: Str) -> Delimiter? {
   Delimiter.of(byte)
 }
 
+// A field's name may have equals signs of its own.
+fn parse_rounding(rounding: Str) -> (Text, Size)? {
+  (field, some(digits)) = rounding.cut_last('=') else return none
+  places = try Size.of(try digits.to_int())
+  (field, places)
+}
+
 pub fn Options.format(self) -> Format {
   delimiter = parse_delimiter(@delimiter) else panic("a DelimiterName always parses")
   Format { dialect: Dialect { delimiter, has_quoting: not @no_quotes }, has_header: not @no_header }
@@ -53,6 +63,6 @@ pub fn Options.rules(self) -> Rules {
     trimmed: @trim,
     caseless: @ignore_case,
     numbers: @number,
-    rounded: Map.of_pairs(@round),
+    rounded: Map.of(@round, given => parse_rounding(given) else panic("a Rounding always parses")),
   }
 }
