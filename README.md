@@ -31,7 +31,7 @@ Only in the old file:
 
 A *near match* is an old record and a new one that differ in just one field. *Alone* is how many near matches a field would have if no other field took any, which is how many more records would match if you ignored it. A record that differs in two fields stays *unexplained*, so ignore the top field and run again to find the next cause.
 
-The exit code is 0 if the records are the same, 1 if they differ, and 2 on trouble, such as damaged input.
+The exit code is 0 if the records are the same, 1 if they differ, and 2 on trouble, such as input that's damaged or changes while it's read. Any other code is a crash, and no verdict.
 
 ## Options
 
@@ -64,7 +64,7 @@ The table holds only records that haven't met a partner yet, and the files are r
 
 With only AVX2 they take about a third longer. `bench/make.sh FOLDER` writes these files, and `bench/time.sh tmp/migdiff FOLDER` times them. Two identical files of that size take 12 MB.
 
-Two kinds of input get less from this design. All copies of a record are counted on one core, and a single record of many megabytes is held several times over while it's encoded.
+Two kinds of input get less from this design. All copies of a record are counted on one core, and a single record of many megabytes takes many times its size while it's encoded, most of all among very short ones. Two files that each had one of 20 MB among rows of 10 bytes took 0.8 GB.
 
 ## What's proved, and what's tested
 
@@ -85,11 +85,11 @@ The proofs run from the *keys* that reach the table to the report's numbers and 
 
 ### Only tested
 
-- **From the files to the keys.** That's reading and splitting CSV, noticing damage or a failed read, matching columns and options to fields, unquoting, trimming, folding case, and running the proved steps above on the right values in the right order. Keys are compared with what the library's CSV reader finds, and what's left with a plain map of counts, over many blocks and cores.
+- **From the files to the keys.** That's reading and splitting CSV, noticing damage, a failed read, a file that changes or one pipe given twice, matching columns and options to fields, unquoting, trimming, folding case, and running the proved steps above on the right values in the right order. Keys are compared with what the library's CSV reader finds, and what's left with a plain map of counts, over many blocks and cores.
 - **That each batch reaches its shard once,** and which flaw is reported. Simulations have the cores take their turns in many orders, and make the disk fail.
 - **That the search misses nothing.** A search that found no near matches would satisfy the proofs. So that is compared with plain versions, as are *alone*, the order of the fields' turns, the ranking, which examples are shown and their lines (src/groups.tests, src/explain.tests).
 - **The report's text.** The whole command is compared with a slow model (src/model.tests), and test/large.sh runs two million records through the built program.
-- **Memory.** test/memory.sh fails if the built program's peak grows with two equal files. It's skipped without GNU time. The table's reuse of space and the limits on waiting blocks have tests of their own.
+- **Memory.** test/memory.sh fails if the built program's peak grows with two files of the same records in the same order. It's skipped without GNU time. Keeping the files in step, the table's reuse of space and the limits on waiting blocks have tests of their own.
 
 ### Checked at run time
 
