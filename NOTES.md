@@ -1,11 +1,7 @@
 # Notes
 
 ## Open questions
-- SPEC.md names no record format. The command reads CSV, and other delimited text such as TSV.
-- SPEC.md doesn't say which field gets a leftover that has near matches in several. Fields choose in turn, starting with the one that could explain the most by itself. That favors one common cause, and doesn't always make the greatest possible number of pairs.
-- "Memory devoted to unmatched records" is taken to include records whose partner hasn't been read yet. Nothing is spilled to disk, so two files in unrelated orders need memory for about half of one file's records.
 - Should a record have a largest size? It has none, so a quote that's never closed makes the rest of the file look like one record, up to the next quote. That's held in memory before it's refused, which is an exception to rule 5: 1 GB for a file of 500 MB. A limit would refuse it at once, along with any real record that large.
-- Should a last line without a line ending be refused? CSV allows it, so it's accepted. But then a file that's cut off in its last value, or a pipe whose writer died there, can show as a near match (`"123" -> "12"`) and not as damage.
 - Should examples escape characters that can't be seen? Only control characters and direction marks are escaped. So a no-break space, a zero-width space or a decomposed accent is counted as a difference, but the two values look alike in the report.
 
 ## Rules that must always hold
@@ -18,17 +14,20 @@
 7. On each side, the report's records = matched + near matches + unexplained.
 
 ## Other rules that a user would notice
+- The format is CSV, and other delimited text such as TSV.
+- Nothing is spilled to disk. A record is unmatched until its partner has been read, so two files in unrelated orders need memory for about half of one file's records.
 - A field that's in only one file, or twice in one, is an error unless it's ignored. So is an option that names no field, and so is ignoring every field.
 - A row of the wrong width, a misplaced or unclosed quote, or a carriage return in mid-line outside quotes stops the run, with the file and line. A file that's cut short but is still valid CSV can't be told from a complete one.
 - A file counts as changed if its size or modification time does before its end has been read, so even `touch` stops the run. Renaming another file over it doesn't. A change that keeps both isn't noticed, and nor is one to a file on standard input that another program has already read from.
 - The two inputs may be the same file, but not the same pipe, under any names.
-- Quoting, LF or CR LF at the end of a row, a last line ending and a byte-order mark make no difference. Line breaks inside quotes are compared as they are.
+- Quoting, LF or CR LF at the end of a row, and a byte-order mark make no difference, and a last line needs no line ending. Line breaks inside quotes are compared as they are.
 - A blank line is skipped, except in a file with one column, where it's a record with an empty value. The first line always sets the width.
 - An empty file is an error, except with `--no-header`, where it has no records.
 - Values needn't be UTF-8. In one that isn't, `--ignore-case` folds only ASCII letters.
 - Trimming comes before the other normalizations. Under `--number` or `--round`, a value that isn't a plain decimal (such as `1e3`, `1,000` or an empty one) is compared as text.
 - Rounding isn't a tolerance: at two places, 1.004 and 1.005 differ. A field's own `--round` overrides that for `*`, and if it has two, the later one counts.
 - If only one field is compared, there are no near matches, since two different records have nothing in common.
+- If a leftover has near matches in several fields, the strongest field chooses first, even where more pairs were possible. That's the one that could explain the most by itself.
 - Fields that could explain equally many take their turns in the old file's column order. Among equal candidates, those with earlier lines are paired first.
 - Examples show normalized values in full, with control characters escaped and quotes doubled. A record with duplicates is shown with the line of one copy, which needn't be the first.
 - The same inputs and options give the same report, on any number of cores.

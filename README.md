@@ -35,7 +35,7 @@ The exit code is 0 if the records are the same, 1 if they differ, and 2 on troub
 
 ## Options
 
-The inputs are CSV files with a header, and their columns are matched by name. Each is read once, so it can be a pipe, or `-` for standard input.
+The inputs are CSV files with a header, and their columns are matched by name. Each is read once, so it can be a pipe, or `-` for standard input. A last line needs no line ending, so a file that's cut off in its last value can show as a difference (`"123" -> "12"`) and not as damage.
 
 | Option | Effect |
 |-|-|
