@@ -2,10 +2,11 @@
 import random
 import shlex
 import server/scenarios { CommandResult, run_command }
+import ./legible
 import ./model
 
 // Runs `migdiff a b` with these options, on two files.
-fn migdiff(old_text: Str, new_text: Str, flags: Str = "") -> CommandResult {
+fn migdiff(old_text: [u8], new_text: [u8], flags: Str = "") -> CommandResult {
   var outcome = CommandResult {}
   scenarios.run(main, autostart: false, files: [("a", old_text), ("b", new_text)], () => {
     outcome = run_command("a b {flags}")
@@ -249,6 +250,76 @@ test "text that looks like an escape can be told from one" with scenarios {
 
     `
   expect outcome == CommandResult { exit_code: 1, stdout: expected }
+}
+
+// These can add up to the look of an escape. The last is one that stands for a byte in file names.
+const text_parts: List<Text> = [
+  "a",
+  " ",
+  "é",
+  "\"",
+  `\`,
+  "u",
+  "x",
+  `{a0}`,
+  `\u{`,
+  `\x{ff}`,
+  "\u{10feff}",
+]
+
+// Returns a mix of those, characters that need escapes, and bytes that aren't UTF-8.
+fn random_text(edit rng: random.Rng) -> List<u8> {
+  var text = List<u8>()
+  for _ in 0..=rng.below(8) {
+    (first, last) = legible.escaped_ranges[rng.below(legible.escaped_ranges.size)]
+    escaped = Char.of(u32(first + rng.below(last - first + 1))) else panic("it isn't a surrogate")
+    match rng.below(5) {
+      0 => text.push(u8(0x80 + rng.below(0x80)))
+      1 | 2 => text.extend("{escaped}")
+      else => text.extend(text_parts[rng.below(text_parts.size)])
+    }
+  }
+
+  text
+}
+
+fn in_quotes(value: [u8]) -> List<u8> { concat([`"`, value.replace(`"`, `""`), `"`]) }
+
+// Expects that nothing is hidden in the output, and that its escapes stand for what's given.
+fn expect_legible(output: Str, parts: [List<u8>]) {
+  expect output.chars.all(char => char == '\n' or not legible.needs_escape(char))
+  for part in parts { expect legible.read_back(output).contains(part) }
+}
+
+test "any value or name can be read back from the report, with nothing hidden" (seed: u64)
+    with scenarios {
+  var rng = random.new(seed)
+  (name, before) = (random_text(edit rng), random_text(edit rng))
+  (from, to) = (in_quotes(before), in_quotes(before + random_text(edit rng)))
+  header = concat([in_quotes(name), ",id\n"])
+  outcome = migdiff(concat([header, from, ",1\n", from, ",2\n"]), concat([header, to, ",1\n"]))
+  expect_legible(outcome.stdout, [
+    concat(["alone\n", name, "  "]),
+    concat(["Different only in ", name, ":\n"]),
+    concat([": ", from, " -> ", to, "\n"]),
+    concat([": ", name, "=", from, " id=\"2\"\n"]),
+  ])
+}
+
+test "any name can be read back from each error that gives it, with nothing hidden" (seed: u64)
+    with scenarios {
+  var rng = random.new(seed)
+  name = random_text(edit rng).replace("\u{0}", "0")  // An argument can't have that byte.
+  field = in_quotes(name)
+  outcomes = [
+    migdiff("id", concat(["id,", field])),
+    migdiff(concat([field, ",", field]), field),
+    migdiff("id", "id", shlex.join(["--ignore={system.decode_file_name(name)}"])),
+  ]
+
+  for outcome in outcomes {
+    expect_legible(outcome.stderr, [concat([`named "`, name, `"`])])
+  }
 }
 
 // How a value may be written, and what it means under `forgiving`.
