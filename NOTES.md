@@ -2,7 +2,6 @@
 
 ## Open questions
 - Should a record have a largest size? It has none, so a quote that's never closed makes the rest of the file look like one record, up to the next quote. That's held in memory before it's refused, which is an exception to rule 5: 1 GB for a file of 500 MB. A limit would refuse it at once, along with any real record that large.
-- Should examples escape characters that can't be seen? Only control characters and direction marks are escaped. So a no-break space, a zero-width space or a decomposed accent is counted as a difference, but the two values look alike in the report.
 
 ## Rules that must always hold
 1. Two records cancel only if every compared field agrees under the normalization that I asked for. An equal hash is never enough.
@@ -12,6 +11,7 @@
 5. Memory follows the records that are still unmatched, and not the size of the files.
 6. Input that is damaged, can't be read or changes while it's read never gets a verdict.
 7. On each side, the report's records = matched + near matches + unexplained.
+8. Two values that differ are never printed as the same text. No space separator but the plain space, no default ignorable character and no accent from U+0300 to U+036F reaches the report unescaped.
 
 ## Other rules that a user would notice
 - The format is CSV, and other delimited text such as TSV.
@@ -29,5 +29,6 @@
 - If only one field is compared, there are no near matches, since two different records have nothing in common.
 - If a leftover has near matches in several fields, the strongest field chooses first, even where more pairs were possible. That's the one that could explain the most by itself.
 - Fields that could explain equally many take their turns in the old file's column order. Among equal candidates, those with earlier lines are paired first.
-- Examples show normalized values in full, with control characters escaped and quotes doubled. A record with duplicates is shown with the line of one copy, which needn't be the first.
+- A field's name is escaped in an error just as it is in the report, so a tab or a line break in it is `\u{9}` or `\u{a}`. A file's name isn't escaped in that way.
+- Examples show normalized values in full, with quotes doubled. A record with duplicates is shown with the line of one copy, which needn't be the first.
 - The same inputs and options give the same report, on any number of cores.

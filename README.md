@@ -31,6 +31,8 @@ Only in the old file:
 
 A *near match* is an old record and a new one that differ in just one field. *Alone* is how many near matches a field would have if no other field took any, which is how many more records would match if you ignored it. A record that differs in two fields stays *unexplained*, so ignore the top field and run again to find the next cause.
 
+In values and field names, a character that can't be seen is written as an escape, as in `"Acme Inc" -> "Acme\u{a0}Inc"`. That goes for control characters, line and paragraph separators, every space but the plain one, whatever Unicode calls default ignorable, and the combining accents U+0300 to U+036F. A byte that isn't UTF-8 is written like `\x{ff}`, and a backslash that would look like the start of an escape as `\u{5c}`. Options take a field's real name. Letters that merely look alike, such as a Latin and a Cyrillic a, stay as they are, so two values can still look the same.
+
 The exit code is 0 if the records are the same, 1 if they differ, and 2 on trouble, such as input that's damaged or changes while it's read. Any other code is a crash, and no verdict.
 
 ## Options
@@ -89,6 +91,7 @@ The proofs run from the *keys* that reach the table to the report's numbers and 
 - **That each batch reaches its shard once,** and which flaw is reported. Simulations have the cores take their turns in many orders, and make the disk fail.
 - **That the search misses nothing.** A search that found no near matches would satisfy the proofs. So that is compared with plain versions, as are *alone*, the order of the fields' turns, the ranking, which examples are shown and their lines (src/groups.tests, src/explain.tests).
 - **The report's text.** The whole command is compared with a slow model (src/model.tests), and test/large.sh runs two million records through the built program.
+- **That nothing is hidden, and no two values are printed alike.** Every Unicode character is tried against a list that's written out (src/display.tests), and drawn values and names are read back from the report and from errors.
 - **Memory.** test/memory.sh fails if the built program's peak grows with two files of the same records in the same order. It's skipped without GNU time. Keeping the files in step, the table's reuse of space and the limits on waiting blocks have tests of their own.
 
 ### Checked at run time
@@ -103,6 +106,6 @@ In the order that a record passes through src/:
 - **Keys.** `schema` chooses the fields, and `encode` joins `pieces` of each row into a `key`. Values that vector code can't handle go to `normalize` and `numeral`.
 - **Canceling.** `cancel` runs the jobs that `schedule` gives each core. A `batch` of keys goes to one shard of the table, which is a `tally` and its `arena`.
 - **Explaining.** `explain` takes the `leftovers`. `screen` chooses ranges of fields to rule out together, `rehash` omits those ranges and then single fields, `groups` confirms what it finds, and `pairing` makes the near matches.
-- **The report.** `comparison` has the verdict and the counts, and `report` words them, with the examples that a `shortlist` kept.
+- **The report.** `comparison` has the verdict and the counts, and `report` words them, with the examples that a `shortlist` kept. `display` escapes values and names.
 
 `cells`, `counting` and `decimals` define terms for claims, and aren't compiled. Each file in src/proofs/ has the lemmas of the module with its name. proofs/found/ has the proofs that took `stet prove` a long search.

@@ -1,4 +1,5 @@
-// The plain version of how text is shown. It uses neither the program's code nor its Unicode tables.
+// The plain version of how text is shown. It uses neither the program's code nor its Unicode
+// tables.
 
 // The first and last of each run of characters that mustn't be printed as they are.
 pub const escaped_ranges: List<(Int, Int)> = [

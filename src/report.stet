@@ -1,10 +1,10 @@
 // Words the outcome of a comparison.
-import error
 import system
 import unicode
 import ./batch { Side }
 import ./comparison { Comparison }
 import ./delimited { Dialect }
+import ./display { visible }
 import ./explain { Blame }
 import ./key
 import ./leftovers { Leftover, Match }
@@ -94,13 +94,11 @@ fn Report.fields(self, leftover: Leftover, omitted: Size? = none) -> Text {
   shown.join(" ")
 }
 
-fn Report.name(self, field: Size) -> Text { error.printable(@names[field], system.no_limit) }
+fn Report.name(self, field: Size) -> Text { visible(@names[field]) }
 
-// Escapes what a terminal would act on. A value is never shortened, since that could hide the very
-// difference that it's meant to show. If the files have quoting, a key's quotes are already
-// doubled.
+// If the files have quoting, a key's quotes are already doubled.
 fn quoted(value: [u8], dialect: Dialect) -> Text {
-  text = error.printable(system.decode_file_name(key.unescaped(value)), system.no_limit)
+  text = visible(system.decode_file_name(key.unescaped(value)))
   if dialect.has_quoting { "\"{text}\"" } else { "\"{text.replace(`"`, `""`)}\"" }
 }
 

@@ -1,4 +1,5 @@
 // Decides which fields are compared, and which column of each file holds each of them.
+import ./display { visible }
 import ./normalize { Normalization }
 import ./batch { Side }
 
@@ -50,10 +51,10 @@ pub type Mismatch =
 
 pub fn Mismatch.message(self) -> Text {
   match self {
-    :unknown_field(name) => "neither file has a field named \"{name}\""
-    :repeated_field(name, side) => "the {side.label} file has two fields named \"{name}\""
+    :unknown_field(name) => "neither file has a field named \"{visible(name)}\""
+    :repeated_field(name, side) => "the {side.label} file has two fields named \"{visible(name)}\""
     :missing_field(name, side) =>
-      "the {side.label} file has no field named \"{name}\" (to leave it out, use --ignore)"
+      "the {side.label} file has no field named \"{visible(name)}\" (to leave it out, use --ignore)"
     :nothing_to_compare => "every field is ignored, so there's nothing to compare"
   }
 }
