@@ -39,3 +39,20 @@ expect_flat() {
 # several, it depends on how many blocks happen to wait, but the large file has 150 MB.
 expect_flat 1 2000
 expect_flat 4 32000
+
+# The memory that it takes to refuse a record follows the limit on its size, 16 MiB, and not the
+# size of the file.
+expect_cheap_refusal() {
+  most_kb=$1
+  shift
+  code=0
+  /usr/bin/time -q -o peak -f %M "$PROGRAM" "$@" > report 2> error || code=$?
+  echo "refusing $*: $(cat peak) KB"
+  [ "$code" = 2 ] && [ ! -s report ] || { echo "got exit code $code: $(cat error)"; exit 1; }
+  [ "$(cat peak)" -le "$most_kb" ] || { echo "memory grew with the damaged file"; exit 1; }
+}
+
+sed 's/,"/,/; s/, Inc."//' large.csv > plain.csv  # It has no quotes.
+sed '2s/,/,"/' plain.csv > damaged.csv
+expect_cheap_refusal 100000 plain.csv damaged.csv
+cat damaged.csv | expect_cheap_refusal 100000 plain.csv -
