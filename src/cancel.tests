@@ -16,8 +16,8 @@ fn save(name: Str, lines: [Text]) { io.save("./{name}", lines.join("\n")) }
 // the line of each leftover.
 fn cancel_files(core_count: Size) -> List<(Int, Int)> {
   inputs = Inputs {
-    old_source: Source.open("a", "a", Dialect {}, 64),
-    new_source: Source.open("b", "b", Dialect {}, 64),
+    old_source: Source.open("a", "a", Dialect {}, 64, system.no_limit),
+    new_source: Source.open("b", "b", Dialect {}, 64, system.no_limit),
   }
 
   totals = run(inputs, headless, Schema.new(["1"], ["1"], Rules {}), core_count)
@@ -120,8 +120,8 @@ test "what's left is each record's old copies less its new ones, whatever the bl
   expected.retain((_, count) => count != 0)
 
   inputs = Inputs {
-    old_source: Source.open("a", "a", dialect, 1 + rng.below(300)),
-    new_source: Source.open("b", "b", dialect, 1 + rng.below(300)),
+    old_source: Source.open("a", "a", dialect, 1 + rng.below(300), system.no_limit),
+    new_source: Source.open("b", "b", dialect, 1 + rng.below(300), system.no_limit),
   }
 
   fields = Schema.new(["f0", "f1"], ["f1", "f0"], Rules {})

@@ -11,7 +11,7 @@ data Record { line: Size, values: List<List<u8>> }
 
 fn encoded(text: Str, dialect: Dialect, layout: Layout, rules: [Normalization]) -> List<Record> {
   io.save("in", text)
-  var input = Source.open("in", "in", dialect, text.size + 1), block = Block.new()
+  var input = Source.open("in", "in", dialect, text.size + 1, system.no_limit), block = Block.new()
   var encoder = Encoder.new("in", dialect, layout, rules), batches = [Batch.new()]
   expect input.next_block(edit block)
   extent = encoder.encode(block, false, edit batches)

@@ -17,6 +17,8 @@ import ./source { BadInput, Source }
 // which copy of a duplicate the report shows.
 const block_bytes = 256 * 1024
 
+const max_record_bytes = 16 * 1024 * 1024
+
 // Only one core at a time can read each file, and that can't keep more than this many busy.
 const max_canceling_cores = 16
 
@@ -36,7 +38,7 @@ fn are_same_pipe(first: cli.FileOrDash, second: cli.FileOrDash) -> Bool {
 fn stat_of(file: cli.FileOrDash) -> io.Stat? { io.stat(file.path() else "/dev/stdin") }
 
 fn open(file: cli.FileOrDash, format: Format) -> Source {
-  Source.open(file.text(), file.path(), format.dialect, block_bytes)
+  Source.open(file.text(), file.path(), format.dialect, block_bytes, max_record_bytes)
 }
 
 // Returns none only for an empty file that isn't meant to have a header.

@@ -10,7 +10,7 @@ with Fs, Disk, FileInfo, FileControl = FakeDisk.new()
 
 fn source_of(name: Str, lines: [Text]) -> Source {
   io.save("./{name}", lines.join("\n"))
-  Source.open(name, "./{name}", Dialect {}, 64)
+  Source.open(name, "./{name}", Dialect {}, 64, system.no_limit)
 }
 
 // Each row of the new file is far larger than one of the old.

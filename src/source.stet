@@ -40,10 +40,17 @@ pub type Source {
   input: Input,
   dialect: Dialect,
   block_bytes: Size where it > 0,
+  max_record_bytes: Size,  // without its line ending
 }
 
 // Without a path, it reads standard input.
-pub fn Source.open(name: Str, path: Path?, dialect: Dialect, block_bytes: Size) -> Source {
+pub fn Source.open(
+  name: Str,
+  path: Path?,
+  dialect: Dialect,
+  block_bytes: Size,
+  max_record_bytes: Size,
+) -> Source {
   require block_bytes > 0
 
   file = if path is some(named) { io.open(named) } else { io.open_stdin() }
@@ -52,7 +59,7 @@ pub fn Source.open(name: Str, path: Path?, dialect: Dialect, block_bytes: Size) 
     none => :stream(past_byte_order_mark(io.stdin()), none)
   }
 
-  Source { name, input, dialect, block_bytes }
+  Source { name, input, dialect, block_bytes, max_record_bytes }
 }
 
 fn open_file(take file: io.File, block_bytes: Size) -> Input {
@@ -97,6 +104,9 @@ pub fn Source.next_block(edit self, edit block: Block) -> Bool {
 }
 
 fn Source.peek_block(edit self, edit block: Block) -> Bool {
+  // Whatever the input has, a block never outgrows the largest record and a CR LF.
+  claim block.buffer.size <= max(old block.buffer.size, @max_record_bytes + 2)
+
   var wanted = @block_bytes
   loop {
     @fill(edit block, wanted)
@@ -123,6 +133,8 @@ fn Source.peek_block(edit self, edit block: Block) -> Bool {
 
 // Reads `wanted` bytes without consuming them, or fewer if the input ends.
 fn Source.fill(edit self, edit block: Block, wanted: Size) {
+  proved require wanted <= @max_record_bytes + 2
+
   match edit @input {
     :stream(reader, opened) => {
       block.end = min(reader.fill(wanted), wanted)

@@ -1,16 +1,17 @@
+import random
 import system { FakeDisk }
 import tasks
 
 with Fs, Disk, FileInfo, FileControl = FakeDisk.new()
 
-fn source_of(text: Str, block_bytes: Size) -> Source {
+fn source_of(text: Str, block_bytes: Size, max_record_bytes: Size = system.no_limit) -> Source {
   io.save("in", text)
-  Source.open("in", "in", Dialect {}, block_bytes)
+  Source.open("in", "in", Dialect {}, block_bytes, max_record_bytes)
 }
 
 // Reads the same text as a pipe would be read.
-fn stream_of(text: Str, block_bytes: Size) -> Source {
-  Source { ..source_of(text, text.size + 1), block_bytes }
+fn stream_of(text: Str, block_bytes: Size, max_record_bytes: Size = system.no_limit) -> Source {
+  Source { ..source_of(text, text.size + 1, max_record_bytes), block_bytes }
 }
 
 // As the schedule does, this makes a flaw's line count from the start of the input.
@@ -54,6 +55,44 @@ test "a stray quote is refused without reading on to the end" {
   var source = source_of("a\"\n{"b\n".repeat(100)}", 8), block = Block.new()
   expect source.next_block(edit block) fails BadInput { line: 1, .. }
   expect block.end == 8
+}
+
+const plain_parts: List<Text> = ["a", ",", "é"]
+const quoted_parts: List<Text> = ["a", "\"\"", "\n", "\r", "\r\n"]
+
+// Returns a sound record without its line ending. It may be empty, or have several lines.
+fn random_record(edit rng: random.Rng) -> Text {
+  (quote, parts) = if rng.chance(0.5) { ("\"", quoted_parts) } else { ("", plain_parts) }
+  quote + List.filled_by(rng.below(10), _ => parts[rng.below(parts.size)]).join("") + quote
+}
+
+test "the first record that's over the limit is refused on its line, and no other is" (seed: u64) {
+  var rng = random.new(seed), text = ""
+  (limit, block_bytes) = (1 + rng.below(20), 1 + rng.below(40))
+  var refused_line: Size? = none
+  for _ in 0..rng.below(6) {
+    record = random_record(edit rng)
+    if record.size > limit and refused_line is none { refused_line = 1 + text.count("\n") }
+    text += record + if rng.chance(0.5) { "\n" } else { "\r\n" }
+  }
+
+  // The last record has no line ending.
+  last = random_record(edit rng)
+  if last.size > limit and refused_line is none { refused_line = 1 + text.count("\n") }
+  whole = (if rng.chance(0.3) { byte_order_mark } else { "" }) + text + last
+  source = if rng.chance(0.5) {
+    stream_of(whole, block_bytes, limit)
+  } else {
+    source_of(whole, block_bytes, limit)
+  }
+
+  if refused_line is some(line) {
+    expect read_blocks(source) fails BadInput(bad)
+      and bad.line == line
+      and bad.problem.contains("--max-record")
+  } else {
+    expect read_blocks(source) == if last.is_empty() { text } else { "{text}{last}\n" }
+  }
 }
 
 test "a file that shrinks while it's read is refused" {

@@ -53,6 +53,21 @@ expect_cheap_refusal() {
 }
 
 sed 's/,"/,/; s/, Inc."//' large.csv > plain.csv  # It has no quotes.
-sed '2s/,/,"/' plain.csv > damaged.csv
-expect_cheap_refusal 100000 plain.csv damaged.csv
-cat damaged.csv | expect_cheap_refusal 100000 plain.csv -
+
+# Each of these damages plain.csv in its own way.
+unclosed_in_header() { sed '1s/^/"/'; }
+unclosed_on_line_2() { sed '2s/,/,"/'; }
+unclosed_later() { sed '100000s/,/,"/'; }
+unclosed_among_empty_values() { sed '2s/,/,"/; 3,$s/USD$/""/'; }
+stray_quote() { sed '2s/,/"/'; }
+commas_for_line_endings() { tr '\n' ,; }
+returns_for_line_endings() { tr '\n' '\r'; }
+zeros_after_header() { head -n 1; head -c 150000000 /dev/zero; }
+
+for damage in unclosed_in_header unclosed_on_line_2 unclosed_later unclosed_among_empty_values \
+  stray_quote commas_for_line_endings returns_for_line_endings zeros_after_header; do
+  echo "$damage"
+  "$damage" < plain.csv > damaged.csv
+  expect_cheap_refusal 100000 damaged.csv plain.csv
+  cat damaged.csv | expect_cheap_refusal 100000 plain.csv -
+done
