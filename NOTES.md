@@ -1,7 +1,7 @@
 # Notes
 
 ## Open questions
-- Should a record have a largest size? It has none, so a quote that's never closed makes the rest of the file look like one record, up to the next quote. That's held in memory before it's refused, which is an exception to rule 5: 1 GB for a file of 500 MB. A limit would refuse it at once, along with any real record that large.
+None.
 
 ## Rules that must always hold
 1. Two records cancel only if every compared field agrees under the normalization that I asked for. An equal hash is never enough.
@@ -12,12 +12,15 @@
 6. Input that is damaged, can't be read or changes while it's read never gets a verdict.
 7. On each side, the report's records = matched + near matches + unexplained.
 8. Two values that differ are never printed as the same text. No space separator but the plain space, no default ignorable character and no accent from U+0300 to U+036F reaches the report unescaped.
+9. However a file is damaged, the memory that it takes to refuse a record follows the limit on a record's size, and not the size of the file. Unmatched records before it still take theirs, by rule 5.
 
 ## Other rules that a user would notice
 - The format is CSV, and other delimited text such as TSV.
 - Nothing is spilled to disk. A record is unmatched until its partner has been read, so two files in unrelated orders need memory for about half of one file's records.
 - A field that's in only one file, or twice in one, is an error unless it's ignored. So is an option that names no field, and so is ignoring every field.
 - A row of the wrong width, a misplaced or unclosed quote, or a carriage return in mid-line outside quotes stops the run, with the file and line. A file that's cut short but is still valid CSV can't be told from a complete one.
+- A record that's too long and has another flaw may be refused for either. The message for one that's too long says that a quote may be unclosed, even under `--no-quotes`.
+- `--max-record` takes digits only, with no sign, and has no highest value.
 - A file counts as changed if its size or modification time does before its end has been read, so even `touch` stops the run. Renaming another file over it doesn't. A change that keeps both isn't noticed, and nor is one to a file on standard input that another program has already read from.
 - The two inputs may be the same file, but not the same pipe, under any names.
 - Quoting, LF or CR LF at the end of a row, and a byte-order mark make no difference, and a last line needs no line ending. Line breaks inside quotes are compared as they are.

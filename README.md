@@ -49,9 +49,12 @@ The inputs are CSV files with a header, and their columns are matched by name. E
 | `-d`, `--delimiter CHAR` | Another delimiter, such as `';'` or `tab`. |
 | `--no-header` | The first line is a record, and fields are named 1, 2, 3 and so on. |
 | `--no-quotes` | A quote is an ordinary character, as in most TSV. |
+| `--max-record MIB` | The largest record to accept, as a whole number of MiB (16 by default). |
 | `-n`, `--examples N` | Examples to show of each kind of difference (3 by default). |
 
 Repeat an option for each field. In the four that normalize, `'*'` means every field.
+
+A record that's longer than `--max-record` stops the run with exit code 2, and the rest of it isn't read. The usual cause is a quote that's never closed. A record's size is its bytes as written, including ignored fields, without its line ending or a byte-order mark. The header is a record too, and one of exactly the limit is accepted.
 
 ## Time and memory
 
@@ -66,7 +69,9 @@ The table holds only records that haven't met a partner yet, and the files are r
 
 With only AVX2 they take about a third longer. `bench/make.sh FOLDER` writes these files, and `bench/time.sh tmp/migdiff FOLDER` times them. Two identical files of that size take 12 MB.
 
-Two kinds of input get less from this design. All copies of a record are counted on one core, and a single record of many megabytes takes many times its size while it's encoded, most of all among very short ones. Two files that each had one of 20 MB among rows of 10 bytes took 0.8 GB.
+Two kinds of input get less from this design. All copies of a record are counted on one core, and a single record of many megabytes takes many times its size while it's encoded, most of all among very short ones. Two files that each had one of 9 MiB among rows of 10 bytes took 0.4 GB.
+
+Refusing a record that's over the default limit takes about 30 MB from a file and 50 MB from a pipe, however large the file is. One that's within the limit is split into fields first, so a line of 16 MiB of commas can take 0.5 GB to refuse, and up to 2 GB if it's the first.
 
 ## What's proved, and what's tested
 
@@ -84,15 +89,17 @@ The proofs run from the *keys* that reach the table to the report's numbers and 
 | Values that are escaped and joined make equal keys just if they're equal, and the same holds with one field omitted. | `key` |
 | Escaping a tile's values, joining them into keys and dealing those to the shards' batches each give the right bytes, and lose or repeat none. The first two assume that the values were cut from the tile correctly. | `Pieces.escape`, `Keys.join`, `Keys.deal` |
 | Under `--number` or `--round`, two plain decimals of any length get the same spelling just if they're the same number after any rounding, with halves going away from zero. That holds for the short way and the long way, given values that were cut and trimmed correctly. | `decimals`, `numeral`, `Pieces.spell_numbers` |
+| Whatever a file has in it, a block is never read past the `--max-record` limit and a CR LF, and its buffer never grows past that. This bounds one block, and not the program's memory. | `Source.peek_block`, `Source.fill` |
 
 ### Only tested
 
 - **From the files to the keys.** That's reading and splitting CSV, noticing damage, a failed read, a file that changes or one pipe given twice, matching columns and options to fields, unquoting, trimming, folding case, and running the proved steps above on the right values in the right order. Keys are compared with what the library's CSV reader finds, and what's left with a plain map of counts, over many blocks and cores.
+- **Which records are too long.** Drawn records are tried around small limits (src/source.tests), and test/max_record.sh tries exactly the limit and one byte more, from a file and from a pipe.
 - **That each batch reaches its shard once,** and which flaw is reported. Simulations have the cores take their turns in many orders, and make the disk fail.
 - **That the search misses nothing.** A search that found no near matches would satisfy the proofs. So that is compared with plain versions, as are *alone*, the order of the fields' turns, the ranking, which examples are shown and their lines (src/groups.tests, src/explain.tests).
 - **The report's text.** The whole command is compared with a slow model (src/model.tests), and test/large.sh runs two million records through the built program.
 - **That nothing is hidden, and no two values are printed alike.** Every Unicode character is tried against a list that's written out (src/display.tests), and drawn values and names are read back from the report and from errors.
-- **Memory.** test/memory.sh fails if the built program's peak grows with two files of the same records in the same order. It's skipped without GNU time. Keeping the files in step, the table's reuse of space and the limits on waiting blocks have tests of their own.
+- **Memory.** test/memory.sh fails if the built program's peak grows with two files of the same records in the same order, or goes over a fixed bound while it refuses a large damaged file. It's skipped without GNU time. Keeping the files in step, the table's reuse of space and the limits on waiting blocks have tests of their own.
 
 ### Checked at run time
 

@@ -17,8 +17,6 @@ import ./source { BadInput, Source }
 // which copy of a duplicate the report shows.
 const block_bytes = 256 * 1024
 
-const max_record_bytes = 16 * 1024 * 1024
-
 // Only one core at a time can read each file, and that can't keep more than this many busy.
 const max_canceling_cores = 16
 
@@ -37,8 +35,14 @@ fn are_same_pipe(first: cli.FileOrDash, second: cli.FileOrDash) -> Bool {
 
 fn stat_of(file: cli.FileOrDash) -> io.Stat? { io.stat(file.path() else "/dev/stdin") }
 
-fn open(file: cli.FileOrDash, format: Format) -> Source {
-  Source.open(file.text(), file.path(), format.dialect, block_bytes, max_record_bytes)
+fn open(file: cli.FileOrDash, given: Options) -> Source {
+  Source.open(
+    file.text(),
+    file.path(),
+    given.format().dialect,
+    block_bytes,
+    given.max_record_bytes(),
+  )
 }
 
 // Returns none only for an empty file that isn't meant to have a header.
@@ -72,8 +76,8 @@ fn compare(given: Options) -> u8 {
   if are_same_pipe(given.old_file, given.new_file) { fail SamePipe {} }
   format = given.format()
   var inputs = Inputs {
-    old_source: open(given.old_file, format),
-    new_source: open(given.new_file, format),
+    old_source: open(given.old_file, given),
+    new_source: open(given.new_file, given),
   }
 
   fields = read_schema(edit inputs, format, given.rules())

@@ -101,6 +101,47 @@ test "--round needs a field and a number of places" with scenarios {
   expect outcome.exit_code == 2 and outcome.stderr.starts_with("migdiff: --round")
 }
 
+test "--max-record needs a whole number, 1 or more" with scenarios {
+  outcome =
+    migdiff("id\n1\n", "id\n1\n", "--max-record={each("0", "00", "-1", "1.5", "1e3", "1M", "")}")
+  expect outcome.exit_code == 2
+    and outcome.stdout == ""
+    and outcome.stderr.starts_with("migdiff: --max-record")
+}
+
+test "--max-record may be any size" with scenarios {
+  limit = each("1", "010", "{1 << 36}", "{1 << 40}", "{1 << 44}", "9".repeat(30))
+  expect migdiff("id\n1\n", "id\n1\n", "--max-record {limit}").exit_code == 0
+}
+
+test "a quote that's left open within the limit is refused as never closed" with scenarios {
+  expect migdiff(
+    "id,item\n1,pipe\n2,bolt\n",
+    "id,item\n1,\"12 inch pipe\n2,bolt\n",
+    "--max-record 1",
+  ) == trouble("b: line 2: a quote in the record that starts here is never closed")
+}
+
+test "a file that's cut off in its last value shows as a difference" with scenarios {
+  expected = """
+                  old  new
+    records         2    2
+    matched         1    1
+    near matches    1    1
+    unexplained     0    0
+
+    field   near matches  alone
+    amount             1      1
+
+    Different only in amount:
+      old line 3, new line 3: "123" -> "12"
+        id="2"
+
+    """
+  expect migdiff("id,amount\n1,5\n2,123\n", "id,amount\n1,5\n2,12", "--max-record 1")
+    == CommandResult { exit_code: 1, stdout: expected }
+}
+
 test "the report ranks the fields, and accounts for every record" with scenarios {
   old_text = "id,plan,tax\n1,a,5\n2,a,6\n2,a,6\n2,a,6\n3,a,7\n4,b,1\n5,d,0\n"
   new_text = "id,plan,tax\n5,d,0\n4,c,1\n3,a,8\n2,a,7\n2,a,7\n1,a,6\n8,x,\n9,y,\n9,z,\n"

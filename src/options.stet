@@ -1,8 +1,10 @@
 // The command line. The comments on `Options` are its help.
 import cli
+import system
 import ./cancel { Format }
 import ./delimited { Delimiter, Dialect }
 import ./schema { Rules }
+import ./source { mebibyte }
 
 type DelimiterName = Text
   where parse_delimiter(it) is not none,
@@ -10,6 +12,8 @@ type DelimiterName = Text
 
 type Rounding = Text
   where parse_rounding(it) is not none, "has to be FIELD=PLACES, with 0 or more whole places"
+
+type Mebibytes = Text where parse_mebibytes(it) is not none, "has to be a whole number, 1 or more"
 
 // Compares two CSV files whose records may be in any order, and ranks the fields that explain the
 // differences. Exits with 0 if the records are the same, 1 if they differ, and 2 on trouble.
@@ -24,6 +28,7 @@ pub data Options {
   delimiter: DelimiterName = ",",  // the character between fields, or tab
   no_header: Bool,                 // the first line is a record, and fields are named 1, 2, 3...
   no_quotes: Bool,                 // a quote is an ordinary character
+  max_record: Mebibytes = "16",    // refuse a record that's longer than this many MiB
   examples: Size = 3,              // how many examples to show of each kind of difference
 } where old_file.text() != "-" or new_file.text() != "-", "only one file can be standard input"
 
@@ -36,6 +41,7 @@ pub Options is cli.Cli {
   number as "--number FIELD",
   round as "--round FIELD=PLACES",
   delimiter as "-d --delimiter CHAR",
+  max_record as "--max-record MIB",
   examples as "-n --examples N"
 }
 
@@ -50,6 +56,20 @@ fn parse_rounding(rounding: Str) -> (Text, Size)? {
   (field, some(digits)) = rounding.cut_last('=') else return none
   places = try Size.of(try digits.to_int())
   (field, places)
+}
+
+// Returns that many bytes. A number that's too large for a Size is one that no record could reach.
+fn parse_mebibytes(digits: Str) -> Size? {
+  if not digits.bytes.all(byte => byte.is_digit()) or digits.trim_chars("0").is_empty() {
+    return none
+  }
+
+  bytes = digits.to_int()?.checked_mul(mebibyte) else return system.no_limit
+  min(bytes, system.no_limit)
+}
+
+pub fn Options.max_record_bytes(self) -> Size {
+  parse_mebibytes(@max_record) else panic("Mebibytes always parse")
 }
 
 pub fn Options.format(self) -> Format {

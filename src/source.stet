@@ -4,6 +4,8 @@ import io
 import ./delimited { Dialect, Flaw }
 import ./tile { Tile }
 
+pub const mebibyte = 1024 * 1024
+
 const byte_order_mark = "\u{feff}"
 
 // As a block is read and encoded, `line` counts from the start of that block.
@@ -107,7 +109,7 @@ fn Source.peek_block(edit self, edit block: Block) -> Bool {
   // Whatever the input has, a block never outgrows the largest record and a CR LF.
   claim block.buffer.size <= max(old block.buffer.size, @max_record_bytes + 2)
 
-  var wanted = @block_bytes
+  var wanted = min(@block_bytes, @max_record_bytes + 1)
   loop {
     @fill(edit block, wanted)
     if block.end == 0 { return false }
@@ -127,8 +129,19 @@ fn Source.peek_block(edit self, edit block: Block) -> Bool {
     // A stray quote would make the rest of the input look like one row.
     extent = check(@name, block.all_read(), @dialect)
     if is_last { fail bad_input(@name, extent.next_line, :unclosed_quote) }
-    wanted *= 2
+
+    // Reading stops where the largest record's line would end, so no whole row can be too long.
+    ending_size = if block.all_read().get(@max_record_bytes) == '\r' { 2 } else { 1 }
+    most = @max_record_bytes + ending_size
+    if wanted >= most { fail @too_long(extent.next_line) }
+    wanted = min(2 * wanted, most)
   }
+}
+
+fn Source.too_long(self, line: Size) -> BadInput {
+  problem = "the record that starts here is longer than {@max_record_bytes / mebibyte} MiB, "
+    + "so a quote may be unclosed (to allow longer records, use --max-record)"
+  BadInput { file: @name, line, problem }
 }
 
 // Reads `wanted` bytes without consuming them, or fewer if the input ends.

@@ -40,8 +40,8 @@ expect_flat() {
 expect_flat 1 2000
 expect_flat 4 32000
 
-# The memory that it takes to refuse a record follows the limit on its size, 16 MiB, and not the
-# size of the file.
+# The memory that it takes to refuse a record follows the limit on its size, and not the size of
+# the file. This takes the most kilobytes to allow, and then the program's arguments.
 expect_cheap_refusal() {
   most_kb=$1
   shift
@@ -70,4 +70,5 @@ for damage in unclosed_in_header unclosed_on_line_2 unclosed_later unclosed_amon
   "$damage" < plain.csv > damaged.csv
   expect_cheap_refusal 100000 damaged.csv plain.csv
   cat damaged.csv | expect_cheap_refusal 100000 plain.csv -
+  cat damaged.csv | expect_cheap_refusal 40000 plain.csv - --max-record 1
 done
