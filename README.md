@@ -89,12 +89,12 @@ The proofs run from the *keys* that reach the table to the report's numbers and 
 | Values that are escaped and joined make equal keys just if they're equal, and the same holds with one field omitted. | `key` |
 | Escaping a tile's values, joining them into keys and dealing those to the shards' batches each give the right bytes, and lose or repeat none. The first two assume that the values were cut from the tile correctly. | `Pieces.escape`, `Keys.join`, `Keys.deal` |
 | Under `--number` or `--round`, two plain decimals of any length get the same spelling just if they're the same number after any rounding, with halves going away from zero. That holds for the short way and the long way, given values that were cut and trimmed correctly. | `decimals`, `numeral`, `Pieces.spell_numbers` |
-| Whatever a file has in it, a block is never read past the `--max-record` limit and a CR LF, and its buffer never grows past that. This bounds one block, and not the program's memory. | `Source.peek_block`, `Source.fill` |
+| Whatever a file has in it, no read for a block asks for more than the largest record and a CR LF, and the block's buffer never grows past that. This bounds one block, and not the program's memory. | `Source.peek_block`, `Source.fill` |
 
 ### Only tested
 
 - **From the files to the keys.** That's reading and splitting CSV, noticing damage, a failed read, a file that changes or one pipe given twice, matching columns and options to fields, unquoting, trimming, folding case, and running the proved steps above on the right values in the right order. Keys are compared with what the library's CSV reader finds, and what's left with a plain map of counts, over many blocks and cores.
-- **Which records are too long.** Drawn records are tried around small limits (src/source.tests), and test/max_record.sh tries exactly the limit and one byte more, from a file and from a pipe.
+- **Which records are too long,** and that the limit is the one that `--max-record` gives. Drawn records are tried around small limits (src/source.tests), and test/max_record.sh tries exactly the limit and one byte more, from a file and from a pipe.
 - **That each batch reaches its shard once,** and which flaw is reported. Simulations have the cores take their turns in many orders, and make the disk fail.
 - **That the search misses nothing.** A search that found no near matches would satisfy the proofs. So that is compared with plain versions, as are *alone*, the order of the fields' turns, the ranking, which examples are shown and their lines (src/groups.tests, src/explain.tests).
 - **The report's text.** The whole command is compared with a slow model (src/model.tests), and test/large.sh runs two million records through the built program.
