@@ -1,6 +1,7 @@
 // What the shards' counts come to: the verdict, the near matches and the numbers in the report.
 import ./batch { Side }
 import ./explain { Blame }
+import ./leeway { Leeway }
 import ./leftovers { Leftovers, Place }
 import ./schedule { Totals }
 import ./tally { all_news, all_olds }
@@ -34,8 +35,11 @@ pub type Comparison {
     }
   }
 
-pub fn Comparison.new(take totals: Totals, field_count: Size, max_examples: Size) -> Comparison {
+pub fn Comparison.new(take totals: Totals, leeway: Leeway, max_examples: Size) -> Comparison {
   claim result.olds == all_olds(totals.shards) and result.news == all_news(totals.shards)
+
+  // No near match is blamed on an anchor, so none differs in one.
+  claim every blame in result.ranking { not leeway.anchors.has(blame.field) }
 
   // A key's near matches and unexplained copies are just the copies that the other side lacks.
   claim every place: Place {
@@ -56,7 +60,7 @@ pub fn Comparison.new(take totals: Totals, field_count: Size, max_examples: Size
   var left = Leftovers.new(shards), ranking = List<Blame>()
   spec before = left
   if counted.matched < min(old_records, new_records) {
-    ranking = explain.run(edit left, field_count, max_examples)
+    ranking = explain.run(edit left, leeway, max_examples)
   }
 
   proof explain.matches_are_near(ranking, before, left, olds, news)

@@ -3,6 +3,7 @@ part proofs/explain
 
 import parallel
 import ./groups { Groups, are_grouped, end_of_group, other_fields }
+import ./leeway { Leeway }
 import ./leftovers { Changes, Leftovers, Match, Part, Place, is_new, matches_in, pairs_in, used }
 import ./pairing { Member, NearMatch, Pairing }
 import ./rehash { Fields, Rehashed }
@@ -80,9 +81,9 @@ data Turn { field: Size, alone: Size, bins: List<Groups> }
 
 // Returns the fields that could explain anything, with the most pairs first. The copies that it
 // pairs are taken from the leftovers, so what's left there is unexplained.
-pub fn run(edit leftovers: Leftovers, field_count: Size, max_examples: Size) -> List<Blame> {
+pub fn run(edit leftovers: Leftovers, leeway: Leeway, max_examples: Size) -> List<Blame> {
   claim accounts_for(result, old leftovers, leftovers)
-  claim every blame in result { blame.is_fair(old leftovers) }
+  claim every blame in result { blame.is_fair(old leftovers) and leeway.allows(blame.field) }
 
   // No record is explained more often than it occurs.
   claim every place: Place {
@@ -90,30 +91,30 @@ pub fn run(edit leftovers: Leftovers, field_count: Size, max_examples: Size) -> 
   }
 
   // Two records that differ in their only field have nothing in common.
-  if field_count < 2 { return [] }
-  ranges = screen.ranges(leftovers, field_count)
-  rank(edit leftovers, field_count, ranges, max_examples)
+  if leeway.field_count < 2 { return [] }
+  ranges = screen.ranges(leftovers, leeway.field_count)
+  rank(edit leftovers, leeway, ranges, max_examples)
 }
 
 // The answer is the same however the fields are divided into `ranges`.
 fn rank(
   edit leftovers: Leftovers,
-  field_count: Size,
+  leeway: Leeway,
   ranges: [Fields],
   max_examples: Size,
 ) -> List<Blame> {
   claim accounts_for(result, old leftovers, leftovers)
-  claim every blame in result { blame.is_fair(old leftovers) }
+  claim every blame in result { blame.is_fair(old leftovers) and leeway.allows(blame.field) }
 
   // The strongest field chooses first. Otherwise a field such as an id would take the blame
   // whenever one record's wrong amount happened to be another's right one.
-  var turns = find_turns(leftovers, field_count, ranges), ranking = List<Blame>()
-  turns.retain(turn => turn.alone > 0)
+  var turns = find_turns(leftovers, leeway.field_count, ranges), ranking = List<Blame>()
+  turns.retain(turn => turn.alone > 0 and leeway.allows(turn.field))
   turns.sort_by(turn => (-turn.alone, turn.field))
   prove every turn in turns { turn.fits(leftovers) }
   for turn in take turns {
     invariant accounts_for(ranking, old leftovers, leftovers)
-    invariant every blame in ranking { blame.is_fair(old leftovers) }
+    invariant every blame in ranking { blame.is_fair(old leftovers) and leeway.allows(blame.field) }
 
     proof turn_still_fits(turn, old leftovers, leftovers)
     spec before = leftovers

@@ -33,7 +33,7 @@ fn pair_plainly(edit all: List<Plain>, field: Size) -> List<PlainMatch> {
 fn expect_plain_answer(
   olds: [List<Text>],
   news: [List<Text>],
-  field_count: Size,
+  leeway: Leeway,
   max_examples: Size,
   ranges: List<Fields>?,
 ) {
@@ -44,23 +44,24 @@ fn expect_plain_answer(
     line,
   })
 
-  alone = List.filled_by(field_count, field => {
+  alone = List.filled_by(leeway.field_count, field => {
+    if leeway.anchors.has(field) { return 0 }
     var untouched = copy all
     pair_plainly(edit untouched, field).sum(found => found.2)
   })
 
   var expected = List<(Int, Int, Int, List<PlainMatch>)>()
-  for field in List.filled_by(field_count, index => index).sorted_by(index => -alone[index]) {
-    matches = pair_plainly(edit all, field)
+  for field in List.filled_by(alone.size, index => index).sorted_by(index => -alone[index]) {
     if alone[field] == 0 { continue }
+    matches = pair_plainly(edit all, field)
     expected.push(
       (field, matches.sum(found => found.2), alone[field], matches.first_items(max_examples))
     )
   }
 
   ranking = match ranges {
-    some(chosen) => rank(edit leftovers, field_count, chosen, max_examples)
-    none => run(edit leftovers, field_count, max_examples)
+    some(chosen) => rank(edit leftovers, leeway, chosen, max_examples)
+    none => run(edit leftovers, leeway, max_examples)
   }
 
   expect expected.sorted_by(blame => -blame.1) == ranking.map(blame => {
@@ -106,7 +107,12 @@ test "counts, examples and what's left agree with the plain version" (seed: u64)
   field_count = 2 + rng.below(6)
   (olds, news) = random_records(edit rng, rng.below(150), field_count)
   max_examples = [0, 2, 1000][rng.below(3)]
-  expect_plain_answer(olds, news, field_count, max_examples, none)
+  leeway = Leeway {
+    field_count,
+    anchors: List.filled_by([0, 0, 1, 2][rng.below(4)], _ => rng.below(field_count)),
+  }
+
+  expect_plain_answer(olds, news, leeway, max_examples, none)
 
   // A sample could be misleading in any way.
   var ranges = [Fields { first: 0, end: 1 }].list()
@@ -115,5 +121,5 @@ test "counts, examples and what's left agree with the plain version" (seed: u64)
     ranges[ranges.size - 1].end += 1
   }
 
-  expect_plain_answer(olds, news, field_count, max_examples, ranges)
+  expect_plain_answer(olds, news, leeway, max_examples, ranges)
 }

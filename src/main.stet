@@ -7,6 +7,7 @@ import io
 import system
 import ./cancel { Format }
 import ./comparison { Comparison }
+import ./leeway { Leeway }
 import ./options { Options }
 import ./report { Report }
 import ./schedule { Inputs }
@@ -60,7 +61,10 @@ fn read_schema(edit inputs: Inputs, format: Format, rules: Rules) -> Schema {
   match (field_names(edit inputs.old_source, format), field_names(edit inputs.new_source, format)) {
     (some(old_names), some(new_names)) => Schema.new(old_names, new_names, rules)
     (some(names), none) | (none, some(names)) => Schema.new(names, names, rules)
-    (none, none) => Schema.new(["1"], ["1"], Rules {})  // There are no records to apply rules to.
+    (none, none) => {
+      rules.check()
+      Schema.new(["1"], ["1"], Rules {})  // There are no records to apply rules to.
+    }
   }
 }
 
@@ -83,7 +87,8 @@ fn compare(given: Options) -> u8 {
   fields = read_schema(edit inputs, format, given.rules())
   core_count = min(cores.count(), max_canceling_cores)
   totals = cancel.run(inputs, format, fields, core_count)
-  found = Comparison.new(totals, fields.names.size, given.examples)
+  leeway = Leeway { field_count: fields.names.size, anchors: fields.anchors }
+  found = Comparison.new(totals, leeway, given.examples)
   outcome = Report {
     names: fields.names,
     dialect: format.dialect,

@@ -186,6 +186,37 @@ test "the file with fewer rows is counted first, which decides the copy that's s
   expect migdiff("x\n1\n", "x\n1\n1\n1\n").stdout.contains("line 3 (2 times)")
 }
 
+test "an anchor takes no blame, and doesn't affect which records cancel" with scenarios {
+  expected = """
+                  old  new
+    records         3    3
+    matched         1    1
+    near matches    1    1
+    unexplained     1    1
+
+    field   near matches  alone
+    amount             1      1
+
+    """
+  outcome = migdiff(
+    "*,amount\nA,1\nA,2\nB,3\n",
+    "amount,*\n1,a\n3,a\n2,c\n",
+    "--anchor * --anchor * --ignore-case * -n 0",
+  )
+  expect outcome == CommandResult { exit_code: 1, stdout: expected }
+}
+
+test "an anchor has to name a field that's compared" with scenarios {
+  text = "account,amount\nA1,5\n"
+  ignored = trouble(`the field named "account" is ignored, so it can't be an anchor`)
+  expect migdiff(text, text, "--anchor account --ignore account") == ignored
+  expect migdiff("", "", "--anchor account --ignore account --no-header") == ignored
+
+  name = each("Account", "*")
+  expect migdiff(text, text, "--anchor {name}")
+    == trouble("neither file has a field named \"{name}\"")
+}
+
 test "records with one field have no near matches" with scenarios {
   expect migdiff("x\n1\n", "x\n2\n").stdout.contains("unexplained     1    1\n")
 }
@@ -351,11 +382,12 @@ test "any name can be read back from each error that gives it, with nothing hidd
     with scenarios {
   var rng = random.new(seed)
   name = random_text(edit rng).replace("\u{0}", "0")  // An argument can't have that byte.
-  field = in_quotes(name)
+  (field, argument) = (in_quotes(name), system.decode_file_name(name))
   outcomes = [
     migdiff("id", concat(["id,", field])),
     migdiff(concat([field, ",", field]), field),
-    migdiff("id", "id", shlex.join(["--ignore={system.decode_file_name(name)}"])),
+    migdiff("id", "id", shlex.join(["--ignore={argument}"])),
+    migdiff("id", "id", shlex.join(["--anchor={argument}", "--ignore={argument}"])),
   ]
 
   for outcome in outcomes {

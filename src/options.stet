@@ -25,6 +25,7 @@ pub data Options {
   ignore_case: List<Text>,         // compare this field whatever its case, or * for all
   number: List<Text>,              // compare this field as decimal numbers, or * for all
   round: List<Rounding>,           // like --number, after rounding to this many places
+  anchor: List<Text>,              // never pair two records that differ in this field
   delimiter: DelimiterName = ",",  // the character between fields, or tab
   no_header: Bool,                 // the first line is a record, and fields are named 1, 2, 3...
   no_quotes: Bool,                 // a quote is an ordinary character
@@ -40,6 +41,7 @@ pub Options is cli.Cli {
   ignore_case as "--ignore-case FIELD",
   number as "--number FIELD",
   round as "--round FIELD=PLACES",
+  anchor as "--anchor FIELD",
   delimiter as "-d --delimiter CHAR",
   max_record as "--max-record MIB",
   examples as "-n --examples N"
@@ -84,5 +86,6 @@ pub fn Options.rules(self) -> Rules {
     caseless: @ignore_case,
     numbers: @number,
     rounded: Map.of(@round, given => parse_rounding(given) else panic("a Rounding always parses")),
+    anchors: @anchor,
   }
 }

@@ -13,11 +13,19 @@ pub data Rules {
   caseless: List<Text> = [],
   numbers: List<Text> = [],
   rounded: Map<Text, Size> = Map(),  // to this many decimal places
+  anchors: List<Text> = [],
+}
+
+// This needs no header, so it holds even if the files have none.
+pub fn Rules.check(self) {
+  for name in @anchors {
+    if @ignored.has(name) { fail Mismatch.ignored_anchor(name) }
+  }
 }
 
 fn Rules.named_fields(self) -> List<Text> {
   normalized = @trimmed + @caseless + @numbers + @rounded.keys()
-  @ignored + normalized.filter(name => name != every_field)
+  @ignored + @anchors + normalized.filter(name => name != every_field)
 }
 
 fn Rules.normalization(self, name: Text) -> Normalization {
@@ -39,6 +47,7 @@ pub data Layout { width: Size, columns: List<Size> }
 pub data Schema {
   names: List<Text>,
   normalizations: List<Normalization>,
+  anchors: List<Size>,
   old_layout: Layout,
   new_layout: Layout,
 }
@@ -47,6 +56,7 @@ pub type Mismatch =
   | unknown_field(Text)
   | repeated_field(Text, Side)
   | missing_field(Text, Side)
+  | ignored_anchor(Text)
   | nothing_to_compare
 
 pub fn Mismatch.message(self) -> Text {
@@ -55,11 +65,14 @@ pub fn Mismatch.message(self) -> Text {
     :repeated_field(name, side) => "the {side.label} file has two fields named \"{visible(name)}\""
     :missing_field(name, side) =>
       "the {side.label} file has no field named \"{visible(name)}\" (to leave it out, use --ignore)"
+    :ignored_anchor(name) =>
+      "the field named \"{visible(name)}\" is ignored, so it can't be an anchor"
     :nothing_to_compare => "every field is ignored, so there's nothing to compare"
   }
 }
 
 pub fn Schema.new(old_header: [Text], new_header: [Text], rules: Rules) -> Schema {
+  rules.check()
   for name in rules.named_fields() {
     if not old_header.has(name) and not new_header.has(name) { fail Mismatch.unknown_field(name) }
   }
@@ -77,6 +90,7 @@ pub fn Schema.new(old_header: [Text], new_header: [Text], rules: Rules) -> Schem
   Schema {
     names,
     normalizations: names.map(name => rules.normalization(name)),
+    anchors: rules.anchors.map(name => names.find(name) else panic("anchors aren't ignored")),
     old_layout: Layout { width: old_header.size, columns: old_columns.values() },
     new_layout: Layout { width: new_header.size, columns: reordered },
   }
