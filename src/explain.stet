@@ -3,10 +3,11 @@ part proofs/explain
 
 import parallel
 import ./groups { Groups, are_grouped, end_of_group, other_fields }
+import ./key { Fields }
 import ./leeway { Leeway }
 import ./leftovers { Changes, Leftovers, Match, Part, Place, is_new, matches_in, pairs_in, used }
 import ./pairing { Member, NearMatch, Pairing }
-import ./rehash { Fields, Rehashed }
+import ./rehash { Rehashed }
 import ./screen
 import ./shortlist { Shortlist, are_among }
 
@@ -140,16 +141,16 @@ fn find_turns(leftovers: Leftovers, field_count: Size, ranges: [Fields]) -> List
   ) {
     invariant every turn in turns { turn.fits(leftovers) }
 
-    singles = ranges[index].singles()
+    singles = key.singles(ranges[index])
     if singles is [only] {
-      turns.push(Turn.new(leftovers, only.first, hashes))
+      turns.push(Turn.new(leftovers, only[0], hashes))
       continue
     }
 
     suspects = all_runs(hashes)
     parts = in_parts(leftovers, suspects)
     for at, narrower in take rehash.run(leftovers, parts, suspects.size, field_count, singles) {
-      turns.push(Turn.new(leftovers, singles[at].first, narrower))
+      turns.push(Turn.new(leftovers, singles[at][0], narrower))
     }
   }
 

@@ -1,6 +1,5 @@
 import random
 import ./helpers { leftovers_of, listed }
-import ./key
 
 // The plain version, which shares no code with the search. `count` is signed.
 data Plain { values: List<List<u8>>, count: Int, line: Int }
@@ -115,10 +114,10 @@ test "counts, examples and what's left agree with the plain version" (seed: u64)
   expect_plain_answer(olds, news, leeway, max_examples, none)
 
   // A sample could be misleading in any way.
-  var ranges = [Fields { first: 0, end: 1 }].list()
+  var ranges: List<Fields> = [[0]]
   for field in 1..field_count {
-    if rng.chance(0.3) { ranges.push(Fields { first: field, end: field }) }
-    ranges[ranges.size - 1].end += 1
+    if rng.chance(0.3) { ranges.push([]) }
+    ranges[ranges.size - 1].push(field)
   }
 
   expect_plain_answer(olds, news, leeway, max_examples, ranges)

@@ -1,6 +1,6 @@
 import ./batch { Side }
 import ./helpers { leftovers_of }
-import ./rehash { Fields }
+import ./rehash
 
 table Value | text: Str {
   empty     | ""
@@ -34,7 +34,7 @@ test "two leftovers share a group just if their other fields agree, even when al
     Side.all.map(side => leftovers.earliest(side, leftovers.size)) else panic("there are two sides")
   if old_places.is_empty() or new_places.is_empty() { return }
 
-  omissions = List.filled_by(3, field => Fields { first: field, end: field + 1 })
+  omissions = key.singles([0, 1, 2])
   for field, hashes in rehash.run(leftovers, leftovers.parts(), leftovers.size, 3, omissions) {
     var expected = Map<List<Text>, (List<Size>, List<Size>)>()
     for place in old_places + new_places {

@@ -11,6 +11,13 @@ pub const terminator: u8 = 0
 // In a value, a terminator or an escape is written as an escape and then that byte plus two.
 pub const escape: u8 = 1
 
+// Some of a key's fields, in their order.
+pub type Fields = List<Size>
+
+pub fn singles(fields: [Size]) -> List<Fields> { fields.map(field => [field]) }
+
+pub fn all_fields(field_count: Size) -> Fields { List.filled_by(field_count, field => field) }
+
 pub spec fn escaped(value: [u8]) -> List<u8> {
   value.flat_map(byte => if byte > escape { [byte] } else { [escape, u8(byte + 2)] })
 }

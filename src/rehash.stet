@@ -6,7 +6,7 @@ part proofs/rehash
 
 import parallel
 import ./counting { are_placed, count_below, next_position }
-import ./key
+import ./key { Fields }
 import ./leftovers { Leftovers, Part, Place, is_new }
 import ./padded { padding, vector }
 import ./tile
@@ -15,18 +15,11 @@ const leftovers_per_bin = 16 * 1024
 const max_bins = 1024
 const keys_per_step = 64
 
-// The fields from `first` up to `end`.
-pub data Fields { first: Size, end: Size }
-
-pub fn Fields.singles(self) -> List<Fields> {
-  List.filled_by(@end - @first, index => Fields { first: @first + index, end: @first + index + 1 })
-}
-
 // One part's marks for one omission, in the order of their bins. Each bin has its old marks and
 // then its new ones. A mark is a place, under as much of its hash as fits.
 data Dealt { marks: List<u64>, starts: List<Size> }
 
-// The hashes of some leftovers, with one range of fields omitted.
+// The hashes of some leftovers, with some fields omitted.
 pub type Rehashed { pub readonly bin_count: Size, place_mask: u64, parts: List<Dealt> }
 
 // How many marks a place has, in all the bins together.
@@ -57,7 +50,7 @@ pub proof fn bins_share_no_mark(hashes: Rehashed, bins: [List<Place>]) {
   }
 }
 
-// Rehashes `size` leftovers once for each omission. Each has to begin where the one before ends.
+// Rehashes `size` leftovers once for each omission. No field may be in two of them.
 pub fn run(
   leftovers: Leftovers,
   parts: [Part],
@@ -161,30 +154,37 @@ simd fn Hashes.catch_up(edit self, leftovers: Leftovers, edit segments: Segments
     }
 
     for k in 0..keys_per_step { sums[k] = sums[k] +% terms[k] }
-    if edit @terms.get(segment - segments.first_omission) is some(list) {
+    omission = segments.omitted_by[segment] else continue
+    edit list = @terms[omission]
+    if list.size == @sums.size {
       list.extend(terms[..keys.size])
+    } else {
+      for k, edit term in list[@sums.size..] { term = term +% terms[k] }
     }
   }
 
   @sums.extend(sums[..keys.size])
 }
 
-// The omissions, and any fields before or after them. `cuts` has the first field of each segment,
-// and then the number of fields. `offsets` says where each cut is in each key of a step.
+// A segment is a range of fields that are in the same omission, or in none. `cuts` has the first
+// field of each, and then the number of fields. `offsets` says where each cut is in a step's keys.
 type Segments {
   cuts: List<Size>,
-  first_omission: Size,
+  omitted_by: List<Size?>,
   offsets: List<[Int; keys_per_step]>,
   field_starts: List<Size>,
 }
 
 fn Segments.new(field_count: Size, omissions: [Fields]) -> Segments {
-  var cuts: List<Size> = [0, omissions[0].first]
-  cuts.extend(omissions.map(fields => fields.end))
-  cuts.push(field_count)
-  cuts.dedup()
+  var by_field = List<Size?>.filled(field_count, none)
+  for index, fields in omissions {
+    for field in fields { by_field[field] = index }
+  }
+
+  firsts = key.all_fields(field_count).filter(at => at == 0 or by_field[at] != by_field[at - 1])
+  cuts = firsts + [field_count]
   Segments {
-    first_omission: Int(omissions[0].first > 0),
+    omitted_by: firsts.map(field => by_field[field]),
     offsets: List.filled(cuts.size, [0; keys_per_step]),
     field_starts: List.filled(field_count + 1 + vector, 0),
     cuts,

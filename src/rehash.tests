@@ -7,7 +7,7 @@ test "partners meet in one run, whichever parts and bins they're in" {
   left = leftovers_of(olds, news, 5)
 
   // Overstating the size makes more bins.
-  omissions = [Fields { first: 2, end: 3 }, Fields { first: 3, end: 4 }]
+  omissions: List<Fields> = each([[2], [3]], [[0, 2], [1, 3]], [[0, 2, 3]])
   hashes = run(left, left.parts(), 5 * leftovers_per_bin, 4, omissions)[0]
   found = List.filled_by(hashes.bin_count, bin => hashes.runs(bin))
   expect found.size == 8 and found.all(runs => runs.size > 0)
@@ -19,5 +19,15 @@ test "partners meet in one run, whichever parts and bins they're in" {
       expect lines.size == 2 * Set.of(lines).size
       start += lines.size
     }
+  }
+}
+
+test "an omission leaves out each of its fields, and no other" {
+  changed = each(0..5)
+  record: List<Text> = List.filled_by(5, field => if field == changed { "bc" } else { "a" })
+  left = leftovers_of([["a", "a", "a", "a", "a"]], [record])
+  omissions: List<Fields> = [[0, 2, 3], [4]]
+  for index, hashes in run(left, left.parts(), left.size, 5, omissions) {
+    expect hashes.runs(0).size == if omissions[index].has(changed) { 2 } else { 0 }
   }
 }

@@ -3,13 +3,14 @@
 // Two leftovers that agree with one field omitted also agree with a whole range around it omitted.
 // So one rehash without that range finds all the leftovers that any of its fields could pair. That
 // pays if they're few, which a sample can predict. A wrong guess only costs time.
+import ./key { Fields }
 import ./leftovers { Leftovers, is_new }
-import ./rehash { Fields }
+import ./rehash
 
 // Divides the fields into ranges, each as long as it can be while nothing in the sample agrees
 // without it. A field that explains part of the sample gets a range of its own.
 pub fn ranges(leftovers: Leftovers, field_count: Size) -> List<Fields> {
-  singles = Fields { first: 0, end: field_count }.singles()
+  singles = key.singles(key.all_fields(field_count))
   sample = rehash.hash_part(
     leftovers,
     :listed(leftovers.sample),
@@ -20,7 +21,7 @@ pub fn ranges(leftovers: Leftovers, field_count: Size) -> List<Fields> {
   var found = List<Fields>(), hashes = List<u64>(), can_extend = false
   for field, terms in sample.terms {
     if can_extend and omit(sample.places, edit hashes, terms) {
-      found[found.size - 1].end += 1
+      found[found.size - 1].push(field)
     } else {
       hashes = copy sample.sums
       can_extend = omit(sample.places, edit hashes, terms)
