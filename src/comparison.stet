@@ -39,7 +39,9 @@ pub fn Comparison.new(take totals: Totals, leeway: Leeway, max_examples: Size) -
   claim result.olds == all_olds(totals.shards) and result.news == all_news(totals.shards)
 
   // No near match is blamed on an anchor, so none differs in one.
-  claim every blame in result.ranking { not leeway.anchors.has(blame.field) }
+  claim every blame in result.ranking {
+    every anchor in leeway.anchors { not blame.fields.has(anchor) }
+  }
 
   // A key's near matches and unexplained copies are just the copies that the other side lacks.
   claim every place: Place {

@@ -15,30 +15,29 @@ import ./shortlist { Shortlist, are_among }
 const bins_per_wave = 64
 const suspects_per_part = 16 * 1024
 
-// `pairs` is how many near matches the field was given. `alone` is how many it would have if no
-// other field took any, which is how many more records would match if it were ignored. Only
-// a few of its `matches` are kept, as examples.
+// `pairs` is how many near matches these fields were given. `alone` is how many they would have if
+// no other set of as many took any. Only a few of their `matches` are kept, as examples.
 pub data Blame {
-  field: Size,
+  fields: Fields,
   pairs: Size,
   alone: Size,
   examples: List<Match>,
   matches: ProofOnly<List<Match>>,
 }
 
-// An old leftover and a new one, with the same bytes in every field but this one.
-pub spec fn is_near(leftovers: Leftovers, near: Match, field: Int) -> Bool {
+// An old leftover and a new one, with the same bytes in every field but these.
+pub spec fn is_near(leftovers: Leftovers, near: Match, fields: [Size]) -> Bool {
   near.pairs > 0
     and not is_new(near.old_place)
     and is_new(near.new_place)
-    and other_fields(leftovers, near.old_place, field)
-      == other_fields(leftovers, near.new_place, field)
+    and other_fields(leftovers, near.old_place, fields)
+      == other_fields(leftovers, near.new_place, fields)
 }
 
 pub spec fn Blame.is_fair(self, leftovers: Leftovers) -> Bool {
   @pairs == pairs_in(@matches)
     and are_among(@examples, @matches)
-    and every near in @matches { is_near(leftovers, near, @field) }
+    and every near in @matches { is_near(leftovers, near, @fields) }
 }
 
 // Every copy of every leftover is in exactly one near match, of any field, or is still there.
@@ -77,14 +76,14 @@ pub proof fn matches_are_near(
   }
 }
 
-// The groups that one field could pair, bin by bin.
-data Turn { field: Size, alone: Size, bins: List<Groups> }
+// The groups that one set of fields could pair, bin by bin.
+data Turn { fields: Fields, alone: Size, bins: List<Groups> }
 
 // Returns the fields that could explain anything, with the most pairs first. The copies that it
 // pairs are taken from the leftovers, so what's left there is unexplained.
 pub fn run(edit leftovers: Leftovers, leeway: Leeway, max_examples: Size) -> List<Blame> {
   claim accounts_for(result, old leftovers, leftovers)
-  claim every blame in result { blame.is_fair(old leftovers) and leeway.allows(blame.field) }
+  claim every blame in result { blame.is_fair(old leftovers) and leeway.allows(blame.fields) }
 
   // No record is explained more often than it occurs.
   claim every place: Place {
@@ -105,22 +104,24 @@ fn rank(
   max_examples: Size,
 ) -> List<Blame> {
   claim accounts_for(result, old leftovers, leftovers)
-  claim every blame in result { blame.is_fair(old leftovers) and leeway.allows(blame.field) }
+  claim every blame in result { blame.is_fair(old leftovers) and leeway.allows(blame.fields) }
 
   // The strongest field chooses first. Otherwise a field such as an id would take the blame
   // whenever one record's wrong amount happened to be another's right one.
   var turns = find_turns(leftovers, leeway.field_count, ranges), ranking = List<Blame>()
-  turns.retain(turn => turn.alone > 0 and leeway.allows(turn.field))
-  turns.sort_by(turn => (-turn.alone, turn.field))
+  turns.retain(turn => turn.alone > 0 and leeway.allows(turn.fields))
+  turns.sort_by(turn => (-turn.alone, turn.fields[..]))
   prove every turn in turns { turn.fits(leftovers) }
   for turn in take turns {
     invariant accounts_for(ranking, old leftovers, leftovers)
-    invariant every blame in ranking { blame.is_fair(old leftovers) and leeway.allows(blame.field) }
+    invariant every blame in ranking {
+      blame.is_fair(old leftovers) and leeway.allows(blame.fields)
+    }
 
     proof turn_still_fits(turn, old leftovers, leftovers)
     spec before = leftovers
     blame = take_turn(edit leftovers, turn, max_examples)
-    proof fields_are_kept(old leftovers, before, blame.field)
+    proof fields_are_kept(old leftovers, before, blame.fields)
     ranking.push(blame)
   }
 
@@ -143,14 +144,14 @@ fn find_turns(leftovers: Leftovers, field_count: Size, ranges: [Fields]) -> List
 
     singles = key.singles(ranges[index])
     if singles is [only] {
-      turns.push(Turn.new(leftovers, only[0], hashes))
+      turns.push(Turn.new(leftovers, only, hashes))
       continue
     }
 
     suspects = all_runs(hashes)
     parts = in_parts(leftovers, suspects)
     for at, narrower in take rehash.run(leftovers, parts, suspects.size, field_count, singles) {
-      turns.push(Turn.new(leftovers, singles[at][0], narrower))
+      turns.push(Turn.new(leftovers, singles[at], narrower))
     }
   }
 
@@ -186,23 +187,23 @@ fn in_parts(leftovers: Leftovers, places: [Place]) -> List<Part> {
   parts
 }
 
-fn Turn.new(leftovers: Leftovers, field: Size, hashes: Rehashed) -> Turn {
+fn Turn.new(leftovers: Leftovers, fields: [Size], hashes: Rehashed) -> Turn {
   proved require every place: Place { hashes.count_of(place) <= Int(leftovers.copies(place) > 0) }
   claim result.fits(leftovers)
 
-  bins = parallel.filled_by(hashes.bin_count, bin => confirm_bin(leftovers, hashes, bin, field))
+  bins = parallel.filled_by(hashes.bin_count, bin => confirm_bin(leftovers, hashes, bin, fields))
   proof bins_fit(leftovers, hashes, bins)
-  Turn { field, alone: bins.sum(bin => bin.alone), bins }
+  Turn { fields, alone: bins.sum(bin => bin.alone), bins }
 }
 
-fn confirm_bin(leftovers: Leftovers, hashes: Rehashed, bin: Size, field: Size) -> Groups {
+fn confirm_bin(leftovers: Leftovers, hashes: Rehashed, bin: Size, fields: [Size]) -> Groups {
   proved require every place: Place { hashes.count_of(place) <= Int(leftovers.copies(place) > 0) }
-  claim hashes.has_in_bin(bin, result.members) and are_grouped(leftovers, result.members, field)
+  claim hashes.has_in_bin(bin, result.members) and are_grouped(leftovers, result.members, fields)
 
-  groups.confirm(leftovers, hashes.runs(bin), field)
+  groups.confirm(leftovers, hashes.runs(bin), fields)
 }
 
-// A leftover is in at most one of a field's groups, so its bins can be paired side by side.
+// A leftover is in at most one of a turn's groups, so its bins can be paired side by side.
 fn take_turn(edit leftovers: Leftovers, turn: Turn, max_examples: Size) -> Blame {
   proved require turn.fits(leftovers)
   claim leftovers.have_given(old leftovers, result.matches) and result.is_fair(old leftovers)
@@ -211,15 +212,15 @@ fn take_turn(edit leftovers: Leftovers, turn: Turn, max_examples: Size) -> Blame
   spec var matches = List<Match>()
   for first in 0..turn.bins.size by bins_per_wave {
     invariant leftovers.have_given(old leftovers, matches) and pairs == pairs_in(matches)
-    invariant every near in matches { is_near(old leftovers, near, turn.field) }
+    invariant every near in matches { is_near(old leftovers, near, turn.fields) }
     invariant are_among(examples.kept(), matches)
 
     wave = turn.bins[first..].first_items(bins_per_wave)
     proof wave_fits(turn, old leftovers, leftovers, first, first + wave.size)
-    all = parallel.map(wave, bin => pair_bin(leftovers, bin.members, turn.field, max_examples))
+    all = parallel.map(wave, bin => pair_bin(leftovers, bin.members, turn.fields, max_examples))
     spec each_paired = all
     prove every index in 0..wave.size {
-      all[index].is_from(leftovers, wave[index].members, turn.field)
+      all[index].is_from(leftovers, wave[index].members, turn.fields)
     }
 
     var changes = List<Changes>()
@@ -227,25 +228,25 @@ fn take_turn(edit leftovers: Leftovers, turn: Turn, max_examples: Size) -> Blame
       invariant pairs == pairs_in(matches) + pairs_in(matches_in(changes))
       invariant are_among(examples.kept(), matches + matches_in(changes))
       invariant every earlier in changes { earlier.shard_count() == leftovers.shard_count() }
-      invariant every near in matches_in(changes) { is_near(leftovers, near, turn.field) }
+      invariant every near in matches_in(changes) { is_near(leftovers, near, turn.fields) }
       invariant every place: Place {
         used(matches_in(changes), place)
           <= if count_in(wave[..done], place) > 0 { leftovers.copies(place) } else { 0 }
       }
 
-      proof bin_is_added(leftovers, wave, done, changes, each_paired[done], turn.field)
+      proof bin_is_added(leftovers, wave, done, changes, each_paired[done], turn.fields)
       pairs += paired.pairs
       examples.merge(take paired.examples)
       changes.push(take paired.changes)
     }
 
-    proof fields_are_kept(old leftovers, leftovers, turn.field)
+    proof fields_are_kept(old leftovers, leftovers, turn.fields)
     leftovers.apply(changes)
     spec matches = matches + matches_in(changes)
   }
 
   Blame {
-    field: turn.field,
+    fields: turn.fields,
     pairs,
     alone: turn.alone,
     examples: examples.items(),
@@ -259,27 +260,27 @@ data Paired { pairs: Size, examples: Shortlist<Match>, changes: Changes }
 data Members { places: List<Place> = [], numbered: List<Member> = [] }
 
 // A group is named by the line of its first old leftover, and examples are in that order.
-fn pair_bin(leftovers: Leftovers, members: [Place], field: Size, max_examples: Size) -> Paired {
-  proved require are_grouped(leftovers, members, field)
+fn pair_bin(leftovers: Leftovers, members: [Place], fields: [Size], max_examples: Size) -> Paired {
+  proved require are_grouped(leftovers, members, fields)
   proved require every place: Place { members.count_of(place) <= Int(leftovers.has(place)) }
-  claim result.is_from(leftovers, members, field)
+  claim result.is_from(leftovers, members, fields)
 
   var olds = Members {}, news = Members {}, lines = List<Size>(), start = 0
-  spec var shared = List<List<u8>>()  // the other fields of each group
+  spec var shared = List<List<List<u8>>>()  // the other fields of each group
   while start < members.size {
     invariant 0 <= start <= members.size and shared.size == lines.size
-    invariant olds.are_numbered(leftovers, field, shared, false)
-      and news.are_numbered(leftovers, field, shared, true)
+    invariant olds.are_numbered(leftovers, fields, shared, false)
+      and news.are_numbered(leftovers, fields, shared, true)
     invariant every place: Place {
       olds.places.count_of(place) + news.places.count_of(place) == members[..start].count_of(place)
     }
 
     end = end_of_group(members, start)
-    proof groups.group_agrees(leftovers, members, field, start, end)
-    spec shared = shared + [other_fields(leftovers, members[start], field)]
+    proof groups.group_agrees(leftovers, members, fields, start, end)
+    spec shared = shared + [other_fields(leftovers, members[start], fields)]
     for index in start..end {
-      invariant olds.are_numbered(leftovers, field, shared, false)
-        and news.are_numbered(leftovers, field, shared, true)
+      invariant olds.are_numbered(leftovers, fields, shared, false)
+        and news.are_numbered(leftovers, fields, shared, true)
       invariant every place: Place {
         olds.places.count_of(place) + news.places.count_of(place)
           == members[..index].count_of(place)
@@ -321,6 +322,6 @@ fn pair_bin(leftovers: Leftovers, members: [Place], field: Size, max_examples: S
     paired.pairs += near.pairs
   }
 
-  proof bin_is_paired(leftovers, field, shared, olds, news, assigned)
+  proof bin_is_paired(leftovers, fields, shared, olds, news, assigned)
   paired
 }

@@ -69,7 +69,7 @@ fn expect_plain_answer(
       (Int(from.line), Int(to.line), Int(example.pairs))
     })
 
-    (Int(blame.field), Int(blame.pairs), Int(blame.alone), examples)
+    (Int(blame.fields[0]), Int(blame.pairs), Int(blame.alone), examples)
   })
 
   // Each copy is in exactly one near match, or is still there.

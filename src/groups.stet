@@ -1,16 +1,16 @@
-// Confirms by their bytes that leftovers agree once a field is omitted.
+// Confirms by their bytes that leftovers agree once some fields are omitted.
 import ./key
 import ./leftovers { Leftover, Leftovers, Place, is_new }
 import ./padded
 
 // `members` has one group after another, each with its old leftovers and then its new ones, in the
-// order of their lines. `alone` is how many pairs they'd make if no other field took any.
+// order of their lines. `alone` is how many pairs they'd make if no others took any.
 pub data Groups { members: List<Place> = [], alone: Size = 0 }
 
 // What a leftover has in common with the others of its group.
-pub spec fn other_fields(leftovers: Leftovers, place: Place, field: Int) -> List<u8> {
+pub spec fn other_fields(leftovers: Leftovers, place: Place, fields: [Size]) -> List<List<u8>> {
   opaque
-  key.blanked(leftovers.key(place), field)
+  key.other_values(leftovers.key(place), fields)
 }
 
 // A group or a run ends where an old leftover follows a new one.
@@ -22,11 +22,11 @@ pub spec fn has_whole_groups(members: [Place]) -> Bool {
   members.is_empty() or (not is_new(members[0]) and is_new(members[members.size - 1]))
 }
 
-pub spec fn are_grouped(leftovers: Leftovers, members: [Place], field: Int) -> Bool {
+pub spec fn are_grouped(leftovers: Leftovers, members: [Place], fields: [Size]) -> Bool {
   has_whole_groups(members) and every index in 1..members.size {
     if continues(members, index) {
-      other_fields(leftovers, members[index], field)
-        == other_fields(leftovers, members[index - 1], field)
+      other_fields(leftovers, members[index], fields)
+        == other_fields(leftovers, members[index - 1], fields)
     }
   }
 }
@@ -34,14 +34,15 @@ pub spec fn are_grouped(leftovers: Leftovers, members: [Place], field: Int) -> B
 pub proof fn group_agrees(
   leftovers: Leftovers,
   members: [Place],
-  field: Int,
+  fields: [Size],
   start: Int,
   end: Int,
 ) {
-  require are_grouped(leftovers, members, field), 0 <= start < end <= members.size
+  require are_grouped(leftovers, members, fields), 0 <= start < end <= members.size
   require every index in start + 1..end { continues(members, index) }
   claim every index in start..end {
-    other_fields(leftovers, members[index], field) == other_fields(leftovers, members[start], field)
+    other_fields(leftovers, members[index], fields)
+      == other_fields(leftovers, members[start], fields)
   }
 }
 
@@ -60,11 +61,11 @@ pub inline fn end_of_group(members: [Place], start: Size) -> Size {
 
 // `runs` is laid out as `members` is. Leftovers that agree have to be in one run, but a run may
 // have others too, so the result doesn't depend on how they were hashed.
-pub simd fn confirm(leftovers: Leftovers, runs: [Place], field: Size) -> Groups {
+pub simd fn confirm(leftovers: Leftovers, runs: [Place], fields: [Size]) -> Groups {
   proved require has_whole_groups(runs), every place in runs { leftovers.has(place) }
 
   // Whatever the hashes say, the members of a group have the same bytes in every other field.
-  claim are_grouped(leftovers, result.members, field)
+  claim are_grouped(leftovers, result.members, fields)
   claim every place: Place { result.members.count_of(place) <= runs.count_of(place) }
 
   var groups = Groups {}, start = 0
@@ -79,8 +80,8 @@ pub simd fn confirm(leftovers: Leftovers, runs: [Place], field: Size) -> Groups 
     prove is_new(runs[end - 1]) and runs[..end] == runs[..start] + runs[start..end]
     for index in start..end { leftovers.prefetch_after(runs, index, padded.padding) }
     if end - start > 2 {
-      groups.add_run(leftovers, runs[start..end], field)
-    } else if agree(leftovers, runs[start], runs[start + 1], field) {
+      groups.add_run(leftovers, runs[start..end], fields)
+    } else if agree(leftovers, runs[start], runs[start + 1], fields) {
       groups.members.push(runs[start])
       groups.members.push(runs[start + 1])
       groups.alone += min(leftovers.get(runs[start]).copies, leftovers.get(runs[start + 1]).copies)
@@ -92,31 +93,35 @@ pub simd fn confirm(leftovers: Leftovers, runs: [Place], field: Size) -> Groups 
   groups
 }
 
-inline fn agree(leftovers: Leftovers, first: Place, second: Place, field: Size) -> Bool {
+inline fn agree(leftovers: Leftovers, first: Place, second: Place, fields: [Size]) -> Bool {
   proved require leftovers.has(first), leftovers.has(second)
   claim if result {
-    other_fields(leftovers, first, field) == other_fields(leftovers, second, field)
+    other_fields(leftovers, first, fields) == other_fields(leftovers, second, fields)
   }
 
   claim result or first != second
 
-  key.agree_without(leftovers.padded_key(first), leftovers.padded_key(second), field)
+  if fields is [only] {
+    return key.agree_without(leftovers.padded_key(first), leftovers.padded_key(second), only)
+  }
+
+  key.differences(leftovers.get(first).key, leftovers.get(second).key).all(at => fields.has(at))
 }
 
 data Lined { place: Place, line: Size }
 
 // Takes out one group at a time. It's rare for a run to have more than one.
-simd fn Groups.add_run(edit self, leftovers: Leftovers, run: [Place], field: Size) {
-  proved require are_grouped(leftovers, @members, field),
+simd fn Groups.add_run(edit self, leftovers: Leftovers, run: [Place], fields: [Size]) {
+  proved require are_grouped(leftovers, @members, fields),
     every place in run { leftovers.has(place) }
-  claim are_grouped(leftovers, @members, field)
+  claim are_grouped(leftovers, @members, fields)
   claim every place: Place {
     @members.count_of(place) <= (old @members).count_of(place) + run.count_of(place)
   }
 
   var rest = copy run, members = List<Lined>()
   while rest.first() is some(found) and not is_new(found) {
-    invariant are_grouped(leftovers, @members, field)
+    invariant are_grouped(leftovers, @members, fields)
       and every place in rest { leftovers.has(place) }
     invariant every place: Place {
       @members.count_of(place) + rest.count_of(place)
@@ -124,7 +129,7 @@ simd fn Groups.add_run(edit self, leftovers: Leftovers, run: [Place], field: Siz
     }
 
     first = copy found
-    spec shared = other_fields(leftovers, first, field)
+    spec shared = other_fields(leftovers, first, fields)
     var others = List<Place>(), old_copies = 0, new_copies = 0
     members.clear()
     for index, place in rest {
@@ -133,12 +138,12 @@ simd fn Groups.add_run(edit self, leftovers: Leftovers, run: [Place], field: Siz
           == rest[..index].count_of(one)
       }
 
-      invariant every member in members { other_fields(leftovers, member.place, field) == shared }
+      invariant every member in members { other_fields(leftovers, member.place, fields) == shared }
       invariant index == 0 or members.any(member => not is_new(member.place))
       invariant new_copies == 0 or members.any(member => is_new(member.place))
 
       leftovers.prefetch_after(rest, index, padded.padding)
-      if not agree(leftovers, first, place, field) {
+      if not agree(leftovers, first, place, fields) {
         others.push(place)
         continue
       }

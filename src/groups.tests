@@ -34,20 +34,22 @@ test "two leftovers share a group just if their other fields agree, even when al
     Side.all.map(side => leftovers.earliest(side, leftovers.size)) else panic("there are two sides")
   if old_places.is_empty() or new_places.is_empty() { return }
 
-  omissions = key.singles([0, 1, 2])
-  for field, hashes in rehash.run(leftovers, leftovers.parts(), leftovers.size, 3, omissions) {
+  omissions: List<key.Fields> = each([[0], [1], [2]], [[0, 1]], [[0, 2]], [[1, 2]])
+  for index, hashes in rehash.run(leftovers, leftovers.parts(), leftovers.size, 3, omissions) {
+    fields = omissions[index]
     var expected = Map<List<Text>, (List<Size>, List<Size>)>()
     for place in old_places + new_places {
       line = leftovers.get(place).line
       var others = copy (if is_new(place) { news[line] } else { olds[line] })
-      others.remove(field)
+      for field in reverse fields { others.remove(field) }
       edit lines = expected.get_or_insert(others, ([], []))
       if is_new(place) { lines.1.push(line) } else { lines.0.push(line) }
     }
 
     groups = expected.values().filter(lines => lines.0.size > 0 and lines.1.size > 0).sorted()
-    expect lines_of(leftovers, confirm(leftovers, hashes.runs(0), field).members) == groups
-    expect lines_of(leftovers, confirm(leftovers, old_places + new_places, field).members) == groups
+    expect lines_of(leftovers, confirm(leftovers, hashes.runs(0), fields).members) == groups
+    expect lines_of(leftovers, confirm(leftovers, old_places + new_places, fields).members)
+      == groups
   }
 }
 
@@ -55,5 +57,11 @@ test "a lone pair with the same hash isn't a group unless it agrees" {
   leftovers =
     leftovers_of([["a", "b", "c"]], [each(["a", "x", "y"], ["x", "y", "c"], ["a", "bc", ""])])
   run = Side.all.flat_map(side => leftovers.earliest(side, 1))
-  expect confirm(leftovers, run, each(0..3)) == Groups {}
+  expect confirm(leftovers, run, [each(0..3)]) == Groups {}
+}
+
+test "nor is one that differs in a field besides those that are omitted" {
+  leftovers = leftovers_of([["a", "b", "c"]], [each(["x", "y", "z"], ["ab", "", "cd"])])
+  run = Side.all.flat_map(side => leftovers.earliest(side, 1))
+  expect confirm(leftovers, run, each([0, 1], [0, 2], [1, 2])) == Groups {}
 }

@@ -35,6 +35,25 @@ pub spec fn blanked(key: [u8], field: Int) -> List<u8> {
   (if field == 0 { [] } else { [byte] }) + blanked(key[1..], field)
 }
 
+// The runs of bytes between terminators. A key's last is empty, and isn't a field's.
+pub spec fn values_of(key: [u8]) -> List<List<u8>> {
+  claim result.size > 0
+
+  byte = key.first() else return [[]]
+  rest = values_of(key[1..])
+  if byte == terminator { [[]] + rest } else { [[byte] + rest[0]] + rest[1..] }
+}
+
+pub spec fn differ_in(first: [u8], second: [u8], field: Int) -> Bool {
+  values_of(first).get(field) != values_of(second).get(field)
+}
+
+// A key's values, with those of some fields emptied.
+pub spec fn other_values(key: [u8], fields: [Size]) -> List<List<u8>> {
+  all = values_of(key)
+  range_list(0, all.size).map(field => if fields.has(field) { [] } else { all.get(field) else [] })
+}
+
 // No choice of values, whatever bytes they have, makes two different records look alike.
 pub proof fn keys_compare_values(first: [List<u8>], second: [List<u8>]) {
   claim (key_of(first) == key_of(second)) == (first == second)
@@ -77,6 +96,23 @@ pub fn unescaped(value: [u8]) -> List<u8> {
 
 // The values are still escaped.
 pub fn values(key: [u8]) -> List<[u8]> { key[..key.size - 1].split(terminator).list() }
+
+// Returns the fields in which two keys differ.
+pub fn differences(first: [u8], second: [u8]) -> Fields {
+  claim values_of(first).size == values_of(second).size
+  claim every field: Int { result.has(field) == differ_in(first, second, field) }
+
+  var fields = Fields(), left = first, right = second, field = 0
+  while not left.is_empty() or not right.is_empty() {
+    (some(left_end), some(right_end)) =
+      (left.find(terminator), right.find(terminator)) else panic("keys have equally many fields")
+    if left[..left_end] != right[..right_end] { fields.push(field) }
+    (left, right) = (left[left_end + 1..], right[right_end + 1..])
+    field += 1
+  }
+
+  fields
+}
 
 // Returns a mask of the terminators in the vector at `at`, which may reach into the padding.
 pub inline fn ends_at(padded_key: [u8], at: Size) -> u64 {

@@ -3,4 +3,4 @@
 // `anchors` are the fields that they have to agree in.
 pub data Leeway { field_count: Size, anchors: List<Size> = [] }
 
-pub fn Leeway.allows(self, field: Size) -> Bool { not @anchors.has(field) }
+pub fn Leeway.allows(self, fields: [Size]) -> Bool { not fields.any(field => @anchors.has(field)) }

@@ -1,6 +1,6 @@
 // Decides which leftovers are paired as near matches, so that no copy is used twice.
 
-// A leftover. Those in one group agree once a certain field is omitted.
+// A leftover. Those in one group agree once certain fields are omitted.
 pub data Member { group: Size, copies: Size }
 
 // Says that `pairs` copies of an old member go with as many copies of a new one.
@@ -38,7 +38,7 @@ pub fn assign(olds: [Member], news: [Member]) -> Pairing {
   claim every index, member in olds { result.old_used(index) <= member.copies }
   claim every index, member in news { result.new_used(index) <= member.copies }
 
-  // The field isn't blamed for two records that it didn't put in one group.
+  // No fields are blamed for two records that they didn't put in one group.
   claim every near in result.matches {
     near.pairs > 0
       and near.old_index < olds.size

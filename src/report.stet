@@ -35,7 +35,7 @@ fn Report.summary(self) -> Text {
 }
 
 fn Report.ranking_table(self) -> Text {
-  rows = @found.ranking.map(blame => count_row(@name(blame.field), blame.pairs, blame.alone))
+  rows = @found.ranking.map(blame => count_row(@label(blame.fields), blame.pairs, blame.alone))
   count_table(["field", "near matches", "alone"], rows)
 }
 
@@ -49,9 +49,9 @@ fn count_row(label: Str, first: Int, second: Int) -> List<Text> {
 
 fn Report.add_near_matches(self, edit out: Text, blame: Blame) {
   if blame.pairs == 0 { return }
-  out.add("\nDifferent only in {@name(blame.field)}:\n")
+  out.add("\nDifferent only in {@label(blame.fields)}:\n")
 
-  for example in blame.examples { @add_near_match(edit out, blame.field, example) }
+  for example in blame.examples { @add_near_match(edit out, blame.fields[0], example) }
   add_unshown(edit out, blame.pairs - blame.examples.sum(example => example.pairs))
 }
 
@@ -95,6 +95,8 @@ fn Report.fields(self, leftover: Leftover, omitted: Size? = none) -> Text {
 }
 
 fn Report.name(self, field: Size) -> Text { visible(@names[field]) }
+
+fn Report.label(self, fields: [Size]) -> Text { fields.map(field => @name(field)).join(" + ") }
 
 // If the files have quoting, a key's quotes are already doubled.
 fn quoted(value: [u8], dialect: Dialect) -> Text {

@@ -6,12 +6,12 @@ spec fn count_in(bins: [Groups], place: Place) -> Int {
 }
 
 // Each leftover is in at most one bin, and only once.
-spec fn bins_fit_in(bins: [Groups], leftovers: Leftovers, field: Int) -> Bool {
+spec fn bins_fit_in(bins: [Groups], leftovers: Leftovers, fields: [Size]) -> Bool {
   (every place: Place { count_in(bins, place) <= Int(leftovers.has(place)) })
-    and every bin in bins { are_grouped(leftovers, bin.members, field) }
+    and every bin in bins { are_grouped(leftovers, bin.members, fields) }
 }
 
-spec fn Turn.fits(self, leftovers: Leftovers) -> Bool { bins_fit_in(@bins, leftovers, @field) }
+spec fn Turn.fits(self, leftovers: Leftovers) -> Bool { bins_fit_in(@bins, leftovers, @fields) }
 
 proof fn joining_adds_counts(bins: [List<Place>]) {
   claim every place: Place {
@@ -27,10 +27,10 @@ proof fn bins_fit(leftovers: Leftovers, hashes: Rehashed, bins: [Groups]) {
   }
 }
 
-proof fn fields_are_kept(before: Leftovers, after: Leftovers, field: Int) {
+proof fn fields_are_kept(before: Leftovers, after: Leftovers, fields: [Size]) {
   require after.come_from(before)
   claim every place: Place {
-    other_fields(after, place, field) == other_fields(before, place, field)
+    other_fields(after, place, fields) == other_fields(before, place, fields)
   }
 }
 
@@ -41,18 +41,18 @@ proof fn turn_still_fits(turn: Turn, before: Leftovers, after: Leftovers) {
 
 proof fn wave_fits(turn: Turn, before: Leftovers, after: Leftovers, first: Int, end: Int) {
   require turn.fits(before), after.come_from(before), 0 <= first <= end <= turn.bins.size
-  claim bins_fit_in(turn.bins[first..end], after, turn.field)
+  claim bins_fit_in(turn.bins[first..end], after, turn.fields)
   claim every bin in turn.bins[first..end] {
     every place: Place { bin.members.count_of(place) <= Int(after.has(place)) }
   }
 }
 
 // The matches are among these members, and take no more copies than those have.
-spec fn Paired.is_from(self, leftovers: Leftovers, members: [Place], field: Int) -> Bool {
+spec fn Paired.is_from(self, leftovers: Leftovers, members: [Place], fields: [Size]) -> Bool {
   @pairs == pairs_in(@changes.matches)
     and are_among(@examples.kept(), @changes.matches)
     and @changes.shard_count() == leftovers.shard_count()
-    and (every near in @changes.matches { is_near(leftovers, near, field) })
+    and (every near in @changes.matches { is_near(leftovers, near, fields) })
     and every place: Place {
       used(@changes.matches, place)
         <= if members.count_of(place) > 0 { leftovers.copies(place) } else { 0 }
@@ -65,11 +65,11 @@ proof fn bin_is_added(
   done: Int,
   changes: [Changes],
   paired: Paired,
-  field: Int,
+  fields: [Size],
 ) {
   require 0 <= done < wave.size,
-    bins_fit_in(wave, leftovers, field),
-    paired.is_from(leftovers, wave[done].members, field)
+    bins_fit_in(wave, leftovers, fields),
+    paired.is_from(leftovers, wave[done].members, fields)
   require every place: Place {
     used(matches_in(changes), place)
       <= if count_in(wave[..done], place) > 0 { leftovers.copies(place) } else { 0 }
@@ -90,14 +90,14 @@ proof fn bin_is_added(
 spec fn Members.are_numbered(
   self,
   leftovers: Leftovers,
-  field: Int,
-  shared: [List<u8>],
+  fields: [Size],
+  shared: [List<List<u8>>],
   are_new: Bool,
 ) -> Bool {
   @numbered.size == @places.size and every index in 0..@places.size {
     is_new(@places[index]) == are_new
       and @numbered[index].copies == leftovers.copies(@places[index])
-      and shared.get(@numbered[index].group) == other_fields(leftovers, @places[index], field)
+      and shared.get(@numbered[index].group) == other_fields(leftovers, @places[index], fields)
   }
 }
 
@@ -132,14 +132,14 @@ spec fn index_in(places: [Place], place: Place) -> Int {
 
 proof fn bin_is_paired(
   leftovers: Leftovers,
-  field: Int,
-  shared: [List<u8>],
+  fields: [Size],
+  shared: [List<List<u8>>],
   olds: Members,
   news: Members,
   assigned: Pairing,
 ) {
-  require olds.are_numbered(leftovers, field, shared, false),
-    news.are_numbered(leftovers, field, shared, true)
+  require olds.are_numbered(leftovers, fields, shared, false),
+    news.are_numbered(leftovers, fields, shared, true)
   require every place: Place {
     olds.places.count_of(place) + news.places.count_of(place) <= 1
   }
@@ -154,7 +154,7 @@ proof fn bin_is_paired(
   }
 
   spec matches = placed(assigned.matches, olds.places, news.places)
-  claim every near in matches { is_near(leftovers, near, field) }
+  claim every near in matches { is_near(leftovers, near, fields) }
   claim every place: Place {
     used(matches, place)
       <= if olds.places.count_of(place) + news.places.count_of(place) > 0 {
