@@ -10,6 +10,7 @@ import ./pairing { Member, NearMatch, Pairing }
 import ./rehash { Rehashed }
 import ./screen
 import ./shortlist { Shortlist, are_among }
+import ./suspects { Row }
 
 // Only so many bins are paired at a time, to limit the memory that their changes take.
 const bins_per_wave = 64
@@ -79,8 +80,8 @@ pub proof fn matches_are_near(
 // The groups that one set of fields could pair, bin by bin.
 data Turn { fields: Fields, alone: Size, bins: List<Groups> }
 
-// Returns the fields that could explain anything, with the most pairs first. The copies that it
-// pairs are taken from the leftovers, so what's left there is unexplained.
+// Returns the sets of fields that could explain anything, with the most pairs first. The copies
+// that it pairs are taken from the leftovers, so what's left there is unexplained.
 pub fn run(edit leftovers: Leftovers, leeway: Leeway, max_examples: Size) -> List<Blame> {
   claim accounts_for(result, old leftovers, leftovers)
   claim every blame in result { blame.is_fair(old leftovers) and leeway.allows(blame.fields) }
@@ -90,13 +91,13 @@ pub fn run(edit leftovers: Leftovers, leeway: Leeway, max_examples: Size) -> Lis
     result.sum(blame => used(blame.matches, place)) <= (old leftovers).copies(place)
   }
 
-  // Two records that differ in their only field have nothing in common.
-  if leeway.field_count < 2 { return [] }
+  if leeway.most_fields() < 1 { return [] }
   ranges = screen.ranges(leftovers, leeway.field_count)
   rank(edit leftovers, leeway, ranges, max_examples)
 }
 
-// The answer is the same however the fields are divided into `ranges`.
+// Plays a round for each size of set. The answer is the same however the first round's fields are
+// divided into `ranges`.
 fn rank(
   edit leftovers: Leftovers,
   leeway: Leeway,
@@ -106,26 +107,54 @@ fn rank(
   claim accounts_for(result, old leftovers, leftovers)
   claim every blame in result { blame.is_fair(old leftovers) and leeway.allows(blame.fields) }
 
-  // The strongest field chooses first. Otherwise a field such as an id would take the blame
-  // whenever one record's wrong amount happened to be another's right one.
-  var turns = find_turns(leftovers, leeway.field_count, ranges), ranking = List<Blame>()
-  turns.retain(turn => turn.alone > 0 and leeway.allows(turn.fields))
-  turns.sort_by(turn => (-turn.alone, turn.fields[..]))
-  prove every turn in turns { turn.fits(leftovers) }
-  for turn in take turns {
+  var ranking = List<Blame>()
+  for size in 1..leeway.most_fields() + 1 {
     invariant accounts_for(ranking, old leftovers, leftovers)
     invariant every blame in ranking {
       blame.is_fair(old leftovers) and leeway.allows(blame.fields)
     }
 
+    turns = if size == 1 {
+      find_turns(leftovers, leeway.field_count, ranges)
+    } else {
+      find_later_turns(leftovers, leeway, size)
+    }
+
+    ranking.append(play_round(edit leftovers, turns, leeway, max_examples))
+  }
+
+  ranking.sorted_by(blame => -blame.pairs)
+}
+
+// Afterward, no old leftover and new one that both have copies are in the same group of a turn.
+fn play_round(
+  edit leftovers: Leftovers,
+  take turns: List<Turn>,
+  leeway: Leeway,
+  max_examples: Size,
+) -> List<Blame> {
+  proved require every turn in turns { turn.fits(leftovers) }
+  claim accounts_for(result, old leftovers, leftovers)
+  claim every blame in result { blame.is_fair(old leftovers) and leeway.allows(blame.fields) }
+
+  // The strongest set chooses first. Otherwise a field such as an id would take the blame
+  // whenever one record's wrong amount happened to be another's right one.
+  var blames = List<Blame>()
+  turns.retain(turn => turn.alone > 0 and leeway.allows(turn.fields))
+  turns.sort_by(turn => (-turn.alone, turn.fields[..]))
+  prove every turn in turns { turn.fits(leftovers) }
+  for turn in take turns {
+    invariant accounts_for(blames, old leftovers, leftovers)
+    invariant every blame in blames { blame.is_fair(old leftovers) and leeway.allows(blame.fields) }
+
     proof turn_still_fits(turn, old leftovers, leftovers)
     spec before = leftovers
     blame = take_turn(edit leftovers, turn, max_examples)
     proof fields_are_kept(old leftovers, before, blame.fields)
-    ranking.push(blame)
+    blames.push(blame)
   }
 
-  ranking.sorted_by(blame => -blame.pairs)
+  blames
 }
 
 // Each field is omitted by itself, but only from the leftovers that its range couldn't rule out.
@@ -148,14 +177,50 @@ fn find_turns(leftovers: Leftovers, field_count: Size, ranges: [Fields]) -> List
       continue
     }
 
-    suspects = all_runs(hashes)
-    parts = in_parts(leftovers, suspects)
-    for at, narrower in take rehash.run(leftovers, parts, suspects.size, field_count, singles) {
+    places = all_runs(hashes)
+    parts = in_parts(leftovers, places)
+    for at, narrower in take rehash.run(leftovers, parts, places.size, field_count, singles) {
       turns.push(Turn.new(leftovers, singles[at], narrower))
     }
   }
 
   turns
+}
+
+// There are too many sets of several fields to omit each from all the leftovers. So each is omitted
+// only from its suspects.
+fn find_later_turns(leftovers: Leftovers, leeway: Leeway, size: Size) -> List<Turn> {
+  claim every turn in result { turn.fits(leftovers) }
+
+  places = leftovers.unpaired()
+  parallel.map(suspects.find(leftovers, places, leeway.anchors, size), found => {
+    Turn.among(leftovers, pick(places, found.rows), leeway.field_count, found.fields)
+  })
+}
+
+fn pick(places: [Place], rows: [Row]) -> List<Place> {
+  claim every place: Place { result.count_of(place) <= places.count_of(place) }
+
+  var picked = List<Place>(), next = 0
+  picked.reserve(rows.size)
+  for row in rows {
+    invariant 0 <= next <= places.size
+    invariant every place: Place { picked.count_of(place) <= places[..next].count_of(place) }
+
+    if row < next { panic("suspects are in order") }
+    picked.push(places[row])
+    next = row + 1
+  }
+
+  picked
+}
+
+fn Turn.among(leftovers: Leftovers, places: [Place], field_count: Size, fields: Fields) -> Turn {
+  proved require every place: Place { places.count_of(place) <= Int(leftovers.copies(place) > 0) }
+  claim result.fits(leftovers)
+
+  rehashed = rehash.run(leftovers, in_parts(leftovers, places), places.size, field_count, [fields])
+  Turn.new(leftovers, fields, rehashed[0])
 }
 
 fn all_runs(hashes: Rehashed) -> List<Place> {
@@ -317,6 +382,7 @@ fn pair_bin(leftovers: Leftovers, members: [Place], fields: [Size], max_examples
       pairs: found.pairs,
     }
 
+    check_differences(leftovers, near, fields)
     paired.examples.add(lines[olds.numbered[found.old_index].group], near)
     paired.changes.add(near)
     paired.pairs += near.pairs
@@ -324,4 +390,12 @@ fn pair_bin(leftovers: Leftovers, members: [Place], fields: [Size], max_examples
 
   proof bin_is_paired(leftovers, fields, shared, olds, news, assigned)
   paired
+}
+
+// Two records that agreed in one of these fields as well would have been paired in an earlier
+// round. That rests on the search missing nothing, which isn't proved.
+inline fn check_differences(leftovers: Leftovers, near: Match, fields: [Size]) {
+  if fields.size < 2 { return }
+  (from, to) = (leftovers.get(near.old_place), leftovers.get(near.new_place))
+  if key.differences(from.key, to.key) != fields { panic("an earlier round missed a near match") }
 }

@@ -1,5 +1,6 @@
 import random
 import ./helpers { leftovers_of, listed }
+import ./model
 
 // The plain version, which shares no code with the search. `count` is signed.
 data Plain { values: List<List<u8>>, count: Int, line: Int }
@@ -7,11 +8,13 @@ data Plain { values: List<List<u8>>, count: Int, line: Int }
 // An old line, a new line and how many pairs they make.
 type PlainMatch = (Int, Int, Int)
 
-// Pairs all that agree without a field, group by group in the order of their first old lines.
-fn pair_plainly(edit all: List<Plain>, field: Size) -> List<PlainMatch> {
+// Pairs all that agree without some fields, group by group in the order of their first old lines.
+fn pair_plainly(edit all: List<Plain>, fields: [Size]) -> List<PlainMatch> {
   var by_others = Map<List<List<u8>>, List<Int>>(), matches = List<PlainMatch>()
   for index, leftover in all {
-    by_others.get_or_insert(leftover.values[..field] + leftover.values[field + 1..], []).push(index)
+    var others = copy leftover.values
+    for field in reverse fields { others.remove(field) }
+    by_others.get_or_insert(others, []).push(index)
   }
 
   for _, group in by_others {
@@ -43,19 +46,20 @@ fn expect_plain_answer(
     line,
   })
 
-  alone = List.filled_by(leeway.field_count, field => {
-    if leeway.anchors.has(field) { return 0 }
-    var untouched = copy all
-    pair_plainly(edit untouched, field).sum(found => found.2)
-  })
+  var expected = List<(Fields, Int, Int, List<PlainMatch>)>()
+  for size in 1..=leeway.max_fields {
+    all.retain(leftover => leftover.count != 0)
+    turns = model.sets_of(size, leeway.field_count, leeway.anchors).map(fields => {
+      var untouched = copy all
+      (copy fields, pair_plainly(edit untouched, fields).sum(found => found.2))
+    })
 
-  var expected = List<(Int, Int, Int, List<PlainMatch>)>()
-  for field in List.filled_by(alone.size, index => index).sorted_by(index => -alone[index]) {
-    if alone[field] == 0 { continue }
-    matches = pair_plainly(edit all, field)
-    expected.push(
-      (field, matches.sum(found => found.2), alone[field], matches.first_items(max_examples))
-    )
+    for (fields, alone) in turns.filter(turn => turn.1 > 0).sorted_by(turn => -turn.1) {
+      matches = pair_plainly(edit all, fields)
+      expected.push(
+        (fields, matches.sum(found => found.2), alone, matches.first_items(max_examples))
+      )
+    }
   }
 
   ranking = match ranges {
@@ -69,7 +73,7 @@ fn expect_plain_answer(
       (Int(from.line), Int(to.line), Int(example.pairs))
     })
 
-    (Int(blame.fields[0]), Int(blame.pairs), Int(blame.alone), examples)
+    (copy blame.fields, Int(blame.pairs), Int(blame.alone), examples)
   })
 
   // Each copy is in exactly one near match, or is still there.
@@ -108,6 +112,7 @@ test "counts, examples and what's left agree with the plain version" (seed: u64)
   max_examples = [0, 2, 1000][rng.below(3)]
   leeway = Leeway {
     field_count,
+    max_fields: [1, 2, 3, 4, 8][rng.below(5)],
     anchors: List.filled_by([0, 0, 1, 2][rng.below(4)], _ => rng.below(field_count)),
   }
 
@@ -121,4 +126,19 @@ test "counts, examples and what's left agree with the plain version" (seed: u64)
   }
 
   expect_plain_answer(olds, news, leeway, max_examples, ranges)
+}
+
+test "raising the most fields only adds near matches" (seed: u64) {
+  var rng = random.new(seed)
+  field_count = 3 + rng.below(7)
+  (olds, news) = random_records(edit rng, rng.below(60), field_count)
+  anchors = List.filled_by(rng.below(2), _ => Size(rng.below(field_count)))
+  var earlier = List<(Fields, List<Match>)>()
+  for max_fields in 1..=8 {
+    var leftovers = leftovers_of(olds, news)
+    ranking = run(edit leftovers, Leeway { field_count, max_fields, anchors }, 1000)
+    found = ranking.map(blame => (copy blame.fields, copy blame.examples))
+    expect found.filter(((fields, _)) => fields.size < max_fields) == earlier
+    earlier = found
+  }
 }

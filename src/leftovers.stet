@@ -258,6 +258,21 @@ pub inline fn Leftovers.list_next(
   }
 }
 
+// Returns the leftovers that still have copies.
+pub fn Leftovers.unpaired(self) -> List<Place> {
+  claim every place: Place { result.count_of(place) <= Int(@copies(place) > 0) }
+
+  parallel.map(@parts(), part => @list(part)).flatten()
+}
+
+fn Leftovers.list(self, part: Part) -> List<Place> {
+  claim every place: Place { result.count_of(place) <= @count_in(part, place) }
+
+  var places = List<Place>(), cursor = @start_of(part)
+  @list_next(part, @size, edit cursor, edit places)
+  places
+}
+
 // Says that `pairs` copies of an old leftover go with as many copies of a new one.
 pub data Match { old_place: Place, new_place: Place, pairs: Size }
 

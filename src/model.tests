@@ -47,3 +47,12 @@ fn without(take record: List<Text>, omitted: Int?) -> List<Text> {
   if omitted is some(field) { record.remove(field) }
   record
 }
+
+// Every set of so many fields that has no anchor and leaves some field out, in column order.
+pub fn sets_of(size: Size, field_count: Size, anchors: [Size]) -> List<List<Size>> {
+  columns = List<Size>.filled_by(field_count, field => field)
+  all = List.filled_by(1 << field_count, bits => columns.filter(at => ((bits >> at) & 1) == 1))
+  all
+    .filter(set => set.size == size and size < field_count and not set.any(at => anchors.has(at)))
+    .sorted()
+}
