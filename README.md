@@ -46,6 +46,7 @@ The inputs are CSV files with a header, and their columns are matched by name. E
 | `--ignore-case FIELD` | Compares by Unicode case folding. |
 | `--number FIELD` | Compares as exact decimals, so `+01.50` equals `1.5`. |
 | `--round FIELD=PLACES` | The same, after rounding, with halves going away from zero. |
+| `--max-fields N` | Lets a near match differ in up to N fields, from 1 (the default) to 8. |
 | `--anchor FIELD` | Never pairs two records that differ in this field, once it's normalized. It needn't be unique. |
 | `-d`, `--delimiter CHAR` | Another delimiter, such as `';'` or `tab`. |
 | `--no-header` | The first line is a record, and fields are named 1, 2, 3 and so on. |

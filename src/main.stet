@@ -87,7 +87,12 @@ fn compare(given: Options) -> u8 {
   fields = read_schema(edit inputs, format, given.rules())
   core_count = min(cores.count(), max_canceling_cores)
   totals = cancel.run(inputs, format, fields, core_count)
-  leeway = Leeway { field_count: fields.names.size, anchors: fields.anchors }
+  leeway = Leeway {
+    field_count: fields.names.size,
+    max_fields: given.max_field_count(),
+    anchors: fields.anchors,
+  }
+
   found = Comparison.new(totals, leeway, given.examples)
   outcome = Report {
     names: fields.names,

@@ -1,35 +1,47 @@
 // The plain version: a slow comparison of lists, with no hashing and none of the program's code.
 
-pub data Outcome {
-  matched: Int,
-  pairs: List<Int>,  // for each field
-  alone: List<Int>,  // for each field
-  old_unexplained: Int,
-  new_unexplained: Int,
-}
+pub data Blame { fields: List<Size>, pairs: Int, alone: Int }
+
+pub data Outcome { matched: Int, ranking: List<Blame>, old_unexplained: Int, new_unexplained: Int }
 
 pub fn compare(
   take olds: List<List<Text>>,
   take news: List<List<Text>>,
   field_count: Size,
+  max_fields: Size,
+  anchors: [Size],
 ) -> Outcome {
-  matched = remove_pairs(edit olds, edit news, none)
-  alone = List.filled_by(field_count, field => {
-    var old_rest = copy olds, new_rest = copy news
-    remove_pairs(edit old_rest, edit new_rest, field)
-  })
+  matched = remove_pairs(edit olds, edit news, [])
+  var ranking = List<Blame>()
+  for size in 1..=max_fields {
+    turns = sets_of(size, field_count, anchors).map(fields => {
+      var old_rest = copy olds, new_rest = copy news
+      (copy fields, remove_pairs(edit old_rest, edit new_rest, fields))
+    })
 
-  var pairs = List.filled(field_count, 0)
-  for field in List.filled_by(field_count, index => index).sorted_by(index => -alone[index]) {
-    pairs[field] = remove_pairs(edit olds, edit news, field)
+    for (fields, alone) in turns.sorted_by(turn => -turn.1) {
+      pairs = remove_pairs(edit olds, edit news, fields)
+      if pairs > 0 or (size == 1 and alone > 0) { ranking.push(Blame { fields, pairs, alone }) }
+    }
   }
 
-  Outcome { matched, pairs, alone, old_unexplained: olds.size, new_unexplained: news.size }
+  ranking.sort_by(blame => -blame.pairs)
+  Outcome { matched, ranking, old_unexplained: olds.size, new_unexplained: news.size }
+}
+
+// The rows of the second table, which are a field and how many near matches differ in it.
+pub fn Outcome.differs_in(self, field_count: Size) -> List<(Int, Int)> {
+  if @ranking.all(blame => blame.fields.size == 1) { return [] }
+  rows = List.filled_by(field_count, field => {
+    (field, @ranking.filter(blame => blame.fields.has(field)).sum(blame => blame.pairs))
+  })
+
+  rows.filter(row => row.1 > 0).sorted_by(row => -row.1)
 }
 
 // Crosses off each old record that has a partner, along with the partner, and counts the pairs.
 // Copies of a record have to be next to each other, since the program pairs them together.
-fn remove_pairs(edit olds: List<List<Text>>, edit news: List<List<Text>>, omitted: Int?) -> Int {
+fn remove_pairs(edit olds: List<List<Text>>, edit news: List<List<Text>>, omitted: [Size]) -> Int {
   var count = 0
   for record in olds.take() {
     if news.find_where(other => without(other, omitted) == without(record, omitted)) is some(at) {
@@ -43,8 +55,8 @@ fn remove_pairs(edit olds: List<List<Text>>, edit news: List<List<Text>>, omitte
   count
 }
 
-fn without(take record: List<Text>, omitted: Int?) -> List<Text> {
-  if omitted is some(field) { record.remove(field) }
+fn without(take record: List<Text>, omitted: [Size]) -> List<Text> {
+  for field in reverse omitted { record.remove(field) }
   record
 }
 

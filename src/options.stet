@@ -15,6 +15,9 @@ type Rounding = Text
 
 type Mebibytes = Text where parse_mebibytes(it) is not none, "has to be a whole number, 1 or more"
 
+type FieldCount = Text
+  where parse_field_count(it) is not none, "has to be a whole number from 1 to 8"
+
 // Compares two CSV files whose records may be in any order, and ranks the fields that explain the
 // differences. Exits with 0 if the records are the same, 1 if they differ, and 2 on trouble.
 pub data Options {
@@ -25,6 +28,7 @@ pub data Options {
   ignore_case: List<Text>,         // compare this field whatever its case, or * for all
   number: List<Text>,              // compare this field as decimal numbers, or * for all
   round: List<Rounding>,           // like --number, after rounding to this many places
+  max_fields: FieldCount = "1",    // pair records that differ in up to this many fields, 1 to 8
   anchor: List<Text>,              // never pair two records that differ in this field
   delimiter: DelimiterName = ",",  // the character between fields, or tab
   no_header: Bool,                 // the first line is a record, and fields are named 1, 2, 3...
@@ -41,6 +45,7 @@ pub Options is cli.Cli {
   ignore_case as "--ignore-case FIELD",
   number as "--number FIELD",
   round as "--round FIELD=PLACES",
+  max_fields as "--max-fields N",
   anchor as "--anchor FIELD",
   delimiter as "-d --delimiter CHAR",
   max_record as "--max-record MIB",
@@ -68,6 +73,15 @@ fn parse_mebibytes(digits: Str) -> Size? {
 
   bytes = digits.to_int()?.checked_mul(mebibyte) else return system.no_limit
   min(bytes, system.no_limit)
+}
+
+fn parse_field_count(digits: Str) -> Size? {
+  count = try digits.parse_digits(10)
+  if 1 <= count <= 8 { Size(count) } else { none }
+}
+
+pub fn Options.max_field_count(self) -> Size {
+  parse_field_count(@max_fields) else panic("a FieldCount always parses")
 }
 
 pub fn Options.max_record_bytes(self) -> Size {

@@ -15,6 +15,7 @@ pub fn Report.text(self) -> Text {
   var out = @summary()
   if @found.is_same() { return "{out}\nThe records are the same.\n" }
   if not @found.ranking.is_empty() { out.add("\n{@ranking_table()}") }
+  if @found.ranking.any(blame => blame.fields.size > 1) { out.add("\n{@field_table()}") }
   if @max_examples == 0 { return out }
 
   for blame in @found.ranking { @add_near_matches(edit out, blame) }
@@ -35,8 +36,20 @@ fn Report.summary(self) -> Text {
 }
 
 fn Report.ranking_table(self) -> Text {
-  rows = @found.ranking.map(blame => count_row(@label(blame.fields), blame.pairs, blame.alone))
+  listed = @found.ranking.filter(blame => blame.pairs > 0 or blame.fields.size == 1)
+  rows = listed.map(blame => count_row(@label(blame.fields), blame.pairs, blame.alone))
   count_table(["field", "near matches", "alone"], rows)
+}
+
+// Says how many near matches differ in each field.
+fn Report.field_table(self) -> Text {
+  var counts = List.filled(@names.size, 0)
+  for blame in @found.ranking {
+    for field in blame.fields { counts[field] += blame.pairs }
+  }
+
+  fields = key.all_fields(counts.size).filter(at => counts[at] > 0).sorted_by(at => -counts[at])
+  count_table(["field", "differs in"], fields.map(at => [@name(at), counts[at].with_commas()]))
 }
 
 fn count_table(headings: List<Text>, rows: List<List<Text>>) -> Text {
@@ -51,16 +64,20 @@ fn Report.add_near_matches(self, edit out: Text, blame: Blame) {
   if blame.pairs == 0 { return }
   out.add("\nDifferent only in {@label(blame.fields)}:\n")
 
-  for example in blame.examples { @add_near_match(edit out, blame.fields[0], example) }
+  for example in blame.examples { @add_near_match(edit out, blame.fields, example) }
   add_unshown(edit out, blame.pairs - blame.examples.sum(example => example.pairs))
 }
 
-fn Report.add_near_match(self, edit out: Text, field: Size, example: Match) {
+fn Report.add_near_match(self, edit out: Text, changed: [Size], example: Match) {
   (from, to) = (@found.leftovers.get(example.old_place), @found.leftovers.get(example.new_place))
-  out.add("  old line {from.line}, new line {to.line}{times(example.pairs)}: ")
-  (old_value, new_value) = (key.values(from.key)[field], key.values(to.key)[field])
-  out.add("{quoted(old_value, @dialect)} -> {quoted(new_value, @dialect)}\n")
-  out.add("    {@fields(from, omitted: field)}\n")
+  out.add("  old line {from.line}, new line {to.line}{times(example.pairs)}:")
+  (old_values, new_values) = (key.values(from.key), key.values(to.key))
+  for field in changed {
+    if changed.size > 1 { out.add("\n    {@name(field)}:") }
+    out.add(" {quoted(old_values[field], @dialect)} -> {quoted(new_values[field], @dialect)}")
+  }
+
+  out.add("\n    {@fields(from, omitted: changed)}\n")
 }
 
 fn Report.add_unexplained(self, edit out: Text, side: Side) {
@@ -85,10 +102,10 @@ fn times(count: Size) -> Text {
   if count == 1 { "" } else { " ({count.with_commas()} times)" }
 }
 
-fn Report.fields(self, leftover: Leftover, omitted: Size? = none) -> Text {
+fn Report.fields(self, leftover: Leftover, omitted: [Size] = []) -> Text {
   var shown = List<Text>()
   for field, value in key.values(leftover.key) {
-    if field != omitted { shown.push("{@name(field)}={quoted(value, @dialect)}") }
+    if not omitted.has(field) { shown.push("{@name(field)}={quoted(value, @dialect)}") }
   }
 
   shown.join(" ")
