@@ -2,6 +2,7 @@
 part proofs/explain
 
 import parallel
+import ./fingerprints { Row }
 import ./groups { Groups, are_grouped, end_of_group, other_fields }
 import ./key { Fields }
 import ./leeway { Leeway }
@@ -10,7 +11,7 @@ import ./pairing { Member, NearMatch, Pairing }
 import ./rehash { Rehashed }
 import ./screen
 import ./shortlist { Shortlist, are_among }
-import ./suspects { Row }
+import ./suspects
 
 // Only so many bins are paired at a time, to limit the memory that their changes take.
 const bins_per_wave = 64
@@ -193,7 +194,7 @@ fn find_later_turns(leftovers: Leftovers, leeway: Leeway, size: Size) -> List<Tu
   claim every turn in result { turn.fits(leftovers) }
 
   places = leftovers.unpaired()
-  parallel.map(suspects.find(leftovers, places, leeway.anchors, size), found => {
+  parallel.map(suspects.find(leftovers, places, leeway, size), found => {
     Turn.among(leftovers, pick(places, found.rows), leeway.field_count, found.fields)
   })
 }
