@@ -5,6 +5,8 @@ import ./leftovers { Leftovers, Place }
 import ./rehash
 
 const rows_per_part = 1024
+const per_cache_line = 16
+const mixer: u64 = 0x9e37_79b9_7f4a_7c15
 
 // A position in the list of places that was fingerprinted.
 pub type Row = Size
@@ -28,6 +30,34 @@ pub fn Fingerprints.new(leftovers: Leftovers, places: [Place], field_count: Size
 
 pub inline fn Fingerprints.of(self, row: Row) -> [u32] {
   @values[row * @field_count..(row + 1) * @field_count]
+}
+
+pub inline fn Fingerprints.prefetch(self, row: Row) {
+  (first, last) = (row * @field_count, (row + 1) * @field_count - 1)
+  for at in first..last by per_cache_line { @values.prefetch(at) }
+  @values.prefetch(last)
+}
+
+// Its top bits are the best mixed.
+pub inline fn Fingerprints.hash(self, row: Row, fields: [Size]) -> u64 {
+  values = @of(row)
+  var hash = u64(0)
+  for field in fields { hash = (hash +% u64(values[field])) *% mixer }
+  hash
+}
+
+// Estimates how well each field tells these old rows from these new ones. The weights are positive,
+// and add up as the fields' chances of agreeing multiply.
+pub simd fn Fingerprints.weights(self, olds: [Row], news: [Row]) -> List<F64> {
+  var agreeing = List.filled(@field_count, 0)
+  for from in olds {
+    for to in news {
+      (left, right) = (@of(from), @of(to))
+      for field, edit count in agreeing { count = count +% Int(left[field] == right[field]) }
+    }
+  }
+
+  agreeing.map(count => ((F64(olds.size * news.size) + 0.6) / (F64(count) + 0.5)).ln())
 }
 
 pub inline fn count_differences(first: [u32], second: [u32]) -> Int {

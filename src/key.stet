@@ -102,12 +102,21 @@ pub fn differences(first: [u8], second: [u8]) -> Fields {
   claim values_of(first).size == values_of(second).size
   claim every field: Int { result.has(field) == differ_in(first, second, field) }
 
-  var fields = Fields(), left = first, right = second, field = 0
-  while not left.is_empty() or not right.is_empty() {
-    (some(left_end), some(right_end)) =
-      (left.find(terminator), right.find(terminator)) else panic("keys have equally many fields")
-    if left[..left_end] != right[..right_end] { fields.push(field) }
-    (left, right) = (left[left_end + 1..], right[right_end + 1..])
+  var fields = Fields(), left = 0, right = 0, field = 0
+  while left < first.size or right < second.size {
+    while first[left] == second[right] and first[left] != terminator {
+      left += 1
+      right += 1
+    }
+
+    if first[left] != second[right] {
+      fields.push(field)
+      while first[left] != terminator { left += 1 }
+      while second[right] != terminator { right += 1 }
+    }
+
+    left += 1
+    right += 1
     field += 1
   }
 

@@ -36,7 +36,9 @@ test "no pair is missed, however often fingerprints collide" (seed: u64) {
   var prints = Fingerprints.new(left, places, field_count)
   mask = [~u32(0), ~u32(0), 3, 0][rng.below(4)]
   for edit value in prints.values { value &= mask }
-  found = Search { leftovers: left, places, prints }.run(anchors, size)
+  tuning = Tuning { few: [1, 4, 64][rng.below(3)], marks_per_part: [5, 2048][rng.below(2)] }
+  found = in_order(Search { leftovers: left, places, prints, tuning }.run(anchors, size))
+  expect found.all(one => one.rows == Set.of(one.rows).keys().sorted())
   expect found.all(one => one.fields.size == size and not one.fields.any(at => anchors.has(at)))
 
   by_fields = Map.of(found, one => (copy one.fields, Set.of(one.rows)))
