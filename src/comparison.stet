@@ -28,19 +28,20 @@ pub type Comparison {
   // Nothing was left over just if each key has as many old copies as new ones.
   claim (@leftovers.size == 0) == is_permutation(@olds, @news)
 
-  // A near match differs in the field that's blamed, and in no other.
+  // A near match differs in every field that's blamed, and in no other.
   claim every blame in @ranking {
-    blame.is_fair(@leftovers) and every near in blame.matches {
-      @leftovers.key(near.old_place) != @leftovers.key(near.new_place)
-    }
+    blame.is_fair(@leftovers)
+      and every near in blame.matches { explain.differ_in_just(@leftovers, near, blame.fields) }
   }
 
 pub fn Comparison.new(take totals: Totals, leeway: Leeway, max_examples: Size) -> Comparison {
   claim result.olds == all_olds(totals.shards) and result.news == all_news(totals.shards)
 
-  // No near match is blamed on an anchor, so none differs in one.
+  // No near match is blamed on an anchor, on too many fields, or on all of them.
   claim every blame in result.ranking {
-    every anchor in leeway.anchors { not blame.fields.has(anchor) }
+    blame.fields.size <= leeway.max_fields
+      and blame.fields.size < leeway.field_count
+      and every anchor in leeway.anchors { not blame.fields.has(anchor) }
   }
 
   // A key's near matches and unexplained copies are just the copies that the other side lacks.

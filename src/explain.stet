@@ -28,12 +28,23 @@ pub data Blame {
 }
 
 // An old leftover and a new one, with the same bytes in every field but these.
-pub spec fn is_near(leftovers: Leftovers, near: Match, fields: [Size]) -> Bool {
+spec fn agree_elsewhere(leftovers: Leftovers, near: Match, fields: [Size]) -> Bool {
   near.pairs > 0
     and not is_new(near.old_place)
     and is_new(near.new_place)
     and other_fields(leftovers, near.old_place, fields)
       == other_fields(leftovers, near.new_place, fields)
+}
+
+// They also differ in each of the fields. If there's just one, `matches_are_near` shows that.
+pub spec fn is_near(leftovers: Leftovers, near: Match, fields: [Size]) -> Bool {
+  agree_elsewhere(leftovers, near, fields)
+    and (fields.size < 2 or differ_in_just(leftovers, near, fields))
+}
+
+pub spec fn differ_in_just(leftovers: Leftovers, near: Match, fields: [Size]) -> Bool {
+  opaque
+  key.differ_in_just(leftovers.key(near.old_place), leftovers.key(near.new_place), fields)
 }
 
 pub spec fn Blame.is_fair(self, leftovers: Leftovers) -> Bool {
@@ -52,7 +63,8 @@ pub spec fn accounts_for(ranking: [Blame], before: Leftovers, after: Leftovers) 
     and before.total(:new_copies) == after.total(:new_copies) + ranking.sum(blame => blame.pairs)
 }
 
-// The two records of a near match aren't equal, since equal records would have canceled.
+// The two records of a near match aren't equal, since equal records would have canceled. So if only
+// one field is blamed, they differ in it.
 pub proof fn matches_are_near(
   ranking: [Blame],
   before: Leftovers,
@@ -68,12 +80,17 @@ pub proof fn matches_are_near(
 
   claim every blame in ranking {
     blame.is_fair(after)
-      and every near in blame.matches { after.key(near.old_place) != after.key(near.new_place) }
+      and every near in blame.matches { differ_in_just(after, near, blame.fields) }
   } by {
+    fields_are_kept(before, after, blame.fields)
     prove every near in blame.matches {
       before.copies(near.old_place) > 0 and before.copies(near.new_place) > 0
     } by {
       prove used(blame.matches, near.old_place) > 0 and used(blame.matches, near.new_place) > 0
+    }
+
+    prove every near in blame.matches { differ_in_just(before, near, blame.fields) } by {
+      unequal_keys_differ(before, near, blame.fields)
     }
   }
 }
@@ -374,6 +391,10 @@ fn pair_bin(leftovers: Leftovers, members: [Place], fields: [Size], max_examples
   for done, found in assigned.matches {
     invariant paired.changes.matches == placed(assigned.matches[..done], olds.places, news.places)
     invariant paired.pairs == pairs_in(paired.changes.matches)
+    invariant every earlier in paired.changes.matches {
+      fields.size < 2 or differ_in_just(leftovers, earlier, fields)
+    }
+
     invariant are_among(paired.examples.kept(), paired.changes.matches)
     invariant paired.changes.shard_count() == leftovers.shard_count()
 
@@ -396,6 +417,9 @@ fn pair_bin(leftovers: Leftovers, members: [Place], fields: [Size], max_examples
 // Two records that agreed in one of these fields as well would have been paired in an earlier
 // round. That rests on the search missing nothing, which isn't proved.
 inline fn check_differences(leftovers: Leftovers, near: Match, fields: [Size]) {
+  proved require leftovers.has(near.old_place), leftovers.has(near.new_place)
+  claim fields.size < 2 or differ_in_just(leftovers, near, fields)
+
   if fields.size < 2 { return }
   (from, to) = (leftovers.get(near.old_place), leftovers.get(near.new_place))
   if key.differences(from.key, to.key) != fields { panic("an earlier round missed a near match") }

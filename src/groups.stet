@@ -101,11 +101,20 @@ inline fn agree(leftovers: Leftovers, first: Place, second: Place, fields: [Size
 
   claim result or first != second
 
+  proof unfold other_fields(leftovers, first, fields)
+  proof unfold other_fields(leftovers, second, fields)
+  spec left = leftovers.key(first)
+  spec right = leftovers.key(second)
   if fields is [only] {
-    return key.agree_without(leftovers.padded_key(first), leftovers.padded_key(second), only)
+    agrees = key.agree_without(leftovers.padded_key(first), leftovers.padded_key(second), only)
+    proof if agrees { key.blanking_keeps_other_values(left, right, only) }
+    return agrees
   }
 
-  key.differences(leftovers.get(first).key, leftovers.get(second).key).all(at => fields.has(at))
+  found = key.differences(leftovers.get(first).key, leftovers.get(second).key)
+  if not found.all(field => fields.has(field)) { return false }
+  proof key.differences_are_omitted(left, right, found, fields)
+  true
 }
 
 data Lined { place: Place, line: Size }

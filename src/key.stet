@@ -37,21 +37,31 @@ pub spec fn blanked(key: [u8], field: Int) -> List<u8> {
 
 // The runs of bytes between terminators. A key's last is empty, and isn't a field's.
 pub spec fn values_of(key: [u8]) -> List<List<u8>> {
-  claim result.size > 0
+  claim 0 < result.size <= key.size + 1
 
   byte = key.first() else return [[]]
   rest = values_of(key[1..])
   if byte == terminator { [[]] + rest } else { [[byte] + rest[0]] + rest[1..] }
 }
 
+spec fn is_among(field: Int, fields: [Size]) -> Bool {
+  any one in fields { one == field }
+}
+
 pub spec fn differ_in(first: [u8], second: [u8], field: Int) -> Bool {
   values_of(first).get(field) != values_of(second).get(field)
+}
+
+pub spec fn differ_in_just(first: [u8], second: [u8], fields: [Size]) -> Bool {
+  every field: Int { differ_in(first, second, field) == is_among(field, fields) }
 }
 
 // A key's values, with those of some fields emptied.
 pub spec fn other_values(key: [u8], fields: [Size]) -> List<List<u8>> {
   all = values_of(key)
-  range_list(0, all.size).map(field => if fields.has(field) { [] } else { all.get(field) else [] })
+  range_list(0, all.size).map(field => {
+    if is_among(field, fields) { [] } else { all.get(field) else [] }
+  })
 }
 
 // No choice of values, whatever bytes they have, makes two different records look alike.
@@ -68,6 +78,47 @@ pub proof fn blanked_keys_compare_other_values(first: [List<u8>], second: [List<
 
   blanking_empties_a_value(first, field)
   keys_compare_values(first.with_item_at(field, []), second.with_item_at(field, []))
+}
+
+// So two keys differ in a field just if their records do.
+pub proof fn keys_have_their_values(record: [List<u8>]) {
+  decreases record.size
+  claim values_of(key_of(record)) == record.map(value => escaped(value)) + [[]]
+
+  if record.size > 0 {
+    key_starts(record)
+    first_value_is_cut(escaped(record[0]), key_of(record[1..]))
+    keys_have_their_values(record[1..])
+  }
+}
+
+pub proof fn blanking_keeps_other_values(first: [u8], second: [u8], field: Size) {
+  require blanked(first, field) == blanked(second, field)
+  claim other_values(first, [field]) == other_values(second, [field])
+
+  value_is_emptied(first, field)
+  value_is_emptied(second, field)
+}
+
+pub proof fn differences_are_omitted(first: [u8], second: [u8], found: [Size], fields: [Size]) {
+  require values_of(first).size == values_of(second).size, differ_in_just(first, second, found)
+  require first.size < Int.max_value(), every field in found { fields.has(field) }
+  claim other_values(first, fields) == other_values(second, fields)
+
+  prove every field in 0..values_of(first).size {
+    other_values(first, fields).get(field) == other_values(second, fields).get(field)
+  } by {
+    prove differ_in(first, second, field) == is_among(field, found)
+    cases differ_in(first, second, field)
+  }
+}
+
+pub proof fn only_field_differs(first: [u8], second: [u8], fields: [Size]) {
+  require first != second, fields.size < 2
+  require other_values(first, fields) == other_values(second, fields)
+  claim differ_in_just(first, second, fields)
+
+  if values_of(first) == values_of(second) { values_decide_key(first, second) }
 }
 
 // Replaces `out` with the value as it goes in a key.
@@ -97,30 +148,52 @@ pub fn unescaped(value: [u8]) -> List<u8> {
 // The values are still escaped.
 pub fn values(key: [u8]) -> List<[u8]> { key[..key.size - 1].split(terminator).list() }
 
-// Returns the fields in which two keys differ.
+// Returns the fields in which two keys differ. They have to have equally many.
 pub fn differences(first: [u8], second: [u8]) -> Fields {
   claim values_of(first).size == values_of(second).size
-  claim every field: Int { result.has(field) == differ_in(first, second, field) }
+  claim differ_in_just(first, second, result)
 
   var fields = Fields(), left = 0, right = 0, field = 0
   while left < first.size or right < second.size {
+    invariant is_value_start(first, left, field) and is_value_start(second, right, field)
+    invariant every other: Int {
+      is_among(other, fields) == (other < field and differ_in(first, second, other))
+    }
+
+    spec left_start = left
+    spec right_start = right
     while first[left] == second[right] and first[left] != terminator {
+      invariant is_in_value(first, left_start, left) and is_in_value(second, right_start, right)
+      invariant first[left_start..left] == second[right_start..right]
+
       left += 1
       right += 1
     }
 
     if first[left] != second[right] {
+      spec same = left - left_start
       fields.push(field)
-      while first[left] != terminator { left += 1 }
-      while second[right] != terminator { right += 1 }
+      left = value_end(first, left)
+      right = value_end(second, right)
+      prove first[left_start..left].get(same) != second[right_start..right].get(same)
     }
 
+    proof value_is_passed(first, left_start, left, field)
+    proof value_is_passed(second, right_start, right, field)
     left += 1
     right += 1
     field += 1
   }
 
   fields
+}
+
+inline fn value_end(key: [u8], from: Size) -> Size {
+  claim is_in_value(key, from, result) and result < key.size and key[result] == terminator
+
+  var at = from
+  while key[at] != terminator { at += 1 }
+  at
 }
 
 // Returns a mask of the terminators in the vector at `at`, which may reach into the padding.

@@ -262,7 +262,19 @@ pub inline fn Leftovers.list_next(
 pub fn Leftovers.unpaired(self) -> List<Place> {
   claim every place: Place { result.count_of(place) <= Int(@copies(place) > 0) }
 
-  parallel.map(@parts(), part => @list(part)).flatten()
+  parts = @parts()
+  lists = parallel.map(parts, part => @list(part))
+  var places = List<Place>()
+  places.reserve(lists.sum(list => list.size))
+  for done, list in lists {
+    invariant every place: Place {
+      places.count_of(place) <= parts[..done].sum(part => @count_in(part, place))
+    }
+
+    places.extend(list)
+  }
+
+  places
 }
 
 fn Leftovers.list(self, part: Part) -> List<Place> {

@@ -32,6 +32,23 @@ proof fn fields_are_kept(before: Leftovers, after: Leftovers, fields: [Size]) {
   claim every place: Place {
     other_fields(after, place, fields) == other_fields(before, place, fields)
   }
+
+  claim every near: Match {
+    differ_in_just(after, near, fields) == differ_in_just(before, near, fields)
+  }
+}
+
+proof fn unequal_keys_differ(leftovers: Leftovers, near: Match, fields: [Size]) {
+  spec from = leftovers.key(near.old_place)
+  spec to = leftovers.key(near.new_place)
+
+  require is_near(leftovers, near, fields), from != to
+
+  claim differ_in_just(leftovers, near, fields)
+
+  unfold other_fields(leftovers, near.old_place, fields)
+  unfold other_fields(leftovers, near.new_place, fields)
+  if fields.size < 2 { key.only_field_differs(from, to, fields) }
 }
 
 proof fn turn_still_fits(turn: Turn, before: Leftovers, after: Leftovers) {
@@ -154,7 +171,7 @@ proof fn bin_is_paired(
   }
 
   spec matches = placed(assigned.matches, olds.places, news.places)
-  claim every near in matches { is_near(leftovers, near, fields) }
+  claim every near in matches { agree_elsewhere(leftovers, near, fields) }
   claim every place: Place {
     used(matches, place)
       <= if olds.places.count_of(place) + news.places.count_of(place) > 0 {

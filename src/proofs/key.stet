@@ -163,3 +163,53 @@ proof fn vector_is_counted(first: [u8], second: [u8], at: Int, different: u64, e
   bits_before_first(different)
   bits_count_terminators(first, at, ends, first_set_bit(different))
 }
+
+proof fn first_value_is_cut(value: [u8], rest: [u8]) {
+  require every byte in value { byte != terminator }
+  decreases value.size
+  claim values_of(value + [terminator] + rest) == [value] + values_of(rest)
+
+  if value.size > 0 { first_value_is_cut(value[1..], rest) }
+}
+
+proof fn values_decide_key(first: [u8], second: [u8]) {
+  require values_of(first) == values_of(second)
+  decreases first.size
+  claim first == second
+
+  if first.size > 0 and second.size > 0 { values_decide_key(first[1..], second[1..]) }
+}
+
+proof fn value_is_emptied(key: [u8], field: Int) {
+  decreases key.size
+  claim values_of(blanked(key, field))
+    == if 0 <= field < values_of(key).size {
+      values_of(key).with_item_at(field, [])
+    } else {
+      values_of(key)
+    }
+
+  if key.size > 0 {
+    value_is_emptied(key[1..], field - Int(key[0] == terminator))
+  }
+}
+
+spec fn is_value_start(key: [u8], at: Int, field: Int) -> Bool {
+  0 <= at <= key.size
+    and 0 <= field < values_of(key).size
+    and values_of(key[at..]) == values_of(key)[field..]
+}
+
+spec fn is_in_value(key: [u8], start: Int, at: Int) -> Bool {
+  0 <= start <= at <= key.size and every inside in start..at { key[inside] != terminator }
+}
+
+proof fn value_is_passed(key: [u8], start: Int, end: Int, field: Int) {
+  require is_value_start(key, start, field), is_in_value(key, start, end)
+  require end < key.size, key[end] == terminator
+  claim values_of(key)[field] == key[start..end] and is_value_start(key, end + 1, field + 1)
+
+  prove key[start..] == key[start..end] + [terminator] + key[end + 1..]
+
+  first_value_is_cut(key[start..end], key[end + 1..])
+}
