@@ -152,6 +152,7 @@ pub fn values(key: [u8]) -> List<[u8]> { key[..key.size - 1].split(terminator).l
 pub fn differences(first: [u8], second: [u8]) -> Fields {
   claim values_of(first).size == values_of(second).size
   claim differ_in_just(first, second, result)
+  claim result.is_empty() or first != second
 
   var fields = Fields(), left = 0, right = 0, field = 0
   while left < first.size or right < second.size {
@@ -185,6 +186,7 @@ pub fn differences(first: [u8], second: [u8]) -> Fields {
     field += 1
   }
 
+  prove fields.is_empty() or differ_in(first, second, fields[0])
   fields
 }
 
