@@ -82,7 +82,6 @@ pub proof fn matches_are_near(
     blame.is_fair(after)
       and every near in blame.matches { differ_in_just(after, near, blame.fields) }
   } by {
-    fields_are_kept(before, after, blame.fields)
     prove every near in blame.matches {
       before.copies(near.old_place) > 0 and before.copies(near.new_place) > 0
     } by {

@@ -101,6 +101,7 @@ inline fn agree(leftovers: Leftovers, first: Place, second: Place, fields: [Size
 
   claim result or first != second
 
+  // The claim is about the two keys' values.
   proof unfold other_fields(leftovers, first, fields)
   proof unfold other_fields(leftovers, second, fields)
   spec left = leftovers.key(first)
@@ -112,9 +113,7 @@ inline fn agree(leftovers: Leftovers, first: Place, second: Place, fields: [Size
   }
 
   found = key.differences(leftovers.get(first).key, leftovers.get(second).key)
-  if not found.all(field => fields.has(field)) { return false }
-  proof key.differences_are_omitted(left, right, found, fields)
-  true
+  found.all(field => fields.has(field))
 }
 
 data Lined { place: Place, line: Size }

@@ -86,7 +86,6 @@ pub proof fn keys_have_their_values(record: [List<u8>]) {
   claim values_of(key_of(record)) == record.map(value => escaped(value)) + [[]]
 
   if record.size > 0 {
-    key_starts(record)
     first_value_is_cut(escaped(record[0]), key_of(record[1..]))
     keys_have_their_values(record[1..])
   }
@@ -96,21 +95,9 @@ pub proof fn blanking_keeps_other_values(first: [u8], second: [u8], field: Size)
   require blanked(first, field) == blanked(second, field)
   claim other_values(first, [field]) == other_values(second, [field])
 
+  // Blanking does the same to each key's values.
   value_is_emptied(first, field)
   value_is_emptied(second, field)
-}
-
-pub proof fn differences_are_omitted(first: [u8], second: [u8], found: [Size], fields: [Size]) {
-  require values_of(first).size == values_of(second).size, differ_in_just(first, second, found)
-  require first.size < Int.max_value(), every field in found { fields.has(field) }
-  claim other_values(first, fields) == other_values(second, fields)
-
-  prove every field in 0..values_of(first).size {
-    other_values(first, fields).get(field) == other_values(second, fields).get(field)
-  } by {
-    prove differ_in(first, second, field) == is_among(field, found)
-    cases differ_in(first, second, field)
-  }
 }
 
 pub proof fn only_field_differs(first: [u8], second: [u8], fields: [Size]) {
@@ -156,6 +143,7 @@ pub fn differences(first: [u8], second: [u8]) -> Fields {
 
   var fields = Fields(), left = 0, right = 0, field = 0
   while left < first.size or right < second.size {
+    // Both positions are where this field's value starts.
     invariant is_value_start(first, left, field) and is_value_start(second, right, field)
     invariant every other: Int {
       is_among(other, fields) == (other < field and differ_in(first, second, other))
@@ -164,7 +152,6 @@ pub fn differences(first: [u8], second: [u8]) -> Fields {
     spec left_start = left
     spec right_start = right
     while first[left] == second[right] and first[left] != terminator {
-      invariant is_in_value(first, left_start, left) and is_in_value(second, right_start, right)
       invariant first[left_start..left] == second[right_start..right]
 
       left += 1
@@ -172,11 +159,9 @@ pub fn differences(first: [u8], second: [u8]) -> Fields {
     }
 
     if first[left] != second[right] {
-      spec same = left - left_start
       fields.push(field)
       left = value_end(first, left)
       right = value_end(second, right)
-      prove first[left_start..left].get(same) != second[right_start..right].get(same)
     }
 
     proof value_is_passed(first, left_start, left, field)
@@ -186,7 +171,6 @@ pub fn differences(first: [u8], second: [u8]) -> Fields {
     field += 1
   }
 
-  prove fields.is_empty() or differ_in(first, second, fields[0])
   fields
 }
 

@@ -46,8 +46,6 @@ proof fn unequal_keys_differ(leftovers: Leftovers, near: Match, fields: [Size]) 
 
   claim differ_in_just(leftovers, near, fields)
 
-  unfold other_fields(leftovers, near.old_place, fields)
-  unfold other_fields(leftovers, near.new_place, fields)
   if fields.size < 2 { key.only_field_differs(from, to, fields) }
 }
 

@@ -209,7 +209,5 @@ proof fn value_is_passed(key: [u8], start: Int, end: Int, field: Int) {
   require end < key.size, key[end] == terminator
   claim values_of(key)[field] == key[start..end] and is_value_start(key, end + 1, field + 1)
 
-  prove key[start..] == key[start..end] + [terminator] + key[end + 1..]
-
   first_value_is_cut(key[start..end], key[end + 1..])
 }
