@@ -36,8 +36,11 @@ fn Report.summary(self) -> Text {
 }
 
 fn Report.ranking_table(self) -> Text {
-  listed = @found.ranking.filter(blame => blame.pairs > 0 or blame.fields.size == 1)
-  rows = listed.map(blame => count_row(@label(blame.fields), blame.pairs, blame.alone))
+  rows = @found.ranking.filter_map(blame => {
+    if blame.pairs == 0 and blame.fields.size > 1 { return none }
+    count_row(@label(blame.fields), blame.pairs, blame.alone)
+  })
+
   count_table(["field", "near matches", "alone"], rows)
 }
 
