@@ -1,6 +1,6 @@
 # migdiff
 
-Compares the output of an old system with that of its replacement, when the records come in any order and have no key. Equal records cancel, copy for copy. The leftovers are then matched with one field omitted at a time, and the report ranks the fields that are responsible.
+Compares the output of an old system with that of its replacement, when the records come in any order and have no key. Equal records cancel, copy for copy. The leftovers are then matched with one field omitted at a time, or several, and the report ranks the fields that are responsible.
 
 ```
 $ stet build -o tmp/migdiff
@@ -29,7 +29,7 @@ Only in the old file:
   line 7: customer="Dev" plan="sms" period="2026-12" amount="0.1" tax="0.01"
 ```
 
-A *near match* is an old record and a new one that differ in just one field. *Alone* is how many near matches a field would have if no other field took any, which is how many more records would match if you ignored it. A record that differs in two fields stays *unexplained*, so ignore the top field and run again to find the next cause.
+A *near match* is an old record and a new one that differ in just one field, by default. *Alone* is how many near matches a field would have if no other field took any, which is how many more records would match if you ignored it. A record that differs in more fields stays *unexplained*, unless you raise `--max-fields`.
 
 In values and field names, a character that can't be seen is written as an escape, as in `"Acme Inc" -> "Acme\u{a0}Inc"`. That goes for control characters, line and paragraph separators, every space but the plain one, whatever Unicode calls default ignorable, and the combining accents U+0300 to U+036F. A byte that isn't UTF-8 is written like `\x{ff}`, and a backslash that would look like the start of an escape as `\u{5c}`. Options take a field's real name. Letters that merely look alike, such as a Latin and a Cyrillic a, stay as they are, so two values can still look the same.
 
@@ -58,6 +58,33 @@ Repeat an option for each field. In the four that normalize, `'*'` means every f
 
 A record that's longer than `--max-record` stops the run with exit code 2, and the rest of it isn't read. The usual cause is a quote that's never closed. A record's size is its bytes as written, including ignored fields, without its line ending or a byte-order mark. The header is a record too, and one of exactly the limit is accepted.
 
+## Records that differ in several fields
+
+With `--max-fields N`, a near match may differ in up to N fields, as long as it agrees in at least one. Leftovers are paired in rounds: first those that differ in one field, then in exactly two, and so on. Each round has only the copies that earlier ones left, so raising N only adds near matches. A set's *alone* is how many it would have if no other set of its round took any, and the largest chooses first.
+
+```
+field                 near matches  alone
+tax + total                      2      2
+plan                             1      1
+amount + tax + total             1      1
+
+field   differs in
+tax              3
+total            3
+plan             1
+amount           1
+
+Different only in tax + total:
+  old line 2, new line 5:
+    tax: "8.25" -> "8.26"
+    total: "108.25" -> "108.26"
+    account="A1" plan="pro" amount="100"
+```
+
+The second table counts the near matches that differ in each field, whatever set they're in.
+
+**Unrelated records can be paired unless there's an anchor.** One customer's charge may be only a few fields from another's, and the more fields are free to differ, the likelier that is. With `--anchor account`, a near match never differs in the account, though two charges to one account can still be paired. An anchor doesn't affect which records cancel. It can't be an ignored field, and `*` is an ordinary name here.
+
 ## Time and memory
 
 The table holds only records that haven't met a partner yet, and the files are read in step. So memory depends on how many records differ, and on how far apart partners are. These runs compare two cached files of 10 million billing records (1.1 GB each), on four cores with AVX-512:
@@ -70,6 +97,18 @@ The table holds only records that haven't met a partner yet, and the files are r
 | Shuffled, all differ in four fields | 0.63 s | 2.7 GB |
 
 With only AVX2 they take about a third longer. `bench/make.sh FOLDER` writes these files, and `bench/time.sh tmp/migdiff FOLDER` times them. Two identical files of that size take 12 MB.
+
+`--max-fields 4` adds little if few records differ. These runs use the shuffled records of test/records.awk, on a slower machine than the one above:
+
+| The new file | By default | With `--max-fields 4` |
+|-|-:|-:|
+| 10 million records of 12 fields, 3% differ in up to four | 1.0 s, 0.55 GB | 1.4 s, 0.55 GB |
+| A million records of 60 fields, 3% differ in up to four | 0.2 s, 0.12 GB | 0.7 s, 0.13 GB |
+| 10 million records of 12 fields, all differ in the same four | 1.4 s, 1.7 GB | 17 s, 2.9 GB |
+
+Each later round takes four bytes for each field of each leftover, and about 32 more for the leftover.
+
+**The search is slow when many leftovers are within a few fields of each other,** since it skips no near match. That happens if the fields have few values, or if only one or two tell the records apart and the rest are nearly always the same. A leftover is then a candidate for thousands of sets, and time and memory grow with the number of sets times the number of leftovers. With a million records of an id and 59 constant fields, of which 3% differed in four random fields, it took 23 s and 0.9 GB. It would take ten times that if the id had changed in all of those. With an anchor on the id, it took 0.9 s. So anchor a field that tells records apart, or lower `--max-fields`.
 
 Two kinds of input get less from this design. All copies of a record are counted on one core, and a single record of many megabytes takes many times its size while it's encoded, most of all among very short ones. Two files that each had one of 9 MiB among rows of 10 bytes took 0.4 GB.
 
@@ -85,10 +124,11 @@ The proofs run from the *keys* that reach the table to the report's numbers and 
 |-|-|
 | A comparison exits with 0 just if every key was counted as often for the old file as for the new, and otherwise with 1. If it fails it exits with 2, and no report is written unless counting succeeded. | `main`, `comparison` |
 | Records cancel only if their keys are the same bytes, however their hashes collide. In any order, what's left of a key is exactly its old copies less its new ones, in one entry. This covers the packed entries, the reuse of their space, growing and compacting the table, and joining its shards. | `tally`, `arena`, `Leftovers.new` |
-| Across all fields, every copy of every leftover is in exactly one near match or stays unexplained. This covers that a leftover is in at most one of a field's bins, and writing back what's left of it. | `explain.run` |
-| A near match, and each example that's kept of one, is an old record and a new one whose keys differ in the blamed field and in no other. | `comparison`, `groups`, `key` |
-| On each side, records = matched + near matches + unexplained, and the unexplained count is as many copies as are really left. A field's count is that of its near matches. | `comparison` |
-| Values that are escaped and joined make equal keys just if they're equal, and the same holds with one field omitted. | `key` |
+| Across all rounds, every copy of every leftover is in exactly one near match or stays unexplained. This covers that a leftover is in at most one of a set's bins, and writing back what's left of it. | `explain.run` |
+| A near match, and each example that's kept of one, is an old record and a new one whose keys agree in every field but those that are blamed. If one field is blamed, they differ in it. If several are, that they differ in each is checked for every near match as it's made. | `comparison`, `explain`, `groups`, `key` |
+| No near match is blamed on an anchor, so none differs in one. Nor is any blamed on more fields than the limit, or on all of them. Getting the anchors and the limit from the options is only tested. | `Comparison.new` |
+| On each side, records = matched + near matches + unexplained, and the unexplained count is as many copies as are really left. A field's or a set's count is that of its near matches. | `comparison` |
+| Values that are escaped and joined make equal keys just if they're equal, and two keys differ in a field just if their values do. | `key` |
 | Escaping a tile's values, joining them into keys and dealing those to the shards' batches each give the right bytes, and lose or repeat none. The first two assume that the values were cut from the tile correctly. | `Pieces.escape`, `Keys.join`, `Keys.deal` |
 | Under `--number` or `--round`, two plain decimals of any length get the same spelling just if they're the same number after any rounding, with halves going away from zero. That holds for the short way and the long way, given values that were cut and trimmed correctly. | `decimals`, `numeral`, `Pieces.spell_numbers` |
 | Whatever a file has in it, no read for a block asks for more than the largest record and a CR LF, and the block's buffer never grows past that. This bounds one block, and not the program's memory. | `Source.peek_block`, `Source.fill` |
@@ -98,14 +138,15 @@ The proofs run from the *keys* that reach the table to the report's numbers and 
 - **From the files to the keys.** That's reading and splitting CSV, noticing damage, a failed read, a file that changes or one pipe given twice, matching columns and options to fields, unquoting, trimming, folding case, and running the proved steps above on the right values in the right order. Keys are compared with what the library's CSV reader finds, and what's left with a plain map of counts, over many blocks and cores.
 - **Which records are too long,** and that the limit is the one that `--max-record` gives. Drawn records are tried around small limits (src/source.tests), and test/max_record.sh tries exactly the limit and one byte more, from a file and from a pipe.
 - **That each batch reaches its shard once,** and which flaw is reported. Simulations have the cores take their turns in many orders, and make the disk fail.
-- **That the search misses nothing.** A search that found no near matches would satisfy the proofs. So that is compared with plain versions, as are *alone*, the order of the fields' turns, the ranking, which examples are shown and their lines (src/groups.tests, src/explain.tests).
-- **The report's text.** The whole command is compared with a slow model (src/model.tests), and test/large.sh runs two million records through the built program.
+- **That the search misses nothing.** A search that found no near matches would satisfy the proofs. So that is compared with plain versions, as are *alone*, the order of the turns, the ranking, which examples are shown and their lines (src/groups.tests, src/explain.tests). The search for sets is compared with trying every pair, even when hashes collide (src/suspects.tests).
+- **That raising `--max-fields` only adds near matches.** Drawn records are explained with each limit from 1 to 8 (src/explain.tests).
+- **The report's text.** The whole command is compared with a slow model (src/model.tests), and test/large.sh runs two million records through the built program. test/several_fields.sh plants sets of fields in a million, and slow/several_fields.sh in 10 million.
 - **That nothing is hidden, and no two values are printed alike.** Every Unicode character is tried against a list that's written out (src/display.tests), and drawn values and names are read back from the report and from errors.
-- **Memory.** test/memory.sh fails if the built program's peak grows with two files of the same records in the same order, or goes over a fixed bound while it refuses a large damaged file. It's skipped without GNU time. Keeping the files in step, the table's reuse of space and the limits on waiting blocks have tests of their own.
+- **Memory.** test/memory.sh fails if the built program's peak grows with two files of the same records in the same order, or goes over a fixed bound while it refuses a large damaged file. test/several_fields.sh fails if `--max-fields 4` more than doubles it. Both need GNU time for that. Keeping the files in step, the table's reuse of space and the limits on waiting blocks have tests of their own.
 
 ### Checked at run time
 
-These panic, and so give no verdict: a batch that reaches the wrong shard, shards that counted more or fewer records than were read, an empty key, an address that doesn't fit in its slot, and any index or arithmetic that the compiler couldn't prove safe.
+These panic, and so give no verdict: a batch that reaches the wrong shard, shards that counted more or fewer records than were read, an empty key, a near match that agrees in one of its set's fields, a set's suspects out of order, an address that doesn't fit in its slot, and any index or arithmetic that the compiler couldn't prove safe.
 
 ## Where things are
 
@@ -114,7 +155,7 @@ In the order that a record passes through src/:
 - **Reading.** `source` cuts a file into blocks, `tile` splits their rows, and `delimited` describes any flaw.
 - **Keys.** `schema` chooses the fields, and `encode` joins `pieces` of each row into a `key`. Values that vector code can't handle go to `normalize` and `numeral`.
 - **Canceling.** `cancel` runs the jobs that `schedule` gives each core. A `batch` of keys goes to one shard of the table, which is a `tally` and its `arena`.
-- **Explaining.** `explain` takes the `leftovers`. `screen` chooses ranges of fields to rule out together, `rehash` omits those ranges and then single fields, `groups` confirms what it finds, and `pairing` makes the near matches.
+- **Explaining.** `explain` takes the `leftovers`. `screen` chooses ranges of fields to rule out together, `rehash` omits those ranges and then single fields, `groups` confirms what it finds, and `pairing` makes the near matches. In later rounds, `suspects` says which sets to omit, and from which leftovers. It splits those by their `fingerprints`, along the branches of a `family` of sets. `leeway` says which sets may be blamed.
 - **The report.** `comparison` has the verdict and the counts, and `report` words them, with the examples that a `shortlist` kept. `display` escapes values and names.
 
 `cells`, `counting` and `decimals` define terms for claims, and aren't compiled. Each file in src/proofs/ has the lemmas of the module with its name. proofs/found/ has the proofs that took `stet prove` a long search.
