@@ -26,15 +26,18 @@ fn random_leftovers(edit rng: random.Rng, field_count: Size) -> Leftovers {
 }
 
 test "no pair is missed, however often fingerprints collide" (seed: u64) {
+  set_time_limit(120s)
   var rng = random.new(seed)
   field_count = [3, 5, 12, 70][rng.below(4)]
-  size = 2 + rng.below(min(field_count - 2, 7))
+  mask = [~u32(0), ~u32(0), 3, 0][rng.below(4)]
+
+  // If all fingerprints are equal, the search visits every set. 70 fields have a million of four.
+  size = if mask == 0 and field_count == 70 { 2 } else { 2 + rng.below(min(field_count - 2, 7)) }
   anchors = List.filled_by(rng.below(3), _ => Size(rng.below(field_count)))
   left = random_leftovers(edit rng, field_count)
   places = left.unpaired()
 
   var prints = Fingerprints.new(left, places, field_count)
-  mask = [~u32(0), ~u32(0), 3, 0][rng.below(4)]
   for edit value in prints.values { value &= mask }
   tuning = Tuning { few: [1, 4, 64][rng.below(3)], marks_per_part: [5, 2048][rng.below(2)] }
   found = in_order(Search { leftovers: left, places, prints, tuning }.run(anchors, size))
