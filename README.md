@@ -108,7 +108,7 @@ With only AVX2 they take about a third longer. `bench/make.sh FOLDER` writes the
 
 Each later round takes four bytes for each field of each leftover, and about 32 more for the leftover.
 
-**The search is slow when many leftovers are within a few fields of each other,** since it skips no near match. That happens if the fields have few values, or if only one or two tell the records apart and the rest are nearly always the same. A leftover is then a candidate for thousands of sets, and time and memory grow with the number of sets times the number of leftovers. With a million records of an id and 59 constant fields, of which 3% differed in four random fields, it took 23 s and 0.9 GB. It would take ten times that if the id had changed in all of those. With an anchor on the id, it took 0.9 s. So anchor a field that tells records apart, or lower `--max-fields`. Values that are crafted to have equal hashes can slow it too, but can't change its answer.
+**The search is slow when many leftovers are within a few fields of each other,** since it skips no near match. That happens if the fields have few values, or if only one or two tell the records apart and the rest are nearly always the same. A leftover is then a candidate for thousands of sets, and time and memory grow with the number of sets times the number of leftovers. With a million records of an id and 59 constant fields, of which 3% differed in four random fields, it took 23 s and 0.9 GB. With an anchor on the id, it took 0.9 s. Only one difference in 15 included the id, and the cost grows with that share. So anchor a field that tells records apart, or lower `--max-fields`. Values that are crafted to have equal hashes can slow it too, but can't change its answer.
 
 Two kinds of input get less from this design. All copies of a record are counted on one core, and a single record of many megabytes takes many times its size while it's encoded, most of all among very short ones. Two files that each had one of 9 MiB among rows of 10 bytes took 0.4 GB.
 
