@@ -1,7 +1,7 @@
 # Notes
 
 ## Open questions
-None.
+- **May `--shorten` print two different values alike?** Its ticket cuts every value at N characters, so two memos that start the same would show as `"Renewal of"... -> "Renewal of"...`. That breaks rule 8, which the ticket doesn't lift, so the rule wins and such values keep more than N characters. The price is that long values which differ only near their ends are still long.
 
 ## Rules that must always hold
 1. Two records cancel only if every compared field agrees under the normalization that I asked for. An equal hash is never enough.
@@ -11,9 +11,10 @@ None.
 5. Memory follows the records that are still unmatched, and not the size of the files.
 6. Input that is damaged, can't be read or changes while it's read never gets a verdict.
 7. On each side, the report's records = matched + near matches + unexplained.
-8. Two values that differ are never printed as the same text. No space separator but the plain space, no default ignorable character and no accent from U+0300 to U+036F reaches the report unescaped.
+8. Two values that differ are never printed as the same text, even under `--shorten`. No space separator but the plain space, no default ignorable character and no accent from U+0300 to U+036F reaches the report unescaped.
 9. However a file is damaged, the memory that it takes to refuse a record follows the limit on a record's size, and not the size of the file. Unmatched records before it still take theirs, by rule 5.
 10. Raising `--max-fields` only adds near matches. It never undoes or changes one, and none is skipped to save time.
+11. `--shorten` changes only how values are shown, and never the counts, the ranking, the choice of examples or the exit code.
 
 ## Other rules that a user would notice
 - The format is CSV, and other delimited text such as TSV.
@@ -21,7 +22,7 @@ None.
 - A field that's in only one file, or twice in one, is an error unless it's ignored. So is an option that names no field, and so is ignoring every field, or an anchor. Two empty files under `--no-header` have no fields to check names against, so there any name is accepted.
 - A row of the wrong width, a misplaced or unclosed quote, or a carriage return in mid-line outside quotes stops the run, with the file and line. A file that's cut short but is still valid CSV can't be told from a complete one.
 - A record that's too long and has another flaw may be refused for either. The message for one that's too long says that a quote may be unclosed, even under `--no-quotes`.
-- `--max-record` and `--max-fields` take digits only, with no sign. `--max-record` has no highest value.
+- `--max-record`, `--max-fields` and `--shorten` take digits only, with no sign. `--max-record` and `--shorten` have no highest value.
 - A file counts as changed if its size or modification time does before its end has been read, so even `touch` stops the run. Renaming another file over it doesn't. A change that keeps both isn't noticed, and nor is one to a file on standard input that another program has already read from.
 - The two inputs may be the same file, but not the same pipe, under any names.
 - Quoting, LF or CR LF at the end of a row, and a byte-order mark make no difference, and a last line needs no line ending. Line breaks inside quotes are compared as they are.
@@ -37,5 +38,6 @@ None.
 - The `differs in` table is printed even with `-n 0`. Its ties are in column order, and it leaves out fields that no near match differs in.
 - Names in a set aren't quoted, so a field that's called `a + b` is ranked under the same label as the set of `a` and `b`.
 - A field's name is escaped in an error just as it is in the report, so a tab or a line break in it is `\u{9}` or `\u{a}`. A file's name isn't escaped in that way.
-- Examples show normalized values in full, with quotes doubled. A record with duplicates is shown with the line of one copy, which needn't be the first.
+- Examples show normalized values, with quotes doubled, and in full unless `--shorten` is given. A record with duplicates is shown with the line of one copy, which needn't be the first.
+- If `--shorten` would cut two different values to the same text, each is kept through the character that has their first differing byte, or whole if it ends by then. That goes for any two values that the report shows, in whatever example or field, and for none that it doesn't show. So a value looks the same throughout a report, but may be longer under a higher `-n`.
 - The same inputs and options give the same report, on any number of cores.
