@@ -65,3 +65,28 @@ pub fn read_back(shown: Str) -> List<u8> {
 
   bytes
 }
+
+// Splits a value into its code points and its bytes that aren't UTF-8.
+pub fn characters(value: [u8]) -> List<List<u8>> {
+  if value.is_empty() { return [] }
+  size = [1, 2, 3, 4].first_where(count => value.first_items(count).utf8() is not none) else 1
+  [copy value[..size]] + characters(value[size..])
+}
+
+// What `--shorten` keeps of a value, in a report that shows all of `values`.
+pub fn shortened(value: [u8], values: [List<u8>], limit: Size) -> List<u8> {
+  chars = characters(value)
+  look_alikes = values.filter(other => {
+    other_chars = characters(other)
+    other != value
+      and other_chars.size > limit
+      and other_chars.first_items(limit) == chars.first_items(limit)
+  })
+
+  for count in limit..chars.size {
+    kept = chars[..count].flat_map(char => copy char)
+    if not look_alikes.any(other => other.starts_with(kept)) { return kept }
+  }
+
+  copy value
+}
