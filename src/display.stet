@@ -4,7 +4,7 @@ import system
 import unicode
 
 // Escapes what a terminal would act on, and what it would hide. Text that looks like an escape has
-// its backslash escaped, so no two texts are shown alike. Nothing is ever shortened, since that
+// its backslash escaped, so no two texts are shown alike. Nothing is shortened here, since that
 // could hide the very difference that's being shown.
 pub fn visible(text: Str) -> Text {
   printable = error.printable(text, system.no_limit)

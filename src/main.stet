@@ -99,6 +99,7 @@ fn compare(given: Options) -> u8 {
     dialect: format.dialect,
     found,
     max_examples: given.examples,
+    max_chars: given.max_chars(),
   }
 
   io.write_stdout(outcome.text())

@@ -661,6 +661,225 @@ test "text that looks like an escape can be told from one" with scenarios {
   expect outcome == CommandResult { exit_code: 1, stdout: expected }
 }
 
+test "--shorten cuts a long value that a near match shares" with scenarios {
+  old_text = """
+    account,tax,memo
+    A1,8.25,Renewal of the annual support contract
+    A2,1.00,Seats added in December
+
+    """
+  new_text = """
+    account,tax,memo
+    A2,1.00,Seats added in December
+    A1,8.26,Renewal of the annual support contract
+
+    """
+  expected = """
+                  old  new
+    records         2    2
+    matched         1    1
+    near matches    1    1
+    unexplained     0    0
+
+    field  near matches  alone
+    tax               1      1
+
+    Different only in tax:
+      old line 2, new line 3: "8.25" -> "8.26"
+        account="A1" memo="Renewal of"...
+
+    """
+  expect migdiff(old_text, new_text, "--shorten 10")
+    == CommandResult { exit_code: 1, stdout: expected }
+}
+
+test "--shorten cuts unexplained records' values, but no name and no value that fits"
+    with scenarios {
+  old_text = "customer_reference,description\nabcde,fghijk\nlm...,\n"
+  new_text = "customer_reference,description\nnopq,rstuvwxyz\n"
+  expected = """
+                  old  new
+    records         2    1
+    matched         0    0
+    near matches    0    0
+    unexplained     2    1
+
+    Only in the old file:
+      line 2: customer_reference="abcde" description="fghij"...
+      line 3: customer_reference="lm..." description=""
+
+    Only in the new file:
+      line 2: customer_reference="nopq" description="rstuv"...
+
+    """
+  expect migdiff(old_text, new_text, "--shorten 5")
+    == CommandResult { exit_code: 1, stdout: expected }
+}
+
+test "--shorten cuts the changed values of a field or a set" with scenarios {
+  old_text = """
+    id,plan,note,memo
+    1,enterprise,Paid by card,Quarterly storage
+    2,pro,Overdue since May,Transfer
+
+    """
+  new_text = """
+    id,plan,note,memo
+    2,pro,Written off in June,Transfer
+    1,legacy-gold,Sent by post,Quarterly storage
+
+    """
+  expected = """
+                  old  new
+    records         2    2
+    matched         0    0
+    near matches    2    2
+    unexplained     0    0
+
+    field        near matches  alone
+    note                    1      1
+    plan + note             1      1
+
+    field  differs in
+    note            2
+    plan            1
+
+    Different only in note:
+      old line 3, new line 2: "Overdu"... -> "Writte"...
+        id="2" plan="pro" memo="Transf"...
+
+    Different only in plan + note:
+      old line 2, new line 3:
+        plan: "enterp"... -> "legacy"...
+        note: "Paid b"... -> "Sent b"...
+        id="1" memo="Quarte"...
+
+    """
+  expect migdiff(old_text, new_text, "--shorten 6 --max-fields 2 --anchor id")
+    == CommandResult { exit_code: 1, stdout: expected }
+}
+
+test "--shorten counts characters before they're escaped or doubled" with scenarios {
+  old_text = "id,name\n1,Zoë Müller\n2,東京都港区\n3,\"12\"\" pipe\"\n4,AB\u{a0}Inc\n5,\"x\ny\"\n6,😀😁😂😃\n"
+  new_text = "id,name\n"
+  expected = `
+                  old  new
+    records         6    0
+    matched         0    0
+    near matches    0    0
+    unexplained     6    0
+
+    Only in the old file:
+      line 2: id="1" name="Zoë"...
+      line 3: id="2" name="東京都"...
+      line 4: id="3" name="12"""...
+      line 5: id="4" name="AB\u{a0}"...
+      line 6: id="5" name="x\u{a}y"
+      line 8: id="6" name="😀😁😂"...
+
+    `
+  expect migdiff(old_text, new_text, "--shorten 3 --examples 9")
+    == CommandResult { exit_code: 1, stdout: expected }
+}
+
+test "--shorten counts characters after normalization" with scenarios {
+  old_text = "id,amount,plan,city\n1,+0001.5000,ENTERPRISE,   Oslo   \n"
+  new_text = "id,amount,plan,city\n1,123456.70,Enterprise,Oslo\n"
+  expected = """
+                  old  new
+    records         1    1
+    matched         0    0
+    near matches    1    1
+    unexplained     0    0
+
+    field   near matches  alone
+    amount             1      1
+
+    Different only in amount:
+      old line 2, new line 2: "1.5" -> "1234"...
+        id="1" plan="ente"... city="Oslo"
+
+    """
+  expect migdiff(old_text, new_text, "--shorten 4 --number amount --ignore-case plan --trim city")
+    == CommandResult { exit_code: 1, stdout: expected }
+}
+
+test "--shorten may be any size" with scenarios {
+  old_text = "id,memo\n1,Renewal of the annual support contract\n"
+  new_text = "id,memo\n2,Renewal of the annual support contract\n"
+  expected = """
+                  old  new
+    records         1    1
+    matched         0    0
+    near matches    1    1
+    unexplained     0    0
+
+    field  near matches  alone
+    id                1      1
+
+    Different only in id:
+      old line 2, new line 2: "1" -> "2"
+        memo="Renewal of the annual support contract"
+
+    """
+  limit = each("038", "{1 << 56}", "{1 << 60}", "100000000000000000000")
+  expect migdiff(old_text, new_text, "--shorten {limit}")
+    == CommandResult { exit_code: 1, stdout: expected }
+}
+
+test "--shorten needs a whole number, 1 or more" with scenarios {
+  limit = each("0", "00", "-1", "+2", "2.5", "1e3", " 2", "two", "")
+  outcome = migdiff("id\n1\n", "id\n1\n", shlex.join(["--shorten={limit}"]))
+  expect outcome.exit_code == 2
+    and outcome.stdout == ""
+    and outcome.stderr.starts_with("migdiff: --shorten")
+}
+
+test "--shorten leaves error messages whole" with scenarios {
+  expect migdiff("id,description\n", "id\n", "--shorten 1")
+    == trouble(`the new file has no field named "description" (to leave it out, use --ignore)`)
+}
+
+test "--shorten keeps enough to tell apart any two values that are shown" with scenarios {
+  old_text = """
+    id,memo,note
+    1,Renewal for 2026 of support,Paid by card
+    2,Seats added in May,Paid by check
+    3,Seats added in March,Paid by card
+
+    """
+  new_text = """
+    id,memo,note
+    1,Renewal for 2027 of support,Paid by card
+    4,Seats added in June,Renewal due
+
+    """
+  expected = """
+                  old  new
+    records         3    2
+    matched         0    0
+    near matches    1    1
+    unexplained     2    1
+
+    field  near matches  alone
+    memo              1      1
+
+    Different only in memo:
+      old line 2, new line 2: "Renewal for 2026"... -> "Renewal for 2027"...
+        id="1" note="Paid by ca"...
+
+    Only in the old file:
+      line 3: id="2" memo="Seats added in M"... note="Paid by ch"...
+      and 1 more
+
+    Only in the new file:
+      line 3: id="4" memo="Seats added in J"... note="Renewal d"...
+
+    """
+  expect migdiff(old_text, new_text, "--shorten 5 -n 1")
+    == CommandResult { exit_code: 1, stdout: expected }
+}
+
 // These can add up to the look of an escape. The last is one that stands for a byte in file names.
 const text_parts: List<Text> = [
   "a",

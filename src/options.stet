@@ -4,6 +4,7 @@ import system
 import ./cancel { Format }
 import ./delimited { Delimiter, Dialect }
 import ./schema { Rules }
+import ./shortening { MaxChars }
 import ./source { mebibyte }
 
 type DelimiterName = Text
@@ -13,7 +14,7 @@ type DelimiterName = Text
 type Rounding = Text
   where parse_rounding(it) is not none, "has to be FIELD=PLACES, with 0 or more whole places"
 
-type Mebibytes = Text where parse_mebibytes(it) is not none, "has to be a whole number, 1 or more"
+type Limit = Text where parse_limit(it) is not none, "has to be a whole number, 1 or more"
 
 type FieldCount = Text
   where parse_field_count(it) is not none, "has to be a whole number from 1 to 8"
@@ -33,8 +34,9 @@ pub data Options {
   delimiter: DelimiterName = ",",  // the character between fields, or tab
   no_header: Bool,                 // the first line is a record, and fields are named 1, 2, 3...
   no_quotes: Bool,                 // a quote is an ordinary character
-  max_record: Mebibytes = "16",    // refuse a record that's longer than this many MiB
+  max_record: Limit = "16",        // refuse a record that's longer than this many MiB
   examples: Size = 3,              // how many examples to show of each kind of difference
+  shorten: Limit?,                 // cut values to N characters, or more if two would look alike
 } where old_file.text() != "-" or new_file.text() != "-", "only one file can be standard input"
 
 pub Options is cli.Cli {
@@ -49,7 +51,8 @@ pub Options is cli.Cli {
   anchor as "--anchor FIELD",
   delimiter as "-d --delimiter CHAR",
   max_record as "--max-record MIB",
-  examples as "-n --examples N"
+  examples as "-n --examples N",
+  shorten as "--shorten N"
 }
 
 fn parse_delimiter(name: Str) -> Delimiter? {
@@ -65,14 +68,14 @@ fn parse_rounding(rounding: Str) -> (Text, Size)? {
   (field, places)
 }
 
-// Returns that many bytes. A number that's too large for a Size is one that no record could reach.
-fn parse_mebibytes(digits: Str) -> Size? {
+// A number that's too large for a Size is one that no record could reach.
+fn parse_limit(digits: Str) -> Size? {
   if not digits.bytes.all(byte => byte.is_digit()) or digits.trim_chars("0").is_empty() {
     return none
   }
 
-  bytes = digits.to_int()?.checked_mul(mebibyte) else return system.no_limit
-  min(bytes, system.no_limit)
+  number = digits.to_int() else return system.no_limit
+  min(number, system.no_limit)
 }
 
 fn parse_field_count(digits: Str) -> Size? {
@@ -85,7 +88,13 @@ pub fn Options.max_field_count(self) -> Size {
 }
 
 pub fn Options.max_record_bytes(self) -> Size {
-  parse_mebibytes(@max_record) else panic("Mebibytes always parse")
+  mebibytes = parse_limit(@max_record) else panic("a Limit always parses")
+  bytes = mebibytes.checked_mul(mebibyte) else return system.no_limit
+  min(bytes, system.no_limit)
+}
+
+pub fn Options.max_chars(self) -> MaxChars? {
+  parse_limit(try @shorten) else panic("a Limit always parses")
 }
 
 pub fn Options.format(self) -> Format {

@@ -8,8 +8,15 @@ import ./display { visible }
 import ./explain { Blame }
 import ./key
 import ./leftovers { Leftover, Match }
+import ./shortening { MaxChars, Shortening }
 
-pub data Report { names: [Text], dialect: Dialect, found: read Comparison, max_examples: Size }
+pub data Report {
+  names: [Text],
+  dialect: Dialect,
+  found: read Comparison,
+  max_examples: Size,
+  max_chars: MaxChars?,
+}
 
 pub fn Report.text(self) -> Text {
   var out = @summary()
@@ -18,9 +25,22 @@ pub fn Report.text(self) -> Text {
   if @found.ranking.any(blame => blame.fields.size > 1) { out.add("\n{@field_table()}") }
   if @max_examples == 0 { return out }
 
-  for blame in @found.ranking { @add_near_matches(edit out, blame) }
-  for side in Side.all { @add_unexplained(edit out, side) }
+  cuts = @plan_cuts()
+  for blame in @found.ranking { @add_near_matches(edit out, blame, cuts) }
+  for side in Side.all { @add_unexplained(edit out, side, cuts) }
   out
+}
+
+// Where a value is cut depends on all the others in the examples.
+fn Report.plan_cuts(self) -> Shortening {
+  max_chars = @max_chars else return Shortening.off()
+  var places = Side.all.flat_map(side => @found.leftovers.earliest(side, @max_examples))
+  for blame in @found.ranking {
+    for example in blame.examples { places.extend([example.old_place, example.new_place]) }
+  }
+
+  values = places.flat_map(place => key.values(@found.leftovers.get(place).key))
+  Shortening.new(max_chars, @dialect, values)
 }
 
 fn Report.summary(self) -> Text {
@@ -63,34 +83,34 @@ fn count_row(label: Str, first: Int, second: Int) -> List<Text> {
   [label, first.with_commas(), second.with_commas()]
 }
 
-fn Report.add_near_matches(self, edit out: Text, blame: Blame) {
+fn Report.add_near_matches(self, edit out: Text, blame: Blame, cuts: Shortening) {
   if blame.pairs == 0 { return }
   out.add("\nDifferent only in {@label(blame.fields)}:\n")
 
-  for example in blame.examples { @add_near_match(edit out, blame.fields, example) }
+  for example in blame.examples { @add_near_match(edit out, blame.fields, example, cuts) }
   add_unshown(edit out, blame.pairs - blame.examples.sum(example => example.pairs))
 }
 
-fn Report.add_near_match(self, edit out: Text, changed: [Size], example: Match) {
+fn Report.add_near_match(self, edit out: Text, changed: [Size], example: Match, cuts: Shortening) {
   (from, to) = (@found.leftovers.get(example.old_place), @found.leftovers.get(example.new_place))
   out.add("  old line {from.line}, new line {to.line}{times(example.pairs)}:")
   (old_values, new_values) = (key.values(from.key), key.values(to.key))
   for field in changed {
     if changed.size > 1 { out.add("\n    {@name(field)}:") }
-    out.add(" {quoted(old_values[field], @dialect)} -> {quoted(new_values[field], @dialect)}")
+    out.add(" {@value(old_values[field], cuts)} -> {@value(new_values[field], cuts)}")
   }
 
-  out.add("\n    {@fields(from, omitted: changed)}\n")
+  out.add("\n    {@fields(from, cuts, omitted: changed)}\n")
 }
 
-fn Report.add_unexplained(self, edit out: Text, side: Side) {
+fn Report.add_unexplained(self, edit out: Text, side: Side, cuts: Shortening) {
   var unshown = @found.unexplained(side)
   if unshown == 0 { return }
 
   out.add("\nOnly in the {side.label} file:\n")
   for place in @found.leftovers.earliest(side, @max_examples) {
     leftover = @found.leftovers.get(place)
-    out.add("  line {leftover.line}{times(leftover.copies)}: {@fields(leftover)}\n")
+    out.add("  line {leftover.line}{times(leftover.copies)}: {@fields(leftover, cuts)}\n")
     unshown -= leftover.copies
   }
 
@@ -105,13 +125,19 @@ fn times(count: Size) -> Text {
   if count == 1 { "" } else { " ({count.with_commas()} times)" }
 }
 
-fn Report.fields(self, leftover: Leftover, omitted: [Size] = []) -> Text {
+fn Report.fields(self, leftover: Leftover, cuts: Shortening, omitted: [Size] = []) -> Text {
   var shown = List<Text>()
   for field, value in key.values(leftover.key) {
-    if not omitted.has(field) { shown.push("{@name(field)}={quoted(value, @dialect)}") }
+    if not omitted.has(field) { shown.push("{@name(field)}={@value(value, cuts)}") }
   }
 
   shown.join(" ")
+}
+
+fn Report.value(self, value: [u8], cuts: Shortening) -> Text {
+  kept = cuts.kept(value)
+  text = quoted(kept, @dialect)
+  if kept.size < value.size { "{text}..." } else { text }
 }
 
 fn Report.name(self, field: Size) -> Text { visible(@names[field]) }
