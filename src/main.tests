@@ -951,6 +951,73 @@ test "any name can be read back from each error that gives it, with nothing hidd
   }
 }
 
+// Returns a report's text with each value replaced by an underscore, and the values. Each has its
+// quotes and any dots. No field's name may have a quote.
+fn lift_values(output: Str) -> (Text, List<Text>) {
+  var frame = "", values = List<Text>(), rest = output
+  while rest.find('"') is some(start) {
+    var end = start
+    while rest.get(end) == '"' {
+      end += 2 + (rest[end + 1..].find('"') else panic("a quote isn't closed"))
+    }
+
+    if rest[end..].starts_with("...") { end += 3 }
+    frame.add("{rest[..start]}_")
+    values.push(rest[start..end])
+    rest = rest[end..]
+  }
+
+  (frame + rest, values)
+}
+
+// Returns records of three of those values each, with no header.
+fn file_of(edit rng: random.Rng, values: [List<u8>], has_quoting: Bool) -> List<u8> {
+  var text = List<u8>()
+  for _ in 0..rng.below(10) {
+    for after in [",", ",", "\n"] {
+      value = values[rng.below(values.size)]
+      text.extend(concat([if has_quoting { in_quotes(value) } else { copy value }, after]))
+    }
+  }
+
+  text
+}
+
+test "--shorten changes only how values are shown, and never shows two alike" (
+  seed: u64,
+  has_quoting: Bool,
+) with scenarios {
+  var rng = random.new(seed)
+  starts = List.filled_by(2, _ => random_text(edit rng))
+  pool = List
+    .filled_by(5, _ => starts[rng.below(2)] + random_text(edit rng))
+    .map(value => if has_quoting { copy value } else { value.replace("\n", "").replace("\r", "") })
+  old_text = file_of(edit rng, pool, has_quoting)
+  new_text = file_of(edit rng, pool, has_quoting)
+  limit = 1 + rng.below(12)
+  var flags = "--no-header --max-fields {1 + rng.below(2)} -n {rng.below(4)}"
+  if not has_quoting { flags.add(" --no-quotes") }
+
+  whole = migdiff(old_text, new_text, flags)
+  short = migdiff(old_text, new_text, "{flags} --shorten {limit}")
+  (whole_frame, whole_values) = lift_values(whole.stdout)
+  (short_frame, short_values) = lift_values(short.stdout)
+  expect short.exit_code == whole.exit_code and short.stderr == "" and short_frame == whole_frame
+  expect_legible(short.stdout, [])
+
+  // Each value is shown in one way, and no other value is shown in that way.
+  for at, shown in short_values {
+    expect short_values.find(shown) == whole_values.find(whole_values[at])
+  }
+
+  values = whole_values.map(shown => legible.read_back(shown[1..shown.size - 1]).replace(`""`, `"`))
+  for at, value in values {
+    kept = legible.shortened(value, values, limit)
+    expect legible.read_back(short_values[at])
+      == concat([in_quotes(kept), if kept == value { "" } else { "..." }])
+  }
+}
+
 // How a value may be written, and what it means under `forgiving`.
 const spellings: List<(Text, Text)> = [
   ("1.5", "number"),
