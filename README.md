@@ -53,10 +53,30 @@ The inputs are CSV files with a header, and their columns are matched by name. E
 | `--no-quotes` | A quote is an ordinary character, as in most TSV. |
 | `--max-record MIB` | The largest record to accept, as a whole number of MiB (16 by default). |
 | `-n`, `--examples N` | Examples to show of each kind of difference (3 by default). |
+| `--shorten N` | Shows only the first N characters of a value in the examples, or more if two would look alike. |
 
 Repeat an option for each field. In the four that normalize, `'*'` means every field.
 
 A record that's longer than `--max-record` stops the run with exit code 2, and the rest of it isn't read. The usual cause is a quote that's never closed. A record's size is its bytes as written, including ignored fields, without its line ending or a byte-order mark. The header is a record too, and one of exactly the limit is accepted.
+
+## Shortening long values
+
+With `--shorten N`, a value of more than N characters is shown as its first N, with three dots after the closing quote. N is a whole number, 1 or more. With `--shorten 10`:
+
+```
+  old line 2, new line 3: "8.25" -> "8.26"
+    account="A1" memo="Renewal of"...
+```
+
+Values are still compared in full, so the counts, the ranking, the choice of examples and the exit code stay the same. Field names and error messages aren't shortened. A character is one Unicode code point, or one byte that isn't UTF-8. They're counted after normalization, and before they're escaped or their quotes are doubled.
+
+**Two different values are never shown as the same text.** If any two in the report would be cut alike, each is kept through the character where they first differ. So values that differ only near their ends stay long. This is `--shorten 10` too:
+
+```
+  old line 2, new line 2: "Renewal for 2026"... -> "Renewal for 2027"...
+```
+
+To find those, it sorts the long values in the examples, which takes time only if there are very many. A report of two million records of 12 fields took 44 s with `--shorten 4`, and 7 s without.
 
 ## Records that differ in several fields
 
@@ -142,11 +162,12 @@ The proofs run from the *keys* that reach the table to the report's numbers and 
 - **That raising `--max-fields` only adds near matches.** Drawn records are explained with each limit from 1 to 8 (src/explain.tests).
 - **The report's text.** The whole command is compared with a slow model (src/model.tests), and test/large.sh runs two million records through the built program. test/several_fields.sh plants sets of fields in a million, and slow/several_fields.sh in 10 million.
 - **That nothing is hidden, and no two values are printed alike.** Every Unicode character is tried against a list that's written out (src/display.tests), and drawn values and names are read back from the report and from errors.
+- **That `--shorten` cuts in the right place, shows no two values alike and changes nothing else.** Cuts are compared with a plain version (src/shortening.tests), and drawn files' reports with and without the option (src/main.tests). test/shorten.sh tries values of 16 MiB, and 200,000 examples.
 - **Memory.** test/memory.sh fails if the built program's peak grows with two files of the same records in the same order, or goes over a fixed bound while it refuses a large damaged file. test/several_fields.sh fails if `--max-fields 4` more than doubles it. Both need GNU time for that. Keeping the files in step, the table's reuse of space and the limits on waiting blocks have tests of their own.
 
 ### Checked at run time
 
-These panic, and so give no verdict: a batch that reaches the wrong shard, shards that counted more or fewer records than were read, an empty key, a near match that agrees in one of its set's fields, a set's suspects out of order, an address that doesn't fit in its slot, and any index or arithmetic that the compiler couldn't prove safe.
+These panic, and so give no verdict: a batch that reaches the wrong shard, shards that counted more or fewer records than were read, an empty key, a near match that agrees in one of its set's fields, a set's suspects out of order, a long value that's shown but wasn't compared with the others for `--shorten`, an address that doesn't fit in its slot, and any index or arithmetic that the compiler couldn't prove safe.
 
 ## Where things are
 
@@ -156,6 +177,6 @@ In the order that a record passes through src/:
 - **Keys.** `schema` chooses the fields, and `encode` joins `pieces` of each row into a `key`. Values that vector code can't handle go to `normalize` and `numeral`.
 - **Canceling.** `cancel` runs the jobs that `schedule` gives each core. A `batch` of keys goes to one shard of the table, which is a `tally` and its `arena`.
 - **Explaining.** `explain` takes the `leftovers`. `screen` chooses ranges of fields to rule out together, `rehash` omits those ranges and then single fields, `groups` confirms what it finds, and `pairing` makes the near matches. In later rounds, `suspects` says which sets to omit, and from which leftovers. It splits those by their `fingerprints`, along the branches of a `family` of sets. `leeway` says which sets may be blamed.
-- **The report.** `comparison` has the verdict and the counts, and `report` words them, with the examples that a `shortlist` kept. `display` escapes values and names.
+- **The report.** `comparison` has the verdict and the counts, and `report` words them, with the examples that a `shortlist` kept. `shortening` says where to cut long values, and `display` escapes values and names.
 
 `cells`, `counting` and `decimals` define terms for claims, and aren't compiled. Each file in src/proofs/ has the lemmas of the module with its name. proofs/found/ has the proofs that took `stet prove` a long search.
