@@ -136,28 +136,28 @@ Refusing a record that's over the default limit takes about 30 MB from a file an
 
 ## What's proved, and what's tested
 
-The proofs run from the *keys* that reach the table to the report's numbers and the exit code. A key is a record's compared values, once they're normalized. Getting from a file's bytes to those keys is mostly only tested, and so is printing. A proof is about runs that finish, so none rules out a panic or a hang.
+The proofs cover counting the records, pairing the leftovers, the report's first table and the exit code. They start from each record's *key*, which is its compared values once they're normalized, and a *leftover* is a key that one file has more copies of. Getting the keys from the files and the settings from the options is mostly only tested, and so is printing. A proof is about runs that finish, so none rules out a panic or a hang.
 
 ### Proved
 
 | Rule | Where |
 |-|-|
-| A comparison exits with 0 just if every key was counted as often for the old file as for the new, and otherwise with 1. If it fails it exits with 2, and no report is written unless counting succeeded. | `main`, `comparison` |
-| Records cancel only if their keys are the same bytes, however their hashes collide. In any order, what's left of a key is exactly its old copies less its new ones, in one entry. This covers the packed entries, the reuse of their space, growing and compacting the table, and joining its shards. | `tally`, `arena`, `Leftovers.new` |
-| Across all rounds, every copy of every leftover is in exactly one near match or stays unexplained. This covers that a leftover is in at most one of a set's bins, and writing back what's left of it. | `explain.run` |
-| A near match, and each example that's kept of one, is an old record and a new one whose keys agree in every field but those that are blamed. If one field is blamed, they differ in it. If several are, that they differ in each is checked for every near match as it's made. | `comparison`, `explain`, `groups`, `key` |
-| No near match is blamed on an anchor, so none differs in one. Nor is any blamed on more fields than the limit, or on all of them. Getting the anchors and the limit from the options is only tested. | `Comparison.new` |
-| On each side, records = matched + near matches + unexplained, and the unexplained count is as many copies as are really left. A field's or a set's count is that of its near matches. | `comparison` |
-| Values that are escaped and joined make equal keys just if they're equal, and two keys differ in a field just if their values do. | `key` |
-| Escaping a tile's values, joining them into keys and dealing those to the shards' batches each give the right bytes, and lose or repeat none. The first two assume that the values were cut from the tile correctly. | `Pieces.escape`, `Keys.join`, `Keys.deal` |
-| Under `--number` or `--round`, two plain decimals of any length get the same spelling just if they're the same number after any rounding, with halves going away from zero. That holds for the short way and the long way, given values that were cut and trimmed correctly. | `decimals`, `numeral`, `Pieces.spell_numbers` |
-| Whatever a file has in it, no read for a block asks for more than the largest record and a CR LF, and the block's buffer never grows past that. This bounds one block, and not the program's memory. | `Source.peek_block`, `Source.fill` |
+| A comparison exits with 0 if every key was counted as often for the old file as for the new, and otherwise with 1. If it fails, it exits with 2. No report is written unless counting succeeded. | `main`, `comparison` |
+| Records cancel only if their keys are the same, and never just because their hashes are. They cancel copy for copy, in any order, so three against two leave exactly one. | `tally`, `arena`, `Leftovers.new` |
+| Every copy of a leftover is in exactly one near match, or stays unexplained. | `explain.run` |
+| A near match is an old record and a new one that agree in every field but those that it's reported under. If that's one field, they differ in it. If it's several, a check at run time makes sure that they differ in each. The near matches that are kept as examples are among these. | `comparison`, `explain`, `groups`, `key` |
+| A near match never differs in an anchor, in more fields than the limit, or in every field. | `Comparison.new` |
+| On each side, records = matched + near matches + unexplained, and the unexplained count is as many copies as are really left. The ranking's *near matches* column is right too. Its *alone* column and the *differs in* table are only tested. | `comparison` |
+| A key can't confuse two records, whatever bytes their values have: two keys differ in a field just if the values do. That relies on escaping two special bytes, and finding the values that have them is only tested. | `key` |
+| Given values that were cut from their rows correctly, escaping them, joining them into keys and sorting those into batches for the cores loses, repeats and garbles nothing. | `Pieces.escape`, `Keys.join`, `Keys.deal` |
+| Under `--number` or `--round`, two plain decimals of any length are equal just if they're the same number after any rounding, with halves going away from zero. This too takes values that were cut and trimmed correctly. | `decimals`, `numeral`, `Pieces.spell_numbers` |
+| Files are read in blocks, and whatever a file has in it, no block grows past the limit on a record's size plus a line ending. This bounds one block, and not the program's memory. | `Source.peek_block`, `Source.fill` |
 
 ### Only tested
 
-- **From the files to the keys.** That's reading and splitting CSV, noticing damage, a failed read, a file that changes or one pipe given twice, matching columns and options to fields, unquoting, trimming, folding case, and running the proved steps above on the right values in the right order. Keys are compared with what the library's CSV reader finds, and what's left with a plain map of counts, over many blocks and cores.
+- **From the files to the keys.** That's reading and splitting CSV, noticing damage, a failed read, a file that changes or one pipe given twice, matching columns and options to fields, passing on the anchors and `--max-fields`, unquoting, trimming, folding case, and running the proved steps above on the right values in the right order. Keys are compared with what the library's CSV reader finds, and what's left with a plain map of counts, over many blocks and cores.
 - **Which records are too long,** and that the limit is the one that `--max-record` gives. Drawn records are tried around small limits (src/source.tests), and test/max_record.sh tries exactly the limit and one byte more, from a file and from a pipe.
-- **That each batch reaches its shard once,** and which flaw is reported. Simulations have the cores take their turns in many orders, and make the disk fail.
+- **That each batch of keys is counted once, and for the right file,** and which flaw is reported. Simulations have the cores take their turns in many orders, and make the disk fail.
 - **That the search misses nothing.** A search that found no near matches would satisfy the proofs. So that is compared with plain versions, as are *alone*, the order of the turns, the ranking, which examples are shown and their lines (src/groups.tests, src/explain.tests). The search for sets is compared with trying every pair, even when hashes collide (src/suspects.tests).
 - **That raising `--max-fields` only adds near matches.** Drawn records are explained with each limit from 1 to 8 (src/explain.tests).
 - **The report's text.** The whole command is compared with a slow model (src/model.tests), and test/large.sh runs two million records through the built program. test/several_fields.sh plants sets of fields in a million, and slow/several_fields.sh in 10 million.
