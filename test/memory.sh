@@ -20,6 +20,14 @@ as_files() { peak_kb "$1" "$1"; }
 from_a_pipe() { cat "$1" | peak_kb "$1" -; }
 double_spaced() { sed G "$1" | peak_kb "$1" -; }
 normalized() { peak_kb "$1" "$1" --trim '*' --ignore-case '*' --round '*=1'; }
+beside_a_halting_pipe() { halting < "$1" | peak_kb "$1" -; }
+from_one_writer() { tee pipe < "$1" | peak_kb pipe -; }
+from_a_slow_and_a_fast_pipe() { cat "$1" > pipe & sed '' "$1" | peak_kb pipe -; }
+
+# Copies its input, and falls silent for a while after the first few blocks.
+halting() { head -c 1000000; sleep 1; cat; }
+
+mkfifo pipe
 
 awk -v rows=2000000 -v stride=1 -v faults=0 -f "$(dirname "$0")/invoices.awk" > large.csv
 head -n 200001 large.csv > small.csv
@@ -27,7 +35,8 @@ head -n 200001 large.csv > small.csv
 # Takes a number of cores, and by how many kilobytes the peak may grow.
 expect_flat() {
   export STET_CORES="$1"
-  for way in as_files from_a_pipe double_spaced normalized; do
+  for way in as_files from_a_pipe double_spaced normalized beside_a_halting_pipe from_one_writer \
+    from_a_slow_and_a_fast_pipe; do
     small=$("$way" small.csv)
     large=$("$way" large.csv)
     echo "$way with STET_CORES=$1: $small KB, and then $large KB"
