@@ -15,6 +15,7 @@
 9. However a file is damaged, the memory that it takes to refuse a record follows the limit on a record's size, and not the size of the file. Unmatched records before it still take theirs, by rule 5.
 10. Raising `--max-fields` only adds near matches. It never undoes or changes one, and none is skipped to save time.
 11. `--shorten` changes only how values are shown, and never the counts, the ranking, the choice of examples or the exit code.
+12. One program feeding both pipes never hangs the comparison, in whatever order it opens and fills them.
 
 ## Other rules that a user would notice
 - The format is CSV, and other delimited text such as TSV.
@@ -25,6 +26,7 @@
 - `--max-record`, `--max-fields` and `--shorten` take digits only, with no sign. `--max-record` and `--shorten` have no highest value.
 - A file counts as changed if its size or modification time does before its end has been read, so even `touch` stops the run. Renaming another file over it doesn't. A change that keeps both isn't noticed, and nor is one to a file on standard input that another program has already read from.
 - The two inputs may be the same file, but not the same pipe, under any names.
+- If both inputs are damaged, the flaw that's reported doesn't depend on timing, except that one in a pipe is reported without waiting for the other pipe if that's silent.
 - Quoting, LF or CR LF at the end of a row, and a byte-order mark make no difference, and a last line needs no line ending. Line breaks inside quotes are compared as they are.
 - A blank line is skipped, except in a file with one column, where it's a record with an empty value. The first line always sets the width.
 - An empty file is an error, except with `--no-header`, where it has no records.

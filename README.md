@@ -118,6 +118,8 @@ The table holds only records that haven't met a partner yet, and the files are r
 
 With only AVX2 they take about a third longer. `bench/make.sh FOLDER` writes these files, and `bench/time.sh tmp/migdiff FOLDER` times them. Two identical files of that size take 12 MB.
 
+One program may feed both inputs, as in `tee p | migdiff p -`, and may open and fill the pipes in any order. A file beside a slow pipe, and two pipes that both keep flowing, stay in step. But a pipe that sends nothing for a quarter of a second is *silent*, and its writer may be waiting for room in the other. So for each quarter of a second that it stays silent, the other may get four times as far ahead. **Records that are read while the other pipe is silent are unmatched, and take memory,** up to all of that input: its size as written, or about 32 bytes more for each record than its compared values. Two pipes use two threads, even on one core.
+
 `--max-fields 4` adds little if few records differ. These runs use the shuffled records of test/records.awk, on a slower machine than the one above:
 
 | The new file | By default | With `--max-fields 4` |
@@ -163,6 +165,7 @@ The proofs cover counting the records, pairing the leftovers, the report's first
 - **The report's text.** The whole command is compared with a slow model (src/model.tests), and test/large.sh runs two million records through the built program. test/several_fields.sh plants sets of fields in a million, and slow/several_fields.sh in 10 million.
 - **That nothing is hidden, and no two values are printed alike.** Every Unicode character is tried against a list that's written out (src/display.tests), and drawn values and names are read back from the report and from errors.
 - **That `--shorten` cuts in the right place, shows no two values alike and changes nothing else.** Cuts are compared with a plain version (src/shortening.tests), and drawn files' reports with and without the option (src/main.tests). test/shorten.sh tries values of 16 MiB, and 200,000 examples.
+- **That one program can feed both pipes.** test/pipes.sh fills them in drawn orders, on several numbers of cores, and expects the report that files give. It also damages one while the other is silent.
 - **Memory.** test/memory.sh fails if the built program's peak grows with two files of the same records in the same order, or goes over a fixed bound while it refuses a large damaged file. test/several_fields.sh fails if `--max-fields 4` more than doubles it. Both need GNU time for that. Keeping the files in step, the table's reuse of space and the limits on waiting blocks have tests of their own.
 
 ### Checked at run time
@@ -173,7 +176,7 @@ These panic, and so give no verdict: a batch that reaches the wrong shard, shard
 
 In the order that a record passes through src/:
 
-- **Reading.** `source` cuts a file into blocks, `tile` splits their rows, and `delimited` describes any flaw.
+- **Reading.** `source` cuts a file into blocks, `tile` splits their rows, and `delimited` describes any flaw. `pipes` waits for the first rows of two pipes at once.
 - **Keys.** `schema` chooses the fields, and `encode` joins `pieces` of each row into a `key`. Values that vector code can't handle go to `normalize` and `numeral`.
 - **Canceling.** `cancel` runs the jobs that `schedule` gives each core. A `batch` of keys goes to one shard of the table, which is a `tally` and its `arena`.
 - **Explaining.** `explain` takes the `leftovers`. `screen` chooses ranges of fields to rule out together, `rehash` omits those ranges and then single fields, `groups` confirms what it finds, and `pairing` makes the near matches. In later rounds, `suspects` says which sets to omit, and from which leftovers. It splits those by their `fingerprints`, along the branches of a `family` of sets. `leeway` says which sets may be blamed.

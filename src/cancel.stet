@@ -7,7 +7,7 @@ import ./delimited { Dialect }
 import ./encode { Encoder }
 import ./schedule { Encoded, Inputs, Outcome, Reading, Schedule, Totals, Trouble }
 import ./schema { Schema }
-import ./source { BadInput, Block }
+import ./source { BadInput, Block, Silent }
 import ./batch { Batch, Share, Side }
 
 // Huge pages make a large table faster, but would double the memory of a small one.
@@ -15,11 +15,19 @@ const large_shard = 100_000
 
 pub data Format { dialect: Dialect, has_header: Bool }
 
-locked port Jobs = Schedule { next_job, return_source, deliver, return_shard, take_totals }
+locked port Jobs = Schedule {
+  next_job,
+  return_source,
+  return_silent,
+  return_failed,
+  deliver,
+  return_shard,
+  take_totals,
+}
 
 pub fn run(take inputs: Inputs, format: Format, schema: Schema, core_count: Size) -> Totals {
   encoders = Side.all.map(side => {
-    name = if side is :old_file { inputs.old_source.name } else { inputs.new_source.name }
+    name = inputs.sources[Int(side)].name
     Encoder.new(name, format.dialect, schema.layout(side), schema.normalizations)
   })
 
@@ -29,7 +37,10 @@ pub fn run(take inputs: Inputs, format: Format, schema: Schema, core_count: Size
       var worker = Worker { format, shard_count: core_count, encoders, block: Block.new() }
       while changed.wait_for_item(() => Jobs.next_job(core)) is :ok(job) {
         match take job {
-          :read_block(reading) => worker.read_block(reading)
+          :read_block(reading) => match worker.read_block(reading) else continue {
+            :bad_input(bad) => fail bad
+            :unreadable(failure) => fail failure
+          }
           :count(counting) => count(counting)
           :stop => break
         }
@@ -49,30 +60,28 @@ fn count(take job: schedule.Counting) {
 // What one core keeps from block to block.
 type Worker { format: Format, shard_count: Size, encoders: List<Encoder>, block: Block }
 
-fn Worker.read_block(edit self, take job: Reading) {
-  (side, number) = (job.side, job.block)
-  outcome = @read_and_encode(job) catch e {
-    Outcome.trouble(match e {
-      BadInput(bad) => Trouble.bad_input(bad)
-      io.Error(failure) => Trouble.unreadable(failure)
-    })
+// Returns the trouble that stops the run, which may be another job's.
+fn Worker.read_block(edit self, take job: Reading) -> Trouble? {
+  has_block = job.source.next_block(edit @block) catch e {
+    return match e {
+      Silent(_) => Jobs.return_silent(job)
+      BadInput(bad) => Jobs.return_failed(job, :bad_input(bad))
+      io.Error(failure) => Jobs.return_failed(job, :unreadable(failure))
+    }
   }
 
-  match Jobs.deliver(side, number, outcome) else return {
-    :bad_input(bad) => fail bad
-    :unreadable(failure) => fail failure
-  }
+  Reading { side, block, source: input, spare } = take job
+  if not has_block { return Jobs.deliver(side, block, :end_of_input) }
+  Jobs.return_source(side, input)
+  outcome = @encode(side, block, spare) catch bad { Outcome.trouble(:bad_input(bad)) }
+  Jobs.deliver(side, block, outcome)
 }
 
-fn Worker.read_and_encode(edit self, take job: Reading) -> Outcome {
-  var input = take job.source, batches = take job.spare
-  if not input.next_block(edit @block) { return :end_of_input }
-  Jobs.return_source(job.side, input)
-
+fn Worker.encode(edit self, side: Side, number: Size, take batches: List<Batch>) -> Outcome {
   batches.grow_to(@shard_count, Batch.new())
   shard_count = batches.size
-  for index, edit batch in batches { batch.reset(job.side, Share { index, count: shard_count }) }
-  has_header = @format.has_header and job.block == 0
-  extent = @encoders[Int(job.side)].encode(@block, has_header, edit batches)
+  for index, edit batch in batches { batch.reset(side, Share { index, count: shard_count }) }
+  has_header = @format.has_header and number == 0
+  extent = @encoders[Int(side)].encode(@block, has_header, edit batches)
   :encoded(Encoded { rows: extent.rows, lines: extent.lines, batches })
 }

@@ -15,10 +15,10 @@ fn save(name: Str, lines: [Text]) { io.save("./{name}", lines.join("\n")) }
 // Cancels the files a and b, which have one column, in small blocks. Returns the signed count and
 // the line of each leftover.
 fn cancel_files(core_count: Size) -> List<(Int, Int)> {
-  inputs = Inputs {
-    old_source: Source.open("a", "a", Dialect {}, 64, system.no_limit),
-    new_source: Source.open("b", "b", Dialect {}, 64, system.no_limit),
-  }
+  inputs = Inputs.new(
+    Source.open("a", "a", Dialect {}, 64, system.no_limit),
+    Source.open("b", "b", Dialect {}, 64, system.no_limit),
+  )
 
   totals = run(inputs, headless, Schema.new(["1"], ["1"], Rules {}), core_count)
   helpers.listed(Leftovers.new(totals.shards)).map(((_, count, line)) => (count, line))
@@ -119,10 +119,10 @@ test "what's left is each record's old copies less its new ones, whatever the bl
   save("b", random_file(edit rng, dialect, [1, 0], -1, edit expected))
   expected.retain((_, count) => count != 0)
 
-  inputs = Inputs {
-    old_source: Source.open("a", "a", dialect, 1 + rng.below(300), system.no_limit),
-    new_source: Source.open("b", "b", dialect, 1 + rng.below(300), system.no_limit),
-  }
+  inputs = Inputs.new(
+    Source.open("a", "a", dialect, 1 + rng.below(300), system.no_limit),
+    Source.open("b", "b", dialect, 1 + rng.below(300), system.no_limit),
+  )
 
   fields = Schema.new(["f0", "f1"], ["f1", "f0"], Rules {})
   totals = run(inputs, Format { dialect, has_header: true }, fields, 1 + rng.below(4))

@@ -5,10 +5,12 @@ import cli
 import cores
 import io
 import system
+import ./batch { Side }
 import ./cancel { Format }
 import ./comparison { Comparison }
 import ./leeway { Leeway }
 import ./options { Options }
+import ./pipes
 import ./report { Report }
 import ./schedule { Inputs }
 import ./schema { Mismatch, Rules, Schema }
@@ -36,29 +38,38 @@ fn are_same_pipe(first: cli.FileOrDash, second: cli.FileOrDash) -> Bool {
 
 fn stat_of(file: cli.FileOrDash) -> io.Stat? { io.stat(file.path() else "/dev/stdin") }
 
-fn open(file: cli.FileOrDash, given: Options) -> Source {
+// Anything but a regular file may have a writer that's waiting for it to be read.
+fn may_be_pipe(file: cli.FileOrDash) -> Bool { stat_of(file)?.kind != :file }
+
+fn open(file: cli.FileOrDash, given: Options, patience: Duration?) -> Source {
   Source.open(
     file.text(),
     file.path(),
     given.format().dialect,
     block_bytes,
     given.max_record_bytes(),
+    patience,
   )
 }
 
 // Returns none only for an empty file that isn't meant to have a header.
-fn field_names(edit input: Source, format: Format) -> List<Text>? {
-  first_row = input.peek_row()
+fn field_names(edit inputs: Inputs, side: Side, format: Format) -> List<Text>? {
+  first_row = pipes.peek_row(edit inputs, side)
   if not format.has_header {
     return List.filled_by((try first_row).size, index => "{index + 1}")
   }
 
-  header = first_row else fail BadInput { file: input.name, line: 1, problem: "there's no header" }
+  header = first_row else fail BadInput {
+    file: inputs.sources[Int(side)].name,
+    line: 1,
+    problem: "there's no header",
+  }
+
   header.map(name => system.decode_file_name(name))  // This is the form that arguments come in.
 }
 
 fn read_schema(edit inputs: Inputs, format: Format, rules: Rules) -> Schema {
-  match (field_names(edit inputs.old_source, format), field_names(edit inputs.new_source, format)) {
+  match (field_names(edit inputs, :old_file, format), field_names(edit inputs, :new_file, format)) {
     (some(old_names), some(new_names)) => Schema.new(old_names, new_names, rules)
     (some(names), none) | (none, some(names)) => Schema.new(names, names, rules)
     (none, none) => {
@@ -79,13 +90,15 @@ fn compare(given: Options) -> u8 {
 
   if are_same_pipe(given.old_file, given.new_file) { fail SamePipe {} }
   format = given.format()
-  var inputs = Inputs {
-    old_source: open(given.old_file, given),
-    new_source: open(given.new_file, given),
-  }
+  are_pipes = may_be_pipe(given.old_file) and may_be_pipe(given.new_file)
+  patience = if are_pipes { pipes.patience } else { none }
+  var inputs =
+    Inputs.new(open(given.old_file, given, patience), open(given.new_file, given, patience))
 
   fields = read_schema(edit inputs, format, given.rules())
-  core_count = min(cores.count(), max_canceling_cores)
+
+  // While one core waits for a pipe, there has to be another to read the other pipe.
+  core_count = cores.count().clamp(if are_pipes { 2 } else { 1 }, max_canceling_cores)
   totals = cancel.run(inputs, format, fields, core_count)
   leeway = Leeway {
     field_count: fields.names.size,

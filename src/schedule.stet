@@ -5,6 +5,10 @@
 // next comes the file that has had fewer rows read, or the old one in a tie. Skipped lines don't
 // count, except for a head start in the first block. That lets records in a similar order meet
 // soon, and keeps the report the same on any number of cores.
+//
+// Blocks wait for their turn, and only a few may. But one program may be feeding both inputs, and
+// be waiting for room in one pipe before it writes to the other. So more and more of one input's
+// blocks may wait while the other is silent.
 import io
 import tasks
 import ./source { BadInput, Source }
@@ -14,7 +18,15 @@ import ./batch { Batch, Share, Side }
 // Reading pauses while a shard has this many batches to count, for each shard that there is.
 const backlog_per_shard = 2
 
-pub data Inputs { old_source: Source, new_source: Source }
+// It takes a silence to find out that a lead is too short, so a few have to be enough for any.
+pub const growth_per_silence = 4
+
+pub data Inputs { sources: List<Source> }  // indexed by Side
+
+pub fn Inputs.new(take old_source: Source, take new_source: Source) -> Inputs {
+  Inputs { sources: [old_source, new_source] }
+}
+
 pub data Totals { shards: List<Tally>, old_records: Size, new_records: Size }
 
 pub type Trouble = bad_input(BadInput) | unreadable(io.Error)
@@ -39,12 +51,25 @@ type Lane {
   lines: Size = 0,
   records: Size = 0,
   has_ended: Bool = false,
+  has_trouble: Bool = false,  // in a block that's waiting
+  stretch: Size = 1,          // how many times more than usual may wait
+  blocks_at_stretch: Size = 0,
 }
 
 fn Lane.new(take source: Source) -> Lane { Lane { peeked_rows: source.peeked_rows, source } }
 
 // The first block was read to find the header, so its rows count from the start.
 fn Lane.rows_read(self) -> Size { max(@rows, @peeked_rows) }
+
+fn Lane.is_full(self, shard_count: Size) -> Bool { @waiting.size > 2 * shard_count * @stretch }
+
+// This starts over if the inputs have flowed since last time, or else a long run's pauses would add
+// up to a lead that had no bound.
+fn Lane.allow_more(edit self) {
+  has_flowed = @blocks - @blocks_at_stretch > @waiting.size
+  @stretch = growth_per_silence * if has_flowed { 1 } else { @stretch }
+  @blocks_at_stretch = @blocks
+}
 
 type Shard { tally: Tally?, backlog: List<Batch> = [] }
 
@@ -58,9 +83,10 @@ pub type Schedule {
 
 // `changed` is woken whenever a core that was given no job should ask again.
 pub fn Schedule.new(take inputs: Inputs, shard_count: Size, changed: tasks.Notify) -> Schedule {
-  Inputs { old_source, new_source } = take inputs
+  var lanes = List<Lane>()
+  for input in take inputs.sources { lanes.push(Lane.new(input)) }
   Schedule {
-    lanes: [Lane.new(old_source), Lane.new(new_source)],
+    lanes,
     shards: List.filled_by(shard_count, index => Shard {
       tally: Tally.new(Share { index, count: shard_count }),
     }),
@@ -100,7 +126,7 @@ fn Schedule.start_reading(edit self) -> Job? {
 
 fn Schedule.start_block(edit self, side: Side) -> Job? {
   edit lane = @lanes[Int(side)]
-  if lane.waiting.size > 2 * @shards.size { return none }
+  if lane.has_trouble or lane.is_full(@shards.size) { return none }
   source = try lane.source.take()
   block = lane.blocks + lane.waiting.size
   lane.waiting.push_back(none)
@@ -122,13 +148,39 @@ pub fn Schedule.return_source(edit self, side: Side, take source: Source) {
   @changed.wake_all()
 }
 
-// Passes on to the shards each block whose turn has come. It returns the trouble if such a block
-// had any, so which of several flaws gets reported doesn't depend on timing.
-pub fn Schedule.deliver(edit self, side: Side, block: Size, take outcome: Outcome) -> Trouble? {
-  edit own = @lanes[Int(side)]
-  own.waiting[block - own.blocks] = outcome
-  @changed.wake_all()
+// Takes back a job whose pipe is silent, to be tried again. If the other input is known to have
+// trouble, that doesn't wait for its turn, which may never come.
+pub fn Schedule.return_silent(edit self, take job: Reading) -> Trouble? {
+  (own, other) = (Int(job.side), Int(job.side.other()))
+  _ = @lanes[own].waiting.pop_back()
+  @spare.append(take job.spare)
+  @return_source(job.side, take job.source)
+  if @lanes[other].has_trouble {
+    @lanes[own].has_ended = true
+  } else if @lanes[other].is_full(@shards.size) {
+    @lanes[other].allow_more()
+  }
 
+  @pass_on()
+}
+
+// The source is kept open. Closing a pipe could stop its writer, and so cut the other input short.
+pub fn Schedule.return_failed(edit self, take job: Reading, take trouble: Trouble) -> Trouble? {
+  @return_source(job.side, take job.source)
+  @deliver(job.side, job.block, :trouble(trouble))
+}
+
+pub fn Schedule.deliver(edit self, side: Side, block: Size, take outcome: Outcome) -> Trouble? {
+  edit lane = @lanes[Int(side)]
+  if outcome is :trouble(_) { lane.has_trouble = true }
+  lane.waiting[block - lane.blocks] = outcome
+  @changed.wake_all()
+  @pass_on()
+}
+
+// Passes on to the shards each block whose turn has come. It returns the trouble if such a block
+// had any, so which of several flaws gets reported doesn't depend on the cores' timing.
+fn Schedule.pass_on(edit self) -> Trouble? {
   while not @has_failed and @side_due() is some(due) {
     edit lane = @lanes[Int(due)]
     if lane.waiting.is_empty() or lane.waiting[0] is none { break }

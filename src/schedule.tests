@@ -16,10 +16,8 @@ fn source_of(name: Str, lines: [Text]) -> Source {
 // Each row of the new file is far larger than one of the old.
 fn uneven_schedule(shard_count: Size) -> Schedule {
   ids = List.filled_by(500, id => id.zero_pad(3))
-  inputs = Inputs {
-    old_source: source_of("a", ids),
-    new_source: source_of("b", ids.map(id => "{id},a remark that is ignored")),
-  }
+  inputs =
+    Inputs.new(source_of("a", ids), source_of("b", ids.map(id => "{id},a remark that is ignored")))
 
   Schedule.new(inputs, shard_count, tasks.Notify.new())
 }
@@ -70,6 +68,30 @@ test "a core that's stuck on one shard doesn't let its batches pile up" {
   expect schedule.shards.map(shard => shard.backlog.size) == [0, 2 * backlog_per_shard]
 }
 
+// Holds up the old input while the new one is read as far as it may be, and then says that the old
+// one was silent. Returns how many of the new one's blocks were waiting.
+fn Schedule.fall_silent(edit self) -> Size {
+  some(:read_block(job)) = @start_block(:old_file) else panic("the old input can be read")
+  while @step() {}
+  expect @return_silent(job) is none
+  @lanes[Int(Side.new_file)].waiting.size
+}
+
+test "each silence lets the other input get further ahead, and no block is lost" {
+  var schedule = uneven_schedule(1)
+  expect List.filled_by(3, _ => schedule.fall_silent()) == [3, 9, 33]
+  while schedule.step() {}
+  expect schedule.lanes.all(lane => lane.has_ended and lane.rows == 500)
+}
+
+test "silences don't add up if the inputs flow in between" {
+  var schedule = uneven_schedule(1)
+  for pause in 1..=10 {
+    expect schedule.fall_silent() <= 9
+    while schedule.lanes[Int(Side.old_file)].rows < 48 * pause { expect schedule.step() }
+  }
+}
+
 // Writes the ids up to `count` in order. How much else the file has is up to chance: blank lines,
 // carriage returns, and remarks of many lines in a second column.
 fn padded_ids(edit rng: random.Rng, count: Size) -> List<Text> {
@@ -116,14 +138,12 @@ test "the same records in the same order never fill the table, however they're w
   seed: u64,
 ) {
   var rng = random.new(seed)
-  var inputs = Inputs {
-    old_source: source_of("a", padded_ids(edit rng, 600)),
-    new_source: source_of("b", padded_ids(edit rng, 600)),
-  }
+  var inputs =
+    Inputs.new(source_of("a", padded_ids(edit rng, 600)), source_of("b", padded_ids(edit rng, 600)))
 
   // As main does, this looks at the first blocks. One file's rows there, at most 64, are the
   // other's head start. A file may be ahead by one block more, and a record has at least 7 bytes.
-  _ = (inputs.old_source.peek_row(), inputs.new_source.peek_row())
+  for edit input in inputs.sources { _ = input.peek_row() }
   var schedule = Schedule.new(inputs, 1, tasks.Notify.new())
   expect 0 < schedule.most_unmatched() <= 64 + 64 / 7
 }

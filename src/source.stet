@@ -1,6 +1,7 @@
 // Cuts one input into blocks of whole rows. Only one core at a time can do that, so it does as
 // little as it can, and leaves checking and counting the rows to whoever gets the block.
 import io
+import tasks
 import ./delimited { Dialect, Flaw }
 import ./tile { Tile }
 
@@ -10,6 +11,9 @@ const byte_order_mark = "\u{feff}"
 
 // As a block is read and encoded, `line` counts from the start of that block.
 pub data BadInput { file: Text, line: Size, problem: Text }
+
+// A pipe has sent nothing for as long as its source's patience. The read can be tried again.
+pub data Silent {}
 
 // A buffer that's used for one block after another. It starts with `size` bytes of whole rows, and
 // has been read up to `end`.
@@ -38,54 +42,74 @@ data Regular { opened: Opened, at: Size, size: Size }
 
 pub type Source {
   pub readonly name: Text,
-  pub readonly peeked_rows: Size = 0,  // how many are in the block that `peek_row` looked at
+  pub readonly peeked_rows: Size = 0,         // how many are in the block that `peek_row` looked at
+  pub readonly held: Deque<Block> = Deque(),  // read already, and next in line for `next_block`
+  pub readonly dialect: Dialect,
+  pub readonly patience: Duration?,
   input: Input,
-  dialect: Dialect,
+  has_begun: Bool = false,  // whether a stream is past any byte-order mark
   block_bytes: Size where it > 0,
   max_record_bytes: Size,  // without its line ending
 }
 
-// Without a path, it reads standard input.
+// Without a path, it reads standard input. This doesn't wait for a pipe's writer.
 pub fn Source.open(
   name: Str,
   path: Path?,
   dialect: Dialect,
   block_bytes: Size,
   max_record_bytes: Size,
+  patience: Duration? = none,
 ) -> Source {
   require block_bytes > 0
 
   file = if path is some(named) { io.open(named) } else { io.open_stdin() }
   input: Input = match take file {
     some(found) => open_file(found, block_bytes)
-    none => :stream(past_byte_order_mark(io.stdin()), none)
+    none => :stream(io.stdin(), none)
   }
 
-  Source { name, input, dialect, block_bytes, max_record_bytes }
+  Source { name, input, dialect, block_bytes, max_record_bytes, patience }
 }
 
 fn open_file(take file: io.File, block_bytes: Size) -> Input {
   opened = Opened { stat: file.stat(), file }
-  reader = past_byte_order_mark(opened.file.reader())
+  var reader = opened.file.reader()
 
   // Some files, such as those in /proc, have text though their size is zero.
   if reader.size() is some(size) and size > block_bytes {
+    skip_byte_order_mark(edit reader)
     :regular(Regular { opened, at: reader.position(), size })
   } else {
     :stream(reader, opened)
   }
 }
 
-fn past_byte_order_mark(take reader: io.Reader) -> io.Reader {
+fn skip_byte_order_mark(edit reader: io.Reader) {
   _ = reader.fill(byte_order_mark.size)
   if reader.buffered().starts_with(byte_order_mark) { reader.skip(byte_order_mark.size) }
-  reader
+}
+
+// The patience is for each read and not for them all, so a slow pipe isn't taken to be silent.
+fn buffer_up_to(edit reader: io.Reader, wanted: Size, patience: Duration?) {
+  while reader.buffered().size < wanted {
+    had = reader.buffered().size
+    has = tasks.limit_waits(patience else forever, () => reader.fill(had + 1)) catch e {
+      if e.reason is :busy | :canceled and patience is not none and not tasks.is_canceled() {
+        fail Silent {}
+      }
+
+      fail e
+    }
+
+    if has == had { return }
+  }
 }
 
 // Returns the values of the next row without consuming it, or none at the end of the input.
 pub fn Source.peek_row(edit self) -> List<List<u8>>? {
-  var block = Block.new()
-  if not @peek_block(edit block) { return none }
+  if not @hold_blocks(1, () => {}) { return none }
+  block = @held[0]
   @peeked_rows = check(@name, block.all_read(), @dialect).rows
 
   var tile = Tile.new()
@@ -93,9 +117,30 @@ pub fn Source.peek_row(edit self) -> List<List<u8>>? {
   List.filled_by(tile.width_at(block.rows(), 0), index => tile.value(index, @dialect))
 }
 
+// Reads ahead until so many blocks are held, and returns false if the input ends first.
+pub fn Source.hold_blocks(edit self, count: Size, on_silence: fn()) -> Bool {
+  while @held.size < count {
+    var block = Block.new()
+    has_block = @read_block(edit block) catch Silent(_) {
+      on_silence()
+      continue
+    }
+
+    if not has_block { return false }
+    @held.push_back(block)
+  }
+
+  true
+}
+
 // Returns false at the end of the input. Where a block ends depends only on the input's bytes, and
 // not on how a pipe delivers them. That keeps the report the same from run to run.
 pub fn Source.next_block(edit self, edit block: Block) -> Bool {
+  block = @held.pop_front() else return @read_block(edit block)
+  true
+}
+
+fn Source.read_block(edit self, edit block: Block) -> Bool {
   if not @peek_block(edit block) { return false }
   match edit @input {
     :stream(reader, _) => reader.skip(min(block.size, reader.buffered().size))
@@ -150,7 +195,14 @@ fn Source.fill(edit self, edit block: Block, wanted: Size) {
 
   match edit @input {
     :stream(reader, opened) => {
-      block.end = min(reader.fill(wanted), wanted)
+      if not @has_begun {
+        buffer_up_to(edit reader, byte_order_mark.size, @patience)
+        skip_byte_order_mark(edit reader)
+        @has_begun = true
+      }
+
+      buffer_up_to(edit reader, wanted, @patience)
+      block.end = min(reader.buffered().size, wanted)
       block.buffer.grow_to(block.end, 0)
       block.buffer[..block.end].copy_from(reader.buffered()[..block.end])
       if opened is some(watched) { watched.check_unchanged() }

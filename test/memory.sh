@@ -32,11 +32,10 @@ mkfifo pipe
 awk -v rows=2000000 -v stride=1 -v faults=0 -f "$(dirname "$0")/invoices.awk" > large.csv
 head -n 200001 large.csv > small.csv
 
-# Takes a number of cores, and by how many kilobytes the peak may grow.
+# Takes a number of cores, by how many kilobytes the peak may grow, and any more ways to try.
 expect_flat() {
   export STET_CORES="$1"
-  for way in as_files from_a_pipe double_spaced normalized beside_a_halting_pipe from_one_writer \
-    from_a_slow_and_a_fast_pipe; do
+  for way in as_files from_a_pipe double_spaced normalized beside_a_halting_pipe ${3:-}; do
     small=$("$way" small.csv)
     large=$("$way" large.csv)
     echo "$way with STET_CORES=$1: $small KB, and then $large KB"
@@ -45,9 +44,10 @@ expect_flat() {
 }
 
 # On one core the peak hardly varies, so keeping two bytes for each pair of records would show. On
-# several, it depends on how many blocks happen to wait, but the large file has 150 MB.
+# several, it depends on how many blocks happen to wait, but the large file has 150 MB. Two pipes
+# always take several.
 expect_flat 1 2000
-expect_flat 4 32000
+expect_flat 4 32000 'from_one_writer from_a_slow_and_a_fast_pipe'
 
 # The memory that it takes to refuse a record follows the limit on its size, and not the size of
 # the file. This takes the most kilobytes to allow, and then the program's arguments.

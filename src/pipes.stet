@@ -1,0 +1,60 @@
+// Finds the first rows of two pipes that one program may be feeding. It may write all of one input
+// before any of the other, so while one is silent, the other is read further and further ahead.
+// Once the fields are known, `schedule` sees to that.
+import tasks
+import ./batch { Batch, Side }
+import ./encode { Encoder }
+import ./normalize { Normalization }
+import ./schedule { Inputs, growth_per_silence }
+import ./schema { Layout }
+import ./source { BadInput, Source, mebibyte }
+
+// A pipe that sends nothing for this long is silent, and not just slow.
+pub const patience = 250ms
+
+// One pipe may be read this far ahead though the other hasn't been silent.
+const usual_lead = 2 * mebibyte
+
+// Returns the values of one input's first row without consuming it, or none if it's empty.
+pub fn peek_row(edit inputs: Inputs, side: Side) -> List<List<u8>>? {
+  if inputs.sources[Int(side)].patience is not none {
+    silence = tasks.Notify.new()
+    tasks.each(edit inputs.sources, (index, input) => {
+      if index == Int(side) {
+        _ = input.hold_blocks(1, () => silence.wake_all())
+        tasks.cancel_siblings()
+      } else {
+        // Trouble is met again in its turn, but a silent pipe may never let that come.
+        read_ahead(edit input, silence) catch e {
+          if silence.wait() is :woke { fail e }
+        }
+      }
+    })
+  }
+
+  inputs.sources[Int(side)].peek_row()
+}
+
+// Each block is checked, so that what follows a flaw doesn't fill the memory.
+fn read_ahead(edit input: Source, silence: tasks.Notify) {
+  first_row = input.peek_row() else return
+  layout = Layout { width: first_row.size, columns: [0] }
+  var checker = Encoder.new(input.name, input.dialect, layout, [Normalization {}])
+  var lead = usual_lead, blocks = 0, bytes = 0, lines = 0
+  loop {
+    {
+      if not input.hold_blocks(blocks + 1, () => {}) { return }
+      var unused = [Batch.new()]
+      lines += checker.encode(input.held[blocks], false, edit unused).lines
+    } catch BadInput(bad) {
+      fail BadInput { ..bad, line: lines + bad.line }
+    }
+
+    bytes += input.held[blocks].all_read().size
+    blocks += 1
+    while bytes >= lead {
+      if silence.wait() is not :woke { return }
+      lead *= growth_per_silence
+    }
+  }
+}
