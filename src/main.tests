@@ -165,6 +165,9 @@ test "the report ranks the fields, and accounts for every record" with scenarios
     plan              1      1
     id                0      2
 
+    Some leftovers could be paired in more than one way, so the wrong field may be blamed.
+    If a field tells records apart and shouldn't change, name it with --anchor.
+
     Different only in tax:
       old line 2, new line 7: "5" -> "6"
         id="1" plan="a"
@@ -212,6 +215,81 @@ test "an anchor takes no blame, and doesn't affect which records cancel" with sc
     "--anchor * --anchor * --ignore-case * -n 0",
   )
   expect outcome == CommandResult { exit_code: 1, stdout: expected }
+}
+
+test "the report warns if a field lost a near match to another" with scenarios {
+  old_text = "account,plan,month\n1,pro,3\n2,pro,4\n3,team,5\n"
+  new_text = "account,plan,month\n3,team,5\n1,pro,4\n"
+  expected = """
+                  old  new
+    records         3    2
+    matched         1    1
+    near matches    1    1
+    unexplained     1    0
+
+    field    near matches  alone
+    account             1      1
+    month               0      1
+
+    Some leftovers could be paired in more than one way, so the wrong field may be blamed.
+    If a field tells records apart and shouldn't change, name it with --anchor.
+
+    Different only in account:
+      old line 3, new line 3: "2" -> "1"
+        plan="pro" month="4"
+
+    Only in the old file:
+      line 2: account="1" plan="pro" month="3"
+
+    """
+  expect migdiff(old_text, new_text) == CommandResult { exit_code: 1, stdout: expected }
+}
+
+test "there's no warning once there's an anchor" with scenarios {
+  old_text = "account,plan,month\n1,pro,3\n1,team,4\n"
+  new_text = "account,plan,month\n1,pro,4\n"
+  expected = """
+                  old  new
+    records         2    1
+    matched         0    0
+    near matches    1    1
+    unexplained     1    0
+
+    field  near matches  alone
+    plan              1      1
+    month             0      1
+
+    """
+  expect migdiff(old_text, new_text, "--anchor account --examples 0")
+    == CommandResult { exit_code: 1, stdout: expected }
+}
+
+test "the warning comes after the last table, even with no examples" with scenarios {
+  old_text = "id,plan,tax,total\n1,pro,8,108\n2,pro,5,55\n3,team,5,55\n"
+  new_text = "id,plan,tax,total\n1,pro,9,109\n2,team,5,55\n"
+  expected = """
+                  old  new
+    records         3    2
+    matched         0    0
+    near matches    2    2
+    unexplained     1    0
+
+    field        near matches  alone
+    id                      1      1
+    tax + total             1      1
+    plan                    0      1
+
+    field  differs in
+    id              1
+    tax             1
+    total           1
+
+    Some leftovers could be paired in more than one way, so the wrong field may be blamed.
+    If a field tells records apart and shouldn't change, name it with --anchor.
+
+    """
+  expect migdiff(old_text, new_text, "--max-fields 2 --examples 0")
+    == CommandResult { exit_code: 1, stdout: expected }
 }
 
 test "an anchor has to name a field that's compared" with scenarios {
@@ -332,6 +410,9 @@ test "a round's strongest set chooses first, and ties go by column order" with s
     a               3
     c               3
     b               1
+
+    Some leftovers could be paired in more than one way, so the wrong field may be blamed.
+    If a field tells records apart and shouldn't change, name it with --anchor.
 
     Different only in c + d:
       old line 3, new line 5:
