@@ -1137,6 +1137,34 @@ fn rows_under(output: Str, heading: Str) -> List<(Text, List<Int>)> {
   })
 }
 
+// Returns whether the report has the warning, as a paragraph between the tables and the examples.
+fn warns(output: Str) -> Bool {
+  paragraphs = output.split_text("\n\n").list()
+  at = paragraphs.find_where(text => text.starts_with("Some leftovers could")) else return false
+  is_example = paragraphs.map(text => text.starts_with("Different") or text.starts_with("Only in"))
+  expect not is_example[..at].has(true) and not is_example[at + 1..].has(false)
+  true
+}
+
+test "if records are only lost or changed in one field, no other is blamed without a warning" (
+  seed: u64,
+) with scenarios {
+  var rng = random.new(seed), old_text = "0,-,-\n", new_text = "0,-,-\n"
+  changed = 1 + rng.below(2)
+  for account in 1..=rng.below(60) {
+    var values = [account, rng.below(3), rng.below(3)]
+    old_text.add(values.map(value => "{value}").join(",") + "\n")
+    if rng.chance(0.3) { continue }
+    if rng.chance(0.3) { values[changed] = rng.below(3) }
+    new_text.add(values.map(value => "{value}").join(",") + "\n")
+  }
+
+  output = migdiff(old_text, new_text, "--no-header -n {rng.below(2)}").stdout
+  for (field, counts) in rows_under(output, "alone") {
+    expect field == "{changed + 1}" or counts[0] == 0 or warns(output)
+  }
+}
+
 test "every count in the report agrees with the plain version" (seed: u64) with scenarios {
   var rng = random.new(seed)
   orders: List<List<Size>> = [[2, 0, 1], [2, 0, 3, 1], [4, 2, 0, 3, 1]]
@@ -1165,6 +1193,9 @@ test "every count in the report agrees with the plain version" (seed: u64) with 
   expect rows_under(output, "alone") == expected.ranking.map(blame => {
     (blame.fields.map(field => "f{field}").join(" + "), [blame.pairs, blame.alone].list())
   })
+
+  is_contested = expected.ranking.any(blame => blame.pairs < blame.alone)
+  expect warns(output) == (anchors.is_empty() and is_contested)
 
   expect rows_under(output, "differs in")
     == expected.differs_in(columns.size).map(((field, count)) => ("f{field}", [count].list()))
