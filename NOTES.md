@@ -36,7 +36,7 @@
 - If only one field is compared, there are no near matches, since two different records have nothing in common. An anchor counts as a field that they have in common, and `--max-fields` may be more than there are fields.
 - Within a round, the strongest field or set of fields chooses first, even where more pairs were possible. That's the one that could explain the most by itself, of the copies that earlier rounds left.
 - Those that could explain equally many take their turns in the old file's column order, comparing first fields, then second, and so on. Among equal candidates, those with earlier lines are paired first.
-- The ranking's ties are in the order of their turns, so an earlier round's come first. It lists a single field that got no near match but could have, though never an anchor, or a set of several that got none.
+- The ranking's ties are in the order of their turns, so an earlier round's come first. It lists a single field that got no near match but could have, though never an anchor, or a set of several that got none. Only the lines that it lists can bring the warning about the wrong field.
 - The `differs in` table is printed even with `-n 0`. Its ties are in column order, and it leaves out fields that no near match differs in.
 - Names in a set aren't quoted, so a field that's called `a + b` is ranked under the same label as the set of `a` and `b`.
 - A field's name is escaped in an error just as it is in the report, so a tab or a line break in it is `\u{9}` or `\u{a}`. A file's name isn't escaped in that way.

@@ -31,6 +31,8 @@ Only in the old file:
 
 A *near match* is an old record and a new one that differ in just one field, by default. *Alone* is how many near matches a field would have if no other field took any, which is how many more records would match if you ignored it. A record that differs in more fields stays *unexplained*, unless you raise `--max-fields`.
 
+**Unrelated records can be paired, by default too.** If one account's record is missing and another's has the wrong month, the two may differ only in the account, which then takes the blame. If there's no `--anchor`, and a line of the ranking has fewer near matches than *alone*, the report warns of that after its last table. But unrelated records can be paired even without this warning. So if a field tells records apart and shouldn't change, name it with `--anchor`.
+
 In values and field names, a character that can't be seen is written as an escape, as in `"Acme Inc" -> "Acme\u{a0}Inc"`. That goes for control characters, line and paragraph separators, every space but the plain one, whatever Unicode calls default ignorable, and the combining accents U+0300 to U+036F. A byte that isn't UTF-8 is written like `\x{ff}`, and a backslash that would look like the start of an escape as `\u{5c}`. Options take a field's real name. Letters that merely look alike, such as a Latin and a Cyrillic a, stay as they are, so two values can still look the same.
 
 The exit code is 0 if the records are the same, 1 if they differ, and 2 on trouble, such as input that's damaged or changes while it's read. Any other code is a crash, and no verdict.
@@ -162,7 +164,7 @@ The proofs cover counting the records, pairing the leftovers, the report's first
 - **That each batch of keys is counted once, and for the right file,** and which flaw is reported. Simulations have the cores take their turns in many orders, and make the disk fail.
 - **That the search misses nothing.** A search that found no near matches would satisfy the proofs. So that is compared with plain versions, as are *alone*, the order of the turns, the ranking, which examples are shown and their lines (src/groups.tests, src/explain.tests). The search for sets is compared with trying every pair, even when hashes collide (src/suspects.tests).
 - **That raising `--max-fields` only adds near matches.** Drawn records are explained with each limit from 1 to 8 (src/explain.tests).
-- **The report's text.** The whole command is compared with a slow model (src/model.tests), and test/large.sh runs two million records through the built program. test/several_fields.sh plants sets of fields in a million, and slow/several_fields.sh in 10 million.
+- **The report's text.** The whole command, and when it warns, is compared with a slow model (src/model.tests), and test/large.sh runs two million records through the built program. test/several_fields.sh plants sets of fields in a million, and slow/several_fields.sh in 10 million.
 - **That nothing is hidden, and no two values are printed alike.** Every Unicode character is tried against a list that's written out (src/display.tests), and drawn values and names are read back from the report and from errors.
 - **That `--shorten` cuts in the right place, shows no two values alike and changes nothing else.** Cuts are compared with a plain version (src/shortening.tests), and drawn files' reports with and without the option (src/main.tests). test/shorten.sh tries values of 16 MiB, and 200,000 examples.
 - **That one program can feed both pipes.** test/pipes.sh fills them in drawn orders, on several numbers of cores, and expects the report that files give. It also damages one while the other is silent.

@@ -111,6 +111,7 @@ fn compare(given: Options) -> u8 {
     names: fields.names,
     dialect: format.dialect,
     found,
+    has_anchors: not fields.anchors.is_empty(),
     max_examples: given.examples,
     max_chars: given.max_chars(),
   }

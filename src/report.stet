@@ -10,10 +10,16 @@ import ./key
 import ./leftovers { Leftover, Match }
 import ./shortening { MaxChars, Shortening }
 
+const doubtful_blame = """
+  Some leftovers could be paired in more than one way, so the wrong field may be blamed.
+  If a field tells records apart and shouldn't change, name it with --anchor.
+  """
+
 pub data Report {
   names: [Text],
   dialect: Dialect,
   found: read Comparison,
+  has_anchors: Bool,
   max_examples: Size,
   max_chars: MaxChars?,
 }
@@ -23,6 +29,7 @@ pub fn Report.text(self) -> Text {
   if @found.is_same() { return "{out}\nThe records are the same.\n" }
   if not @found.ranking.is_empty() { out.add("\n{@ranking_table()}") }
   if @found.ranking.any(blame => blame.fields.size > 1) { out.add("\n{@field_table()}") }
+  if @is_blame_doubtful() { out.add("\n{doubtful_blame}\n") }
   if @max_examples == 0 { return out }
 
   cuts = @plan_cuts()
@@ -57,11 +64,17 @@ fn Report.summary(self) -> Text {
 
 fn Report.ranking_table(self) -> Text {
   rows = @found.ranking.filter_map(blame => {
-    if blame.pairs == 0 and blame.fields.size > 1 { return none }
+    if not is_listed(blame) { return none }
     count_row(@label(blame.fields), blame.pairs, blame.alone)
   })
 
   count_table(["field", "near matches", "alone"], rows)
+}
+
+fn is_listed(blame: Blame) -> Bool { blame.pairs > 0 or blame.fields.size == 1 }
+
+fn Report.is_blame_doubtful(self) -> Bool {
+  not @has_anchors and @found.ranking.any(blame => is_listed(blame) and blame.pairs < blame.alone)
 }
 
 // Says how many near matches differ in each field.
