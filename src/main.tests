@@ -29,7 +29,6 @@ table Same     | old_text: Str     | new_text: Str                   | flags: St
   rounded      | "x,y\n1.4,1.26\n" | "x,y\n1,1.3\n"                  | "--round x=0 --round *=1"
   equals_sign  | "vat=20%\n1.26\n" | "vat=20%\n1.3\n"                | "--round vat=20%=1"
   no_records   | "x\n"             | "x"                             | ""
-  empty        | ""                | ""                              | "--no-header"
 }
 
 test "files with the same records exit with 0" with scenarios {
@@ -85,6 +84,26 @@ table Damage | text: Str           | message: Str {
 test "damaged input gets no verdict" with scenarios {
   damage = each(Damage.all)
   expect migdiff("x,y\n1,2\n", damage.text) == trouble(damage.message)
+}
+
+test "two empty files get no verdict" with scenarios {
+  expect migdiff("", "", "--no-header") == trouble("both files are empty")
+}
+
+test "files with only a header are the same" with scenarios {
+  old_text = "id,plan\n"
+  new_text = "plan,id\n"
+  expected = """
+                  old  new
+    records         0    0
+    matched         0    0
+    near matches    0    0
+    unexplained     0    0
+
+    The records are the same.
+
+    """
+  expect migdiff(old_text, new_text) == CommandResult { exit_code: 0, stdout: expected }
 }
 
 test "one file may be standard input, and a wrong command line is refused" with scenarios {

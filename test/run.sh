@@ -72,10 +72,16 @@ for kind in pipe old.csv; do
   done
 done
 
-# Two pipes are fine, and so is a device that gives every reader the same.
+# Two pipes aren't one, and nor is a device that gives every reader the same.
 cat old.csv > pipe &
 cat old.csv | expect_exit 0 "$PROGRAM" pipe -
-expect_exit 0 "$PROGRAM" /dev/null - --no-header < /dev/null
+expect_exit 2 "$PROGRAM" /dev/null - --no-header < /dev/null
+expect_text err empty
+
+# Two exports that failed don't pass as the same.
+true > pipe &
+true | expect_exit 2 "$PROGRAM" pipe - --no-header
+expect_text err empty
 
 expect_exit 2 "$PROGRAM" old.csv missing
 expect_text err 'no such file or folder'
