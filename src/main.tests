@@ -90,6 +90,24 @@ test "two empty files get no verdict" with scenarios {
   expect migdiff("", "", "--no-header") == trouble("both files are empty")
 }
 
+test "there's a verdict just if some input has a line, however it's given" with scenarios {
+  blank: List<Text> = ["", "\u{feff}"]
+  texts = blank + ["\n", "\u{feff}\r\n", "x"]
+  (old_text, new_text) = (texts[each(0..texts.size)], texts[each(0..texts.size)])
+  flags = each("", "--no-quotes --trim *", "--anchor 1 -n 0")
+  scenarios.run(main, autostart: false, files: [("a", old_text), ("b", new_text)], () => {
+    for (names, input) in [("a b", ""), ("- b", old_text[..]), ("a -", new_text[..])] {
+      outcome = run_command("{names} --no-header {flags}", input: input)
+      if blank.has(old_text) and blank.has(new_text) {
+        expect outcome == trouble("both files are empty")
+        expect run_command("{names} {flags}", input: input).exit_code == 2
+      } else {
+        expect outcome.exit_code <= 1 and outcome.stdout.contains("records")
+      }
+    }
+  })
+}
+
 test "files with only a header are the same" with scenarios {
   old_text = "id,plan\n"
   new_text = "plan,id\n"
