@@ -20,7 +20,7 @@
 ## Other rules that a user would notice
 - The format is CSV, and other delimited text such as TSV.
 - Nothing is spilled to disk. A record is unmatched until its partner has been read, so two files in unrelated orders need memory for about half of one file's records.
-- A field that's in only one file, or twice in one, is an error unless it's ignored. So is an option that names no field, and so is ignoring every field, or an anchor. Two empty files under `--no-header` have no fields to check names against, so there any name is accepted.
+- A field that's in only one file, or twice in one, is an error unless it's ignored. So is an option that names no field, and so is ignoring every field, or an anchor.
 - A row of the wrong width, a misplaced or unclosed quote, or a carriage return in mid-line outside quotes stops the run, with the file and line. A file that's cut short but is still valid CSV can't be told from a complete one.
 - A record that's too long and has another flaw may be refused for either. The message for one that's too long says that a quote may be unclosed, even under `--no-quotes`.
 - `--max-record`, `--max-fields` and `--shorten` take digits only, with no sign. `--max-record` and `--shorten` have no highest value.
@@ -29,7 +29,7 @@
 - If both inputs are damaged, the flaw that's reported doesn't depend on timing, except that one in a pipe is reported without waiting for the other pipe if that's silent.
 - Quoting, LF or CR LF at the end of a row, and a byte-order mark make no difference, and a last line needs no line ending. Line breaks inside quotes are compared as they are.
 - A blank line is skipped, except in a file with one column, where it's a record with an empty value. The first line always sets the width.
-- An empty file is an error, except with `--no-header`, where it has no records.
+- An empty file, which has no bytes or only a byte-order mark, is an error, except with `--no-header`, where it has no records. Two empty files are always an error.
 - Values needn't be UTF-8. In one that isn't, `--ignore-case` folds only ASCII letters.
 - Trimming comes before the other normalizations. Under `--number` or `--round`, a value that isn't a plain decimal (such as `1e3`, `1,000` or an empty one) is compared as text.
 - Rounding isn't a tolerance: at two places, 1.004 and 1.005 differ. A field's own `--round` overrides that for `*`, and if it has two, the later one counts.

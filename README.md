@@ -35,7 +35,7 @@ A *near match* is an old record and a new one that differ in just one field, by 
 
 In values and field names, a character that can't be seen is written as an escape, as in `"Acme Inc" -> "Acme\u{a0}Inc"`. That goes for control characters, line and paragraph separators, every space but the plain one, whatever Unicode calls default ignorable, and the combining accents U+0300 to U+036F. A byte that isn't UTF-8 is written like `\x{ff}`, and a backslash that would look like the start of an escape as `\u{5c}`. Options take a field's real name. Letters that merely look alike, such as a Latin and a Cyrillic a, stay as they are, so two values can still look the same.
 
-The exit code is 0 if the records are the same, 1 if they differ, and 2 on trouble, such as input that's damaged or changes while it's read. Any other code is a crash, and no verdict.
+The exit code is 0 if the records are the same, 1 if they differ, and 2 on trouble, such as input that's damaged or changes while it's read, or two empty inputs. Any other code is a crash, and no verdict.
 
 ## Options
 

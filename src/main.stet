@@ -30,6 +30,9 @@ const exit_trouble: u8 = 2
 
 data SamePipe {}
 
+// Two exports that failed look like this, so it mustn't pass for a match.
+data BothEmpty {}
+
 // A pipe gives each byte to only one of its readers, whatever names they know it by.
 fn are_same_pipe(first: cli.FileOrDash, second: cli.FileOrDash) -> Bool {
   (some(one), some(other)) = (stat_of(first), stat_of(second)) else return false
@@ -72,10 +75,7 @@ fn read_schema(edit inputs: Inputs, format: Format, rules: Rules) -> Schema {
   match (field_names(edit inputs, :old_file, format), field_names(edit inputs, :new_file, format)) {
     (some(old_names), some(new_names)) => Schema.new(old_names, new_names, rules)
     (some(names), none) | (none, some(names)) => Schema.new(names, names, rules)
-    (none, none) => {
-      rules.check()
-      Schema.new(["1"], ["1"], Rules {})  // There are no records to apply rules to.
-    }
+    (none, none) => fail BothEmpty {}
   }
 }
 
@@ -130,6 +130,7 @@ fn main() -> u8 {
       BadInput(bad) => "{bad.file}: line {bad.line}: {bad.problem}"
       Mismatch(mismatch) => mismatch.message()
       SamePipe(_) => "both files are the same pipe, which can be read only once"
+      BothEmpty(_) => "both files are empty"
       io.Error(failure) => failure.unquoted()
     }
 

@@ -333,7 +333,7 @@ test "an anchor has to name a field that's compared" with scenarios {
   text = "account,amount\nA1,5\n"
   ignored = trouble(`the field named "account" is ignored, so it can't be an anchor`)
   expect migdiff(text, text, "--anchor account --ignore account") == ignored
-  expect migdiff("", "", "--anchor account --ignore account --no-header") == ignored
+  expect migdiff("1", "", "--anchor account --ignore account --no-header") == ignored
 
   name = each("Account", "*")
   expect migdiff(text, text, "--anchor {name}")
@@ -1118,6 +1118,11 @@ test "--shorten changes only how values are shown, and never shows two alike" (
 
   whole = migdiff(old_text, new_text, flags)
   short = migdiff(old_text, new_text, "{flags} --shorten {limit}")
+  if old_text.is_empty() and new_text.is_empty() {
+    expect whole == trouble("both files are empty") and short == whole
+    return
+  }
+
   (whole_frame, whole_values) = lift_values(whole.stdout)
   (short_frame, short_values) = lift_values(short.stdout)
   expect short.exit_code == whole.exit_code and short.stderr == "" and short_frame == whole_frame

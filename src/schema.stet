@@ -16,8 +16,7 @@ pub data Rules {
   anchors: List<Text> = [],
 }
 
-// This needs no header, so it holds even if the files have none.
-pub fn Rules.check(self) {
+fn Rules.check(self) {
   for name in @anchors {
     if @ignored.has(name) { fail Mismatch.ignored_anchor(name) }
   }
