@@ -83,19 +83,27 @@ const awkward: List<Text> = [
   "\u{1}\u{2}",
 ]
 
-// Returns a file with a header, and adds `sign` to the count of each of its records.
+// How many more copies the old file has of a record, and the line of its last copy in each file.
+data Copies { surplus: Int = 0, last_lines: [Int; 2] = [0, 0] }
+
+// Returns a file with a header, and notes each of its records.
 fn random_file(
   edit rng: random.Rng,
   dialect: Dialect,
   columns: [Size],
-  sign: Int,
-  edit counts: Map<List<Text>, Int>,
+  side: Side,
+  edit noted: Map<List<Text>, Copies>,
 ) -> List<Text> {
   choices = awkward.filter(value => dialect.has_quoting or not (value.has(',') or value.has('\n')))
   var lines: List<Text> = [columns.map(column => "f{column}").join(",")]
+  var line = 2
+  ending = "\r".repeat(rng.below(2))
   for _ in 0..rng.below(200) {
     record = List.filled_by(2, _ => choices[rng.below(choices.size)])
-    counts.get_or_insert(record, 0) += sign
+    edit copies = noted.get_or_insert(record, Copies {})
+    copies.surplus += side.sign
+    copies.last_lines[Int(side)] = line
+    line += 1 + record.sum(value => value.count("\n"))
     written = columns.map(column => {
       value = record[column]
       is_plain = not value.has(',') and not value.has('"') and not value.has('\n')
@@ -106,18 +114,21 @@ fn random_file(
     lines.push(written.join(","))
   }
 
-  lines
+  lines[..lines.size - 1].map(text => text + ending) + lines.last_items(1)
 }
 
 // The proofs begin at the keys and end at the shards. This covers the way there, from the files.
-test "what's left is each record's old copies less its new ones, whatever the blocks and cores" (
+test "each record's spare copies are left, at its last line, whatever the spelling, blocks and cores" (
   seed: u64,
 ) {
-  var rng = random.new(seed), expected = Map<List<Text>, Int>()
+  var rng = random.new(seed), noted = Map<List<Text>, Copies>()
   dialect = Dialect { has_quoting: rng.chance(0.7) }
-  save("a", random_file(edit rng, dialect, [0, 1], 1, edit expected))
-  save("b", random_file(edit rng, dialect, [1, 0], -1, edit expected))
-  expected.retain((_, count) => count != 0)
+  save("a", random_file(edit rng, dialect, [0, 1], :old_file, edit noted))
+  save("b", random_file(edit rng, dialect, [1, 0], :new_file, edit noted))
+  noted.retain((_, copies) => copies.surplus != 0)
+  expected = Map.of_pairs(noted.map((record, copies) => {
+    (copy record, (copies.surplus, copies.last_lines[Int(copies.surplus < 0)]))
+  }))
 
   inputs = Inputs.new(
     Source.open("a", "a", dialect, 1 + rng.below(300), system.no_limit),
@@ -130,9 +141,9 @@ test "what's left is each record's old copies less its new ones, whatever the bl
   expect left.size == expected.size
     and expected == Map.of(
       left,
-      ((bytes, count, _)) => (
+      ((bytes, count, line)) => (
         key.values(bytes).map(value => dialect.undouble(key.unescaped(value)).utf8_lossy()),
-        count,
+        (count, line),
       ),
     )
 }

@@ -1242,20 +1242,18 @@ const spellings: List<(Text, Text)> = [
 
 const forgiving = "--trim * --ignore-case * --round *=2"
 
-// Returns a file of random records, each with up to three copies, and what those records mean.
+// Returns a file of random records, with their copies scattered, and what those records mean.
 fn random_file(edit rng: random.Rng, columns: [Size]) -> (Text, List<List<Text>>) {
-  var text = columns.map(column => "f{column}").join(","), records = List<List<Text>>()
+  var rows = List<(Text, List<Text>)>()
   for _ in 0..rng.below(12) {
     cells = List.filled_by(columns.size, _ => spellings[rng.below(spellings.size)])
-    meaning = cells.map(cell => cell.1)
-    if records.has(meaning) { continue }
-    for _ in 0..=rng.below(3) {
-      text += "\n" + columns.map(column => cells[column].0).join(",")
-      records.push(meaning)
-    }
+    row = (columns.map(column => cells[column].0).join(","), cells.map(cell => cell.1))
+    for _ in 0..=rng.below(3) { rows.push(row) }
   }
 
-  (text, records)
+  rng.shuffle(edit rows)
+  header = columns.map(column => "f{column}").join(",")
+  (header + rows.map(row => "\n{row.0}").join(""), rows.map(row => row.1))
 }
 
 // Returns the label and the counts in each row of one of the report's tables.

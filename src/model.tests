@@ -11,6 +11,7 @@ pub fn compare(
   max_fields: Size,
   anchors: [Size],
 ) -> Outcome {
+  (olds, news) = (by_last_copy(olds), by_last_copy(news))
   matched = remove_pairs(edit olds, edit news, [])
   var ranking = List<Blame>()
   for size in 1..=max_fields {
@@ -39,8 +40,12 @@ pub fn Outcome.differs_in(self, field_count: Size) -> List<(Int, Int)> {
   rows.filter(row => row.1 > 0).sorted_by(row => -row.1)
 }
 
+// All of a record's copies stand where the last one is.
+fn by_last_copy(records: [List<Text>]) -> List<List<Text>> {
+  records.sorted_by(record => records.find_last(record) else panic("it's one of them"))
+}
+
 // Crosses off each old record that has a partner, along with the partner, and counts the pairs.
-// Copies of a record have to be next to each other, since the program pairs them together.
 fn remove_pairs(edit olds: List<List<Text>>, edit news: List<List<Text>>, omitted: [Size]) -> Int {
   var count = 0
   for record in olds.take() {

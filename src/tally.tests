@@ -40,7 +40,7 @@ test "three copies against two leave one, in any order" {
   }
 
   [(count, line)] = contents(tally).values() else panic("one key is left")
-  expect count == 1 and not [first_new, second_new].has(line)
+  expect count == 1 and line == [4, 3, 2].first_where(at => at != first_new and at != second_new)
 }
 
 test "keys with the same hash don't cancel if any one byte differs" {
@@ -59,7 +59,8 @@ test "the table agrees with a map of counts and lines, however much the hashes c
   seed: u32,
   spread: u8,
 ) {
-  var rng = random.new(seed), tally = Tally.new(), model = Map<List<u8>, (Int, Int)>(), line = 0
+  var rng = random.new(seed), tally = Tally.new(), counts = Map<List<u8>, Int>(), line = 0
+  var last_lines = Map<(List<u8>, Int), Int>()
   for _ in 0..12 {
     side: Side = if rng.chance(0.5) { :old_file } else { :new_file }
     var records = List<Given>()
@@ -71,12 +72,16 @@ test "the table agrees with a map of counts and lines, however much the hashes c
       // These hashes crowd the last buckets, so that runs wrap around, and one tag is zero.
       hash = 0 -% (u64(id % (Int(spread) + 1)) << (40 + seed % 17))
       records.push(Given { key, hash, line })
-      edit counted = model.get_or_insert(key, (0, line))
-      counted.0 += side.sign
-      if counted.0 == 0 { model.swap_remove(key) }
+      counts.get_or_insert(key, 0) += side.sign
+      last_lines[(key, side.sign)] = line
     }
 
     tally.add_all(side, records)
+  }
+
+  var model = Map<List<u8>, (Int, Int)>()
+  for key, count in counts {
+    if last_lines.get((key, count.sign())) is some(last) { model[key] = (count, last) }
   }
 
   expect contents(tally) == model
@@ -95,6 +100,15 @@ test "a count, a line or a key may be too large for a narrow header" {
   expect contents(tally) == Map.of_pairs([(key, (2049 * side.sign, line))])
   tally.add_all(side.other(), List.filled(2050, Given { key, hash: 7, line: 5 }))
   expect contents(tally) == Map.of_pairs([(key, (-side.sign, 5))])
+}
+
+test "a later copy's line may be too large for the header of the first" {
+  (side, line) = (each(Side.all), each((1 << 40) - 1, 1 << 40))
+  var tally = Tally.new()
+  for at in [1, line, line + 1] {
+    tally.add_one(side, "a", 7, at)
+    expect contents(tally).values().map(found => found.1) == [at]
+  }
 }
 
 test "slots make room for larger addresses, even if the table doesn't grow" {
@@ -126,5 +140,5 @@ test "space is won back when no size of record comes twice" {
     expect 8 * tally.table.entries.end <= 3 * size + 500
   }
 
-  expect contents(tally) == Map.of_pairs([(copy "kept".bytes, (-2, 1))])
+  expect contents(tally) == Map.of_pairs([(copy "kept".bytes, (-2, 2))])
 }
