@@ -16,6 +16,7 @@
 10. Raising `--max-fields` only adds near matches. It never undoes or changes one, and none is skipped to save time.
 11. `--shorten` changes only how values are shown, and never the counts, the ranking, the choice of examples or the exit code.
 12. One program feeding both pipes never hangs the comparison, in whatever order it opens and fills them.
+13. The same records on the same lines give the same report, whatever their quoting and line endings, on any number of cores, from files or pipes, however those are timed.
 
 ## Other rules that a user would notice
 - The format is CSV, and other delimited text such as TSV.
@@ -40,6 +41,5 @@
 - The `differs in` table is printed even with `-n 0`. Its ties are in column order, and it leaves out fields that no near match differs in.
 - Names in a set aren't quoted, so a field that's called `a + b` is ranked under the same label as the set of `a` and `b`.
 - A field's name is escaped in an error just as it is in the report, so a tab or a line break in it is `\u{9}` or `\u{a}`. A file's name isn't escaped in that way.
-- Examples show normalized values, with quotes doubled, and in full unless `--shorten` is given. A record with duplicates is shown with the line of one copy, which needn't be the first.
+- Examples show normalized values, with quotes doubled, and in full unless `--shorten` is given.
 - If `--shorten` would cut two different values to the same text, each is kept through the character that has their first differing byte, or whole if it ends by then. That goes for any two values that the report shows, in whatever example or field, and for none that it doesn't show. So a value looks the same throughout a report, but may be longer under a higher `-n`.
-- The same inputs and options give the same report, on any number of cores.

@@ -31,6 +31,8 @@ Only in the old file:
 
 A *near match* is an old record and a new one that differ in just one field, by default. *Alone* is how many near matches a field would have if no other field took any, which is how many more records would match if you ignored it. A record that differs in more fields stays *unexplained*, unless you raise `--max-fields`.
 
+A leftover record with several copies stands at the line of its *last* one, in the file that has more of it. All its leftover copies are paired, ordered and shown by that line.
+
 **Unrelated records can be paired, by default too.** If one account's record is missing and another's has the wrong month, the two may differ only in the account, which then takes the blame. If there's no `--anchor`, and a line of the ranking has fewer near matches than *alone*, the report warns of that after its last table. But unrelated records can be paired even without this warning. So if a field tells records apart and shouldn't change, name it with `--anchor`.
 
 In values and field names, a character that can't be seen is written as an escape, as in `"Acme Inc" -> "Acme\u{a0}Inc"`. That goes for control characters, line and paragraph separators, every space but the plain one, whatever Unicode calls default ignorable, and the combining accents U+0300 to U+036F. A byte that isn't UTF-8 is written like `\x{ff}`, and a backslash that would look like the start of an escape as `\u{5c}`. Options take a field's real name. Letters that merely look alike, such as a Latin and a Cyrillic a, stay as they are, so two values can still look the same.
@@ -160,6 +162,7 @@ The proofs cover counting the records, pairing the leftovers, the report's first
 ### Only tested
 
 - **From the files to the keys.** That's reading and splitting CSV, noticing damage, a failed read, a file that changes or one pipe given twice, matching columns and options to fields, passing on the anchors and `--max-fields`, unquoting, trimming, folding case, and running the proved steps above on the right values in the right order. Keys are compared with what the library's CSV reader finds, and what's left with a plain map of counts, over many blocks and cores.
+- **That a leftover stands at its last copy's line,** whatever the quoting, line endings, blocks and cores (src/cancel.tests, src/tally.tests).
 - **Which records are too long,** and that the limit is the one that `--max-record` gives. Drawn records are tried around small limits (src/source.tests), and test/max_record.sh tries exactly the limit and one byte more, from a file and from a pipe.
 - **That each batch of keys is counted once, and for the right file,** and which flaw is reported. Simulations have the cores take their turns in many orders, and make the disk fail.
 - **That the search misses nothing.** A search that found no near matches would satisfy the proofs. So that is compared with plain versions, as are *alone*, the order of the turns, the ranking, which examples are shown and their lines (src/groups.tests, src/explain.tests). The search for sets is compared with trying every pair, even when hashes collide (src/suspects.tests).

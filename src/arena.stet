@@ -286,37 +286,32 @@ pub inline fn Arena.free(edit self, at: Address, entry: Entry) {
     @free_lists[key_words] = at
   } else {
     @free_words += entry.key_start / word - at + key_words
-    _ = @set_count(at, 0)
+    _ = @update(at, 0, 0)
   }
 }
 
-// Returns false, and changes nothing, if the count doesn't fit in the entry's header.
-pub inline fn Arena.set_count(edit self, at: Address, count: Int) -> Bool {
+// Returns false, and changes nothing, if the count or the line doesn't fit in the entry's header.
+// A live entry's line mustn't go back, since its region isn't told.
+pub inline fn Arena.update(edit self, at: Address, count: Int, line: Size) -> Bool {
   proved require is_live(@cells, at)
   claim if result { is_recounted(old @cells, @cells, at, count) } else { @cells == old @cells }
-  claim result or count != 0
+  claim result or count != 0 or line > max_line
 
   proof unfold is_stored(@bytes, at, @cells[at])
-  header = @bytes.load_le64(word * at)
-  if (header & wide_size) == wide_size {
+  key_size = Int(@bytes.load_le64(word * at) & wide_size)
+  if key_size == wide_size {
     @bytes.store_le64(word * (at + 2), u64.wrap(count))
+    @bytes.store_le64(word * (at + 3), u64(line))
   } else {
-    if count.abs() > max_count { return false }
-    @bytes.store_le64(word * at, with_count(header, count))
+    if count.abs() > max_count or line > max_line { return false }
+    @bytes.store_le64(word * at, narrow_header(key_size, line, count))
+    proof narrow_header_reads_back(key_size, line, count)
   }
 
-  spec cell = Cell { ..@cells[at], count }
+  spec cell = Cell { ..@cells[at], count, line }
   proof entry_is_replaced(old @bytes, @bytes, @cells, at, cell)
   @cells = proof_only(@cells.with_item_at(at, cell))
   true
-}
-
-inline fn with_count(header: u64, count: Int) -> u64 {
-  proved require -max_count <= count <= max_count
-  claim count_in(result) == count
-  claim size_in(result) == size_in(header) and line_in(result) == line_in(header)
-
-  (header & (~u64(0) >> count_bits)) | narrow_header(0, 0, count)
 }
 
 // Starts to load the cache lines of an entry with a key of this size, or the first three.

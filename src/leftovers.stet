@@ -16,7 +16,7 @@ const lookahead = 48
 // Names a leftover. From the lowest bit up, it has its side, its shard and its address.
 pub type Place = Int where it >= 0
 
-// A key that one side has more copies of than the other. `line` is where one of them is, and
+// A key that one side has more copies of than the other. `line` is where its last one is, and
 // `copies` is how many haven't been paired.
 pub data Leftover { key: [u8], copies: Size, line: Size }
 
@@ -390,9 +390,9 @@ fn take_copies(edit entries: Arena, all: [Changes], shard: Size) {
         shard,
       )
       at = address_of(change.place)
-      count = entries.entry(at).count
-        + if is_new(change.place) { change.copies } else { -change.copies }
-      if not entries.set_count(at, count) { panic("a smaller count always fits") }
+      entry = entries.entry(at)
+      count = entry.count + if is_new(change.place) { change.copies } else { -change.copies }
+      if not entries.update(at, count, entry.line) { panic("a smaller count always fits") }
       proof change_is_made(old entries.cells, before, entries.cells, done, change, shard, count)
       spec done = done + [change]
     }

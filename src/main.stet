@@ -16,8 +16,7 @@ import ./schedule { Inputs }
 import ./schema { Mismatch, Rules, Schema }
 import ./source { BadInput, Source }
 
-// A block and its keys fit in a core's own cache. Its size decides the order of counting, and so
-// which copy of a duplicate the report shows.
+// A block and its keys fit in a core's own cache.
 const block_bytes = 256 * 1024
 
 // Only one core at a time can read each file, and that can't keep more than this many busy.

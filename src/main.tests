@@ -1262,7 +1262,10 @@ fn rows_under(output: Str, heading: Str) -> List<(Text, List<Int>)> {
   found = paragraphs.first_where(text => text.cut('\n').0.ends_with(heading)) else return []
   found.lines()[1..].map(line => {
     (label, some(counts)) = line.cut_text("  ") else panic("a row has counts")
-    (copy label, counts.words().map(word => word.to_int() else panic("a count is a number")))
+    (
+      copy label,
+      counts.words().map(word => word.replace(",", "").to_int() else panic("a count is a number")),
+    )
   })
 }
 

@@ -4,7 +4,7 @@
 // Blocks are encoded in whatever order the cores manage, but they're counted in one fixed order:
 // next comes the file that has had fewer rows read, or the old one in a tie. Skipped lines don't
 // count, except for a head start in the first block. That lets records in a similar order meet
-// soon, and keeps the report the same on any number of cores.
+// soon, and finds the same flaw first on any number of cores.
 //
 // Blocks wait for their turn, and only a few may. But one program may be feeding both inputs, and
 // be waiting for room in one pipe before it writes to the other. So more and more of one input's

@@ -134,7 +134,7 @@ pub fn Source.hold_blocks(edit self, count: Size, on_silence: fn()) -> Bool {
 }
 
 // Returns false at the end of the input. Where a block ends depends only on the input's bytes, and
-// not on how a pipe delivers them. That keeps the report the same from run to run.
+// not on how a pipe delivers them. So the same flaw is found first from run to run.
 pub fn Source.next_block(edit self, edit block: Block) -> Bool {
   block = @held.pop_front() else return @read_block(edit block)
   true

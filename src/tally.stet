@@ -433,17 +433,22 @@ simd fn Table.add(edit self, batch: Batch, record: Record) {
       if @entries.key(entry) != key { continue }
 
       count = entry.count + batch.side.sign
-      @matched += Int(count.abs() < entry.count.abs())
+      is_matched = count.abs() < entry.count.abs()
+      @matched += Int(is_matched)
+
+      // If a side ends up with more copies, the count never gets back to zero after its last one.
+      // So that copy's line stays, however the two sides' batches take turns.
+      line = if is_matched { entry.line } else { new_entry(batch, record).line }
       if count == 0 {
         @entries.free(at, entry)
         proof recounted_total(old @entries.cells, @entries.cells, at, 0)
         @size -= 1
         @vacate(index, lane, empty == 0, proof_only(old self))
-      } else if @entries.set_count(at, count) {
+      } else if @entries.update(at, count, line) {
         proof count_is_changed(old self, self, at, count)
       } else {
         proof same_slots_are_sound(old self, self)
-        @widen(index, lane, count)
+        @widen(index, lane, count, line)
       }
 
       return
@@ -551,8 +556,8 @@ inline fn Table.slots_past(self, gap: Int, index: Int) -> u64 {
   slots_where(@buckets[index], slot => ((u64(index) -% u64.wrap(@home(slot))) & mask) >= distance)
 }
 
-// Moves an entry whose count has outgrown its header.
-fn Table.widen(edit self, index: Int, lane: Int, count: Int) {
+// Moves an entry whose count or line has outgrown its header.
+fn Table.widen(edit self, index: Int, lane: Int, count: Int, line: Size) {
   proved require @is_sound(), @is_used(index, lane), count != 0
   spec was = (old @entries.cells)[(old self).address_at(index, lane)]
   claim @is_sound() and @size == old @size and @matched == old @matched
@@ -566,7 +571,7 @@ fn Table.widen(edit self, index: Int, lane: Int, count: Int) {
   key = copy @entries.key(entry)
   @entries.free(@address(slot), entry)
   spec freed = @entries.cells
-  at = @entries.allocate(key, Entry { ..entry, key_start: 0, count })
+  at = @entries.allocate(key, Entry { ..entry, key_start: 0, count, line })
   @occupy(index, lane, slot, at)
   proof entry_is_moved(old self, freed, self, index, lane, at, count)
 }
