@@ -1,0 +1,31 @@
+#!/bin/sh
+# Files in which everything cancels take under 0.5 GB, however uneven their records are.
+set -eu
+
+if ! /usr/bin/time -f %M true 2> /dev/null; then
+  echo "measuring peak memory needs GNU time" > "$SKIP_FILE"
+  exit 0
+fi
+
+# Writes in.csv. Takes its number of rows, how often one has a long value, and that value's size.
+write_rows() {
+  shape="$*"
+  awk -v rows="$1" -v every="$2" -v size="$3" 'BEGIN {
+    for (long = "x"; length(long) < size;) long = long long
+    long = substr(long, 1, size)
+    print "id,value"
+    for (id = 1; id <= rows; id++) printf "%d,%s\n", id, id % every ? "ok" : long
+  }' > in.csv
+}
+
+expect_small() {
+  for cores in 4 16; do
+    STET_CORES=$cores /usr/bin/time -o peak -f %M "$PROGRAM" in.csv in.csv > report
+    grep -q 'The records are the same' report
+    echo "$shape with STET_CORES=$cores: $(cat peak) KB"
+    [ "$(cat peak)" -le 488000 ] || { echo "that's over 0.5 GB"; exit 1; }
+  done
+}
+
+write_rows 20000000 1000000 8388608
+expect_small
