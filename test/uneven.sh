@@ -29,3 +29,16 @@ expect_small() {
 
 write_rows 20000000 1000000 8388608
 expect_small
+
+# Each size of record comes alone, close together and far apart.
+for size in 130000 1000000 8388608 16777000; do
+  for every in 1 2000 100000; do
+    write_rows $((every * (300000000 / (size + 10 * every)))) "$every" "$size"
+    expect_small
+  done
+done
+
+# All of a block's records go to one shard, and each shard has its turn.
+shape='runs of copies'
+awk 'BEGIN { for (row = 0; row < 12000000; row++) print int(row / 50000) }' > in.csv
+expect_small
