@@ -80,6 +80,21 @@ pub simd fn size_of_whole_rows(text: [u8], dialect: Dialect) -> Size {
   0
 }
 
+// Like `size_of_whole_rows`, but returns where the first one ends.
+pub simd fn size_of_first_row(text: [u8], dialect: Dialect) -> Size {
+  var end = 0, is_quoted = false
+  while text[end..].find('\n') is some(length) {
+    if dialect.has_quoting {
+      is_quoted = is_quoted != has_odd_quotes(text[end..end + length])
+    }
+
+    end += length + 1
+    if not is_quoted { return end }
+  }
+
+  0
+}
+
 inline fn has_odd_quotes(text: [u8]) -> Bool {
   var parity = u64(0), at = 0
   while at + window <= text.size {

@@ -169,7 +169,14 @@ fn Source.peek_block(edit self, edit block: Block) -> Bool {
 
     block.size = delimited.size_of_whole_rows(block.all_read(), @dialect)
     is_whole = if is_last { block.size == block.end } else { block.size > 0 }
-    if is_whole { return true }
+    if is_whole {
+      // Short rows take many times their size to encode, so a long one has its block to itself.
+      if wanted > @block_bytes {
+        block.size = delimited.size_of_first_row(block.rows(), @dialect)
+      }
+
+      return true
+    }
 
     // A stray quote would make the rest of the input look like one row.
     extent = check(@name, block.all_read(), @dialect)

@@ -38,6 +38,16 @@ test "blocks of any size are whole rows, and together are the input" {
   expect read_blocks(source) == "{text}\n"
 }
 
+test "a block is larger than usual only if it has just one row" (seed: u64) {
+  var rng = random.new(seed), block = Block.new()
+  (text, usual) =
+    (List.filled_by(20, _ => "{random_record(edit rng)}\n").join(""), 1 + rng.below(20))
+  var source = source_of(text, usual)
+  while source.next_block(edit block) {
+    expect block.size <= usual or check("in", block.rows(), Dialect {}).rows == 1
+  }
+}
+
 test "an empty input has no rows" {
   var source = source_of("", 8)
   expect source.peek_row() is none
