@@ -3,6 +3,10 @@ import ./padded
 
 const growth_bytes = 4096
 
+// Only a long record makes a buffer larger than this. Such a buffer isn't kept for reuse, or each
+// of the many that there are would end up as large as the longest record.
+pub const long_bytes = 1024 * 1024
+
 pub table Side | sign: Int | label: Str {
   old_file     | 1         | "old"
   new_file     | -1        | "new"
@@ -31,7 +35,7 @@ pub type Batch {
   pub readonly share: Share = Share {},
   pub lines_before: Size = 0,
   pub readonly keys: List<u8> = [],
-  keys_size: Size = 0,
+  pub readonly keys_size: Size = 0,
   pub readonly records: List<Record> = [],
 }
   // Equal keys come with equal hashes, and none has the empty key of the entry that's nowhere.
@@ -60,6 +64,11 @@ pub spec fn are_one_per_shard(batches: [Batch]) -> Bool {
 pub fn Batch.new() -> Batch { Batch {} }
 
 pub fn Batch.size(self) -> Size { @records.size }
+
+// One that was mostly empty got its size from a block whose records nearly all went to one shard.
+pub fn Batch.is_worth_reusing(self) -> Bool {
+  @keys.size <= min(4 * (@keys_size + growth_bytes), long_bytes)
+}
 
 pub fn Batch.reset(edit self, side: Side, share: Share = Share {}) {
   @side = side

@@ -8,7 +8,7 @@ import ./encode { Encoder }
 import ./schedule { Encoded, Inputs, Outcome, Reading, Schedule, Totals, Trouble }
 import ./schema { Schema }
 import ./source { BadInput, Block, Silent }
-import ./batch { Batch, Share, Side }
+import ./batch { Batch, Share, Side, long_bytes }
 
 // Huge pages make a large table faster, but would double the memory of a small one.
 const large_shard = 100_000
@@ -37,9 +37,10 @@ pub fn run(take inputs: Inputs, format: Format, schema: Schema, core_count: Size
       var worker = Worker { format, shard_count: core_count, encoders, block: Block.new() }
       while changed.wait_for_item(() => Jobs.next_job(core)) is :ok(job) {
         match take job {
-          :read_block(reading) => match worker.read_block(reading) else continue {
-            :bad_input(bad) => fail bad
-            :unreadable(failure) => fail failure
+          :read_block(reading) => match worker.read_block(reading) {
+            some(:bad_input(bad)) => fail bad
+            some(:unreadable(failure)) => fail failure
+            none => worker.drop_long_buffers()
           }
           :count(counting) => count(counting)
           :stop => break
@@ -53,12 +54,19 @@ pub fn run(take inputs: Inputs, format: Format, schema: Schema, core_count: Size
 
 fn count(take job: schedule.Counting) {
   for batch in job.batches { job.tally.add_batch(batch) }
+  job.batches.retain(batch => batch.is_worth_reusing())
   if job.tally.size() > large_shard { cores.use_huge_pages() }
   Jobs.return_shard(job)
 }
 
 // What one core keeps from block to block.
 type Worker { format: Format, shard_count: Size, encoders: List<Encoder>, block: Block }
+
+fn Worker.drop_long_buffers(edit self) {
+  if @block.buffer_size() <= long_bytes { return }
+  @block = Block.new()
+  for edit encoder in @encoders { encoder.drop_buffers() }
+}
 
 // Returns the trouble that stops the run, which may be another job's.
 fn Worker.read_block(edit self, take job: Reading) -> Trouble? {

@@ -59,6 +59,11 @@ pub fn Encoder.new(file: Str, dialect: Dialect, layout: Layout, rules: [Normaliz
   encoder
 }
 
+pub fn Encoder.drop_buffers(edit self) {
+  @tile = Tile.new()
+  @keys = Keys {}
+}
+
 fn Encoder.plan(self, joins_runs: Bool) -> List<Step> {
   var steps = List<Step>(), run_end: Size? = none
   for field, column in @layout.columns {

@@ -21,6 +21,8 @@ pub type Block { buffer: List<u8> = [], size: Size = 0, end: Size = 0 }
 
 pub fn Block.new() -> Block { Block {} }
 
+pub fn Block.buffer_size(self) -> Size { @buffer.size }
+
 pub fn Block.rows(self) -> [u8] { @buffer[..@size] }
 
 // The rows, and then what was read of the next one.

@@ -7,7 +7,7 @@ part proofs/tally
 
 import masks { clear_first_set_bit, first_set_bit }
 import ./arena { Address, Arena, Entry }
-import ./batch { Batch, Record, Share }
+import ./batch { Batch, Record, Share, long_bytes }
 import ./cells {
   Cell, Measure, added_total, are_left_by, empty_total, is_added, is_entry, is_live, is_recounted,
   recounted_total, total,
@@ -245,8 +245,10 @@ fn Table.add_batch(edit self, batch: Batch) {
   }
 
   // Compacting visits every slot, so it waits until there's at least that much space to win back.
-  has_grown = @entries.end > arena_end
-  if has_grown and @entries.is_mostly_free(@buckets.size * bucket_size) { @compact() }
+  // An arena that isn't growing can usually keep its space, but not every shard can keep room for a
+  // long record.
+  is_pressing = @entries.end > arena_end or batch.keys_size > long_bytes
+  if is_pressing and @entries.is_mostly_free(@buckets.size * bucket_size) { @compact() }
 }
 
 inline fn Table.add_group(

@@ -129,6 +129,15 @@ test "canceled records give their space to later ones" {
   expect tally.table.entries.end == 3
 }
 
+test "a long record's space is won back as soon as it cancels" {
+  var tally = Tally.new()
+  for side in Side.all {
+    tally.add_one(side, List.filled(long_bytes + 1, u8('x')), 7, 1)
+  }
+
+  expect tally.table.entries.bytes.size < 1000
+}
+
 test "space is won back when no size of record comes twice" {
   var tally = Tally.new()
   for line in 1..=2 { tally.add_one(:new_file, "kept", 3, line) }
