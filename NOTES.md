@@ -8,7 +8,7 @@
 2. Duplicates count: three copies against two leave exactly one, in whatever order they come.
 3. Each leftover is used in at most one near match over all rounds, and every other leftover is reported as unexplained.
 4. A near match is one old record and one new record that differ in every field that it's reported under, in no other, and never in an anchor. They agree in at least one compared field.
-5. Memory follows the records that are still unmatched, and not the size of the files.
+5. Memory follows the records that are still unmatched, and not the size of the files, even if some records are very long.
 6. Input that is damaged, can't be read or changes while it's read never gets a verdict.
 7. On each side, the report's records = matched + near matches + unexplained.
 8. Two values that differ are never printed as the same text, even under `--shorten`. No space separator but the plain space, no default ignorable character and no accent from U+0300 to U+036F reaches the report unescaped.

@@ -136,7 +136,7 @@ Each later round takes four bytes for each field of each leftover, and about 32 
 
 **The search is slow when many leftovers are within a few fields of each other,** since it skips no near match. That happens if the fields have few values, or if only one or two tell the records apart and the rest are nearly always the same. A leftover is then a candidate for thousands of sets, and time and memory grow with the number of sets times the number of leftovers. With a million records of an id and 59 constant fields, of which 3% differed in four random fields, it took 23 s and 0.9 GB. With an anchor on the id, it took 0.9 s. Only one difference in 15 included the id, and the cost grows with that share. So anchor a field that tells records apart, or lower `--max-fields`. Values that are crafted to have equal hashes can slow it too, but can't change its answer.
 
-Two kinds of input get less from this design. All copies of a record are counted on one core, and a single record of many megabytes takes many times its size while it's encoded, most of all among very short ones. Two files that each had one of 9 MiB among rows of 10 bytes took 0.4 GB.
+Two kinds of input get less from this design. All copies of a record are counted on one core, and a record of many megabytes takes about six times its size while it's encoded. Only a few of those are worked on at a time, and their space isn't kept. A file of 100 million rows of about 10 bytes, with a value of 8 MiB in every millionth, took 0.16 GB to compare with itself on 4 cores, and 0.28 GB with `STET_CORES=16`.
 
 Refusing a record that's over the default limit takes about 30 MB from a file and 50 MB from a pipe, however large the file is. One that's within the limit is split into fields first, so a line of 16 MiB of commas can take 0.5 GB to refuse, and up to 2 GB if it's the first.
 
@@ -171,7 +171,7 @@ The proofs cover counting the records, pairing the leftovers, the report's first
 - **That nothing is hidden, and no two values are printed alike.** Every Unicode character is tried against a list that's written out (src/display.tests), and drawn values and names are read back from the report and from errors.
 - **That `--shorten` cuts in the right place, shows no two values alike and changes nothing else.** Cuts are compared with a plain version (src/shortening.tests), and drawn files' reports with and without the option (src/main.tests). test/shorten.sh tries values of 16 MiB, and 200,000 examples.
 - **That one program can feed both pipes.** test/pipes.sh fills them in drawn orders, on several numbers of cores, and expects the report that files give. It also damages one while the other is silent.
-- **Memory.** test/memory.sh fails if the built program's peak grows with two files of the same records in the same order, or goes over a fixed bound while it refuses a large damaged file. test/several_fields.sh fails if `--max-fields 4` more than doubles it. Both need GNU time for that. Keeping the files in step, the table's reuse of space and the limits on waiting blocks have tests of their own.
+- **Memory.** test/memory.sh fails if the built program's peak grows with two files of the same records in the same order, or goes over a fixed bound while it refuses a large damaged file. test/uneven.sh fails if it goes over 0.5 GB, on 4 cores or 16, for files that cancel but have long records, tiny ones or runs of copies. test/several_fields.sh fails if `--max-fields 4` more than doubles it. All three need GNU time for that. Keeping the files in step, the table's reuse of space and the limits on waiting blocks have tests of their own.
 
 ### Checked at run time
 

@@ -65,6 +65,9 @@ pub fn Batch.new() -> Batch { Batch {} }
 
 pub fn Batch.size(self) -> Size { @records.size }
 
+// The memory that it needs, at four words for each `Record`.
+pub fn Batch.bytes(self) -> Size { @keys_size + 32 * @records.size }
+
 // One that was mostly empty got its size from a block whose records nearly all went to one shard.
 pub fn Batch.is_worth_reusing(self) -> Bool {
   @keys.size <= min(4 * (@keys_size + growth_bytes), long_bytes)

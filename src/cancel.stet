@@ -80,7 +80,7 @@ fn Worker.read_block(edit self, take job: Reading) -> Trouble? {
 
   Reading { side, block, source: input, spare } = take job
   if not has_block { return Jobs.deliver(side, block, :end_of_input) }
-  Jobs.return_source(side, input)
+  Jobs.return_source(side, input, @block.rows().size)
   outcome = @encode(side, block, spare) catch bad { Outcome.trouble(:bad_input(bad)) }
   Jobs.deliver(side, block, outcome)
 }

@@ -11,12 +11,16 @@
 // blocks may wait while the other is silent.
 import io
 import tasks
-import ./source { BadInput, Source }
+import ./source { BadInput, Source, mebibyte }
 import ./tally { Tally }
 import ./batch { Batch, Share, Side }
 
 // Reading pauses while a shard has this many batches to count, for each shard that there is.
 const backlog_per_shard = 2
+
+// A block is large if it has a long record, or very many short ones. So reading also pauses while
+// one input has this many bytes waiting, or the shards have as many to count.
+const max_waiting_bytes = 20 * mebibyte
 
 // It takes a silence to find out that a lead is too short, so a few have to be enough for any.
 pub const growth_per_silence = 4
@@ -38,13 +42,18 @@ pub type Outcome = encoded(Encoded) | end_of_input | trouble(Trouble)
 
 // `block` is how many blocks of that side come before this one. `spare` has batches to reuse.
 pub data Reading { side: Side, block: Size, source: Source, spare: List<Batch> }
-pub data Counting { shard: Size, tally: Tally, batches: List<Batch> }
+pub data Counting { shard: Size, tally: Tally, batches: List<Batch>, bytes: Size }
 pub type Job = read_block(Reading) | count(Counting) | stop
 
-// One input. `waiting` has a place for each block that's been started and isn't with the shards.
+// A block that's been started and isn't with the shards. `bytes` is the size of its text once
+// that's been read, and then of its batches.
+data Waiting { bytes: Size = 0, outcome: Outcome? = none }
+
+// One input.
 type Lane {
   source: Source?,  // none while a core has it, or after its last block
-  waiting: Deque<Outcome?> = Deque(),
+  waiting: Deque<Waiting> = Deque(),
+  waiting_bytes: Size = 0,
   blocks: Size = 0,
   peeked_rows: Size,
   rows: Size = 0,
@@ -61,7 +70,14 @@ fn Lane.new(take source: Source) -> Lane { Lane { peeked_rows: source.peeked_row
 // The first block was read to find the header, so its rows count from the start.
 fn Lane.rows_read(self) -> Size { max(@rows, @peeked_rows) }
 
-fn Lane.is_full(self, shard_count: Size) -> Bool { @waiting.size > 2 * shard_count * @stretch }
+fn Lane.weigh(edit self, index: Size, bytes: Size) {
+  @waiting_bytes += bytes - @waiting[index].bytes
+  @waiting[index].bytes = bytes
+}
+
+fn Lane.is_full(self, shard_count: Size) -> Bool {
+  @waiting.size > 2 * shard_count * @stretch or @waiting_bytes >= max_waiting_bytes * @stretch
+}
 
 // This starts over if the inputs have flowed since last time, or else a long run's pauses would add
 // up to a lead that had no bound.
@@ -77,6 +93,7 @@ pub type Schedule {
   lanes: List<Lane>,  // indexed by Side
   shards: List<Shard>,
   spare: List<Batch> = [],
+  uncounted_bytes: Size = 0,  // of the batches that the shards have been given
   has_failed: Bool = false,
   changed: tasks.Notify,
 }
@@ -112,12 +129,16 @@ fn Schedule.start_counting(edit self, index: Size) -> Job? {
   edit shard = @shards[index]
   if shard.backlog.is_empty() { return none }
   tally = try shard.tally.take()
-  :count(Counting { shard: index, tally, batches: shard.backlog.take() })
+  bytes = bytes_of(shard.backlog)
+  :count(Counting { shard: index, tally, batches: shard.backlog.take(), bytes })
 }
+
+fn bytes_of(batches: [Batch]) -> Size { batches.sum(batch => batch.bytes()) }
 
 // Blocks pile up in the lane that's ahead, so the other one is tried first.
 fn Schedule.start_reading(edit self) -> Job? {
   if @shards.any(shard => shard.backlog.size >= backlog_per_shard * @shards.size) { return none }
+  if @uncounted_bytes >= max_waiting_bytes { return none }
   due = try @side_due()
   is_ahead = @lanes[Int(due)].waiting.size > @lanes[Int(due.other())].waiting.size
   first = if is_ahead { due.other() } else { due }
@@ -129,7 +150,7 @@ fn Schedule.start_block(edit self, side: Side) -> Job? {
   if lane.has_trouble or lane.is_full(@shards.size) { return none }
   source = try lane.source.take()
   block = lane.blocks + lane.waiting.size
-  lane.waiting.push_back(none)
+  lane.waiting.push_back(Waiting {})
   spare = @spare.split_off(max(@spare.size - @shards.size, 0))
   :read_block(Reading { side, block, source, spare })
 }
@@ -142,9 +163,11 @@ fn Schedule.side_due(self) -> Side? {
   if is_old_due { :old_file } else { :new_file }
 }
 
-// Lets another core read the next block while this one encodes.
-pub fn Schedule.return_source(edit self, side: Side, take source: Source) {
-  @lanes[Int(side)].source = source
+// Lets another core read the next block while this one encodes the `bytes` that it has read.
+pub fn Schedule.return_source(edit self, side: Side, take source: Source, bytes: Size = 0) {
+  edit lane = @lanes[Int(side)]
+  lane.source = source
+  lane.weigh(lane.waiting.size - 1, bytes)
   @changed.wake_all()
 }
 
@@ -152,9 +175,9 @@ pub fn Schedule.return_source(edit self, side: Side, take source: Source) {
 // trouble, that doesn't wait for its turn, which may never come.
 pub fn Schedule.return_silent(edit self, take job: Reading) -> Trouble? {
   (own, other) = (Int(job.side), Int(job.side.other()))
+  @return_source(job.side, take job.source)
   _ = @lanes[own].waiting.pop_back()
   @spare.append(take job.spare)
-  @return_source(job.side, take job.source)
   if @lanes[other].has_trouble {
     @lanes[own].has_ended = true
   } else if @lanes[other].is_full(@shards.size) {
@@ -173,7 +196,8 @@ pub fn Schedule.return_failed(edit self, take job: Reading, take trouble: Troubl
 pub fn Schedule.deliver(edit self, side: Side, block: Size, take outcome: Outcome) -> Trouble? {
   edit lane = @lanes[Int(side)]
   if outcome is :trouble(_) { lane.has_trouble = true }
-  lane.waiting[block - lane.blocks] = outcome
+  if outcome is :encoded(encoded) { lane.weigh(block - lane.blocks, bytes_of(encoded.batches)) }
+  lane.waiting[block - lane.blocks].outcome = outcome
   @changed.wake_all()
   @pass_on()
 }
@@ -183,16 +207,18 @@ pub fn Schedule.deliver(edit self, side: Side, block: Size, take outcome: Outcom
 fn Schedule.pass_on(edit self) -> Trouble? {
   while not @has_failed and @side_due() is some(due) {
     edit lane = @lanes[Int(due)]
-    if lane.waiting.is_empty() or lane.waiting[0] is none { break }
+    if lane.waiting.is_empty() or lane.waiting[0].outcome is none { break }
     ready = lane.waiting.pop_front() else panic("the lane isn't empty")
     lane.blocks += 1
-    match take ready else panic("the block has been delivered") {
+    lane.waiting_bytes -= ready.bytes
+    match take ready.outcome else panic("the block has been delivered") {
       :encoded(encoded) => {
         var batches = take encoded.batches
         for edit batch in batches { batch.lines_before = lane.lines }
         lane.rows += encoded.rows
         lane.lines += encoded.lines
         lane.records += batches.sum(batch => batch.size())
+        @uncounted_bytes += ready.bytes
         for index, batch in take batches { @shards[index].backlog.push(batch) }
       }
       :end_of_input => lane.has_ended = true
@@ -208,7 +234,8 @@ fn Schedule.pass_on(edit self) -> Trouble? {
 }
 
 pub fn Schedule.return_shard(edit self, take done: Counting) {
-  Counting { shard, tally, batches } = take done
+  Counting { shard, tally, batches, bytes } = take done
+  @uncounted_bytes -= bytes
   @shards[shard].tally = tally
   @spare.append(batches)
   @changed.wake_all()

@@ -3,6 +3,7 @@ import system { FakeDisk }
 import ./delimited { Dialect }
 import ./encode { Encoder }
 import ./normalize { Normalization }
+import ./padded
 import ./schema { Layout }
 import ./source { Block }
 
@@ -66,6 +67,28 @@ test "a core that's stuck on one shard doesn't let its batches pile up" {
   expect schedule.next_job(1) is some(:count(_))
   while schedule.step() {}
   expect schedule.shards.map(shard => shard.backlog.size) == [0, 2 * backlog_per_shard]
+}
+
+test "only a few large blocks may wait, however many cores there are" {
+  var schedule = uneven_schedule(16)
+  while schedule.start_block(:new_file) is some(:read_block(job)) {
+    schedule.return_source(job.side, take job.source, 8 * mebibyte)
+  }
+
+  expect schedule.lanes[Int(Side.new_file)].waiting.size == 3
+}
+
+test "reading pauses until the shards have counted some large records" {
+  var schedule = uneven_schedule(16), batches = List.filled(16, Batch.new())
+  keys = List.filled(max_waiting_bytes + padded.padding, u8('k'))
+  batches[0].push(keys, 0, max_waiting_bytes, padded.hash(keys, 0, max_waiting_bytes), 1)
+  some(:read_block(job)) = schedule.start_reading() else panic("nothing is waiting yet")
+  expect schedule.deliver(job.side, 0, :encoded(Encoded { rows: 1, lines: 1, batches })) is none
+
+  some(:count(counting)) = schedule.next_job(0) else panic("the shard has a batch")
+  expect schedule.start_reading() is none
+  schedule.return_shard(counting)
+  expect schedule.start_reading() is not none
 }
 
 // Holds up the old input while the new one is read as far as it may be, and then says that the old

@@ -30,6 +30,12 @@ expect_small() {
 write_rows 20000000 1000000 8388608
 expect_small
 
+# Long records don't pile up while they wait for a slow pipe.
+write_rows 40 1 16777000
+{ head -c 20000000 in.csv; sleep 2; tail -c +20000001 in.csv; } |
+  STET_CORES=16 /usr/bin/time -o peak -f %M "$PROGRAM" in.csv - > report
+[ "$(cat peak)" -le 488000 ] || { echo "beside a slow pipe: $(cat peak) KB"; exit 1; }
+
 # Each size of record comes alone, close together and far apart.
 for size in 130000 1000000 8388608 16777000; do
   for every in 1 2000 100000; do
@@ -41,4 +47,9 @@ done
 # All of a block's records go to one shard, and each shard has its turn.
 shape='runs of copies'
 awk 'BEGIN { for (row = 0; row < 12000000; row++) print int(row / 50000) }' > in.csv
+expect_small
+
+# These take the most memory for their size in the file.
+shape='rows of two bytes'
+{ echo id,value; yes , | head -n 20000000; } > in.csv
 expect_small
