@@ -1,8 +1,5 @@
 # Notes
 
-## Open questions
-- **May `--shorten` print two different values alike?** Its ticket cuts every value at N characters, so two memos that start the same would show as `"Renewal of"... -> "Renewal of"...`. That breaks rule 8, which the ticket doesn't lift, so the rule wins and such values keep more than N characters. The price is that long values which differ only near their ends are still long.
-
 ## Rules that must always hold
 1. Two records cancel only if every compared field agrees under the normalization that I asked for. An equal hash is never enough.
 2. Duplicates count: three copies against two leave exactly one, in whatever order they come.
