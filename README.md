@@ -122,7 +122,7 @@ The table holds only records that haven't met a partner yet, and the files are r
 
 With only AVX2 they take about a third longer. `bench/make.sh FOLDER` writes these files, and `bench/time.sh tmp/migdiff FOLDER` times them. Two identical files of that size take 12 MB.
 
-One program may feed both inputs, as in `tee p | migdiff p -`, and may open and fill the pipes in any order. A file beside a slow pipe, and two pipes that both keep flowing, stay in step. But a pipe that sends nothing for a quarter of a second is *silent*, and its writer may be waiting for room in the other. So for each quarter of a second that it stays silent, the other may get four times as far ahead. **Records that are read while the other pipe is silent are unmatched, and take memory,** up to all of that input: its size as written, or about 32 bytes more for each record than its compared values. Two pipes use two threads, even on one core.
+One program may feed both inputs, as in `tee p | migdiff p -`, and may open and fill the pipes in any order. A file beside a slow pipe, and two pipes that both keep flowing, stay in step. But if one of two pipes sends nothing for a quarter of a second, it's *silent*, and its writer may be waiting for room in the other. So for each quarter of a second that it stays silent, the other may get four times as far ahead. **Records that are read while the other pipe is silent are unmatched, and take memory,** up to all of that input: its size as written, or about 32 bytes more for each record than its compared values. Two pipes use two threads, even on one core.
 
 `--max-fields 4` adds little if few records differ. These runs use the shuffled records of test/records.awk, on a slower machine than the one above:
 
