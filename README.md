@@ -35,13 +35,13 @@ A leftover record with several copies stands at the line of its *last* one, in t
 
 **Unrelated records can be paired, by default too.** If one account's record is missing and another's has the wrong month, the two may differ only in the account, which then takes the blame. If there's no `--anchor`, and a line of the ranking has fewer near matches than *alone*, the report warns of that after its last table. But unrelated records can be paired even without this warning. So if a field tells records apart and shouldn't change, name it with `--anchor`.
 
-In values and field names, a character that can't be seen is written as an escape, as in `"Acme Inc" -> "Acme\u{a0}Inc"`. That goes for control characters, line and paragraph separators, every space but the plain one, whatever Unicode calls default ignorable, and the combining accents U+0300 to U+036F. A byte that isn't UTF-8 is written like `\x{ff}`, and a backslash that would look like the start of an escape as `\u{5c}`. Options take a field's real name. Letters that merely look alike, such as a Latin and a Cyrillic a, stay as they are, so two values can still look the same.
+Examples show values after normalization, in quotes, with their own quotes doubled. In values and field names, a character that can't be seen is written as an escape, as in `"Acme Inc" -> "Acme\u{a0}Inc"`. That goes for control characters, line and paragraph separators, every space but the plain one, whatever Unicode calls default ignorable, and the combining accents U+0300 to U+036F. A byte that isn't UTF-8 is written like `\x{ff}`, and a backslash that would look like the start of an escape as `\u{5c}`. Options take a field's real name. Letters that merely look alike, such as a Latin and a Cyrillic a, stay as they are, so two values can still look the same.
 
 The exit code is 0 if the records are the same, 1 if they differ, and 2 on trouble, such as input that's damaged or changes while it's read, or two empty inputs. Any other code is a crash, and no verdict.
 
 ## Options
 
-The inputs are CSV files with a header, and their columns are matched by name. Each is read once, so it can be a pipe, or `-` for standard input. A last line needs no line ending, so a file that's cut off in its last value can show as a difference (`"123" -> "12"`) and not as damage.
+The inputs are CSV files with a header, or other delimited text such as TSV, and their columns are matched by name. Each is read once, so it can be a pipe, or `-` for standard input. A last line needs no line ending, so a file that's cut off in its last value can show as a difference (`"123" -> "12"`) and not as damage.
 
 | Option | Effect |
 |-|-|
@@ -74,7 +74,7 @@ With `--shorten N`, a value of more than N characters is shown as its first N, w
 
 Values are still compared in full, so the counts, the ranking, the choice of examples and the exit code stay the same. Field names and error messages aren't shortened. A character is one Unicode code point, or one byte that isn't UTF-8. They're counted after normalization, and before they're escaped or their quotes are doubled.
 
-**Two different values are never shown as the same text.** If any two in the report would be cut alike, each is kept through the character where they first differ. So values that differ only near their ends stay long. This is `--shorten 10` too:
+**Two different values are never shown as the same text.** If any two in the report would be cut alike, in whatever example or field, each is kept through the character where they first differ. So a value looks the same throughout a report, and values that differ only near their ends stay long. This is `--shorten 10` too:
 
 ```
   old line 2, new line 2: "Renewal for 2026"... -> "Renewal for 2027"...
