@@ -4,8 +4,9 @@
 import tasks
 import ./batch { Batch, Side }
 import ./encode { Encoder }
+import ./lead { Ahead, Lead }
 import ./normalize { Normalization }
-import ./schedule { Inputs, growth_per_silence }
+import ./schedule { Inputs }
 import ./schema { Layout }
 import ./source { BadInput, Source, mebibyte }
 
@@ -13,7 +14,8 @@ import ./source { BadInput, Source, mebibyte }
 pub const patience = 250ms
 
 // One pipe may be read this far ahead though the other hasn't been silent.
-const usual_lead = 2 * mebibyte
+const lead_blocks = 8
+const lead_bytes = 2 * mebibyte
 
 // Returns the values of one input's first row without consuming it, or none if it's empty.
 pub fn peek_row(edit inputs: Inputs, side: Side) -> List<List<u8>>? {
@@ -40,21 +42,21 @@ fn read_ahead(edit input: Source, silence: tasks.Notify) {
   first_row = input.peek_row() else return
   layout = Layout { width: first_row.size, columns: [0] }
   var checker = Encoder.new(input.name, input.dialect, layout, [Normalization {}])
-  var lead = usual_lead, blocks = 0, bytes = 0, lines = 0
+  var lead = Lead.new(lead_blocks, lead_bytes), ahead = Ahead {}, lines = 0
   loop {
     {
-      if not input.hold_blocks(blocks + 1, () => {}) { return }
+      if not input.hold_blocks(ahead.blocks + 1, () => {}) { return }
       var unused = [Batch.new()]
-      lines += checker.encode(input.held[blocks], false, edit unused).lines
+      lines += checker.encode(input.held[ahead.blocks], false, edit unused).lines
     } catch BadInput(bad) {
       fail BadInput { ..bad, line: lines + bad.line }
     }
 
-    bytes += input.held[blocks].all_read().size
-    blocks += 1
-    while bytes >= lead {
+    ahead.bytes += input.held[ahead.blocks].all_read().size
+    ahead.blocks += 1
+    while lead.is_used_up(ahead) {
       if silence.wait() is not :woke { return }
-      lead *= growth_per_silence
+      lead.note_silence(ahead)
     }
   }
 }

@@ -6,24 +6,22 @@
 // count, except for a head start in the first block. That lets records in a similar order meet
 // soon, and finds the same flaw first on any number of cores.
 //
-// Blocks wait for their turn, and only a few may. But one program may be feeding both inputs, and
-// be waiting for room in one pipe before it writes to the other. So more and more of one input's
-// blocks may wait while the other is silent.
+// Blocks wait for their turn, and an input's `Lead` says how many may.
 import io
 import tasks
+import ./lead { Ahead, Lead }
 import ./source { BadInput, Source, mebibyte }
 import ./tally { Tally }
 import ./batch { Batch, Share, Side }
 
-// Reading pauses while a shard has this many batches to count, for each shard that there is.
+// This is an input's usual lead, in blocks for each shard that there is, and in bytes.
+const lead_per_shard = 2
+const lead_bytes = 20 * mebibyte
+
+// Reading also pauses while a shard has this many batches to count, for each shard that there is,
+// or while all of them together have this many bytes to count.
 const backlog_per_shard = 2
-
-// A block is large if it has a long record, or very many short ones. So reading also pauses while
-// one input has this many bytes waiting, or the shards have as many to count.
-const max_waiting_bytes = 20 * mebibyte
-
-// It takes a silence to find out that a lead is too short, so a few have to be enough for any.
-pub const growth_per_silence = 4
+const max_uncounted_bytes = 20 * mebibyte
 
 pub data Inputs { sources: List<Source> }  // indexed by Side
 
@@ -45,13 +43,22 @@ pub data Reading { side: Side, block: Size, source: Source, spare: List<Batch> }
 pub data Counting { shard: Size, tally: Tally, batches: List<Batch>, bytes: Size }
 pub type Job = read_block(Reading) | count(Counting) | stop
 
-// A block that's been started and isn't with the shards. `bytes` is the size of its text once
-// that's been read, and then of its batches.
-data Waiting { bytes: Size = 0, outcome: Outcome? = none }
+// A block that's been started and isn't with the shards.
+type Waiting = being_read | being_encoded(text_bytes: Size) | done(Outcome)
+
+// The memory that it takes for now.
+fn Waiting.bytes(self) -> Size {
+  match self {
+    :being_encoded(text_bytes) => text_bytes
+    :done(:encoded(encoded)) => bytes_of(encoded.batches)
+    :being_read | :done(_) => 0
+  }
+}
 
 // One input.
 type Lane {
   source: Source?,  // none while a core has it, or after its last block
+  lead: Lead,
   waiting: Deque<Waiting> = Deque(),
   waiting_bytes: Size = 0,
   blocks: Size = 0,
@@ -61,30 +68,32 @@ type Lane {
   records: Size = 0,
   has_ended: Bool = false,
   has_trouble: Bool = false,  // in a block that's waiting
-  stretch: Size = 1,          // how many times more than usual may wait
-  blocks_at_stretch: Size = 0,
 }
 
-fn Lane.new(take source: Source) -> Lane { Lane { peeked_rows: source.peeked_rows, source } }
+fn Lane.new(take source: Source, shard_count: Size) -> Lane {
+  lead = Lead.new(lead_per_shard * shard_count, lead_bytes)
+  Lane { peeked_rows: source.peeked_rows, source, lead }
+}
 
 // The first block was read to find the header, so its rows count from the start.
 fn Lane.rows_read(self) -> Size { max(@rows, @peeked_rows) }
 
-fn Lane.weigh(edit self, index: Size, bytes: Size) {
-  @waiting_bytes += bytes - @waiting[index].bytes
-  @waiting[index].bytes = bytes
+fn Lane.ahead(self) -> Ahead {
+  Ahead { passed: @blocks, blocks: @waiting.size, bytes: @waiting_bytes }
 }
 
-fn Lane.is_full(self, shard_count: Size) -> Bool {
-  @waiting.size > 2 * shard_count * @stretch or @waiting_bytes >= max_waiting_bytes * @stretch
+fn Lane.advance(edit self, index: Size, take state: Waiting) {
+  @waiting_bytes += state.bytes() - @waiting[index].bytes()
+  @waiting[index] = state
 }
 
-// This starts over if the inputs have flowed since last time, or else a long run's pauses would add
-// up to a lead that had no bound.
-fn Lane.allow_more(edit self) {
-  has_flowed = @blocks - @blocks_at_stretch > @waiting.size
-  @stretch = growth_per_silence * if has_flowed { 1 } else { @stretch }
-  @blocks_at_stretch = @blocks
+// Removes the first block that's waiting, if it's done.
+fn Lane.take_done(edit self) -> Outcome? {
+  if @waiting.first() is not some(:done(_)) { return none }
+  @waiting_bytes -= @waiting[0].bytes()
+  @blocks += 1
+  some(:done(outcome)) = @waiting.pop_front() else panic("the first block is done")
+  outcome
 }
 
 type Shard { tally: Tally?, backlog: List<Batch> = [] }
@@ -101,7 +110,7 @@ pub type Schedule {
 // `changed` is woken whenever a core that was given no job should ask again.
 pub fn Schedule.new(take inputs: Inputs, shard_count: Size, changed: tasks.Notify) -> Schedule {
   var lanes = List<Lane>()
-  for input in take inputs.sources { lanes.push(Lane.new(input)) }
+  for input in take inputs.sources { lanes.push(Lane.new(input, shard_count)) }
   Schedule {
     lanes,
     shards: List.filled_by(shard_count, index => Shard {
@@ -138,7 +147,7 @@ fn bytes_of(batches: [Batch]) -> Size { batches.sum(batch => batch.bytes()) }
 // Blocks pile up in the lane that's ahead, so the other one is tried first.
 fn Schedule.start_reading(edit self) -> Job? {
   if @shards.any(shard => shard.backlog.size >= backlog_per_shard * @shards.size) { return none }
-  if @uncounted_bytes >= max_waiting_bytes { return none }
+  if @uncounted_bytes >= max_uncounted_bytes { return none }
   due = try @side_due()
   is_ahead = @lanes[Int(due)].waiting.size > @lanes[Int(due.other())].waiting.size
   first = if is_ahead { due.other() } else { due }
@@ -147,10 +156,10 @@ fn Schedule.start_reading(edit self) -> Job? {
 
 fn Schedule.start_block(edit self, side: Side) -> Job? {
   edit lane = @lanes[Int(side)]
-  if lane.has_trouble or lane.is_full(@shards.size) { return none }
+  if lane.has_trouble or lane.lead.is_used_up(lane.ahead()) { return none }
   source = try lane.source.take()
   block = lane.blocks + lane.waiting.size
-  lane.waiting.push_back(Waiting {})
+  lane.waiting.push_back(:being_read)
   spare = @spare.split_off(max(@spare.size - @shards.size, 0))
   :read_block(Reading { side, block, source, spare })
 }
@@ -167,7 +176,7 @@ fn Schedule.side_due(self) -> Side? {
 pub fn Schedule.return_source(edit self, side: Side, take source: Source, bytes: Size = 0) {
   edit lane = @lanes[Int(side)]
   lane.source = source
-  lane.weigh(lane.waiting.size - 1, bytes)
+  lane.advance(lane.waiting.size - 1, :being_encoded(bytes))
   @changed.wake_all()
 }
 
@@ -180,8 +189,8 @@ pub fn Schedule.return_silent(edit self, take job: Reading) -> Trouble? {
   @spare.append(take job.spare)
   if @lanes[other].has_trouble {
     @lanes[own].has_ended = true
-  } else if @lanes[other].is_full(@shards.size) {
-    @lanes[other].allow_more()
+  } else {
+    @lanes[other].lead.note_silence(@lanes[other].ahead())
   }
 
   @pass_on()
@@ -196,8 +205,7 @@ pub fn Schedule.return_failed(edit self, take job: Reading, take trouble: Troubl
 pub fn Schedule.deliver(edit self, side: Side, block: Size, take outcome: Outcome) -> Trouble? {
   edit lane = @lanes[Int(side)]
   if outcome is :trouble(_) { lane.has_trouble = true }
-  if outcome is :encoded(encoded) { lane.weigh(block - lane.blocks, bytes_of(encoded.batches)) }
-  lane.waiting[block - lane.blocks].outcome = outcome
+  lane.advance(block - lane.blocks, :done(outcome))
   @changed.wake_all()
   @pass_on()
 }
@@ -207,18 +215,14 @@ pub fn Schedule.deliver(edit self, side: Side, block: Size, take outcome: Outcom
 fn Schedule.pass_on(edit self) -> Trouble? {
   while not @has_failed and @side_due() is some(due) {
     edit lane = @lanes[Int(due)]
-    if lane.waiting.is_empty() or lane.waiting[0].outcome is none { break }
-    ready = lane.waiting.pop_front() else panic("the lane isn't empty")
-    lane.blocks += 1
-    lane.waiting_bytes -= ready.bytes
-    match take ready.outcome else panic("the block has been delivered") {
+    match lane.take_done() else break {
       :encoded(encoded) => {
         var batches = take encoded.batches
         for edit batch in batches { batch.lines_before = lane.lines }
         lane.rows += encoded.rows
         lane.lines += encoded.lines
         lane.records += batches.sum(batch => batch.size())
-        @uncounted_bytes += ready.bytes
+        @uncounted_bytes += bytes_of(batches)
         for index, batch in take batches { @shards[index].backlog.push(batch) }
       }
       :end_of_input => lane.has_ended = true

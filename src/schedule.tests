@@ -80,8 +80,8 @@ test "only a few large blocks may wait, however many cores there are" {
 
 test "reading pauses until the shards have counted some large records" {
   var schedule = uneven_schedule(16), batches = List.filled(16, Batch.new())
-  keys = List.filled(max_waiting_bytes + padded.padding, u8('k'))
-  batches[0].push(keys, 0, max_waiting_bytes, padded.hash(keys, 0, max_waiting_bytes), 1)
+  keys = List.filled(max_uncounted_bytes + padded.padding, u8('k'))
+  batches[0].push(keys, 0, max_uncounted_bytes, padded.hash(keys, 0, max_uncounted_bytes), 1)
   some(:read_block(job)) = schedule.start_reading() else panic("nothing is waiting yet")
   expect schedule.deliver(job.side, 0, :encoded(Encoded { rows: 1, lines: 1, batches })) is none
 
