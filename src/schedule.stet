@@ -6,6 +6,10 @@
 // count, except for a head start in the first block. That lets records in a similar order meet
 // soon, and finds the same flaw first on any number of cores.
 //
+// There's one exception. If an input is known to have trouble and the other is a silent pipe, the
+// trouble doesn't wait for a turn that may never come. So if both pipes are damaged, which flaw is
+// reported can depend on their timing.
+//
 // Blocks wait for their turn, and an input's `Lead` says how many may.
 import io
 import tasks
@@ -103,6 +107,7 @@ pub type Schedule {
   shards: List<Shard>,
   spare: List<Batch> = [],
   uncounted_bytes: Size = 0,  // of the batches that the shards have been given
+  hurried: Side? = none,      // has trouble, and no longer waits for the other's turns
   has_failed: Bool = false,
   changed: tasks.Notify,
 }
@@ -166,6 +171,7 @@ fn Schedule.start_block(edit self, side: Side) -> Job? {
 
 // Returns the side whose block has to be counted next, or none if both have ended.
 fn Schedule.side_due(self) -> Side? {
+  if @hurried is not none { return @hurried }
   (olds, news) = (@lanes[Int(Side.old_file)], @lanes[Int(Side.new_file)])
   if olds.has_ended and news.has_ended { return none }
   is_old_due = news.has_ended or (not olds.has_ended and olds.rows_read() <= news.rows_read())
@@ -180,17 +186,17 @@ pub fn Schedule.return_source(edit self, side: Side, take source: Source, bytes:
   @changed.wake_all()
 }
 
-// Takes back a job whose pipe is silent, to be tried again. If the other input is known to have
-// trouble, that doesn't wait for its turn, which may never come.
+// Takes back a job whose pipe is silent, to be tried again.
 pub fn Schedule.return_silent(edit self, take job: Reading) -> Trouble? {
-  (own, other) = (Int(job.side), Int(job.side.other()))
   @return_source(job.side, take job.source)
-  _ = @lanes[own].waiting.pop_back()
+  _ = @lanes[Int(job.side)].waiting.pop_back()
   @spare.append(take job.spare)
-  if @lanes[other].has_trouble {
-    @lanes[own].has_ended = true
-  } else {
-    @lanes[other].lead.note_silence(@lanes[other].ahead())
+
+  edit other = @lanes[Int(job.side.other())]
+  if not other.has_trouble {
+    other.lead.note_silence(other.ahead())
+  } else if @hurried is none {
+    @hurried = job.side.other()
   }
 
   @pass_on()
@@ -211,7 +217,7 @@ pub fn Schedule.deliver(edit self, side: Side, block: Size, take outcome: Outcom
 }
 
 // Passes on to the shards each block whose turn has come. It returns the trouble if such a block
-// had any, so which of several flaws gets reported doesn't depend on the cores' timing.
+// had any, and not before, so the order in which the cores find flaws doesn't matter.
 fn Schedule.pass_on(edit self) -> Trouble? {
   while not @has_failed and @side_due() is some(due) {
     edit lane = @lanes[Int(due)]

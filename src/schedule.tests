@@ -94,7 +94,7 @@ test "reading pauses until the shards have counted some large records" {
 // Holds up the old input while the new one is read as far as it may be, and then says that the old
 // one was silent. Returns how many of the new one's blocks were waiting.
 fn Schedule.fall_silent(edit self) -> Size {
-  some(:read_block(job)) = @start_block(:old_file) else panic("the old input can be read")
+  job = @start(:old_file)
   while @step() {}
   expect @return_silent(job) is none
   @lanes[Int(Side.new_file)].waiting.size
@@ -113,6 +113,45 @@ test "silences don't add up if the inputs flow in between" {
     expect schedule.fall_silent() <= 9
     while schedule.lanes[Int(Side.old_file)].rows < 48 * pause { expect schedule.step() }
   }
+}
+
+fn Schedule.start(edit self, side: Side) -> Reading {
+  some(:read_block(job)) = @start_block(side) else panic("the input can be read")
+  job
+}
+
+// Starts a block, and leaves it being encoded. Returns its number.
+fn Schedule.start_encoding(edit self, side: Side) -> Size {
+  job = @start(side)
+  @return_source(side, job.source)
+  job.block
+}
+
+fn flaw_in(file: Str) -> Trouble { :bad_input(BadInput { file, line: 1, problem: "a flaw" }) }
+
+test "trouble doesn't wait for its turn if the other input is silent" {
+  var schedule = uneven_schedule(1)
+  silent = schedule.start(:old_file)
+  expect schedule.return_failed(schedule.start(:new_file), flaw_in("b")) is none
+  expect schedule.return_silent(silent) == flaw_in("b")
+}
+
+test "two inputs that are both damaged and both silent aren't taken to have ended" {
+  var schedule = uneven_schedule(2), silent = List<Reading>()
+  for side in Side.all {
+    _ = schedule.start_encoding(side)
+    damaged = schedule.start_encoding(side)
+    silent.push(schedule.start(side))
+    expect schedule.deliver(side, damaged, :trouble(flaw_in(side.label))) is none
+  }
+
+  for job in take silent { expect schedule.return_silent(job) is none }
+  expect schedule.next_job(0) is none
+
+  // The first block of each was slow to encode.
+  first = Outcome.encoded(Encoded { rows: 1, lines: 0, batches: [] })
+  expect schedule.deliver(:old_file, 0, first) is none
+  expect schedule.deliver(:new_file, 0, first) == flaw_in("new")
 }
 
 // Writes the ids up to `count` in order. How much else the file has is up to chance: blank lines,
