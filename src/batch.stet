@@ -1,20 +1,12 @@
 // Carries records from the core that encoded them to the shard of the table that counts them.
 import ./padded
+import ./side { Side }
 
 const growth_bytes = 4096
 
 // Only a long record makes a buffer larger than this. Such a buffer isn't kept for reuse, or each
 // of the many that there are would end up as large as the longest record.
 pub const long_bytes = 1024 * 1024
-
-pub table Side | sign: Int | label: Str {
-  old_file     | 1         | "old"
-  new_file     | -1        | "new"
-}
-
-pub fn Side.other(self) -> Side {
-  if self is :old_file { :new_file } else { :old_file }
-}
 
 // The hashes that one of `count` shards is responsible for.
 pub data Share { index: Size = 0, count: Size = 1 }

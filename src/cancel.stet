@@ -3,17 +3,16 @@
 import cores
 import io
 import tasks
-import ./delimited { Dialect }
+import ./batch { Batch, Share, long_bytes }
+import ./delimited { Format }
 import ./encode { Encoder }
 import ./schedule { Encoded, Inputs, Outcome, Reading, Schedule, Totals, Trouble }
 import ./schema { Schema }
+import ./side { Side }
 import ./source { BadInput, Block, Silent }
-import ./batch { Batch, Share, Side, long_bytes }
 
 // Huge pages make a large table faster, but would double the memory of a small one.
 const large_shard = 100_000
-
-pub data Format { dialect: Dialect, has_header: Bool }
 
 locked port Jobs = Schedule {
   next_job,

@@ -1,5 +1,6 @@
 import random
 import system { FakeDisk }
+import ./delimited { Dialect }
 import ./helpers
 import ./key
 import ./leftovers { Leftovers }

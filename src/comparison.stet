@@ -1,9 +1,9 @@
 // What the shards' counts come to: the verdict, the near matches and the numbers in the report.
-import ./batch { Side }
 import ./explain { Blame }
 import ./leeway { Leeway }
 import ./leftovers { Leftovers, Place }
 import ./schedule { Totals }
+import ./side { Side }
 import ./tally { all_news, all_olds }
 
 // The leftovers have only their unexplained copies left. `olds` and `news` are the keys of all the

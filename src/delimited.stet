@@ -8,6 +8,8 @@ pub type Delimiter = u8 where 0 < it < 128 and it != '"' and it != '\r' and it !
 // Without `has_quoting`, a quote is an ordinary character.
 pub data Dialect { delimiter: Delimiter = ',', has_quoting: Bool = true }
 
+pub data Format { dialect: Dialect, has_header: Bool }
+
 pub table Flaw     | message: Str {
   stray_quote      | "a quote is in the middle of a field (if quotes are plain text, use --no-quotes)"
   text_after_quote | "there's text after a closing quote"

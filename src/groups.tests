@@ -1,6 +1,6 @@
-import ./batch { Side }
 import ./helpers { leftovers_of }
 import ./rehash
+import ./side { Side }
 
 table Value | text: Str {
   empty     | ""

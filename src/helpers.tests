@@ -1,6 +1,7 @@
-import ./batch { Batch, Share, Side, shard_for }
+import ./batch { Batch, Share, shard_for }
 import ./leftovers { Leftovers }
 import ./padded
+import ./side { Side }
 import ./tally { Tally }
 
 // Cancels some records in a table of several shards. A record's line is its index.

@@ -4,10 +4,10 @@ part proofs/leftovers
 
 import parallel
 import ./arena { Address, Arena, Entry }
-import ./batch { Side }
 import ./cells { Cell, Measure, is_recounted }
 import ./padded
 import ./shortlist { Shortlist }
+import ./side { Side }
 import ./tally { Tally, all_matched, all_news, all_olds }
 
 const shard_bits = 8

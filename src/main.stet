@@ -5,15 +5,16 @@ import cli
 import cores
 import io
 import system
-import ./batch { Side }
-import ./cancel { Format }
+import ./cancel
 import ./comparison { Comparison }
+import ./delimited { Format }
 import ./leeway { Leeway }
 import ./options { Options }
 import ./pipes
 import ./report { Report }
 import ./schedule { Inputs }
 import ./schema { Mismatch, Rules, Schema }
+import ./side { Side }
 import ./source { BadInput, Source }
 
 // A block and its keys fit in a core's own cache.

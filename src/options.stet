@@ -1,11 +1,10 @@
 // The command line. The comments on `Options` are its help.
 import cli
 import system
-import ./cancel { Format }
-import ./delimited { Delimiter, Dialect }
+import ./delimited { Delimiter, Dialect, Format }
 import ./schema { Rules }
 import ./shortening { MaxChars }
-import ./source { mebibyte }
+import ./units { mebibyte }
 
 type DelimiterName = Text
   where parse_delimiter(it) is not none,

@@ -2,13 +2,15 @@
 // before any of the other, so while one is silent, the other is read further and further ahead.
 // Once the fields are known, `schedule` sees to that.
 import tasks
-import ./batch { Batch, Side }
+import ./batch { Batch }
 import ./encode { Encoder }
 import ./lead { Ahead, Lead }
 import ./normalize { Normalization }
 import ./schedule { Inputs }
 import ./schema { Layout }
-import ./source { BadInput, Source, mebibyte }
+import ./side { Side }
+import ./source { BadInput, Source }
+import ./units { mebibyte }
 
 // A pipe that sends nothing for this long is silent, and not just slow.
 pub const patience = 250ms

@@ -1,7 +1,6 @@
 // Words the outcome of a comparison.
 import system
 import unicode
-import ./batch { Side }
 import ./comparison { Comparison }
 import ./delimited { Dialect }
 import ./display { visible }
@@ -9,6 +8,7 @@ import ./explain { Blame }
 import ./key
 import ./leftovers { Leftover, Match }
 import ./shortening { MaxChars, Shortening }
+import ./side { Side }
 
 const doubtful_blame = """
   Some leftovers could be paired in more than one way, so the wrong field may be blamed.

@@ -13,10 +13,12 @@
 // Blocks wait for their turn, and an input's `Lead` says how many may.
 import io
 import tasks
+import ./batch { Batch, Share }
 import ./lead { Ahead, Lead }
-import ./source { BadInput, Source, mebibyte }
+import ./side { Side }
+import ./source { BadInput, Source }
 import ./tally { Tally }
-import ./batch { Batch, Share, Side }
+import ./units { mebibyte }
 
 // This is an input's usual lead, in blocks for each shard that there is, and in bytes.
 const lead_per_shard = 2

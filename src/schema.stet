@@ -1,7 +1,7 @@
 // Decides which fields are compared, and which column of each file holds each of them.
 import ./display { visible }
 import ./normalize { Normalization }
-import ./batch { Side }
+import ./side { Side }
 
 // In a normalization rule, this stands for every field.
 const every_field = "*"

@@ -4,8 +4,7 @@ import io
 import tasks
 import ./delimited { Dialect, Flaw }
 import ./tile { Tile }
-
-pub const mebibyte = 1024 * 1024
+import ./units { mebibyte }
 
 const byte_order_mark = "\u{feff}"
 

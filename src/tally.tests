@@ -1,8 +1,8 @@
 import random
-import ./batch { Side }
 import ./helpers
 import ./leftovers { Leftovers }
 import ./padded
+import ./side { Side }
 
 data Given { key: List<u8>, hash: u64, line: Size }
 

@@ -1,0 +1,3 @@
+// Units of size.
+
+pub const mebibyte = 1024 * 1024
