@@ -4,12 +4,13 @@ import cores
 import io
 import tasks
 import ./batch { Batch, Share, long_bytes }
+import ./damage { Malformed }
 import ./delimited { Format }
 import ./encode { Encoder }
 import ./schedule { Encoded, Inputs, Outcome, Reading, Schedule, Totals, Trouble }
 import ./schema { Schema }
 import ./side { Side }
-import ./source { BadInput, Block, Silent }
+import ./source { Block, Silent }
 
 // Huge pages make a large table faster, but would double the memory of a small one.
 const large_shard = 100_000
@@ -25,10 +26,8 @@ locked port Jobs = Schedule {
 }
 
 pub fn run(take inputs: Inputs, format: Format, schema: Schema, core_count: Size) -> Totals {
-  encoders = Side.all.map(side => {
-    name = inputs.sources[Int(side)].name
-    Encoder.new(name, format.dialect, schema.layout(side), schema.normalizations)
-  })
+  encoders =
+    Side.all.map(side => Encoder.new(format.dialect, schema.layout(side), schema.normalizations))
 
   changed = tasks.Notify.new()
   with Jobs = Schedule.new(inputs, core_count, changed) {
@@ -72,7 +71,7 @@ fn Worker.read_block(edit self, take job: Reading) -> Trouble? {
   has_block = job.source.next_block(edit @block) catch e {
     return match e {
       Silent(_) => Jobs.return_silent(job)
-      BadInput(bad) => Jobs.return_failed(job, :bad_input(bad))
+      Malformed(found) => Jobs.return_failed(job, :malformed(found))
       io.Error(failure) => Jobs.return_failed(job, :unreadable(failure))
     }
   }
@@ -80,7 +79,7 @@ fn Worker.read_block(edit self, take job: Reading) -> Trouble? {
   Reading { side, block, source: input, spare } = take job
   if not has_block { return Jobs.deliver(side, block, :end_of_input) }
   Jobs.return_source(side, input, @block.rows().size)
-  outcome = @encode(side, block, spare) catch bad { Outcome.trouble(:bad_input(bad)) }
+  outcome = @encode(side, block, spare) catch found { Outcome.malformed(found) }
   Jobs.deliver(side, block, outcome)
 }
 

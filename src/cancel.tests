@@ -1,5 +1,6 @@
 import random
 import system { FakeDisk }
+import ./damage { BadInput }
 import ./delimited { Dialect }
 import ./helpers
 import ./key

@@ -1,5 +1,6 @@
 // Checks the quoting of CSV and similar text and finds where its rows end, 64 bytes at a time.
 import masks { bitmask_x64, first_set_bit }
+import ./damage { Flaw, Malformed }
 
 pub const window = 64
 
@@ -9,15 +10,6 @@ pub type Delimiter = u8 where 0 < it < 128 and it != '"' and it != '\r' and it !
 pub data Dialect { delimiter: Delimiter = ',', has_quoting: Bool = true }
 
 pub data Format { dialect: Dialect, has_header: Bool }
-
-pub table Flaw     | message: Str {
-  stray_quote      | "a quote is in the middle of a field (if quotes are plain text, use --no-quotes)"
-  text_after_quote | "there's text after a closing quote"
-  unclosed_quote   | "a quote in the record that starts here is never closed"
-  lone_return      | "a carriage return has no line feed after it"
-}
-
-pub data Malformed { line: Size, flaw: Flaw }
 
 // Each mask has a bit for each byte of a window.
 data Marks {
@@ -107,13 +99,14 @@ inline fn has_odd_quotes(text: [u8]) -> Bool {
   (parity.count_ones() + text[at..].count(byte => byte == '"')) % 2 == 1
 }
 
-// The whole rows at the start of some text: their size in bytes, how many there are, and the number
-// of the line after them.
-pub data Extent { size: Size, rows: Size, next_line: Size }
+// The whole rows at the start of some text: their size in bytes, and how many rows and lines they
+// have. A blank line is a row here.
+pub data Extent { size: Size = 0, rows: Size = 0, lines: Size = 0 }
 
-// `text` has to begin at the start of a row, and may stop anywhere.
-pub simd fn measure(text: [u8], dialect: Dialect, first_line: Size) -> Extent {
-  var extent = Extent { size: 0, rows: 0, next_line: first_line }, line = first_line
+// Fails at the first flaw in the quoting or the line endings. `text` has to begin at the start of a
+// row, and may stop anywhere.
+pub simd fn measure(text: [u8], dialect: Dialect) -> Extent {
+  var extent = Extent {}, lines = 0
   var is_quoted = false, was_field_end = true, was_closing = false, was_return = false
   for at in 0..text.size by window {
     marks = mark(text[at..], dialect, is_quoted)
@@ -136,7 +129,7 @@ pub simd fn measure(text: [u8], dialect: Dialect, first_line: Size) -> Extent {
         :text_after_quote
       }
 
-      fail Malformed { line: line + (marks.line_feeds & low_bits(first)).count_ones(), flaw }
+      fail Malformed { line: 1 + lines + (marks.line_feeds & low_bits(first)).count_ones(), flaw }
     }
 
     row_ends = marks.line_feeds & ~marks.quoted
@@ -145,11 +138,11 @@ pub simd fn measure(text: [u8], dialect: Dialect, first_line: Size) -> Extent {
       extent = Extent {
         size: at + size,
         rows: extent.rows + row_ends.count_ones(),
-        next_line: line + (marks.line_feeds & low_bits(size)).count_ones(),
+        lines: lines + (marks.line_feeds & low_bits(size)).count_ones(),
       }
     }
 
-    line += marks.line_feeds.count_ones()
+    lines += marks.line_feeds.count_ones()
   }
 
   extent

@@ -4,7 +4,7 @@ import ./tile { Flawed, Tile }
 // Checks the text, and splits it in tiles of about two windows.
 fn read_rows(text: [u8], dialect: Dialect = Dialect {}) -> List<(Int, List<Text>)> {
   var tile = Tile.new(), rows = List<(Int, List<Text>)>(), at = 0
-  extent = measure(text, dialect, 1) catch e {
+  extent = measure(text, dialect) catch e {
     expect tile.split(text, dialect, text.size) fails Flawed {}
     fail e
   }
@@ -24,9 +24,9 @@ fn read_rows(text: [u8], dialect: Dialect = Dialect {}) -> List<(Int, List<Text>
 
   expect size_of_whole_rows(text, dialect) == extent.size
   expect extent.rows == rows.size
-  expect extent.next_line == 1 + text[..extent.size].count(byte => byte == '\n')
+  expect extent.lines == text[..extent.size].count(byte => byte == '\n')
   if extent.size < text.size {
-    fail Malformed { line: extent.next_line, flaw: :unclosed_quote }
+    fail Malformed { line: extent.lines + 1, flaw: :unclosed_quote }
   }
 
   rows

@@ -4,14 +4,15 @@
 // keys of a tile's rows are made together, a step for each piece.
 part proofs/encode
 
+import ./batch { Batch, are_one_per_shard, shard_for }
+import ./damage { Malformed }
 import ./delimited { Dialect }
 import ./key
 import ./normalize { Normalization }
 import ./padded { padding, vector }
 import ./pieces { Laid, Pieces, Spare, resize }
 import ./schema { Layout }
-import ./source { BadInput, Block }
-import ./batch { Batch, are_one_per_shard, shard_for }
+import ./source { Block }
 import ./tile { Flawed, Tile }
 
 // A tile should fit in the nearest cache, but have enough rows to make each step worth starting.
@@ -27,7 +28,6 @@ pub data Extent { rows: Size = 0, lines: Size = 0 }
 
 // Encodes one file's blocks. Each core has its own, which learns the columns that have quotes.
 pub type Encoder {
-  file: Text,
   dialect: Dialect,
   layout: Layout,
   rules: List<Normalization>,
@@ -45,14 +45,8 @@ pub type Encoder {
   keys: Keys = Keys {},
 }
 
-pub fn Encoder.new(file: Str, dialect: Dialect, layout: Layout, rules: [Normalization]) -> Encoder {
-  var encoder = Encoder {
-    file,
-    dialect,
-    layout,
-    rules,
-    has_quotes: List.filled(layout.width, false),
-  }
+pub fn Encoder.new(dialect: Dialect, layout: Layout, rules: [Normalization]) -> Encoder {
+  var encoder = Encoder { dialect, layout, rules, has_quotes: List.filled(layout.width, false) }
 
   encoder.steps = encoder.plan(joins_runs: true)
   encoder.single_steps = encoder.plan(joins_runs: false)
@@ -84,20 +78,18 @@ fn Encoder.plan(self, joins_runs: Bool) -> List<Step> {
 pub fn Encoder.encode(edit self, block: Block, has_header: Bool, edit batches: [Batch]) -> Extent {
   proved require are_one_per_shard(batches)
 
-  // A flaw anywhere in what was read is reported before a row's width, as it may be the cause.
-  extent = @encode_rows(block.rows(), has_header, edit batches) catch e {
-    _ = source.check(@file, block.all_read(), @dialect)
+  {
+    extent = @encode_rows(block.rows(), has_header, edit batches)
+    _ = delimited.measure(block.all_read()[block.rows().size..], @dialect)
+    extent
+  } catch e {
+    // A flaw anywhere in what was read is reported before a row's width, as it may be the cause.
+    _ = delimited.measure(block.all_read(), @dialect)
     match e {
-      BadInput(bad) => fail bad
+      Malformed(found) => fail found
       Flawed(_) => panic("a check of the whole block finds the flaw in a part of it")
     }
   }
-
-  _ = source.check(@file, block.all_read()[block.rows().size..], @dialect) catch BadInput(bad) {
-    fail BadInput { ..bad, line: extent.lines + bad.line }
-  }
-
-  extent
 }
 
 fn Encoder.encode_rows(edit self, text: [u8], has_header: Bool, edit batches: [Batch]) -> Extent {
@@ -149,8 +141,7 @@ fn Encoder.find_records(edit self, text: [u8], lines_before: Size) {
       @rows.push(first)
       @lines.push(line)
     } else if fields > 1 or not @tile.field(first).is_empty() {
-      problem = "found {fields.with_noun("field", "fields")}, but line 1 has {width}"
-      fail BadInput { file: @file, line: lines_before + line + 1, problem }
+      fail Malformed { line: lines_before + line + 1, flaw: :wrong_width(fields, width) }
     }
 
     written = text[@tile.starts[first]..@tile.starts[first + fields]]

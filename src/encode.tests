@@ -12,7 +12,7 @@ data Record { line: Size, values: List<List<u8>> }
 fn encoded(text: Str, dialect: Dialect, layout: Layout, rules: [Normalization]) -> List<Record> {
   io.save("in", text)
   var input = Source.open("in", "in", dialect, text.size + 1, system.no_limit), block = Block.new()
-  var encoder = Encoder.new("in", dialect, layout, rules), batches = [Batch.new()]
+  var encoder = Encoder.new(dialect, layout, rules), batches = [Batch.new()]
   expect input.next_block(edit block)
   extent = encoder.encode(block, false, edit batches)
   expect extent.lines == text.count("\n")
@@ -120,5 +120,5 @@ test "a short row and a long one don't pass for two of the right width" {
   layout = Layout { width: 2, columns: [0] }
   expect encoded("{"1,2\n".repeat(3000)}3\n4,5,6\n", Dialect {}, layout, [
     Normalization {},
-  ]) fails BadInput { line: 3001, .. }
+  ]) fails Malformed { line: 3001, .. }
 }

@@ -7,6 +7,7 @@ import io
 import system
 import ./cancel
 import ./comparison { Comparison }
+import ./damage { BadInput }
 import ./delimited { Format }
 import ./leeway { Leeway }
 import ./options { Options }
@@ -15,7 +16,7 @@ import ./report { Report }
 import ./schedule { Inputs }
 import ./schema { Mismatch, Rules, Schema }
 import ./side { Side }
-import ./source { BadInput, Source }
+import ./source { Source }
 
 // A block and its keys fit in a core's own cache.
 const block_bytes = 256 * 1024
@@ -62,11 +63,8 @@ fn field_names(edit inputs: Inputs, side: Side, format: Format) -> List<Text>? {
     return List.filled_by((try first_row).size, index => "{index + 1}")
   }
 
-  header = first_row else fail BadInput {
-    file: inputs.sources[Int(side)].name,
-    line: 1,
-    problem: "there's no header",
-  }
+  header = first_row
+    else fail BadInput { file: inputs.sources[Int(side)].name, line: 1, flaw: :no_header }
 
   header.map(name => system.decode_file_name(name))  // This is the form that arguments come in.
 }
@@ -127,7 +125,7 @@ fn main() -> u8 {
   given = cli.read<Options>("migdiff") catch e { return cli.report(e) }
   compare(given) catch e {
     message = match e {
-      BadInput(bad) => "{bad.file}: line {bad.line}: {bad.problem}"
+      BadInput(bad) => bad.message()
       Mismatch(mismatch) => mismatch.message()
       SamePipe(_) => "both files are the same pipe, which can be read only once"
       BothEmpty(_) => "both files are empty"

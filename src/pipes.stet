@@ -3,13 +3,14 @@
 // Once the fields are known, `schedule` sees to that.
 import tasks
 import ./batch { Batch }
+import ./damage { Malformed }
 import ./encode { Encoder }
 import ./lead { Ahead, Lead }
 import ./normalize { Normalization }
 import ./schedule { Inputs }
 import ./schema { Layout }
 import ./side { Side }
-import ./source { BadInput, Source }
+import ./source { Source }
 import ./units { mebibyte }
 
 // A pipe that sends nothing for this long is silent, and not just slow.
@@ -25,7 +26,10 @@ pub fn peek_row(edit inputs: Inputs, side: Side) -> List<List<u8>>? {
     silence = tasks.Notify.new()
     tasks.each(edit inputs.sources, (index, input) => {
       if index == Int(side) {
-        _ = input.hold_blocks(1, () => silence.wake_all())
+        _ = input.hold_blocks(1, () => silence.wake_all()) catch Malformed(found) {
+          fail found.in_file(input.name, 0)
+        }
+
         tasks.cancel_siblings()
       } else {
         // Trouble is met again in its turn, but a silent pipe may never let that come.
@@ -36,22 +40,26 @@ pub fn peek_row(edit inputs: Inputs, side: Side) -> List<List<u8>>? {
     })
   }
 
-  inputs.sources[Int(side)].peek_row()
+  first_row(edit inputs.sources[Int(side)])
+}
+
+fn first_row(edit input: Source) -> List<List<u8>>? {
+  input.peek_row() catch Malformed(found) { fail found.in_file(input.name, 0) }
 }
 
 // Each block is checked, so that what follows a flaw doesn't fill the memory.
 fn read_ahead(edit input: Source, silence: tasks.Notify) {
-  first_row = input.peek_row() else return
-  layout = Layout { width: first_row.size, columns: [0] }
-  var checker = Encoder.new(input.name, input.dialect, layout, [Normalization {}])
+  row = first_row(edit input) else return
+  layout = Layout { width: row.size, columns: [0] }
+  var checker = Encoder.new(input.dialect, layout, [Normalization {}])
   var lead = Lead.new(lead_blocks, lead_bytes), ahead = Ahead {}, lines = 0
   loop {
     {
       if not input.hold_blocks(ahead.blocks + 1, () => {}) { return }
       var unused = [Batch.new()]
       lines += checker.encode(input.held[ahead.blocks], false, edit unused).lines
-    } catch BadInput(bad) {
-      fail BadInput { ..bad, line: lines + bad.line }
+    } catch Malformed(found) {
+      fail found.in_file(input.name, lines)
     }
 
     ahead.bytes += input.held[ahead.blocks].all_read().size

@@ -14,9 +14,10 @@
 import io
 import tasks
 import ./batch { Batch, Share }
+import ./damage { BadInput, Malformed }
 import ./lead { Ahead, Lead }
 import ./side { Side }
-import ./source { BadInput, Source }
+import ./source { Source }
 import ./tally { Tally }
 import ./units { mebibyte }
 
@@ -37,12 +38,13 @@ pub fn Inputs.new(take old_source: Source, take new_source: Source) -> Inputs {
 
 pub data Totals { shards: List<Tally>, old_records: Size, new_records: Size }
 
+// What stops a run.
 pub type Trouble = bad_input(BadInput) | unreadable(io.Error)
 
 // A block's records, with a batch for each shard. Their lines count from the start of the block.
 pub data Encoded { rows: Size, lines: Size, batches: List<Batch> }
 
-pub type Outcome = encoded(Encoded) | end_of_input | trouble(Trouble)
+pub type Outcome = encoded(Encoded) | end_of_input | malformed(Malformed) | unreadable(io.Error)
 
 // `block` is how many blocks of that side come before this one. `spare` has batches to reuse.
 pub data Reading { side: Side, block: Size, source: Source, spare: List<Batch> }
@@ -63,6 +65,7 @@ fn Waiting.bytes(self) -> Size {
 
 // One input.
 type Lane {
+  name: Text,
   source: Source?,  // none while a core has it, or after its last block
   lead: Lead,
   waiting: Deque<Waiting> = Deque(),
@@ -78,7 +81,7 @@ type Lane {
 
 fn Lane.new(take source: Source, shard_count: Size) -> Lane {
   lead = Lead.new(lead_per_shard * shard_count, lead_bytes)
-  Lane { peeked_rows: source.peeked_rows, source, lead }
+  Lane { name: source.name, peeked_rows: source.peeked_rows, source, lead }
 }
 
 // The first block was read to find the header, so its rows count from the start.
@@ -205,14 +208,14 @@ pub fn Schedule.return_silent(edit self, take job: Reading) -> Trouble? {
 }
 
 // The source is kept open. Closing a pipe could stop its writer, and so cut the other input short.
-pub fn Schedule.return_failed(edit self, take job: Reading, take trouble: Trouble) -> Trouble? {
+pub fn Schedule.return_failed(edit self, take job: Reading, take failure: Outcome) -> Trouble? {
   @return_source(job.side, take job.source)
-  @deliver(job.side, job.block, :trouble(trouble))
+  @deliver(job.side, job.block, failure)
 }
 
 pub fn Schedule.deliver(edit self, side: Side, block: Size, take outcome: Outcome) -> Trouble? {
   edit lane = @lanes[Int(side)]
-  if outcome is :trouble(_) { lane.has_trouble = true }
+  if outcome is :malformed(_) | :unreadable(_) { lane.has_trouble = true }
   lane.advance(block - lane.blocks, :done(outcome))
   @changed.wake_all()
   @pass_on()
@@ -234,15 +237,17 @@ fn Schedule.pass_on(edit self) -> Trouble? {
         for index, batch in take batches { @shards[index].backlog.push(batch) }
       }
       :end_of_input => lane.has_ended = true
-      :trouble(trouble) => {
-        @has_failed = true
-        :bad_input(bad) = trouble else return trouble
-        return :bad_input(BadInput { ..bad, line: lane.lines + bad.line })
-      }
+      :malformed(found) => return @stop_for(:bad_input(found.in_file(lane.name, lane.lines)))
+      :unreadable(failure) => return @stop_for(:unreadable(failure))
     }
   }
 
   none
+}
+
+fn Schedule.stop_for(edit self, take trouble: Trouble) -> Trouble {
+  @has_failed = true
+  trouble
 }
 
 pub fn Schedule.return_shard(edit self, take done: Counting) {

@@ -127,22 +127,23 @@ fn Schedule.start_encoding(edit self, side: Side) -> Size {
   job.block
 }
 
-fn flaw_in(file: Str) -> Trouble { :bad_input(BadInput { file, line: 1, problem: "a flaw" }) }
+const damaged = Outcome.malformed(Malformed { line: 1, flaw: :stray_quote })
+const flaw_in_new = Trouble.bad_input(BadInput { file: "b", line: 1, flaw: :stray_quote })
 
 test "trouble doesn't wait for its turn if the other input is silent" {
   var schedule = uneven_schedule(1)
   silent = schedule.start(:old_file)
-  expect schedule.return_failed(schedule.start(:new_file), flaw_in("b")) is none
-  expect schedule.return_silent(silent) == flaw_in("b")
+  expect schedule.return_failed(schedule.start(:new_file), damaged) is none
+  expect schedule.return_silent(silent) == flaw_in_new
 }
 
 test "two inputs that are both damaged and both silent aren't taken to have ended" {
   var schedule = uneven_schedule(2), silent = List<Reading>()
   for side in Side.all {
     _ = schedule.start_encoding(side)
-    damaged = schedule.start_encoding(side)
+    second = schedule.start_encoding(side)
     silent.push(schedule.start(side))
-    expect schedule.deliver(side, damaged, :trouble(flaw_in(side.label))) is none
+    expect schedule.deliver(side, second, damaged) is none
   }
 
   for job in take silent { expect schedule.return_silent(job) is none }
@@ -151,7 +152,7 @@ test "two inputs that are both damaged and both silent aren't taken to have ende
   // The first block of each was slow to encode.
   first = Outcome.encoded(Encoded { rows: 1, lines: 0, batches: [] })
   expect schedule.deliver(:old_file, 0, first) is none
-  expect schedule.deliver(:new_file, 0, first) == flaw_in("new")
+  expect schedule.deliver(:new_file, 0, first) == flaw_in_new
 }
 
 // Writes the ids up to `count` in order. How much else the file has is up to chance: blank lines,
@@ -167,7 +168,7 @@ fn padded_ids(edit rng: random.Rng, count: Size) -> List<Text> {
 // Does every job with real keys, from the first column. Returns the most that the table held.
 fn Schedule.most_unmatched(edit self) -> Int {
   layout = Layout { width: 2, columns: [0] }
-  var encoder = Encoder.new("", Dialect {}, layout, [Normalization {}]), most = 0
+  var encoder = Encoder.new(Dialect {}, layout, [Normalization {}]), most = 0
   loop {
     match @next_job(0) else panic("a lone core always has a job") {
       :read_block(job) => {

@@ -2,14 +2,11 @@
 // little as it can, and leaves checking and counting the rows to whoever gets the block.
 import io
 import tasks
-import ./delimited { Dialect, Flaw }
+import ./damage { Malformed }
+import ./delimited { Dialect }
 import ./tile { Tile }
-import ./units { mebibyte }
 
 const byte_order_mark = "\u{feff}"
-
-// As a block is read and encoded, `line` counts from the start of that block.
-pub data BadInput { file: Text, line: Size, problem: Text }
 
 // A pipe has sent nothing for as long as its source's patience. The read can be tried again.
 pub data Silent {}
@@ -111,7 +108,7 @@ fn buffer_up_to(edit reader: io.Reader, wanted: Size, patience: Duration?) {
 pub fn Source.peek_row(edit self) -> List<List<u8>>? {
   if not @hold_blocks(1, () => {}) { return none }
   block = @held[0]
-  @peeked_rows = check(@name, block.all_read(), @dialect).rows
+  @peeked_rows = delimited.measure(block.all_read(), @dialect).rows
 
   var tile = Tile.new()
   tile.split(block.rows(), @dialect, delimited.window) catch _ { panic("the block has no flaw") }
@@ -180,21 +177,15 @@ fn Source.peek_block(edit self, edit block: Block) -> Bool {
     }
 
     // A stray quote would make the rest of the input look like one row.
-    extent = check(@name, block.all_read(), @dialect)
-    if is_last { fail bad_input(@name, extent.next_line, :unclosed_quote) }
+    line = delimited.measure(block.all_read(), @dialect).lines + 1
+    if is_last { fail Malformed { line, flaw: :unclosed_quote } }
 
     // Reading stops where the largest record's line would end, so no whole row can be too long.
     ending_size = if block.all_read().get(@max_record_bytes) == '\r' { 2 } else { 1 }
     most = @max_record_bytes + ending_size
-    if wanted >= most { fail @too_long(extent.next_line) }
+    if wanted >= most { fail Malformed { line, flaw: :too_long(@max_record_bytes) } }
     wanted = min(2 * wanted, most)
   }
-}
-
-fn Source.too_long(self, line: Size) -> BadInput {
-  problem = "the record that starts here is longer than {@max_record_bytes / mebibyte} MiB, "
-    + "so a quote may be unclosed (to allow longer records, use --max-record)"
-  BadInput { file: @name, line, problem }
 }
 
 // Reads `wanted` bytes without consuming them, or fewer if the input ends.
@@ -224,13 +215,4 @@ fn Source.fill(edit self, edit block: Block, wanted: Size) {
       regular.opened.check_unchanged()
     }
   }
-}
-
-// Fails at the first flaw in some text from a file, which has to begin at the start of a row.
-pub fn check(file: Str, text: [u8], dialect: Dialect) -> delimited.Extent {
-  delimited.measure(text, dialect, 1) catch e { fail bad_input(file, e.line, e.flaw) }
-}
-
-fn bad_input(file: Str, line: Size, flaw: Flaw) -> BadInput {
-  BadInput { file, line, problem: flaw.message }
 }

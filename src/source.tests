@@ -1,6 +1,7 @@
 import random
 import system { FakeDisk }
 import tasks
+import ./damage { BadInput }
 
 with Fs, Disk, FileInfo, FileControl = FakeDisk.new()
 
@@ -18,8 +19,8 @@ fn stream_of(text: Str, block_bytes: Size, max_record_bytes: Size = system.no_li
 fn read_blocks(take source: Source) -> Text {
   var text = List<u8>(), block = Block.new()
   loop {
-    has_block = source.next_block(edit block) catch BadInput(bad) {
-      fail BadInput { ..bad, line: bad.line + text.count(byte => byte == '\n') }
+    has_block = source.next_block(edit block) catch Malformed(found) {
+      fail found.in_file(source.name, text.count(byte => byte == '\n'))
     }
 
     if not has_block { break }
@@ -44,7 +45,7 @@ test "a block is larger than usual only if it has just one row" (seed: u64) {
     (List.filled_by(20, _ => "{random_record(edit rng)}\n").join(""), 1 + rng.below(20))
   var source = source_of(text, usual)
   while source.next_block(edit block) {
-    expect block.size <= usual or check("in", block.rows(), Dialect {}).rows == 1
+    expect block.size <= usual or delimited.measure(block.rows(), Dialect {}).rows == 1
   }
 }
 
@@ -63,7 +64,7 @@ test "an input that's cut off inside quotes is refused" {
 
 test "a stray quote is refused without reading on to the end" {
   var source = source_of("a\"\n{"b\n".repeat(100)}", 8), block = Block.new()
-  expect source.next_block(edit block) fails BadInput { line: 1, .. }
+  expect source.next_block(edit block) fails Malformed { line: 1, .. }
   expect block.end == 8
 }
 
@@ -99,7 +100,8 @@ test "the first record that's over the limit is refused on its line, and no othe
   if refused_line is some(line) {
     expect read_blocks(source) fails BadInput(bad)
       and bad.line == line
-      and bad.problem.contains("--max-record")
+      and bad.flaw == :too_long(limit)
+      and bad.message().contains("--max-record")
   } else {
     expect read_blocks(source) == if last.is_empty() { text } else { "{text}{last}\n" }
   }
