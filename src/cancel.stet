@@ -88,6 +88,6 @@ fn Worker.encode(edit self, side: Side, number: Size, take batches: List<Batch>)
   shard_count = batches.size
   for index, edit batch in batches { batch.reset(side, Share { index, count: shard_count }) }
   has_header = @format.has_header and number == 0
-  extent = @encoders[Int(side)].encode(@block, has_header, edit batches)
-  :encoded(Encoded { rows: extent.rows, lines: extent.lines, batches })
+  progress = @encoders[Int(side)].encode(@block, has_header, edit batches)
+  :encoded(Encoded { progress, batches })
 }

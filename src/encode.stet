@@ -7,24 +7,21 @@ part proofs/encode
 import ./batch { Batch, are_one_per_shard, shard_for }
 import ./damage { Malformed }
 import ./delimited { Dialect }
+import ./full_rows { FullRows, Progress }
 import ./key
 import ./normalize { Normalization }
 import ./padded { padding, vector }
 import ./pieces { Laid, Pieces, Spare, resize }
 import ./schema { Layout }
 import ./source { Block }
-import ./tile { Flawed, Tile }
+import ./tile { Flawed, Tile, min_tile_bytes }
 
-// A tile should fit in the nearest cache, but have enough rows to make each step worth starting.
-const min_tile_bytes = 6 * 1024
+// A tile is larger than the least if that's too few rows to make each step worth starting.
 const tile_bytes_per_step = 512
 
 // A step makes one piece, from the columns from `first` up to `end`. It has several only if they
 // have no rule and no quotes.
 data Step { first: Size, end: Size, rule: Normalization }
-
-// How many rows and lines some text has. A blank line that's skipped isn't one of the rows.
-pub data Extent { rows: Size = 0, lines: Size = 0 }
 
 // Encodes one file's blocks. Each core has its own, which learns the columns that have quotes.
 pub type Encoder {
@@ -38,8 +35,7 @@ pub type Encoder {
 
   // The rest is reused from tile to tile.
   tile: Tile = Tile.new(),
-  rows: List<Size> = [],      // each record's first field
-  lines: List<Size> = [],     // each record's line, as counted from zero in its tile
+  rows: FullRows = FullRows.new(),
   pieces: List<Pieces> = [],  // for each step
   spare: Spare = Spare {},
   keys: Keys = Keys {},
@@ -75,13 +71,18 @@ fn Encoder.plan(self, joins_runs: Bool) -> List<Step> {
 }
 
 // Each record's line counts from the start of the block.
-pub fn Encoder.encode(edit self, block: Block, has_header: Bool, edit batches: [Batch]) -> Extent {
+pub fn Encoder.encode(
+  edit self,
+  block: Block,
+  has_header: Bool,
+  edit batches: [Batch],
+) -> Progress {
   proved require are_one_per_shard(batches)
 
   {
-    extent = @encode_rows(block.rows(), has_header, edit batches)
+    progress = @encode_rows(block.rows(), has_header, edit batches)
     _ = delimited.measure(block.all_read()[block.rows().size..], @dialect)
-    extent
+    progress
   } catch e {
     // A flaw anywhere in what was read is reported before a row's width, as it may be the cause.
     _ = delimited.measure(block.all_read(), @dialect)
@@ -92,18 +93,15 @@ pub fn Encoder.encode(edit self, block: Block, has_header: Bool, edit batches: [
   }
 }
 
-fn Encoder.encode_rows(edit self, text: [u8], has_header: Bool, edit batches: [Batch]) -> Extent {
+fn Encoder.encode_rows(edit self, text: [u8], has_header: Bool, edit batches: [Batch]) -> Progress {
   proved require are_one_per_shard(batches)
 
-  var at = 0, extent = Extent {}
+  var at = 0, progress = Progress {}
   while at < text.size {
     @tile.split(text[at..], @dialect, max(min_tile_bytes, tile_bytes_per_step * @steps.size))
-    @find_records(text[at..], extent.lines)
-    extent.rows += @rows.size
-    if has_header and at == 0 {
-      @rows.remove(0)
-      @lines.remove(0)
-    }
+    @rows.find(@tile, text[at..], @layout.width, progress.lines)
+    progress.full_rows += @rows.firsts.size
+    if has_header and at == 0 { @rows.drop_first() }
 
     // If the known columns don't account for the tile's quoted fields, there may be others.
     if @cut_pieces() < @tile.found.quoted_fields {
@@ -112,61 +110,12 @@ fn Encoder.encode_rows(edit self, text: [u8], has_header: Bool, edit batches: [B
     }
 
     @keys.join(@tile.text, @pieces[..@tile_steps().size])
-    @keys.deal(@lines, extent.lines + 1, edit batches)
+    @keys.deal(@rows.lines, progress.lines + 1, edit batches)
     at += @tile.found.size
-    extent.lines += @tile.found.lines
+    progress.lines += @tile.found.lines
   }
 
-  extent
-}
-
-// Lists the tile's records.
-fn Encoder.find_records(edit self, text: [u8], lines_before: Size) {
-  (found, width) = (@tile.found, @layout.width)
-
-  // If each line feed is where a row of the right width would end, no other field need be looked
-  // at.
-  if not found.has_quoted_lines and found.fields == found.lines * width {
-    resize(edit @rows, found.lines, 0)
-    resize(edit @lines, found.lines, 0)
-    if has_regular_rows(text, @tile.starts, width, edit @rows, edit @lines) { return }
-  }
-
-  @rows.clear()
-  @lines.clear()
-  var first = 0, line = 0
-  while first < found.fields {
-    fields = @tile.width_at(text, first)
-    if fields == width {
-      @rows.push(first)
-      @lines.push(line)
-    } else if fields > 1 or not @tile.field(first).is_empty() {
-      fail Malformed { line: lines_before + line + 1, flaw: :wrong_width(fields, width) }
-    }
-
-    written = text[@tile.starts[first]..@tile.starts[first + fields]]
-    line += if found.has_quoted_lines { written.count(byte => byte == '\n') } else { 1 }
-    first += fields
-  }
-}
-
-fn has_regular_rows(
-  text: [u8],
-  starts: [Size],
-  width: Size,
-  edit rows: [Size],
-  edit lines: [Size],
-) -> Bool {
-  require lines.size == rows.size
-
-  var first = 0
-  for index in 0..rows.size {
-    (rows[index], lines[index]) = (first, index)
-    first += width
-    if text[starts[first] - 1] != '\n' { return false }
-  }
-
-  true
+  progress
 }
 
 fn Encoder.learn_quotes(edit self) {
@@ -181,7 +130,7 @@ fn Encoder.learn_quotes(edit self) {
 }
 
 fn Encoder.count_quoted(self, column: Size) -> Size {
-  @rows.count(first => @tile.text[@tile.starts[first + column]] == '"')
+  @rows.firsts.count(first => @tile.text[@tile.starts[first + column]] == '"')
 }
 
 fn Encoder.tile_steps(self) -> [Step] {
@@ -197,7 +146,7 @@ fn Encoder.cut_pieces(edit self) -> Size {
   for index in 0..@tile_steps().size {
     step = copy @tile_steps()[index]
     edit pieces = @pieces[index]
-    pieces.cut(@tile.starts, @rows, step.first, step.end)
+    pieces.cut(@tile.starts, @rows.firsts, step.first, step.end)
     if step.end == @layout.width and found.has_returns { pieces.drop_returns(@tile.text) }
     if @has_quotes[step.first] { quoted += pieces.unquote(@tile.text) }
     if step.rule.trims { pieces.trim(@tile.text) }

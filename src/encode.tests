@@ -14,8 +14,8 @@ fn encoded(text: Str, dialect: Dialect, layout: Layout, rules: [Normalization]) 
   var input = Source.open("in", "in", dialect, text.size + 1, system.no_limit), block = Block.new()
   var encoder = Encoder.new(dialect, layout, rules), batches = [Batch.new()]
   expect input.next_block(edit block)
-  extent = encoder.encode(block, false, edit batches)
-  expect extent.lines == text.count("\n")
+  progress = encoder.encode(block, false, edit batches)
+  expect progress.lines == text.count("\n")
   batches[0].records.map(record => {
     bytes = batches[0].keys[record.key_start..record.key_start + record.key_size]
     Record {
@@ -121,4 +121,25 @@ test "a short row and a long one don't pass for two of the right width" {
   expect encoded("{"1,2\n".repeat(3000)}3\n4,5,6\n", Dialect {}, layout, [
     Normalization {},
   ]) fails Malformed { line: 3001, .. }
+}
+
+test "a block that's only checked has the lines or the flaw that encoding it finds" (seed: u64) {
+  var rng = random.new(seed), block = Block.new(), batches = [Batch.new()]
+  layout = Layout { width: 1 + rng.below(4), columns: [0] }
+  var text = random_text(edit rng, Dialect {}, layout.width).into_bytes()
+  for _ in 0..rng.below(3) { text.insert(rng.below(text.size), ",\"\r\n"[rng.below(4)]) }
+  io.save("in", text)
+  var input = Source.open("in", "in", Dialect {}, 1 + rng.below(2 * text.size), system.no_limit)
+  var encoder = Encoder.new(Dialect {}, layout, [Normalization {}])
+
+  // A flaw that stops the reading gets to neither.
+  while (input.next_block(edit block) catch Malformed(_) { false }) {
+    progress = encoder.encode(block, false, edit batches) catch expected {
+      expect full_rows.check(block, Dialect {}, layout.width) fails Malformed(found)
+        and found == expected
+      continue
+    }
+
+    expect full_rows.check(block, Dialect {}, layout.width) == progress.lines
+  }
 }

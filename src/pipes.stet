@@ -2,13 +2,10 @@
 // before any of the other, so while one is silent, the other is read further and further ahead.
 // Once the fields are known, `schedule` sees to that.
 import tasks
-import ./batch { Batch }
 import ./damage { Malformed }
-import ./encode { Encoder }
+import ./full_rows
 import ./lead { Ahead, Lead }
-import ./normalize { Normalization }
 import ./schedule { Inputs }
-import ./schema { Layout }
 import ./side { Side }
 import ./source { Source }
 import ./units { mebibyte }
@@ -26,7 +23,7 @@ pub fn peek_row(edit inputs: Inputs, side: Side) -> List<List<u8>>? {
     silence = tasks.Notify.new()
     tasks.each(edit inputs.sources, (index, input) => {
       if index == Int(side) {
-        _ = input.hold_blocks(1, () => silence.wake_all()) catch Malformed(found) {
+        _ = input.look_ahead(0, () => silence.wake_all()) catch Malformed(found) {
           fail found.in_file(input.name, 0)
         }
 
@@ -50,23 +47,19 @@ fn first_row(edit input: Source) -> List<List<u8>>? {
 // Each block is checked, so that what follows a flaw doesn't fill the memory.
 fn read_ahead(edit input: Source, silence: tasks.Notify) {
   row = first_row(edit input) else return
-  layout = Layout { width: row.size, columns: [0] }
-  var checker = Encoder.new(input.dialect, layout, [Normalization {}])
   var lead = Lead.new(lead_blocks, lead_bytes), ahead = Ahead {}, lines = 0
-  loop {
-    {
-      if not input.hold_blocks(ahead.blocks + 1, () => {}) { return }
-      var unused = [Batch.new()]
-      lines += checker.encode(input.held[ahead.blocks], false, edit unused).lines
-    } catch Malformed(found) {
-      fail found.in_file(input.name, lines)
+  dialect = copy input.dialect
+  {
+    while input.look_ahead(ahead.blocks, () => {}) is some(block) {
+      lines += full_rows.check(block, dialect, row.size)
+      ahead.blocks += 1
+      ahead.bytes += block.all_read().size
+      while lead.is_used_up(ahead) {
+        if silence.wait() is not :woke { return }
+        lead.note_silence(ahead)
+      }
     }
-
-    ahead.bytes += input.held[ahead.blocks].all_read().size
-    ahead.blocks += 1
-    while lead.is_used_up(ahead) {
-      if silence.wait() is not :woke { return }
-      lead.note_silence(ahead)
-    }
+  } catch Malformed(found) {
+    fail found.in_file(input.name, lines)
   }
 }

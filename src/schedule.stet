@@ -15,6 +15,7 @@ import io
 import tasks
 import ./batch { Batch, Share }
 import ./damage { BadInput, Malformed }
+import ./full_rows { Progress }
 import ./lead { Ahead, Lead }
 import ./side { Side }
 import ./source { Source }
@@ -42,7 +43,7 @@ pub data Totals { shards: List<Tally>, old_records: Size, new_records: Size }
 pub type Trouble = bad_input(BadInput) | unreadable(io.Error)
 
 // A block's records, with a batch for each shard. Their lines count from the start of the block.
-pub data Encoded { rows: Size, lines: Size, batches: List<Batch> }
+pub data Encoded { progress: Progress, batches: List<Batch> }
 
 pub type Outcome = encoded(Encoded) | end_of_input | malformed(Malformed) | unreadable(io.Error)
 
@@ -72,8 +73,7 @@ type Lane {
   waiting_bytes: Size = 0,
   blocks: Size = 0,
   peeked_rows: Size,
-  rows: Size = 0,
-  lines: Size = 0,
+  progress: Progress = Progress {},  // of the blocks that have been passed on
   records: Size = 0,
   has_ended: Bool = false,
   has_trouble: Bool = false,  // in a block that's waiting
@@ -85,7 +85,7 @@ fn Lane.new(take source: Source, shard_count: Size) -> Lane {
 }
 
 // The first block was read to find the header, so its rows count from the start.
-fn Lane.rows_read(self) -> Size { max(@rows, @peeked_rows) }
+fn Lane.rows_read(self) -> Size { max(@progress.full_rows, @peeked_rows) }
 
 fn Lane.ahead(self) -> Ahead {
   Ahead { passed: @blocks, blocks: @waiting.size, bytes: @waiting_bytes }
@@ -229,15 +229,15 @@ fn Schedule.pass_on(edit self) -> Trouble? {
     match lane.take_done() else break {
       :encoded(encoded) => {
         var batches = take encoded.batches
-        for edit batch in batches { batch.lines_before = lane.lines }
-        lane.rows += encoded.rows
-        lane.lines += encoded.lines
+        for edit batch in batches { batch.lines_before = lane.progress.lines }
+        lane.progress.add(encoded.progress)
         lane.records += batches.sum(batch => batch.size())
         @uncounted_bytes += bytes_of(batches)
         for index, batch in take batches { @shards[index].backlog.push(batch) }
       }
       :end_of_input => lane.has_ended = true
-      :malformed(found) => return @stop_for(:bad_input(found.in_file(lane.name, lane.lines)))
+      :malformed(found) =>
+        return @stop_for(:bad_input(found.in_file(lane.name, lane.progress.lines)))
       :unreadable(failure) => return @stop_for(:unreadable(failure))
     }
   }

@@ -31,7 +31,7 @@ fn Schedule.step(edit self) -> Bool {
       if input.next_block(edit block) {
         rows = block.rows().count(byte => byte == '\n')
         batches = List.filled(@shards.size, Batch.new())
-        outcome = :encoded(Encoded { rows, lines: rows, batches })
+        outcome = :encoded(Encoded { progress: Progress { full_rows: rows, lines: rows }, batches })
         @return_source(job.side, input)
       }
 
@@ -48,10 +48,10 @@ test "few records wait in the table if the order is the same, even if one file i
   var schedule = uneven_schedule(each(1, 3))
   while schedule.step() {
     // This is one block of the old file.
-    expect (schedule.lanes[0].rows - schedule.lanes[1].rows).abs() <= 16
+    expect (schedule.lanes[0].progress.full_rows - schedule.lanes[1].progress.full_rows).abs() <= 16
   }
 
-  expect schedule.lanes.all(lane => lane.has_ended and lane.rows == 500)
+  expect schedule.lanes.all(lane => lane.has_ended and lane.progress.full_rows == 500)
 }
 
 test "a core that's stuck on one input doesn't let the other pile up" {
@@ -83,7 +83,10 @@ test "reading pauses until the shards have counted some large records" {
   keys = List.filled(max_uncounted_bytes + padded.padding, u8('k'))
   batches[0].push(keys, 0, max_uncounted_bytes, padded.hash(keys, 0, max_uncounted_bytes), 1)
   some(:read_block(job)) = schedule.start_reading() else panic("nothing is waiting yet")
-  expect schedule.deliver(job.side, 0, :encoded(Encoded { rows: 1, lines: 1, batches })) is none
+  expect schedule.deliver(job.side, 0, :encoded(Encoded {
+    progress: Progress { full_rows: 1, lines: 1 },
+    batches,
+  })) is none
 
   some(:count(counting)) = schedule.next_job(0) else panic("the shard has a batch")
   expect schedule.start_reading() is none
@@ -104,14 +107,16 @@ test "each silence lets the other input get further ahead, and no block is lost"
   var schedule = uneven_schedule(1)
   expect List.filled_by(3, _ => schedule.fall_silent()) == [3, 9, 33]
   while schedule.step() {}
-  expect schedule.lanes.all(lane => lane.has_ended and lane.rows == 500)
+  expect schedule.lanes.all(lane => lane.has_ended and lane.progress.full_rows == 500)
 }
 
 test "silences don't add up if the inputs flow in between" {
   var schedule = uneven_schedule(1)
   for pause in 1..=10 {
     expect schedule.fall_silent() <= 9
-    while schedule.lanes[Int(Side.old_file)].rows < 48 * pause { expect schedule.step() }
+    while schedule.lanes[Int(Side.old_file)].progress.full_rows < 48 * pause {
+      expect schedule.step()
+    }
   }
 }
 
@@ -150,7 +155,7 @@ test "two inputs that are both damaged and both silent aren't taken to have ende
   expect schedule.next_job(0) is none
 
   // The first block of each was slow to encode.
-  first = Outcome.encoded(Encoded { rows: 1, lines: 0, batches: [] })
+  first = Outcome.encoded(Encoded { progress: Progress { full_rows: 1 }, batches: [] })
   expect schedule.deliver(:old_file, 0, first) is none
   expect schedule.deliver(:new_file, 0, first) == flaw_in_new
 }
@@ -176,8 +181,8 @@ fn Schedule.most_unmatched(edit self) -> Int {
         if input.next_block(edit block) {
           var batches = [Batch.new()]
           batches[0].reset(job.side)
-          extent = encoder.encode(block, false, edit batches)
-          outcome = :encoded(Encoded { rows: extent.rows, lines: extent.lines, batches })
+          progress = encoder.encode(block, false, edit batches)
+          outcome = :encoded(Encoded { progress, batches })
           @return_source(job.side, input)
         }
 

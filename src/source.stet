@@ -40,8 +40,8 @@ data Regular { opened: Opened, at: Size, size: Size }
 
 pub type Source {
   pub readonly name: Text,
-  pub readonly peeked_rows: Size = 0,         // how many are in the block that `peek_row` looked at
-  pub readonly held: Deque<Block> = Deque(),  // read already, and next in line for `next_block`
+  pub readonly peeked_rows: Size = 0,  // how many are in the block that `peek_row` looked at
+  held: Deque<Block> = Deque(),        // read already, and next in line for `next_block`
   pub readonly dialect: Dialect,
   pub readonly patience: Duration?,
   input: Input,
@@ -106,7 +106,7 @@ fn buffer_up_to(edit reader: io.Reader, wanted: Size, patience: Duration?) {
 
 // Returns the values of the next row without consuming it, or none at the end of the input.
 pub fn Source.peek_row(edit self) -> List<List<u8>>? {
-  if not @hold_blocks(1, () => {}) { return none }
+  if @look_ahead(0, () => {}) is none { return none }
   block = @held[0]
   @peeked_rows = delimited.measure(block.all_read(), @dialect).rows
 
@@ -115,20 +115,22 @@ pub fn Source.peek_row(edit self) -> List<List<u8>>? {
   List.filled_by(tile.width_at(block.rows(), 0), index => tile.value(index, @dialect))
 }
 
-// Reads ahead until so many blocks are held, and returns false if the input ends first.
-pub fn Source.hold_blocks(edit self, count: Size, on_silence: fn()) -> Bool {
-  while @held.size < count {
+// Returns the block that comes after `skipped` others, without consuming any of them, or none if
+// the input ends first. This waits through any silence.
+pub fn Source.look_ahead(edit self, skipped: Size, on_silence: fn()) -> edit Block?
+    fails Malformed | io.Error {
+  while @held.size <= skipped {
     var block = Block.new()
     has_block = @read_block(edit block) catch Silent(_) {
       on_silence()
       continue
     }
 
-    if not has_block { return false }
+    if not has_block { return none }
     @held.push_back(block)
   }
 
-  true
+  @held[skipped]
 }
 
 // Returns false at the end of the input. Where a block ends depends only on the input's bytes, and

@@ -8,6 +8,9 @@ import ./delimited { Dialect, running_parity, window }
 import ./key
 import ./padded
 
+// A tile of this size fits in the nearest cache.
+pub const min_tile_bytes = 6 * 1024
+
 // This many of a window's fields are located without asking whether there are so many. A few wasted
 // stores cost less than a mispredicted branch.
 const usual_fields = 10
