@@ -7,10 +7,10 @@ import ./batch { Batch, Share, long_bytes }
 import ./damage { Malformed }
 import ./delimited { Format }
 import ./encode { Encoder }
-import ./schedule { Encoded, Inputs, Outcome, Reading, Schedule, Totals, Trouble }
+import ./schedule { Encoded, Outcome, Reading, Schedule, Totals, Trouble }
 import ./schema { Schema }
 import ./side { Side }
-import ./source { Block, Silent }
+import ./source { Block, Silent, Source }
 
 // Huge pages make a large table faster, but would double the memory of a small one.
 const large_shard = 100_000
@@ -25,12 +25,13 @@ locked port Jobs = Schedule {
   take_totals,
 }
 
-pub fn run(take inputs: Inputs, format: Format, schema: Schema, core_count: Size) -> Totals {
+// `sources` is indexed by Side.
+pub fn run(take sources: List<Source>, format: Format, schema: Schema, core_count: Size) -> Totals {
   encoders =
     Side.all.map(side => Encoder.new(format.dialect, schema.layout(side), schema.normalizations))
 
   changed = tasks.Notify.new()
-  with Jobs = Schedule.new(inputs, core_count, changed) {
+  with Jobs = Schedule.new(sources, core_count, changed) {
     cores.each(core_count, core => {
       var worker = Worker { format, shard_count: core_count, encoders, block: Block.new() }
       while changed.wait_for_item(() => Jobs.next_job(core)) is :ok(job) {

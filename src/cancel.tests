@@ -6,7 +6,6 @@ import ./helpers
 import ./key
 import ./leftovers { Leftovers }
 import ./schema { Rules }
-import ./source { Source }
 
 with Fs, Disk, FileInfo, FileControl = FakeDisk.new()
 
@@ -17,12 +16,12 @@ fn save(name: Str, lines: [Text]) { io.save("./{name}", lines.join("\n")) }
 // Cancels the files a and b, which have one column, in small blocks. Returns the signed count and
 // the line of each leftover.
 fn cancel_files(core_count: Size) -> List<(Int, Int)> {
-  inputs = Inputs.new(
+  sources: List<Source> = [
     Source.open("a", "a", Dialect {}, 64, system.no_limit),
     Source.open("b", "b", Dialect {}, 64, system.no_limit),
-  )
+  ]
 
-  totals = run(inputs, headless, Schema.new(["1"], ["1"], Rules {}), core_count)
+  totals = run(sources, headless, Schema.new(["1"], ["1"], Rules {}), core_count)
   helpers.listed(Leftovers.new(totals.shards)).map(((_, count, line)) => (count, line))
 }
 
@@ -132,13 +131,13 @@ test "each record's spare copies are left, at its last line, whatever the spelli
     (copy record, (copies.surplus, copies.last_lines[Int(copies.surplus < 0)]))
   }))
 
-  inputs = Inputs.new(
+  sources: List<Source> = [
     Source.open("a", "a", dialect, 1 + rng.below(300), system.no_limit),
     Source.open("b", "b", dialect, 1 + rng.below(300), system.no_limit),
-  )
+  ]
 
   fields = Schema.new(["f0", "f1"], ["f1", "f0"], Rules {})
-  totals = run(inputs, Format { dialect, has_header: true }, fields, 1 + rng.below(4))
+  totals = run(sources, Format { dialect, has_header: true }, fields, 1 + rng.below(4))
   left = helpers.listed(Leftovers.new(totals.shards))
   expect left.size == expected.size
     and expected == Map.of(

@@ -31,12 +31,6 @@ const lead_bytes = 20 * mebibyte
 const backlog_per_shard = 2
 const max_uncounted_bytes = 20 * mebibyte
 
-pub data Inputs { sources: List<Source> }  // indexed by Side
-
-pub fn Inputs.new(take old_source: Source, take new_source: Source) -> Inputs {
-  Inputs { sources: [old_source, new_source] }
-}
-
 pub data Totals { shards: List<Tally>, old_records: Size, new_records: Size }
 
 // What stops a run.
@@ -117,10 +111,15 @@ pub type Schedule {
   changed: tasks.Notify,
 }
 
-// `changed` is woken whenever a core that was given no job should ask again.
-pub fn Schedule.new(take inputs: Inputs, shard_count: Size, changed: tasks.Notify) -> Schedule {
+// `sources` is indexed by Side. `changed` is woken whenever a core that was given no job should ask
+// again.
+pub fn Schedule.new(
+  take sources: List<Source>,
+  shard_count: Size,
+  changed: tasks.Notify,
+) -> Schedule {
   var lanes = List<Lane>()
-  for input in take inputs.sources { lanes.push(Lane.new(input, shard_count)) }
+  for input in take sources { lanes.push(Lane.new(input, shard_count)) }
   Schedule {
     lanes,
     shards: List.filled_by(shard_count, index => Shard {

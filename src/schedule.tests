@@ -17,10 +17,12 @@ fn source_of(name: Str, lines: [Text]) -> Source {
 // Each row of the new file is far larger than one of the old.
 fn uneven_schedule(shard_count: Size) -> Schedule {
   ids = List.filled_by(500, id => id.zero_pad(3))
-  inputs =
-    Inputs.new(source_of("a", ids), source_of("b", ids.map(id => "{id},a remark that is ignored")))
+  sources: List<Source> = [
+    source_of("a", ids),
+    source_of("b", ids.map(id => "{id},a remark that is ignored")),
+  ]
 
-  Schedule.new(inputs, shard_count, tasks.Notify.new())
+  Schedule.new(sources, shard_count, tasks.Notify.new())
 }
 
 // Does the next job, with empty batches, and returns false if there's none.
@@ -206,12 +208,14 @@ test "the same records in the same order never fill the table, however they're w
   seed: u64,
 ) {
   var rng = random.new(seed)
-  var inputs =
-    Inputs.new(source_of("a", padded_ids(edit rng, 600)), source_of("b", padded_ids(edit rng, 600)))
+  var sources: List<Source> = [
+    source_of("a", padded_ids(edit rng, 600)),
+    source_of("b", padded_ids(edit rng, 600)),
+  ]
 
   // As main does, this looks at the first blocks. One file's rows there, at most 64, are the
   // other's head start. A file may be ahead by one block more, and a record has at least 7 bytes.
-  for edit input in inputs.sources { _ = input.peek_row() }
-  var schedule = Schedule.new(inputs, 1, tasks.Notify.new())
+  for edit input in sources { _ = input.peek_row() }
+  var schedule = Schedule.new(sources, 1, tasks.Notify.new())
   expect 0 < schedule.most_unmatched() <= 64 + 64 / 7
 }

@@ -43,7 +43,7 @@ pub type Source {
   pub readonly peeked_rows: Size = 0,  // how many are in the block that `peek_row` looked at
   held: Deque<Block> = Deque(),        // read already, and next in line for `next_block`
   pub readonly dialect: Dialect,
-  pub readonly patience: Duration?,
+  patience: Duration,  // how long a pipe may send nothing before a read gives up
   input: Input,
   has_begun: Bool = false,  // whether a stream is past any byte-order mark
   block_bytes: Size where it > 0,
@@ -57,7 +57,7 @@ pub fn Source.open(
   dialect: Dialect,
   block_bytes: Size,
   max_record_bytes: Size,
-  patience: Duration? = none,
+  patience: Duration = forever,
 ) -> Source {
   require block_bytes > 0
 
@@ -89,11 +89,11 @@ fn skip_byte_order_mark(edit reader: io.Reader) {
 }
 
 // The patience is for each read and not for them all, so a slow pipe isn't taken to be silent.
-fn buffer_up_to(edit reader: io.Reader, wanted: Size, patience: Duration?) {
+fn buffer_up_to(edit reader: io.Reader, wanted: Size, patience: Duration) {
   while reader.buffered().size < wanted {
     had = reader.buffered().size
-    has = tasks.limit_waits(patience else forever, () => reader.fill(had + 1)) catch e {
-      if e.reason is :busy | :canceled and patience is not none and not tasks.is_canceled() {
+    has = tasks.limit_waits(patience, () => reader.fill(had + 1)) catch e {
+      if e.reason is :busy | :canceled and patience < forever and not tasks.is_canceled() {
         fail Silent {}
       }
 
