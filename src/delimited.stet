@@ -1,8 +1,7 @@
 // Checks the quoting of CSV and similar text and finds where its rows end, 64 bytes at a time.
 import masks { bitmask_x64, first_set_bit }
 import ./damage { Flaw, Malformed }
-
-pub const window = 64
+import ./marks { Marks, before_text, running_parity, window }
 
 pub type Delimiter = u8 where 0 < it < 128 and it != '"' and it != '\r' and it != '\n'
 
@@ -10,22 +9,6 @@ pub type Delimiter = u8 where 0 < it < 128 and it != '"' and it != '\r' and it !
 pub data Dialect { delimiter: Delimiter = ',', has_quoting: Bool = true }
 
 pub data Format { dialect: Dialect, has_header: Bool }
-
-// Each mask has a bit for each byte of a window.
-data Marks {
-  quotes: u64,
-  quoted: u64,  // from each opening quote up to its closing one, which is left out
-  line_feeds: u64,
-  returns: u64,     // outside quotes
-  field_ends: u64,  // the delimiters and line feeds outside quotes
-}
-
-// Sets each bit that has an odd number of set bits at or below it.
-pub inline fn running_parity(bits: u64) -> u64 {
-  var parity = bits
-  for step in 0..6 { parity ^= parity <<% (1 << step) }
-  parity
-}
 
 inline fn mark_window(bytes: [u8], dialect: Dialect, starts_quoted: Bool) -> Marks {
   require bytes.size == window
@@ -48,15 +31,6 @@ inline fn mark(rest: [u8], dialect: Dialect, starts_quoted: Bool) -> Marks {
 
 fn low_bits(count: Size) -> u64 {
   if count >= window { ~u64(0) } else { (u64(1) << count) - 1 }
-}
-
-fn has_top_bit(mask: u64) -> Bool { (mask >> 63) != 0 }
-
-// Marks each byte that follows a marked one. `carry` takes the last mark to the next window.
-fn following(mask: u64, edit carry: Bool) -> u64 {
-  shifted = (mask <<% 1) | u64(carry)
-  carry = has_top_bit(mask)
-  shifted
 }
 
 // Returns where the last whole row ends, in text that begins at the start of a row. It doesn't look
@@ -106,24 +80,15 @@ pub data Extent { size: Size = 0, rows: Size = 0, lines: Size = 0 }
 // Fails at the first flaw in the quoting or the line endings. `text` has to begin at the start of a
 // row, and may stop anywhere.
 pub simd fn measure(text: [u8], dialect: Dialect) -> Extent {
-  var extent = Extent {}, lines = 0
-  var is_quoted = false, was_field_end = true, was_closing = false, was_return = false
+  var extent = Extent {}, lines = 0, previous = before_text
   for at in 0..text.size by window {
-    marks = mark(text[at..], dialect, is_quoted)
-    is_quoted = has_top_bit(marks.quoted)
-
-    // A doubled quote looks like a closing quote and then an opening one.
-    after_closing = following(marks.quotes & ~marks.quoted, edit was_closing)
-    field_starts = following(marks.field_ends, edit was_field_end)
-    stray_quotes = marks.quotes & marks.quoted & ~(field_starts | after_closing)
-    text_after_quotes = after_closing & ~(marks.field_ends | marks.quotes | marks.returns)
-    after_lone_returns = following(marks.returns, edit was_return) & ~marks.line_feeds
-    flaws = (stray_quotes | text_after_quotes | after_lone_returns) & low_bits(text.size - at)
-    if flaws != 0 {
-      first = first_set_bit(flaws)
-      flaw: Flaw = if first == first_set_bit(after_lone_returns) {
+    marks = mark(text[at..], dialect, previous.ends_quoted())
+    flaws = marks.flaws(previous)
+    if (flaws.all() & low_bits(text.size - at)) != 0 {
+      first = first_set_bit(flaws.all())
+      flaw: Flaw = if first == first_set_bit(flaws.after_lone_returns) {
         :lone_return
-      } else if first == first_set_bit(stray_quotes) {
+      } else if first == first_set_bit(flaws.stray_quotes) {
         :stray_quote
       } else {
         :text_after_quote
@@ -143,6 +108,7 @@ pub simd fn measure(text: [u8], dialect: Dialect) -> Extent {
     }
 
     lines += marks.line_feeds.count_ones()
+    previous = marks
   }
 
   extent

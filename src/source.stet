@@ -4,6 +4,7 @@ import io
 import tasks
 import ./damage { Malformed }
 import ./delimited { Dialect }
+import ./marks { window }
 import ./tile { Tile }
 
 const byte_order_mark = "\u{feff}"
@@ -111,7 +112,7 @@ pub fn Source.peek_row(edit self) -> List<List<u8>>? {
   @peeked_rows = delimited.measure(block.all_read(), @dialect).rows
 
   var tile = Tile.new()
-  tile.split(block.rows(), @dialect, delimited.window) catch _ { panic("the block has no flaw") }
+  tile.split(block.rows(), @dialect, window) catch _ { panic("the block has no flaw") }
   List.filled_by(tile.width_at(block.rows(), 0), index => tile.value(index, @dialect))
 }
 

@@ -3,9 +3,11 @@
 //
 // This is several short loops, since a processor can overlap many passes of those. One loop that
 // did it all spent most of its time waiting for each pass's long chain of results.
+import arrays
 import masks { bitmask_x64, clear_first_set_bit, first_set_bit }
-import ./delimited { Dialect, running_parity, window }
+import ./delimited { Dialect }
 import ./key
+import ./marks { Marks, before_text, running_parity, window }
 import ./padded
 
 // A tile of this size fits in the nearest cache.
@@ -15,13 +17,14 @@ pub const min_tile_bytes = 6 * 1024
 // stores cost less than a mispredicted branch.
 const usual_fields = 10
 
-// Each list has a mask for each window of 64 bytes, after one for the byte before the first window.
-data Marks {
+// The `Marks` of each window, after those of `before_text`. Each kind of mask has its own list, so
+// that a loop can take several windows at a time.
+data Windows {
   quotes: List<u64> = [],
-  quoted: List<u64> = [],  // from each opening quote up to its closing one, which is left out
+  quoted: List<u64> = [],
   line_feeds: List<u64> = [],
-  returns: List<u64> = [],       // outside quotes
-  field_ends: List<u64> = [],    // the delimiters and line feeds outside quotes
+  returns: List<u64> = [],
+  field_ends: List<u64> = [],
   first_quotes: List<u64> = [],  // those that start a field
 }
 
@@ -47,7 +50,7 @@ pub type Tile {
   pub text: List<u8> = [],
   pub readonly starts: List<Size> = [],
   pub readonly found: Found = Found {},
-  marks: Marks = Marks {},
+  windows: Windows = Windows {},
 }
 
 pub fn Tile.new() -> Tile { Tile {} }
@@ -56,24 +59,24 @@ pub fn Tile.new() -> Tile { Tile {} }
 pub fn Tile.split(edit self, rows: [u8], dialect: Dialect, bytes: Size) {
   var wanted = bytes.round_up(window)  // In a part of a window, a last quote would look flawed.
   loop {
-    @found = @marks.mark(rows.first_items(wanted), dialect)
+    @found = @windows.mark(rows.first_items(wanted), dialect)
     if @found.size > 0 { break }
     if wanted >= rows.size { panic("a block ends with a whole row") }
     wanted *= 2
   }
 
-  field_ends = @marks.field_ends[1..1 + @found.size.ceil_div(window)]
+  field_ends = @windows.field_ends[1..1 + @found.size.ceil_div(window)]
   @text.grow_to(window * field_ends.size + padded.padding, 0)
   @starts.grow_to(@found.fields + 1 + window, 0)
   copy_terminated(rows[..@found.size], field_ends, edit @text)
   locate_all(field_ends, edit @starts)
 }
 
-simd fn Marks.mark(edit self, text: [u8], dialect: Dialect) -> Found {
+simd fn Windows.mark(edit self, text: [u8], dialect: Dialect) -> Found {
   count = 1 + text.size.ceil_div(window)
   if count > @quotes.size {
     zeros = List.filled(count, u64(0))
-    self = Marks {
+    self = Windows {
       quotes: zeros,
       quoted: zeros,
       line_feeds: zeros,
@@ -82,7 +85,7 @@ simd fn Marks.mark(edit self, text: [u8], dialect: Dialect) -> Found {
       first_quotes: zeros,
     }
 
-    @field_ends[0] = 1 << 63
+    @field_ends[0] = before_text.field_ends
   }
 
   edit quotes = @quotes[..count]
@@ -118,15 +121,18 @@ simd fn Marks.mark(edit self, text: [u8], dialect: Dialect) -> Found {
     quoted_lines |= line_feeds[at] & inside
   }
 
-  // A doubled quote looks like a closing quote and then an opening one.
   var flaws = u64(0)
   for at in 1..count {
-    after_closing = following(quotes[at - 1] & ~quoted[at - 1], quotes[at] & ~quoted[at])
-    field_starts = following(field_ends[at - 1], field_ends[at])
-    first_quotes[at] = quotes[at] & field_starts
-    flaws |= (quotes[at] & quoted[at] & ~(field_starts | after_closing))
-      | (after_closing & ~(field_ends[at] | quotes[at] | returns[at]))
-      | (following(returns[at - 1], returns[at]) & ~line_feeds[at])
+    [previous, marks] = arrays.map([at - 1, at], index => Marks {
+      quotes: quotes[index],
+      quoted: quoted[index],
+      line_feeds: line_feeds[index],
+      returns: returns[index],
+      field_ends: field_ends[index],
+    })
+
+    first_quotes[at] = marks.quotes & marks.field_starts(previous)
+    flaws |= marks.flaws(previous).all()
   }
 
   if flaws != 0 { fail Flawed {} }
@@ -161,9 +167,6 @@ inline fn each_window(text: [u8], visit: fn(Size, [u8; window])) {
     visit(whole, padded.load(last, 0))
   }
 }
-
-// Marks each byte that follows a marked one.
-inline fn following(previous: u64, mask: u64) -> u64 { (mask <<% 1) | (previous >> 63) }
 
 inline fn count_bits(bits: [u64]) -> Size {
   var count = u64(0)
