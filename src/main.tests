@@ -4,9 +4,11 @@ import shlex
 import server/scenarios { CommandResult, run_command }
 import ./legible
 import ./model
+import ./command/drawn_text { in_quotes, random_text }
+import ./command/read_report { expect_legible, lift_values, rows_under, warns }
 
 // Runs `migdiff a b` with these options, on two files.
-fn migdiff(old_text: [u8], new_text: [u8], flags: Str = "") -> CommandResult {
+pub fn migdiff(old_text: [u8], new_text: [u8], flags: Str = "") -> CommandResult {
   var outcome = CommandResult {}
   scenarios.run(main, autostart: false, files: [("a", old_text), ("b", new_text)], () => {
     outcome = run_command("a b {flags}")
@@ -15,7 +17,7 @@ fn migdiff(old_text: [u8], new_text: [u8], flags: Str = "") -> CommandResult {
   outcome
 }
 
-fn trouble(message: Str) -> CommandResult {
+pub fn trouble(message: Str) -> CommandResult {
   CommandResult { exit_code: 2, stderr: "migdiff: {message}\n" }
 }
 
@@ -697,35 +699,6 @@ test "a near match agrees in some compared field, however many may differ" with 
     == CommandResult { exit_code: 1, stdout: expected }
 }
 
-test "names and values are escaped in a set's examples" with scenarios {
-  old_text = "id,name,unit\u{a0}price\n1,Acme Inc,5\n2,Bolt Co,7\n"
-  new_text = "id,name,unit\u{a0}price\n2,Bolt\u{a0}Co,8\n1,Acme\u{a0}Inc,\"5\"\"\"\n"
-  expected = `
-                  old  new
-    records         2    2
-    matched         0    0
-    near matches    2    2
-    unexplained     0    0
-
-    field                   near matches  alone
-    name + unit\u{a0}price             2      2
-
-    field            differs in
-    name                      2
-    unit\u{a0}price           2
-
-    Different only in name + unit\u{a0}price:
-      old line 2, new line 3:
-        name: "Acme Inc" -> "Acme\u{a0}Inc"
-        unit\u{a0}price: "5" -> "5"""
-        id="1"
-      and 1 more
-
-    `
-  expect migdiff(old_text, new_text, "--max-fields 2 -n 1")
-    == CommandResult { exit_code: 1, stdout: expected }
-}
-
 test "a set that got no near match isn't listed, and copies are counted before the colon"
     with scenarios {
   expected = """
@@ -763,109 +736,6 @@ test "the report is the same as ever if no near match differs in several fields"
 
 test "records with one field have no near matches" with scenarios {
   expect migdiff("x\n1\n", "x\n2\n").stdout.contains("unexplained     1    1\n")
-}
-
-test "an example shows a difference that can't be seen" with scenarios {
-  old_text = "id,name\n1,Acme Inc\n2,Zoë\n3,AB12\n4,coop\n5,1 000\n"
-  new_text =
-    "id,name\n1,Acme\u{a0}Inc\n2,Zoe\u{308}\n3,AB12\u{200b}\n4,co\u{ad}op\n5,1\u{202f}000\n"
-  expected = `
-                  old  new
-    records         5    5
-    matched         0    0
-    near matches    5    5
-    unexplained     0    0
-
-    field  near matches  alone
-    name              5      5
-
-    Different only in name:
-      old line 2, new line 2: "Acme Inc" -> "Acme\u{a0}Inc"
-        id="1"
-      old line 3, new line 3: "Zoë" -> "Zoe\u{308}"
-        id="2"
-      old line 4, new line 4: "AB12" -> "AB12\u{200b}"
-        id="3"
-      old line 5, new line 5: "coop" -> "co\u{ad}op"
-        id="4"
-      old line 6, new line 6: "1 000" -> "1\u{202f}000"
-        id="5"
-
-    `
-  expect migdiff(old_text, new_text, "-n 9") == CommandResult { exit_code: 1, stdout: expected }
-}
-
-test "a field's name is escaped and lined up in the report, but not in an option" with scenarios {
-  old_text = "item,unit\u{a0}price\nbolt\u{3000}M4,1.50\n\u{feff}nut,2\n"
-  new_text = "item,unit\u{a0}price\nbolt\u{3000}M4,1.60\n"
-  expected = `
-                  old  new
-    records         2    1
-    matched         0    0
-    near matches    1    1
-    unexplained     1    0
-
-    field            near matches  alone
-    unit\u{a0}price             1      1
-
-    Different only in unit\u{a0}price:
-      old line 2, new line 2: "1.5" -> "1.6"
-        item="bolt\u{3000}M4"
-
-    Only in the old file:
-      line 3: item="\u{feff}nut" unit\u{a0}price="2"
-
-    `
-  expect migdiff(old_text, new_text, "--number unit\u{a0}price")
-    == CommandResult { exit_code: 1, stdout: expected }
-}
-
-test "an error shows what can't be seen in a field's name" with scenarios {
-  expect migdiff("id,unit price\n1,2\n", "id,unit\u{a0}price\n1,2\n")
-    == trouble(`the old file has no field named "unit\u{a0}price" (to leave it out, use --ignore)`)
-}
-
-// The last old name starts with a Cyrillic letter.
-test "letters of any script are shown as they are, even if they look alike" with scenarios {
-  outcome = migdiff("name\nहिंदी\n東京 café\n❤\u{fe0f}\nаb\n", "name\nab\n", "-n 9")
-  expected = `
-                  old  new
-    records         4    1
-    matched         0    0
-    near matches    0    0
-    unexplained     4    1
-
-    Only in the old file:
-      line 2: name="हिंदी"
-      line 3: name="東京 café"
-      line 4: name="❤\u{fe0f}"
-      line 5: name="аb"
-
-    Only in the new file:
-      line 2: name="ab"
-
-    `
-  expect outcome == CommandResult { exit_code: 1, stdout: expected }
-}
-
-test "text that looks like an escape can be told from one" with scenarios {
-  outcome = migdiff("id,code\n1,{`a\u{a0}`}\n2, b \n", "id,code\n1,a\u{a0}\n2,b\n", "--trim *")
-  expected = `
-                  old  new
-    records         2    2
-    matched         1    1
-    near matches    1    1
-    unexplained     0    0
-
-    field  near matches  alone
-    code              1      1
-
-    Different only in code:
-      old line 2, new line 2: "a\u{5c}u{a0}" -> "a\u{a0}"
-        id="1"
-
-    `
-  expect outcome == CommandResult { exit_code: 1, stdout: expected }
 }
 
 test "--shorten cuts a long value that a near match shares" with scenarios {
@@ -1087,96 +957,6 @@ test "--shorten keeps enough to tell apart any two values that are shown" with s
     == CommandResult { exit_code: 1, stdout: expected }
 }
 
-// These can add up to the look of an escape. The last is one that stands for a byte in file names.
-const text_parts: List<Text> = [
-  "a",
-  " ",
-  "é",
-  "\"",
-  `\`,
-  "u",
-  "x",
-  `{a0}`,
-  `\u{`,
-  `\x{ff}`,
-  "\u{10feff}",
-]
-
-// Returns a mix of those, characters that need escapes, and bytes that aren't UTF-8.
-fn random_text(edit rng: random.Rng) -> List<u8> {
-  var text = List<u8>()
-  for _ in 0..=rng.below(8) {
-    (first, last) = legible.escaped_ranges[rng.below(legible.escaped_ranges.size)]
-    escaped = Char.of(u32(first + rng.below(last - first + 1))) else panic("it isn't a surrogate")
-    match rng.below(5) {
-      0 => text.push(u8(0x80 + rng.below(0x80)))
-      1 | 2 => text.extend("{escaped}")
-      else => text.extend(text_parts[rng.below(text_parts.size)])
-    }
-  }
-
-  text
-}
-
-fn in_quotes(value: [u8]) -> List<u8> { concat([`"`, value.replace(`"`, `""`), `"`]) }
-
-// Expects that nothing is hidden in the output, and that its escapes stand for what's given.
-fn expect_legible(output: Str, parts: [List<u8>]) {
-  expect output.chars.all(char => char == '\n' or not legible.needs_escape(char))
-  for part in parts { expect legible.read_back(output).contains(part) }
-}
-
-test "any value or name can be read back from the report, with nothing hidden" (seed: u64)
-    with scenarios {
-  var rng = random.new(seed)
-  (name, before) = (random_text(edit rng), random_text(edit rng))
-  (from, to) = (in_quotes(before), in_quotes(before + random_text(edit rng)))
-  header = concat([in_quotes(name), ",id\n"])
-  outcome = migdiff(concat([header, from, ",1\n", from, ",2\n"]), concat([header, to, ",1\n"]))
-  expect_legible(outcome.stdout, [
-    concat(["alone\n", name, "  "]),
-    concat(["Different only in ", name, ":\n"]),
-    concat([": ", from, " -> ", to, "\n"]),
-    concat([": ", name, "=", from, " id=\"2\"\n"]),
-  ])
-}
-
-test "any name can be read back from each error that gives it, with nothing hidden" (seed: u64)
-    with scenarios {
-  var rng = random.new(seed)
-  name = random_text(edit rng).replace("\u{0}", "0")  // An argument can't have that byte.
-  (field, argument) = (in_quotes(name), system.decode_file_name(name))
-  outcomes = [
-    migdiff("id", concat(["id,", field])),
-    migdiff(concat([field, ",", field]), field),
-    migdiff("id", "id", shlex.join(["--ignore={argument}"])),
-    migdiff("id", "id", shlex.join(["--anchor={argument}", "--ignore={argument}"])),
-  ]
-
-  for outcome in outcomes {
-    expect_legible(outcome.stderr, [concat([`named "`, name, `"`])])
-  }
-}
-
-// Returns a report's text with each value replaced by an underscore, and the values. Each has its
-// quotes and any dots. No field's name may have a quote.
-fn lift_values(output: Str) -> (Text, List<Text>) {
-  var frame = "", values = List<Text>(), rest = output
-  while rest.find('"') is some(start) {
-    var end = start
-    while rest.get(end) == '"' {
-      end += 2 + (rest[end + 1..].find('"') else panic("a quote isn't closed"))
-    }
-
-    if rest[end..].starts_with("...") { end += 3 }
-    frame.add("{rest[..start]}_")
-    values.push(rest[start..end])
-    rest = rest[end..]
-  }
-
-  (frame + rest, values)
-}
-
 // Returns records of three of those values each, with no header.
 fn file_of(edit rng: random.Rng, values: [List<u8>], has_quoting: Bool) -> List<u8> {
   var text = List<u8>()
@@ -1254,28 +1034,6 @@ fn random_file(edit rng: random.Rng, columns: [Size]) -> (Text, List<List<Text>>
   rng.shuffle(edit rows)
   header = columns.map(column => "f{column}").join(",")
   (header + rows.map(row => "\n{row.0}").join(""), rows.map(row => row.1))
-}
-
-// Returns the label and the counts in each row of one of the report's tables.
-fn rows_under(output: Str, heading: Str) -> List<(Text, List<Int>)> {
-  paragraphs = output.split_text("\n\n").list()
-  found = paragraphs.first_where(text => text.cut('\n').0.ends_with(heading)) else return []
-  found.lines()[1..].map(line => {
-    (label, some(counts)) = line.cut_text("  ") else panic("a row has counts")
-    (
-      copy label,
-      counts.words().map(word => word.replace(",", "").to_int() else panic("a count is a number")),
-    )
-  })
-}
-
-// Returns whether the report has the warning, as a paragraph between the tables and the examples.
-fn warns(output: Str) -> Bool {
-  paragraphs = output.split_text("\n\n").list()
-  at = paragraphs.find_where(text => text.starts_with("Some leftovers could")) else return false
-  is_example = paragraphs.map(text => text.starts_with("Different") or text.starts_with("Only in"))
-  expect not is_example[..at].has(true) and not is_example[at + 1..].has(false)
-  true
 }
 
 test "if records are only lost or changed in one field, no other is blamed without a warning" (
