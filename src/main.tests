@@ -74,3 +74,27 @@ test "there's a verdict just if some input has a line, however it's given" with 
     }
   })
 }
+
+test "standard input may be TSV with a byte-order mark, CR LF and plain quotes" with scenarios {
+  old_text = "id\titem\n1\t12\" pipe\n2\t\"nut\"\n"
+  new_text = "\u{feff}item\tid\r\nnut\t2\r\n12\" pipe\t1"
+  expected = `
+                  old  new
+    records         2    2
+    matched         1    1
+    near matches    1    1
+    unexplained     0    0
+
+    field  near matches  alone
+    item              1      1
+
+    Different only in item:
+      old line 3, new line 2: """nut""" -> "nut"
+        id="2"
+
+    `
+  scenarios.run(main, autostart: false, files: [("a", old_text)], () => {
+    expect run_command("a - -d tab --no-quotes", input: new_text)
+      == CommandResult { exit_code: 1, stdout: expected }
+  })
+}

@@ -65,3 +65,54 @@ test "one empty file has no records, under --no-header" with scenarios {
   expect migdiff(old_text, new_text, "--no-header")
     == CommandResult { exit_code: 1, stdout: expected }
 }
+
+test "blank lines are skipped, but they and quoted line breaks count as lines" with scenarios {
+  old_text = "id,memo,tax\n\n1,\"a\nb\",5\n2,c,6\n\n2,c,6\n2,c,6\n"
+  new_text = "id,memo,tax\n2,c,7\n1,\"a\nb\",5\n2,c,7\n"
+  expected = """
+                  old  new
+    records         4    3
+    matched         1    1
+    near matches    2    2
+    unexplained     1    0
+
+    field  near matches  alone
+    tax               2      2
+
+    Different only in tax:
+      old line 8, new line 5 (2 times): "6" -> "7"
+        id="2" memo="c"
+
+    Only in the old file:
+      line 8: id="2" memo="c" tax="6"
+
+    """
+  expect migdiff(old_text, new_text) == CommandResult { exit_code: 1, stdout: expected }
+}
+
+test "in a file of one column, a blank line is a record" with scenarios {
+  old_text = "code\na\n\nb\n\n"
+  new_text = "code\nb\n\"\"\na\n"
+  expected = """
+                  old  new
+    records         4    3
+    matched         3    3
+    near matches    0    0
+    unexplained     1    0
+
+    Only in the old file:
+      line 5: code=""
+
+    """
+  expect migdiff(old_text, new_text) == CommandResult { exit_code: 1, stdout: expected }
+}
+
+test "a flaw's line counts blank lines and quoted line breaks" with scenarios {
+  expect migdiff("id,memo\n1,\"a\nb\"\n2,c\n", "id,memo\n1,\"a\nb\"\n\n2,c,d\n")
+    == trouble("b: line 5: found 3 fields, but line 1 has 2")
+}
+
+test "a carriage return in mid-line gets no verdict" with scenarios {
+  expect migdiff("id,memo\n1,a\n", "id,memo\n1,a\rb\n")
+    == trouble("b: line 2: a carriage return has no line feed after it")
+}

@@ -1,7 +1,7 @@
 // What the options that name a field apply to, and which values the others accept.
 import random
 import shlex
-import server/scenarios
+import server/scenarios { CommandResult }
 import ../main { migdiff }
 
 // Each option forgives the difference between its two values. `after` follows the field's name.
@@ -58,4 +58,52 @@ test "--shorten needs a whole number, 1 or more" with scenarios {
   expect outcome.exit_code == 2
     and outcome.stdout == ""
     and outcome.stderr.starts_with("migdiff: --shorten")
+}
+
+test "--round takes halves away from zero, prefers a field's own places and leaves 1e3 as text"
+    with scenarios {
+  old_text = "id,amount,rate\n1,2.675,0.12345\n2,-0.005,1\n3,1.004,1\n4,1e3,1\n5,7,0.1231\n"
+  new_text = "id,amount,rate\n1,2.68,0.1235\n2,-0.01,1.00004\n3,1.005,1\n4,1000,1\n5,7,0.1232\n"
+  expected = """
+                  old  new
+    records         5    5
+    matched         2    2
+    near matches    3    3
+    unexplained     0    0
+
+    field   near matches  alone
+    amount             2      2
+    rate               1      1
+
+    Different only in amount:
+      old line 4, new line 4: "1" -> "1.01"
+        id="3" rate="1"
+      old line 5, new line 5: "1e3" -> "1000"
+        id="4" rate="1"
+
+    Different only in rate:
+      old line 6, new line 6: "0.1231" -> "0.1232"
+        id="5" amount="7"
+
+    """
+  expect migdiff(old_text, new_text, "--round rate=4 --round *=2")
+    == CommandResult { exit_code: 1, stdout: expected }
+}
+
+test "an ignored field may come twice, case is folded by Unicode, and tabs are trimmed"
+    with scenarios {
+  old_text = "run;street;run;no\n1;Hauptstraße;2; 7\n"
+  new_text = "no;street\n7\t;HAUPTSTRASSE\n"
+  expected = """
+                  old  new
+    records         1    1
+    matched         1    1
+    near matches    0    0
+    unexplained     0    0
+
+    The records are the same.
+
+    """
+  expect migdiff(old_text, new_text, "-d ';' -i run --ignore-case street --trim *")
+    == CommandResult { exit_code: 0, stdout: expected }
 }

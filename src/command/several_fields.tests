@@ -266,3 +266,25 @@ test "the report is the same as ever if no near match differs in several fields"
   (old_text, new_text) = ("a,b,c\n1,1,1\n2,2,2\n", "a,b,c\n1,1,x\n3,3,3\n")
   expect migdiff(old_text, new_text, "--max-fields {each(1, 2, 8)}") == migdiff(old_text, new_text)
 }
+
+test "a set that isn't listed brings no warning" with scenarios {
+  old_text = "a,b,c\n1,1,1\n"
+  new_text = "a,b,c\n1,y,y\nx,x,1\n"
+  expected = """
+                  old  new
+    records         1    2
+    matched         0    0
+    near matches    1    1
+    unexplained     0    1
+
+    field  near matches  alone
+    a + b             1      1
+
+    field  differs in
+    a               1
+    b               1
+
+    """
+  expect migdiff(old_text, new_text, "--max-fields 2 -n 0")
+    == CommandResult { exit_code: 1, stdout: expected }
+}
