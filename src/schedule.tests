@@ -14,37 +14,56 @@ fn source_of(name: Str, lines: [Text]) -> Source {
   Source.open(name, "./{name}", Dialect {}, 64, system.no_limit)
 }
 
-// Each row of the new file is far larger than one of the old.
+// Each row of the new file is far larger than one of the old, which has four bytes.
 fn uneven_schedule(shard_count: Size) -> Schedule {
-  ids = List.filled_by(500, id => id.zero_pad(3))
+  ids = List.filled_by(500, id => "{id.to_radix(32, 2)},")
   sources: List<Source> = [
     source_of("a", ids),
-    source_of("b", ids.map(id => "{id},a remark that is ignored")),
+    source_of("b", ids.map(id => "{id}a remark which is ignored")),
   ]
 
   Schedule.new(sources, shard_count, tasks.Notify.new())
 }
 
-// Does the next job, with empty batches, and returns false if there's none.
-fn Schedule.step(edit self) -> Bool {
-  match @next_job(0) else return false {
+// The keys come from the first of two columns.
+fn encode_block(block: Block, side: Side, shard_count: Size) -> Encoded {
+  var encoder = Encoder.new(Dialect {}, Layout { width: 2, columns: [0] }, [Normalization {}])
+  var batches = List.filled(shard_count, Batch.new())
+  for index, edit batch in batches { batch.reset(side, Share { index, count: shard_count }) }
+  progress = encoder.encode(block, false, edit batches)
+  Encoded { progress, batches }
+}
+
+// Does the next job as core 0 would, or returns none if there isn't one. For a job of counting, it
+// returns the most keys that the shard held, and otherwise zero.
+fn Schedule.do_job(edit self) -> Size? {
+  var most_unmatched = 0
+  match take try @next_job(0) {
     :read_block(job) => {
       var input = take job.source, outcome = Outcome.end_of_input, block = Block.new()
       if input.next_block(edit block) {
-        rows = block.rows().count(byte => byte == '\n')
-        batches = List.filled(@shards.size, Batch.new())
-        outcome = :encoded(Encoded { progress: Progress { full_rows: rows, lines: rows }, batches })
+        outcome = :encoded(encode_block(block, job.side, @shards.size))
         @return_source(job.side, input)
       }
 
       expect @deliver(job.side, job.block, outcome) is none
     }
-    :count(job) => @return_shard(job)
-    :stop => return false
+    :count(job) => {
+      var counting = copy job
+      for batch in counting.batches {
+        counting.tally.add_batch(batch)
+        most_unmatched = max(most_unmatched, counting.tally.size())
+      }
+
+      @return_shard(counting)
+    }
+    :stop => return none
   }
 
-  true
+  most_unmatched
 }
+
+fn Schedule.step(edit self) -> Bool { @do_job() is not none }
 
 test "few records wait in the table if the order is the same, even if one file is far larger" {
   var schedule = uneven_schedule(each(1, 3))
@@ -172,38 +191,6 @@ fn padded_ids(edit rng: random.Rng, count: Size) -> List<Text> {
   })
 }
 
-// Does every job with real keys, from the first column. Returns the most that the table held.
-fn Schedule.most_unmatched(edit self) -> Int {
-  layout = Layout { width: 2, columns: [0] }
-  var encoder = Encoder.new(Dialect {}, layout, [Normalization {}]), most = 0
-  loop {
-    match @next_job(0) else panic("a lone core always has a job") {
-      :read_block(job) => {
-        var input = take job.source, outcome = Outcome.end_of_input, block = Block.new()
-        if input.next_block(edit block) {
-          var batches = [Batch.new()]
-          batches[0].reset(job.side)
-          progress = encoder.encode(block, false, edit batches)
-          outcome = :encoded(Encoded { progress, batches })
-          @return_source(job.side, input)
-        }
-
-        expect @deliver(job.side, job.block, outcome) is none
-      }
-      :count(job) => {
-        var counting = copy job
-        for batch in counting.batches {
-          counting.tally.add_batch(batch)
-          most = max(most, counting.tally.size())
-        }
-
-        @return_shard(counting)
-      }
-      :stop => return most
-    }
-  }
-}
-
 test "the same records in the same order never fill the table, however they're written" (
   seed: u64,
 ) {
@@ -216,6 +203,7 @@ test "the same records in the same order never fill the table, however they're w
   // As main does, this looks at the first blocks. One file's rows there, at most 64, are the
   // other's head start. A file may be ahead by one block more, and a record has at least 7 bytes.
   for edit input in sources { _ = input.peek_row() }
-  var schedule = Schedule.new(sources, 1, tasks.Notify.new())
-  expect 0 < schedule.most_unmatched() <= 64 + 64 / 7
+  var schedule = Schedule.new(sources, 1, tasks.Notify.new()), most_unmatched = 0
+  while schedule.do_job() is some(unmatched) { most_unmatched = max(most_unmatched, unmatched) }
+  expect schedule.is_finished() and 0 < most_unmatched <= 64 + 64 / 7
 }
