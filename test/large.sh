@@ -1,16 +1,10 @@
 #!/bin/sh
 # Compares two million invoices with planted faults, on all cores, in the same order and in another.
 set -eu
+. "$(dirname "$0")/helpers.sh"
 
 invoices() {
-  awk -v rows=2000000 -v stride="$1" -v faults="$2" -f "$(dirname "$0")/invoices.awk"
-}
-
-# Saves the report in the file that's named, and expects the verdict that the records differ.
-compare_into() {
-  code=0
-  "$PROGRAM" old.csv new.csv > "$1" || code=$?
-  [ "$code" = 1 ] || { echo "expected exit code 1, but got $code"; exit 1; }
+  awk -v rows=2000000 -v stride="$1" -v faults="$2" -f "$tests/invoices.awk"
 }
 
 cat > expected <<'END'
@@ -29,24 +23,25 @@ END
 invoices 1 0 > old.csv
 for stride in 1 1236067; do
   invoices "$stride" 100 > new.csv
-  compare_into report
+  expect_different old.csv new.csv
   head -n 10 report | diff expected -
 
-  (export STET_CORES=1; compare_into report_on_one_core)
-  diff report report_on_one_core
+  mv report report_on_all_cores
+  (export STET_CORES=1; expect_different old.csv new.csv)
+  diff report report_on_all_cores
 done
 
 # A flaw in the very last row gets no verdict, though everything before it cancels.
 for flaw in '1,2' '"cut off' 'a stray " quote'; do
-  code=0
-  { cat old.csv; echo "$flaw"; } | "$PROGRAM" old.csv - > report 2> error || code=$?
-  [ "$code" = 2 ] && [ ! -s report ] && grep -q 'line 2000002:' error ||
-    { echo "with $flaw, got exit code $code and: $(cat report error)"; exit 1; }
+  trying=$flaw
+  { cat old.csv; echo "$flaw"; } | expect_trouble old.csv -
+  expect_text error 'line 2000002:'
 done
 
 # Every tax is a cent off, so nothing cancels and one field explains it all.
+trying=
 invoices 1236067 3 > new.csv
-compare_into report
+expect_different old.csv new.csv
 sed -n '3,5p; 8p' report | tr -s ' ' > counts
 diff - counts <<'END'
 matched 0 0
@@ -58,7 +53,7 @@ END
 # Now the currency differs too, except in the first record, whose partner has to be found.
 sed '3,$s/USD$/usd/' new.csv > changed.csv
 mv changed.csv new.csv
-compare_into report
+expect_different old.csv new.csv
 sed -n '3,5p; 8p; 11p' report | tr -s ' ' > counts
 diff - counts <<'END'
 matched 0 0

@@ -1,6 +1,8 @@
 #!/bin/sh
 # Tries records of just the largest size, and of one byte more, on the built program.
 set -eu
+. "$(dirname "$0")/helpers.sh"
+max_seconds=60
 
 # Prints a record of that many bytes, in two fields, without a line ending.
 record() {
@@ -19,30 +21,26 @@ write_file() {
   esac > in.csv
 }
 
-# Each of these compares in.csv with itself. A pipe is the old side, which is read first.
-as_file() { name=in.csv; "$PROGRAM" in.csv in.csv "$@"; }
-as_pipe() { name=-; cat in.csv | "$PROGRAM" - in.csv "$@"; }
+# Each of these compares in.csv with itself. It takes a check such as `expect_same`, and then any
+# options. A pipe is the old side, which is read first.
+as_file() { check=$1; shift; name=in.csv; "$check" in.csv in.csv "$@"; }
+as_pipe() { check=$1; shift; name=-; cat in.csv | "$check" - in.csv "$@"; }
 
-expect_compared() {
-  "$way" "$@" > report 2> error && grep -q 'The records are the same' report ||
-    { echo "$case $*: wasn't compared: $(cat error)"; exit 1; }
-}
+expect_compared() { "$way" expect_same "$@"; }
 
 # Takes the record's line and the limit, and then any options.
 expect_refused() {
   message="line $1: the record that starts here is longer than $2 MiB, so a quote may be unclosed"
   shift 2
-  code=0
-  "$way" "$@" > report 2> error || code=$?
-  [ "$code" = 2 ] && [ ! -s report ] &&
-    [ "$(cat error)" = "migdiff: $name: $message (to allow longer records, use --max-record)" ] ||
-    { echo "$case $*: got exit code $code and: $(cat error)"; exit 1; }
+  "$way" expect_trouble "$@"
+  [ "$(cat error)" = "migdiff: $name: $message (to allow longer records, use --max-record)" ] ||
+    fail "$*: got $(cat error)"
 }
 
 for way in as_file as_pipe; do
   for ending in '\n' '\r\n'; do
     for place in first after_mark middle last last_unended; do
-      case="$way, $place, $ending"
+      trying="$way, $place, $ending"
       case $place in first | after_mark) line=1 ;; *) line=3 ;; esac
 
       write_file 1048576 "$place" "$ending"
@@ -56,7 +54,7 @@ for way in as_file as_pipe; do
       expect_compared --max-record 2
     done
 
-    case="$way, the default limit, $ending"
+    trying="$way, the default limit, $ending"
     write_file 16777216 middle "$ending"
     expect_compared
     write_file 16777217 middle "$ending"
@@ -65,6 +63,6 @@ for way in as_file as_pipe; do
 done
 
 # The rest of the record isn't read, so it needn't ever end.
-endless() { name=-; { printf 'id,text\n1,"'; yes; } | timeout 60 "$PROGRAM" - in.csv; }
-way=endless case="an endless record"
+endless() { name=-; { printf 'id,text\n1,"'; yes; } | "$1" - in.csv; }
+way=endless trying="an endless record"
 expect_refused 2 16

@@ -2,44 +2,35 @@
 # Memory has to follow the records that are still unmatched, and not the size of the files. So ten
 # times as many records that all cancel may raise the built program's peak only by a few buffers.
 set -eu
-
-if ! /usr/bin/time -f %M true 2> /dev/null; then
-  echo "measuring peak memory needs GNU time" > "$SKIP_FILE"
-  exit 0
-fi
-
-# Compares two files that have the same records, and prints the peak memory in kilobytes.
-peak_kb() {
-  /usr/bin/time -o peak -f %M "$PROGRAM" "$@" > report
-  grep -q 'The records are the same' report
-  cat peak
-}
+. "$(dirname "$0")/helpers.sh"
+skip_unless_memory_can_be_measured
 
 # Each of these compares the file that's named with itself, in its own way.
-as_files() { peak_kb "$1" "$1"; }
-from_a_pipe() { cat "$1" | peak_kb "$1" -; }
-double_spaced() { sed G "$1" | peak_kb "$1" -; }
-normalized() { peak_kb "$1" "$1" --trim '*' --ignore-case '*' --round '*=1'; }
-beside_a_halting_pipe() { halting < "$1" | peak_kb "$1" -; }
-from_one_writer() { tee pipe < "$1" | peak_kb pipe -; }
-from_a_slow_and_a_fast_pipe() { cat "$1" > pipe & sed '' "$1" | peak_kb pipe -; }
+as_files() { expect_same "$1" "$1"; }
+from_a_pipe() { cat "$1" | expect_same "$1" -; }
+double_spaced() { sed G "$1" | expect_same "$1" -; }
+normalized() { expect_same "$1" "$1" --trim '*' --ignore-case '*' --round '*=1'; }
+beside_a_halting_pipe() { halting < "$1" | expect_same "$1" -; }
+from_one_writer() { tee pipe < "$1" | expect_same pipe -; }
+from_a_slow_and_a_fast_pipe() { cat "$1" > pipe & sed '' "$1" | expect_same pipe -; }
 
 # Copies its input, and falls silent for a while after the first few blocks.
 halting() { head -c 1000000; sleep 1; cat; }
 
 mkfifo pipe
 
-awk -v rows=2000000 -v stride=1 -v faults=0 -f "$(dirname "$0")/invoices.awk" > large.csv
+awk -v rows=2000000 -v stride=1 -v faults=0 -f "$tests/invoices.awk" > large.csv
 head -n 200001 large.csv > small.csv
 
 # Takes a number of cores, by how many kilobytes the peak may grow, and any more ways to try.
 expect_flat() {
   export STET_CORES="$1"
   for way in as_files from_a_pipe double_spaced normalized beside_a_halting_pipe ${3:-}; do
-    small=$("$way" small.csv)
-    large=$("$way" large.csv)
-    echo "$way with STET_CORES=$1: $small KB, and then $large KB"
-    [ "$large" -le $((small + $2)) ] || { echo "memory grew with the files"; exit 1; }
+    trying="$way with STET_CORES=$1"
+    "$way" small.csv
+    small=$(cat peak)
+    "$way" large.csv
+    expect_peak_within $((small + $2))
   done
 }
 
@@ -54,11 +45,9 @@ expect_flat 4 32000 'from_one_writer from_a_slow_and_a_fast_pipe'
 expect_cheap_refusal() {
   most_kb=$1
   shift
-  code=0
-  /usr/bin/time -q -o peak -f %M "$PROGRAM" "$@" > report 2> error || code=$?
-  echo "refusing $*: $(cat peak) KB"
-  [ "$code" = 2 ] && [ ! -s report ] || { echo "got exit code $code: $(cat error)"; exit 1; }
-  [ "$(cat peak)" -le "$most_kb" ] || { echo "memory grew with the damaged file"; exit 1; }
+  trying="refusing $damage in $*"
+  expect_trouble "$@"
+  expect_peak_within "$most_kb"
 }
 
 sed 's/,"/,/; s/, Inc."//' large.csv > plain.csv  # It has no quotes.
@@ -75,7 +64,6 @@ zeros_after_header() { head -n 1; head -c 150000000 /dev/zero; }
 
 for damage in unclosed_in_header unclosed_on_line_2 unclosed_later unclosed_among_empty_values \
   stray_quote commas_for_line_endings returns_for_line_endings zeros_after_header; do
-  echo "$damage"
   "$damage" < plain.csv > damaged.csv
   expect_cheap_refusal 100000 damaged.csv plain.csv
   cat damaged.csv | expect_cheap_refusal 100000 plain.csv -

@@ -1,19 +1,14 @@
 #!/bin/sh
 # Has one program feed both of the built program's inputs, through pipes.
 set -eu
+. "$(dirname "$0")/helpers.sh"
+max_seconds=60
 
 mkfifo p q
 
-# A hang ends with the exit code 124.
-migdiff() { timeout 60 "$PROGRAM" "$@"; }
-
-expect_same() {
-  migdiff "$@" > report && grep -q 'The records are the same' report ||
-    { echo "$* with STET_CORES=$STET_CORES: got exit code $? and: $(cat report)"; exit 1; }
-}
-
 for cores in 1 2 16; do
   export STET_CORES="$cores"
+  trying="STET_CORES=$cores"
   seq 100000 | tee p | expect_same p -
 
   seq 3 | tee p q > /dev/null &
@@ -25,15 +20,17 @@ for cores in 1 2 16; do
 done
 
 # However the pipes are opened and filled, the report is the one that files give.
-feed() { awk -v seed="$1" -v old="$2" -v new="$3" -f "$(dirname "$0")/feed.awk"; }
+feed() { awk -v seed="$1" -v old="$2" -v new="$3" -f "$tests/feed.awk"; }
 
 for seed in $(seq 16); do
   export STET_CORES=$((1 << seed % 4))
+  trying="the seed $seed"
   feed "$seed" old.csv new.csv
-  migdiff old.csv new.csv --ignore memo > expected || echo "exit code $?" >> expected
+  migdiff old.csv new.csv --ignore memo
+  mv report expected
   feed "$seed" p q &
-  migdiff p q --ignore memo > report || echo "exit code $?" >> report
-  diff expected report || { echo "that's with the seed $seed"; exit 1; }
+  expect_exit "$code" p q --ignore memo
+  diff expected report || fail "the reports differ"
   wait
 done
 
@@ -44,15 +41,15 @@ for flaw in '1,2' '"1' '1"'; do
   for rows in 0 1000000; do
     { echo id; seq "$rows"; } > sound.csv
     { echo id; seq $((rows + 100000)); echo "$flaw"; seq 400000; } > damaged.csv
-    "$PROGRAM" sound.csv - --max-record 1 < damaged.csv 2> expected || true
+    trying="$flaw after $rows rows"
+    expect_trouble sound.csv - --max-record 1 < damaged.csv
+    mv error expected
     for inputs in 'p -' '- p'; do
       exec 3<> p
       cat sound.csv > p 3>&- &
-      code=0
-      { cat damaged.csv; yes; } 3>&- | migdiff $inputs --max-record 1 > report 2> error || code=$?
+      { cat damaged.csv; yes; } 3>&- | expect_trouble $inputs --max-record 1
       exec 3>&-
-      [ "$code" = 2 ] && [ ! -s report ] && cmp -s expected error ||
-        { echo "$flaw after $rows rows in $inputs: got exit code $code and: $(cat error)"; exit 1; }
+      cmp -s expected error || fail "$inputs: got $(cat error)"
       wait
     done
   done

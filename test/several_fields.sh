@@ -2,25 +2,19 @@
 # Plants differences in up to four fields of a million records, or of $NARROW_ROWS that have 12
 # fields, and expects each set of fields to get just the near matches that were planted in it.
 set -eu
+. "$(dirname "$0")/helpers.sh"
 narrow_rows=${NARROW_ROWS:-1000000}
 
 # Takes the number of rows and of fields, and the faults.
 write_files() {
-  script="$(dirname "$0")/records.awk"
+  script="$tests/records.awk"
   awk -v rows="$1" -v width="$2" -v stride=1 -f "$script" > old.csv
   awk -v rows="$1" -v width="$2" -v stride=1236067 -v faults="$3" -f "$script" > new.csv
   awk '{ count[$0]++ } END { for (set in count) print set, count[set] }' planted | sort > expected
 }
 
-# It should take seconds, and not minutes.
-compare() {
-  code=0
-  timeout 120 "$@" > report || code=$?
-  [ "$code" = 1 ] || { echo "$*: expected exit code 1, but got $code"; exit 1; }
-}
-
 expect_planted() {
-  compare "$PROGRAM" old.csv new.csv --max-fields 4 "$@"
+  expect_different old.csv new.csv --max-fields 4 "$@"
   sed -n '/ alone$/,/^$/p' report | sed '1d; $d' | tr -d , | tr -s ' ' | sed 's/ [0-9]*$//' |
     sort | diff expected -
   grep -q '^unexplained  *0  *0$' report
@@ -41,9 +35,10 @@ expect_planted --anchor f1
 expect_planted
 
 # When every record differs, the later rounds may take about as much memory again.
-if /usr/bin/time -f %M true 2> /dev/null; then
-  compare /usr/bin/time -q -o one_field -f %M "$PROGRAM" old.csv new.csv
-  compare /usr/bin/time -q -o four_fields -f %M "$PROGRAM" old.csv new.csv --max-fields 4
-  echo "$(cat one_field) KB for one field, and $(cat four_fields) KB for four"
-  [ "$(cat four_fields)" -le $((2 * $(cat one_field))) ]
+if can_measure_memory; then
+  trying='four fields against one'
+  expect_different old.csv new.csv
+  one_field=$(cat peak)
+  expect_different old.csv new.csv --max-fields 4
+  expect_peak_within $((2 * one_field))
 fi

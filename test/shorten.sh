@@ -1,13 +1,9 @@
 #!/bin/sh
 # Tries --shorten on the longest values, and on many examples that all start alike.
 set -eu
+. "$(dirname "$0")/helpers.sh"
 
-# It should take seconds, and not minutes.
-compare() {
-  code=0
-  timeout 120 "$PROGRAM" old.csv new.csv "$@" > report || code=$?
-  [ "$code" = 1 ] || { echo "$*: expected exit code 1, but got $code"; exit 1; }
-}
+compare() { expect_different old.csv new.csv "$@"; }
 
 expect_end() { tail -n "$(wc -l < expected)" report | cmp expected -; }
 

@@ -1,11 +1,9 @@
 #!/bin/sh
 # Files in which everything cancels take under 0.5 GB, however uneven their records are.
 set -eu
-
-if ! /usr/bin/time -f %M true 2> /dev/null; then
-  echo "measuring peak memory needs GNU time" > "$SKIP_FILE"
-  exit 0
-fi
+. "$(dirname "$0")/helpers.sh"
+skip_unless_memory_can_be_measured
+most_kb=488000
 
 # Writes in.csv. Takes its number of rows, how often one has a long value, and that value's size.
 write_rows() {
@@ -20,10 +18,10 @@ write_rows() {
 
 expect_small() {
   for cores in 4 16; do
-    STET_CORES=$cores /usr/bin/time -o peak -f %M "$PROGRAM" in.csv in.csv > report
-    grep -q 'The records are the same' report
-    echo "$shape with STET_CORES=$cores: $(cat peak) KB"
-    [ "$(cat peak)" -le 488000 ] || { echo "that's over 0.5 GB"; exit 1; }
+    export STET_CORES="$cores"
+    trying="$shape with STET_CORES=$cores"
+    expect_same in.csv in.csv
+    expect_peak_within "$most_kb"
   done
 }
 
@@ -32,9 +30,10 @@ expect_small
 
 # Long records don't pile up while they wait for a slow pipe.
 write_rows 40 1 16777000
-{ head -c 20000000 in.csv; sleep 2; tail -c +20000001 in.csv; } |
-  STET_CORES=16 /usr/bin/time -o peak -f %M "$PROGRAM" in.csv - > report
-[ "$(cat peak)" -le 488000 ] || { echo "beside a slow pipe: $(cat peak) KB"; exit 1; }
+export STET_CORES=16
+trying='beside a slow pipe'
+{ head -c 20000000 in.csv; sleep 2; tail -c +20000001 in.csv; } | expect_same in.csv -
+expect_peak_within "$most_kb"
 
 # Each size of record comes alone, close together and far apart.
 for size in 130000 1000000 8388608 16777000; do
