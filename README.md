@@ -175,7 +175,7 @@ The proofs cover counting the records, pairing the leftovers, the report's first
 
 ### Checked at run time
 
-These panic, and so give no verdict: a batch that reaches the wrong shard, shards that counted more or fewer records than were read, an empty key, a near match that agrees in one of its set's fields, a set's suspects out of order, a long value that's shown but wasn't compared with the others for `--shorten`, an address that doesn't fit in its slot, and any index or arithmetic that the compiler couldn't prove safe.
+These panic, and so give no verdict: a batch that reaches the wrong shard, shards that counted more or fewer records than were read, an empty key, a near match that agrees in one of its set's fields, a set's suspects out of order, an address that doesn't fit in its slot, and any index or arithmetic that the compiler couldn't prove safe.
 
 ## Where things are
 

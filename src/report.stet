@@ -1,14 +1,15 @@
 // Words the outcome of a comparison.
-import system
 import unicode
 import ./comparison { Comparison }
 import ./delimited { Dialect }
 import ./display { visible }
+import ./draft { Draft }
 import ./explain { Blame }
 import ./key
-import ./leftovers { Leftover, Match }
-import ./shortening { MaxChars, Shortening }
+import ./leftovers { Match }
+import ./shortening { MaxChars }
 import ./side { Side }
+import ./value { Value, values_in }
 
 const doubtful_blame = """
   Some leftovers could be paired in more than one way, so the wrong field may be blamed.
@@ -25,29 +26,19 @@ pub data Report {
 }
 
 pub fn Report.text(self) -> Text {
-  var out = @summary()
-  if @found.is_same() { return "{out}\nThe records are the same.\n" }
+  if @found.is_same() { return "{@summary()}\nThe records are the same.\n" }
+
+  var out = Draft.new(@max_chars)
+  out.add(@summary())
   if not @found.ranking.is_empty() { out.add("\n{@ranking_table()}") }
   if @found.ranking.any(blame => blame.fields.size > 1) { out.add("\n{@field_table()}") }
   if @is_blame_doubtful() { out.add("\n{doubtful_blame}\n") }
-  if @max_examples == 0 { return out }
-
-  cuts = @plan_cuts()
-  for blame in @found.ranking { @add_near_matches(edit out, blame, cuts) }
-  for side in Side.all { @add_unexplained(edit out, side, cuts) }
-  out
-}
-
-// Where a value is cut depends on all the others in the examples.
-fn Report.plan_cuts(self) -> Shortening {
-  max_chars = @max_chars else return Shortening.off()
-  var places = Side.all.flat_map(side => @found.leftovers.earliest(side, @max_examples))
-  for blame in @found.ranking {
-    for example in blame.examples { places.extend([example.old_place, example.new_place]) }
+  if @max_examples > 0 {
+    for blame in @found.ranking { @add_near_matches(edit out, blame) }
+    for side in Side.all { @add_unexplained(edit out, side) }
   }
 
-  values = places.flat_map(place => key.values(@found.leftovers.get(place).key))
-  Shortening.new(max_chars, @dialect, values)
+  out.finish()
 }
 
 fn Report.summary(self) -> Text {
@@ -96,41 +87,52 @@ fn count_row(label: Str, first: Int, second: Int) -> List<Text> {
   [label, first.with_commas(), second.with_commas()]
 }
 
-fn Report.add_near_matches(self, edit out: Text, blame: Blame, cuts: Shortening) {
+fn Report.add_near_matches(self, edit out: Draft, blame: Blame) {
+  from self
+
   if blame.pairs == 0 { return }
   out.add("\nDifferent only in {@label(blame.fields)}:\n")
 
-  for example in blame.examples { @add_near_match(edit out, blame.fields, example, cuts) }
+  for example in blame.examples { @add_near_match(edit out, blame.fields, example) }
   add_unshown(edit out, blame.pairs - blame.examples.sum(example => example.pairs))
 }
 
-fn Report.add_near_match(self, edit out: Text, changed: [Size], example: Match, cuts: Shortening) {
+fn Report.add_near_match(self, edit out: Draft, changed: [Size], example: Match) {
+  from self
+
   (from, to) = (@found.leftovers.get(example.old_place), @found.leftovers.get(example.new_place))
   out.add("  old line {from.line}, new line {to.line}{times(example.pairs)}:")
-  (old_values, new_values) = (key.values(from.key), key.values(to.key))
+  (old_values, new_values) = (values_in(from.key, @dialect), values_in(to.key, @dialect))
   for field in changed {
     if changed.size > 1 { out.add("\n    {@name(field)}:") }
-    out.add(" {@value(old_values[field], cuts)} -> {@value(new_values[field], cuts)}")
+    out.add(" ")
+    out.add_value(old_values[field])
+    out.add(" -> ")
+    out.add_value(new_values[field])
   }
 
-  out.add("\n    {@fields(from, cuts, omitted: changed)}\n")
+  out.add("\n   ")
+  @add_fields(edit out, old_values, omitted: changed)
 }
 
-fn Report.add_unexplained(self, edit out: Text, side: Side, cuts: Shortening) {
+fn Report.add_unexplained(self, edit out: Draft, side: Side) {
+  from self
+
   var unshown = @found.unexplained(side)
   if unshown == 0 { return }
 
   out.add("\nOnly in the {side.label} file:\n")
   for place in @found.leftovers.earliest(side, @max_examples) {
     leftover = @found.leftovers.get(place)
-    out.add("  line {leftover.line}{times(leftover.copies)}: {@fields(leftover, cuts)}\n")
+    out.add("  line {leftover.line}{times(leftover.copies)}:")
+    @add_fields(edit out, values_in(leftover.key, @dialect))
     unshown -= leftover.copies
   }
 
   add_unshown(edit out, unshown)
 }
 
-fn add_unshown(edit out: Text, count: Int) {
+fn add_unshown(edit out: Draft, count: Int) {
   if count > 0 { out.add("  and {count.with_commas()} more\n") }
 }
 
@@ -138,32 +140,19 @@ fn times(count: Size) -> Text {
   if count == 1 { "" } else { " ({count.with_commas()} times)" }
 }
 
-fn Report.fields(self, leftover: Leftover, cuts: Shortening, omitted: [Size] = []) -> Text {
-  var shown = List<Text>()
-  for field, value in key.values(leftover.key) {
-    if not omitted.has(field) { shown.push("{@name(field)}={@value(value, cuts)}") }
+// Adds the rest of a line, with a space before each field.
+fn Report.add_fields(self, edit out: Draft, values: [Value], omitted: [Size] = []) {
+  from values
+
+  for field, value in values {
+    if omitted.has(field) { continue }
+    out.add(" {@name(field)}=")
+    out.add_value(value)
   }
 
-  shown.join(" ")
-}
-
-fn Report.value(self, value: [u8], cuts: Shortening) -> Text {
-  kept = cuts.kept(value)
-  text = quoted(kept, @dialect)
-  if kept.size < value.size { "{text}..." } else { text }
+  out.add("\n")
 }
 
 fn Report.name(self, field: Size) -> Text { visible(@names[field]) }
 
 fn Report.label(self, fields: [Size]) -> Text { fields.map(field => @name(field)).join(" + ") }
-
-// If the files have quoting, a key's quotes are already doubled.
-fn quoted(value: [u8], dialect: Dialect) -> Text {
-  text = visible(system.decode_file_name(key.unescaped(value)))
-  if dialect.has_quoting { "\"{text}\"" } else { "\"{text.replace(`"`, `""`)}\"" }
-}
-
-expect quoted(concat(["é\"\n\u{1b}", [0xff]]), Dialect { has_quoting: false })
-  == `"é""\u{a}\u{1b}\x{ff}"`
-
-expect quoted("5\"\"\u{1}\u{2}", Dialect {}) == `"5""\u{0}"`

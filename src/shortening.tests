@@ -1,11 +1,18 @@
 import random
+import ./delimited { Dialect }
+import ./key
 import ./legible
 
 // Returns what's kept of each value.
 fn kept_of(values: [List<u8>], max_chars: MaxChars, dialect: Dialect) -> List<List<u8>> {
   written = values.map(value => as_in_key(value, dialect))
-  shortening = Shortening.new(max_chars, dialect, written.map(value => value[..]))
-  written.map(value => copy shortening.kept(value))
+  var cuts = List<Cut>(), kept = copy written
+  for gap, spelling in written {
+    cuts.push(Cut.at_limit(Value { spelling, dialect }, max_chars, gap) else continue)
+  }
+
+  for cut in tell_apart(cuts) { kept[cut.gap].truncate(cut.end) }
+  kept
 }
 
 fn as_in_key(value: [u8], dialect: Dialect) -> List<u8> {
