@@ -97,8 +97,8 @@ pub proof fn matches_are_near(
 // The groups that one set of fields could pair, bin by bin.
 data Turn { fields: Fields, alone: Size, bins: List<Groups> }
 
-// Returns the sets of fields that could explain anything, with the most pairs first. The copies
-// that it pairs are taken from the leftovers, so what's left there is unexplained.
+// Returns the lines of the ranking, with the most pairs first. The copies that it pairs are taken
+// from the leftovers, so what's left there is unexplained.
 pub fn run(edit leftovers: Leftovers, leeway: Leeway, max_examples: Size) -> List<Blame> {
   claim accounts_for(result, old leftovers, leftovers)
   claim every blame in result { blame.is_fair(old leftovers) and leeway.allows(blame.fields) }
@@ -168,7 +168,10 @@ fn play_round(
     spec before = leftovers
     blame = take_turn(edit leftovers, turn, max_examples)
     proof fields_are_kept(old leftovers, before, blame.fields)
-    blames.push(blame)
+    proof no_pairs_use_nothing(blame.matches)
+
+    // A single field is ranked even if others took all its pairs, since it may be the real cause.
+    if blame.pairs > 0 or blame.fields.size == 1 { blames.push(blame) }
   }
 
   blames

@@ -56,6 +56,7 @@ fn expect_plain_answer(
 
     for (fields, alone) in turns.filter(turn => turn.1 > 0).sorted_by(turn => -turn.1) {
       matches = pair_plainly(edit all, fields)
+      if matches.is_empty() and size > 1 { continue }
       expected.push(
         (fields, matches.sum(found => found.2), alone, matches.first_items(max_examples))
       )

@@ -54,18 +54,12 @@ fn Report.summary(self) -> Text {
 }
 
 fn Report.ranking_table(self) -> Text {
-  rows = @found.ranking.filter_map(blame => {
-    if not is_listed(blame) { return none }
-    count_row(@label(blame.fields), blame.pairs, blame.alone)
-  })
-
+  rows = @found.ranking.map(blame => count_row(@label(blame.fields), blame.pairs, blame.alone))
   count_table(["field", "near matches", "alone"], rows)
 }
 
-fn is_listed(blame: Blame) -> Bool { blame.pairs > 0 or blame.fields.size == 1 }
-
 fn Report.is_blame_doubtful(self) -> Bool {
-  not @has_anchors and @found.ranking.any(blame => is_listed(blame) and blame.pairs < blame.alone)
+  not @has_anchors and @found.ranking.any(blame => blame.pairs < blame.alone)
 }
 
 // Says how many near matches differ in each field.

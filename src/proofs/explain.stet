@@ -49,6 +49,12 @@ proof fn unequal_keys_differ(leftovers: Leftovers, near: Match, fields: [Size]) 
   if fields.size < 2 { key.only_field_differs(from, to, fields) }
 }
 
+proof fn no_pairs_use_nothing(matches: [Match]) {
+  claim if pairs_in(matches) == 0 {
+    every place: Place { used(matches, place) == 0 }
+  }
+}
+
 proof fn turn_still_fits(turn: Turn, before: Leftovers, after: Leftovers) {
   require turn.fits(before), after.come_from(before)
   claim turn.fits(after)
