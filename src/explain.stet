@@ -7,7 +7,7 @@ import ./groups { Groups, are_grouped, end_of_group, other_fields }
 import ./key { Fields }
 import ./leeway { Leeway }
 import ./leftovers { Changes, Leftovers, Match, Part, Place, is_new, matches_in, pairs_in, used }
-import ./pairing { Member, NearMatch, Pairing }
+import ./pairing { copies_among, pair_group }
 import ./rehash { Rehashed }
 import ./screen
 import ./shortlist { Shortlist, are_among }
@@ -303,13 +303,13 @@ fn take_turn(edit leftovers: Leftovers, turn: Turn, max_examples: Size) -> Blame
     wave = turn.bins[first..].first_items(bins_per_wave)
     proof wave_fits(turn, old leftovers, leftovers, first, first + wave.size)
     all = parallel.map(wave, bin => pair_bin(leftovers, bin.members, turn.fields, max_examples))
-    spec each_paired = all
+    spec each_found = all
     prove every index in 0..wave.size {
       all[index].is_from(leftovers, wave[index].members, turn.fields)
     }
 
     var changes = List<Changes>()
-    for done, paired in take all {
+    for done, found in take all {
       invariant pairs == pairs_in(matches) + pairs_in(matches_in(changes))
       invariant are_among(examples.kept(), matches + matches_in(changes))
       invariant every earlier in changes { earlier.shard_count() == leftovers.shard_count() }
@@ -319,10 +319,10 @@ fn take_turn(edit leftovers: Leftovers, turn: Turn, max_examples: Size) -> Blame
           <= if count_in(wave[..done], place) > 0 { leftovers.copies(place) } else { 0 }
       }
 
-      proof bin_is_added(leftovers, wave, done, changes, each_paired[done], turn.fields)
-      pairs += paired.pairs
-      examples.merge(take paired.examples)
-      changes.push(take paired.changes)
+      proof bin_is_added(leftovers, wave, done, changes, each_found[done], turn.fields)
+      pairs += found.pairs
+      examples.merge(take found.examples)
+      changes.push(take found.changes)
     }
 
     proof fields_are_kept(old leftovers, leftovers, turn.fields)
@@ -339,90 +339,78 @@ fn take_turn(edit leftovers: Leftovers, turn: Turn, max_examples: Size) -> Blame
   }
 }
 
-data Paired { pairs: Size, examples: Shortlist<Match>, changes: Changes }
+// What a turn takes from one of its bins.
+data BinResult { pairs: Size, examples: Shortlist<Match>, changes: Changes }
 
-// One side's members of a bin, as the leftovers know them and as `pairing` does.
-data Members { places: List<Place> = [], numbered: List<Member> = [] }
-
-// A group is named by the line of its first old leftover, and examples are in that order.
-fn pair_bin(leftovers: Leftovers, members: [Place], fields: [Size], max_examples: Size) -> Paired {
+fn pair_bin(
+  leftovers: Leftovers,
+  members: [Place],
+  fields: [Size],
+  max_examples: Size,
+) -> BinResult {
   proved require are_grouped(leftovers, members, fields)
   proved require every place: Place { members.count_of(place) <= Int(leftovers.has(place)) }
   claim result.is_from(leftovers, members, fields)
 
-  var olds = Members {}, news = Members {}, lines = List<Size>(), start = 0
-  spec var shared = List<List<List<u8>>>()  // the other fields of each group
-  while start < members.size {
-    invariant 0 <= start <= members.size and shared.size == lines.size
-    invariant olds.are_numbered(leftovers, fields, shared, false)
-      and news.are_numbered(leftovers, fields, shared, true)
-    invariant every place: Place {
-      olds.places.count_of(place) + news.places.count_of(place) == members[..start].count_of(place)
-    }
-
-    end = end_of_group(members, start)
-    proof groups.group_agrees(leftovers, members, fields, start, end)
-    spec shared = shared + [other_fields(leftovers, members[start], fields)]
-    for index in start..end {
-      invariant olds.are_numbered(leftovers, fields, shared, false)
-        and news.are_numbered(leftovers, fields, shared, true)
-      invariant every place: Place {
-        olds.places.count_of(place) + news.places.count_of(place)
-          == members[..index].count_of(place)
-      }
-
-      leftovers.prefetch_after(members, index, 0)
-      place = members[index]
-      proof count_of_positive(members, place)
-      edit side = if is_new(place) { news } else { olds }
-      side.places.push(place)
-      side.numbered.push(Member { group: lines.size, copies: leftovers.get(place).copies })
-    }
-
-    lines.push(leftovers.get(members[start]).line)
-    start = end
-  }
-
-  assigned = pairing.assign(olds.numbered, news.numbered)
-  var paired = Paired {
+  var found = BinResult {
     pairs: 0,
     examples: Shortlist.new(max_examples),
     changes: leftovers.no_changes(),
   }
 
-  for done, found in assigned.matches {
-    invariant paired.changes.matches == placed(assigned.matches[..done], olds.places, news.places)
-    invariant paired.pairs == pairs_in(paired.changes.matches)
-    invariant every earlier in paired.changes.matches {
-      fields.size < 2 or differ_in_just(leftovers, earlier, fields)
-    }
+  var matches = List<Match>(), start = 0
+  while start < members.size {
+    invariant 0 <= start <= members.size and found.is_from(leftovers, members[..start], fields)
 
-    invariant are_among(paired.examples.kept(), paired.changes.matches)
-    invariant paired.changes.shard_count() == leftovers.shard_count()
+    end = end_of_group(members, start)
+    for index in start..end { leftovers.prefetch_after(members, index, 0) }
+    proof groups.group_agrees(leftovers, members, fields, start, end)
+    proof group_fits(leftovers, members, start, end)
+    pair_group(leftovers, members[start..end], edit matches)
+    proof group_is_paired(leftovers, members, fields, start, end, found.changes.matches, matches)
+    check_differences(leftovers, matches, fields)
 
-    near = Match {
-      old_place: olds.places[found.old_index],
-      new_place: news.places[found.new_index],
-      pairs: found.pairs,
-    }
-
-    check_differences(leftovers, near, fields)
-    paired.examples.add(lines[olds.numbered[found.old_index].group], near)
-    paired.changes.add(near)
-    paired.pairs += near.pairs
+    // Examples are in the order of the lines of their groups' first old leftovers.
+    found.add(matches, leftovers.get(members[start]).line)
+    start = end
   }
 
-  proof bin_is_paired(leftovers, fields, shared, olds, news, assigned)
-  paired
+  found
+}
+
+inline fn BinResult.add(edit self, matches: [Match], line: Size) {
+  proved require @is_consistent()
+  proved require every near in matches {
+    near.pairs > 0 and not is_new(near.old_place) and is_new(near.new_place)
+  }
+
+  claim @is_consistent() and @changes.matches == (old self).changes.matches + matches
+  claim @changes.shard_count() == (old self).changes.shard_count()
+
+  for done, near in matches {
+    invariant @is_consistent() and @changes.matches == (old self).changes.matches + matches[..done]
+    invariant @changes.shard_count() == (old self).changes.shard_count()
+
+    @examples.add(line, near)
+    @changes.add(near)
+    @pairs += near.pairs
+  }
 }
 
 // Two records that agreed in one of these fields as well would have been paired in an earlier
 // round. That rests on the search missing nothing, which isn't proved.
-inline fn check_differences(leftovers: Leftovers, near: Match, fields: [Size]) {
-  proved require leftovers.has(near.old_place), leftovers.has(near.new_place)
-  claim fields.size < 2 or differ_in_just(leftovers, near, fields)
+inline fn check_differences(leftovers: Leftovers, matches: [Match], fields: [Size]) {
+  proved require every near in matches {
+    leftovers.has(near.old_place) and leftovers.has(near.new_place)
+  }
+
+  claim fields.size < 2 or every near in matches { differ_in_just(leftovers, near, fields) }
 
   if fields.size < 2 { return }
-  (from, to) = (leftovers.get(near.old_place), leftovers.get(near.new_place))
-  if key.differences(from.key, to.key) != fields { panic("an earlier round missed a near match") }
+  for done, near in matches {
+    invariant every earlier in matches[..done] { differ_in_just(leftovers, earlier, fields) }
+
+    (from, to) = (leftovers.get(near.old_place), leftovers.get(near.new_place))
+    if key.differences(from.key, to.key) != fields { panic("an earlier round missed a near match") }
+  }
 }

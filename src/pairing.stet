@@ -1,70 +1,73 @@
-// Decides which leftovers are paired as near matches, so that no copy is used twice.
+// Decides which leftovers of a group are paired as near matches, so that no copy is used twice.
+import ./leftovers { Leftovers, Match, Place, is_new, used }
 
-// A leftover. Those in one group agree once certain fields are omitted.
-pub data Member { group: Size, copies: Size }
-
-// Says that `pairs` copies of an old member go with as many copies of a new one.
-pub data NearMatch { old_index: Size, new_index: Size, pairs: Size }
-
-// The near matches, and how many copies of each member are still unpaired.
-pub data Pairing {
-  old_unpaired: List<Size>,
-  new_unpaired: List<Size>,
-  matches: List<NearMatch> = [],
+// How many copies of the leftover at `place` are among these.
+pub spec fn copies_among(leftovers: Leftovers, places: [Place], place: Place) -> Int {
+  if places.count_of(place) > 0 { leftovers.copies(place) } else { 0 }
 }
 
-pub spec fn Pairing.old_used(self, index: Int) -> Int {
-  @matches.sum(near => if near.old_index == index { near.pairs } else { 0 })
-}
-
-pub spec fn Pairing.new_used(self, index: Int) -> Int {
-  @matches.sum(near => if near.new_index == index { near.pairs } else { 0 })
-}
-
-// Every copy of every member is either unpaired or in exactly one pair.
-spec fn Pairing.accounts_for(self, olds: [Member], news: [Member]) -> Bool {
-  @old_unpaired.size == olds.size
-    and @new_unpaired.size == news.size
-    and every index, member in olds { @old_unpaired[index] + @old_used(index) == member.copies }
-    and every index, member in news { @new_unpaired[index] + @new_used(index) == member.copies }
-}
-
-// Merges two lists that are sorted by group, and pairs members of the same group until one side of
-// it runs out.
-pub fn assign(olds: [Member], news: [Member]) -> Pairing {
-  claim result.accounts_for(olds, news)
+// Pairs the copies of a group's old leftovers with those of its new ones, in order, until one side
+// runs out. The answer replaces `matches`, whose space is reused.
+pub inline fn pair_group(leftovers: Leftovers, group: [Place], edit matches: List<Match>) {
+  proved require every place: Place { group.count_of(place) <= Int(leftovers.has(place)) }
+  proved require every at in 1..group.size { is_new(group[at]) or not is_new(group[at - 1]) }
 
   // No record is explained more often than it occurs.
-  claim every index, member in olds { result.old_used(index) <= member.copies }
-  claim every index, member in news { result.new_used(index) <= member.copies }
+  claim every place: Place {
+    used(matches, place) <= copies_among(leftovers, group, place)
+  }
 
   // No fields are blamed for two records that they didn't put in one group.
-  claim every near in result.matches {
-    near.pairs > 0
-      and near.old_index < olds.size
-      and near.new_index < news.size
-      and olds[near.old_index].group == news[near.new_index].group
-  }
+  claim every near in matches { is_within(group, near) }
 
-  var pairing = Pairing {
-    old_unpaired: olds.map(member => member.copies),
-    new_unpaired: news.map(member => member.copies),
-  }
+  proof places_differ(group)
+  matches.clear()
+  old_count = group.find_where(place => is_new(place)) else return
 
-  var old_index = 0, new_index = 0
-  while old_index < olds.size and new_index < news.size {
-    (old_group, new_group) = (olds[old_index].group, news[new_index].group)
-    if old_group < new_group or pairing.old_unpaired[old_index] == 0 {
-      old_index += 1
-    } else if new_group < old_group or pairing.new_unpaired[new_index] == 0 {
-      new_index += 1
-    } else {
-      pairs = min(pairing.old_unpaired[old_index], pairing.new_unpaired[new_index])
-      pairing.old_unpaired[old_index] -= pairs
-      pairing.new_unpaired[new_index] -= pairs
-      pairing.matches.push(NearMatch { old_index, new_index, pairs })
+  // Each side has an index, and has given so many of the copies that are there.
+  var old_at = 0, old_given = 0, new_at = old_count, new_given = 0
+  while old_at < old_count and new_at < group.size {
+    invariant 0 <= old_at <= old_count <= new_at <= group.size
+    invariant new_at == group.size or is_new(group[new_at])
+    invariant every place: Place {
+      used(matches, place) <= copies_among(leftovers, group, place)
     }
-  }
 
-  pairing
+    invariant every near in matches { is_within(group, near) }
+    invariant every at in old_at..old_count {
+      used(matches, group[at]) == if at == old_at { old_given } else { 0 }
+    }
+
+    invariant every at in new_at..group.size {
+      used(matches, group[at]) == if at == new_at { new_given } else { 0 }
+    }
+
+    (old_place, new_place) = (group[old_at], group[new_at])
+    (old_copies, new_copies) = (leftovers.get(old_place).copies, leftovers.get(new_place).copies)
+    pairs = min(old_copies - old_given, new_copies - new_given)
+    if pairs > 0 { matches.push(Match { old_place, new_place, pairs }) }
+    old_given += pairs
+    new_given += pairs
+    if old_given == old_copies { (old_at, old_given) = (old_at + 1, 0) }
+    if new_given == new_copies { (new_at, new_given) = (new_at + 1, 0) }
+  }
+}
+
+// It has some copies of an old leftover of the group, and of a new one.
+pub spec fn is_within(group: [Place], near: Match) -> Bool {
+  near.pairs > 0
+    and group.has(near.old_place)
+    and group.has(near.new_place)
+    and not is_new(near.old_place)
+    and is_new(near.new_place)
+}
+
+proof fn places_differ(group: [Place]) {
+  require every place: Place { group.count_of(place) <= 1 }
+  claim every later in 0..group.size {
+    every earlier in 0..later { group[earlier] != group[later] }
+  } by {
+    prove group.count_of(group[later])
+      == group[..later].count_of(group[later]) + group[later..].count_of(group[later])
+  }
 }

@@ -1,20 +1,34 @@
-fn members(list: [(Size, Size)]) -> List<Member> {
-  list.map(((group, copies)) => Member { group, copies })
+import ./helpers { leftovers_of }
+import ./side { Side }
+
+// Each digit is a record. Returns the leftovers, and their places: the old ones, and then the new.
+fn leftovers_and_places(olds: Str, news: Str) -> (Leftovers, List<Place>) {
+  left = leftovers_of(records_of(olds), records_of(news))
+  places = Side.all.flat_map(side => left.earliest(side, left.size))
+  (left, places)
 }
 
-test "a member gives only the copies that an earlier field left" {
-  expect assign(members([(0, 0), (0, 3)]), members([(0, 2), (0, 5)])) == Pairing {
-    old_unpaired: [0, 0],
-    new_unpaired: [0, 4],
-    matches: [
-      NearMatch { old_index: 1, new_index: 0, pairs: 2 },
-      NearMatch { old_index: 1, new_index: 1, pairs: 1 },
-    ],
-  }
+fn records_of(digits: Str) -> List<List<Text>> { digits.char_list().map(digit => ["{digit}"]) }
+
+test "a leftover gives only the copies that an earlier field left" {
+  var (left, places) = leftovers_and_places("1222", "33444445")
+  var earlier = left.no_changes(), matches = List<Match>()
+  earlier.add(Match { old_place: places[0], new_place: places[4], pairs: 1 })
+  left.apply([earlier])
+
+  pair_group(left, places[..4], edit matches)
+  expect matches == [
+    Match { old_place: places[1], new_place: places[2], pairs: 2 },
+    Match { old_place: places[1], new_place: places[3], pairs: 1 },
+  ]
 }
 
 test "what one group has to spare doesn't go to another" {
-  pairing = assign(members([(0, 1), (0, 1), (2, 1)]), members([(0, 1), (2, 1), (2, 1)]))
-  expect pairing.old_unpaired == [0, 1, 0] and pairing.new_unpaired == [0, 0, 1]
-  expect pairing.matches.map(near => (near.old_index, near.new_index)) == [(0, 0), (2, 1)]
+  (left, places) = leftovers_and_places("123", "456")
+  var matches = List<Match>()
+  pair_group(left, [places[0], places[1], places[3]], edit matches)
+  expect matches == [Match { old_place: places[0], new_place: places[3], pairs: 1 }]
+
+  pair_group(left, [places[2], places[4], places[5]], edit matches)
+  expect matches == [Match { old_place: places[2], new_place: places[4], pairs: 1 }]
 }

@@ -68,15 +68,17 @@ proof fn wave_fits(turn: Turn, before: Leftovers, after: Leftovers, first: Int, 
   }
 }
 
+spec fn BinResult.is_consistent(self) -> Bool {
+  @pairs == pairs_in(@changes.matches) and are_among(@examples.kept(), @changes.matches)
+}
+
 // The matches are among these members, and take no more copies than those have.
-spec fn Paired.is_from(self, leftovers: Leftovers, members: [Place], fields: [Size]) -> Bool {
-  @pairs == pairs_in(@changes.matches)
-    and are_among(@examples.kept(), @changes.matches)
+spec fn BinResult.is_from(self, leftovers: Leftovers, members: [Place], fields: [Size]) -> Bool {
+  @is_consistent()
     and @changes.shard_count() == leftovers.shard_count()
     and (every near in @changes.matches { is_near(leftovers, near, fields) })
     and every place: Place {
-      used(@changes.matches, place)
-        <= if members.count_of(place) > 0 { leftovers.copies(place) } else { 0 }
+      used(@changes.matches, place) <= copies_among(leftovers, members, place)
     }
 }
 
@@ -85,20 +87,20 @@ proof fn bin_is_added(
   wave: [Groups],
   done: Int,
   changes: [Changes],
-  paired: Paired,
+  found: BinResult,
   fields: [Size],
 ) {
   require 0 <= done < wave.size,
     bins_fit_in(wave, leftovers, fields),
-    paired.is_from(leftovers, wave[done].members, fields)
+    found.is_from(leftovers, wave[done].members, fields)
   require every place: Place {
     used(matches_in(changes), place)
       <= if count_in(wave[..done], place) > 0 { leftovers.copies(place) } else { 0 }
   }
 
-  claim matches_in(changes + [paired.changes]) == matches_in(changes) + paired.changes.matches
+  claim matches_in(changes + [found.changes]) == matches_in(changes) + found.changes.matches
   claim every place: Place {
-    used(matches_in(changes + [paired.changes]), place)
+    used(matches_in(changes + [found.changes]), place)
       <= if count_in(wave[..done + 1], place) > 0 { leftovers.copies(place) } else { 0 }
   }
 
@@ -107,91 +109,48 @@ proof fn bin_is_added(
   }
 }
 
-// Each member has its leftover's copies, and the number of a group whose other fields it has.
-spec fn Members.are_numbered(
-  self,
-  leftovers: Leftovers,
-  fields: [Size],
-  shared: [List<List<u8>>],
-  are_new: Bool,
-) -> Bool {
-  @numbered.size == @places.size and every index in 0..@places.size {
-    is_new(@places[index]) == are_new
-      and @numbered[index].copies == leftovers.copies(@places[index])
-      and shared.get(@numbered[index].group) == other_fields(leftovers, @places[index], fields)
-  }
-}
-
-spec fn placed(matches: [NearMatch], olds: [Place], news: [Place]) -> List<Match> {
-  matches.map(found => Match {
-    old_place: olds.get(found.old_index) else 0,
-    new_place: news.get(found.new_index) else 0,
-    pairs: found.pairs,
-  })
-}
-
-// A place is used only by the matches of its own index on its own side, or by none if it has none.
-proof fn place_is_used(
-  matches: [NearMatch],
-  olds: [Place],
-  news: [Place],
-  place: Place,
-  old_at: Int,
-  new_at: Int,
-) {
-  require every found in matches { found.old_index < olds.size and found.new_index < news.size }
-  require every index in 0..olds.size { (olds[index] == place) == (index == old_at) }
-  require every index in 0..news.size { (news[index] == place) == (index == new_at) }
-  claim used(placed(matches, olds, news), place)
-    == matches.sum(near => if near.old_index == old_at { near.pairs } else { 0 })
-      + matches.sum(near => if near.new_index == new_at { near.pairs } else { 0 })
-}
-
-spec fn index_in(places: [Place], place: Place) -> Int {
-  places.find_where(other => other == place) else -1
-}
-
-proof fn bin_is_paired(
-  leftovers: Leftovers,
-  fields: [Size],
-  shared: [List<List<u8>>],
-  olds: Members,
-  news: Members,
-  assigned: Pairing,
-) {
-  require olds.are_numbered(leftovers, fields, shared, false),
-    news.are_numbered(leftovers, fields, shared, true)
-  require every place: Place {
-    olds.places.count_of(place) + news.places.count_of(place) <= 1
-  }
-
-  require every index, member in olds.numbered { assigned.old_used(index) <= member.copies }
-  require every index, member in news.numbered { assigned.new_used(index) <= member.copies }
-  require every found in assigned.matches {
-    found.pairs > 0
-      and found.old_index < olds.places.size
-      and found.new_index < news.places.size
-      and olds.numbered[found.old_index].group == news.numbered[found.new_index].group
-  }
-
-  spec matches = placed(assigned.matches, olds.places, news.places)
-  claim every near in matches { agree_elsewhere(leftovers, near, fields) }
+proof fn group_fits(leftovers: Leftovers, members: [Place], start: Int, end: Int) {
+  require 0 <= start < end <= members.size
+  require every place: Place { members.count_of(place) <= Int(leftovers.has(place)) }
   claim every place: Place {
-    used(matches, place)
-      <= if olds.places.count_of(place) + news.places.count_of(place) > 0 {
-        leftovers.copies(place)
-      } else {
-        0
-      }
-  } by {
-    prove assigned.old_used(-1) == 0 and assigned.new_used(-1) == 0
-    place_is_used(
-      assigned.matches,
-      olds.places,
-      news.places,
-      place,
-      index_in(olds.places, place),
-      index_in(news.places, place),
-    )
+    members[..start].count_of(place) + members[start..end].count_of(place)
+        == members[..end].count_of(place)
+      and members[..end].count_of(place) <= Int(leftovers.has(place))
   }
+}
+
+// A group's matches agree in the other fields, and take none of the copies that earlier ones did.
+proof fn group_is_paired(
+  leftovers: Leftovers,
+  members: [Place],
+  fields: [Size],
+  start: Int,
+  end: Int,
+  earlier: [Match],
+  matches: [Match],
+) {
+  require 0 <= start < end <= members.size
+  require every place: Place { members.count_of(place) <= Int(leftovers.has(place)) }
+  require every index in start..end {
+    other_fields(leftovers, members[index], fields)
+      == other_fields(leftovers, members[start], fields)
+  }
+
+  require every near in matches { pairing.is_within(members[start..end], near) }
+  require every place: Place {
+    used(earlier, place) <= copies_among(leftovers, members[..start], place)
+      and used(matches, place) <= copies_among(leftovers, members[start..end], place)
+  }
+
+  claim every near in matches {
+    agree_elsewhere(leftovers, near, fields)
+      and leftovers.has(near.old_place)
+      and leftovers.has(near.new_place)
+  }
+
+  claim every place: Place {
+    used(earlier + matches, place) <= copies_among(leftovers, members[..end], place)
+  }
+
+  group_fits(leftovers, members, start, end)
 }
