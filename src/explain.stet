@@ -6,7 +6,9 @@ import ./fingerprints { Row }
 import ./groups { Groups, are_grouped, end_of_group, other_fields }
 import ./key { Fields }
 import ./leeway { Leeway }
-import ./leftovers { Changes, Leftovers, Match, Part, Place, is_new, matches_in, pairs_in, used }
+import ./leftovers {
+  Changes, Leftovers, NearMatch, Part, Place, is_new, matches_in, pairs_in, used,
+}
 import ./pairing { copies_among, pair_group }
 import ./rehash { Rehashed }
 import ./screen
@@ -23,12 +25,12 @@ pub data Blame {
   fields: Fields,
   pairs: Size,
   alone: Size,
-  examples: List<Match>,
-  matches: ProofOnly<List<Match>>,
+  examples: List<NearMatch>,
+  matches: ProofOnly<List<NearMatch>>,
 }
 
 // An old leftover and a new one, with the same bytes in every field but these.
-spec fn agree_elsewhere(leftovers: Leftovers, near: Match, fields: [Size]) -> Bool {
+spec fn agree_elsewhere(leftovers: Leftovers, near: NearMatch, fields: [Size]) -> Bool {
   near.pairs > 0
     and not is_new(near.old_place)
     and is_new(near.new_place)
@@ -37,12 +39,12 @@ spec fn agree_elsewhere(leftovers: Leftovers, near: Match, fields: [Size]) -> Bo
 }
 
 // They also differ in each of the fields. If there's just one, `matches_are_near` shows that.
-pub spec fn is_near(leftovers: Leftovers, near: Match, fields: [Size]) -> Bool {
+pub spec fn is_near(leftovers: Leftovers, near: NearMatch, fields: [Size]) -> Bool {
   agree_elsewhere(leftovers, near, fields)
     and (fields.size < 2 or differ_in_just(leftovers, near, fields))
 }
 
-pub spec fn differ_in_just(leftovers: Leftovers, near: Match, fields: [Size]) -> Bool {
+pub spec fn differ_in_just(leftovers: Leftovers, near: NearMatch, fields: [Size]) -> Bool {
   opaque
   key.differ_in_just(leftovers.key(near.old_place), leftovers.key(near.new_place), fields)
 }
@@ -293,8 +295,8 @@ fn take_turn(edit leftovers: Leftovers, turn: Turn, max_examples: Size) -> Blame
   proved require turn.fits(leftovers)
   claim leftovers.have_given(old leftovers, result.matches) and result.is_fair(old leftovers)
 
-  var pairs = 0, examples = Shortlist<Match>.new(max_examples)
-  spec var matches = List<Match>()
+  var pairs = 0, examples = Shortlist<NearMatch>.new(max_examples)
+  spec var matches = List<NearMatch>()
   for first in 0..turn.bins.size by bins_per_wave {
     invariant leftovers.have_given(old leftovers, matches) and pairs == pairs_in(matches)
     invariant every near in matches { is_near(old leftovers, near, turn.fields) }
@@ -340,7 +342,7 @@ fn take_turn(edit leftovers: Leftovers, turn: Turn, max_examples: Size) -> Blame
 }
 
 // What a turn takes from one of its bins.
-data BinResult { pairs: Size, examples: Shortlist<Match>, changes: Changes }
+data BinResult { pairs: Size, examples: Shortlist<NearMatch>, changes: Changes }
 
 fn pair_bin(
   leftovers: Leftovers,
@@ -358,7 +360,7 @@ fn pair_bin(
     changes: leftovers.no_changes(),
   }
 
-  var matches = List<Match>(), start = 0
+  var matches = List<NearMatch>(), start = 0
   while start < members.size {
     invariant 0 <= start <= members.size and found.is_from(leftovers, members[..start], fields)
 
@@ -378,7 +380,7 @@ fn pair_bin(
   found
 }
 
-inline fn BinResult.add(edit self, matches: [Match], line: Size) {
+inline fn BinResult.add(edit self, matches: [NearMatch], line: Size) {
   proved require @is_consistent()
   proved require every near in matches {
     near.pairs > 0 and not is_new(near.old_place) and is_new(near.new_place)
@@ -399,7 +401,7 @@ inline fn BinResult.add(edit self, matches: [Match], line: Size) {
 
 // Two records that agreed in one of these fields as well would have been paired in an earlier
 // round. That rests on the search missing nothing, which isn't proved.
-inline fn check_differences(leftovers: Leftovers, matches: [Match], fields: [Size]) {
+inline fn check_differences(leftovers: Leftovers, matches: [NearMatch], fields: [Size]) {
   proved require every near in matches {
     leftovers.has(near.old_place) and leftovers.has(near.new_place)
   }

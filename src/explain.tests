@@ -134,7 +134,7 @@ test "raising the most fields only adds near matches" (seed: u64) {
   field_count = 3 + rng.below(7)
   (olds, news) = random_records(edit rng, rng.below(60), field_count)
   anchors = List.filled_by(rng.below(2), _ => Size(rng.below(field_count)))
-  var earlier = List<(Fields, List<Match>)>()
+  var earlier = List<(Fields, List<NearMatch>)>()
   for max_fields in 1..=8 {
     var leftovers = leftovers_of(olds, news)
     ranking = run(edit leftovers, Leeway { field_count, max_fields, anchors }, 1000)

@@ -286,17 +286,17 @@ fn Leftovers.list(self, part: Part) -> List<Place> {
 }
 
 // Says that `pairs` copies of an old leftover go with as many copies of a new one.
-pub data Match { old_place: Place, new_place: Place, pairs: Size }
+pub data NearMatch { old_place: Place, new_place: Place, pairs: Size }
 
 // How many copies of a leftover are in these matches.
-pub spec fn used(matches: [Match], place: Place) -> Int {
+pub spec fn used(matches: [NearMatch], place: Place) -> Int {
   matches.sum(
     near => (if near.old_place == place { near.pairs } else { 0 })
       + (if near.new_place == place { near.pairs } else { 0 })
   )
 }
 
-pub spec fn pairs_in(matches: [Match]) -> Int { matches.sum(near => near.pairs) }
+pub spec fn pairs_in(matches: [NearMatch]) -> Int { matches.sum(near => near.pairs) }
 
 // These are the same leftovers as `before`, whatever copies they have left.
 pub spec fn Leftovers.come_from(self, before: Leftovers) -> Bool {
@@ -306,7 +306,7 @@ pub spec fn Leftovers.come_from(self, before: Leftovers) -> Bool {
 }
 
 // Since `before`, the leftovers have lost just the copies that are in these matches.
-pub spec fn Leftovers.have_given(self, before: Leftovers, matches: [Match]) -> Bool {
+pub spec fn Leftovers.have_given(self, before: Leftovers, matches: [NearMatch]) -> Bool {
   @come_from(before)
     and (every place: Place {
       @copies(place) + used(matches, place) == before.copies(place)
@@ -318,7 +318,7 @@ pub spec fn Leftovers.have_given(self, before: Leftovers, matches: [Match]) -> B
 // The copies that some matches take from the leftovers, in a list for each shard.
 pub type Changes {
   by_shard: List<List<Change>>,
-  pub readonly matches: ProofOnly<List<Match>> = proof_only([]),
+  pub readonly matches: ProofOnly<List<NearMatch>> = proof_only([]),
 }
   claim every shard, own in @by_shard { are_in_shard(own, shard) }
   claim every place: Place {
@@ -331,7 +331,9 @@ data Change { place: Place, copies: Size }
 
 pub spec fn Changes.shard_count(self) -> Int { @by_shard.size }
 
-pub spec fn matches_in(all: [Changes]) -> List<Match> { all.flat_map(changes => changes.matches) }
+pub spec fn matches_in(all: [Changes]) -> List<NearMatch> {
+  all.flat_map(changes => changes.matches)
+}
 
 pub fn Leftovers.no_changes(self) -> Changes {
   claim result.matches == [] and result.shard_count() == @shard_count()
@@ -339,7 +341,7 @@ pub fn Leftovers.no_changes(self) -> Changes {
   Changes { by_shard: List.filled(@arenas.size, []) }
 }
 
-pub inline fn Changes.add(edit self, near: Match) {
+pub inline fn Changes.add(edit self, near: NearMatch) {
   proved require near.pairs > 0, not is_new(near.old_place), is_new(near.new_place)
   claim @matches == old @matches + [near] and @shard_count() == (old self).shard_count()
 

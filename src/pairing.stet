@@ -1,5 +1,5 @@
 // Decides which leftovers of a group are paired as near matches, so that no copy is used twice.
-import ./leftovers { Leftovers, Match, Place, is_new, used }
+import ./leftovers { Leftovers, NearMatch, Place, is_new, used }
 
 // How many copies of the leftover at `place` are among these.
 pub spec fn copies_among(leftovers: Leftovers, places: [Place], place: Place) -> Int {
@@ -8,7 +8,7 @@ pub spec fn copies_among(leftovers: Leftovers, places: [Place], place: Place) ->
 
 // Pairs the copies of a group's old leftovers with those of its new ones, in order, until one side
 // runs out. The answer replaces `matches`, whose space is reused.
-pub inline fn pair_group(leftovers: Leftovers, group: [Place], edit matches: List<Match>) {
+pub inline fn pair_group(leftovers: Leftovers, group: [Place], edit matches: List<NearMatch>) {
   proved require every place: Place { group.count_of(place) <= Int(leftovers.has(place)) }
   proved require every at in 1..group.size { is_new(group[at]) or not is_new(group[at - 1]) }
 
@@ -45,7 +45,7 @@ pub inline fn pair_group(leftovers: Leftovers, group: [Place], edit matches: Lis
     (old_place, new_place) = (group[old_at], group[new_at])
     (old_copies, new_copies) = (leftovers.get(old_place).copies, leftovers.get(new_place).copies)
     pairs = min(old_copies - old_given, new_copies - new_given)
-    if pairs > 0 { matches.push(Match { old_place, new_place, pairs }) }
+    if pairs > 0 { matches.push(NearMatch { old_place, new_place, pairs }) }
     old_given += pairs
     new_given += pairs
     if old_given == old_copies { (old_at, old_given) = (old_at + 1, 0) }
@@ -54,7 +54,7 @@ pub inline fn pair_group(leftovers: Leftovers, group: [Place], edit matches: Lis
 }
 
 // It has some copies of an old leftover of the group, and of a new one.
-pub spec fn is_within(group: [Place], near: Match) -> Bool {
+pub spec fn is_within(group: [Place], near: NearMatch) -> Bool {
   near.pairs > 0
     and group.has(near.old_place)
     and group.has(near.new_place)

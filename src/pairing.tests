@@ -12,23 +12,23 @@ fn records_of(digits: Str) -> List<List<Text>> { digits.char_list().map(digit =>
 
 test "a leftover gives only the copies that an earlier field left" {
   var (left, places) = leftovers_and_places("1222", "33444445")
-  var earlier = left.no_changes(), matches = List<Match>()
-  earlier.add(Match { old_place: places[0], new_place: places[4], pairs: 1 })
+  var earlier = left.no_changes(), matches = List<NearMatch>()
+  earlier.add(NearMatch { old_place: places[0], new_place: places[4], pairs: 1 })
   left.apply([earlier])
 
   pair_group(left, places[..4], edit matches)
   expect matches == [
-    Match { old_place: places[1], new_place: places[2], pairs: 2 },
-    Match { old_place: places[1], new_place: places[3], pairs: 1 },
+    NearMatch { old_place: places[1], new_place: places[2], pairs: 2 },
+    NearMatch { old_place: places[1], new_place: places[3], pairs: 1 },
   ]
 }
 
 test "what one group has to spare doesn't go to another" {
   (left, places) = leftovers_and_places("123", "456")
-  var matches = List<Match>()
+  var matches = List<NearMatch>()
   pair_group(left, [places[0], places[1], places[3]], edit matches)
-  expect matches == [Match { old_place: places[0], new_place: places[3], pairs: 1 }]
+  expect matches == [NearMatch { old_place: places[0], new_place: places[3], pairs: 1 }]
 
   pair_group(left, [places[2], places[4], places[5]], edit matches)
-  expect matches == [Match { old_place: places[2], new_place: places[4], pairs: 1 }]
+  expect matches == [NearMatch { old_place: places[2], new_place: places[4], pairs: 1 }]
 }

@@ -6,7 +6,7 @@ import ./display { visible }
 import ./draft { Draft }
 import ./explain { Blame }
 import ./key
-import ./leftovers { Match }
+import ./leftovers { NearMatch }
 import ./shortening { MaxChars }
 import ./side { Side }
 import ./value { Value, values_in }
@@ -91,7 +91,7 @@ fn Report.add_near_matches(self, edit out: Draft, blame: Blame) {
   add_unshown(edit out, blame.pairs - blame.examples.sum(example => example.pairs))
 }
 
-fn Report.add_near_match(self, edit out: Draft, changed: [Size], example: Match) {
+fn Report.add_near_match(self, edit out: Draft, changed: [Size], example: NearMatch) {
   from self
 
   (from, to) = (@found.leftovers.get(example.old_place), @found.leftovers.get(example.new_place))

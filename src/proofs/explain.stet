@@ -33,12 +33,12 @@ proof fn fields_are_kept(before: Leftovers, after: Leftovers, fields: [Size]) {
     other_fields(after, place, fields) == other_fields(before, place, fields)
   }
 
-  claim every near: Match {
+  claim every near: NearMatch {
     differ_in_just(after, near, fields) == differ_in_just(before, near, fields)
   }
 }
 
-proof fn unequal_keys_differ(leftovers: Leftovers, near: Match, fields: [Size]) {
+proof fn unequal_keys_differ(leftovers: Leftovers, near: NearMatch, fields: [Size]) {
   spec from = leftovers.key(near.old_place)
   spec to = leftovers.key(near.new_place)
 
@@ -49,7 +49,7 @@ proof fn unequal_keys_differ(leftovers: Leftovers, near: Match, fields: [Size]) 
   if fields.size < 2 { key.only_field_differs(from, to, fields) }
 }
 
-proof fn no_pairs_use_nothing(matches: [Match]) {
+proof fn no_pairs_use_nothing(matches: [NearMatch]) {
   claim if pairs_in(matches) == 0 {
     every place: Place { used(matches, place) == 0 }
   }
@@ -126,8 +126,8 @@ proof fn group_is_paired(
   fields: [Size],
   start: Int,
   end: Int,
-  earlier: [Match],
-  matches: [Match],
+  earlier: [NearMatch],
+  matches: [NearMatch],
 ) {
   require 0 <= start < end <= members.size
   require every place: Place { members.count_of(place) <= Int(leftovers.has(place)) }
