@@ -71,15 +71,6 @@ pub proof fn keys_compare_values(first: [List<u8>], second: [List<u8>]) {
   if key_of(first) == key_of(second) { key_decides_values(first, second) }
 }
 
-pub proof fn blanked_keys_compare_other_values(first: [List<u8>], second: [List<u8>], field: Int) {
-  require 0 <= field < first.size, first.size == second.size
-  claim (blanked(key_of(first), field) == blanked(key_of(second), field))
-    == every other in 0..first.size { other == field or first[other] == second[other] }
-
-  blanking_empties_a_value(first, field)
-  keys_compare_values(first.with_item_at(field, []), second.with_item_at(field, []))
-}
-
 // So two keys differ in a field just if their records do.
 pub proof fn keys_have_their_values(record: [List<u8>]) {
   decreases record.size
@@ -91,13 +82,16 @@ pub proof fn keys_have_their_values(record: [List<u8>]) {
   }
 }
 
+// Two keys are equal once a field is blanked just if their other values are.
 pub proof fn blanking_keeps_other_values(first: [u8], second: [u8], field: Size) {
-  require blanked(first, field) == blanked(second, field)
-  claim other_values(first, [field]) == other_values(second, [field])
+  claim (blanked(first, field) == blanked(second, field))
+    == (other_values(first, [field]) == other_values(second, [field]))
 
-  // Blanking does the same to each key's values.
-  value_is_emptied(first, field)
-  value_is_emptied(second, field)
+  blanked_has_other_values(first, field)
+  blanked_has_other_values(second, field)
+  if other_values(first, [field]) == other_values(second, [field]) {
+    values_decide_key(blanked(first, field), blanked(second, field))
+  }
 }
 
 pub proof fn only_field_differs(first: [u8], second: [u8], fields: [Size]) {

@@ -30,11 +30,6 @@ proof fn first_value_is_decided(first: [u8], first_rest: [u8], second: [u8], sec
   }
 }
 
-proof fn key_starts(record: [List<u8>]) {
-  require record.size > 0
-  claim key_of(record) == escaped(record[0]) + [terminator] + key_of(record[1..])
-}
-
 proof fn key_decides_values(first: [List<u8>], second: [List<u8>]) {
   require key_of(first) == key_of(second)
   decreases first.size
@@ -69,21 +64,6 @@ proof fn rest_is_kept(rest: [u8], field: Int) {
 
 proof fn blanking_keeps_terminators(key: [u8], field: Int) {
   claim blanked(key, field).count_of(terminator) == key.count_of(terminator)
-}
-
-proof fn blanking_empties_a_value(record: [List<u8>], field: Int) {
-  require 0 <= field < record.size
-  decreases field
-  claim blanked(key_of(record), field) == key_of(record.with_item_at(field, []))
-
-  spec value = escaped(record[0])
-  spec rest = key_of(record[1..])
-  spec emptied = record.with_item_at(field, [])
-  key_starts(record)
-  key_starts(emptied)
-  value_is_blanked(value, field)
-  blanked_joins(value, [terminator] + rest, field)
-  if field == 0 { rest_is_kept(rest, -1) } else { blanking_empties_a_value(record[1..], field - 1) }
 }
 
 // `at` is in the field's value, which goes on to `end`.
@@ -192,6 +172,12 @@ proof fn value_is_emptied(key: [u8], field: Int) {
   if key.size > 0 {
     value_is_emptied(key[1..], field - Int(key[0] == terminator))
   }
+}
+
+proof fn blanked_has_other_values(key: [u8], field: Size) {
+  claim values_of(blanked(key, field)) == other_values(key, [field])
+
+  value_is_emptied(key, field)
 }
 
 spec fn is_value_start(key: [u8], at: Int, field: Int) -> Bool {
