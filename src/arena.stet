@@ -16,6 +16,11 @@ const word = 8
 const cache_line = 64
 const region_bits = 19  // A region is 4 MB.
 
+// A walk loads this far ahead, so that the bytes have come by the time it gets there. Each step
+// loads a few cache lines, since it may move on by as many.
+const walk_lead_bytes = 2048
+const cache_lines_per_step = 3
+
 // These describe a narrow header, from its lowest bit up.
 const size_bits = 12
 const line_bits = 40
@@ -138,7 +143,10 @@ pub inline fn Arena.step(self, at: Address) -> (Entry, Address) {
   }
 
   // Each header says where the next is, so without this a walk would wait for every one.
-  for line in 32..35 { @bytes.prefetch(word * at + line * cache_line) }
+  for index in 0..cache_lines_per_step {
+    @bytes.prefetch(word * at + walk_lead_bytes + index * cache_line)
+  }
+
   entry = @entry(at)
   (entry, words_for(entry.key_start + entry.key_size))
 }
@@ -285,8 +293,9 @@ pub inline fn Arena.free(edit self, at: Address, entry: Entry) {
     @cells = proof_only(@cells.with_item_at(at, cell))
     @free_lists[key_words] = at
   } else {
+    // A wide entry can't be in a free list, and nor can one whose address doesn't fit in a link.
     @free_words += entry.key_start / word - at + key_words
-    _ = @update(at, 0, 0)
+    @rewrite(at, 0, 0)
   }
 }
 
@@ -295,7 +304,26 @@ pub inline fn Arena.free(edit self, at: Address, entry: Entry) {
 pub inline fn Arena.update(edit self, at: Address, count: Int, line: Size) -> Bool {
   proved require is_live(@cells, at)
   claim if result { is_recounted(old @cells, @cells, at, count) } else { @cells == old @cells }
-  claim result or count != 0 or line > max_line
+
+  // A small count and line fit in any header.
+  claim if fits_narrow(count, line) { result }
+
+  if not @is_wide(at) and not fits_narrow(count, line) { return false }
+  @rewrite(at, count, line)
+  true
+}
+
+inline fn fits_narrow(count: Int, line: Size) -> Bool {
+  -max_count <= count <= max_count and line <= max_line
+}
+
+inline fn Arena.is_wide(self, at: Address) -> Bool {
+  (@bytes.load_le64(word * at) & wide_size) == wide_size
+}
+
+inline fn Arena.rewrite(edit self, at: Address, count: Int, line: Size) {
+  proved require is_live(@cells, at), @is_wide(at) or fits_narrow(count, line)
+  claim is_recounted(old @cells, @cells, at, count)
 
   proof unfold is_stored(@bytes, at, @cells[at])
   key_size = Int(@bytes.load_le64(word * at) & wide_size)
@@ -303,7 +331,6 @@ pub inline fn Arena.update(edit self, at: Address, count: Int, line: Size) -> Bo
     @bytes.store_le64(word * (at + 2), u64.wrap(count))
     @bytes.store_le64(word * (at + 3), u64(line))
   } else {
-    if count.abs() > max_count or line > max_line { return false }
     @bytes.store_le64(word * at, narrow_header(key_size, line, count))
     proof narrow_header_reads_back(key_size, line, count)
   }
@@ -311,7 +338,6 @@ pub inline fn Arena.update(edit self, at: Address, count: Int, line: Size) -> Bo
   spec cell = Cell { ..@cells[at], count, line }
   proof entry_is_replaced(old @bytes, @bytes, @cells, at, cell)
   @cells = proof_only(@cells.with_item_at(at, cell))
-  true
 }
 
 // Starts to load the cache lines of an entry with a key of this size, or the first three.
