@@ -8,6 +8,12 @@ const rows_per_part = 1024
 const per_cache_line = 16
 const mixer: u64 = 0x9e37_79b9_7f4a_7c15
 
+// A field's chance of agreeing is estimated as if a part of one more pair had been tried, and a
+// smaller part had agreed. So it's never 0 or 1, whose weights would be infinite and zero. The
+// exact amounts affect only the search's speed.
+const extra_pairs = 0.6
+const extra_agreeing = 0.5
+
 // A position in the list of places that was fingerprinted.
 pub type Row = Size
 
@@ -57,7 +63,8 @@ pub simd fn Fingerprints.weights(self, olds: [Row], news: [Row]) -> List<F64> {
     }
   }
 
-  agreeing.map(count => ((F64(olds.size * news.size) + 0.6) / (F64(count) + 0.5)).ln())
+  pairs = F64(olds.size * news.size) + extra_pairs
+  agreeing.map(count => (pairs / (F64(count) + extra_agreeing)).ln())
 }
 
 pub inline fn count_differences(first: [u32], second: [u32]) -> Int {

@@ -118,6 +118,12 @@ inline fn agree(leftovers: Leftovers, first: Place, second: Place, fields: [Size
 
 data Lined { place: Place, line: Size }
 
+// A line is a Size, so it's at most 1 << 56, and the bit above those is free for the side.
+const side_bit = 57
+
+// Old leftovers come before new ones, and then earlier lines before later.
+inline fn Lined.order(self) -> Int { (Int(is_new(@place)) << side_bit) + @line }
+
 // Takes out one group at a time. It's rare for a run to have more than one.
 simd fn Groups.add_run(edit self, leftovers: Leftovers, run: [Place], fields: [Size]) {
   proved require are_grouped(leftovers, @members, fields),
@@ -162,7 +168,7 @@ simd fn Groups.add_run(edit self, leftovers: Leftovers, run: [Place], fields: [S
     }
 
     if new_copies > 0 {
-      members.sort_by_int(member => (Int(is_new(member.place)) << 57) + member.line)
+      members.sort_by_int(member => member.order())
       prove not is_new(members[0].place) and is_new(members[members.size - 1].place)
       spec before = @members
       for done, member in members {
