@@ -16,7 +16,7 @@ import ./schema { Layout }
 import ./source { Block }
 import ./tile { Flawed, Tile, min_tile_bytes }
 
-// A tile is larger than the least if that's too few rows to make each step worth starting.
+// A tile should have enough rows to make each step worth starting.
 const tile_bytes_per_step = 512
 
 // A step makes one piece, from the columns from `first` up to `end`. It has several only if they
