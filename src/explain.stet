@@ -366,9 +366,10 @@ fn pair_bin(
 
     end = end_of_group(members, start)
     for index in start..end { leftovers.prefetch_after(members, index, 0) }
-    proof groups.group_agrees(leftovers, members, fields, start, end)
-    proof group_fits(leftovers, members, start, end)
     pair_group(leftovers, members[start..end], edit matches)
+
+    // Any two members of a group agree, since each agrees with the first.
+    proof groups.group_agrees(leftovers, members, fields, start, end)
     proof group_is_paired(leftovers, members, fields, start, end, found.changes.matches, matches)
     check_differences(leftovers, matches, fields)
 
@@ -389,10 +390,7 @@ inline fn BinResult.add(edit self, matches: [NearMatch], line: Size) {
   claim @is_consistent() and @changes.matches == (old self).changes.matches + matches
   claim @changes.shard_count() == (old self).changes.shard_count()
 
-  for done, near in matches {
-    invariant @is_consistent() and @changes.matches == (old self).changes.matches + matches[..done]
-    invariant @changes.shard_count() == (old self).changes.shard_count()
-
+  for near in matches {
     @examples.add(line, near)
     @changes.add(near)
     @pairs += near.pairs
@@ -409,9 +407,7 @@ inline fn check_differences(leftovers: Leftovers, matches: [NearMatch], fields: 
   claim fields.size < 2 or every near in matches { differ_in_just(leftovers, near, fields) }
 
   if fields.size < 2 { return }
-  for done, near in matches {
-    invariant every earlier in matches[..done] { differ_in_just(leftovers, earlier, fields) }
-
+  for near in matches {
     (from, to) = (leftovers.get(near.old_place), leftovers.get(near.new_place))
     if key.differences(from.key, to.key) != fields { panic("an earlier round missed a near match") }
   }

@@ -87,6 +87,7 @@ pub proof fn blanking_keeps_other_values(first: [u8], second: [u8], field: Size)
   claim (blanked(first, field) == blanked(second, field))
     == (other_values(first, [field]) == other_values(second, [field]))
 
+  // Blanking does the same to each key's values.
   blanked_has_other_values(first, field)
   blanked_has_other_values(second, field)
   if other_values(first, [field]) == other_values(second, [field]) {

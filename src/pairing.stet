@@ -33,7 +33,6 @@ pub inline fn pair_group(leftovers: Leftovers, group: [Place], edit matches: Lis
       used(matches, place) <= copies_among(leftovers, group, place)
     }
 
-    invariant every near in matches { is_within(group, near) }
     invariant every at in old_at..old_count {
       used(matches, group[at]) == if at == old_at { old_given } else { 0 }
     }
@@ -66,8 +65,5 @@ proof fn places_differ(group: [Place]) {
   require every place: Place { group.count_of(place) <= 1 }
   claim every later in 0..group.size {
     every earlier in 0..later { group[earlier] != group[later] }
-  } by {
-    prove group.count_of(group[later])
-      == group[..later].count_of(group[later]) + group[later..].count_of(group[later])
   }
 }

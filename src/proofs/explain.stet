@@ -109,16 +109,6 @@ proof fn bin_is_added(
   }
 }
 
-proof fn group_fits(leftovers: Leftovers, members: [Place], start: Int, end: Int) {
-  require 0 <= start < end <= members.size
-  require every place: Place { members.count_of(place) <= Int(leftovers.has(place)) }
-  claim every place: Place {
-    members[..start].count_of(place) + members[start..end].count_of(place)
-        == members[..end].count_of(place)
-      and members[..end].count_of(place) <= Int(leftovers.has(place))
-  }
-}
-
 // A group's matches agree in the other fields, and take none of the copies that earlier ones did.
 proof fn group_is_paired(
   leftovers: Leftovers,
@@ -151,6 +141,4 @@ proof fn group_is_paired(
   claim every place: Place {
     used(earlier + matches, place) <= copies_among(leftovers, members[..end], place)
   }
-
-  group_fits(leftovers, members, start, end)
 }
