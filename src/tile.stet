@@ -3,7 +3,6 @@
 //
 // This is several short loops, since a processor can overlap many passes of those. One loop that
 // did it all spent most of its time waiting for each pass's long chain of results.
-import arrays
 import masks { bitmask_x64, clear_first_set_bit, first_set_bit }
 import ./delimited { Dialect }
 import ./key
@@ -123,14 +122,8 @@ simd fn Windows.mark(edit self, text: [u8], dialect: Dialect) -> Found {
 
   var flaws = u64(0)
   for at in 1..count {
-    [previous, marks] = arrays.map([at - 1, at], index => Marks {
-      quotes: quotes[index],
-      quoted: quoted[index],
-      line_feeds: line_feeds[index],
-      returns: returns[index],
-      field_ends: field_ends[index],
-    })
-
+    previous = marks_at(at - 1, quotes, quoted, line_feeds, returns, field_ends)
+    marks = marks_at(at, quotes, quoted, line_feeds, returns, field_ends)
     first_quotes[at] = marks.quotes & marks.field_starts(previous)
     flaws |= marks.flaws(previous).all()
   }
@@ -154,6 +147,23 @@ simd fn Windows.mark(edit self, text: [u8], dialect: Dialect) -> Found {
     has_returns: any_returns != 0,
     needs_escapes: bitmask_x64(k => least[k] <= key.escape) != 0
       or (dialect.delimiter <= key.escape and quotes.any(mask => mask != 0)),
+  }
+}
+
+inline fn marks_at(
+  at: Size,
+  quotes: [u64],
+  quoted: [u64],
+  line_feeds: [u64],
+  returns: [u64],
+  field_ends: [u64],
+) -> Marks {
+  Marks {
+    quotes: quotes[at],
+    quoted: quoted[at],
+    line_feeds: line_feeds[at],
+    returns: returns[at],
+    field_ends: field_ends[at],
   }
 }
 
